@@ -1,0 +1,58 @@
+# Notes
+
+## Open questions
+The brief leaves these open. Each says what the app does today.
+
+1. **What if a period shrinks after its holds were placed?** A passing check that's logged late, a
+   voided failure or a corrected packing time can leave a held pallet outside the period. The brief
+   asks for exactly the pallets at risk, but also says that only quality staff lift a hold. The hold
+   stays, marked "outside the period", until quality staff release it.
+2. **Does a pallet that only touches a period overlap it?** No. One that ended at the very minute
+   that the period starts isn't held, since that minute's pasta is the sample that passed. There's no
+   safety margin on either side.
+3. **Is an admin quality staff?** No. An admin manages people and lines, and decides nothing about a
+   pallet.
+4. **May a pallet ship before any check has covered it?** Yes, since it has no hold. The operator is
+   warned first.
+
+## Rules that must always hold
+
+| Who | May |
+|-|-|
+| A visitor | See nothing. People join by invitation only |
+| Everyone who is signed in | See every line, check, pallet and decision |
+| An operator | Log checks and pallets, correct a pallet's details, and ship clear pallets |
+| Quality staff | Log and void checks, correct a pallet's details, release, scrap, take a shipped pallet back into stock, set up lines, and invite or disable operators |
+| An admin | Set up lines, invite or disable anyone, and give roles |
+
+- A failure's period runs from the last passing check before it to the first one after it, on the
+  same line, shifted by the travel time to packing. It stays open until a later check passes.
+- A failure holds every pallet that overlaps its period, whichever of the two was logged first, and
+  puts no hold on any other.
+- Only quality staff can lift a hold, or scrap a pallet.
+- A pallet never ships while any hold remains, even from an old screen.
+- A scrapped pallet stays scrapped, and never ships.
+- Nobody decides about a pallet that has changed since they saw it.
+- Nothing is logged for a time that hasn't come yet.
+- No check or pallet is ever deleted, and no check's reading is ever changed.
+- Every change to a pallet is in its history, under the name of whoever made it, and the history is
+  never rewritten.
+- Only quality staff and admins can see people's email addresses.
+
+## Other rules
+- A check passes if its moisture is within the line's limits, which count as within.
+- A check keeps the limits and the travel time that its line had when it was logged. To apply a
+  corrected travel time to a failure, log the check again and void the first.
+- A failure with no passing check before it holds everything that its line packed earlier.
+- A check that passed in the same minute as a failure neither starts nor ends its period.
+- Each failure puts its own hold on a pallet, so a new failure holds a released pallet again.
+- A pallet that was released while it was outside a period is held again if it comes back inside.
+- A failure also holds a pallet that has already shipped, which then shows as "To recall". Quality
+  staff release it, or take it back into stock, where they can scrap it.
+- A decision about several pallets is made for all of them or for none.
+- Releasing, scrapping, taking back and voiding each need a reason.
+- Times are kept to the minute, and are typed and shown in the device's time zone.
+- An operator can't enter a time that's over 14 days old, since that's usually a mistyped date.
+  Quality staff can.
+- A pallet's label is unique, is kept in capitals, and can't be changed.
+- Packing a pallet takes from a minute to 7 days, and a travel time is at most 4 days.

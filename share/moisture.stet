@@ -6,4 +6,6 @@ pub type Moisture = Percent where 0.00 <= it <= 100.00, "Enter a percentage from
 pub data Limits { lowest: Moisture, highest: Moisture }
   where lowest <= highest, "The lowest moisture can't be above the highest."
 
+pub fn Limits.allow(self, moisture: Moisture) -> Bool { @lowest <= moisture <= @highest }
+
 pub fn Limits.describe(self) -> Text { "{@lowest}–{@highest}%" }

@@ -2,8 +2,11 @@ import server/access_test { Customer }
 import server/scenarios { anonymous }
 import server/two_worlds
 import ./account { joined, signed_in }
+import ./factory { at, short_goods, wet }
+import ./lines { Setup }
 import ./main { play }
 import ./people { invited }
+import ./checks
 
 // This fails if a user can see or change what's another's, or use what's only for staff. It finds
 // each export by itself. The factory's rows are shared by everyone who is signed in.
@@ -12,7 +15,8 @@ test "each route keeps users apart" with scenarios {
   access_test.run(play, set_up_users, [
     :shared("/_calls/account/join"),
     :shared("/_calls/reset/*"),
-    :shared("/_calls/lines/list"),
+    :shared("/_calls/lines/*"),
+    :shared("/_calls/checks/*"),
   ])
 }
 
@@ -44,6 +48,8 @@ fn set_up_users(name: Str) -> Customer {
   expect signed_out.post("/_calls/sign_out", "").status() == 204
   ((clerk, _), (leaver, leaver_id)) =
     (invited("clerk-{name}", :quality), invited("left-{name}", :quality))
+  line = clerk.send(Server.lines.add(Setup { ..short_goods(), name }))
+  _ = user.send(Server.checks.log(line, wet, at("04:00"), ""))
   Customer {
     people: [user],
     staff: [copy admin, copy clerk],  // They may see every user's data.

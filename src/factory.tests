@@ -1,6 +1,8 @@
 // The factory that the scenes take place in.
+import time
 import server/scenarios { TestClient }
-import /share/moisture { Limits }
+import /share/moisture { Limits, Moisture }
+import ./checks
 import ./lines { Setup }
 import ./people { invited }
 
@@ -20,4 +22,17 @@ pub fn open_factory() -> Factory {
   factory = Factory { olga: invited("olga").0, quinn: invited("quinn", :quality).0 }
   _ = factory.quinn.send(Server.lines.add(short_goods()))
   factory
+}
+
+// Scenes start just after 09:00 on this day, so any earlier time can be logged at once.
+pub fn at(clock: Str) -> Moment {
+  time.parse("2027-03-01T{clock}:00Z") else panic("not a time")
+}
+
+pub const good: Moisture = 12.00
+pub const wet: Moisture = 13.10
+
+// Returns the check's number.
+pub fn Factory.log_check(self, clock: Str, moisture: Moisture, line: Int = 1) -> Int {
+  @olga.send(Server.checks.log(line, moisture, at(clock), "")).number
 }

@@ -4,6 +4,7 @@ import server/members
 import server/saved_state
 import server/store
 import ./roles { Role }
+import ./rows/check_row { Check, CheckIndexes, CheckNumber }
 import ./rows/line_row { Line, LineId }
 
 // A form shows the message that follows each `where`.
@@ -15,6 +16,7 @@ pub type State {
   // By user id. Show these to others, and not email addresses.
   pub names: store.Table<Text, UserName> = store.Table(),
   pub lines: store.Table<LineId, Line> = store.Table(),
+  pub checks: store.Table<CheckNumber, Check, store.InMemory, CheckIndexes> = store.Table(),
 }
 
 pub State is store.Tables
@@ -40,7 +42,7 @@ pub State is saved_state.Stored {
   // saved. state.tests breaks each one on purpose.
   fn rules(before: State, after: State, edit tx: saved_state.Tx) {
     // A new table won't compile until it's listed here.
-    State { names, lines } = after
+    State { names, lines, checks } = after
     role = roles.with_rank(tx.role)
 
     only_own_name = names.all_changes(before.names, (member_id, _, _) => member_id == tx.user_id)
@@ -52,5 +54,14 @@ pub State is saved_state.Stored {
     kept_lines =
       tx.keeps_rule("an operator can't set up a line, and nobody removes one", lines_are_kept)
     proved require kept_lines
+
+    checks_are_kept = checks.all_old_rows(before.checks, _ => false)
+    kept_checks = tx.keeps_rule("a check is never changed or removed", checks_are_kept)
+    proved require kept_checks
+
+    // A passing check with a future time would close a period that should still be open.
+    none_is_early = checks.all_new_values(before.checks, it => it.sampled_at, at => at <= tx.now)
+    kept_times = tx.keeps_rule("nothing is logged for a time that hasn't come yet", none_is_early)
+    proved require kept_times
   }
 }

@@ -1,0 +1,24 @@
+fn hour(number: Int) -> Moment { Moment.epoch() + 1h * number }
+
+test "a pallet overlaps a period if it's inside, across either end, or all around it" {
+  period = Period { from: hour(10), until: hour(13) }
+  (began, ended) = each((11, 12), (9, 11), (12, 14), (9, 14), (10, 13))
+  expect period.overlaps(hour(began), hour(ended))
+}
+
+test "a pallet that's outside a period, or only touches it, doesn't overlap it" {
+  period = Period { from: hour(10), until: hour(13) }
+  (began, ended) = each((8, 9), (9, 10), (13, 14), (14, 15))
+  expect not period.overlaps(hour(began), hour(ended))
+}
+
+test "a missing end goes on for ever" {
+  expect Period { from: hour(10), until: none }.overlaps(hour(90_000), hour(90_001))
+  expect Period { from: none, until: hour(10) }.overlaps(hour(-90_001), hour(-90_000))
+}
+
+test "a shift moves both ends later, and leaves a missing one missing" {
+  expect Period { from: hour(1), until: hour(2) }.shifted(3h)
+    == Period { from: hour(4), until: hour(5) }
+  expect Period { from: none, until: none }.shifted(3h) == Period { from: none, until: none }
+}

@@ -6,11 +6,12 @@ import ./roles { Role }
 import ./rows/line_row { Line, LineId }
 import ./state { State }
 
-pub type Action = log_checks | log_old_times | set_up_lines | manage_people
+pub type Action = log_checks | log_pallets | log_old_times | set_up_lines | manage_people
 
 // A higher rank doesn't include a lower one. The first row that matches wins.
 table may(role: Role, action: Action) -> Bool {
   :operator or :quality | :log_checks                     => true
+  :operator             | :log_pallets                    => true
   :quality              | :log_old_times                  => true
   :quality or :admin    | :set_up_lines or :manage_people => true
   _                     | _                               => false
@@ -18,6 +19,7 @@ table may(role: Role, action: Action) -> Bool {
 
 table refusal(action: Action) -> Str {
   :log_checks    => "Only operators and quality staff can log a check."
+  :log_pallets   => "Only operators can log a pallet."
   :log_old_times => "That's over 14 days ago. Check the date, or ask quality staff to enter it."
   :set_up_lines  => "Only quality staff and admins can set up a line."
   :manage_people => "Only quality staff and admins can manage people."

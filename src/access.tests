@@ -5,6 +5,7 @@ import ./account { joined, signed_in }
 import ./factory { at, short_goods, wet }
 import ./lines { Setup }
 import ./main { play }
+import ./pallets
 import ./people { invited }
 import ./checks
 
@@ -17,6 +18,7 @@ test "each route keeps users apart" with scenarios {
     :shared("/_calls/reset/*"),
     :shared("/_calls/lines/*"),
     :shared("/_calls/checks/*"),
+    :shared("/_calls/pallets/*"),
   ])
 }
 
@@ -50,6 +52,7 @@ fn set_up_users(name: Str) -> Customer {
     (invited("clerk-{name}", :quality), invited("left-{name}", :quality))
   line = clerk.send(Server.lines.add(Setup { ..short_goods(), name }))
   _ = user.send(Server.checks.log(line, wet, at("04:00"), ""))
+  _ = user.send(Server.pallets.log(line, name, "Penne", at("06:00"), at("07:00")))
   Customer {
     people: [user],
     staff: [copy admin, copy clerk],  // They may see every user's data.

@@ -3,12 +3,14 @@ import server/backend { Tx }
 import /share/moisture { Moisture }
 import ./access
 import ./entered_times
+import ./holds
+import ./risk
 import ./rows/check_row { Check, CheckNumber }
 import ./rows/line_row { LineId }
 import ./rows/stamp { Note, Stamp }
 import ./state { State }
 
-pub data LoggedCheck { number: CheckNumber, passed: Bool }
+pub data LoggedCheck { number: CheckNumber, passed: Bool, new_holds: Int }
 
 export mutation log(
   edit db: State,
@@ -32,5 +34,7 @@ export mutation log(
 
   number = db.checks.size() + 1  // Checks are never removed, so this is free.
   db.checks.insert(number, row)
-  LoggedCheck { number, passed: row.passed() }
+  missing = risk.missing_holds_near(db, row)
+  holds.place(edit db, edit tx, missing)
+  LoggedCheck { number, passed: row.passed(), new_holds: missing.size }
 }

@@ -2,8 +2,10 @@
 import time
 import server/scenarios { TestClient }
 import /share/moisture { Limits, Moisture }
+import /share/pallet_label { TypedLabel }
 import ./checks
 import ./lines { Setup }
+import ./pallets
 import ./people { invited }
 
 // Olga is an operator, and Quinn is quality staff.
@@ -35,4 +37,10 @@ pub const wet: Moisture = 13.10
 // Returns the check's number.
 pub fn Factory.log_check(self, clock: Str, moisture: Moisture, line: Int = 1) -> Int {
   @olga.send(Server.checks.log(line, moisture, at(clock), "")).number
+}
+
+// Returns whether it was held at once.
+pub fn Factory.log_pallet(self, label: Str, began: Str, ended: Str, line: Int = 1) -> Bool {
+  typed = TypedLabel.of(label) else panic("not a label")
+  @olga.send(Server.pallets.log(line, typed, "Penne", at(began), at(ended))).is_held
 }

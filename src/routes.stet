@@ -5,6 +5,7 @@ import ./account
 import ./account_mail
 import ./checks
 import ./lines
+import ./pallets
 import ./people
 import ./reset
 import ./state { database }
@@ -20,6 +21,7 @@ pub fn add(edit router: backend.Router) {
   account.add_routes(edit router)
   checks.add_routes(edit router)
   lines.add_routes(edit router)
+  pallets.add_routes(edit router)
   people.add_routes(edit router)
   reset.add_routes(edit router)
   backend.add_sign_out(edit router, database)

@@ -3,9 +3,12 @@
 import server/members
 import server/saved_state
 import server/store
+import ./risk
 import ./roles { Role }
 import ./rows/check_row { Check, CheckIndexes, CheckNumber }
+import ./rows/event_row { Event }
 import ./rows/line_row { Line, LineId }
+import ./rows/pallet_row { Label, Pallet, PalletIndexes }
 
 // A form shows the message that follows each `where`.
 pub type UserName = Text
@@ -17,6 +20,8 @@ pub type State {
   pub names: store.Table<Text, UserName> = store.Table(),
   pub lines: store.Table<LineId, Line> = store.Table(),
   pub checks: store.Table<CheckNumber, Check, store.InMemory, CheckIndexes> = store.Table(),
+  pub pallets: store.Table<Label, Pallet, store.InMemory, PalletIndexes> = store.Table(),
+  pub history: store.Table<(Label, Text), Event> = store.Table(),  // by pallet, and then in order
 }
 
 pub State is store.Tables
@@ -42,7 +47,7 @@ pub State is saved_state.Stored {
   // saved. state.tests breaks each one on purpose.
   fn rules(before: State, after: State, edit tx: saved_state.Tx) {
     // A new table won't compile until it's listed here.
-    State { names, lines, checks } = after
+    State { names, lines, checks, pallets, history } = after
     role = roles.with_rank(tx.role)
 
     only_own_name = names.all_changes(before.names, (member_id, _, _) => member_id == tx.user_id)
@@ -61,7 +66,42 @@ pub State is saved_state.Stored {
 
     // A passing check with a future time would close a period that should still be open.
     none_is_early = checks.all_new_values(before.checks, it => it.sampled_at, at => at <= tx.now)
+      and pallets.all_new_values(before.pallets, it => it.packing.ended, at => at <= tx.now)
     kept_times = tx.keeps_rule("nothing is logged for a time that hasn't come yet", none_is_early)
     proved require kept_times
+
+    is_recorded = pallets.all_changes(before.pallets, (label, _, pallet) => {
+      pallet is not none and history.count_under(label) > before.history.count_under(label)
+    })
+
+    kept_record =
+      tx.keeps_rule("a pallet is never removed, and its history has every change", is_recorded)
+    proved require kept_record
+
+    history_is_true = history.all_old_rows(before.history, _ => false)
+      and history.all_new_values(before.history, it => it.stamp.by, id => id == tx.user_id)
+    kept_history =
+      tx.keeps_rule("history is never rewritten, or put in someone else's name", history_is_true)
+    proved require kept_history
+
+    none_is_missing = pallets.all_changes(before.pallets, (label, _, pallet) => {
+      pallet is not some(saved) or risk.missing_holds_on(after, label, saved).is_empty()
+    })
+      and checks.all_changes(before.checks, (_, _, row) => {
+        row is not some(saved) or risk.missing_holds_near(after, saved).is_empty()
+      })
+
+    tx.guard_rule("a failure holds every pallet that overlaps its period", none_is_missing)
+
+    none_is_needless = pallets.all_changes(before.pallets, (_, old_pallet, new_pallet) => {
+      pallet = new_pallet else return true
+      pallet.holds.all((failure, hold) => {
+        hold is not :open
+          or old_pallet?.holds.get(failure) == :open
+          or (checks.get(failure) is some(row) and risk.is_at_risk(after, row, pallet.packing))
+      })
+    })
+
+    tx.guard_rule("a failure puts no hold on any other pallet", none_is_needless)
   }
 }

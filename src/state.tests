@@ -1,16 +1,40 @@
 // These tests break each rule in `State.rules` on purpose. The mutations never do, so nothing else
 // would notice if a rule were weakened or removed.
 import /share/moisture { Limits }
+import ./rows/pallet_row { Hold, Packing }
 import ./rows/stamp { Stamp }
 
 const noon = Moment.epoch() + 12h
 const limits = Limits { lowest: 11.00, highest: 12.50 }
 
+// Line 1 has one check, which failed and holds the pallet HELD. Line 2 has packed the pallet CLEAR.
 fn sample_state() -> State {
   var sample = State {}
   sample.lines.insert(1, Line { name: "Penne", travel_minutes: 120, limits })
   sample.checks.insert(1, failed_check())
+  sample.pallets.insert("HELD", held_pallet())
+  sample.pallets.insert("CLEAR", clear_pallet())
+  sample.history.insert(("HELD", "0"), logged_by("olga"))
   sample
+}
+
+fn clear_pallet() -> Pallet {
+  Pallet { packing: Packing { line: 2, product: "Penne", began: noon - 1h, ended: noon } }
+}
+
+fn held_pallet(hold: Hold = :open) -> Pallet {
+  var pallet = clear_pallet()
+  pallet.packing.line = 1
+  pallet.holds[1] = hold
+  pallet
+}
+
+fn logged_by(id: Str) -> Event { Event { change: :logged, stamp: Stamp { by: id, at: noon } } }
+
+// Saves a pallet with an entry in its history, and with none of a mutation's checks.
+fn force(edit db: State, label: Str, pallet: Pallet) {
+  db.pallets.put(label, pallet)
+  db.history.insert((label, "1"), logged_by("ann"))
 }
 
 fn failed_check() -> Check {
@@ -67,4 +91,40 @@ test "a check isn't logged for a time that hasn't come yet" {
     ..passed,
     sampled_at: noon + 1m,
   }))
+}
+
+test "a pallet isn't logged for a time that hasn't come yet" {
+  var pallet = clear_pallet()
+  expect is_allowed(:operator, db => force(edit db, "NEW", pallet))
+  pallet.packing.ended = noon + 1m
+  expect not is_allowed(:operator, db => force(edit db, "NEW", pallet))
+}
+
+test "a pallet is never removed, and its history has every change" {
+  expect not is_allowed(:operator, db => db.pallets.put("NEW", clear_pallet()))
+  expect not is_allowed(:quality, db => {
+    db.history.insert(("CLEAR", "1"), logged_by("ann"))
+    db.pallets.remove("CLEAR")
+  })
+}
+
+test "history is never rewritten, or put in someone else's name" {
+  expect not is_allowed(:quality, db => db.history.put(("HELD", "0"), logged_by("ann")))
+  expect not is_allowed(:quality, db => db.history.remove(("HELD", "0")))
+  expect not is_allowed(:quality, db => db.history.put(("HELD", "1"), logged_by("olga")))
+}
+
+test "a failure holds every pallet that overlaps its period, whichever is logged first" {
+  expect is_allowed(:operator, db => force(edit db, "NEW", held_pallet()))
+  expect not is_allowed(:operator, db => force(edit db, "NEW", Pallet {
+    ..held_pallet(),
+    holds: Map(),
+  }))
+
+  expect not is_allowed(:operator, db => db.checks.put(2, Check { ..failed_check(), line: 2 }))
+}
+
+test "a failure puts no hold on any other pallet" {
+  needless = Pallet { ..clear_pallet(), holds: held_pallet().holds }
+  expect not is_allowed(:quality, db => force(edit db, "CLEAR", needless))
 }

@@ -1,0 +1,13 @@
+// Placing holds. Nothing here lifts one, even if its period no longer reaches the pallet.
+import server/backend { Tx }
+import ./history
+import ./risk { MissingHold }
+import ./state { State }
+
+pub fn place(edit db: State, edit tx: Tx, missing: [MissingHold]) {
+  for hold in missing {
+    var pallet = db.pallets.get(hold.label) else panic("pallets are never removed")
+    pallet.holds[hold.failure] = :open
+    history.save(edit db, edit tx, hold.label, pallet, :held(hold.failure))
+  }
+}

@@ -1,0 +1,57 @@
+// Logging pallets.
+import calls
+import server/backend { Tx }
+import /share/pallet_label { TypedLabel }
+import ./access
+import ./entered_times
+import ./history
+import ./holds
+import ./risk
+import ./rows/line_row { LineId }
+import ./rows/pallet_row { Packing, Pallet, Product, longest_packing }
+import ./state { State }
+
+pub data LoggedPallet { label: Text, is_held: Bool }
+
+export mutation log(
+  edit db: State,
+  edit tx: Tx,
+  line_id: LineId,
+  label: TypedLabel,
+  product: Product,
+  began: Moment,
+  ended: Moment?,
+) -> LoggedPallet {
+  access.permit(tx, :log_pallets)
+  _ = access.line(db, line_id)
+  saved_label = pallet_label.normalized(label)
+  if db.pallets.has(saved_label) {
+    fail calls.invalid("{saved_label} has already been logged.", field: "label")
+  }
+
+  pallet = Pallet {
+    packing: packing_of(
+      line_id,
+      product,
+      entered_times.accept(tx, began, "began"),
+      entered_times.accept(tx, ended, "ended"),
+    ),
+  }
+
+  history.save(edit db, edit tx, saved_label, pallet, :logged)
+  missing = risk.missing_holds_on(db, saved_label, pallet)
+  holds.place(edit db, edit tx, missing)
+  LoggedPallet { label: saved_label, is_held: not missing.is_empty() }
+}
+
+fn packing_of(line: LineId, product: Product, began: Moment, ended: Moment) -> Packing {
+  if ended <= began {
+    fail calls.invalid("Packing has to end after it began.", field: "ended")
+  }
+
+  if ended - began > longest_packing {
+    fail calls.invalid("That's over 7 days of packing. Check the dates.", field: "began")
+  }
+
+  Packing { line, product, began, ended }
+}

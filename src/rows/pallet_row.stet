@@ -1,0 +1,63 @@
+// A pallet, and the holds on it.
+import server/store
+import ./check_row { CheckNumber }
+import ./line_row { LineId }
+
+pub type Label = Text
+
+pub type Product = Text
+  where not it.is_blank() and it.char_count() <= 80, "Enter a product of up to 80 characters."
+
+// This bounds how far a search for overlapping pallets has to look.
+pub const longest_packing = 24h * 7
+
+pub data Packing { line: LineId, product: Product, began: Moment, ended: Moment }
+  where began < ended and ended - began <= longest_packing
+
+pub type Place = in_stock | shipped | scrapped
+
+// `released_outside` is a release that was made while the pallet was outside the failure's period.
+// It says nothing about the pasta, so it doesn't count if the pallet comes back inside.
+pub type Hold = open | released | released_outside
+
+pub data Pallet {
+  packing: Packing,
+  place: Place = :in_stock,
+  holds: Map<CheckNumber, Hold> = Map(),  // by the check that failed
+}
+
+pub fn Pallet.is_held(self) -> Bool {
+  claim result == (any _, hold in @holds { hold is :open })
+
+  @holds.any((_, hold) => hold is :open)
+}
+
+// Whether this failure would have to put a hold on the pallet, if its period overlapped it.
+pub fn Pallet.lacks_hold(self, failure: CheckNumber) -> Bool {
+  @place is not :scrapped and @holds.get(failure) is none | some(:released_outside)
+}
+
+pub type Status = on_hold | to_recall | clear | shipped | scrapped
+
+pub fn Pallet.status(self) -> Status {
+  claim (result is :clear) == (@place is :in_stock and not @is_held())
+
+  status_of(@place, @is_held())
+}
+
+table status_of(place: Place, is_held: Bool) -> Status {
+  :in_stock | true  => :on_hold
+  :in_stock | false => :clear
+  :shipped  | true  => :to_recall
+  :shipped  | false => :shipped
+  :scrapped | _     => :scrapped
+}
+
+pub data PalletIndexes { ended: store.Index<(LineId, Moment)>, failure: store.Index<CheckNumber> }
+
+pub PalletIndexes is store.Indexes<Label, Pallet> {
+  fn add_keys(edit self, _label: Label, pallet: Pallet) {
+    @ended.add((pallet.packing.line, pallet.packing.ended))
+    for failure, _ in pallet.holds { @failure.add(failure) }
+  }
+}

@@ -1,12 +1,17 @@
 // The factory that the scenes take place in.
+import calls { Seen }
 import time
 import server/scenarios { TestClient }
 import /share/moisture { Limits, Moisture }
 import /share/pallet_label { TypedLabel }
+import /share/status { Status }
 import ./checks
+import ./decisions
 import ./lines { Setup }
 import ./pallets
 import ./people { invited }
+import ./standing { Standing }
+import ./stock
 
 // Olga is an operator, and Quinn is quality staff.
 pub data Factory { olga: TestClient, quinn: TestClient }
@@ -43,4 +48,37 @@ pub fn Factory.log_check(self, clock: Str, moisture: Moisture, line: Int = 1) ->
 pub fn Factory.log_pallet(self, label: Str, began: Str, ended: Str, line: Int = 1) -> Bool {
   typed = TypedLabel.of(label) else panic("not a label")
   @olga.send(Server.pallets.log(line, typed, "Penne", at(began), at(ended))).is_held
+}
+
+// Sets up a failure, check 2, whose period is packed from 04:00 to 06:00. It holds B and C, and
+// leaves A and D clear.
+pub fn factory_with_failure() -> Factory {
+  plant = open_factory()
+  _ = (
+    plant.log_check("02:00", good),
+    plant.log_check("03:00", wet),
+    plant.log_check("04:00", good),
+  )
+  _ = (plant.log_pallet("A", "03:00", "04:00"), plant.log_pallet("B", "04:00", "05:00"))
+  _ = (plant.log_pallet("C", "05:00", "06:00"), plant.log_pallet("D", "06:00", "07:00"))
+  plant
+}
+
+// The pallets as a screen would show them now.
+pub fn Factory.seen(self, labels: [Str]) -> Seen<List<Standing>> {
+  Seen.of(labels.map(label => @olga.send(Server.stock.one(label)).standing))
+}
+
+pub fn Factory.statuses(self, labels: [Str]) -> List<Status> {
+  @seen(labels).value.map(it => it.status)
+}
+
+pub fn Factory.ship(self, labels: [Str]) { @olga.send(Server.decisions.ship(@seen(labels), "")) }
+
+pub fn Factory.release(self, labels: [Str], failures: List<Int>) {
+  @quinn.send(Server.decisions.release(@seen(labels), failures, "Retested at 12.1%"))
+}
+
+pub fn Factory.scrap(self, labels: [Str]) {
+  @quinn.send(Server.decisions.scrap(@seen(labels), "Too wet"))
 }

@@ -4,10 +4,12 @@ import server/http
 import ./account
 import ./account_mail
 import ./checks
+import ./decisions
 import ./lines
 import ./pallets
 import ./people
 import ./reset
+import ./stock
 import ./state { database }
 
 pub fn config() -> http.Config {
@@ -20,10 +22,12 @@ pub fn config() -> http.Config {
 pub fn add(edit router: backend.Router) {
   account.add_routes(edit router)
   checks.add_routes(edit router)
+  decisions.add_routes(edit router)
   lines.add_routes(edit router)
   pallets.add_routes(edit router)
   people.add_routes(edit router)
   reset.add_routes(edit router)
+  stock.add_routes(edit router)
   backend.add_sign_out(edit router, database)
   router.background(() => account_mail.send_codes(database))
   router.background(() => account_mail.send_links(database))

@@ -3,6 +3,7 @@
 import server/members
 import server/saved_state
 import server/store
+import ./pallet_rules
 import ./risk
 import ./roles { Role }
 import ./rows/check_row { Check, CheckIndexes, CheckNumber }
@@ -83,6 +84,30 @@ pub State is saved_state.Stored {
     kept_history =
       tx.keeps_rule("history is never rewritten, or put in someone else's name", history_is_true)
     proved require kept_history
+
+    ships_clear = pallets.all_changes(before.pallets, (_, old_pallet, new_pallet) => {
+      new_pallet is not some(pallet) or pallet_rules.ships_only_when_clear(old_pallet, pallet)
+    })
+
+    kept_shipping = tx.keeps_rule("a pallet never ships while any hold remains", ships_clear)
+    proved require kept_shipping
+
+    holds_stay = pallets.all_changes(before.pallets, (_, old_pallet, new_pallet) => {
+      new_pallet is not some(pallet)
+        or pallet_rules.only_quality_lifts_holds(old_pallet, pallet, role)
+    })
+
+    kept_holds = tx.keeps_rule("only quality staff can lift a hold", holds_stay)
+    proved require kept_holds
+
+    moves_rightly = pallets.all_changes(before.pallets, (_, old_pallet, new_pallet) => {
+      new_pallet is not some(pallet)
+        or pallet_rules.is_moved_by_right_role(old_pallet, pallet, role)
+    })
+
+    kept_moves =
+      tx.keeps_rule("operators ship, quality staff scrap, and scrapping is final", moves_rightly)
+    proved require kept_moves
 
     none_is_missing = pallets.all_changes(before.pallets, (label, _, pallet) => {
       pallet is not some(saved) or risk.missing_holds_on(after, label, saved).is_empty()

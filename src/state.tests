@@ -7,13 +7,14 @@ import ./rows/stamp { Stamp }
 const noon = Moment.epoch() + 12h
 const limits = Limits { lowest: 11.00, highest: 12.50 }
 
-// Line 1 has one check, which failed and holds the pallet HELD. Line 2 has packed the pallet CLEAR.
+// Line 1 has one check, which failed and holds the pallet HELD. Line 2 has packed CLEAR and SCRAP.
 fn sample_state() -> State {
   var sample = State {}
   sample.lines.insert(1, Line { name: "Penne", travel_minutes: 120, limits })
   sample.checks.insert(1, failed_check())
   sample.pallets.insert("HELD", held_pallet())
   sample.pallets.insert("CLEAR", clear_pallet())
+  sample.pallets.insert("SCRAP", Pallet { ..clear_pallet(), place: :scrapped })
   sample.history.insert(("HELD", "0"), logged_by("olga"))
   sample
 }
@@ -127,4 +128,36 @@ test "a failure holds every pallet that overlaps its period, whichever is logged
 test "a failure puts no hold on any other pallet" {
   needless = Pallet { ..clear_pallet(), holds: held_pallet().holds }
   expect not is_allowed(:quality, db => force(edit db, "CLEAR", needless))
+}
+
+test "a pallet never ships while any hold remains" {
+  expect is_allowed(:operator, db => force(edit db, "CLEAR", Pallet {
+    ..clear_pallet(),
+    place: :shipped,
+  }))
+
+  shipped = Pallet { ..held_pallet(each(Hold.open, Hold.released)), place: :shipped }
+  expect broken_rule(:operator, db => force(edit db, each("HELD", "NEW"), shipped)) is some(rule)
+    and rule.contains("never ships")
+}
+
+test "only quality staff can lift a hold" {
+  expect is_allowed(:quality, db => force(edit db, "HELD", held_pallet(:released)))
+  role = each(Role.operator, Role.admin)
+  expect not is_allowed(role, db => force(edit db, each("HELD", "NEW"), held_pallet(:released)))
+
+  // This moves it to the other line, and drops the hold.
+  expect not is_allowed(role, db => force(edit db, "HELD", clear_pallet()))
+}
+
+test "operators ship, quality staff scrap, and scrapping is final" {
+  scrapped = Pallet { ..held_pallet(), place: :scrapped }
+  expect is_allowed(:quality, db => force(edit db, "HELD", scrapped))
+  expect not is_allowed(each(Role.operator, Role.admin), db => force(edit db, "HELD", scrapped))
+  expect not is_allowed(:quality, db => force(edit db, "CLEAR", Pallet {
+    ..clear_pallet(),
+    place: :shipped,
+  }))
+
+  expect not is_allowed(:quality, db => force(edit db, "SCRAP", clear_pallet()))
 }

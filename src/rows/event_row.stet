@@ -1,7 +1,13 @@
 // One entry in a pallet's history.
 import ./check_row { CheckNumber }
-import ./stamp { Stamp }
+import ./stamp { Note, Reason, Stamp }
 
-pub type Change = logged | held(CheckNumber)
+pub type Change =
+  | logged
+  | held(CheckNumber)
+  | released(CheckNumber, Reason)
+  | shipped(Note)
+  | scrapped(Reason)
+  | taken_back(Reason)
 
 pub data Event { change: Change, stamp: Stamp }

@@ -1,5 +1,6 @@
 // A pallet, and the holds on it.
 import server/store
+import /share/status { Status }
 import ./check_row { CheckNumber }
 import ./line_row { LineId }
 
@@ -37,7 +38,24 @@ pub fn Pallet.lacks_hold(self, failure: CheckNumber) -> Bool {
   @place is not :scrapped and @holds.get(failure) is none | some(:released_outside)
 }
 
-pub type Status = on_hold | to_recall | clear | shipped | scrapped
+// Returns whether it could ship.
+pub fn Pallet.ship(edit self) -> Bool {
+  claim result == (old @place is :in_stock and every _, hold in @holds { hold is not :open })
+  claim identical(self, if result { Pallet { ..old self, place: :shipped } } else { old self })
+
+  if @status() is not :clear { return false }
+  @place = :shipped
+  true
+}
+
+pub fn Pallet.release(edit self, failure: CheckNumber, is_outside: Bool) {
+  claim @holds.get(failure) != :open
+
+  // Releasing one failure's hold never lifts another's.
+  claim every other, hold in old @holds { other == failure or @holds.get(other) == hold }
+
+  @holds[failure] = if is_outside { :released_outside } else { :released }
+}
 
 pub fn Pallet.status(self) -> Status {
   claim (result is :clear) == (@place is :in_stock and not @is_held())

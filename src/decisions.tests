@@ -1,0 +1,159 @@
+import tasks
+import server/scenarios { anonymous, kill, start }
+import /share/status { Status }
+import ./account { signed_in }
+import ./checks
+import ./factory { at, factory_with_failure, good, wet }
+import ./main { play }
+import ./stock
+
+with scenarios
+
+test "a held pallet ships only once it's released, and a scrapped one never does" {
+  play(() => {
+    plant = factory_with_failure()
+    expect plant.ship(["A", "B"]) fails e
+      and e.message == "B is on hold, so it can't be shipped. Nothing was saved."
+    expect plant.statuses(["A", "B", "C", "D"]) == [:clear, :on_hold, :on_hold, :clear]
+
+    plant.release(["B"], [2])
+    plant.scrap(["C"])
+    plant.ship(["A", "B"])
+    expect plant.ship(["C"]) fails e and e.message.starts_with("C has been scrapped")
+    expect plant.release(["C"], [2]) fails e and e.message.starts_with("C has been scrapped")
+    expect plant.ship(["A"]) fails e and e.message.starts_with("A has shipped")
+    expect plant.statuses(["A", "B", "C", "D"]) == [:shipped, :shipped, :scrapped, :clear]
+  })
+}
+
+test "releasing one failure's hold leaves another's, and a new failure holds a pallet again" {
+  play(() => {
+    plant = factory_with_failure()
+    second = plant.log_check("03:30", wet)
+    plant.release(["B"], [2])
+    plant.release(["C"], [2, second])
+    expect plant.statuses(["B", "C"]) == [:on_hold, :clear]
+    _ = plant.log_check("03:45", wet)
+    expect plant.seen(["C"]).value[0].holds.map(hold => hold.failure) == [5]
+  })
+}
+
+test "a pass that's logged late shrinks the period, but lifts no hold" {
+  play(() => {
+    plant = factory_with_failure()
+    _ = plant.log_check("02:59", good)
+    _ = plant.log_pallet("E", "04:00", "04:59")
+    _ = plant.log_pallet("F", "05:30", "05:45")
+    _ = plant.log_check("03:30", good)
+    expect plant.statuses(["B", "C", "E", "F"]) == [:on_hold, :on_hold, :clear, :on_hold]
+    expect plant.seen(["C", "F"]).value.map(it => it.holds[0].is_outside) == [false, true]
+  })
+}
+
+test "a failure that's found after shipping marks the pallet for recall" {
+  play(() => {
+    plant = factory_with_failure()
+    plant.ship(["A", "D"])
+    early = plant.log_check("01:30", wet)
+    _ = plant.log_check("04:30", wet)
+    expect plant.statuses(["A", "D"]) == [:to_recall, :to_recall]
+    expect plant.scrap(["D"]) fails e and e.message.starts_with("D has shipped")
+
+    plant.release(["A"], [early])
+    plant.quinn.send(Server.decisions.take_back(plant.seen(["D"]), "Recalled"))
+    expect plant.statuses(["A", "D"]) == [:shipped, :on_hold]
+  })
+}
+
+test "an old screen can't ship a pallet that's now held, or release one with a new hold" {
+  play(() => {
+    plant = factory_with_failure()
+    (clear, held) = (plant.seen(["D"]), plant.seen(["B"]))
+    _ = (plant.log_check("04:30", wet), plant.log_check("03:30", wet))
+    expect plant.olga.send(Server.decisions.ship(clear, "")) fails e
+      and e.message == "D has changed since you saw it. It is on hold, and nothing was saved."
+    expect plant.quinn.send(Server.decisions.release(held, [2], "Fine")) fails e
+      and e.code == "changed_elsewhere"
+    expect plant.quinn.send(Server.decisions.scrap(held, "Wet")) fails e
+      and e.code == "changed_elsewhere"
+  })
+}
+
+test "saying that a held pallet is clear doesn't ship it" {
+  play(() => {
+    plant = factory_with_failure()
+    forged = Standing { ..plant.seen(["B"]).value[0], status: :clear, holds: [] }
+    expect plant.olga.send(Server.decisions.ship(Seen.of([forged]), "")) fails _
+    expect plant.statuses(["B"]) == [:on_hold]
+  })
+}
+
+test "only quality staff release, scrap or take back, and only operators ship" {
+  play(() => {
+    plant = factory_with_failure()
+    plant.ship(["A"])
+    (admin, held) = (signed_in("admin"), plant.seen(["B"]))
+    for other in [copy plant.olga, copy admin] {
+      expect other.send(Server.decisions.release(held, [2], "Fine")) fails e
+        and e.message == "Only quality staff can lift a hold."
+      expect other.send(Server.decisions.scrap(held, "Wet")) fails e and e.kind is :forbidden
+      expect other.send(Server.decisions.take_back(plant.seen(["A"]), "Oops")) fails e
+        and e.kind is :forbidden
+    }
+
+    ship = Server.decisions.ship(plant.seen(["D"]), "")
+    for other in [copy plant.quinn, admin] {
+      expect other.send(ship) fails e and e.kind is :forbidden
+    }
+
+    expect anonymous().send(ship) fails e and e.kind is :signed_out
+    expect anonymous().send(Server.stock.one("A")) fails e and e.kind is :signed_out
+  })
+}
+
+test "if a failure is logged as a pallet ships, the pallet is held either way" {
+  play(() => {
+    simulate(only: [], () => {
+      plant = factory_with_failure()
+      ship = Server.decisions.ship(plant.seen(["D"]), "")
+      replies = tasks.map_index(2, i => match i {
+        0 => plant.olga.post_call(ship)
+        else => plant.quinn.post_call(Server.checks.log(1, wet, at("04:30"), ""))
+      })
+
+      expected: Status = if replies[0].status() == 200 { :to_recall } else { :on_hold }
+      expect plant.statuses(["D"]) == [expected]
+    })
+  })
+}
+
+test "of a release and a scrapping at the same time, just one is saved" {
+  play(() => {
+    simulate(only: [], () => {
+      plant = factory_with_failure()
+      held = plant.seen(["B", "C"])
+      replies = tasks.map_index(2, i => match i {
+        0 => plant.quinn.post_call(Server.decisions.release(held, [2], "Fine"))
+        else => plant.quinn.post_call(Server.decisions.scrap(held, "Wet"))
+      })
+
+      expect replies.count(reply => reply.status() == 200) == 1
+      expected: Status = if replies[0].status() == 200 { :clear } else { :scrapped }
+      expect plant.statuses(["B", "C"]) == [expected, expected]
+    })
+  })
+}
+
+test "a failure and its holds are saved once, through crashes and a restart" {
+  play(() => {
+    plant = factory_with_failure()
+    same_call = plant.olga.with_header("idempotency-key", "one-check")
+    failure = Server.checks.log(1, wet, at("04:30"), "")
+    _ = simulate(() => same_call.post_call(failure))
+    expect same_call.send(failure).number == 4
+    kill()
+    start([])
+    expect plant.statuses(["A", "B", "C", "D"]) == [:clear, :on_hold, :on_hold, :on_hold]
+    expect plant.seen(["D"]).value[0].holds.size == 1
+  })
+}

@@ -1,0 +1,44 @@
+// What a decision about a pallet rests on. The page sends it back with the decision, which is
+// refused if any of it has changed.
+import calls { Seen }
+import /share/status { Status }
+import ./access
+import ./history
+import ./risk
+import ./rows/check_row { CheckNumber }
+import ./rows/pallet_row { Pallet }
+import ./state { State }
+
+// `is_outside` says that the failure's period no longer reaches the pallet.
+pub data OpenHold { key failure: CheckNumber, is_outside: Bool }
+
+pub data Standing { key label: Text, revision: Int, status: Status, holds: List<OpenHold> }
+
+pub fn of(db: State, label: Str, pallet: Pallet) -> Standing {
+  failures = pallet.holds.keys().filter(failure => pallet.holds.get(failure) == :open).sorted()
+  Standing {
+    label,
+    revision: history.revision(db, label),
+    status: pallet.status(),
+    holds: failures.map(failure => OpenHold {
+      failure,
+      is_outside: is_outside(db, failure, pallet),
+    }),
+  }
+}
+
+pub fn is_outside(db: State, failure: CheckNumber, pallet: Pallet) -> Bool {
+  row = db.checks.get(failure) else panic("checks are never removed")
+  not risk.is_at_risk(db, row, pallet.packing)
+}
+
+// Returns the pallets' labels, if all of them are still as the person saw them.
+pub fn unchanged_labels(db: State, seen: Seen<List<Standing>>) -> List<Text> {
+  current = seen.value.map(it => of(db, it.label, access.pallet(db, it.label)))
+  if current.first_where(it => not seen.value.has(it)) is some(changed) {
+    why = "{changed.label} has changed since you saw it. It {changed.status.phrase}, and nothing was saved."
+    seen.check_unchanged(current, message: why)
+  }
+
+  current.map(it => it.label)
+}

@@ -3,6 +3,7 @@
 import calls
 import server/backend { Tx }
 import ./roles { Role }
+import ./rows/check_row { Check, CheckNumber }
 import ./rows/line_row { Line, LineId }
 import ./rows/pallet_row { Pallet }
 import ./state { State }
@@ -11,6 +12,8 @@ pub type Action =
   | log_checks
   | log_pallets
   | log_old_times
+  | correct_pallets
+  | void_checks
   | ship
   | release
   | scrap
@@ -20,23 +23,26 @@ pub type Action =
 
 // A higher rank doesn't include a lower one, so an admin can't lift a hold.
 table may(role: Role, action: Action) -> Bool {
-  :operator          | :log_checks or :log_pallets or :ship => true
-  :quality           | :log_checks or :log_old_times        => true
-  :quality           | :release or :scrap or :take_back     => true
-  :quality or :admin | :set_up_lines or :manage_people      => true
-  _                  | _                                    => false
+  :operator             | :log_checks or :log_pallets or :ship => true
+  :operator or :quality | :correct_pallets                     => true
+  :quality              | :log_checks or :void_checks or :log_old_times => true
+  :quality              | :release or :scrap or :take_back     => true
+  :quality or :admin    | :set_up_lines or :manage_people      => true
+  _                     | _                                    => false
 }
 
 table refusal(action: Action) -> Str {
-  :log_checks    => "Only operators and quality staff can log a check."
-  :log_pallets   => "Only operators can log a pallet."
-  :log_old_times => "That's over 14 days ago. Check the date, or ask quality staff to enter it."
-  :ship          => "Only operators can mark a pallet as shipped."
-  :release       => "Only quality staff can lift a hold."
-  :scrap         => "Only quality staff can scrap a pallet."
-  :take_back     => "Only quality staff can take a shipped pallet back into stock."
-  :set_up_lines  => "Only quality staff and admins can set up a line."
-  :manage_people => "Only quality staff and admins can manage people."
+  :log_checks      => "Only operators and quality staff can log a check."
+  :log_pallets     => "Only operators can log a pallet."
+  :log_old_times   => "That's over 14 days ago. Check the date, or ask quality staff to enter it."
+  :correct_pallets => "Only operators and quality staff can correct a pallet."
+  :void_checks     => "Only quality staff can void a check."
+  :ship            => "Only operators can mark a pallet as shipped."
+  :release         => "Only quality staff can lift a hold."
+  :scrap           => "Only quality staff can scrap a pallet."
+  :take_back       => "Only quality staff can take a shipped pallet back into stock."
+  :set_up_lines    => "Only quality staff and admins can set up a line."
+  :manage_people   => "Only quality staff and admins can manage people."
 }
 
 // The page asks for this, so that it offers just what the server would allow.
@@ -48,6 +54,10 @@ pub fn permit(tx: Tx, action: Action) {
 
 pub fn line(db: State, id: LineId) -> Line {
   db.lines.get(id) else fail calls.not_found("There's no such line.")
+}
+
+pub fn check(db: State, number: CheckNumber) -> Check {
+  db.checks.get(number) else fail calls.not_found("There's no such check.")
 }
 
 pub fn pallet(db: State, label: Str) -> Pallet {

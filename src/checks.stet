@@ -36,5 +36,5 @@ export mutation log(
   db.checks.insert(number, row)
   missing = risk.missing_holds_near(db, row)
   holds.place(edit db, edit tx, missing)
-  LoggedCheck { number, passed: row.passed(), new_holds: missing.size }
+  LoggedCheck { number, passed: row.verdict() is :passed, new_holds: missing.size }
 }

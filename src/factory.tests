@@ -6,6 +6,7 @@ import /share/moisture { Limits, Moisture }
 import /share/pallet_label { TypedLabel }
 import /share/status { Status }
 import ./checks
+import ./corrections
 import ./decisions
 import ./lines { Setup }
 import ./pallets
@@ -81,4 +82,9 @@ pub fn Factory.release(self, labels: [Str], failures: List<Int>) {
 
 pub fn Factory.scrap(self, labels: [Str]) {
   @quinn.send(Server.decisions.scrap(@seen(labels), "Too wet"))
+}
+
+// Returns how many holds that placed.
+pub fn Factory.void_check(self, number: Int) -> Int {
+  @quinn.send(Server.corrections.void_check(number, "Wrong sample"))
 }

@@ -44,7 +44,7 @@ export mutation log(
   LoggedPallet { label: saved_label, is_held: not missing.is_empty() }
 }
 
-fn packing_of(line: LineId, product: Product, began: Moment, ended: Moment) -> Packing {
+pub fn packing_of(line: LineId, product: Product, began: Moment, ended: Moment) -> Packing {
   if ended <= began {
     fail calls.invalid("Packing has to end after it began.", field: "ended")
   }

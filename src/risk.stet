@@ -30,7 +30,7 @@ pub fn packed_period(db: State, failure: Check) -> Period {
 }
 
 pub fn is_at_risk(db: State, failure: Check, packing: Packing) -> Bool {
-  not failure.passed()
+  failure.verdict() is :failed
     and failure.line == packing.line
     and packed_period(db, failure).overlaps(packing.began, packing.ended)
 }

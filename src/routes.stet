@@ -4,6 +4,7 @@ import server/http
 import ./account
 import ./account_mail
 import ./checks
+import ./corrections
 import ./decisions
 import ./lines
 import ./pallets
@@ -22,6 +23,7 @@ pub fn config() -> http.Config {
 pub fn add(edit router: backend.Router) {
   account.add_routes(edit router)
   checks.add_routes(edit router)
+  corrections.add_routes(edit router)
   decisions.add_routes(edit router)
   lines.add_routes(edit router)
   pallets.add_routes(edit router)

@@ -61,8 +61,14 @@ pub State is saved_state.Stored {
       tx.keeps_rule("an operator can't set up a line, and nobody removes one", lines_are_kept)
     proved require kept_lines
 
-    checks_are_kept = checks.all_old_rows(before.checks, _ => false)
-    kept_checks = tx.keeps_rule("a check is never changed or removed", checks_are_kept)
+    checks_are_kept = checks.all_changes(before.checks, (_, old_row, new_row) => {
+      row = new_row else return false
+      earlier = old_row else return row.voided is none
+      role is :quality and earlier == Check { ..row, voided: none }
+    })
+
+    kept_checks =
+      tx.keeps_rule("a check never changes, except that quality staff may void it", checks_are_kept)
     proved require kept_checks
 
     // A passing check with a future time would close a period that should still be open.

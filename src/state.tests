@@ -1,6 +1,7 @@
 // These tests break each rule in `State.rules` on purpose. The mutations never do, so nothing else
 // would notice if a rule were weakened or removed.
 import /share/moisture { Limits }
+import ./rows/check_row { Voiding }
 import ./rows/pallet_row { Hold, Packing }
 import ./rows/stamp { Stamp }
 
@@ -76,7 +77,14 @@ test "an operator can't set up a line, and nobody removes one" {
   expect not is_allowed(:admin, db => db.lines.remove(1))
 }
 
-test "a check is never changed or removed" {
+test "a check never changes, except that quality staff may void it" {
+  voided = Check {
+    ..failed_check(),
+    voided: Voiding { reason: "Typo", stamp: Stamp { by: "ann", at: noon } },
+  }
+
+  expect is_allowed(:quality, db => db.checks.put(1, voided))
+  expect not is_allowed(each(Role.operator, Role.admin), db => db.checks.put(1, voided))
   expect not is_allowed(:quality, db => db.checks.put(1, Check {
     ..failed_check(),
     moisture: 12.00,

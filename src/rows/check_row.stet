@@ -3,7 +3,7 @@ import server/store
 import /share/moisture { Limits, Moisture }
 import /share/travel { TravelMinutes }
 import ./line_row { LineId }
-import ./stamp { Note, Stamp }
+import ./stamp { Note, Reason, Stamp }
 
 pub type CheckNumber = Int
 
@@ -17,12 +17,20 @@ pub data Check {
   limits: Limits,
   travel_minutes: TravelMinutes,
   logged: Stamp,
+  voided: Voiding? = none,
 }
 
-pub fn Check.passed(self) -> Bool {
-  claim result == (@limits.lowest <= @moisture <= @limits.highest)
+// A check that was entered by mistake stays on record, and neither passes nor fails.
+pub data Voiding { reason: Reason, stamp: Stamp }
 
-  @limits.allow(@moisture)
+pub type Verdict = passed | failed | voided
+
+pub fn Check.verdict(self) -> Verdict {
+  claim (result is :voided) == (@voided is not none)
+  claim (result is :passed) == (@voided is none and @limits.lowest <= @moisture <= @limits.highest)
+
+  if @voided is not none { return :voided }
+  if @limits.allow(@moisture) { :passed } else { :failed }
 }
 
 pub fn Check.travel(self) -> Duration { 1m * @travel_minutes }
@@ -35,10 +43,10 @@ pub data CheckIndexes {
 
 pub CheckIndexes is store.Indexes<CheckNumber, Check> {
   fn add_keys(edit self, _number: CheckNumber, row: Check) {
-    if row.passed() {
-      @passes.add((row.line, row.sampled_at))
-    } else {
-      @failures.add((row.line, row.sampled_at))
+    match row.verdict() {
+      :passed => @passes.add((row.line, row.sampled_at))
+      :failed => @failures.add((row.line, row.sampled_at))
+      :voided => {}
     }
   }
 }

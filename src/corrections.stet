@@ -1,0 +1,81 @@
+// Putting mistakes right. A correction places any holds that it calls for, and lifts none.
+import calls { Edit }
+import server/backend { Tx }
+import ./access
+import ./entered_times
+import ./history
+import ./holds
+import ./pallets
+import ./risk
+import ./rows/check_row { CheckNumber, Voiding }
+import ./rows/line_row { LineId }
+import ./rows/pallet_row { Packing, Product }
+import ./rows/stamp { Reason, Stamp }
+import ./state { State }
+
+// What can be corrected about a pallet, as a form has it.
+pub data Details { line_id: LineId, product: Product, began: Moment, ended: Moment }
+
+pub fn details_of(packing: Packing) -> Details {
+  Details {
+    line_id: packing.line,
+    product: packing.product,
+    began: packing.began,
+    ended: packing.ended,
+  }
+}
+
+export mutation correct_pallet(
+  edit db: State,
+  edit tx: Tx,
+  label: Text,
+  change: Edit<Details>,
+) -> Details {
+  access.permit(tx, :correct_pallets)
+  var pallet = access.pallet(db, label)
+  was = copy pallet.packing
+  typed = change.over(details_of(was))
+  _ = access.line(db, typed.line_id)
+  pallet.packing = pallets.packing_of(
+    typed.line_id,
+    typed.product,
+    if typed.began == was.began {
+      was.began
+    } else {
+      entered_times.accept(tx, typed.began, "began")
+    },
+    if typed.ended == was.ended {
+      was.ended
+    } else {
+      entered_times.accept(tx, typed.ended, "ended")
+    },
+  )
+
+  if pallet.packing != was {
+    history.save(edit db, edit tx, label, pallet, :corrected(was))
+    holds.place(edit db, edit tx, risk.missing_holds_on(db, label, pallet))
+  }
+
+  details_of(pallet.packing)
+}
+
+// A voided check no longer counts, so voiding a pass widens the periods that it bounded. Returns
+// how many holds that placed.
+export mutation void_check(
+  edit db: State,
+  edit tx: Tx,
+  number: CheckNumber,
+  reason: Reason,
+) -> Int {
+  access.permit(tx, :void_checks)
+  var row = access.check(db, number)
+  if row.voided is not none {
+    fail calls.invalid("Check {number} has already been voided.")
+  }
+
+  row.voided = Voiding { reason, stamp: Stamp { by: tx.user_id, at: tx.now } }
+  db.checks.put(number, row)
+  missing = risk.missing_holds_near(db, row)
+  holds.place(edit db, edit tx, missing)
+  missing.size
+}

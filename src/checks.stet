@@ -35,6 +35,6 @@ export mutation log(
   number = db.checks.size() + 1  // Checks are never removed, so this is free.
   db.checks.insert(number, row)
   missing = risk.missing_holds_near(db, row)
-  holds.place(edit db, edit tx, missing)
+  holds.place(edit db, tx, missing)
   LoggedCheck { number, passed: row.verdict() is :passed, new_holds: missing.size }
 }

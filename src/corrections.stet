@@ -52,8 +52,8 @@ export mutation correct_pallet(
   )
 
   if pallet.packing != was {
-    history.save(edit db, edit tx, label, pallet, :corrected(was))
-    holds.place(edit db, edit tx, risk.missing_holds_on(db, label, pallet))
+    history.save(edit db, tx, label, pallet, :corrected(was))
+    holds.place(edit db, tx, risk.missing_holds_on(db, label, pallet))
   }
 
   details_of(pallet.packing)
@@ -76,6 +76,6 @@ export mutation void_check(
   row.voided = Voiding { reason, stamp: Stamp { by: tx.user_id, at: tx.now } }
   db.checks.put(number, row)
   missing = risk.missing_holds_near(db, row)
-  holds.place(edit db, edit tx, missing)
+  holds.place(edit db, tx, missing)
   missing.size
 }

@@ -15,7 +15,7 @@ export mutation ship(edit db: State, edit tx: Tx, seen: Seen<List<Standing>>, no
   for label in standing.unchanged_labels(db, seen) {
     var pallet = access.pallet(db, label)
     if not pallet.ship() { refuse(label, pallet, "shipped") }
-    history.save(edit db, edit tx, label, pallet, :shipped(note))
+    history.save(edit db, tx, label, pallet, :shipped(note))
   }
 }
 
@@ -38,7 +38,7 @@ export mutation release(
     for failure in failures {
       if pallet.holds.get(failure) != :open { continue }
       pallet.release(failure, is_outside: standing.is_outside(db, failure, pallet))
-      history.save(edit db, edit tx, label, pallet, :released(failure, reason))
+      history.save(edit db, tx, label, pallet, :released(failure, reason))
     }
   }
 }
@@ -49,7 +49,7 @@ export mutation scrap(edit db: State, edit tx: Tx, seen: Seen<List<Standing>>, r
     var pallet = access.pallet(db, label)
     if pallet.place is not :in_stock { refuse(label, pallet, "scrapped") }
     pallet.place = :scrapped
-    history.save(edit db, edit tx, label, pallet, :scrapped(reason))
+    history.save(edit db, tx, label, pallet, :scrapped(reason))
   }
 }
 
@@ -60,7 +60,7 @@ export mutation take_back(edit db: State, edit tx: Tx, seen: Seen<List<Standing>
     var pallet = access.pallet(db, label)
     if pallet.place is not :shipped { refuse(label, pallet, "taken back") }
     pallet.place = :in_stock
-    history.save(edit db, edit tx, label, pallet, :taken_back(reason))
+    history.save(edit db, tx, label, pallet, :taken_back(reason))
   }
 }
 

@@ -5,9 +5,9 @@ import ./rows/pallet_row { Pallet }
 import ./rows/stamp { Stamp }
 import ./state { State }
 
-pub fn save(edit db: State, edit tx: Tx, label: Str, take pallet: Pallet, take change: Change) {
+pub fn save(edit db: State, tx: Tx, label: Str, take pallet: Pallet, take change: Change) {
   db.pallets.put(label, pallet)
-  db.history.insert((label, tx.new_id()), Event {
+  db.history.insert((label, revision(db, label) + 1), Event {
     change,
     stamp: Stamp { by: tx.user_id, at: tx.now },
   })

@@ -4,10 +4,10 @@ import ./history
 import ./risk { MissingHold }
 import ./state { State }
 
-pub fn place(edit db: State, edit tx: Tx, missing: [MissingHold]) {
+pub fn place(edit db: State, tx: Tx, missing: [MissingHold]) {
   for hold in missing {
     var pallet = db.pallets.get(hold.label) else panic("pallets are never removed")
     pallet.holds[hold.failure] = :open
-    history.save(edit db, edit tx, hold.label, pallet, :held(hold.failure))
+    history.save(edit db, tx, hold.label, pallet, :held(hold.failure))
   }
 }

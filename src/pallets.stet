@@ -38,9 +38,9 @@ export mutation log(
     ),
   }
 
-  history.save(edit db, edit tx, saved_label, pallet, :logged)
+  history.save(edit db, tx, saved_label, pallet, :logged)
   missing = risk.missing_holds_on(db, saved_label, pallet)
-  holds.place(edit db, edit tx, missing)
+  holds.place(edit db, tx, missing)
   LoggedPallet { label: saved_label, is_held: not missing.is_empty() }
 }
 

@@ -22,7 +22,7 @@ pub type State {
   pub lines: store.Table<LineId, Line> = store.Table(),
   pub checks: store.Table<CheckNumber, Check, store.InMemory, CheckIndexes> = store.Table(),
   pub pallets: store.Table<Label, Pallet, store.InMemory, PalletIndexes> = store.Table(),
-  pub history: store.Table<(Label, Text), Event> = store.Table(),  // by pallet, and then in order
+  pub history: store.Table<(Label, Int), Event> = store.Table(),  // by pallet and revision
 }
 
 pub State is store.Tables

@@ -16,7 +16,7 @@ fn sample_state() -> State {
   sample.pallets.insert("HELD", held_pallet())
   sample.pallets.insert("CLEAR", clear_pallet())
   sample.pallets.insert("SCRAP", Pallet { ..clear_pallet(), place: :scrapped })
-  sample.history.insert(("HELD", "0"), logged_by("olga"))
+  sample.history.insert(("HELD", 0), logged_by("olga"))
   sample
 }
 
@@ -36,7 +36,7 @@ fn logged_by(id: Str) -> Event { Event { change: :logged, stamp: Stamp { by: id,
 // Saves a pallet with an entry in its history, and with none of a mutation's checks.
 fn force(edit db: State, label: Str, pallet: Pallet) {
   db.pallets.put(label, pallet)
-  db.history.insert((label, "1"), logged_by("ann"))
+  db.history.insert((label, 1), logged_by("ann"))
 }
 
 fn failed_check() -> Check {
@@ -112,15 +112,15 @@ test "a pallet isn't logged for a time that hasn't come yet" {
 test "a pallet is never removed, and its history has every change" {
   expect not is_allowed(:operator, db => db.pallets.put("NEW", clear_pallet()))
   expect not is_allowed(:quality, db => {
-    db.history.insert(("CLEAR", "1"), logged_by("ann"))
+    db.history.insert(("CLEAR", 1), logged_by("ann"))
     db.pallets.remove("CLEAR")
   })
 }
 
 test "history is never rewritten, or put in someone else's name" {
-  expect not is_allowed(:quality, db => db.history.put(("HELD", "0"), logged_by("ann")))
-  expect not is_allowed(:quality, db => db.history.remove(("HELD", "0")))
-  expect not is_allowed(:quality, db => db.history.put(("HELD", "1"), logged_by("olga")))
+  expect not is_allowed(:quality, db => db.history.put(("HELD", 0), logged_by("ann")))
+  expect not is_allowed(:quality, db => db.history.remove(("HELD", 0)))
+  expect not is_allowed(:quality, db => db.history.put(("HELD", 1), logged_by("olga")))
 }
 
 test "a failure holds every pallet that overlaps its period, whichever is logged first" {

@@ -17,3 +17,21 @@ fieldset[name=code] { display: contents }
 .short-form { max-width: 30rem }
 .hint { display: block; margin-top: .25rem }
 .pair { display: grid; grid-template-columns: repeat(auto-fit, minmax(12rem, 1fr)); gap: 1rem }
+
+/* Each status has one color, which its badges and the timeline share. */
+:root {
+  --hold: light-dark(#c92a2a, #ff7b72);
+  --recall: light-dark(#7b2fbf, #cfa3ff);
+  --clear: light-dark(#22773f, #62cf87);
+  --shipped: light-dark(#3d6494, #8fb4e3);
+}
+
+[data-status=on_hold] { --tone: var(--hold) }
+[data-status=to_recall] { --tone: var(--recall) }
+[data-status=clear] { --tone: var(--clear) }
+[data-status=shipped] { --tone: var(--shipped) }
+[data-status=scrapped] { --tone: var(--muted-foreground) }
+
+.pallet-status { color: var(--tone); background: color-mix(in srgb, var(--tone) 13%, var(--background)); border-color: transparent }
+.pallet-status:is([data-status=on_hold], [data-status=to_recall]) { color: var(--background); background: var(--tone) }
+.pallet-label { font-weight: 600; font-variant-numeric: tabular-nums; color: inherit }

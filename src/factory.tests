@@ -1,5 +1,6 @@
 // The factory that the scenes take place in.
 import calls { Seen }
+import test_tabs { BrowserTab, css }
 import time
 import server/scenarios { TestClient }
 import /share/moisture { Limits, Moisture }
@@ -87,4 +88,9 @@ pub fn Factory.scrap(self, labels: [Str]) {
 // Returns how many holds that placed.
 pub fn Factory.void_check(self, number: Int) -> Int {
   @quinn.send(Server.corrections.void_check(number, "Wrong sample"))
+}
+
+// The texts in a column of the table, counting from 1.
+pub fn column(tab: BrowserTab, number: Int) -> List<Text> {
+  tab.texts(css("tbody tr > :nth-child({number})"))
 }

@@ -37,7 +37,7 @@ pub fn is_at_risk(db: State, failure: Check, packing: Packing) -> Bool {
 
 // The line's pallets that overlap a period, in the order that they were finished.
 pub fn pallets_in(db: State, line: LineId, period: Period) -> List<(Label, Pallet)> {
-  var walk = db.pallets.all_by(it => it.ended).under(line)
+  var walk = db.pallets.all_by(it => it.line).under(line)
   if period.from is some(from) { walk = walk.after((line, from)) }
   if period.until is some(until) { walk = walk.before((line, until + longest_packing)) }
   walk.to_list()

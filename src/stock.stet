@@ -1,10 +1,14 @@
 // Looking up pallets.
+import fields
+import text_search
+import extra/data_table { Query, ServerPage }
 import server/backend { User }
 import /share/pallet_label
+import /share/status { Status }
 import ./access
 import ./risk
 import ./rows/line_row { LineId }
-import ./rows/pallet_row { Pallet }
+import ./rows/pallet_row { Label, Pallet }
 import ./standing { Standing }
 import ./state { State }
 
@@ -19,6 +23,8 @@ pub data ShownPallet {
   // It's clear, but no check has passed since its pasta was sampled, so a failure may yet hold it.
   is_unchecked: Bool,
 }
+
+pub ShownPallet is fields.Fields
 
 pub fn shown(db: State, label: Str, pallet: Pallet) -> ShownPallet {
   packing = pallet.packing
@@ -41,3 +47,48 @@ export query one(_user: User, db: State, label: Text) -> ShownPallet {
   saved_label = pallet_label.normalized(label)
   shown(db, saved_label, access.pallet(db, saved_label))
 }
+
+pub data Count { key status: Status, pallets: Int }
+
+pub fn count(db: State, status: Status) -> Int {
+  db.pallets.all_by(it => it.status).under(Int(status)).count()
+}
+
+export query counts(_user: User, db: State) -> List<Count> {
+  Status.all.map(status => Count { status, pallets: count(db, status) })
+}
+
+// Gives the newest pallets first, unless the query sorts them another way.
+export query list(
+  _user: User,
+  db: State,
+  status: Status?,
+  query: Query,
+) -> ServerPage<ShownPallet> {
+  var labels = match status {
+    some(wanted) => db.pallets.all_by(it => it.status).under(Int(wanted)).keys()
+    none => db.pallets.all_by(it => it.ended).keys()
+  }
+
+  (words, line_ids) = (query.search_words(), query.filter_values("line"))
+  if query.is_filtered() {
+    labels.retain(label => matches(label, saved(db, label), words, line_ids))
+  }
+
+  order = query.order("-ended")
+  if order.field == "label" { labels.sort() }
+  if order.is_descending { labels.reverse() }
+  page = query.page_of(labels)
+  ServerPage {
+    rows: page.rows.map(label => shown(db, label, saved(db, label))),
+    total: page.total,
+    query,
+  }
+}
+
+fn matches(label: Str, pallet: Pallet, words: [Text], line_ids: [Text]) -> Bool {
+  (line_ids.is_empty() or line_ids.has("{pallet.packing.line}"))
+    and words.all(word => text_search.contains("{label} {pallet.packing.product}", word))
+}
+
+fn saved(db: State, label: Label) -> Pallet { db.pallets.get(label) else panic("it's in an index") }

@@ -32,6 +32,9 @@ pub view Shell(children: view()) in Layout {
       <a class="brand" href="/"><Icon name={icons.wheat}/>"Hold and Release"</a>
       <nav>
         <a href="/" aria-current={current_at("")}><Icon name={icons.factory}/>"Lines"</a>
+        <a href="/pallets" aria-current={current_at("pallets")}>
+          <Icon name={icons.package}/>"Pallets"
+        </a>
         if @me.may.has(:manage_people) {
           <a href="/people" aria-current={current_at("people")}>
             <Icon name={icons.users}/>"People"

@@ -71,11 +71,20 @@ table status_of(place: Place, is_held: Bool) -> Status {
   :scrapped | _     => :scrapped
 }
 
-pub data PalletIndexes { ended: store.Index<(LineId, Moment)>, failure: store.Index<CheckNumber> }
+// The Moment in each key is when the pallet's packing ended.
+pub data PalletIndexes {
+  ended: store.Index<Moment>,
+  line: store.Index<(LineId, Moment)>,
+  status: store.Index<(Int, Moment)>,
+  failure: store.Index<CheckNumber>,
+}
 
 pub PalletIndexes is store.Indexes<Label, Pallet> {
   fn add_keys(edit self, _label: Label, pallet: Pallet) {
-    @ended.add((pallet.packing.line, pallet.packing.ended))
+    ended = pallet.packing.ended
+    @ended.add(ended)
+    @line.add((pallet.packing.line, ended))
+    @status.add((Int(pallet.status()), ended))
     for failure, _ in pallet.holds { @failure.add(failure) }
   }
 }

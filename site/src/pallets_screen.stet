@@ -1,0 +1,93 @@
+// Every pallet, by its status.
+import extra/data_table { FilterOption, Query }
+import widgets/tabs
+import /share/status { Status }
+import ../../src/lines
+import ../../src/stock { Count }
+import ./layout { Shell }
+import ./pallet_table { PalletCell }
+
+view PalletsScreen(
+  edit status: Status? = none,
+  edit search: Text = "",
+  edit filter: Text = "",
+  edit sort: Text = "",
+  edit page: Int = 1,
+  edit page_size: Int = 25,
+) at "/pallets" in Shell {
+  live all_lines = await Server.lines.list()
+  live counts = await Server.stock.counts()
+  live found = await Server.stock.list(@status, Query {
+    search: @search,
+    filter: @filter,
+    sort: @sort,
+    page: @page,
+    page_size: @page_size,
+  })
+
+  live query = Query {
+    search: @search,
+    filter: @filter,
+    sort: @sort,
+    page: @page,
+    page_size: @page_size,
+  }
+
+  live columns = pallet_table.columns(@all_lines.map(it => FilterOption {
+    value: "{it.id}",
+    label: it.setup.name,
+  }))
+
+  live table = data_table.table(
+    @found.rows,
+    pallet => pallet.label,
+    @columns,
+    @query,
+    default_sort: "-ended",
+    server_total: @found.total,
+    is_loading: @found.query != @query,
+    on.query: (@search, @filter, @sort, @page, @page_size) = value.parts(),
+  )
+
+  <title>"Pallets"</title>
+  <h1>"Pallets"</h1>
+  <StatusTabs
+    counts={@counts}
+    selected={@status}
+    on.select={
+      @status = value
+      @page = 1
+    }
+  />
+  <tabs.Panel id="statuses" class="stack">
+    <div class="row">
+      <data_table.Search table={@table} label="Search labels and products"/>
+      <data_table.Filter table={@table} field="line"/>
+    </div>
+    <data_table.Table
+      table={@table}
+      label="Pallets"
+      empty="There are no pallets here."
+      cell={PalletCell}
+    />
+    <data_table.Footer table={@table}/>
+  </tabs.Panel>
+}
+
+view StatusTabs(counts: List<Count>, selected: Status?, on.select: Status?) {
+  live choices: List<Status?> = [none] + counts.map(it => some(it.status))
+
+  <tabs.Tabs
+    id="statuses"
+    aria-label="Status"
+    items={@choices}
+    selected={selected}
+    on.select={on.select(value)}
+  >
+    view label(choice) {
+      total = counts.filter(it => choice is none or choice == it.status).sum(it => it.pallets)
+      "{choice?.label else "All"} "
+      <span class="muted">{total.with_commas()}</span>
+    }
+  </tabs.Tabs>
+}

@@ -1,0 +1,14 @@
+// Times, as the reader's device writes them.
+import locale
+
+pub fn clock(at: Moment) -> Text { locale.moment_time(at) }
+
+pub fn day(at: Moment) -> Text { locale.moment_date(at, :month_and_day) }
+
+pub fn day_and_clock(at: Moment) -> Text { "{day(at)}, {clock(at)}" }
+
+// Names the day just once if both times are on it.
+pub fn range(from: Moment, until: Moment) -> Text {
+  is_one_day = locale.local_date(from) == locale.local_date(until)
+  "{day_and_clock(from)} – {if is_one_day { clock(until) } else { day_and_clock(until) }}"
+}

@@ -35,3 +35,6 @@ fieldset[name=code] { display: contents }
 .pallet-status { color: var(--tone); background: color-mix(in srgb, var(--tone) 13%, var(--background)); border-color: transparent }
 .pallet-status:is([data-status=on_hold], [data-status=to_recall]) { color: var(--background); background: var(--tone) }
 .pallet-label { font-weight: 600; font-variant-numeric: tabular-nums; color: inherit }
+
+.selection { min-height: 2.25rem }
+.chosen { max-height: 14rem; overflow-y: auto }

@@ -19,19 +19,21 @@ export mutation ship(edit db: State, edit tx: Tx, seen: Seen<List<Standing>>, no
   }
 }
 
-// Lifts the holds of these failures, and leaves any others.
+// Lifts the holds of these failures, and leaves any others. Returns how many pallets are still
+// held.
 export mutation release(
   edit db: State,
   edit tx: Tx,
   seen: Seen<List<Standing>>,
   failures: List<CheckNumber>,
   reason: Reason,
-) {
+) -> Int {
   access.permit(tx, :release)
   if failures.is_empty() {
     fail calls.invalid("Tick a hold to lift.", field: "failures")
   }
 
+  var still_held = 0
   for label in standing.unchanged_labels(db, seen) {
     var pallet = access.pallet(db, label)
     if pallet.place is :scrapped or not pallet.is_held() { refuse(label, pallet, "released") }
@@ -40,7 +42,11 @@ export mutation release(
       pallet.release(failure, is_outside: standing.is_outside(db, failure, pallet))
       history.save(edit db, tx, label, pallet, :released(failure, reason))
     }
+
+    if pallet.is_held() { still_held += 1 }
   }
+
+  still_held
 }
 
 export mutation scrap(edit db: State, edit tx: Tx, seen: Seen<List<Standing>>, reason: Reason) {

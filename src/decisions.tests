@@ -1,4 +1,5 @@
 import tasks
+import test_tabs { BrowserTab, css, wait }
 import server/scenarios { anonymous, kill, start }
 import /share/status { Status }
 import ./account { signed_in }
@@ -155,5 +156,82 @@ test "a failure and its holds are saved once, through crashes and a restart" {
     start([])
     expect plant.statuses(["A", "B", "C", "D"]) == [:clear, :on_hold, :on_hold, :on_hold]
     expect plant.seen(["D"]).value[0].holds.size == 1
+  })
+}
+
+// ## Through the page
+
+fn tick(tab: BrowserTab, labels: [Str]) {
+  for label in labels { tab.click("Select {label}") }
+}
+
+test "an operator ships the clear pallets among those ticked, and is warned of one" with test_tabs {
+  play(() => {
+    plant = factory_with_failure()
+    tab = plant.olga.open_tab("/pallets")
+    tick(tab, ["B"])
+    expect tab.texts(css(".selection button")) == []
+    tick(tab, ["A", "D"])
+    expect tab.texts(css(".selection button")) == ["Ship 2"]
+    tab.click("Ship 2")
+    expect tab.texts(css("dialog .alert")) == [
+      "Left out: B is on hold.",
+      "No passing check covers D yet. If the next one fails, that may mean a recall.",
+    ]
+
+    tab.click("Ship 2 pallets")
+    expect plant.statuses(["A", "B", "C", "D"]) == [:shipped, :on_hold, :on_hold, :shipped]
+    expect tab.is_visible("Tick clear pallets to ship them.")
+  })
+}
+
+test "quality staff choose which holds to lift, and have to say why" with test_tabs {
+  play(() => {
+    plant = factory_with_failure()
+    _ = plant.log_check("03:30", wet)
+    tab = plant.quinn.open_tab("/pallets")
+    tick(tab, ["A", "B", "C"])
+    expect tab.texts(css(".selection button")) == ["Release 2", "Scrap 3"]
+    tab.click("Release 2")
+    tab.click("Check 4, on 2 pallets")
+    tab.type("Reason", " ")
+    tab.click("Release 2 pallets")
+    expect tab.is_visible("Say why, in up to 500 characters.")
+    tab.type("Reason", "Retested")
+    tab.click("Release 2 pallets")
+    expect plant.seen(["B", "C"]).value.map(it => it.holds.map(hold => hold.failure)) == [[4], [4]]
+    expect tab.is_visible("2 pallets released, but 2 still have a hold.")
+  })
+}
+
+test "a pallet that's held while the Ship dialog is open doesn't ship" with test_tabs {
+  play(() => {
+    plant = factory_with_failure()
+    tab = plant.olga.open_tab("/pallets?status=clear")
+    tick(tab, ["A", "D"])
+    tab.click("Ship 2")
+    _ = plant.log_check("04:30", wet)
+    wait(each(0s, 10s))
+    for _ in 0..2 {
+      tab.click("Ship 2 pallets")
+      expect tab.has_text(css("dialog"), "D has changed since you saw it. It is on hold")
+    }
+
+    expect plant.statuses(["A", "D"]) == [:clear, :on_hold]
+  })
+}
+
+test "a scrapping is saved once, whatever the network does" with test_tabs {
+  play(() => {
+    plant = factory_with_failure()
+    tab = plant.quinn.open_tab("/pallets")
+    tick(tab, ["B"])
+    tab.click("Scrap")
+    tab.type("Reason", "Mould")
+    tab.set_network(each(:lost_request(1), :lost_reply(1), :repeat(5s)))
+    tab.click("Scrap B")
+    wait(45s)
+    expect tab.count(css("dialog")) == 0
+    expect plant.seen(["B"]).value.map(it => (it.status, it.revision)) == [(:scrapped, 3)]
   })
 }

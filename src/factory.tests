@@ -78,7 +78,7 @@ pub fn Factory.statuses(self, labels: [Str]) -> List<Status> {
 pub fn Factory.ship(self, labels: [Str]) { @olga.send(Server.decisions.ship(@seen(labels), "")) }
 
 pub fn Factory.release(self, labels: [Str], failures: List<Int>) {
-  @quinn.send(Server.decisions.release(@seen(labels), failures, "Retested at 12.1%"))
+  _ = @quinn.send(Server.decisions.release(@seen(labels), failures, "Retested at 12.1%"))
 }
 
 pub fn Factory.scrap(self, labels: [Str]) {

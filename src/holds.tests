@@ -148,7 +148,7 @@ fn World.release_oldest_hold(edit self, index: Int) {
   failure = seen.value[0].holds.first()?.failure else return
   if @pallets[index].place is :scrapped { return }
   var tx = tx_of(:quality)
-  decisions.release(edit @db, edit tx, seen, [failure], "Fine")
+  _ = decisions.release(edit @db, edit tx, seen, [failure], "Fine")
   _ = @pallets[index].held_by.swap_remove(failure)
   if @is_at_risk(@pallets[index].span, @checks[failure - 1]) {
     @pallets[index].cleared_of.add(failure)

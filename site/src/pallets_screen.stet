@@ -2,8 +2,10 @@
 import extra/data_table { FilterOption, Query }
 import widgets/tabs
 import /share/status { Status }
+import ../../src/account
 import ../../src/lines
 import ../../src/stock { Count }
+import ./decision_buttons { SelectionBar }
 import ./layout { Shell }
 import ./pallet_table { PalletCell }
 
@@ -15,6 +17,7 @@ view PalletsScreen(
   edit page: Int = 1,
   edit page_size: Int = 25,
 ) at "/pallets" in Shell {
+  live me = await Server.account.me()
   live all_lines = await Server.lines.list()
   live counts = await Server.stock.counts()
   live found = await Server.stock.list(@status, Query {
@@ -44,6 +47,7 @@ view PalletsScreen(
     @columns,
     @query,
     default_sort: "-ended",
+    selectable: decision_buttons.can_decide(@me.may),
     server_total: @found.total,
     is_loading: @found.query != @query,
     on.query: (@search, @filter, @sort, @page, @page_size) = value.parts(),
@@ -57,12 +61,18 @@ view PalletsScreen(
     on.select={
       @status = value
       @page = 1
+      @table.clear_selection()
     }
   />
   <tabs.Panel id="statuses" class="stack">
     <div class="row">
       <data_table.Search table={@table} label="Search labels and products"/>
       <data_table.Filter table={@table} field="line"/>
+      <SelectionBar
+        chosen={@table.selected_rows()}
+        may={@me.may}
+        on.done={@table.clear_selection()}
+      />
     </div>
     <data_table.Table
       table={@table}

@@ -1,0 +1,131 @@
+// Asks for a decision's reason, and sends it. The dialog keeps the pallets as they were when it
+// opened, so the server refuses if one changes while the person is typing.
+import calls { Seen }
+import widgets/dialog
+import widgets/toasts
+import /share/status { Status }
+import ../../src/access { Action }
+import ../../src/decisions
+import ../../src/stock { ShownPallet }
+import ./pallet_table { StatusBadge }
+
+pub table Decision | verb: Str   | done: Str    | needs: Action | consequence: Str {
+  ship             | "Ship"      | "shipped"    | :ship         | "Only quality staff can undo this."
+  release          | "Release"   | "released"   | :release      | "A pallet can ship once none of its holds is left."
+  scrap            | "Scrap"     | "scrapped"   | :scrap        | "This can't be undone."
+  take_back        | "Take back" | "taken back" | :take_back    | "They go back into stock, with any holds that they have."
+}
+
+pub table Decision.suits(self, status: Status) -> Bool {
+  :ship      | :clear                 => true
+  :release   | :on_hold or :to_recall => true
+  :scrap     | :on_hold or :clear     => true
+  :take_back | :shipped or :to_recall => true
+  _          | _                      => false
+}
+
+// `left_out` are the chosen pallets that the decision doesn't suit. A release starts with the holds
+// of the failures in `focus` ticked, or with all of them if that's none.
+pub data Proposal {
+  decision: Decision,
+  pallets: List<ShownPallet>,
+  left_out: List<ShownPallet>,
+  focus: List<Int>?,
+}
+
+pub view DecisionDialog(proposal: Proposal, on.done, on.close) {
+  live decision = proposal.decision
+  live subject = match proposal.pallets {
+    [only] => only.label
+    else => "{proposal.pallets.size} pallets"
+  }
+
+  live seen = Seen.of(proposal.pallets.map(pallet => pallet.standing))
+
+  <dialog.Dialog aria-label="{@decision.verb} {@subject}" on.close={on.close()}>
+    <form
+      on.submit={
+        var still_held = 0
+        match @decision {
+          :ship => await Server.decisions.ship(@seen, form)
+          :release => still_held = await Server.decisions.release(@seen, form)
+          :scrap => await Server.decisions.scrap(@seen, form)
+          :take_back => await Server.decisions.take_back(@seen, form)
+        }
+
+        announce("{@subject} {@decision.done}", still_held)
+        on.done()
+      }
+    >
+      <hgroup>
+        <h2>"{@decision.verb} {@subject}?"</h2>
+        <p>{@decision.consequence}</p>
+      </hgroup>
+      <ChosenPallets proposal={proposal}/>
+      if @decision is :release { <HoldChoices proposal={proposal}/> }
+      if @decision is :ship {
+        <label>
+          "Delivery or note (optional)" <input name="note" autocomplete="off" autofocus/>
+        </label>
+      } else {
+        <label>"Reason" <textarea name="reason" rows="2" required autofocus></textarea></label>
+      }
+      <footer>
+        <button type="button" on.click={on.close()}>"Cancel"</button>
+        <button class={if @decision is :scrap { "danger" } else { "primary" }}>
+          "{@decision.verb} {@subject}"
+        </button>
+      </footer>
+    </form>
+  </dialog.Dialog>
+}
+
+fn announce(done: Str, still_held: Int) {
+  match still_held {
+    0 => toasts.show("{done}.", kind: :success)
+    1 => toasts.show("{done}, but 1 still has a hold.", kind: :warning)
+    else => toasts.show("{done}, but {still_held} still have a hold.", kind: :warning)
+  }
+}
+
+view ChosenPallets(proposal: Proposal) {
+  live unchecked = proposal.pallets.filter(pallet => pallet.is_unchecked)
+
+  <ul class="list chosen">
+    for pallet in proposal.pallets {
+      <li>
+        <div><strong>{pallet.label}</strong>" "<span class="muted">{pallet.product}</span></div>
+        <StatusBadge status={pallet.standing.status}/>
+      </li>
+    }
+  </ul>
+  if not proposal.left_out.is_empty() {
+    reasons = proposal.left_out.map(pallet => "{pallet.label} {pallet.standing.status.phrase}")
+    <p class="alert">"Left out: {reasons.join("; ")}."</p>
+  }
+  if proposal.decision is :ship and not @unchecked.is_empty() {
+    <p class="alert warning">
+      "No passing check covers {@unchecked.map(pallet => pallet.label).join(", ")} yet. If the next one fails, that may mean a recall."
+    </p>
+  }
+}
+
+view HoldChoices(proposal: Proposal) {
+  live held_by =
+    proposal.pallets.flat_map(pallet => pallet.standing.holds.map(hold => hold.failure))
+
+  <fieldset name="failures">
+    <legend>"Holds to lift"</legend>
+    for failure in Set.of(@held_by).into_list().sorted() {
+      <label>
+        <input
+          type="checkbox"
+          name="failures"
+          value="{failure}"
+          checked={proposal.focus?.has(failure) else true}
+        />
+        "Check {failure}, on {@held_by.count(it => it == failure).with_noun("pallet", "pallets")}"
+      </label>
+    }
+  </fieldset>
+}

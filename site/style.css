@@ -38,3 +38,14 @@ fieldset[name=code] { display: contents }
 
 .selection { min-height: 2.25rem }
 .chosen { max-height: 14rem; overflow-y: auto }
+
+.totals { display: grid; grid-template-columns: repeat(4, 1fr); gap: .75rem }
+.total { display: flex; align-items: baseline; gap: .1rem .6rem; flex-wrap: wrap; padding: .7rem 1rem; border-radius: var(--radius); color: var(--foreground); background: color-mix(in srgb, var(--tone) 10%, var(--background)); text-decoration: none }
+.total strong { font-size: 1.75rem; line-height: 1.1; color: var(--tone); font-variant-numeric: tabular-nums }
+.total.zero { --tone: var(--muted-foreground) }
+a.total:hover { background: color-mix(in srgb, var(--tone) 17%, var(--background)) }
+.reading-field { font-size: 1.5rem; height: 3rem }
+
+@media (width < 40rem) {
+  .totals { grid-template-columns: 1fr 1fr }
+}

@@ -6,7 +6,7 @@ import ./state { State }
 
 pub fn place(edit db: State, tx: Tx, missing: [MissingHold]) {
   for hold in missing {
-    var pallet = db.pallets.get(hold.label) else panic("pallets are never removed")
+    var pallet = db.pallet_of(hold.label)
     pallet.holds[hold.failure] = :open
     history.save(edit db, tx, hold.label, pallet, :held(hold.failure))
   }

@@ -6,7 +6,7 @@ import ./main { play }
 
 test "an admin sets up the first line, and then changes it" with scenarios, test_tabs {
   play(() => {
-    tab = signed_in("admin").open_tab("/")
+    tab = signed_in("admin").open_tab("/lines")
     expect tab.is_visible("No line has been set up yet.")
     tab.click("Add a line")
     tab.type("Name", "Long goods")
@@ -29,7 +29,7 @@ test "an admin sets up the first line, and then changes it" with scenarios, test
 test "an operator sees the lines, but can't change them" with scenarios, test_tabs {
   play(() => {
     olga = open_factory().olga
-    tab = olga.open_tab("/")
+    tab = olga.open_tab("/lines")
     expect tab.is_visible("Short goods") and tab.count(css("main button")) == 0
     faster = Setup { ..short_goods(), name: "Fast", travel_minutes: 1 }
     expect olga.send(Server.lines.add(faster)) fails e and e.kind is :forbidden

@@ -72,6 +72,14 @@ pub fn failures_over(
     .filter(((_, failure)) => packed_period(db, failure).overlaps(from, until))
 }
 
+// The line's failures that no later check has passed.
+pub fn open_failures(db: State, line: LineId) -> List<(CheckNumber, Check)> {
+  var walk = db.checks.all_by(it => it.failures).under(line)
+  last_pass = db.checks.all_by(it => it.passes).under(line).reversed().limit(1).values().first()
+  if last_pass is some(pass) { walk = walk.from((line, pass.sampled_at)) }
+  walk.to_list()
+}
+
 // A hold that a failure should have put on a pallet, and hasn't yet.
 pub data MissingHold { label: Label, failure: CheckNumber }
 

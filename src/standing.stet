@@ -28,8 +28,7 @@ pub fn of(db: State, label: Str, pallet: Pallet) -> Standing {
 }
 
 pub fn is_outside(db: State, failure: CheckNumber, pallet: Pallet) -> Bool {
-  row = db.checks.get(failure) else panic("checks are never removed")
-  not risk.is_at_risk(db, row, pallet.packing)
+  not risk.is_at_risk(db, db.check_of(failure), pallet.packing)
 }
 
 // Returns the pallets' labels, if all of them are still as the person saw them.

@@ -136,3 +136,16 @@ pub State is saved_state.Stored {
     tx.guard_rule("a failure puts no hold on any other pallet", none_is_needless)
   }
 }
+
+// ## Following a reference
+// A line, a check or a pallet is never removed, so one that another row names is always there.
+
+pub fn State.line_of(self, id: LineId) -> Line { @lines.get(id) else panic("a line is missing") }
+
+pub fn State.check_of(self, number: CheckNumber) -> Check {
+  @checks.get(number) else panic("a check is missing")
+}
+
+pub fn State.pallet_of(self, label: Str) -> Pallet {
+  @pallets.get(label) else panic("a pallet is missing")
+}

@@ -8,7 +8,7 @@ import /share/status { Status }
 import ./access
 import ./risk
 import ./rows/line_row { LineId }
-import ./rows/pallet_row { Label, Pallet }
+import ./rows/pallet_row { Pallet }
 import ./standing { Standing }
 import ./state { State }
 
@@ -28,7 +28,7 @@ pub ShownPallet is fields.Fields
 
 pub fn shown(db: State, label: Str, pallet: Pallet) -> ShownPallet {
   packing = pallet.packing
-  line = db.lines.get(packing.line) else panic("lines are never removed")
+  line = db.line_of(packing.line)
   last_sampled = packing.ended - 1m * line.travel_minutes
   ShownPallet {
     label,
@@ -72,7 +72,7 @@ export query list(
 
   (words, line_ids) = (query.search_words(), query.filter_values("line"))
   if query.is_filtered() {
-    labels.retain(label => matches(label, saved(db, label), words, line_ids))
+    labels.retain(label => matches(label, db.pallet_of(label), words, line_ids))
   }
 
   order = query.order("-ended")
@@ -80,7 +80,7 @@ export query list(
   if order.is_descending { labels.reverse() }
   page = query.page_of(labels)
   ServerPage {
-    rows: page.rows.map(label => shown(db, label, saved(db, label))),
+    rows: page.rows.map(label => shown(db, label, db.pallet_of(label))),
     total: page.total,
     query,
   }
@@ -90,5 +90,3 @@ fn matches(label: Str, pallet: Pallet, words: [Text], line_ids: [Text]) -> Bool 
   (line_ids.is_empty() or line_ids.has("{pallet.packing.line}"))
     and words.all(word => text_search.contains("{label} {pallet.packing.product}", word))
 }
-
-fn saved(db: State, label: Label) -> Pallet { db.pallets.get(label) else panic("it's in an index") }

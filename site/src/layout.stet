@@ -31,10 +31,11 @@ pub view Shell(children: view()) in Layout {
     <header>
       <a class="brand" href="/"><Icon name={icons.wheat}/>"Hold and Release"</a>
       <nav>
-        <a href="/" aria-current={current_at("")}><Icon name={icons.factory}/>"Lines"</a>
+        <a href="/" aria-current={current_at("")}><Icon name={icons.chart_gantt}/>"Board"</a>
         <a href="/pallets" aria-current={current_at("pallets")}>
           <Icon name={icons.package}/>"Pallets"
         </a>
+        <a href="/lines" aria-current={current_at("lines")}><Icon name={icons.factory}/>"Lines"</a>
         if @me.may.has(:manage_people) {
           <a href="/people" aria-current={current_at("people")}>
             <Icon name={icons.users}/>"People"

@@ -7,7 +7,7 @@ import ../../src/account
 import ../../src/lines { ListedLine, Setup }
 import ./layout { Field, Shell }
 
-view LinesScreen() at "/" in Shell {
+view LinesScreen() at "/lines" in Shell {
   live me = await Server.account.me()
   live all_lines = await Server.lines.list()
   live may_set_up = @me.may.has(:set_up_lines)

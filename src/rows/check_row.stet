@@ -37,12 +37,14 @@ pub fn Check.travel(self) -> Duration { 1m * @travel_minutes }
 
 // Each of these has a line's checks in the order that they were sampled.
 pub data CheckIndexes {
+  line: store.Index<(LineId, Moment)>,
   passes: store.Index<(LineId, Moment)>,
   failures: store.Index<(LineId, Moment)>,
 }
 
 pub CheckIndexes is store.Indexes<CheckNumber, Check> {
   fn add_keys(edit self, _number: CheckNumber, row: Check) {
+    @line.add((row.line, row.sampled_at))
     match row.verdict() {
       :passed => @passes.add((row.line, row.sampled_at))
       :failed => @failures.add((row.line, row.sampled_at))

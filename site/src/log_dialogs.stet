@@ -1,0 +1,115 @@
+// The two forms that an operator fills in all day.
+import widgets/dialog
+import widgets/toasts
+import /share/moisture { Moisture, Percent }
+import ../../src/board { LineState }
+import ../../src/checks { LoggedCheck }
+import ../../src/pallets { LoggedPallet }
+import ./layout { Field }
+
+pub view CheckDialog(line: LineState, on.close) {
+  var typed = ""
+  live limits = line.setup.limits
+  live reading = Percent.read(@typed.trim())
+  live will_fail =
+    @reading is some(percent) and Moisture.of(percent) is some(it) and not @limits.allow(it)
+
+  <dialog.Dialog aria-label="Log a check" on.close={on.close()}>
+    <form
+      on.submit={
+        announce_check(await Server.checks.log(line.id, form))
+        on.close()
+      }
+    >
+      <h2>"Moisture check on {line.setup.name}"</h2>
+      <Field
+        label="Moisture (%)"
+        hint="Passes at {@limits.describe()}."
+        name="moisture"
+        class="reading-field"
+        inputmode="decimal"
+        autocomplete="off"
+        required
+        autofocus
+        on.input={@typed = value}
+      />
+      if @will_fail {
+        <p class="alert danger" role="status">
+          "This reading fails, and will hold the pallets at risk."
+        </p>
+      }
+      <Field
+        label="Sampled at"
+        hint="Leave this blank if it was just now."
+        name="sampled_at"
+        type="datetime-local"
+      />
+      <Field label="Note (optional)" name="note" autocomplete="off"/>
+      <footer>
+        <button type="button" on.click={on.close()}>"Cancel"</button>
+        <button class="primary">"Save check"</button>
+      </footer>
+    </form>
+  </dialog.Dialog>
+}
+
+fn announce_check(logged: LoggedCheck) {
+  if logged.passed {
+    return toasts.show("Check {logged.number} passed.", kind: :success)
+  }
+
+  holds = match logged.new_holds {
+    0 => "No pallet at risk has been logged yet"
+    else => "It holds {logged.new_holds.with_noun("pallet", "pallets")} so far"
+  }
+
+  toasts.show("Check {logged.number} failed. {holds}.", kind: :error, duration: 20s)
+}
+
+pub view PalletDialog(line: LineState, on.close) {
+  // This is kept as it was. If someone else logs the same pallet meanwhile, the label is then
+  // refused, and doesn't move on to the next one unnoticed.
+  var next = line.next_pallet
+
+  <dialog.Dialog aria-label="Log a pallet" on.close={on.close()}>
+    <form
+      on.submit={
+        announce_pallet(await Server.pallets.log(line.id, form))
+        on.close()
+      }
+    >
+      <h2>"Pallet from {line.setup.name}"</h2>
+      <div class="pair">
+        <Field
+          label="Label"
+          name="label"
+          value={@next.label}
+          autocomplete="off"
+          required
+          autofocus
+        />
+        <Field label="Product" name="product" value={@next.product} required/>
+      </div>
+      <Field label="Packing began" name="began" type="datetime-local" value={@next.began} required/>
+      <Field
+        label="Packing ended"
+        hint="Leave this blank if it was just now."
+        name="ended"
+        type="datetime-local"
+      />
+      <footer>
+        <button type="button" on.click={on.close()}>"Cancel"</button>
+        <button class="primary">"Save pallet"</button>
+      </footer>
+    </form>
+  </dialog.Dialog>
+}
+
+// A hold stays on the screen until it's dismissed, since someone has to move the pallet.
+fn announce_pallet(logged: LoggedPallet) {
+  if logged.is_held {
+    toasts.show("{logged.label} is on hold. Set it aside.", kind: :error, duration: 0s)
+  } else {
+    toasts.show("{logged.label} is logged, and is clear.", kind: :success)
+  }
+}

@@ -11,7 +11,8 @@
 .sign-in-again::backdrop { background: var(--background) }
 fieldset[name=code] { display: contents }
 
-.brand svg, .sign-in h1 svg { color: var(--primary-text) }
+.brand svg { color: #2b1d05; background: #f0b94a }
+.sign-in h1 svg { color: var(--primary-text) }
 .me { display: flex; align-items: center; gap: .5rem; color: inherit; text-decoration: none; line-height: 1.15 }
 .me small { display: block; color: var(--muted-foreground) }
 .short-form { max-width: 30rem }
@@ -44,8 +45,13 @@ fieldset[name=code] { display: contents }
 .total strong { font-size: 1.75rem; line-height: 1.1; color: var(--tone); font-variant-numeric: tabular-nums }
 .total.zero { --tone: var(--muted-foreground) }
 a.total:hover { background: color-mix(in srgb, var(--tone) 17%, var(--background)) }
+.line > header { margin: 0 }
+.line :is(h2, p), .window-controls :is(h2, p), form > .alert { margin: 0 }
+.window-controls { margin-top: .75rem }
 .reading-field { font-size: 1.5rem; height: 3rem }
 
 @media (width < 40rem) {
   .totals { grid-template-columns: 1fr 1fr }
+  .total { flex-direction: column }
+  .line > header .end, .window-controls .end { margin-inline-start: 0 }
 }

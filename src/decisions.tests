@@ -171,6 +171,7 @@ test "an operator ships the clear pallets among those ticked, and is warned of o
     tab = plant.olga.open_tab("/pallets")
     tick(tab, ["B"])
     expect tab.texts(css(".selection button")) == []
+      and tab.is_visible("Only clear pallets can ship.")
     tick(tab, ["A", "D"])
     expect tab.texts(css(".selection button")) == ["Ship 2"]
     tab.click("Ship 2")

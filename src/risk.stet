@@ -46,7 +46,7 @@ pub fn pallets_in(db: State, line: LineId, period: Period) -> List<(Label, Palle
 
 // Has every failure whose sampled period reaches into these times, and maybe a few more. A failure
 // further away than the passes on either side has a period that stops at one of those.
-fn failures_sampled_near(
+pub fn failures_sampled_near(
   db: State,
   line: LineId,
   from: Moment,

@@ -35,7 +35,7 @@ test "the list is searched by label or product, and filtered by line" {
     _ = plant.quinn.send(Server.lines.add(Setup { ..short_goods(), name: "Long goods" }))
     _ = plant.olga.send(Server.pallets.log(2, "LG-7", "Spaghetti", at("04:00"), at("05:00")))
     tab = signed_in("admin").open_tab("/pallets")
-    tab.type("Search labels and products", each("lg-7", "spag"))
+    tab.type("Label or product", each("lg-7", "spag"))
     wait(1s)
     expect column(tab, 1) == ["LG-7"] and column(tab, 2) == ["Clear not checked yet"]
     tab.visit("/pallets?filter=line:1")

@@ -1,17 +1,21 @@
 // The quality board: what's on hold, and how each line is doing.
 import icons { Icon }
 import widgets/relative_time { RelativeTime }
+import /share/span { Span }
 import /share/status { Status }
 import /share/travel
 import ../../src/access { Action }
 import ../../src/account
-import ../../src/board { Board, LineState }
+import ../../src/board { Board, HoursBack, LineState }
+import ../../src/timeline { Window }
 import ./layout { Shell }
 import ./log_dialogs { CheckDialog, PalletDialog }
+import ./timeline_chart { Legend, TimelineChart }
+import ./times
 
-view BoardScreen() at "/" in Shell {
+view BoardScreen(edit span: Span = :half_day, edit back: HoursBack = 0) at "/" in Shell {
   live me = await Server.account.me()
-  live overview = await Server.board.overview()
+  live overview = await Server.board.overview(@span, @back)
 
   <title>"Quality board"</title>
   <h1 class="sr-only">"Quality board"</h1>
@@ -20,11 +24,14 @@ view BoardScreen() at "/" in Shell {
     return
   }
   <Totals overview={@overview}/>
+  <WindowControls window={@overview.window} span={edit @span} hours_back={edit @back}/>
   for line in @overview.lines {
     <article class="card stack line" aria-label={line.setup.name}>
       <LineHeader line={line} may={@me.may}/>
+      <TimelineChart timeline={line.timeline} label="Timeline of {line.setup.name}"/>
     </article>
   }
+  <Legend/>
 }
 
 view FirstSteps(may_set_up: Bool) {
@@ -114,4 +121,31 @@ view LineHeader(line: LineState, may: List<Action>) {
     some(:pallet) => <PalletDialog line={line} on.close={@logging = none}/>
     none => {}
   }
+}
+
+view WindowControls(window: Window, edit span: Span, edit hours_back: HoursBack) {
+  <div class="row window-controls">
+    <div>
+      <h2>"Timelines"</h2>
+      <p class="muted">{times.range(window.from, window.until)}</p>
+    </div>
+    <div class="segmented end" role="group" aria-label="Time shown">
+      for choice in Span.all {
+        <button aria-pressed={choice == @span} on.click={@span = choice}>{choice.label}</button>
+      }
+    </div>
+    <div class="segmented">
+      <button aria-label="Earlier" on.click={@hours_back += @span.hours}>
+        <Icon name={icons.chevron_left}/>
+      </button>
+      <button disabled={@hours_back == 0} on.click={@hours_back = 0}>"Now"</button>
+      <button
+        aria-label="Later"
+        disabled={@hours_back == 0}
+        on.click={@hours_back = max(0, @hours_back - @span.hours)}
+      >
+        <Icon name={icons.chevron_right}/>
+      </button>
+    </div>
+  </div>
 }

@@ -47,7 +47,11 @@ pub view SelectionBar(
   if not can_decide(may) { return }
   <div class="row end selection">
     <span class="muted">
-      if not chosen.is_empty() {
+      if not chosen.is_empty()
+          and may.has(:ship)
+          and not chosen.any(it => it.standing.status is :clear) {
+        "Only clear pallets can ship."
+      } else if not chosen.is_empty() {
         "{chosen.size} ticked"
       } else if may.has(:ship) {
         "Tick clear pallets to ship them."

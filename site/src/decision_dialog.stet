@@ -40,6 +40,7 @@ pub view DecisionDialog(proposal: Proposal, on.done, on.close) {
     else => "{proposal.pallets.size} pallets"
   }
 
+  // allow(unchecked-edit): A proposal is a copy of what the dialog shows, and no refresh changes it.
   live seen = Seen.of(proposal.pallets.map(pallet => pallet.standing))
 
   <dialog.Dialog aria-label="{@decision.verb} {@subject}" on.close={on.close()}>

@@ -3,6 +3,7 @@ import avatar { Avatar }
 import icons { Icon }
 import router
 import widgets/toasts
+import widgets/tooltips
 import ../../src/account
 import ./sign_in { SignInAgain }
 
@@ -26,6 +27,14 @@ pub view Shell(children: view()) in Layout {
   live me = await Server.account.me()
 
   task live { await Server.follow_changes() }
+
+  // The timelines move on with the server's clock, even if nobody saves anything.
+  task keep_time {
+    loop {
+      await sleep(1m)
+      Server.refresh()
+    }
+  }
 
   <div class="shell">
     <header>
@@ -53,6 +62,7 @@ pub view Shell(children: view()) in Layout {
     <main class="flow">children()</main>
   </div>
   <toasts.ToastList/>
+  <tooltips.Tooltips/>
 }
 
 fn current_at(section: Str) -> Str? {

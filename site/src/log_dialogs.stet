@@ -72,6 +72,7 @@ pub view PalletDialog(line: LineState, on.close) {
   var next = line.next_pallet
 
   <dialog.Dialog aria-label="Log a pallet" on.close={on.close()}>
+    // allow(unchecked-edit): This only adds a pallet, and its defaults are suggestions.
     <form
       on.submit={
         announce_pallet(await Server.pallets.log(line.id, form))

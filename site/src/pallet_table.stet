@@ -1,6 +1,7 @@
 // How a pallet is shown in a table.
 import extra/data_table { Column, FilterOption }
 import /share/status { Status }
+import ../../src/standing { Standing }
 import ../../src/stock { ShownPallet }
 import ./times
 
@@ -11,7 +12,7 @@ pub fn columns(lines: [FilterOption]? = none) -> List<Column> {
     data_table.column("product", "Product", sortable: false, cell_class: "wrap"),
     data_table.column("line", "Line", sortable: false, options: lines),
     data_table.column("ended", "Packed"),
-    data_table.column("holds", "Held by", cell_class: "wrap", has_data: false),
+    data_table.column("holds", "Held by", has_data: false),
   ]
 }
 
@@ -25,17 +26,22 @@ pub view PalletCell(pallet: ShownPallet, field: Text) {
     "product" => "{pallet.product}"
     "line" => "{pallet.line}"
     "ended" => "{times.range(pallet.began, pallet.ended)}"
-    else => <HoldLinks pallet={pallet}/>
+    else => <HoldLinks standing={pallet.standing}/>
   }
 }
 
-view HoldLinks(pallet: ShownPallet) {
-  if pallet.standing.status is :scrapped { return }
-  for i, hold in pallet.standing.holds key hold.failure {
+view HoldLinks(standing: Standing) {
+  if standing.status is :scrapped { return }
+  for i, hold in standing.holds key hold.failure {
     if i > 0 { ", " }
     <a href="/failures/{hold.failure}">"Check {hold.failure}"</a>
-    if hold.is_outside { <small class="muted">" (outside the period)"</small> }
   }
+  if is_held_outside(standing) { <small class="muted">" outside the period"</small> }
+}
+
+// Whether the pallet is only held by failures whose periods no longer reach it.
+pub fn is_held_outside(standing: Standing) -> Bool {
+  standing.status is :on_hold | :to_recall and standing.holds.all(hold => hold.is_outside)
 }
 
 pub view StatusBadge(status: Status) {

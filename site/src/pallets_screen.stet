@@ -66,7 +66,7 @@ view PalletsScreen(
   />
   <tabs.Panel id="statuses" class="stack">
     <div class="row">
-      <data_table.Search table={@table} label="Search labels and products"/>
+      <data_table.Search table={@table} label="Label or product"/>
       <data_table.Filter table={@table} field="line"/>
       <SelectionBar
         chosen={@table.selected_rows()}

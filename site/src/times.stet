@@ -1,5 +1,6 @@
 // Times, as the reader's device writes them.
 import locale
+import /share/period { Period }
 
 pub fn clock(at: Moment) -> Text { locale.moment_time(at) }
 
@@ -11,4 +12,13 @@ pub fn day_and_clock(at: Moment) -> Text { "{day(at)}, {clock(at)}" }
 pub fn range(from: Moment, until: Moment) -> Text {
   is_one_day = locale.local_date(from) == locale.local_date(until)
   "{day_and_clock(from)} – {if is_one_day { clock(until) } else { day_and_clock(until) }}"
+}
+
+pub fn period(stretch: Period) -> Text {
+  match (stretch.from, stretch.until) {
+    (some(from), some(until)) => range(from, until)
+    (some(from), none) => "from {day_and_clock(from)} on"
+    (none, some(until)) => "up to {day_and_clock(until)}"
+    (none, none) => "at any time"
+  }
 }

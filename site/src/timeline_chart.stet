@@ -1,0 +1,165 @@
+// A line's timeline. Checks are in the upper lane and pallets in the lower, on one clock. Each
+// failure's period is a band that slants from one to the other by the travel time.
+import locale
+import /share/pallet_label
+import /share/period { Period }
+import /share/status { Status }
+import ../../src/readings { Reading }
+import ../../src/timeline { Band, Block, Timeline, Window }
+import ./pallet_table
+import ./scale { highest_y, lowest_y }
+import ./times
+
+pub view TimelineChart(timeline: Timeline, label: Str) {
+  live window = timeline.window
+  live now_x = scale.x(@window, timeline.now)
+
+  <div class="timeline" role="group" aria-label={label}>
+    <div class="lane-names" aria-hidden="true">
+      <div>"Checks"<small>{timeline.limits.describe()}</small></div>
+      <div>"Packing"</div>
+    </div>
+    <div class="plot">
+      <Axis window={@window}/>
+      if @now_x < 100.0 {
+        <div class="future" style.left="{max(0.0, @now_x)}%"><span>"Now"</span></div>
+      }
+      <ChecksLane timeline={timeline}/>
+      <svg class="ribbons" viewBox="0 0 100 10" preserveAspectRatio="none" aria-hidden="true">
+        for band in timeline.bands { <Ribbon window={@window} band={band}/> }
+      </svg>
+      <PackingLane timeline={timeline}/>
+    </div>
+  </div>
+}
+
+view Axis(window: Window) {
+  for tick in scale.ticks(window, locale.utc_offset(window.from) else 0s) key tick.ms() {
+    is_new_day = locale.local_date(tick) != locale.local_date(tick - 1m)
+    x = scale.x(window, tick)
+    <div class="tick" class.new-day={is_new_day} style.left="{x}%" aria-hidden="true">
+      // A label at the very edge would be cut off.
+      if 3.0 < x < 97.0 {
+        <span>
+          {if is_new_day { times.day(tick) } else { times.clock(tick) }}
+        </span>
+      }
+    </div>
+  }
+}
+
+view ChecksLane(timeline: Timeline) {
+  live standing = timeline.readings.filter(reading => reading.verdict is not :voided)
+  live points = @standing.map(reading => {
+    "{scale.x(timeline.window, reading.sampled_at)},{scale.y(timeline.limits, reading.moisture)}"
+  })
+
+  <div class="checks-lane">
+    <div
+      class="within-limits"
+      style.top="{highest_y}%"
+      style.height="{lowest_y - highest_y}%"
+    ></div>
+    for band in timeline.bands {
+      <Shade window={timeline.window} period={band.sampled} failure={band.failure} lane="Sampled"/>
+    }
+    <svg viewBox="0 0 100 100" preserveAspectRatio="none" aria-hidden="true">
+      <polyline points={@points.join(" ")}/>
+    </svg>
+    for reading in @standing { <Dot timeline={timeline} reading={reading}/> }
+  </div>
+}
+
+view Dot(timeline: Timeline, reading: Reading) {
+  live x = scale.x(timeline.window, reading.sampled_at)
+  live y = scale.y(timeline.limits, reading.moisture)
+  live words = "Check {reading.number} {reading.verdict.name} at {reading.moisture}%, {times.day_and_clock(reading.sampled_at)}"
+
+  if reading.verdict is :failed {
+    <a
+      class="dot failed"
+      href="/failures/{reading.number}"
+      style.left="{@x}%"
+      style.top="{@y}%"
+      aria-label={@words}
+      data-tip={@words}
+    ></a>
+  } else {
+    <span
+      class="dot"
+      role="img"
+      style.left="{@x}%"
+      style.top="{@y}%"
+      aria-label={@words}
+      data-tip={@words}
+    ></span>
+  }
+}
+
+view Shade(window: Window, period: Period, failure: Int, lane: Str) {
+  live extent = scale.extent(window, period).clipped()
+
+  if @extent.width() <= 0.0 { return }
+  <a
+    class="shade"
+    href="/failures/{failure}"
+    style.left="{@extent.left}%"
+    style.width="{@extent.width()}%"
+    aria-label="At risk from check {failure}. {lane} {times.period(period)}"
+    data-tip="At risk. {lane} {times.period(period)}"
+  ></a>
+}
+
+view Ribbon(window: Window, band: Band) {
+  live top = scale.extent(window, band.sampled)
+  live bottom = scale.extent(window, band.packed)
+
+  <polygon points="{@top.left},0 {@top.right},0 {@bottom.right},10 {@bottom.left},10"/>
+}
+
+view PackingLane(timeline: Timeline) {
+  live rows = scale.rows(timeline.blocks.map(block => (block.began, block.ended)))
+
+  <div class="packing-lane" style.--rows={(@rows.max() else 0) + 1}>
+    for band in timeline.bands {
+      <Shade window={timeline.window} period={band.packed} failure={band.failure} lane="Packed"/>
+    }
+    for i, block in timeline.blocks key block.label {
+      <PalletBlock window={timeline.window} block={block} row={@rows[i]}/>
+    }
+  </div>
+}
+
+view PalletBlock(window: Window, block: Block, row: Int) {
+  live extent = scale.extent(window, Period { from: block.began, until: block.ended }).clipped()
+  live is_outside = pallet_table.is_held_outside(block.standing)
+  live remark = if @is_outside { ", outside the period" } else { "" }
+  live digits = pallet_label.trailing_digits(block.label)
+  live words = "{block.label}, {block.standing.status.label}{@remark}. {block.product}, {times.range(block.began, block.ended)}"
+
+  <a
+    class="block"
+    href="/pallets/{block.label}"
+    data-status={block.standing.status.name}
+    class.outside={@is_outside}
+    style.left="{@extent.left}%"
+    style.width="{@extent.width()}%"
+    style.--row={row}
+    aria-label={@words}
+    data-tip={@words}
+  >
+    <span>
+      {if @digits.is_empty() { block.label } else { @digits }}
+    </span>
+  </a>
+}
+
+pub view Legend() {
+  <ul class="legend">
+    <li><i class="shade"></i>"Period at risk"</li>
+    for status in Status.all {
+      <li><i class="block" data-status={status.name}></i>{status.label}</li>
+    }
+    <li><i class="block outside" data-status="on_hold"></i>"Held, but now outside the period"</li>
+  </ul>
+}

@@ -1,0 +1,69 @@
+// What's drawn on a line's timeline.
+import /share/moisture { Limits }
+import /share/period { Period }
+import /share/travel { longest_travel }
+import ./readings { Reading }
+import ./risk
+import ./rows/check_row { CheckNumber }
+import ./rows/line_row { LineId }
+import ./standing { Standing }
+import ./state { State }
+
+pub data Window { from: Moment, until: Moment }
+
+// A failure's period, both where the pasta is sampled and where it's packed.
+pub data Band { key failure: CheckNumber, sampled: Period, packed: Period }
+
+pub data Block { key label: Text, product: Text, began: Moment, ended: Moment, standing: Standing }
+
+pub data Timeline {
+  window: Window,
+  now: Moment,
+  limits: Limits,
+  readings: List<Reading>,
+  bands: List<Band>,
+  blocks: List<Block>,
+}
+
+pub fn of(db: State, line: LineId, window: Window, now: Moment) -> Timeline {
+  checks = db.checks.all_by(it => it.line).from((line, window.from)).through((line, window.until))
+  pallets = risk.pallets_in(db, line, Period { from: window.from, until: window.until })
+  Timeline {
+    window,
+    now,
+    limits: db.line_of(line).limits,
+    readings: checks.to_list().map(((number, row)) => readings.of(db, number, row)),
+    bands: bands(db, line, window),
+    blocks: pallets.map(((label, pallet)) => Block {
+      label,
+      product: pallet.packing.product,
+      began: pallet.packing.began,
+      ended: pallet.packing.ended,
+      standing: standing.of(db, label, pallet),
+    }),
+  }
+}
+
+// Failures that have the same period get one band between them.
+fn bands(db: State, line: LineId, window: Window) -> List<Band> {
+  var found = List<Band>()
+  for (failure, row) in risk.failures_sampled_near(
+    db,
+    line,
+    window.from - longest_travel,
+    window.until,
+  ) {
+    band = Band {
+      failure,
+      sampled: risk.sampled_period(db, row),
+      packed: risk.packed_period(db, row),
+    }
+
+    is_in_view = Period { from: band.sampled.from, until: band.packed.until }.overlaps(
+      window.from, window.until,
+    )
+    if is_in_view and not found.any(other => other.packed == band.packed) { found.push(band) }
+  }
+
+  found
+}

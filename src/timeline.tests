@@ -1,0 +1,80 @@
+import test_tabs { BrowserTab, css, wait }
+import server/scenarios
+import ./busy_day { busy_day }
+import ./factory { factory_with_failure, wet }
+import ./main { play }
+
+with scenarios, test_tabs
+
+// Where each element is, in minutes after midnight, on a board that shows 21:00 to 11:00.
+fn drawn_minutes(tab: BrowserTab, selector: Str) -> List<(Int, Int)> {
+  plot = tab.bounding_box(css(".plot"))
+  tab.bounding_boxes(css(selector)).map(box => {
+    (
+      minutes_at((box.x - plot.x) / plot.width),
+      minutes_at((box.x + box.width - plot.x) / plot.width),
+    )
+  })
+}
+
+// To the nearest five minutes, which is a few pixels.
+fn minutes_at(fraction: F64) -> Int { (fraction * 168.0).round().to_int_clamped(0, 168) * 5 - 180 }
+
+test "the period and the pallets are drawn at their times" {
+  play(() => {
+    plant = factory_with_failure()
+    _ = (
+      plant.log_check("03:30", wet),
+      plant.log_check("08:00", 12.00),
+      plant.log_check("08:30", wet),
+    )
+    tab = plant.quinn.open_tab("/")
+    expect drawn_minutes(tab, ".checks-lane .shade") == [(120, 240), (480, 660)]
+    expect drawn_minutes(tab, ".packing-lane .shade") == [(240, 360), (600, 660)]
+    expect drawn_minutes(tab, ".plot .block") == [(180, 240), (240, 300), (300, 360), (360, 420)]
+    expect drawn_minutes(tab, ".dot.failed").map(((left, right)) => (left + right) / 2)
+      == [180, 210, 510]
+    expect drawn_minutes(tab, ".future") == [(540, 660)]
+  })
+}
+
+test "each pallet on the timeline shows its status, and a voided check isn't drawn" {
+  play(() => {
+    plant = factory_with_failure()
+    plant.scrap(["C"])
+    _ = plant.void_check(plant.log_check("08:00", 12.00))
+    tab = plant.quinn.open_tab("/")
+    expect tab.texts(css("a.block[data-status=on_hold]:not(.outside)")) == ["B"]
+    expect tab.texts(css("a.block[data-status=clear]")) == ["A", "D"]
+    expect tab.is_visible("C, Scrapped. Penne, Mar 1, 5:00 AM – 6:00 AM")
+    expect tab.is_visible("Check 2 failed at 13.10%, Mar 1, 3:00 AM")
+      and tab.count(css(".dot")) == 3
+
+    _ = plant.void_check(2)
+    wait(5s)
+    expect tab.texts(css("a.block.outside")) == ["B"] and tab.count(css("a.shade")) == 0
+  })
+}
+
+test "the timelines go back in time, and move on by themselves" {
+  play(() => {
+    tab = factory_with_failure().quinn.open_tab("/")
+    shown = css(".window-controls p")
+    tab.click("6 h")
+    expect tab.texts(shown) == ["Mar 1, 3:00 AM – 11:00 AM"]
+    tab.click("Earlier")
+    expect tab.texts(shown) == ["Feb 28, 9:00 PM – Mar 1, 5:00 AM"]
+    expect tab.texts(css("a.block")) == ["A", "B"]
+    tab.click("Later")
+    wait(150s)
+    expect tab.texts(shown) == ["Mar 1, 3:02 AM – 11:02 AM"]
+  })
+}
+
+test "a busy board fits a phone" {
+  play(() => {
+    tab = busy_day().olga.open_tab("/")
+    tab.resize(390, 800)
+    expect not tab.overflows_horizontally(css("html"))
+  })
+}

@@ -55,3 +55,20 @@ a.total:hover { background: color-mix(in srgb, var(--tone) 17%, var(--background
   .total { flex-direction: column }
   .line > header .end, .window-controls .end { margin-inline-start: 0 }
 }
+
+.incidents { margin-bottom: 0; padding: 0; list-style: none; border: 1px solid var(--border); border-radius: var(--radius); background: var(--card) }
+.incidents li { position: relative; display: flex; flex-wrap: wrap; align-items: center; gap: .4rem .75rem; margin: 0; padding: .6rem 1rem }
+.incidents li + li { border-top: 1px solid var(--border) }
+.incidents li:hover { background: color-mix(in srgb, var(--muted) 50%, transparent) }
+.incidents svg { color: var(--hold) }
+.incidents svg + div { flex: 1 1 14rem }
+.incidents small { display: block }
+.incidents a { color: inherit; font-weight: 600 }
+.incidents a::after { content: ""; position: absolute; inset: 0 }
+
+.working { display: grid; grid-template-columns: repeat(auto-fit, minmax(14rem, 1fr)); gap: .75rem; padding: 0; list-style: none }
+.working li { --tone: var(--clear); margin: 0; padding: .7rem 1rem; border-top: 3px solid var(--tone); background: color-mix(in srgb, var(--tone) 7%, var(--card)); overflow-wrap: anywhere }
+.working .failed { --tone: var(--hold) }
+.working .outcome { --tone: var(--primary-text) }
+.working h2 { margin: 0 0 .2rem; font-size: .85rem; font-weight: 500; color: var(--muted-foreground) }
+.working p, .table-heading h2 { margin: 0 }

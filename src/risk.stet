@@ -6,21 +6,21 @@ import ./rows/line_row { LineId }
 import ./rows/pallet_row { Label, Packing, Pallet, longest_packing }
 import ./state { State }
 
-pub fn last_pass_before(db: State, line: LineId, at: Moment) -> Check? {
+pub fn last_pass_before(db: State, line: LineId, at: Moment) -> (CheckNumber, Check)? {
   earlier = db.checks.all_by(it => it.passes).under(line).before((line, at))
-  earlier.reversed().limit(1).values().first()
+  earlier.reversed().limit(1).to_list().first()
 }
 
-pub fn first_pass_after(db: State, line: LineId, at: Moment) -> Check? {
-  db.checks.all_by(it => it.passes).under(line).after((line, at)).limit(1).values().first()
+pub fn first_pass_after(db: State, line: LineId, at: Moment) -> (CheckNumber, Check)? {
+  db.checks.all_by(it => it.passes).under(line).after((line, at)).limit(1).to_list().first()
 }
 
 // The time between the passing checks around a failure, in which nobody knows that the pasta was
 // good.
 pub fn sampled_period(db: State, failure: Check) -> Period {
   Period {
-    from: last_pass_before(db, failure.line, failure.sampled_at)?.sampled_at,
-    until: first_pass_after(db, failure.line, failure.sampled_at)?.sampled_at,
+    from: last_pass_before(db, failure.line, failure.sampled_at)?.1.sampled_at,
+    until: first_pass_after(db, failure.line, failure.sampled_at)?.1.sampled_at,
   }
 }
 
@@ -53,8 +53,11 @@ pub fn failures_sampled_near(
   until: Moment,
 ) -> List<(CheckNumber, Check)> {
   var walk = db.checks.all_by(it => it.failures).under(line)
-  if last_pass_before(db, line, from) is some(pass) { walk = walk.from((line, pass.sampled_at)) }
-  if first_pass_after(db, line, until) is some(pass) {
+  if last_pass_before(db, line, from) is some((_, pass)) {
+    walk = walk.from((line, pass.sampled_at))
+  }
+
+  if first_pass_after(db, line, until) is some((_, pass)) {
     walk = walk.through((line, pass.sampled_at))
   }
 

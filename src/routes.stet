@@ -7,6 +7,7 @@ import ./board
 import ./checks
 import ./corrections
 import ./decisions
+import ./incidents
 import ./lines
 import ./pallets
 import ./people
@@ -27,6 +28,7 @@ pub fn add(edit router: backend.Router) {
   checks.add_routes(edit router)
   corrections.add_routes(edit router)
   decisions.add_routes(edit router)
+  incidents.add_routes(edit router)
   lines.add_routes(edit router)
   pallets.add_routes(edit router)
   people.add_routes(edit router)

@@ -15,15 +15,12 @@ pub data OpenHold { key failure: CheckNumber, is_outside: Bool }
 pub data Standing { key label: Text, revision: Int, status: Status, holds: List<OpenHold> }
 
 pub fn of(db: State, label: Str, pallet: Pallet) -> Standing {
-  failures = pallet.holds.keys().filter(failure => pallet.holds.get(failure) == :open).sorted()
   Standing {
     label,
     revision: history.revision(db, label),
     status: pallet.status(),
-    holds: failures.map(failure => OpenHold {
-      failure,
-      is_outside: is_outside(db, failure, pallet),
-    }),
+    holds: pallet.open_holds()
+      .map(failure => OpenHold { failure, is_outside: is_outside(db, failure, pallet) }),
   }
 }
 

@@ -5,6 +5,7 @@ import site
 import ./layout { Layout }
 import ./account_screen
 import ./board_screen
+import ./failure_screen
 import ./lines_screen
 import ./pallets_screen
 import ./people_screen

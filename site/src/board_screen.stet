@@ -7,7 +7,9 @@ import /share/travel
 import ../../src/access { Action }
 import ../../src/account
 import ../../src/board { Board, HoursBack, LineState }
+import ../../src/incidents
 import ../../src/timeline { Window }
+import ./incident_parts { IncidentList }
 import ./layout { Shell }
 import ./log_dialogs { CheckDialog, PalletDialog }
 import ./timeline_chart { Legend, TimelineChart }
@@ -16,6 +18,7 @@ import ./times
 view BoardScreen(edit span: Span = :half_day, edit back: HoursBack = 0) at "/" in Shell {
   live me = await Server.account.me()
   live overview = await Server.board.overview(@span, @back)
+  live unresolved = await Server.incidents.unresolved()
 
   <title>"Quality board"</title>
   <h1 class="sr-only">"Quality board"</h1>
@@ -24,6 +27,7 @@ view BoardScreen(edit span: Span = :half_day, edit back: HoursBack = 0) at "/" i
     return
   }
   <Totals overview={@overview}/>
+  if not @unresolved.is_empty() { <IncidentList all={@unresolved}/> }
   <WindowControls window={@overview.window} span={edit @span} hours_back={edit @back}/>
   for line in @overview.lines {
     <article class="card stack line" aria-label={line.setup.name}>

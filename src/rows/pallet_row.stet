@@ -33,6 +33,11 @@ pub fn Pallet.is_held(self) -> Bool {
   @holds.any((_, hold) => hold is :open)
 }
 
+// The failures whose holds haven't been lifted.
+pub fn Pallet.open_holds(self) -> List<CheckNumber> {
+  @holds.keys().filter(failure => @holds.get(failure) == :open).sorted()
+}
+
 // Whether this failure would have to put a hold on the pallet, if its period overlapped it.
 pub fn Pallet.lacks_hold(self, failure: CheckNumber) -> Bool {
   @place is not :scrapped and @holds.get(failure) is none | some(:released_outside)

@@ -1,0 +1,104 @@
+// One incident: how its period was worked out, and the pallets that it affects.
+import extra/data_table
+import /share/period { Period }
+import /share/travel
+import ../../src/access { Action }
+import ../../src/account
+import ../../src/incidents { Report }
+import ../../src/readings { Reading }
+import ./decision_buttons { SelectionBar }
+import ./incident_parts { IncidentBadges }
+import ./layout { Shell }
+import ./pallet_table { PalletCell }
+import ./timeline_chart { Legend, TimelineChart }
+import ./times
+
+view FailureScreen(number: Int) at "/failures/{number}" in Shell {
+  live me = await Server.account.me()
+  live report = await Server.incidents.report(number)
+  live incident = @report.incident
+
+  <title>{incident_parts.title(@incident)}</title>
+  <header>
+    <h1>{incident_parts.title(@incident)}</h1>
+    <div class="row"><IncidentBadges incident={@incident}/></div>
+  </header>
+  if @incident.packed is some(period) { <Working report={@report} packed={period}/> }
+  if @incident.failures[0].voided is some(voided) {
+    <p class="alert">
+      "{voided.by} voided this check on {times.day_and_clock(voided.at)}: “{voided.reason}”. Its holds stay until quality staff release them."
+    </p>
+  }
+  <div class="card stack">
+    <TimelineChart timeline={@report.timeline} label="Timeline of this failure"/>
+    <Legend/>
+  </div>
+  <AffectedPallets report={@report} may={@me.may}/>
+}
+
+// The steps from the checks to the period, for someone who wants to check it by hand.
+view Working(report: Report, packed: Period) {
+  <ol class="working">
+    <li>
+      <h2>"Last pass before"</h2>
+      if report.last_pass is some(pass) {
+        <ReadingLine reading={pass}/>
+      } else {
+        <p>"None, so all earlier pasta is at risk"</p>
+      }
+    </li>
+    <li class="failed">
+      <h2>"Failed"</h2>
+      for failure in report.incident.failures { <ReadingLine reading={failure}/> }
+    </li>
+    <li>
+      <h2>"First pass after"</h2>
+      if report.next_pass is some(pass) {
+        <ReadingLine reading={pass}/>
+      } else {
+        <p>"None yet, so the period is open"</p>
+      }
+    </li>
+    <li class="outcome">
+      <h2>"Packed {travel.in_words(report.travel_minutes)} later"</h2>
+      <p><strong>{times.period(packed)}</strong></p>
+    </li>
+  </ol>
+}
+
+view ReadingLine(reading: Reading) {
+  <p><strong>"{reading.moisture}%"</strong>" at {times.day_and_clock(reading.sampled_at)}"</p>
+  if not reading.note.is_blank() {
+    <small class="muted">"{reading.logged_by}: {reading.note}"</small>
+  }
+}
+
+view AffectedPallets(report: Report, may: List<Action>) {
+  live columns = pallet_table.columns().filter(column => column.field != "line")
+  live table = data_table.table(
+    report.pallets,
+    pallet => pallet.label,
+    @columns,
+    default_sort: "ended",
+    selectable: decision_buttons.can_decide(may),
+  )
+  live empty = if report.incident.packed is none {
+    "It held no pallets."
+  } else {
+    "No pallet from this period has been logged. Any that is will be held at once."
+  }
+
+  <div class="row table-heading">
+    <h2>"Affected pallets"</h2>
+    if not report.pallets.is_empty() {
+      <SelectionBar
+        chosen={@table.selected_rows()}
+        may={may}
+        focus={report.incident.failures.map(failure => failure.number)}
+        on.done={@table.clear_selection()}
+      />
+    }
+  </div>
+  <data_table.Table table={@table} label="Affected pallets" empty={@empty} cell={PalletCell}/>
+  if @table.page_count > 1 { <data_table.Footer table={@table}/> }
+}

@@ -1,0 +1,122 @@
+// An incident is a run of failed checks that have the same period. Each failure has its own holds,
+// but people deal with them together. Incidents aren't saved, since a late check can split one.
+import calls
+import server/backend { Now, User }
+import /share/period { Period }
+import /share/status { Status }
+import ./access
+import ./readings { Reading }
+import ./risk
+import ./rows/check_row { Check, CheckNumber }
+import ./rows/pallet_row { Label }
+import ./state { State }
+import ./stock { ShownPallet }
+import ./timeline { Timeline, Window }
+
+pub data Incident {
+  key number: CheckNumber,  // that of its first failure
+  line: Text,
+  failures: List<Reading>,
+  packed: Period?,  // A voided failure has no period, and is an incident by itself.
+  on_hold: Int,
+  to_recall: Int,
+}
+
+// The incidents that are still open or still hold a pallet, newest first.
+export query unresolved(_user: User, db: State) -> List<Incident> {
+  var numbers = Set<CheckNumber>()
+  for status in [Status.on_hold, Status.to_recall] {
+    for row in db.pallets.all_by(it => it.status).under(Int(status)) {
+      numbers.extend(row.value().open_holds())
+    }
+  }
+
+  for line in db.lines.all().keys() {
+    for (number, _) in risk.open_failures(db, line) { numbers.add(number) }
+  }
+
+  firsts = Set.of(numbers.keys().map(number => run_of(db, number)[0])).into_list()
+  firsts
+    .map(first => incident(db, run_of(db, first)))
+    .sorted_by(it => it.failures[0].sampled_at)
+    .reversed()
+}
+
+pub data Report {
+  incident: Incident,
+  last_pass: Reading?,
+  next_pass: Reading?,
+  travel_minutes: Int,
+  timeline: Timeline,
+  pallets: List<ShownPallet>,  // every one that it holds or has held
+}
+
+// Takes the number of any of the incident's failures.
+export query report(_user: User, db: State, now: Now, number: CheckNumber) -> Report {
+  failure = access.check(db, number)
+  if failure.limits.allow(failure.moisture) {
+    fail calls.not_found("Check {number} didn't fail, so it holds nothing.")
+  }
+
+  run = run_of(db, number)
+  pallets = affected(db, run).map(label => stock.shown(db, label, db.pallet_of(label)))
+  Report {
+    incident: incident(db, run),
+    last_pass: reading(db, risk.last_pass_before(db, failure.line, failure.sampled_at)),
+    next_pass: reading(db, risk.first_pass_after(db, failure.line, failure.sampled_at)),
+    travel_minutes: failure.travel_minutes,
+    timeline: timeline.of(db, failure.line, window_for(db, db.check_of(run[0]), pallets, now), now),
+    pallets,
+  }
+}
+
+// This failure and those that share its period, in the order that they were sampled.
+fn run_of(db: State, number: CheckNumber) -> List<CheckNumber> {
+  failure = db.check_of(number)
+  if failure.verdict() is :voided { return [number] }
+  period = risk.sampled_period(db, failure)
+  risk.failures_sampled_near(db, failure.line, failure.sampled_at, failure.sampled_at)
+    .filter(
+      ((_, other)) => other.travel() == failure.travel()
+        and risk.sampled_period(db, other) == period
+    )
+    .map(((other_number, _)) => other_number)
+}
+
+fn affected(db: State, run: [CheckNumber]) -> List<Label> {
+  Set.of(run.flat_map(number => db.pallets.all_with_key(it => it.failure, number).keys()))
+    .into_list()
+}
+
+fn incident(db: State, run: [CheckNumber]) -> Incident {
+  first = db.check_of(run[0])
+  still_held = affected(db, run)
+    .map(label => db.pallet_of(label))
+    .filter(pallet => pallet.open_holds().any(failure => run.has(failure)))
+
+  Incident {
+    number: run[0],
+    line: db.line_of(first.line).name,
+    failures: run.map(number => readings.of(db, number, db.check_of(number))),
+    packed: if first.verdict() is :failed { risk.packed_period(db, first) } else { none },
+    on_hold: still_held.count(pallet => pallet.place is :in_stock),
+    to_recall: still_held.count(pallet => pallet.place is :shipped),
+  }
+}
+
+fn reading(db: State, pass: (CheckNumber, Check)?) -> Reading? {
+  pass.map(((number, row)) => readings.of(db, number, row))
+}
+
+// Takes in the failure, its period in both lanes, and its pallets, with a margin.
+fn window_for(db: State, failure: Check, pallets: [ShownPallet], now: Moment) -> Window {
+  sampled = risk.sampled_period(db, failure)
+  var from = sampled.from else failure.sampled_at
+  var until = (sampled.until else now) + failure.travel()
+  for pallet in pallets {
+    (from, until) = (min(from, pallet.began), max(until, pallet.ended))
+  }
+
+  margin = max(30m, (until - from) / 10)
+  Window { from: from - margin, until: until + margin }
+}

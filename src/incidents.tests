@@ -1,0 +1,105 @@
+import calls { Edit }
+import test_tabs { BrowserTab, css, wait }
+import server/scenarios
+import ./busy_day { busy_day }
+import ./factory { column, factory_with_failure, good, open_factory, short_goods, wet }
+import ./lines { Setup }
+import ./main { play }
+
+with scenarios, test_tabs
+
+fn working(tab: BrowserTab) -> List<Text> { tab.texts(css(".working p")) }
+
+test "the board lists each unresolved incident once, newest first" {
+  play(() => {
+    tab = busy_day().olga.open_tab("/")
+    expect tab.texts(css(".incidents a"))
+      == ["Long goods: failed check 24", "Short goods: failed checks 4 and 5"]
+    expect tab.texts(css(".incidents small"))
+      == ["At risk if packed from Mar 1, 12:10 PM on", "At risk if packed Mar 1, 1:40 AM – 4:40 AM"]
+
+    expect tab.texts(css(".incidents .badge"))
+      == ["Open until a check passes", "1 on hold", "1 to recall"]
+  })
+}
+
+test "an incident's screen shows how its period was worked out, and just its pallets" {
+  play(() => {
+    tab = busy_day().quinn.open_tab("/failures/{each(4, 5)}")
+    expect working(tab) == [
+      "12.30% at Feb 28, 11:40 PM",
+      "13.10% at Mar 1, 12:40 AM",
+      "12.85% at Mar 1, 1:40 AM",
+      "12.20% at Mar 1, 2:40 AM",
+      "Mar 1, 1:40 AM – 4:40 AM",
+    ]
+
+    expect tab.is_visible("Packed 2 h later")
+    expect column(tab, 2) == ["SG-0416", "SG-0417", "SG-0418", "SG-0419"]
+    expect column(tab, 3) == ["To recall", "Scrapped", "On hold", "Clear"]
+  })
+}
+
+test "a failure with no pass on either side holds everything, and says so" {
+  play(() => {
+    plant = open_factory()
+    tab = plant.quinn.open_tab("/failures/{plant.log_check("05:00", wet)}")
+    expect working(tab) == [
+      "None, so all earlier pasta is at risk",
+      "13.10% at Mar 1, 5:00 AM",
+      "None yet, so the period is open",
+      "at any time",
+    ]
+
+    expect tab.has_text(css("main"), "No pallet from this period has been logged.")
+    tab.visit("/failures/{plant.log_check("06:00", good)}")
+    expect tab.is_visible("Check 2 didn't fail, so it holds nothing.")
+  })
+}
+
+test "releasing from an incident's screen leaves another incident's hold" {
+  play(() => {
+    plant = factory_with_failure()
+    _ = plant.log_pallet("E", "05:30", "06:30")
+    _ = (plant.log_check("04:10", wet), plant.log_check("04:20", good))
+    tab = plant.quinn.open_tab("/failures/2")
+    for label in ["B", "C", "E"] { tab.click("Select {label}") }
+    tab.click("Release 3")
+    tab.type("Reason", "Retested")
+    tab.click("Release 3 pallets")
+    expect column(tab, 3) == ["Clear", "Clear", "On hold"] and column(tab, 6) == ["", "", "Check 4"]
+    expect tab.texts(css("main > header .badge")) == ["Nothing held now"]
+    tab.click("Board")
+    expect tab.texts(css(".incidents a")) == ["Short goods: failed check 4"]
+    expect tab.texts(css(".incidents .badge")) == ["2 on hold"]
+  })
+}
+
+test "a failure keeps its travel time and limits when its line's are changed" {
+  play(() => {
+    plant = factory_with_failure()
+    var changed = Setup { ..short_goods(), travel_minutes: 180 }
+    changed.limits.highest = 14.00
+    _ = plant.quinn.send(Server.lines.update(1, Edit.of(short_goods(), changed)))
+    _ = plant.log_check("03:30", 15.00)
+    expect plant.quinn.open_tab("/").texts(css(".incidents small")) == [
+      "At risk if packed Mar 1, 5:00 AM – 7:00 AM",
+      "At risk if packed Mar 1, 4:00 AM – 6:00 AM",
+    ]
+  })
+}
+
+test "a voided failure stays on the board until its holds are released" {
+  play(() => {
+    plant = factory_with_failure()
+    _ = plant.void_check(2)
+    tab = plant.quinn.open_tab("/")
+    tab.click("Short goods: failed check 2")
+    expect tab.has_text(css(".alert"), "quinn voided this check on Mar 1, 9:00 AM: “Wrong sample”")
+    expect column(tab, 6) == ["Check 2 outside the period", "Check 2 outside the period"]
+    plant.release(["B", "C"], [2])
+    tab.click("Board")
+    wait(5s)
+    expect tab.count(css(".incidents a")) == 0
+  })
+}

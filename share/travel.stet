@@ -1,8 +1,8 @@
 // The time that pasta takes from the place where it's sampled to packing.
+import ./bounds { longest_travel_minutes }
 
-pub const longest_travel = 96h
-
-pub type TravelMinutes = Int where 0 <= it <= 96 * 60, "Enter up to 5,760 minutes, which is 4 days."
+pub type TravelMinutes = Int
+  where 0 <= it <= longest_travel_minutes, "Enter up to 5,760 minutes, which is 4 days."
 
 // Writes a number of minutes as people say it, as in "4 h 30 min".
 pub fn in_words(minutes: Int) -> Text {

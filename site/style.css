@@ -72,3 +72,5 @@ a.total:hover { background: color-mix(in srgb, var(--tone) 17%, var(--background
 .working .outcome { --tone: var(--primary-text) }
 .working h2 { margin: 0 0 .2rem; font-size: .85rem; font-weight: 500; color: var(--muted-foreground) }
 .working p, .table-heading h2 { margin: 0 }
+
+.holds p, .history p { margin: 0; overflow-wrap: anywhere }

@@ -19,6 +19,7 @@ test "each route keeps users apart" with scenarios {
     :shared("/_calls/lines/*"),
     :shared("/_calls/checks/*"),
     :shared("/_calls/pallets/*"),
+    :shared("/_calls/pallet_record/*"),
     :shared("/_calls/incidents/*"),
     :shared("/_calls/board/*"),
     :shared("/_calls/corrections/*"),

@@ -3,6 +3,7 @@ import server/scenarios
 import ./account { sign_in_by_form, signed_in }
 import ./factory { at, factory_with_failure, good, open_factory, short_goods, wet }
 import ./main { play }
+import ./pallet_record
 
 with scenarios, test_tabs
 
@@ -75,7 +76,7 @@ test "the next pallet follows on from the last, in the device's time zone" {
     tab.click("Log pallet on Short goods")
     tab.click("Save pallet")
     expect tab.is_visible("SG-101 is on hold. Set it aside.")
-    saved = plant.olga.send(Server.stock.one("SG-101"))
+    saved = plant.olga.send(Server.pallet_record.find("SG-101")).pallet
     expect (saved.began, saved.ended) == (at("07:30"), at("09:00"))
   })
 }

@@ -2,14 +2,13 @@ import server/scenarios
 import ./account { signed_in }
 import ./factory { Factory, at, factory_with_failure }
 import ./main { play }
-import ./stock
+import ./pallet_record
 import ./decisions
 
 with scenarios
 
 fn saved_details(plant: Factory, label: Str) -> Details {
-  pallet = plant.olga.send(Server.stock.one(label))
-  Details { line_id: pallet.line_id, product: "Penne", began: pallet.began, ended: pallet.ended }
+  plant.olga.send(Server.pallet_record.find(label)).details
 }
 
 fn retime(plant: Factory, label: Str, began: Str, ended: Str) {

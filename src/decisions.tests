@@ -6,7 +6,7 @@ import ./account { signed_in }
 import ./checks
 import ./factory { at, factory_with_failure, good, wet }
 import ./main { play }
-import ./stock
+import ./pallet_record
 
 with scenarios
 
@@ -108,7 +108,7 @@ test "only quality staff release, scrap or take back, and only operators ship" {
     }
 
     expect anonymous().send(ship) fails e and e.kind is :signed_out
-    expect anonymous().send(Server.stock.one("A")) fails e and e.kind is :signed_out
+    expect anonymous().send(Server.pallet_record.find("A")) fails e and e.kind is :signed_out
   })
 }
 

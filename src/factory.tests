@@ -10,10 +10,10 @@ import ./checks
 import ./corrections
 import ./decisions
 import ./lines { Setup }
+import ./pallet_record
 import ./pallets
 import ./people { invited }
 import ./standing { Standing }
-import ./stock
 
 // Olga is an operator, and Quinn is quality staff.
 pub data Factory { olga: TestClient, quinn: TestClient }
@@ -68,7 +68,7 @@ pub fn factory_with_failure() -> Factory {
 
 // The pallets as a screen would show them now.
 pub fn Factory.seen(self, labels: [Str]) -> Seen<List<Standing>> {
-  Seen.of(labels.map(label => @olga.send(Server.stock.one(label)).standing))
+  Seen.of(labels.map(label => @olga.send(Server.pallet_record.find(label)).pallet.standing))
 }
 
 pub fn Factory.statuses(self, labels: [Str]) -> List<Status> {

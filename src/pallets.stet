@@ -1,6 +1,7 @@
 // Logging pallets.
 import calls
 import server/backend { Tx }
+import /share/bounds { longest_packing }
 import /share/pallet_label { TypedLabel }
 import ./access
 import ./entered_times
@@ -8,7 +9,7 @@ import ./history
 import ./holds
 import ./risk
 import ./rows/line_row { LineId }
-import ./rows/pallet_row { Packing, Pallet, Product, longest_packing }
+import ./rows/pallet_row { Packing, Pallet, Product }
 import ./state { State }
 
 pub data LoggedPallet { label: Text, is_held: Bool }

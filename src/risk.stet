@@ -1,9 +1,9 @@
 // Works out which pallets a failed check puts at risk.
+import /share/bounds { longest_packing, longest_travel }
 import /share/period { Period }
-import /share/travel { longest_travel }
 import ./rows/check_row { Check, CheckNumber }
 import ./rows/line_row { LineId }
-import ./rows/pallet_row { Label, Packing, Pallet, longest_packing }
+import ./rows/pallet_row { Label, Packing, Pallet }
 import ./state { State }
 
 pub fn last_pass_before(db: State, line: LineId, at: Moment) -> (CheckNumber, Check)? {

@@ -9,6 +9,7 @@ import ./corrections
 import ./decisions
 import ./incidents
 import ./lines
+import ./pallet_record
 import ./pallets
 import ./people
 import ./reset
@@ -30,6 +31,7 @@ pub fn add(edit router: backend.Router) {
   decisions.add_routes(edit router)
   incidents.add_routes(edit router)
   lines.add_routes(edit router)
+  pallet_record.add_routes(edit router)
   pallets.add_routes(edit router)
   people.add_routes(edit router)
   reset.add_routes(edit router)

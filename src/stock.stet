@@ -3,18 +3,14 @@ import fields
 import text_search
 import extra/data_table { Query, ServerPage }
 import server/backend { User }
-import /share/pallet_label
 import /share/status { Status }
-import ./access
 import ./risk
-import ./rows/line_row { LineId }
 import ./rows/pallet_row { Pallet }
 import ./standing { Standing }
 import ./state { State }
 
 pub data ShownPallet {
   key label: Text,
-  line_id: LineId,
   line: Text,
   product: Text,
   began: Moment,
@@ -32,7 +28,6 @@ pub fn shown(db: State, label: Str, pallet: Pallet) -> ShownPallet {
   last_sampled = packing.ended - 1m * line.travel_minutes
   ShownPallet {
     label,
-    line_id: packing.line,
     line: line.name,
     product: packing.product,
     began: packing.began,
@@ -41,11 +36,6 @@ pub fn shown(db: State, label: Str, pallet: Pallet) -> ShownPallet {
     is_unchecked: pallet.status() is :clear
       and risk.first_pass_after(db, packing.line, last_sampled - 1m) is none,
   }
-}
-
-export query one(_user: User, db: State, label: Text) -> ShownPallet {
-  saved_label = pallet_label.normalized(label)
-  shown(db, saved_label, access.pallet(db, saved_label))
 }
 
 pub data Count { key status: Status, pallets: Int }

@@ -1,7 +1,7 @@
 // What's drawn on a line's timeline.
+import /share/bounds { longest_travel }
 import /share/moisture { Limits }
 import /share/period { Period }
-import /share/travel { longest_travel }
 import ./readings { Reading }
 import ./risk
 import ./rows/check_row { CheckNumber }

@@ -7,6 +7,7 @@ import ./account_screen
 import ./board_screen
 import ./failure_screen
 import ./lines_screen
+import ./pallet_screen
 import ./pallets_screen
 import ./people_screen
 import ./reset_screens

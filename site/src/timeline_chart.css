@@ -67,6 +67,7 @@ polygon { fill: var(--risk) }
 .block[data-status=to_recall] { border-radius: 1rem }
 .block[data-status=shipped] { box-shadow: 0 0 0 1px var(--card); font-weight: 400 }
 .block[data-status=scrapped] { background: repeating-linear-gradient(135deg, var(--card) 0 3px, var(--border) 3px 6px); text-decoration: line-through }
+.block[aria-current] { z-index: 1; outline: 2px solid var(--foreground); outline-offset: 1px }
 a.block:hover { filter: brightness(.94) }
 @container (width < 1.9rem) { .block span { display: none } }
 

@@ -10,7 +10,8 @@ import ./pallet_table
 import ./scale { highest_y, lowest_y }
 import ./times
 
-pub view TimelineChart(timeline: Timeline, label: Str) {
+// `marked` is the label of a pallet to pick out.
+pub view TimelineChart(timeline: Timeline, label: Str, marked: Str = "") {
   live window = timeline.window
   live now_x = scale.x(@window, timeline.now)
 
@@ -28,7 +29,7 @@ pub view TimelineChart(timeline: Timeline, label: Str) {
       <svg class="ribbons" viewBox="0 0 100 10" preserveAspectRatio="none" aria-hidden="true">
         for band in timeline.bands { <Ribbon window={@window} band={band}/> }
       </svg>
-      <PackingLane timeline={timeline}/>
+      <PackingLane timeline={timeline} marked={marked}/>
     </div>
   </div>
 }
@@ -117,7 +118,7 @@ view Ribbon(window: Window, band: Band) {
   <polygon points="{@top.left},0 {@top.right},0 {@bottom.right},10 {@bottom.left},10"/>
 }
 
-view PackingLane(timeline: Timeline) {
+view PackingLane(timeline: Timeline, marked: Str) {
   live rows = scale.rows(timeline.blocks.map(block => (block.began, block.ended)))
 
   <div class="packing-lane" style.--rows={(@rows.max() else 0) + 1}>
@@ -125,12 +126,17 @@ view PackingLane(timeline: Timeline) {
       <Shade window={timeline.window} period={band.packed} failure={band.failure} lane="Packed"/>
     }
     for i, block in timeline.blocks key block.label {
-      <PalletBlock window={timeline.window} block={block} row={@rows[i]}/>
+      <PalletBlock
+        window={timeline.window}
+        block={block}
+        row={@rows[i]}
+        is_marked={block.label == marked}
+      />
     }
   </div>
 }
 
-view PalletBlock(window: Window, block: Block, row: Int) {
+view PalletBlock(window: Window, block: Block, row: Int, is_marked: Bool) {
   live extent = scale.extent(window, Period { from: block.began, until: block.ended }).clipped()
   live is_outside = pallet_table.is_held_outside(block.standing)
   live remark = if @is_outside { ", outside the period" } else { "" }
@@ -141,6 +147,7 @@ view PalletBlock(window: Window, block: Block, row: Int) {
     class="block"
     href="/pallets/{block.label}"
     data-status={block.standing.status.name}
+    aria-current={if is_marked { "page" }}
     class.outside={@is_outside}
     style.left="{@extent.left}%"
     style.width="{@extent.width()}%"

@@ -1,5 +1,6 @@
 // A pallet, and the holds on it.
 import server/store
+import /share/bounds { longest_packing }
 import /share/status { Status }
 import ./check_row { CheckNumber }
 import ./line_row { LineId }
@@ -8,9 +9,6 @@ pub type Label = Text
 
 pub type Product = Text
   where not it.is_blank() and it.char_count() <= 80, "Enter a product of up to 80 characters."
-
-// This bounds how far a search for overlapping pallets has to look.
-pub const longest_packing = 24h * 7
 
 pub data Packing { line: LineId, product: Product, began: Moment, ended: Moment }
   where began < ended and ended - began <= longest_packing

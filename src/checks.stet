@@ -1,9 +1,11 @@
-// Logging moisture checks.
-import server/backend { Tx }
+// Logging moisture checks, and reading the log.
+import extra/data_table { Query, ServerPage }
+import server/backend { Tx, User }
 import /share/moisture { Moisture }
 import ./access
 import ./entered_times
 import ./holds
+import ./readings { Reading }
 import ./risk
 import ./rows/check_row { Check, CheckNumber }
 import ./rows/line_row { LineId }
@@ -37,4 +39,23 @@ export mutation log(
   missing = risk.missing_holds_near(db, row)
   holds.place(edit db, tx, missing)
   LoggedCheck { number, passed: row.verdict() is :passed, new_holds: missing.size }
+}
+
+// Gives the newest samples first, unless the query turns that round.
+export query list(_user: User, db: State, query: Query) -> ServerPage<Reading> {
+  var numbers = db.checks.all_by(it => it.sampled).keys()
+  (line_ids, verdicts) = (query.filter_values("line"), query.filter_values("verdict"))
+  if query.is_filtered() {
+    numbers.retain(number => matches(db.check_of(number), line_ids, verdicts))
+  }
+
+  if query.order("-sampled_at").is_descending { numbers.reverse() }
+  page = query.page_of(numbers)
+  rows = page.rows.map(number => readings.of(db, number, db.check_of(number)))
+  ServerPage { rows, total: page.total, query }
+}
+
+fn matches(row: Check, line_ids: [Text], verdicts: [Text]) -> Bool {
+  (line_ids.is_empty() or line_ids.has("{row.line}"))
+    and (verdicts.is_empty() or verdicts.has(row.verdict().name))
 }

@@ -1,6 +1,7 @@
+import test_tabs { css }
 import server/scenarios
 import ./account { signed_in }
-import ./factory { at, good, open_factory }
+import ./factory { at, column, factory_with_failure, good, open_factory }
 import ./main { play }
 
 with scenarios
@@ -32,5 +33,33 @@ test "only quality staff can log a check that's over 14 days old, and an admin l
     _ = plant.quinn.send(old_check)
     expect signed_in("admin").send(Server.checks.log(1, good, none, "")) fails e
       and e.kind is :forbidden
+  })
+}
+
+test "the log is in the order of sampling, and can be filtered" with test_tabs {
+  play(() => {
+    plant = factory_with_failure()
+    _ = plant.quinn.send(Server.checks.log(1, 10.50, at("02:30"), "Brittle"))
+    tab = plant.olga.open_tab("/checks")
+    expect column(tab, 1) == ["Check 3", "Check 2", "Check 4", "Check 1"]
+    expect column(tab, 2) == ["Passed", "Failed", "Failed", "Passed"]
+    expect [3, 4, 5, 6, 7].map(number => column(tab, number)[2])
+      == ["10.50%", "Short goods", "Mar 1, 2:30 AM", "quinn 6h 30m later", "Brittle"]
+    expect tab.count(css("tbody button")) == 0
+    tab.visit("/checks?filter=verdict:failed,line:1")
+    expect column(tab, 1) == ["Check 2", "Check 4"]
+  })
+}
+
+test "quality staff void a pass, and are told what that held" with test_tabs {
+  play(() => {
+    plant = factory_with_failure()
+    tab = plant.quinn.open_tab("/checks")
+    tab.click("Void check 3")
+    tab.type("Reason", "Meter was off")
+    tab.click("Void check")
+    expect tab.is_visible("Check 3 is void. That placed 1 new hold.")
+    expect column(tab, 2)[0] == "Voided" and column(tab, 7)[0] == "Voided by quinn: Meter was off"
+    expect plant.statuses(["D"]) == [:on_hold]
   })
 }

@@ -5,6 +5,7 @@ import site
 import ./layout { Layout }
 import ./account_screen
 import ./board_screen
+import ./checks_screen
 import ./failure_screen
 import ./lines_screen
 import ./pallet_screen

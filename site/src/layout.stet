@@ -44,6 +44,9 @@ pub view Shell(children: view()) in Layout {
         <a href="/pallets" aria-current={current_at("pallets")}>
           <Icon name={icons.package}/>"Pallets"
         </a>
+        <a href="/checks" aria-current={current_at("checks")}>
+          <Icon name={icons.droplets}/>"Checks"
+        </a>
         <a href="/lines" aria-current={current_at("lines")}><Icon name={icons.factory}/>"Lines"</a>
         if @me.may.has(:manage_people) {
           <a href="/people" aria-current={current_at("people")}>

@@ -35,8 +35,9 @@ pub fn Check.verdict(self) -> Verdict {
 
 pub fn Check.travel(self) -> Duration { 1m * @travel_minutes }
 
-// Each of these has a line's checks in the order that they were sampled.
+// The Moment in each key is when the check was sampled.
 pub data CheckIndexes {
+  sampled: store.Index<Moment>,
   line: store.Index<(LineId, Moment)>,
   passes: store.Index<(LineId, Moment)>,
   failures: store.Index<(LineId, Moment)>,
@@ -44,6 +45,7 @@ pub data CheckIndexes {
 
 pub CheckIndexes is store.Indexes<CheckNumber, Check> {
   fn add_keys(edit self, _number: CheckNumber, row: Check) {
+    @sampled.add(row.sampled_at)
     @line.add((row.line, row.sampled_at))
     match row.verdict() {
       :passed => @passes.add((row.line, row.sampled_at))

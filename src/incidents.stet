@@ -2,6 +2,7 @@
 // but people deal with them together. Incidents aren't saved, since a late check can split one.
 import calls
 import server/backend { Now, User }
+import /share/bounds { longest_travel }
 import /share/period { Period }
 import /share/status { Status }
 import ./access
@@ -17,13 +18,14 @@ pub data Incident {
   key number: CheckNumber,  // that of its first failure
   line: Text,
   failures: List<Reading>,
-  packed: Period?,  // A voided failure has no period, and is an incident by itself.
+  packed: Period?,        // A voided failure has no period, and is an incident by itself.
+  is_still_coming: Bool,  // Some of the pasta at risk hasn't reached the packer yet.
   on_hold: Int,
   to_recall: Int,
 }
 
-// The incidents that are still open or still hold a pallet, newest first.
-export query unresolved(_user: User, db: State) -> List<Incident> {
+// The incidents that still hold a pallet, or whose pasta is still to be packed, newest first.
+export query unresolved(_user: User, db: State, now: Now) -> List<Incident> {
   var numbers = Set<CheckNumber>()
   for status in [Status.on_hold, Status.to_recall] {
     for row in db.pallets.all_by(it => it.status).under(Int(status)) {
@@ -32,12 +34,14 @@ export query unresolved(_user: User, db: State) -> List<Incident> {
   }
 
   for line in db.lines.all().keys() {
-    for (number, _) in risk.open_failures(db, line) { numbers.add(number) }
+    for (number, _) in risk.failures_over(db, line, now, now + longest_travel) {
+      numbers.add(number)
+    }
   }
 
   firsts = Set.of(numbers.keys().map(number => run_of(db, number)[0])).into_list()
   firsts
-    .map(first => incident(db, run_of(db, first)))
+    .map(first => incident(db, run_of(db, first), now))
     .sorted_by(it => it.failures[0].sampled_at)
     .reversed()
 }
@@ -61,7 +65,7 @@ export query report(_user: User, db: State, now: Now, number: CheckNumber) -> Re
   run = run_of(db, number)
   pallets = affected(db, run).map(label => stock.shown(db, label, db.pallet_of(label)))
   Report {
-    incident: incident(db, run),
+    incident: incident(db, run, now),
     last_pass: reading(db, risk.last_pass_before(db, failure.line, failure.sampled_at)),
     next_pass: reading(db, risk.first_pass_after(db, failure.line, failure.sampled_at)),
     travel_minutes: failure.travel_minutes,
@@ -88,8 +92,9 @@ fn affected(db: State, run: [CheckNumber]) -> List<Label> {
     .into_list()
 }
 
-fn incident(db: State, run: [CheckNumber]) -> Incident {
+fn incident(db: State, run: [CheckNumber], now: Moment) -> Incident {
   first = db.check_of(run[0])
+  packed: Period? = if first.verdict() is :failed { risk.packed_period(db, first) } else { none }
   still_held = affected(db, run)
     .map(label => db.pallet_of(label))
     .filter(pallet => pallet.open_holds().any(failure => run.has(failure)))
@@ -98,7 +103,8 @@ fn incident(db: State, run: [CheckNumber]) -> Incident {
     number: run[0],
     line: db.line_of(first.line).name,
     failures: run.map(number => readings.of(db, number, db.check_of(number))),
-    packed: if first.verdict() is :failed { risk.packed_period(db, first) } else { none },
+    packed,
+    is_still_coming: packed is some(period) and (period.until is not some(until) or now < until),
     on_hold: still_held.count(pallet => pallet.place is :in_stock),
     to_recall: still_held.count(pallet => pallet.place is :shipped),
   }

@@ -103,3 +103,19 @@ test "a voided failure stays on the board until its holds are released" {
     expect tab.count(css(".incidents a")) == 0
   })
 }
+
+test "an incident stays on the board while its pasta is on the way to the packer" {
+  play(() => {
+    plant = open_factory()
+    _ = (
+      plant.log_check("08:00", good),
+      plant.log_check("08:30", wet),
+      plant.log_check("08:45", good),
+    )
+    tab = plant.olga.open_tab("/")
+    expect tab.texts(css(".incidents .badge")) == ["More still to be packed"]
+    tab.close()
+    wait(110m)
+    expect plant.olga.send(Server.incidents.unresolved()).is_empty()
+  })
+}

@@ -21,6 +21,8 @@ pub view IncidentBadges(incident: Incident) {
   }
   if incident.packed is some(period) and period.is_open() {
     <span class="badge warning">"Open until a check passes"</span>
+  } else if incident.is_still_coming {
+    <span class="badge warning">"More still to be packed"</span>
   } else if incident.on_hold + incident.to_recall == 0 {
     <span class="badge success">"Nothing held now"</span>
   }

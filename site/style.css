@@ -4,6 +4,7 @@
 @palette { color: #b7791f; gray: warm; buttons: ink }
 
 .sign-in { width: 100%; max-width: 24rem; margin-inline: auto }
+main > .sign-in { margin-top: 10vh }
 .signed-out { visibility: hidden }
 .sign-in-again { width: 26rem; border: 0; background: none; box-shadow: none }
 .sign-in-again[open] { display: grid; gap: 1rem }
@@ -17,7 +18,7 @@ fieldset[name=code] { display: contents }
 .me small { display: block; color: var(--muted-foreground) }
 .short-form { max-width: 30rem }
 .hint { display: block; margin-top: .25rem }
-.pair { display: grid; grid-template-columns: repeat(auto-fit, minmax(12rem, 1fr)); gap: 1rem }
+.pair { display: grid; grid-template-columns: repeat(auto-fit, minmax(10rem, 1fr)); gap: 1rem }
 
 /* Each status has one color, which its badges and the timeline share. */
 :root {
@@ -37,8 +38,14 @@ fieldset[name=code] { display: contents }
 .pallet-status:is([data-status=on_hold], [data-status=to_recall]) { color: var(--background); background: var(--tone) }
 .pallet-label { font-weight: 600; font-variant-numeric: tabular-nums; color: inherit }
 
-.selection { min-height: 2.25rem }
-.chosen { max-height: 14rem; overflow-y: auto }
+.table-heading { min-height: 2.25rem }
+
+/* The buttons stay in reach however far down the table someone has ticked. */
+.selection.floating { position: fixed; z-index: 5; inset: auto 0 1.5rem; width: fit-content; margin-inline: auto; padding: .6rem .75rem .6rem 1.1rem; border: 1px solid var(--border); border-radius: calc(var(--radius) * 2); background: var(--card); box-shadow: 0 8px 28px #0003 }
+main:has(.selection.floating) { padding-bottom: 7rem }
+@media (width < 48rem) { .selection.floating { bottom: 4.5rem } }
+
+.chosen { margin: 0; max-height: 14rem; overflow-y: auto }
 
 .totals { display: grid; grid-template-columns: repeat(4, 1fr); gap: .75rem }
 .total { display: flex; align-items: baseline; gap: .1rem .6rem; flex-wrap: wrap; padding: .7rem 1rem; border-radius: var(--radius); color: var(--foreground); background: color-mix(in srgb, var(--tone) 10%, var(--background)); text-decoration: none }
@@ -47,7 +54,7 @@ fieldset[name=code] { display: contents }
 a.total:hover { background: color-mix(in srgb, var(--tone) 17%, var(--background)) }
 .line > header { margin: 0 }
 .line :is(h2, p), .window-controls :is(h2, p), form > .alert { margin: 0 }
-.window-controls { margin-top: .75rem }
+.window-controls, .table-heading { padding-top: .75rem }
 .reading-field { font-size: 1.5rem; height: 3rem }
 
 @media (width < 40rem) {
@@ -68,6 +75,7 @@ a.total:hover { background: color-mix(in srgb, var(--tone) 17%, var(--background
 
 .working { display: grid; grid-template-columns: repeat(auto-fit, minmax(14rem, 1fr)); gap: .75rem; padding: 0; list-style: none }
 .working li { --tone: var(--clear); margin: 0; padding: .7rem 1rem; border-top: 3px solid var(--tone); background: color-mix(in srgb, var(--tone) 7%, var(--card)); overflow-wrap: anywhere }
+.working .missing { --tone: var(--muted-foreground) }
 .working .failed { --tone: var(--hold) }
 .working .outcome { --tone: var(--primary-text) }
 .working h2 { margin: 0 0 .2rem; font-size: .85rem; font-weight: 500; color: var(--muted-foreground) }

@@ -193,8 +193,11 @@ test "quality staff choose which holds to lift, and have to say why" with test_t
     tab = plant.quinn.open_tab("/pallets")
     tick(tab, ["A", "B", "C"])
     expect tab.texts(css(".selection button")) == ["Release 2", "Scrap 3"]
+    tab.click("Scrap 3")
+    expect tab.texts(css("dialog .alert")) == ["There's no hold on A."]
+    tab.click("Cancel")
     tab.click("Release 2")
-    tab.click("Check 4, on 2 pallets")
+    tab.click("Check 4: 13.10% at Mar 1, 3:30 AM")
     tab.type("Reason", " ")
     tab.click("Release 2 pallets")
     expect tab.is_visible("Say why, in up to 500 characters.")

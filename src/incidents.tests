@@ -119,3 +119,23 @@ test "an incident stays on the board while its pasta is on the way to the packer
     expect plant.olga.send(Server.incidents.unresolved()).is_empty()
   })
 }
+
+test "quality staff release in one go the pallets that a late pass has left outside" {
+  play(() => {
+    plant = open_factory()
+    _ = (plant.log_pallet("A", "05:00", "06:00"), plant.log_pallet("B", "06:00", "07:00"))
+    _ = plant.log_pallet("C", "07:00", "08:00")
+    _ = (
+      plant.log_check("03:00", good),
+      plant.log_check("03:30", wet),
+      plant.log_check("04:00", good),
+    )
+    tab = plant.quinn.open_tab("/failures/2")
+    expect tab.has_text(css(".alert"), "has left 2 held pallets outside this period")
+    tab.click("Tick them")
+    tab.click("Release 2")
+    tab.type("Reason", "Packed after the period")
+    tab.click("Release 2 pallets")
+    expect column(tab, 3) == ["On hold", "Clear not checked yet", "Clear not checked yet"]
+  })
+}

@@ -1,6 +1,7 @@
 // What a decision about a pallet rests on. The page sends it back with the decision, which is
 // refused if any of it has changed.
 import calls { Seen }
+import /share/moisture { Moisture }
 import /share/status { Status }
 import ./access
 import ./history
@@ -10,7 +11,12 @@ import ./rows/pallet_row { Pallet }
 import ./state { State }
 
 // `is_outside` says that the failure's period no longer reaches the pallet.
-pub data OpenHold { key failure: CheckNumber, is_outside: Bool }
+pub data OpenHold {
+  key failure: CheckNumber,
+  moisture: Moisture,
+  sampled_at: Moment,
+  is_outside: Bool,
+}
 
 pub data Standing { key label: Text, revision: Int, status: Status, holds: List<OpenHold> }
 
@@ -19,8 +25,17 @@ pub fn of(db: State, label: Str, pallet: Pallet) -> Standing {
     label,
     revision: history.revision(db, label),
     status: pallet.status(),
-    holds: pallet.open_holds()
-      .map(failure => OpenHold { failure, is_outside: is_outside(db, failure, pallet) }),
+    holds: pallet.open_holds().map(failure => open_hold(db, failure, pallet)),
+  }
+}
+
+fn open_hold(db: State, failure: CheckNumber, pallet: Pallet) -> OpenHold {
+  row = db.check_of(failure)
+  OpenHold {
+    failure,
+    moisture: row.moisture,
+    sampled_at: row.sampled_at,
+    is_outside: is_outside(db, failure, pallet),
   }
 }
 

@@ -45,7 +45,7 @@ pub view SelectionBar(
   on.done,
 ) {
   if not can_decide(may) { return }
-  <div class="row end selection">
+  <div class="row end selection" class.floating={not chosen.is_empty()}>
     <span class="muted">
       if not chosen.is_empty()
           and may.has(:ship)

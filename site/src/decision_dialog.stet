@@ -1,6 +1,7 @@
 // Asks for a decision's reason, and sends it. The dialog keeps the pallets as they were when it
 // opened, so the server refuses if one changes while the person is typing.
 import calls { Seen }
+import locale
 import widgets/dialog
 import widgets/toasts
 import /share/status { Status }
@@ -8,12 +9,13 @@ import ../../src/access { Action }
 import ../../src/decisions
 import ../../src/stock { ShownPallet }
 import ./pallet_table { StatusBadge }
+import ./times
 
 pub table Decision | verb: Str   | done: Str    | needs: Action | consequence: Str {
   ship             | "Ship"      | "shipped"    | :ship         | "Only quality staff can undo this."
   release          | "Release"   | "released"   | :release      | "A pallet can ship once none of its holds is left."
   scrap            | "Scrap"     | "scrapped"   | :scrap        | "This can't be undone."
-  take_back        | "Take back" | "taken back" | :take_back    | "They go back into stock, with any holds that they have."
+  take_back        | "Take back" | "taken back" | :take_back    | "A pallet goes back into stock with any holds that it has."
 }
 
 pub table Decision.suits(self, status: Status) -> Bool {
@@ -62,7 +64,8 @@ pub view DecisionDialog(proposal: Proposal, on.done, on.close) {
         <h2>"{@decision.verb} {@subject}?"</h2>
         <p>{@decision.consequence}</p>
       </hgroup>
-      <ChosenPallets proposal={proposal}/>
+      <ChosenPallets pallets={proposal.pallets}/>
+      <Cautions proposal={proposal}/>
       if @decision is :release { <HoldChoices proposal={proposal}/> }
       if @decision is :ship {
         <label>
@@ -89,43 +92,52 @@ fn announce(done: Str, still_held: Int) {
   }
 }
 
-view ChosenPallets(proposal: Proposal) {
-  live unchecked = proposal.pallets.filter(pallet => pallet.is_unchecked)
-
+view ChosenPallets(pallets: List<ShownPallet>) {
   <ul class="list chosen">
-    for pallet in proposal.pallets {
+    for pallet in pallets {
       <li>
         <div><strong>{pallet.label}</strong>" "<span class="muted">{pallet.product}</span></div>
+        if pallet_table.is_held_outside(pallet.standing) {
+          <small class="muted">"outside the period"</small>
+        }
         <StatusBadge status={pallet.standing.status}/>
       </li>
     }
   </ul>
-  if not proposal.left_out.is_empty() {
-    reasons = proposal.left_out.map(pallet => "{pallet.label} {pallet.standing.status.phrase}")
-    <p class="alert">"Left out: {reasons.join("; ")}."</p>
-  }
+}
+
+view Cautions(proposal: Proposal) {
+  live reasons = proposal.left_out.map(pallet => "{pallet.label} {pallet.standing.status.phrase}")
+  live unchecked = proposal.pallets.filter(it => it.is_unchecked).map(it => it.label)
+  live clear = proposal.pallets.filter(it => it.standing.status is :clear).map(it => it.label)
+
+  if not @reasons.is_empty() { <p class="alert">"Left out: {@reasons.join("; ")}."</p> }
   if proposal.decision is :ship and not @unchecked.is_empty() {
     <p class="alert warning">
-      "No passing check covers {@unchecked.map(pallet => pallet.label).join(", ")} yet. If the next one fails, that may mean a recall."
+      "No passing check covers {locale.list(@unchecked)} yet. If the next one fails, that may mean a recall."
     </p>
+  }
+  if proposal.decision is :scrap and not @clear.is_empty() {
+    <p class="alert warning">"There's no hold on {locale.list(@clear)}."</p>
   }
 }
 
 view HoldChoices(proposal: Proposal) {
-  live held_by =
-    proposal.pallets.flat_map(pallet => pallet.standing.holds.map(hold => hold.failure))
+  live holds = proposal.pallets.flat_map(pallet => pallet.standing.holds)
+  live one_of_each =
+    Map.of(@holds, hold => (hold.failure, hold)).values().sorted_by(hold => hold.failure)
 
   <fieldset name="failures">
     <legend>"Holds to lift"</legend>
-    for failure in Set.of(@held_by).into_list().sorted() {
+    for hold in @one_of_each {
       <label>
         <input
           type="checkbox"
           name="failures"
-          value="{failure}"
-          checked={proposal.focus?.has(failure) else true}
+          value="{hold.failure}"
+          checked={proposal.focus?.has(hold.failure) else true}
         />
-        "Check {failure}, on {@held_by.count(it => it == failure).with_noun("pallet", "pallets")}"
+        "Check {hold.failure}: {hold.moisture}% at {times.day_and_clock(hold.sampled_at)}"
       </label>
     }
   </fieldset>

@@ -39,7 +39,7 @@ view FailureScreen(number: Int) at "/failures/{number}" in Shell {
 // The steps from the checks to the period, for someone who wants to check it by hand.
 view Working(report: Report, packed: Period) {
   <ol class="working">
-    <li>
+    <li class.missing={report.last_pass is none}>
       <h2>"Last pass before"</h2>
       if report.last_pass is some(pass) {
         <ReadingLine reading={pass}/>
@@ -51,7 +51,7 @@ view Working(report: Report, packed: Period) {
       <h2>"Failed"</h2>
       for failure in report.incident.failures { <ReadingLine reading={failure}/> }
     </li>
-    <li>
+    <li class.missing={report.next_pass is none}>
       <h2>"First pass after"</h2>
       if report.next_pass is some(pass) {
         <ReadingLine reading={pass}/>
@@ -88,6 +88,21 @@ view AffectedPallets(report: Report, may: List<Action>) {
     "No pallet from this period has been logged. Any that is will be held at once."
   }
 
+  live outside = report.pallets.filter(pallet => pallet_table.is_held_outside(pallet.standing))
+
+  fn tick_outside() {
+    @table.clear_selection()
+    for pallet in @outside { @table.toggle_row(pallet.label, false) }
+  }
+
+  if not @outside.is_empty() and report.incident.packed is not none {
+    <div class="alert row">
+      "A late check or a correction has left {@outside.size.with_noun("held pallet", "held pallets")} outside this period. Only quality staff can lift a hold."
+      if may.has(:release) {
+        <button class="small end" on.click={tick_outside()}>"Tick them"</button>
+      }
+    </div>
+  }
   <div class="row table-heading">
     <h2>"Affected pallets"</h2>
     if not report.pallets.is_empty() {

@@ -52,7 +52,7 @@ view Axis(window: Window) {
 view ChecksLane(timeline: Timeline) {
   live standing = timeline.readings.filter(reading => reading.verdict is not :voided)
   live points = @standing.map(reading => {
-    "{scale.x(timeline.window, reading.sampled_at)},{scale.y(timeline.limits, reading.moisture)}"
+    "{scale.x(timeline.window, reading.sampled_at)},{scale.y(reading.limits, reading.moisture)}"
   })
 
   <div class="checks-lane">
@@ -73,7 +73,7 @@ view ChecksLane(timeline: Timeline) {
 
 view Dot(timeline: Timeline, reading: Reading) {
   live x = scale.x(timeline.window, reading.sampled_at)
-  live y = scale.y(timeline.limits, reading.moisture)
+  live y = scale.y(reading.limits, reading.moisture)
   live words = "Check {reading.number} {reading.verdict.name} at {reading.moisture}%, {times.day_and_clock(reading.sampled_at)}"
 
   if reading.verdict is :failed {

@@ -1,0 +1,140 @@
+#!/usr/bin/env python3
+"""Runs the built server through twelve busy days, and then through a very bad one.
+
+It checks the counts at each stage, and prints the slowest call of each kind.
+"""
+import http.client
+import json
+import os
+import re
+import subprocess
+import time
+import uuid
+from concurrent.futures import ThreadPoolExecutor
+from datetime import datetime, timedelta, timezone
+
+PORT = int(os.environ["PORT"])
+PASSWORD = "a-long-password"
+DAYS = 12
+START = datetime.now(timezone.utc).replace(second=0, microsecond=0) - timedelta(days=DAYS, hours=1)
+slowest = {}
+
+
+def minute(number):
+    return (START + timedelta(minutes=number)).isoformat()
+
+
+def post(cookie, name, arguments):
+    connection = http.client.HTTPConnection("127.0.0.1", PORT, timeout=60)
+    headers = {
+        "content-type": "application/json",
+        "origin": f"http://127.0.0.1:{PORT}",
+        "idempotency-key": str(uuid.uuid4()),
+        "cookie": cookie,
+    }
+    began = time.monotonic()
+    connection.request("POST", f"/_calls/{name}", json.dumps(arguments), headers)
+    reply = connection.getresponse()
+    body = reply.read()
+    connection.close()
+    slowest[name] = max(slowest.get(name, 0), time.monotonic() - began)
+    assert reply.status < 300, (name, reply.status, body[:300])
+    return reply, body
+
+
+def call(cookie, name, /, **arguments):
+    return json.loads(post(cookie, name, arguments)[1] or "null")
+
+
+def wait_for(find):
+    for _ in range(300):
+        if found := find():
+            return found
+        time.sleep(0.1)
+    raise TimeoutError(open("server.log").read()[-2000:])
+
+
+def is_up():
+    try:
+        http.client.HTTPConnection("127.0.0.1", PORT).connect()
+        return True
+    except OSError:
+        return False
+
+
+def sign_in(name):
+    reply, _ = post("", "account/sign_in", {"email": f"{name}@example.com", "password": PASSWORD})
+    return "; ".join(cookie.split(";")[0] for cookie in reply.headers.get_all("set-cookie"))
+
+
+def invite(admin, name, role):
+    def mailed_codes():
+        return re.findall(r"/reset#([\w.-]+)", open("server.log").read())
+
+    earlier = len(mailed_codes())
+    call(admin, "people/invite", name=name, email=f"{name}@example.com", role=role)
+    call("", "reset/set_password", code=wait_for(lambda: mailed_codes()[earlier:])[-1], password=PASSWORD)
+    return sign_in(name)
+
+
+def log_check(cookie, line, at, moisture):
+    return call(cookie, "checks/log", line_id=line, moisture=moisture, sampled_at=minute(at), note="")
+
+
+def work(operator, line):
+    """Logs a pallet every ten minutes. Line 1 is also checked each half hour, and line 2 never is."""
+    for at in range(0, DAYS * 24 * 60, 10):
+        if line == 1 and at % 30 == 0:
+            log_check(operator, line, at, "12.00")
+        call(operator, "pallets/log", line_id=line, label=f"L{line}-{at}", product="Penne",
+             began=minute(at), ended=minute(at + 10))
+
+
+def on_hold(cookie):
+    call(cookie, "incidents/unresolved")
+    call(cookie, "stock/list", query={"search": "penne"})
+    return call(cookie, "board/overview", span="three_days", hours_back=0)["on_hold"]
+
+
+def release_all(quality, number):
+    report = call(quality, "incidents/report", number=number)
+    failures = [failure["number"] for failure in report["incident"]["failures"]]
+    seen = [pallet["standing"] for pallet in report["pallets"]]
+    assert call(quality, "decisions/release", seen=seen, failures=failures, reason="Retested") == 0
+
+
+def play():
+    admin = sign_in("admin")
+    operator, quality = invite(admin, "olga", "operator"), invite(admin, "quinn", "quality")
+    for name in ["One", "Two"]:
+        limits = {"lowest": "11.00", "highest": "12.50"}
+        call(quality, "lines/add", setup={"name": name, "travel_minutes": 240, "limits": limits})
+    with ThreadPoolExecutor() as pool:
+        list(pool.map(lambda line: work(operator, line), [1, 2]))
+    assert on_hold(quality) == 0
+
+    # Line 2 has no passing check, so its first failure holds every pallet that it has packed.
+    first = log_check(operator, 2, 600, "13.00")
+    assert first["new_holds"] == on_hold(quality) == DAYS * 144
+    release_all(quality, first["number"])
+
+    # Line 1 fails each half hour for a whole day. That's 25 hours from pass to pass, or 150 pallets.
+    for at in range(1440, 2880 + 30, 30):
+        call(quality, "corrections/void_check", number=at // 30 + 1, reason="The meter was off")
+        last = log_check(operator, 1, at, "13.00")
+    assert on_hold(quality) == 150
+    release_all(quality, last["number"])
+    assert on_hold(quality) == 0
+
+
+settings = {"ADMIN_EMAIL": "admin@example.com", "ADMIN_PASSWORD": PASSWORD, "SMTP": "log"}
+with open("server.log", "w") as log:
+    server = subprocess.Popen([os.environ["PROGRAM"]], env=os.environ | settings, stdout=log, stderr=log)
+try:
+    wait_for(is_up)
+    play()
+finally:
+    server.terminate()
+    server.wait()
+    for name, seconds in sorted(slowest.items()):
+        print(f"{name}: {seconds * 1000:.0f} ms")

@@ -57,9 +57,13 @@ a.total:hover { background: color-mix(in srgb, var(--tone) 17%, var(--background
 .window-controls, .table-heading { padding-top: .75rem }
 .reading-field { font-size: 1.5rem; height: 3rem }
 
+@media (width < 60rem) {
+  .total { flex-direction: column }
+  .me .wide-only { display: none }
+}
+
 @media (width < 40rem) {
   .totals { grid-template-columns: 1fr 1fr }
-  .total { flex-direction: column }
   .line > header .end, .window-controls .end { margin-inline-start: 0 }
 }
 
@@ -75,6 +79,7 @@ a.total:hover { background: color-mix(in srgb, var(--tone) 17%, var(--background
 
 .working { display: grid; grid-template-columns: repeat(auto-fit, minmax(14rem, 1fr)); gap: .75rem; padding: 0; list-style: none }
 .working li { --tone: var(--clear); margin: 0; padding: .7rem 1rem; border-top: 3px solid var(--tone); background: color-mix(in srgb, var(--tone) 7%, var(--card)); overflow-wrap: anywhere }
+.working li, .holds > div { max-height: 11rem; overflow-y: auto }
 .working .missing { --tone: var(--muted-foreground) }
 .working .failed { --tone: var(--hold) }
 .working .outcome { --tone: var(--primary-text) }

@@ -139,3 +139,13 @@ test "quality staff release in one go the pallets that a late pass has left outs
     expect column(tab, 3) == ["On hold", "Clear not checked yet", "Clear not checked yet"]
   })
 }
+
+test "a long run of failures is summed up" {
+  play(() => {
+    plant = factory_with_failure()
+    for minute in 10..14 { _ = plant.log_check("03:{minute}", wet) }
+    tab = plant.quinn.open_tab("/failures/5")
+    expect tab.texts(css("h1")) == ["Short goods: 5 failed checks, from check 2"]
+    expect column(tab, 6)[0] == "Check 2, Check 4 and 3 more"
+  })
+}

@@ -5,6 +5,10 @@ import ../../src/incidents { Incident }
 import ./times
 
 pub fn title(incident: Incident) -> Text {
+  if incident.failures.size > 4 {
+    return "{incident.line}: {incident.failures.size} failed checks, from check {incident.number}"
+  }
+
   numbers = locale.list(incident.failures.map(failure => "{failure.number}"))
   noun = if incident.failures.size == 1 { "check" } else { "checks" }
   "{incident.line}: failed {noun} {numbers}"

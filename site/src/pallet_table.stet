@@ -30,12 +30,15 @@ pub view PalletCell(pallet: ShownPallet, field: Text) {
   }
 }
 
+const most_links = 2
+
 view HoldLinks(standing: Standing) {
   if standing.status is :scrapped { return }
-  for i, hold in standing.holds key hold.failure {
+  for i, hold in standing.holds if i < most_links key hold.failure {
     if i > 0 { ", " }
     <a href="/failures/{hold.failure}">"Check {hold.failure}"</a>
   }
+  if standing.holds.size > most_links { " and {standing.holds.size - most_links} more" }
   if is_held_outside(standing) { <small class="muted">" outside the period"</small> }
 }
 

@@ -5,7 +5,7 @@ import server/backend { Tx }
 import ./access
 import ./history
 import ./rows/check_row { CheckNumber }
-import ./rows/pallet_row { Pallet }
+import ./rows/pallet_row { Pallet, Place }
 import ./rows/stamp { Note, Reason }
 import ./standing { Standing }
 import ./state { State }
@@ -13,6 +13,8 @@ import ./state { State }
 export mutation ship(edit db: State, edit tx: Tx, seen: Seen<List<Standing>>, note: Note) {
   access.permit(tx, :ship)
   for label in standing.unchanged_labels(db, seen) {
+    invariant is_untouched_or_at(old db, db, :shipped)
+
     var pallet = access.pallet(db, label)
     if not pallet.ship() { refuse(label, pallet, "shipped") }
     history.save(edit db, tx, label, pallet, :shipped(note))
@@ -52,6 +54,8 @@ export mutation release(
 export mutation scrap(edit db: State, edit tx: Tx, seen: Seen<List<Standing>>, reason: Reason) {
   access.permit(tx, :scrap)
   for label in standing.unchanged_labels(db, seen) {
+    invariant is_untouched_or_at(old db, db, :scrapped)
+
     var pallet = access.pallet(db, label)
     if pallet.place is not :in_stock { refuse(label, pallet, "scrapped") }
     pallet.place = :scrapped
@@ -67,6 +71,14 @@ export mutation take_back(edit db: State, edit tx: Tx, seen: Seen<List<Standing>
     if pallet.place is not :shipped { refuse(label, pallet, "taken back") }
     pallet.place = :in_stock
     history.save(edit db, tx, label, pallet, :taken_back(reason))
+  }
+}
+
+// This tells the proof that a pallet which is listed twice can't be moved twice.
+spec fn is_untouched_or_at(before: State, after: State, place: Place) -> Bool {
+  every label: Text {
+    identical(after.pallets.row(label), before.pallets.row(label))
+      or after.pallets.row(label)?.place == place
   }
 }
 

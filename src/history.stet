@@ -6,12 +6,8 @@ import ./rows/stamp { Stamp }
 import ./state { State }
 
 pub fn save(edit db: State, tx: Tx, label: Str, take pallet: Pallet, take change: Change) {
+  pallet.revision = (db.pallets.get(label)?.revision else 0) + 1
+  event = Event { change, stamp: Stamp { by: tx.user_id, at: tx.now } }
+  db.history.insert((label, pallet.revision), event)
   db.pallets.put(label, pallet)
-  db.history.insert((label, revision(db, label) + 1), Event {
-    change,
-    stamp: Stamp { by: tx.user_id, at: tx.now },
-  })
 }
-
-// Goes up with each change to the pallet.
-pub fn revision(db: State, label: Str) -> Int { db.history.count_under(label) }

@@ -1,17 +1,38 @@
 // Works out which pallets a failed check puts at risk.
 import /share/bounds { longest_packing, longest_travel }
 import /share/period { Period }
+import ./danger { endangers, has_pass_between, is_failure_on, is_pass_on }
 import ./rows/check_row { Check, CheckNumber }
 import ./rows/line_row { LineId }
 import ./rows/pallet_row { Label, Packing, Pallet }
 import ./state { State }
 
 pub fn last_pass_before(db: State, line: LineId, at: Moment) -> (CheckNumber, Check)? {
+  claim if result is some((number, pass)) {
+    db.checks.row(number) == pass and is_pass_on(pass, line) and pass.sampled_at < at
+  }
+
+  tested claim every number: CheckNumber {
+    if db.checks.row(number) is some(pass) and is_pass_on(pass, line) and pass.sampled_at < at {
+      result is some((_, last)) and pass.sampled_at <= last.sampled_at
+    }
+  }
+
   earlier = db.checks.all_by(it => it.passes).under(line).before((line, at))
   earlier.reversed().limit(1).to_list().first()
 }
 
 pub fn first_pass_after(db: State, line: LineId, at: Moment) -> (CheckNumber, Check)? {
+  claim if result is some((number, pass)) {
+    db.checks.row(number) == pass and is_pass_on(pass, line) and at < pass.sampled_at
+  }
+
+  tested claim every number: CheckNumber {
+    if db.checks.row(number) is some(pass) and is_pass_on(pass, line) and at < pass.sampled_at {
+      result is some((_, first)) and first.sampled_at <= pass.sampled_at
+    }
+  }
+
   db.checks.all_by(it => it.passes).under(line).after((line, at)).limit(1).to_list().first()
 }
 
@@ -26,6 +47,10 @@ pub fn sampled_period(db: State, failure: Check) -> Period {
 
 // The time in which that pasta reaches the packer.
 pub fn packed_period(db: State, failure: Check) -> Period {
+  claim every packed: Moment {
+    if endangers(db, failure, failure.line, packed) { result.has(packed) }
+  }
+
   sampled_period(db, failure).shifted(failure.travel())
 }
 
@@ -52,16 +77,48 @@ pub fn failures_sampled_near(
   from: Moment,
   until: Moment,
 ) -> List<(CheckNumber, Check)> {
-  var walk = db.checks.all_by(it => it.failures).under(line)
-  if last_pass_before(db, line, from) is some((_, pass)) {
-    walk = walk.from((line, pass.sampled_at))
+  claim every (number, row) in result { db.checks.row(number) == row }
+  claim every number: CheckNumber {
+    if db.checks.row(number) is some(failure)
+        and failure.line == line
+        and failure.verdict() is :failed
+        and not has_pass_between(db, line, failure.sampled_at, from)
+        and not has_pass_between(db, line, until, failure.sampled_at) {
+      result.map(row => row.0).has(number)
+    }
   }
 
-  if first_pass_after(db, line, until) is some((_, pass)) {
-    walk = walk.through((line, pass.sampled_at))
+  earliest = last_pass_before(db, line, from)?.1.sampled_at else first_moment
+  latest = first_pass_after(db, line, until)?.1.sampled_at else last_moment
+  failures_between(db, line, earliest, latest)
+}
+
+// The two ends of the range of a Moment.
+const first_moment = Moment.checked_from_micros(-(1 << 59)) else never
+const last_moment = Moment.checked_from_micros(1 << 59) else never
+
+fn failures_between(
+  db: State,
+  line: LineId,
+  from: Moment,
+  until: Moment,
+) -> List<(CheckNumber, Check)> {
+  claim every (number, row) in result { db.checks.row(number) == row }
+  claim every number: CheckNumber {
+    if db.checks.row(number) is some(row)
+        and is_failure_on(row, line)
+        and from <= row.sampled_at <= until {
+      result.map(it => it.0).has(number)
+    }
   }
 
-  walk.to_list()
+  prove every number: CheckNumber {
+    if db.checks.row(number) is some(row) and is_failure_on(row, line) {
+      db.checks.rows_with(it => it.failures, (line, row.sampled_at)).has(number)
+    }
+  }
+
+  db.checks.all_by(it => it.failures).from((line, from)).through((line, until)).to_list()
 }
 
 // The failures whose periods overlap this stretch of a line's packing.
@@ -71,22 +128,37 @@ pub fn failures_over(
   from: Moment,
   until: Moment,
 ) -> List<(CheckNumber, Check)> {
+  claim every number: CheckNumber, packed: Moment {
+    if db.checks.row(number) is some(failure)
+        and from <= packed <= until
+        and endangers(db, failure, line, packed) {
+      result.any(row => row.0 == number)
+    }
+  }
+
   failures_sampled_near(db, line, from - longest_travel, until)
     .filter(((_, failure)) => packed_period(db, failure).overlaps(from, until))
 }
 
 // The line's failures that no later check has passed.
 pub fn open_failures(db: State, line: LineId) -> List<(CheckNumber, Check)> {
-  var walk = db.checks.all_by(it => it.failures).under(line)
-  last_pass = db.checks.all_by(it => it.passes).under(line).reversed().limit(1).values().first()
-  if last_pass is some(pass) { walk = walk.from((line, pass.sampled_at)) }
-  walk.to_list()
+  failures_sampled_near(db, line, last_moment, last_moment)
 }
 
 // A hold that a failure should have put on a pallet, and hasn't yet.
 pub data MissingHold { label: Label, failure: CheckNumber }
 
 pub fn missing_holds_on(db: State, label: Str, pallet: Pallet) -> List<MissingHold> {
+  // No failure that endangers any of the pallet's pasta is overlooked.
+  claim every number: CheckNumber, packed: Moment {
+    if db.checks.row(number) is some(failure)
+        and pallet.lacks_hold(number)
+        and pallet.packing.began <= packed <= pallet.packing.ended
+        and endangers(db, failure, pallet.packing.line, packed) {
+      result.any(hold => hold.failure == number)
+    }
+  }
+
   packing = pallet.packing
   failures_over(db, packing.line, packing.began, packing.ended)
     .filter(((failure, _)) => pallet.lacks_hold(failure))

@@ -4,7 +4,6 @@ import calls { Seen }
 import /share/moisture { Moisture }
 import /share/status { Status }
 import ./access
-import ./history
 import ./risk
 import ./rows/check_row { CheckNumber }
 import ./rows/pallet_row { Pallet }
@@ -23,7 +22,7 @@ pub data Standing { key label: Text, revision: Int, status: Status, holds: List<
 pub fn of(db: State, label: Str, pallet: Pallet) -> Standing {
   Standing {
     label,
-    revision: history.revision(db, label),
+    revision: pallet.revision,
     status: pallet.status(),
     holds: pallet.open_holds().map(failure => open_hold(db, failure, pallet)),
   }

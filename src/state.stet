@@ -77,8 +77,10 @@ pub State is saved_state.Stored {
     kept_times = tx.keeps_rule("nothing is logged for a time that hasn't come yet", none_is_early)
     proved require kept_times
 
-    is_recorded = pallets.all_changes(before.pallets, (label, _, pallet) => {
-      pallet is not none and history.count_under(label) > before.history.count_under(label)
+    is_recorded = pallets.all_changes(before.pallets, (label, old_pallet, new_pallet) => {
+      new_pallet is some(pallet)
+        and pallet.revision > (old_pallet?.revision else 0)
+        and history.has((label, pallet.revision))
     })
 
     kept_record =

@@ -35,7 +35,7 @@ fn logged_by(id: Str) -> Event { Event { change: :logged, stamp: Stamp { by: id,
 
 // Saves a pallet with an entry in its history, and with none of a mutation's checks.
 fn force(edit db: State, label: Str, pallet: Pallet) {
-  db.pallets.put(label, pallet)
+  db.pallets.put(label, Pallet { ..pallet, revision: 1 })
   db.history.insert((label, 1), logged_by("ann"))
 }
 
@@ -110,7 +110,12 @@ test "a pallet isn't logged for a time that hasn't come yet" {
 }
 
 test "a pallet is never removed, and its history has every change" {
-  expect not is_allowed(:operator, db => db.pallets.put("NEW", clear_pallet()))
+  expect not is_allowed(:operator, db => db.pallets.put("NEW", Pallet {
+    ..clear_pallet(),
+    revision: 1,
+  }))
+
+  expect not is_allowed(:quality, db => db.pallets.put("HELD", held_pallet(:released)))
   expect not is_allowed(:quality, db => {
     db.history.insert(("CLEAR", 1), logged_by("ann"))
     db.pallets.remove("CLEAR")

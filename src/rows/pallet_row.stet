@@ -23,6 +23,7 @@ pub data Pallet {
   packing: Packing,
   place: Place = :in_stock,
   holds: Map<CheckNumber, Hold> = Map(),  // by the check that failed
+  revision: Int = 0,                      // the newest entry in its history
 }
 
 pub fn Pallet.is_held(self) -> Bool {

@@ -40,30 +40,56 @@ test "only staff can tell what a member's email address is" with scenarios {
       () => admin.post_call(Server.people.invite("Ann", "ann@example.com", :operator)),
       () => admin.post_call(Server.people.invite("Ann", "amy@example.com", :operator)),
     )
+
+    _ = bo.post_call(Server.account.change_password("a-password", "another-password"))
   })
 }
 
-// List what a lower role may use after `except`, so that a route that's added later is refused too.
-const only_for_admins = """
-  /_calls/people/* except /_calls/people/list /_calls/people/invite /_calls/people/withdraw
-  /_calls/people/set_disabled
+// Each of these lists what someone may use, so a route that's added later is refused until it's
+// listed.
+const open_to_all =
+  "/_calls/account/sign_in /_calls/account/join /_calls/reset/* /_calls/sign_out /_calls/session"
+
+const open_to_members = """
+  {open_to_all} /_calls/live /_calls/account/* /_calls/board/* /_calls/incidents/* /_calls/stock/*
+  /_calls/pallet_record/* /_calls/lines/list /_calls/checks/list
   """
+
+const refused_to_operators = """
+  /_calls/* except {open_to_members} /_calls/checks/log /_calls/pallets/log
+  /_calls/corrections/correct_pallet /_calls/decisions/ship
+  """
+
+const refused_to_quality = """
+  /_calls/* except {open_to_members} /_calls/checks/log /_calls/corrections/* /_calls/lines/*
+  /_calls/decisions/release /_calls/decisions/scrap /_calls/decisions/take_back
+  /_calls/people/list /_calls/people/invite /_calls/people/withdraw /_calls/people/set_disabled
+  """
+
+const refused_to_admins = "/_calls/* except {open_to_members} /_calls/lines/* /_calls/people/*"
 
 // This is called for each of two users, on one server. If the test can't make an export work, it
 // prints a line to add here, and a release waits for that.
 fn set_up_users(name: Str) -> Customer {
-  (user, signed_out, admin) = (joined(name), joined("old-{name}"), signed_in("admin"))
+  (operator, signed_out, admin) = (joined(name), joined("old-{name}"), signed_in("admin"))
   expect signed_out.post("/_calls/sign_out", "").status() == 204
-  ((clerk, _), (leaver, leaver_id)) =
-    (invited("clerk-{name}", :quality), invited("left-{name}", :quality))
-  line = clerk.send(Server.lines.add(Setup { ..short_goods(), name }))
-  _ = user.send(Server.checks.log(line, wet, at("04:00"), ""))
-  _ = user.send(Server.pallets.log(line, name, "Penne", at("06:00"), at("07:00")))
+  ((quality, _), (leaver, leaver_id)) =
+    (invited("quality-{name}", :quality), invited("left-{name}", :quality))
+  admin.send(Server.people.set_disabled(leaver_id, true))
+
+  line = quality.send(Server.lines.add(Setup { ..short_goods(), name }))
+  _ = operator.send(Server.checks.log(line, wet, at("04:00"), ""))
+  _ = operator.send(Server.pallets.log(line, name, "Penne", at("06:00"), at("07:00")))
   Customer {
-    people: [user],
-    staff: [copy admin, copy clerk],  // They may see every user's data.
+    people: [copy operator],
+    staff: [copy admin, copy quality],
     staff_only: ["/_calls/people/*", "/_calls/lines/* except /_calls/lines/list"],
-    refused: [(signed_out, "/_calls/account/me"), (clerk, only_for_admins)],
-    leavers: [(leaver, admin.new_call(Server.people.set_disabled(leaver_id, true)))],
+    refused: [
+      (signed_out, "/_calls/* except {open_to_all}"),
+      (leaver, "/_calls/* except {open_to_all}"),
+      (operator, refused_to_operators),
+      (quality, refused_to_quality),
+      (admin, refused_to_admins),
+    ],
   }
 }

@@ -89,6 +89,18 @@ test "saying that a held pallet is clear doesn't ship it" {
   })
 }
 
+test "a decision that makes no sense is explained, and saves nothing" {
+  play(() => {
+    plant = factory_with_failure()
+    expect plant.release(["B"], []) fails e and e.message == "Tick a hold to lift."
+    expect plant.release(["B", "A"], [2]) fails e and e.message.starts_with("A is clear")
+    expect plant.ship(["A", "A"]) fails e and e.message.starts_with("A has shipped")
+    expect plant.quinn.send(Server.decisions.take_back(plant.seen(["B"]), "Oops")) fails e
+      and e.message.starts_with("B is on hold")
+    expect plant.statuses(["A", "B"]) == [:clear, :on_hold]
+  })
+}
+
 test "only quality staff release, scrap or take back, and only operators ship" {
   play(() => {
     plant = factory_with_failure()

@@ -1,7 +1,8 @@
 // Scenes run the real main on a simulated network, disk and clock.
+import test_tabs
 import server/scenarios
 import ./account { signed_in }  // so that stet eval has it
-import ./busy_day { busy_day }  // so that stet eval has it
+import ./busy_day { busy_day }
 
 // Starts the server and runs a scene.
 pub fn play(scene: fn()) {
@@ -14,4 +15,14 @@ pub fn play(scene: fn()) {
   ]
 
   scenarios.run(main, settings: settings, scene)
+}
+
+test "no screen breaks under random clicking and typing" with scenarios, test_tabs {
+  set_time_limit(3m)
+  play(() => {
+    plant = busy_day()
+    person = if each(true, false) { copy plant.olga } else { copy plant.quinn }
+    person.open_tab(each("/", "/pallets", "/failures/4", "/pallets/SG-0418", "/checks"))
+      .run_random_steps(25)
+  })
 }

@@ -3,8 +3,8 @@
 import server/members
 import server/saved_state
 import server/store
-import ./pallet_rules
-import ./risk
+import ./hold_rules
+import ./record_rules
 import ./roles { Role }
 import ./rows/check_row { Check, CheckIndexes, CheckNumber }
 import ./rows/event_row { Event }
@@ -45,97 +45,75 @@ pub State is saved_state.Stored {
   staff_role = Role.quality.rank()  // The lowest rank for an export that takes `Staff`.
 
   // This runs after every change, whichever mutation made it. If a rule is broken, nothing is
-  // saved. state.tests breaks each one on purpose.
+  // saved. Those with `keeps_rule` are also proved. state.tests breaks each one on purpose.
   fn rules(before: State, after: State, edit tx: saved_state.Tx) {
     // A new table won't compile until it's listed here.
-    State { names, lines, checks, pallets, history } = after
+    State { names: _, lines: _, checks: _, pallets: _, history: _ } = after
     role = roles.with_rank(tx.role)
 
-    only_own_name = names.all_changes(before.names, (member_id, _, _) => member_id == tx.user_id)
-    tx.guard_rule("an operator can't set someone else's name", only_own_name or role != :operator)
+    ships_clear = tx.keeps_rule(
+      "a pallet never ships while any hold remains",
+      hold_rules.ships_only_when_clear(before, after),
+    )
+    proved require ships_clear
 
-    lines_are_kept =
-      lines.all_changes(before.lines, (_, _, line) => { line is not none and role != :operator })
+    holds_stay = tx.keeps_rule(
+      "only quality staff can lift a hold",
+      role is :quality or hold_rules.lifts_no_hold(before, after),
+    )
+    proved require holds_stay
 
-    kept_lines =
-      tx.keeps_rule("an operator can't set up a line, and nobody removes one", lines_are_kept)
-    proved require kept_lines
+    moves_rightly = tx.keeps_rule(
+      "operators ship, quality staff scrap, and scrapping is final",
+      hold_rules.moves_suit_role(before, after, role),
+    )
+    proved require moves_rightly
 
-    checks_are_kept = checks.all_changes(before.checks, (_, old_row, new_row) => {
-      row = new_row else return false
-      earlier = old_row else return row.voided is none
-      role is :quality and earlier == Check { ..row, voided: none }
-    })
+    tx.guard_rule(
+      "a failure holds every pallet that overlaps its period",
+      hold_rules.no_hold_is_missing(before, after),
+    )
 
-    kept_checks =
-      tx.keeps_rule("a check never changes, except that quality staff may void it", checks_are_kept)
-    proved require kept_checks
+    tx.guard_rule(
+      "a failure puts no hold on any other pallet",
+      hold_rules.no_new_hold_is_needless(before, after),
+    )
 
-    // A passing check with a future time would close a period that should still be open.
-    none_is_early = checks.all_new_values(before.checks, it => it.sampled_at, at => at <= tx.now)
-      and pallets.all_new_values(before.pallets, it => it.packing.ended, at => at <= tx.now)
-    kept_times = tx.keeps_rule("nothing is logged for a time that hasn't come yet", none_is_early)
-    proved require kept_times
+    checks_stay = tx.keeps_rule(
+      "a check never changes, except that quality staff may void it",
+      record_rules.checks_stay(before, after, role),
+    )
+    proved require checks_stay
 
-    is_recorded = pallets.all_changes(before.pallets, (label, old_pallet, new_pallet) => {
-      new_pallet is some(pallet)
-        and pallet.revision > (old_pallet?.revision else 0)
-        and history.has((label, pallet.revision))
-    })
+    none_is_early = tx.keeps_rule(
+      "nothing is logged for a time that hasn't come yet",
+      record_rules.none_is_later_than(before, after, tx.now),
+    )
+    proved require none_is_early
 
-    kept_record =
-      tx.keeps_rule("a pallet is never removed, and its history has every change", is_recorded)
-    proved require kept_record
+    is_recorded = tx.keeps_rule(
+      "a pallet is never removed, and its history has every change",
+      record_rules.history_is_complete(before, after),
+    )
+    proved require is_recorded
 
-    history_is_true = history.all_old_rows(before.history, _ => false)
-      and history.all_new_values(before.history, it => it.stamp.by, id => id == tx.user_id)
-    kept_history =
-      tx.keeps_rule("history is never rewritten, or put in someone else's name", history_is_true)
-    proved require kept_history
+    is_true = tx.keeps_rule(
+      "history is never rewritten, or put in someone else's name",
+      record_rules.history_only_grows(before, after, tx.user_id),
+    )
+    proved require is_true
 
-    ships_clear = pallets.all_changes(before.pallets, (_, old_pallet, new_pallet) => {
-      new_pallet is not some(pallet) or pallet_rules.ships_only_when_clear(old_pallet, pallet)
-    })
+    lines_stay = tx.keeps_rule(
+      "an operator can't set up a line, and nobody removes one",
+      record_rules.lines_stay(before, after, role),
+    )
+    proved require lines_stay
 
-    kept_shipping = tx.keeps_rule("a pallet never ships while any hold remains", ships_clear)
-    proved require kept_shipping
-
-    holds_stay = pallets.all_changes(before.pallets, (_, old_pallet, new_pallet) => {
-      new_pallet is not some(pallet)
-        or pallet_rules.only_quality_lifts_holds(old_pallet, pallet, role)
-    })
-
-    kept_holds = tx.keeps_rule("only quality staff can lift a hold", holds_stay)
-    proved require kept_holds
-
-    moves_rightly = pallets.all_changes(before.pallets, (_, old_pallet, new_pallet) => {
-      new_pallet is not some(pallet)
-        or pallet_rules.is_moved_by_right_role(old_pallet, pallet, role)
-    })
-
-    kept_moves =
-      tx.keeps_rule("operators ship, quality staff scrap, and scrapping is final", moves_rightly)
-    proved require kept_moves
-
-    none_is_missing = pallets.all_changes(before.pallets, (label, _, pallet) => {
-      pallet is not some(saved) or risk.missing_holds_on(after, label, saved).is_empty()
-    })
-      and checks.all_changes(before.checks, (_, _, row) => {
-        row is not some(saved) or risk.missing_holds_near(after, saved).is_empty()
-      })
-
-    tx.guard_rule("a failure holds every pallet that overlaps its period", none_is_missing)
-
-    none_is_needless = pallets.all_changes(before.pallets, (_, old_pallet, new_pallet) => {
-      pallet = new_pallet else return true
-      pallet.holds.all((failure, hold) => {
-        hold is not :open
-          or old_pallet?.holds.get(failure) == :open
-          or (checks.get(failure) is some(row) and risk.is_at_risk(after, row, pallet.packing))
-      })
-    })
-
-    tx.guard_rule("a failure puts no hold on any other pallet", none_is_needless)
+    tx.guard_rule(
+      "an operator can't set someone else's name",
+      role is not :operator
+        or after.names.all_changes(before.names, (id, _, _) => id == tx.user_id),
+    )
   }
 }
 

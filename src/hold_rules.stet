@@ -1,0 +1,67 @@
+// What `State.rules` asks about holds and shipping. Each compares the State before and after one
+// change. A pallet's row is none before it's logged.
+import ./risk
+import ./roles { Role }
+import ./rows/pallet_row { Pallet }
+import ./state { State }
+
+// ## Deciding
+// These share no code with the mutations, so that one slip can't change both.
+
+pub fn ships_only_when_clear(before: State, after: State) -> Bool {
+  after.pallets.all_changes(before.pallets, (_, was, now) => {
+    pallet = now else return true
+    if pallet.place is not :shipped or was?.place == :shipped { return true }
+    was is some(earlier)
+      and earlier.place is :in_stock
+      and has_no_hold(earlier)
+      and has_no_hold(pallet)
+  })
+}
+
+fn has_no_hold(pallet: Pallet) -> Bool { pallet.holds.all((_, hold) => hold is not :open) }
+
+// Each hold is left as it was, or is opened.
+pub fn lifts_no_hold(before: State, after: State) -> Bool {
+  after.pallets.all_changes(before.pallets, (_, was, now) => {
+    pallet = now else return true
+    earlier = was else return pallet.holds.all((_, hold) => hold is :open)
+    earlier.holds.all((failure, _) => pallet.holds.has(failure))
+      and pallet.holds.all((failure, hold) => hold is :open or earlier.holds.get(failure) == hold)
+  })
+}
+
+pub fn moves_suit_role(before: State, after: State, role: Role) -> Bool {
+  after.pallets.all_changes(before.pallets, (_, was, now) => {
+    pallet = now else return true
+    match (was?.place else :in_stock, pallet.place) {
+      (:in_stock, :shipped) => role is :operator
+      (:in_stock, :scrapped) | (:shipped, :in_stock) => role is :quality
+      (from, to) => from == to
+    }
+  })
+}
+
+// ## Placing holds
+// These stop a mutation that forgets to ask risk.stet. For risk.stet itself, see holds.tests.
+
+// Shipping changes a pallet too, so its holds are worked out afresh from the checks as it leaves.
+pub fn no_hold_is_missing(before: State, after: State) -> Bool {
+  pallets_are_held = after.pallets.all_changes(before.pallets, (label, _, now) => {
+    now is not some(pallet) or risk.missing_holds_on(after, label, pallet).is_empty()
+  })
+
+  pallets_are_held and after.checks.all_changes(before.checks, (_, _, now) => {
+    now is not some(row) or risk.missing_holds_near(after, row).is_empty()
+  })
+}
+
+pub fn no_new_hold_is_needless(before: State, after: State) -> Bool {
+  after.pallets.all_changes(before.pallets, (_, was, now) => {
+    pallet = now else return true
+    pallet.open_holds().all(failure => {
+      was?.holds.get(failure) == :open
+        or (after.checks.get(failure) is some(row) and risk.is_at_risk(after, row, pallet.packing))
+    })
+  })
+}

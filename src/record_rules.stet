@@ -1,0 +1,36 @@
+// What `State.rules` asks so that the factory's records can be trusted. Each compares the State
+// before and after one change.
+import ./roles { Role }
+import ./rows/check_row { Check }
+import ./state { State }
+
+pub fn checks_stay(before: State, after: State, role: Role) -> Bool {
+  after.checks.all_changes(before.checks, (_, was, now) => {
+    row = now else return false
+    earlier = was else return row.voided is none
+    role is :quality and earlier == Check { ..row, voided: none }
+  })
+}
+
+// A passing check with a future time would close a period that should still be open.
+pub fn none_is_later_than(before: State, after: State, now: Moment) -> Bool {
+  after.checks.all_new_values(before.checks, it => it.sampled_at, at => at <= now)
+    and after.pallets.all_new_values(before.pallets, it => it.packing.ended, at => at <= now)
+}
+
+pub fn history_is_complete(before: State, after: State) -> Bool {
+  after.pallets.all_changes(before.pallets, (label, was, now) => {
+    now is some(pallet)
+      and pallet.revision > (was?.revision else 0)
+      and after.history.has((label, pallet.revision))
+  })
+}
+
+pub fn history_only_grows(before: State, after: State, user_id: Str) -> Bool {
+  after.history.all_old_rows(before.history, _ => false)
+    and after.history.all_new_values(before.history, it => it.stamp.by, id => id == user_id)
+}
+
+pub fn lines_stay(before: State, after: State, role: Role) -> Bool {
+  after.lines.all_changes(before.lines, (_, _, line) => line is not none and role is not :operator)
+}

@@ -93,3 +93,26 @@ test "of two operators who log the same pallet, the second is told so" {
     expect tab.is_visible("SG-2 has already been logged.")
   })
 }
+
+test "after a line has been idle, the next pallet's start isn't guessed" {
+  play(() => {
+    plant = open_factory()
+    _ = plant.log_pallet("SG-1", "00:00", "00:30")
+    tab = plant.olga.open_tab("/")
+    tab.click("Log pallet on Short goods")
+    expect tab.value("Label") == "SG-2" and tab.value("Packing began") == ""
+  })
+}
+
+test "a check is logged once if its reply is lost, and isn't left in the next form" {
+  play(() => {
+    tab = open_factory().olga.open_tab("/")
+    tab.click("Log check on Short goods")
+    tab.type("Moisture (%)", "12.1")
+    tab.set_network(:lost_reply(1))
+    tab.click("Save check")
+    wait(45s)
+    tab.click("Log check on Short goods")
+    expect tab.value("Moisture (%)") == "" and tab.count(css(".dot")) == 1
+  })
+}

@@ -60,3 +60,10 @@ test "an operator corrects a pallet's times, and sees the hold that follows" {
       == "Corrected by olga. It was Penne, Short goods, Mar 1, 3:00 AM – 4:00 AM"
   })
 }
+
+test "a pallet's timeline picks it out, and goes back to the checks on its pasta" {
+  play(() => {
+    tab = factory_with_failure().olga.open_tab("/pallets/C")
+    expect tab.texts(css("a.block[aria-current]")) == ["C"] and tab.count(css(".dot")) == 3
+  })
+}

@@ -56,3 +56,12 @@ test "a second page goes on from the first, and an empty list says so" {
     expect column(tab, 1) == ["P2", "P1"]
   })
 }
+
+test "a pallet counts as checked once a pass was sampled with its last pasta, or after it" {
+  play(() => {
+    plant = open_factory()
+    _ = plant.log_check("04:00", 12.00)
+    _ = (plant.log_pallet("A", "05:00", "06:00"), plant.log_pallet("B", "05:00", "06:01"))
+    expect column(signed_in("admin").open_tab("/pallets"), 2) == ["Clear not checked yet", "Clear"]
+  })
+}

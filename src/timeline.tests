@@ -1,7 +1,7 @@
 import test_tabs { BrowserTab, css, wait }
 import server/scenarios
 import ./busy_day { busy_day }
-import ./factory { factory_with_failure, wet }
+import ./factory { factory_with_failure, good, open_factory, wet }
 import ./main { play }
 
 with scenarios, test_tabs
@@ -34,6 +34,7 @@ test "the period and the pallets are drawn at their times" {
     expect drawn_minutes(tab, ".plot .block") == [(180, 240), (240, 300), (300, 360), (360, 420)]
     expect drawn_minutes(tab, ".dot.failed").map(((left, right)) => (left + right) / 2)
       == [180, 210, 510]
+    expect drawn_minutes(tab, ".ribbons polygon")[0] == (120, 360)
     expect drawn_minutes(tab, ".future") == [(540, 660)]
   })
 }
@@ -68,6 +69,17 @@ test "the timelines go back in time, and move on by themselves" {
     tab.click("Later")
     wait(150s)
     expect tab.texts(shown) == ["Mar 1, 3:02 AM – 11:02 AM"]
+  })
+}
+
+test "a period is drawn at packing even if its checks were made before the timeline starts" {
+  play(() => {
+    plant = open_factory()
+    _ = (plant.log_check("01:00", good), plant.log_check("01:30", wet))
+    _ = (plant.log_check("02:00", good), plant.log_check("02:30", good))
+    tab = plant.olga.open_tab("/?span=six_hours")
+    expect tab.count(css("a.shade")) == 1
+    expect tab.is_visible("At risk from check 2. Packed Mar 1, 3:00 AM – 4:00 AM")
   })
 }
 

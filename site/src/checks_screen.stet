@@ -119,6 +119,7 @@ view CheckCell(reading: Reading, field: Text, on.void) {
 view VoidDialog(reading: Reading, on.close) {
   <dialog.Dialog aria-label="Void a check" on.close={on.close()}>
     <form
+      key={reading.number}
       on.submit={
         placed = await Server.corrections.void_check(reading.number, form)
         toasts.show(

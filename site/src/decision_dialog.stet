@@ -47,6 +47,7 @@ pub view DecisionDialog(proposal: Proposal, on.done, on.close) {
 
   <dialog.Dialog aria-label="{@decision.verb} {@subject}" on.close={on.close()}>
     <form
+      key={@decision.name + " " + proposal.pallets.map(pallet => pallet.label).join(" ")}
       on.submit={
         var still_held = 0
         match @decision {

@@ -16,6 +16,7 @@ pub view CheckDialog(line: LineState, on.close) {
 
   <dialog.Dialog aria-label="Log a check" on.close={on.close()}>
     <form
+      key={line.id}
       on.submit={
         announce_check(await Server.checks.log(line.id, form))
         on.close()
@@ -74,6 +75,7 @@ pub view PalletDialog(line: LineState, on.close) {
   <dialog.Dialog aria-label="Log a pallet" on.close={on.close()}>
     // allow(unchecked-edit): This only adds a pallet, and its defaults are suggestions.
     <form
+      key={line.id}
       on.submit={
         announce_pallet(await Server.pallets.log(line.id, form))
         on.close()

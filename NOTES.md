@@ -3,10 +3,11 @@
 ## Open questions
 The brief leaves these open. Each says what the app does today.
 
-1. **What if a period shrinks after its holds were placed?** A passing check that's logged late, a
-   voided failure or a corrected packing time can leave a held pallet outside the period. The brief
-   asks for exactly the pallets at risk, but also says that only quality staff lift a hold. The hold
-   stays, marked "outside the period", until quality staff release it.
+1. **What if a period shrinks after its holds were placed?** A passing check that's logged late (as
+   when a shift's checks are typed in afterward), a voided failure or a corrected packing time can
+   leave a held pallet outside the period. The brief asks for exactly the pallets at risk, but also
+   says that only quality staff lift a hold. The hold stays, marked "outside the period", until
+   quality staff release it.
 2. **Does a pallet that only touches a period overlap it?** No. One that ended at the very minute
    that the period starts isn't held, since that minute's pasta is the sample that passed. There's no
    safety margin on either side.
@@ -51,8 +52,14 @@ The brief leaves these open. Each says what the app does today.
   staff release it, or take it back into stock, where they can scrap it.
 - A decision about several pallets is made for all of them or for none.
 - Releasing, scrapping, taking back and voiding each need a reason.
-- Times are kept to the minute, and are typed and shown in the device's time zone.
+- A failure stays on the board while it holds a pallet, or its pasta is still to reach packing.
+  Failures that have the same period are shown together.
+- Times are kept to the minute, and are typed and shown in the device's time zone. A time that's left
+  blank is now, by the server's clock. In the hour that repeats when the clocks go back, a typed time
+  can't say which is meant, so log as you go and leave it blank.
 - An operator can't enter a time that's over 14 days old, since that's usually a mistyped date.
   Quality staff can.
-- A pallet's label is unique, is kept in capitals, and can't be changed.
+- A pallet's label is unique, is kept in capitals, and can't be changed. Quality staff scrap one that
+  was logged by mistake.
+- Quality staff can scrap any pallet that's in stock, even a clear one.
 - Packing a pallet takes from a minute to 7 days, and a travel time is at most 4 days.

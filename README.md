@@ -8,7 +8,7 @@ NOTES.md has the open questions, who may do what, and the rules.
 
     ADMIN_EMAIL=you@example.com ADMIN_PASSWORD=a-long-password stet run --watch
 
-That needs Node 22.15 or later. Open http://127.0.0.1:8081 and sign in as that admin. Add a line under Lines, and invite an operator and someone from quality under People, since an admin can't log or release anything. `stet run` prints their invitations in place of mailing them. Admins can demote or disable each other.
+That needs Node 22.15 or later. Open http://127.0.0.1:8081 and sign in as that admin. Add a line under Lines, and invite an operator and someone from quality under People, since an admin can't log or release anything. `stet run` prints their invitations in place of mailing them, and so does a built server with SMTP=log. Admins can demote or disable each other.
 
 The server also starts with no settings, but nobody can sign in until there's an admin.
 
@@ -22,7 +22,7 @@ The server also starts with no settings, but nobody can sign in until there's an
 - No check or pallet is removed, or saved with a future time. A check never changes, except that quality staff may void it.
 - Each change to a pallet adds to its history, in the name of whoever made it, and no entry is changed or removed. That an entry describes its change correctly is only tested.
 
-**Checked on every change, but not proved of the mutations:** a failure holds every pallet that overlaps its period, and puts a new hold on no other. Part of that check is proved. Whenever a pallet is saved, as when it's logged or shipped, the search finds every failure that has no passing check between it and any of the pallet's pasta. Finding a new failure's pallets, and that a period is no wider than it should be, are only tested.
+**Checked on every change, but not proved of the mutations:** a failure holds every pallet that overlaps its period, and puts a new hold on no other. Part of that check is proved. Whenever a pallet is saved, as when it's logged or shipped, the search finds every failure that has no passing check between it and some of the pallet's pasta, unless the pallet is scrapped or is already held or released for that failure. Finding a new failure's pallets, and that a period is no wider than it should be, are only tested.
 
 **Only tested:** everything else, including that allowed actions go through, and all of the page.
 - The holds are compared with a plain model over random checks, voidings, corrections and decisions.

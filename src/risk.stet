@@ -80,8 +80,7 @@ pub fn failures_sampled_near(
   claim every (number, row) in result { db.checks.row(number) == row }
   claim every number: CheckNumber {
     if db.checks.row(number) is some(failure)
-        and failure.line == line
-        and failure.verdict() is :failed
+        and is_failure_on(failure, line)
         and not has_pass_between(db, line, failure.sampled_at, from)
         and not has_pass_between(db, line, until, failure.sampled_at) {
       result.map(row => row.0).has(number)

@@ -45,10 +45,10 @@ pub fn is_outside(db: State, failure: CheckNumber, pallet: Pallet) -> Bool {
 // Returns the pallets' labels, if all of them are still as the person saw them.
 pub fn unchanged_labels(db: State, seen: Seen<List<Standing>>) -> List<Text> {
   current = seen.value.map(it => of(db, it.label, access.pallet(db, it.label)))
-  if current.first_where(it => not seen.value.has(it)) is some(changed) {
-    why = "{changed.label} has changed since you saw it. It {changed.status.phrase}, and nothing was saved."
-    seen.check_unchanged(current, message: why)
-  }
+  why = current.first_where(it => not seen.value.has(it)).map(it => {
+    "{it.label} has changed since you saw it. It {it.status.phrase}, and nothing was saved."
+  })
 
+  seen.check_unchanged(current, message: why)
   current.map(it => it.label)
 }

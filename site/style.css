@@ -12,9 +12,19 @@ main > .sign-in { margin-top: 10vh }
 .sign-in-again::backdrop { background: var(--background) }
 fieldset[name=code] { display: contents }
 
+/* The frame, and forms */
 .brand svg { color: #2b1d05; background: #f0b94a }
 .sign-in h1 svg { color: var(--primary-text) }
-.me { display: flex; align-items: center; gap: .5rem; color: inherit; text-decoration: none; line-height: 1.15 }
+
+.me {
+  display: flex;
+  align-items: center;
+  gap: .5rem;
+  color: inherit;
+  text-decoration: none;
+  line-height: 1.15;
+}
+
 .me small { display: block; color: var(--muted-foreground) }
 .short-form { max-width: 30rem }
 .hint { display: block; margin-top: .25rem }
@@ -34,22 +44,63 @@ fieldset[name=code] { display: contents }
 [data-status=shipped] { --tone: var(--shipped) }
 [data-status=scrapped] { --tone: var(--muted-foreground) }
 
-.pallet-status { color: var(--tone); background: color-mix(in srgb, var(--tone) 13%, var(--background)); border-color: transparent }
-.pallet-status:is([data-status=on_hold], [data-status=to_recall]) { color: var(--background); background: var(--tone) }
+.pallet-status {
+  color: var(--tone);
+  background: color-mix(in srgb, var(--tone) 13%, var(--background));
+  border-color: transparent;
+}
+
+.pallet-status:is([data-status=on_hold], [data-status=to_recall]) {
+  color: var(--background);
+  background: var(--tone);
+}
+
 .pallet-label { font-weight: 600; font-variant-numeric: tabular-nums; color: inherit }
 
+/* Choosing pallets */
 .table-heading { min-height: 2.25rem }
 
 /* The buttons stay in reach however far down the table someone has ticked. */
-.selection.floating { position: fixed; z-index: 5; inset: auto 0 1.5rem; width: fit-content; margin-inline: auto; padding: .6rem .75rem .6rem 1.1rem; border: 1px solid var(--border); border-radius: calc(var(--radius) * 2); background: var(--card); box-shadow: 0 8px 28px #0003 }
+.selection.floating {
+  position: fixed;
+  z-index: 5;
+  inset: auto 0 1.5rem;
+  width: fit-content;
+  margin-inline: auto;
+  padding: .6rem .75rem .6rem 1.1rem;
+  border: 1px solid var(--border);
+  border-radius: calc(var(--radius) * 2);
+  background: var(--card);
+  box-shadow: 0 8px 28px #0003;
+}
+
 main:has(.selection.floating) { padding-bottom: 7rem }
 @media (width < 48rem) { .selection.floating { bottom: 4.5rem } }
 
 .chosen { margin: 0; max-height: 14rem; overflow-y: auto }
 
+/* The board */
 .totals { display: grid; grid-template-columns: repeat(4, 1fr); gap: .75rem }
-.total { display: flex; align-items: baseline; gap: .1rem .6rem; flex-wrap: wrap; padding: .7rem 1rem; border-radius: var(--radius); color: var(--foreground); background: color-mix(in srgb, var(--tone) 10%, var(--background)); text-decoration: none }
-.total strong { font-size: 1.75rem; line-height: 1.1; color: var(--tone); font-variant-numeric: tabular-nums }
+
+.total {
+  display: flex;
+  align-items: baseline;
+  gap: .1rem .6rem;
+  flex-wrap: wrap;
+  padding: .7rem 1rem;
+  border-radius: var(--radius);
+  color: var(--foreground);
+  background: color-mix(in srgb, var(--tone) 10%, var(--background));
+  text-decoration: none;
+}
+
+.total strong {
+  font-size: 1.75rem;
+  line-height: 1.1;
+  color: var(--tone);
+  font-variant-numeric: tabular-nums;
+}
+
 .total.zero { --tone: var(--muted-foreground) }
 a.total:hover { background: color-mix(in srgb, var(--tone) 17%, var(--background)) }
 .line > header { margin: 0 }
@@ -67,8 +118,25 @@ a.total:hover { background: color-mix(in srgb, var(--tone) 17%, var(--background
   .line > header .end, .window-controls .end { margin-inline-start: 0 }
 }
 
-.incidents { margin-bottom: 0; padding: 0; list-style: none; border: 1px solid var(--border); border-radius: var(--radius); background: var(--card) }
-.incidents li { position: relative; display: flex; flex-wrap: wrap; align-items: center; gap: .4rem .75rem; margin: 0; padding: .6rem 1rem }
+.incidents {
+  margin-bottom: 0;
+  padding: 0;
+  list-style: none;
+  border: 1px solid var(--border);
+  border-radius: var(--radius);
+  background: var(--card);
+}
+
+.incidents li {
+  position: relative;
+  display: flex;
+  flex-wrap: wrap;
+  align-items: center;
+  gap: .4rem .75rem;
+  margin: 0;
+  padding: .6rem 1rem;
+}
+
 .incidents li + li { border-top: 1px solid var(--border) }
 .incidents li:hover { background: color-mix(in srgb, var(--muted) 50%, transparent) }
 .incidents svg { color: var(--hold) }
@@ -77,13 +145,36 @@ a.total:hover { background: color-mix(in srgb, var(--tone) 17%, var(--background
 .incidents a { color: inherit; font-weight: 600 }
 .incidents a::after { content: ""; position: absolute; inset: 0 }
 
-.working { display: grid; grid-template-columns: repeat(auto-fit, minmax(14rem, 1fr)); gap: .75rem; padding: 0; list-style: none }
-.working li { --tone: var(--clear); margin: 0; padding: .7rem 1rem; border-top: 3px solid var(--tone); background: color-mix(in srgb, var(--tone) 7%, var(--card)); overflow-wrap: anywhere }
+/* An incident, and a pallet */
+.working {
+  display: grid;
+  grid-template-columns: repeat(auto-fit, minmax(14rem, 1fr));
+  gap: .75rem;
+  padding: 0;
+  list-style: none;
+}
+
+.working li {
+  --tone: var(--clear);
+  margin: 0;
+  padding: .7rem 1rem;
+  border-top: 3px solid var(--tone);
+  background: color-mix(in srgb, var(--tone) 7%, var(--card));
+  overflow-wrap: anywhere;
+}
+
 .working li, .holds > div { max-height: 11rem; overflow-y: auto }
 .working .missing { --tone: var(--muted-foreground) }
 .working .failed { --tone: var(--hold) }
 .working .outcome { --tone: var(--primary-text) }
-.working h2 { margin: 0 0 .2rem; font-size: .85rem; font-weight: 500; color: var(--muted-foreground) }
+
+.working h2 {
+  margin: 0 0 .2rem;
+  font-size: .85rem;
+  font-weight: 500;
+  color: var(--muted-foreground);
+}
+
 .working p, .table-heading h2 { margin: 0 }
 
 .holds p, .history p { margin: 0; overflow-wrap: anywhere }

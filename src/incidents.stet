@@ -13,6 +13,7 @@ import ./rows/pallet_row { Label }
 import ./state { State }
 import ./stock { ShownPallet }
 import ./timeline { Timeline, Window }
+import ./searches
 
 pub data Incident {
   key number: CheckNumber,  // that of its first failure
@@ -66,8 +67,8 @@ export query report(_user: User, db: State, now: Now, number: CheckNumber) -> Re
   pallets = affected(db, run).map(label => stock.shown(db, label, db.pallet_of(label)))
   Report {
     incident: incident(db, run, now),
-    last_pass: reading(db, risk.last_pass_before(db, failure.line, failure.sampled_at)),
-    next_pass: reading(db, risk.first_pass_after(db, failure.line, failure.sampled_at)),
+    last_pass: reading(db, searches.last_pass_before(db, failure.line, failure.sampled_at)),
+    next_pass: reading(db, searches.first_pass_after(db, failure.line, failure.sampled_at)),
     travel_minutes: failure.travel_minutes,
     timeline: timeline.of(db, failure.line, window_for(db, db.check_of(run[0]), pallets, now), now),
     pallets,
@@ -88,8 +89,8 @@ fn run_of(db: State, number: CheckNumber) -> List<CheckNumber> {
 }
 
 fn affected(db: State, run: [CheckNumber]) -> List<Label> {
-  Set.of(run.flat_map(number => db.pallets.all_with_key(it => it.failure, number).keys()))
-    .into_list()
+  entries = run.flat_map(number => db.history.all_with_key(it => it.held, number).keys())
+  Set.of(entries.map(((label, _)) => label)).into_list()
 }
 
 fn incident(db: State, run: [CheckNumber], now: Moment) -> Incident {

@@ -5,36 +5,12 @@ import ./danger { endangers, has_pass_between, is_failure_on, is_pass_on }
 import ./rows/check_row { Check, CheckNumber }
 import ./rows/line_row { LineId }
 import ./rows/pallet_row { Label, Packing, Pallet }
+import ./searches { failures_between, first_pass_after, last_pass_before, pallets_ended_between }
 import ./state { State }
 
-pub fn last_pass_before(db: State, line: LineId, at: Moment) -> (CheckNumber, Check)? {
-  claim if result is some((number, pass)) {
-    db.checks.row(number) == pass and is_pass_on(pass, line) and pass.sampled_at < at
-  }
-
-  tested claim every number: CheckNumber {
-    if db.checks.row(number) is some(pass) and is_pass_on(pass, line) and pass.sampled_at < at {
-      result is some((_, last)) and pass.sampled_at <= last.sampled_at
-    }
-  }
-
-  earlier = db.checks.all_by(it => it.passes).under(line).before((line, at))
-  earlier.reversed().limit(1).to_list().first()
-}
-
-pub fn first_pass_after(db: State, line: LineId, at: Moment) -> (CheckNumber, Check)? {
-  claim if result is some((number, pass)) {
-    db.checks.row(number) == pass and is_pass_on(pass, line) and at < pass.sampled_at
-  }
-
-  tested claim every number: CheckNumber {
-    if db.checks.row(number) is some(pass) and is_pass_on(pass, line) and at < pass.sampled_at {
-      result is some((_, first)) and first.sampled_at <= pass.sampled_at
-    }
-  }
-
-  db.checks.all_by(it => it.passes).under(line).after((line, at)).limit(1).to_list().first()
-}
+// The two ends of the range of a Moment.
+const first_moment = Moment.checked_from_micros(-(1 << 59)) else never
+const last_moment = Moment.checked_from_micros(1 << 59) else never
 
 // The time between the passing checks around a failure, in which nobody knows that the pasta was
 // good.
@@ -62,11 +38,23 @@ pub fn is_at_risk(db: State, failure: Check, packing: Packing) -> Bool {
 
 // The line's pallets that overlap a period, in the order that they were finished.
 pub fn pallets_in(db: State, line: LineId, period: Period) -> List<(Label, Pallet)> {
-  var walk = db.pallets.all_by(it => it.line).under(line)
-  if period.from is some(from) { walk = walk.after((line, from)) }
-  if period.until is some(until) { walk = walk.before((line, until + longest_packing)) }
-  walk.to_list()
+  claim every (label, pallet) in result {
+    identical(db.pallets.row(label), some(pallet)) and is_packed_in(pallet.packing, line, period)
+  }
+
+  claim every label: Label {
+    if db.pallets.row(label) is some(pallet) and is_packed_in(pallet.packing, line, period) {
+      result.any(row => row.0 == label)
+    }
+  }
+
+  latest_end = if period.until is some(until) { until + longest_packing } else { last_moment }
+  pallets_ended_between(db, line, period.from else first_moment, latest_end)
     .filter(((_, pallet)) => period.overlaps(pallet.packing.began, pallet.packing.ended))
+}
+
+spec fn is_packed_in(packing: Packing, line: LineId, period: Period) -> Bool {
+  packing.line == line and period.overlaps(packing.began, packing.ended)
 }
 
 // Has every failure whose sampled period reaches into these times, and maybe a few more. A failure
@@ -90,34 +78,6 @@ pub fn failures_sampled_near(
   earliest = last_pass_before(db, line, from)?.1.sampled_at else first_moment
   latest = first_pass_after(db, line, until)?.1.sampled_at else last_moment
   failures_between(db, line, earliest, latest)
-}
-
-// The two ends of the range of a Moment.
-const first_moment = Moment.checked_from_micros(-(1 << 59)) else never
-const last_moment = Moment.checked_from_micros(1 << 59) else never
-
-fn failures_between(
-  db: State,
-  line: LineId,
-  from: Moment,
-  until: Moment,
-) -> List<(CheckNumber, Check)> {
-  claim every (number, row) in result { db.checks.row(number) == row }
-  claim every number: CheckNumber {
-    if db.checks.row(number) is some(row)
-        and is_failure_on(row, line)
-        and from <= row.sampled_at <= until {
-      result.map(it => it.0).has(number)
-    }
-  }
-
-  prove every number: CheckNumber {
-    if db.checks.row(number) is some(row) and is_failure_on(row, line) {
-      db.checks.rows_with(it => it.failures, (line, row.sampled_at)).has(number)
-    }
-  }
-
-  db.checks.all_by(it => it.failures).from((line, from)).through((line, until)).to_list()
 }
 
 // The failures whose periods overlap this stretch of a line's packing.

@@ -7,7 +7,7 @@ import ./hold_rules
 import ./record_rules
 import ./roles { Role }
 import ./rows/check_row { Check, CheckIndexes, CheckNumber }
-import ./rows/event_row { Event }
+import ./rows/event_row { Event, EventIndexes }
 import ./rows/line_row { Line, LineId }
 import ./rows/pallet_row { Label, Pallet, PalletIndexes }
 
@@ -22,7 +22,8 @@ pub type State {
   pub lines: store.Table<LineId, Line> = store.Table(),
   pub checks: store.Table<CheckNumber, Check, store.InMemory, CheckIndexes> = store.Table(),
   pub pallets: store.Table<Label, Pallet, store.InMemory, PalletIndexes> = store.Table(),
-  pub history: store.Table<(Label, Int), Event> = store.Table(),  // by pallet and revision
+  // By pallet and revision.
+  pub history: store.Table<(Label, Int), Event, store.InMemory, EventIndexes> = store.Table(),
 }
 
 pub State is store.Tables

@@ -4,10 +4,10 @@ import text_search
 import extra/data_table { Query, ServerPage }
 import server/backend { User }
 import /share/status { Status }
-import ./risk
 import ./rows/pallet_row { Pallet }
 import ./standing { Standing }
 import ./state { State }
+import ./searches
 
 pub data ShownPallet {
   key label: Text,
@@ -34,7 +34,7 @@ pub fn shown(db: State, label: Str, pallet: Pallet) -> ShownPallet {
     ended: packing.ended,
     standing: standing.of(db, label, pallet),
     is_unchecked: pallet.status() is :clear
-      and risk.first_pass_after(db, packing.line, last_sampled - 1m) is none,
+      and searches.first_pass_after(db, packing.line, last_sampled - 1m) is none,
   }
 }
 

@@ -83,7 +83,6 @@ pub data PalletIndexes {
   ended: store.Index<Moment>,
   line: store.Index<(LineId, Moment)>,
   status: store.Index<(Int, Moment)>,
-  failure: store.Index<CheckNumber>,
 }
 
 pub PalletIndexes is store.Indexes<Label, Pallet> {
@@ -92,6 +91,5 @@ pub PalletIndexes is store.Indexes<Label, Pallet> {
     @ended.add(ended)
     @line.add((pallet.packing.line, ended))
     @status.add((Int(pallet.status()), ended))
-    for failure, _ in pallet.holds { @failure.add(failure) }
   }
 }

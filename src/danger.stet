@@ -1,8 +1,13 @@
 // What it means for pasta to be in danger, for claims. It's written from the customer's side, with
 // no periods and no indexes, so that it shares nothing with the code in risk.stet that it checks.
-import ./rows/check_row { Check, CheckNumber }
+import server/store
+import ./rows/check_row { Check, CheckIndexes, CheckNumber }
 import ./rows/line_row { LineId }
+import ./rows/pallet_row { Packing, Pallet }
 import ./state { State }
+
+// The claims take this table and not the State, so that editing a pallet plainly leaves them true.
+pub type Checks = store.Table<CheckNumber, Check, store.InMemory, CheckIndexes>
 
 pub spec fn is_pass_on(row: Check, line: LineId) -> Bool {
   row.line == line and row.verdict() is :passed
@@ -13,9 +18,9 @@ pub spec fn is_failure_on(row: Check, line: LineId) -> Bool {
 }
 
 // The pasta that the line packed at this moment has no passing check between it and the failure.
-pub spec fn endangers(db: State, failure: Check, line: LineId, packed: Moment) -> Bool {
+pub spec fn endangers(checks: Checks, failure: Check, line: LineId, packed: Moment) -> Bool {
   is_failure_on(failure, line) and every number: CheckNumber {
-    if db.checks.row(number) is some(pass) and is_pass_on(pass, line) {
+    if checks.row(number) is some(pass) and is_pass_on(pass, line) {
       not separates(pass, failure, packed)
     }
   }
@@ -27,10 +32,45 @@ pub spec fn separates(pass: Check, failure: Check, packed: Moment) -> Bool {
     or (pass.sampled_at > failure.sampled_at and packed >= arrival)
 }
 
-pub spec fn has_pass_between(db: State, line: LineId, from: Moment, until: Moment) -> Bool {
+pub spec fn has_pass_between(checks: Checks, line: LineId, from: Moment, until: Moment) -> Bool {
   any number: CheckNumber {
-    db.checks.row(number) is some(pass)
-      and is_pass_on(pass, line)
-      and from < pass.sampled_at < until
+    checks.row(number) is some(pass) and is_pass_on(pass, line) and from < pass.sampled_at < until
   }
+}
+
+// No passing check lies between the failure and the whole of the pallet.
+pub spec fn puts_at_risk(checks: Checks, failure: Check, packing: Packing) -> Bool {
+  is_failure_on(failure, packing.line) and every number: CheckNumber {
+    if checks.row(number) is some(pass) and is_pass_on(pass, packing.line) {
+      not (separates(pass, failure, packing.began) and separates(pass, failure, packing.ended))
+    }
+  }
+}
+
+// The check that has this number is a failure, and puts the pallet at risk.
+pub spec fn is_threat(checks: Checks, number: CheckNumber, packing: Packing) -> Bool {
+  opaque
+  checks.row(number) is some(failure) and puts_at_risk(checks, failure, packing)
+}
+
+// The pallet is held for that failure, or quality staff dealt with it.
+pub spec fn is_dealt_with(pallet: Pallet, number: CheckNumber) -> Bool {
+  pallet.place is :scrapped or pallet.holds.get(number) is some(:open | :released)
+}
+
+pub spec fn escapes(checks: Checks, number: CheckNumber, pallet: Pallet) -> Bool {
+  is_threat(checks, number, pallet.packing) and not is_dealt_with(pallet, number)
+}
+
+pub spec fn is_missing(db: State, label: Str, number: CheckNumber) -> Bool {
+  opaque
+  db.pallets.row(label) is some(pallet) and escapes(db.checks, number, pallet)
+}
+
+// No pass lies between the check that has this number and another on its line.
+pub spec fn is_beside(checks: Checks, number: CheckNumber, other: Check) -> Bool {
+  checks.row(number) is some(row)
+    and row.line == other.line
+    and not has_pass_between(checks, row.line, row.sampled_at, other.sampled_at)
+    and not has_pass_between(checks, row.line, other.sampled_at, row.sampled_at)
 }

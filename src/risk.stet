@@ -1,7 +1,10 @@
 // Works out which pallets a failed check puts at risk.
 import /share/bounds { longest_packing, longest_travel }
 import /share/period { Period }
-import ./danger { endangers, has_pass_between, is_failure_on, is_pass_on }
+import ./danger {
+  endangers, escapes, has_pass_between, is_beside, is_failure_on, is_missing, is_threat,
+  puts_at_risk,
+}
 import ./rows/check_row { Check, CheckNumber }
 import ./rows/line_row { LineId }
 import ./rows/pallet_row { Label, Packing, Pallet }
@@ -24,13 +27,21 @@ pub fn sampled_period(db: State, failure: Check) -> Period {
 // The time in which that pasta reaches the packer.
 pub fn packed_period(db: State, failure: Check) -> Period {
   claim every packed: Moment {
-    if endangers(db, failure, failure.line, packed) { result.has(packed) }
+    if endangers(db.checks, failure, failure.line, packed) { result.has(packed) }
+  }
+
+  claim every packing: Packing {
+    if is_failure_on(failure, packing.line) {
+      result.overlaps(packing.began, packing.ended) == puts_at_risk(db.checks, failure, packing)
+    }
   }
 
   sampled_period(db, failure).shifted(failure.travel())
 }
 
 pub fn is_at_risk(db: State, failure: Check, packing: Packing) -> Bool {
+  claim result == puts_at_risk(db.checks, failure, packing)
+
   failure.verdict() is :failed
     and failure.line == packing.line
     and packed_period(db, failure).overlaps(packing.began, packing.ended)
@@ -65,12 +76,12 @@ pub fn failures_sampled_near(
   from: Moment,
   until: Moment,
 ) -> List<(CheckNumber, Check)> {
-  claim every (number, row) in result { db.checks.row(number) == row }
+  claim every (number, row) in result { db.checks.row(number) == row and is_failure_on(row, line) }
   claim every number: CheckNumber {
     if db.checks.row(number) is some(failure)
         and is_failure_on(failure, line)
-        and not has_pass_between(db, line, failure.sampled_at, from)
-        and not has_pass_between(db, line, until, failure.sampled_at) {
+        and not has_pass_between(db.checks, line, failure.sampled_at, from)
+        and not has_pass_between(db.checks, line, until, failure.sampled_at) {
       result.map(row => row.0).has(number)
     }
   }
@@ -90,7 +101,7 @@ pub fn failures_over(
   claim every number: CheckNumber, packed: Moment {
     if db.checks.row(number) is some(failure)
         and from <= packed <= until
-        and endangers(db, failure, line, packed) {
+        and endangers(db.checks, failure, line, packed) {
       result.any(row => row.0 == number)
     }
   }
@@ -108,32 +119,74 @@ pub fn open_failures(db: State, line: LineId) -> List<(CheckNumber, Check)> {
 pub data MissingHold { label: Label, failure: CheckNumber }
 
 pub fn missing_holds_on(db: State, label: Str, pallet: Pallet) -> List<MissingHold> {
+  claim every hold in result {
+    hold.label == label and escapes(db.checks, hold.failure, pallet)
+  }
+
+  claim every number: CheckNumber {
+    if escapes(db.checks, number, pallet) { result.any(hold => hold.failure == number) }
+  }
+
   // No failure that endangers any of the pallet's pasta is overlooked.
   claim every number: CheckNumber, packed: Moment {
     if db.checks.row(number) is some(failure)
         and pallet.lacks_hold(number)
         and pallet.packing.began <= packed <= pallet.packing.ended
-        and endangers(db, failure, pallet.packing.line, packed) {
+        and endangers(db.checks, failure, pallet.packing.line, packed) {
       result.any(hold => hold.failure == number)
     }
   }
 
   packing = pallet.packing
-  failures_over(db, packing.line, packing.began, packing.ended)
-    .filter(((failure, _)) => pallet.lacks_hold(failure))
+  failures_sampled_near(db, packing.line, packing.began - longest_travel, packing.ended)
+    .filter(((failure, row)) => pallet.lacks_hold(failure) and is_at_risk(db, row, packing))
     .map(((failure, _)) => MissingHold { label, failure })
 }
 
 // A check can have a period of its own, or bound those of the failures beside it.
 pub fn missing_holds_near(db: State, changed: Check) -> List<MissingHold> {
-  var missing = List<MissingHold>()
-  for (failure, row) in failures_sampled_near(
-    db, changed.line, changed.sampled_at, changed.sampled_at,
-  ) {
-    for (label, pallet) in pallets_in(db, row.line, packed_period(db, row)) {
-      if pallet.lacks_hold(failure) { missing.push(MissingHold { label, failure }) }
+  claim every hold in result { is_missing(db, hold.label, hold.failure) }
+  claim every label: Label, number: CheckNumber {
+    if is_missing(db, label, number) and is_beside(db.checks, number, changed) {
+      result.any(hold => hold.label == label and hold.failure == number)
     }
   }
 
+  failures = failures_sampled_near(db, changed.line, changed.sampled_at, changed.sampled_at)
+  prove every label: Label, number: CheckNumber {
+    if is_missing(db, label, number) and is_beside(db.checks, number, changed) {
+      failures.any(it => it.0 == number)
+    }
+  }
+
+  var missing = List<MissingHold>()
+  for done, (failure, row) in failures {
+    invariant every hold in missing { is_missing(db, hold.label, hold.failure) }
+    invariant every i in 0..done {
+      every label: Label {
+        if is_missing(db, label, failures[i].0) {
+          missing.any(hold => hold.label == label and hold.failure == failures[i].0)
+        }
+      }
+    }
+
+    missing.append(missing_holds_of(db, failure, row))
+  }
+
   missing
+}
+
+fn missing_holds_of(db: State, failure: CheckNumber, row: Check) -> List<MissingHold> {
+  proved require db.checks.row(failure) == row and row.verdict() is :failed
+  claim every hold in result {
+    hold.failure == failure and is_missing(db, hold.label, failure)
+  }
+
+  claim every label: Label {
+    if is_missing(db, label, failure) { result.any(hold => hold.label == label) }
+  }
+
+  pallets_in(db, row.line, packed_period(db, row))
+    .filter(((_, pallet)) => pallet.lacks_hold(failure))
+    .map(((label, _)) => MissingHold { label, failure })
 }

@@ -39,8 +39,8 @@ pub fn Pallet.open_holds(self) -> List<CheckNumber> {
 
 // Whether this failure would have to put a hold on the pallet, if its period overlapped it.
 pub fn Pallet.lacks_hold(self, failure: CheckNumber) -> Bool {
-  // A pallet is only let off if it's scrapped, is held already, or was released while at risk.
-  claim result or @place is :scrapped or @holds.get(failure) is some(:open | :released)
+  // A pallet is let off just if it's scrapped, is held already, or was released while at risk.
+  claim result != (@place is :scrapped or @holds.get(failure) is some(:open | :released))
 
   @place is not :scrapped and @holds.get(failure) is none | some(:released_outside)
 }

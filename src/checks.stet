@@ -3,6 +3,7 @@ import extra/data_table { Query, ServerPage }
 import server/backend { Tx, User }
 import /share/moisture { Moisture }
 import ./access
+import ./danger { holds_are_complete }
 import ./entered_times
 import ./holds
 import ./readings { Reading }
@@ -22,6 +23,8 @@ export mutation log(
   sampled_at: Moment?,
   note: Note,
 ) -> LoggedCheck {
+  claim if succeeds and holds_are_complete(old db) { holds_are_complete(db) }
+
   access.permit(tx, :log_checks)
   line = access.line(db, line_id)
   row = Check {
@@ -36,6 +39,7 @@ export mutation log(
 
   number = db.checks.size() + 1  // Checks are never removed, so this is free.
   db.checks.insert(number, row)
+  proof danger.only_threatens_beside((old db).checks, db.checks, number, row)
   missing = risk.missing_holds_near(db, row)
   holds.place(edit db, tx, missing)
   LoggedCheck { number, passed: row.verdict() is :passed, new_holds: missing.size }

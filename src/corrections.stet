@@ -2,6 +2,7 @@
 import calls { Edit }
 import server/backend { Tx }
 import ./access
+import ./danger { holds_are_complete }
 import ./entered_times
 import ./history
 import ./holds
@@ -31,6 +32,8 @@ export mutation correct_pallet(
   label: Text,
   change: Edit<Details>,
 ) -> Details {
+  claim if succeeds and holds_are_complete(old db) { holds_are_complete(db) }
+
   access.permit(tx, :correct_pallets)
   var pallet = access.pallet(db, label)
   was = copy pallet.packing
@@ -67,6 +70,8 @@ export mutation void_check(
   number: CheckNumber,
   reason: Reason,
 ) -> Int {
+  claim if succeeds and holds_are_complete(old db) { holds_are_complete(db) }
+
   access.permit(tx, :void_checks)
   var row = access.check(db, number)
   if row.voided is not none {
@@ -75,6 +80,7 @@ export mutation void_check(
 
   row.voided = Voiding { reason, stamp: Stamp { by: tx.user_id, at: tx.now } }
   db.checks.put(number, row)
+  proof danger.only_threatens_beside((old db).checks, db.checks, number, row)
   missing = risk.missing_holds_near(db, row)
   holds.place(edit db, tx, missing)
   missing.size

@@ -3,7 +3,7 @@
 import server/store
 import ./rows/check_row { Check, CheckIndexes, CheckNumber }
 import ./rows/line_row { LineId }
-import ./rows/pallet_row { Packing, Pallet }
+import ./rows/pallet_row { Label, Packing, Pallet }
 import ./state { State }
 
 // The claims take this table and not the State, so that editing a pallet plainly leaves them true.
@@ -73,4 +73,43 @@ pub spec fn is_beside(checks: Checks, number: CheckNumber, other: Check) -> Bool
     and row.line == other.line
     and not has_pass_between(checks, row.line, row.sampled_at, other.sampled_at)
     and not has_pass_between(checks, row.line, other.sampled_at, row.sampled_at)
+}
+
+// The main rule, of all the rows at once.
+pub spec fn holds_are_complete(db: State) -> Bool {
+  every label: Label, number: CheckNumber { not is_missing(db, label, number) }
+}
+
+pub proof fn a_new_factory_misses_no_hold() { claim holds_are_complete(State {}) }
+
+// What the customer relies on. If any pasta on a pallet that can ship was in danger, then quality
+// staff released that pallet from that failure while it was at risk.
+pub proof fn a_clear_pallet_is_safe(db: State, label: Label, number: CheckNumber, packed: Moment) {
+  require holds_are_complete(db)
+  claim if db.pallets.row(label) is some(pallet)
+      and pallet.status() is :clear
+      and pallet.packing.began <= packed <= pallet.packing.ended
+      and db.checks.row(number) is some(failure)
+      and endangers(db.checks, failure, pallet.packing.line, packed) {
+    pallet.holds.get(number) == :released
+  }
+
+  prove not is_missing(db, label, number)
+}
+
+// Logging or voiding a check can only add to the threats of the failures beside it.
+pub proof fn only_threatens_beside(
+  before: Checks,
+  after: Checks,
+  changed: CheckNumber,
+  row: Check,
+) {
+  require after.differs_only_at(before, changed) and after.row(changed) == row
+  require before.row(changed) is not some(was)
+    or (was.line == row.line and was.sampled_at == row.sampled_at)
+  claim every number: CheckNumber, packing: Packing {
+    if is_threat(after, number, packing) {
+      is_threat(before, number, packing) or is_beside(after, number, row)
+    }
+  }
 }

@@ -2,8 +2,10 @@
 // change. A pallet's row is none before it's logged.
 import ./risk
 import ./roles { Role }
+import ./rows/check_row { CheckNumber }
 import ./rows/pallet_row { Pallet }
 import ./state { State }
+import ./danger
 
 // ## Deciding
 // These share no code with the mutations, so that one slip can't change both.
@@ -43,7 +45,7 @@ pub fn moves_suit_role(before: State, after: State, role: Role) -> Bool {
 }
 
 // ## Placing holds
-// These stop a mutation that forgets to ask risk.stet. For risk.stet itself, see holds.tests.
+// These ask risk.stet, as the mutations do. Its answers are proved to be those of danger.stet.
 
 // Shipping changes a pallet too, so its holds are worked out afresh from the checks as it leaves.
 pub fn no_hold_is_missing(before: State, after: State) -> Bool {
@@ -56,12 +58,30 @@ pub fn no_hold_is_missing(before: State, after: State) -> Bool {
   })
 }
 
+// This reads every pallet, so it's only for a start.
+pub fn all_pallets_are_held(db: State) -> Bool {
+  claim if result { danger.holds_are_complete(db) }
+
+  db.pallets.all().keys().all(label => is_fully_held(db, label))
+}
+
+fn is_fully_held(db: State, label: Str) -> Bool {
+  claim every number: CheckNumber { not (result and danger.is_missing(db, label, number)) }
+
+  risk.missing_holds_on(db, label, db.pallet_of(label)).is_empty()
+}
+
 pub fn no_new_hold_is_needless(before: State, after: State) -> Bool {
   after.pallets.all_changes(before.pallets, (_, was, now) => {
     pallet = now else return true
-    pallet.open_holds().all(failure => {
-      was?.holds.get(failure) == :open
-        or (after.checks.get(failure) is some(row) and risk.is_at_risk(after, row, pallet.packing))
+    pallet.holds.all((failure, hold) => {
+      hold is not :open or was?.holds.get(failure) == :open or is_threat(after, failure, pallet)
     })
   })
+}
+
+fn is_threat(db: State, failure: CheckNumber, pallet: Pallet) -> Bool {
+  claim result == danger.is_threat(db.checks, failure, pallet.packing)
+
+  db.checks.get(failure) is some(row) and risk.is_at_risk(db, row, pallet.packing)
 }

@@ -4,6 +4,7 @@ import server/backend { Tx }
 import /share/bounds { longest_packing }
 import /share/pallet_label { TypedLabel }
 import ./access
+import ./danger { holds_are_complete }
 import ./entered_times
 import ./history
 import ./holds
@@ -23,6 +24,8 @@ export mutation log(
   began: Moment,
   ended: Moment?,
 ) -> LoggedPallet {
+  claim if succeeds and holds_are_complete(old db) { holds_are_complete(db) }
+
   access.permit(tx, :log_pallets)
   _ = access.line(db, line_id)
   saved_label = pallet_label.normalized(label)

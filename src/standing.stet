@@ -8,6 +8,7 @@ import ./risk
 import ./rows/check_row { CheckNumber }
 import ./rows/pallet_row { Pallet }
 import ./state { State }
+import ./danger
 
 // `is_outside` says that the failure's period no longer reaches the pallet.
 pub data OpenHold {
@@ -39,6 +40,8 @@ fn open_hold(db: State, failure: CheckNumber, pallet: Pallet) -> OpenHold {
 }
 
 pub fn is_outside(db: State, failure: CheckNumber, pallet: Pallet) -> Bool {
+  claim result != danger.is_threat(db.checks, failure, pallet.packing)
+
   not risk.is_at_risk(db, db.check_of(failure), pallet.packing)
 }
 

@@ -3,6 +3,7 @@
 import server/members
 import server/saved_state
 import server/store
+import ./danger { holds_are_complete }
 import ./hold_rules
 import ./record_rules
 import ./roles { Role }
@@ -75,10 +76,16 @@ pub State is saved_state.Stored {
       hold_rules.no_hold_is_missing(before, after),
     )
 
-    tx.guard_rule(
+    // The guard only looks near what changed. This proves the rule of all the rows, without it.
+    if not tx.skips_proof {
+      proved require if holds_are_complete(before) { holds_are_complete(after) }
+    }
+
+    holds_no_other = tx.keeps_rule(
       "a failure puts no hold on any other pallet",
       hold_rules.no_new_hold_is_needless(before, after),
     )
+    proved require holds_no_other
 
     checks_stay = tx.keeps_rule(
       "a check never changes, except that quality staff may void it",
@@ -115,6 +122,16 @@ pub State is saved_state.Stored {
       role is not :operator
         or after.names.all_changes(before.names, (id, _, _) => id == tx.user_id),
     )
+  }
+
+  // A start runs this with an empty `before`, if another release saved the rows. So the proof above
+  // never begins from rows in which a hold is missing.
+  fn invariants(before: State, after: State, edit checks: saved_state.Checks) {
+    are_held = before.pallets.size() > 0 or hold_rules.all_pallets_are_held(after)
+    checks.guard_rule("no saved pallet is missing a hold", are_held)
+    proved require if holds_are_complete(before) and are_held and checks.have_passed() {
+      holds_are_complete(after)
+    }
   }
 }
 

@@ -138,6 +138,17 @@ test "a failure holds every pallet that overlaps its period, whichever is logged
   expect not is_allowed(:operator, db => db.checks.put(2, Check { ..failed_check(), line: 2 }))
 }
 
+test "a start refuses rows in which a hold is missing" {
+  var rows = sample_state()
+  expect hold_rules.all_pallets_are_held(rows)
+  rows.pallets.put("HELD", each(held_pallet(:released_outside), Pallet {
+    ..held_pallet(),
+    holds: Map(),
+  }))
+
+  expect not hold_rules.all_pallets_are_held(rows)
+}
+
 test "a failure puts no hold on any other pallet" {
   needless = Pallet { ..clear_pallet(), holds: held_pallet().holds }
   expect not is_allowed(:quality, db => force(edit db, "CLEAR", needless))

@@ -80,6 +80,21 @@ pub fn no_new_hold_is_needless(before: State, after: State) -> Bool {
   })
 }
 
+// A hold is never dropped, and only an open one is released. If a release outside the period were
+// saved as an ordinary one, the pallet wouldn't be held when it came back inside.
+pub fn releases_say_if_outside(before: State, after: State) -> Bool {
+  after.pallets.all_changes(before.pallets, (_, was, now) => {
+    pallet = now else return true
+    earlier = was else return pallet.holds.all((_, hold) => hold is :open)
+    earlier.holds.all((failure, _) => pallet.holds.has(failure))
+      and pallet.holds.all((failure, hold) => {
+        if hold is :open or earlier.holds.get(failure) == hold { return true }
+        earlier.holds.get(failure) == :open
+          and (hold is :released) == is_threat(after, failure, pallet)
+      })
+  })
+}
+
 fn is_threat(db: State, failure: CheckNumber, pallet: Pallet) -> Bool {
   claim result == danger.is_threat(db.checks, failure, pallet.packing)
 

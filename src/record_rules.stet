@@ -2,6 +2,7 @@
 // before and after one change.
 import ./roles { Role }
 import ./rows/check_row { Check }
+import ./rows/stamp { Stamp }
 import ./state { State }
 
 pub fn checks_stay(before: State, after: State, role: Role) -> Bool {
@@ -10,6 +11,34 @@ pub fn checks_stay(before: State, after: State, role: Role) -> Bool {
     earlier = was else return row.voided is none
     role is :quality and earlier == Check { ..row, voided: none }
   })
+}
+
+// Wider limits would turn a failure into a pass, and another travel time would move its period.
+pub fn new_checks_match_their_lines(before: State, after: State) -> Bool {
+  after.checks.all_changes(before.checks, (_, was, now) => {
+    row = now else return true
+    if was is not none { return true }
+    after.lines.get(row.line) is some(line)
+      and row.limits == line.limits
+      and row.travel_minutes == line.travel_minutes
+  })
+}
+
+pub fn checks_are_stamped(before: State, after: State, stamp: Stamp) -> Bool {
+  after.checks.all_changes(before.checks, (_, was, now) => {
+    row = now else return true
+    (was is not none or row.logged == stamp)
+      and (row.voided is not some(voiding) or was?.voided is not none or voiding.stamp == stamp)
+  })
+}
+
+pub fn logging_suits_role(before: State, after: State, role: Role) -> Bool {
+  if role is :admin {
+    return after.checks.all_changes(before.checks, (_, _, _) => false)
+      and after.pallets.all_changes(before.pallets, (_, _, _) => false)
+  }
+
+  role is :operator or after.pallets.all_changes(before.pallets, (_, was, _) => was is not none)
 }
 
 // A passing check with a future time would close a period that should still be open.
@@ -26,9 +55,9 @@ pub fn history_is_complete(before: State, after: State) -> Bool {
   })
 }
 
-pub fn history_only_grows(before: State, after: State, user_id: Str) -> Bool {
+pub fn history_only_grows(before: State, after: State, stamp: Stamp) -> Bool {
   after.history.all_old_rows(before.history, _ => false)
-    and after.history.all_new_values(before.history, it => it.stamp.by, id => id == user_id)
+    and after.history.all_new_values(before.history, it => it.stamp, it => it == stamp)
 }
 
 pub fn lines_stay(before: State, after: State, role: Role) -> Bool {

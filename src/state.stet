@@ -11,6 +11,7 @@ import ./rows/check_row { Check, CheckIndexes, CheckNumber }
 import ./rows/event_row { Event, EventIndexes }
 import ./rows/line_row { Line, LineId }
 import ./rows/pallet_row { Label, Pallet, PalletIndexes }
+import ./rows/stamp { Stamp }
 
 // A form shows the message that follows each `where`.
 pub type UserName = Text
@@ -52,6 +53,7 @@ pub State is saved_state.Stored {
     // A new table won't compile until it's listed here.
     State { names: _, lines: _, checks: _, pallets: _, history: _ } = after
     role = roles.with_rank(tx.role)
+    stamp = Stamp { by: tx.user_id, at: tx.now }
 
     ships_clear = tx.keeps_rule(
       "a pallet never ships while any hold remains",
@@ -87,6 +89,30 @@ pub State is saved_state.Stored {
     )
     proved require holds_no_other
 
+    releases_rightly = tx.keeps_rule(
+      "a release is saved as made outside the period just if it was",
+      hold_rules.releases_say_if_outside(before, after),
+    )
+    proved require releases_rightly
+
+    logs_rightly = tx.keeps_rule(
+      "only operators log pallets, and an admin changes no check or pallet",
+      record_rules.logging_suits_role(before, after, role),
+    )
+    proved require logs_rightly
+
+    checks_match = tx.keeps_rule(
+      "a new check has its line's limits and travel time",
+      record_rules.new_checks_match_their_lines(before, after),
+    )
+    proved require checks_match
+
+    checks_are_stamped = tx.keeps_rule(
+      "a check says who logged or voided it, and when",
+      record_rules.checks_are_stamped(before, after, stamp),
+    )
+    proved require checks_are_stamped
+
     checks_stay = tx.keeps_rule(
       "a check never changes, except that quality staff may void it",
       record_rules.checks_stay(before, after, role),
@@ -107,7 +133,7 @@ pub State is saved_state.Stored {
 
     is_true = tx.keeps_rule(
       "history is never rewritten, or put in someone else's name",
-      record_rules.history_only_grows(before, after, tx.user_id),
+      record_rules.history_only_grows(before, after, stamp),
     )
     proved require is_true
 

@@ -12,6 +12,7 @@ const limits = Limits { lowest: 11.00, highest: 12.50 }
 fn sample_state() -> State {
   var sample = State {}
   sample.lines.insert(1, Line { name: "Penne", travel_minutes: 120, limits })
+  sample.lines.insert(2, Line { name: "Fusilli", travel_minutes: 120, limits })
   sample.checks.insert(1, failed_check())
   sample.pallets.insert("HELD", held_pallet())
   sample.pallets.insert("CLEAR", clear_pallet())
@@ -51,6 +52,16 @@ fn failed_check() -> Check {
   }
 }
 
+// A check that Ann logs now, and that holds nothing.
+fn new_pass() -> Check {
+  Check {
+    ..failed_check(),
+    moisture: 12.00,
+    sampled_at: noon,
+    logged: Stamp { by: "ann", at: noon },
+  }
+}
+
 // Returns the name of the rule that Ann would break by this edit, or none if it's allowed.
 fn broken_rule(role: Role, make_edit: fn(edit State)) -> Text? {
   before = sample_state()
@@ -64,6 +75,11 @@ fn is_allowed(role: Role, make_edit: fn(edit State)) -> Bool {
   broken_rule(role, make_edit) is none
 }
 
+// Several rules may refuse one edit, so this says which has to be the first.
+fn breaks(words: Str, role: Role, make_edit: fn(edit State)) -> Bool {
+  broken_rule(role, make_edit) is some(rule) and rule.contains(words)
+}
+
 test "an operator can't set someone else's name" {
   expect is_allowed(:operator, db => db.names.put("ann", "Ann"))
   expect not is_allowed(:operator, db => db.names.put("bo", "Bo"))
@@ -73,7 +89,7 @@ test "an operator can't set someone else's name" {
 test "an operator can't set up a line, and nobody removes one" {
   faster = Line { name: "Penne", travel_minutes: 10, limits }
   expect is_allowed(each(Role.quality, Role.admin), db => db.lines.put(1, faster))
-  expect not is_allowed(:operator, db => db.lines.put(each(1, 2), faster))
+  expect not is_allowed(:operator, db => db.lines.put(each(1, 3), faster))
   expect not is_allowed(:admin, db => db.lines.remove(1))
 }
 
@@ -94,7 +110,7 @@ test "a check never changes, except that quality staff may void it" {
 }
 
 test "a check isn't logged for a time that hasn't come yet" {
-  passed = Check { ..failed_check(), moisture: 12.00, sampled_at: noon }
+  passed = new_pass()
   expect is_allowed(:operator, db => db.checks.put(2, passed))
   expect not is_allowed(:operator, db => db.checks.put(2, Check {
     ..passed,
@@ -126,6 +142,11 @@ test "history is never rewritten, or put in someone else's name" {
   expect not is_allowed(:quality, db => db.history.put(("HELD", 0), logged_by("ann")))
   expect not is_allowed(:quality, db => db.history.remove(("HELD", 0)))
   expect not is_allowed(:quality, db => db.history.put(("HELD", 1), logged_by("olga")))
+  expect breaks("never rewritten", :operator, db => {
+    force(edit db, "NEW", clear_pallet())
+    stamp = each(Stamp { by: "olga", at: noon }, Stamp { by: "ann", at: noon - 1m })
+    _ = db.history.update(("NEW", 1), event => { event.stamp = copy stamp })
+  })
 }
 
 test "a failure holds every pallet that overlaps its period, whichever is logged first" {
@@ -135,7 +156,8 @@ test "a failure holds every pallet that overlaps its period, whichever is logged
     holds: Map(),
   }))
 
-  expect not is_allowed(:operator, db => db.checks.put(2, Check { ..failed_check(), line: 2 }))
+  failure = Check { ..failed_check(), line: 2, logged: new_pass().logged }
+  expect breaks("holds every pallet", :operator, db => db.checks.put(2, failure))
 }
 
 test "a start refuses rows in which a hold is missing" {
@@ -184,4 +206,49 @@ test "operators ship, quality staff scrap, and scrapping is final" {
   }))
 
   expect not is_allowed(:quality, db => force(edit db, "SCRAP", clear_pallet()))
+}
+
+test "a release is saved as made outside the period just if it was" {
+  rule = "outside the period"
+  expect breaks(rule, :quality, db => force(edit db, "HELD", moved_away(:released)))
+  expect is_allowed(:quality, db => force(edit db, "HELD", moved_away(:released_outside)))
+  expect not is_allowed(:quality, db => force(edit db, "HELD", held_pallet(:released_outside)))
+
+  // The first drops a hold, and the others release one that was never placed.
+  expect breaks(rule, :quality, db => force(edit db, "HELD", clear_pallet()))
+  expect breaks(rule, :quality, db => force(edit db, each("CLEAR", "NEW"), held_pallet(:released)))
+}
+
+// The pallet HELD, on the line that had no failure.
+fn moved_away(hold: Hold) -> Pallet { Pallet { ..clear_pallet(), holds: held_pallet(hold).holds } }
+
+test "a new check has its line's limits and travel time" {
+  row = each(
+    Check { ..new_pass(), limits: Limits { ..limits, lowest: 10.99 } },
+    Check { ..new_pass(), limits: Limits { ..limits, highest: 12.51 } },
+    Check { ..new_pass(), travel_minutes: 119 },
+    Check { ..new_pass(), line: 3 },
+  )
+
+  expect breaks("limits and travel time", :operator, db => db.checks.put(2, row))
+}
+
+test "a check says who logged or voided it, and when" {
+  stamp = each(Stamp { by: "olga", at: noon }, Stamp { by: "ann", at: noon - 1m })
+  logged = Check { ..new_pass(), logged: stamp }
+  voided = Check { ..failed_check(), voided: Voiding { reason: "Typo", stamp } }
+  expect breaks("who logged or voided", :quality, db => db.checks.put(2, logged))
+  expect breaks("who logged or voided", :quality, db => db.checks.put(1, voided))
+}
+
+test "only operators log pallets, and an admin changes no check or pallet" {
+  rule = "only operators log"
+  expect breaks(rule, each(Role.quality, Role.admin), db => force(edit db, "NEW", clear_pallet()))
+  expect breaks(rule, :admin, db => db.checks.put(2, new_pass()))
+  expect is_allowed(:quality, db => db.checks.put(2, new_pass()))
+
+  var renamed = clear_pallet()
+  renamed.packing.product = "Fusilli"
+  expect breaks(rule, :admin, db => force(edit db, "CLEAR", renamed))
+  expect is_allowed(each(Role.operator, Role.quality), db => force(edit db, "CLEAR", renamed))
 }

@@ -5,6 +5,7 @@ import /share/moisture { Moisture }
 import ./access
 import ./danger { holds_are_complete }
 import ./entered_times
+import ./history_rules { tells_the_truth }
 import ./holds
 import ./readings { Reading }
 import ./risk
@@ -24,6 +25,7 @@ export mutation log(
   note: Note,
 ) -> LoggedCheck {
   claim if succeeds and holds_are_complete(old db) { holds_are_complete(db) }
+  claim if succeeds { tells_the_truth(old db, db) }
 
   access.permit(tx, :log_checks)
   line = access.line(db, line_id)

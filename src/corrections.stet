@@ -5,6 +5,7 @@ import ./access
 import ./danger { holds_are_complete }
 import ./entered_times
 import ./history
+import ./history_rules { tells_the_truth }
 import ./holds
 import ./pallets
 import ./risk
@@ -33,6 +34,7 @@ export mutation correct_pallet(
   change: Edit<Details>,
 ) -> Details {
   claim if succeeds and holds_are_complete(old db) { holds_are_complete(db) }
+  claim if succeeds { tells_the_truth(old db, db) }
 
   access.permit(tx, :correct_pallets)
   var pallet = access.pallet(db, label)
@@ -71,6 +73,7 @@ export mutation void_check(
   reason: Reason,
 ) -> Int {
   claim if succeeds and holds_are_complete(old db) { holds_are_complete(db) }
+  claim if succeeds { tells_the_truth(old db, db) }
 
   access.permit(tx, :void_checks)
   var row = access.check(db, number)

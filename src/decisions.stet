@@ -5,6 +5,7 @@ import server/backend { Tx }
 import ./access
 import ./danger { holds_are_complete, is_threat }
 import ./history
+import ./history_rules { tells_the_truth }
 import ./rows/check_row { CheckNumber }
 import ./rows/pallet_row { Hold, Label, Pallet, Place }
 import ./rows/stamp { Note, Reason }
@@ -13,10 +14,12 @@ import ./state { State }
 
 export mutation ship(edit db: State, edit tx: Tx, seen: Seen<List<Standing>>, note: Note) {
   claim if succeeds and holds_are_complete(old db) { holds_are_complete(db) }
+  claim if succeeds { tells_the_truth(old db, db) }
 
   access.permit(tx, :ship)
   for label in standing.unchanged_labels(db, seen) {
     invariant only_moves(old db, db, :in_stock, :shipped)
+    invariant tells_the_truth(old db, db)
 
     var pallet = access.pallet(db, label)
     if not pallet.ship() { refuse(label, pallet, "shipped") }
@@ -34,6 +37,7 @@ export mutation release(
   reason: Reason,
 ) -> Int {
   claim if succeeds and holds_are_complete(old db) { holds_are_complete(db) }
+  claim if succeeds { tells_the_truth(old db, db) }
 
   access.permit(tx, :release)
   if failures.is_empty() {
@@ -43,11 +47,13 @@ export mutation release(
   var still_held = 0
   for label in standing.unchanged_labels(db, seen) {
     invariant only_releases(old db, db)
+    invariant tells_the_truth(old db, db)
 
     var pallet = access.pallet(db, label)
     if pallet.place is :scrapped or not pallet.is_held() { refuse(label, pallet, "released") }
     for failure in failures {
       invariant only_releases(old db, db)
+      invariant tells_the_truth(old db, db)
       invariant db.pallets.row(label) is some(saved)
         and identical(saved, Pallet { ..pallet, revision: saved.revision })
 
@@ -64,10 +70,12 @@ export mutation release(
 
 export mutation scrap(edit db: State, edit tx: Tx, seen: Seen<List<Standing>>, reason: Reason) {
   claim if succeeds and holds_are_complete(old db) { holds_are_complete(db) }
+  claim if succeeds { tells_the_truth(old db, db) }
 
   access.permit(tx, :scrap)
   for label in standing.unchanged_labels(db, seen) {
     invariant only_moves(old db, db, :in_stock, :scrapped)
+    invariant tells_the_truth(old db, db)
 
     var pallet = access.pallet(db, label)
     if pallet.place is not :in_stock { refuse(label, pallet, "scrapped") }
@@ -79,10 +87,12 @@ export mutation scrap(edit db: State, edit tx: Tx, seen: Seen<List<Standing>>, r
 // For a pallet that was recalled, or marked as shipped by mistake. Its holds stay on it.
 export mutation take_back(edit db: State, edit tx: Tx, seen: Seen<List<Standing>>, reason: Reason) {
   claim if succeeds and holds_are_complete(old db) { holds_are_complete(db) }
+  claim if succeeds { tells_the_truth(old db, db) }
 
   access.permit(tx, :take_back)
   for label in standing.unchanged_labels(db, seen) {
     invariant only_moves(old db, db, :shipped, :in_stock)
+    invariant tells_the_truth(old db, db)
 
     var pallet = access.pallet(db, label)
     if pallet.place is not :shipped { refuse(label, pallet, "taken back") }

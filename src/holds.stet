@@ -1,17 +1,24 @@
 // Placing holds. Nothing here lifts one, even if its period no longer reaches the pallet.
 import server/backend { Tx }
 import ./history
+import ./history_rules { tells_the_truth }
 import ./risk { MissingHold }
 import ./rows/check_row { CheckNumber }
 import ./rows/pallet_row { Hold, Label }
 import ./state { State }
 
 pub fn place(edit db: State, tx: Tx, missing: [MissingHold]) {
+  proved require every hold in missing {
+    db.pallets.row(hold.label)?.holds.get(hold.failure) != :open
+  }
+
   claim identical(db, State { ..old db, pallets: db.pallets, history: db.history })
   claim opens_just(old db, db, missing)
+  claim tells_the_truth(old db, db)
 
   for done, hold in missing {
     invariant opens_just(old db, db, missing[..done])
+    invariant tells_the_truth(old db, db)
 
     var pallet = db.pallet_of(hold.label)
     pallet.holds[hold.failure] = :open

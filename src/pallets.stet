@@ -7,6 +7,7 @@ import ./access
 import ./danger { holds_are_complete }
 import ./entered_times
 import ./history
+import ./history_rules { tells_the_truth }
 import ./holds
 import ./risk
 import ./rows/line_row { LineId }
@@ -25,6 +26,7 @@ export mutation log(
   ended: Moment?,
 ) -> LoggedPallet {
   claim if succeeds and holds_are_complete(old db) { holds_are_complete(db) }
+  claim if succeeds { tells_the_truth(old db, db) }
 
   access.permit(tx, :log_pallets)
   _ = access.line(db, line_id)

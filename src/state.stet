@@ -5,6 +5,7 @@ import server/saved_state
 import server/store
 import ./danger { holds_are_complete }
 import ./hold_rules
+import ./history_rules
 import ./record_rules
 import ./roles { Role }
 import ./rows/check_row { Check, CheckIndexes, CheckNumber }
@@ -136,6 +137,18 @@ pub State is saved_state.Stored {
       record_rules.history_only_grows(before, after, stamp),
     )
     proved require is_true
+
+    none_is_made_up = tx.keeps_rule(
+      "each new entry in a pallet's history describes what happened to it",
+      history_rules.entries_are_true(before, after),
+    )
+    proved require none_is_made_up
+
+    none_is_left_out = tx.keeps_rule(
+      "each thing that happens to a pallet has an entry of its own",
+      history_rules.each_change_has_an_entry(before, after),
+    )
+    proved require none_is_left_out
 
     lines_stay = tx.keeps_rule(
       "an operator can't set up a line, and nobody removes one",

@@ -2,6 +2,7 @@
 // would notice if a rule were weakened or removed.
 import /share/moisture { Limits }
 import ./rows/check_row { Voiding }
+import ./rows/event_row { Change }
 import ./rows/pallet_row { Hold, Packing }
 import ./rows/stamp { Stamp }
 
@@ -34,10 +35,12 @@ fn held_pallet(hold: Hold = :open) -> Pallet {
 
 fn logged_by(id: Str) -> Event { Event { change: :logged, stamp: Stamp { by: id, at: noon } } }
 
-// Saves a pallet with an entry in its history, and with none of a mutation's checks.
-fn force(edit db: State, label: Str, pallet: Pallet) {
-  db.pallets.put(label, Pallet { ..pallet, revision: 1 })
-  db.history.insert((label, 1), logged_by("ann"))
+// Saves a pallet with these entries in its history, and with none of a mutation's checks.
+fn force(edit db: State, label: Str, pallet: Pallet, changes: [Change] = [:logged]) {
+  db.pallets.put(label, Pallet { ..pallet, revision: changes.size })
+  for i, change in changes {
+    db.history.insert((label, i + 1), Event { ..logged_by("ann"), change })
+  }
 }
 
 fn failed_check() -> Check {
@@ -82,15 +85,15 @@ fn breaks(words: Str, role: Role, make_edit: fn(edit State)) -> Bool {
 
 test "an operator can't set someone else's name" {
   expect is_allowed(:operator, db => db.names.put("ann", "Ann"))
-  expect not is_allowed(:operator, db => db.names.put("bo", "Bo"))
+  expect breaks("someone else's name", :operator, db => db.names.put("bo", "Bo"))
   expect is_allowed(:quality, db => db.names.put("bo", "Bo"))
 }
 
 test "an operator can't set up a line, and nobody removes one" {
   faster = Line { name: "Penne", travel_minutes: 10, limits }
   expect is_allowed(each(Role.quality, Role.admin), db => db.lines.put(1, faster))
-  expect not is_allowed(:operator, db => db.lines.put(each(1, 3), faster))
-  expect not is_allowed(:admin, db => db.lines.remove(1))
+  expect breaks("set up a line", :operator, db => db.lines.put(each(1, 3), faster))
+  expect breaks("set up a line", :admin, db => db.lines.remove(1))
 }
 
 test "a check never changes, except that quality staff may void it" {
@@ -100,19 +103,20 @@ test "a check never changes, except that quality staff may void it" {
   }
 
   expect is_allowed(:quality, db => db.checks.put(1, voided))
-  expect not is_allowed(each(Role.operator, Role.admin), db => db.checks.put(1, voided))
-  expect not is_allowed(:quality, db => db.checks.put(1, Check {
+  expect breaks("never changes", :operator, db => db.checks.put(1, voided))
+  expect breaks("an admin changes no check", :admin, db => db.checks.put(1, voided))
+  expect breaks("never changes", :quality, db => db.checks.put(1, Check {
     ..failed_check(),
     moisture: 12.00,
   }))
 
-  expect not is_allowed(:quality, db => db.checks.remove(1))
+  expect breaks("never changes", :quality, db => db.checks.remove(1))
 }
 
 test "a check isn't logged for a time that hasn't come yet" {
   passed = new_pass()
   expect is_allowed(:operator, db => db.checks.put(2, passed))
-  expect not is_allowed(:operator, db => db.checks.put(2, Check {
+  expect breaks("hasn't come yet", :operator, db => db.checks.put(2, Check {
     ..passed,
     sampled_at: noon + 1m,
   }))
@@ -122,26 +126,26 @@ test "a pallet isn't logged for a time that hasn't come yet" {
   var pallet = clear_pallet()
   expect is_allowed(:operator, db => force(edit db, "NEW", pallet))
   pallet.packing.ended = noon + 1m
-  expect not is_allowed(:operator, db => force(edit db, "NEW", pallet))
+  expect breaks("hasn't come yet", :operator, db => force(edit db, "NEW", pallet))
 }
 
 test "a pallet is never removed, and its history has every change" {
-  expect not is_allowed(:operator, db => db.pallets.put("NEW", Pallet {
+  expect breaks("never removed", :operator, db => db.pallets.put("NEW", Pallet {
     ..clear_pallet(),
     revision: 1,
   }))
 
-  expect not is_allowed(:quality, db => db.pallets.put("HELD", held_pallet(:released)))
-  expect not is_allowed(:quality, db => {
+  expect breaks("never removed", :quality, db => db.pallets.put("HELD", held_pallet(:released)))
+  expect breaks("never removed", :quality, db => {
     db.history.insert(("CLEAR", 1), logged_by("ann"))
     db.pallets.remove("CLEAR")
   })
 }
 
 test "history is never rewritten, or put in someone else's name" {
-  expect not is_allowed(:quality, db => db.history.put(("HELD", 0), logged_by("ann")))
-  expect not is_allowed(:quality, db => db.history.remove(("HELD", 0)))
-  expect not is_allowed(:quality, db => db.history.put(("HELD", 1), logged_by("olga")))
+  expect breaks("never rewritten", :quality, db => db.history.put(("HELD", 0), logged_by("ann")))
+  expect breaks("never rewritten", :quality, db => db.history.remove(("HELD", 0)))
+  expect breaks("never rewritten", :quality, db => db.history.put(("HELD", 1), logged_by("olga")))
   expect breaks("never rewritten", :operator, db => {
     force(edit db, "NEW", clear_pallet())
     stamp = each(Stamp { by: "olga", at: noon }, Stamp { by: "ann", at: noon - 1m })
@@ -150,8 +154,8 @@ test "history is never rewritten, or put in someone else's name" {
 }
 
 test "a failure holds every pallet that overlaps its period, whichever is logged first" {
-  expect is_allowed(:operator, db => force(edit db, "NEW", held_pallet()))
-  expect not is_allowed(:operator, db => force(edit db, "NEW", Pallet {
+  expect is_allowed(:operator, db => force(edit db, "NEW", held_pallet(), [:logged, :held(1)]))
+  expect breaks("holds every pallet", :operator, db => force(edit db, "NEW", Pallet {
     ..held_pallet(),
     holds: Map(),
   }))
@@ -173,14 +177,12 @@ test "a start refuses rows in which a hold is missing" {
 
 test "a failure puts no hold on any other pallet" {
   needless = Pallet { ..clear_pallet(), holds: held_pallet().holds }
-  expect not is_allowed(:quality, db => force(edit db, "CLEAR", needless))
+  expect breaks("no hold on any other", :quality, db => force(edit db, "CLEAR", needless))
 }
 
 test "a pallet never ships while any hold remains" {
-  expect is_allowed(:operator, db => force(edit db, "CLEAR", Pallet {
-    ..clear_pallet(),
-    place: :shipped,
-  }))
+  left = Pallet { ..clear_pallet(), place: :shipped }
+  expect is_allowed(:operator, db => force(edit db, "CLEAR", left, [:shipped("")]))
 
   shipped = Pallet { ..held_pallet(each(Hold.open, Hold.released)), place: :shipped }
   expect broken_rule(:operator, db => force(edit db, each("HELD", "NEW"), shipped)) is some(rule)
@@ -188,31 +190,45 @@ test "a pallet never ships while any hold remains" {
 }
 
 test "only quality staff can lift a hold" {
-  expect is_allowed(:quality, db => force(edit db, "HELD", held_pallet(:released)))
+  released = held_pallet(:released)
+  expect is_allowed(:quality, db => force(edit db, "HELD", released, [:released(1, "Fine")]))
   role = each(Role.operator, Role.admin)
-  expect not is_allowed(role, db => force(edit db, each("HELD", "NEW"), held_pallet(:released)))
+  expect breaks(
+    "lift a hold",
+    role,
+    db => force(edit db, each("HELD", "NEW"), held_pallet(:released)),
+  )
 
   // This moves it to the other line, and drops the hold.
-  expect not is_allowed(role, db => force(edit db, "HELD", clear_pallet()))
+  expect breaks("lift a hold", role, db => force(edit db, "HELD", clear_pallet()))
 }
 
 test "operators ship, quality staff scrap, and scrapping is final" {
   scrapped = Pallet { ..held_pallet(), place: :scrapped }
-  expect is_allowed(:quality, db => force(edit db, "HELD", scrapped))
-  expect not is_allowed(each(Role.operator, Role.admin), db => force(edit db, "HELD", scrapped))
-  expect not is_allowed(:quality, db => force(edit db, "CLEAR", Pallet {
+  expect is_allowed(:quality, db => force(edit db, "HELD", scrapped, [:scrapped("Wet")]))
+  expect breaks(
+    "operators ship",
+    each(Role.operator, Role.admin),
+    db => force(edit db, "HELD", scrapped),
+  )
+  expect breaks("operators ship", :quality, db => force(edit db, "CLEAR", Pallet {
     ..clear_pallet(),
     place: :shipped,
   }))
 
-  expect not is_allowed(:quality, db => force(edit db, "SCRAP", clear_pallet()))
+  expect breaks("operators ship", :quality, db => force(edit db, "SCRAP", clear_pallet()))
 }
 
 test "a release is saved as made outside the period just if it was" {
   rule = "outside the period"
   expect breaks(rule, :quality, db => force(edit db, "HELD", moved_away(:released)))
-  expect is_allowed(:quality, db => force(edit db, "HELD", moved_away(:released_outside)))
-  expect not is_allowed(:quality, db => force(edit db, "HELD", held_pallet(:released_outside)))
+  changes: List<Change> = [:corrected(held_pallet().packing), :released(1, "Outside")]
+  expect is_allowed(:quality, db => force(edit db, "HELD", moved_away(:released_outside), changes))
+  expect breaks(
+    "holds every pallet",
+    :quality,
+    db => force(edit db, "HELD", held_pallet(:released_outside)),
+  )
 
   // The first drops a hold, and the others release one that was never placed.
   expect breaks(rule, :quality, db => force(edit db, "HELD", clear_pallet()))
@@ -250,5 +266,52 @@ test "only operators log pallets, and an admin changes no check or pallet" {
   var renamed = clear_pallet()
   renamed.packing.product = "Fusilli"
   expect breaks(rule, :admin, db => force(edit db, "CLEAR", renamed))
-  expect is_allowed(each(Role.operator, Role.quality), db => force(edit db, "CLEAR", renamed))
+  expect is_allowed(each(Role.operator, Role.quality), db => {
+    force(edit db, "CLEAR", renamed, [:corrected(clear_pallet().packing)])
+  })
+}
+
+test "each new entry in a pallet's history describes what happened to it" {
+  rule = "describes what happened"
+  untrue = each(
+    Change.logged,
+    :corrected(held_pallet().packing),
+    :corrected(clear_pallet().packing),
+    :held(1),
+    :held(2),
+    :released(1, "Fine"),
+    :released(2, "Fine"),
+    :shipped(""),
+    :taken_back("Recalled"),
+  )
+
+  scrapped = Pallet { ..held_pallet(), place: :scrapped }
+  expect breaks(rule, :quality, db => force(edit db, "HELD", scrapped, [:scrapped("Wet"), untrue]))
+}
+
+test "an entry isn't added for a pallet that didn't change, or under a later revision" {
+  rule = "describes what happened"
+  expect breaks(rule, :quality, db => force(edit db, "HELD", held_pallet(), [:scrapped("Wet")]))
+  expect breaks(rule, :quality, db => db.history.insert((each("HELD", "NEW"), 1), logged_by("ann")))
+  expect breaks(rule, :operator, db => {
+    force(edit db, "NEW", clear_pallet())
+    db.history.insert(("NEW", each(0, 2)), logged_by("ann"))
+  })
+}
+
+test "each thing that happens to a pallet has an entry of its own" {
+  rule = "an entry of its own"
+  expect breaks(rule, :operator, db => force(edit db, "NEW", held_pallet(), [
+    each(Change.logged, :held(1)),
+  ]))
+
+  pallet = Pallet { ..moved_away(:released_outside), place: :scrapped }
+  var changes: List<Change> = [
+    :corrected(held_pallet().packing),
+    :released(1, "Outside"),
+    :scrapped("Wet"),
+  ]
+  expect is_allowed(:quality, db => force(edit db, "HELD", pallet, changes))
+  changes.remove(each(0..3))
+  expect breaks(rule, :quality, db => force(edit db, "HELD", pallet, changes))
 }

@@ -3,11 +3,12 @@
 import calls { Seen }
 import server/backend { Tx }
 import ./access
-import ./danger { holds_are_complete, is_threat }
+import ./danger { holds_are_complete }
+import ./decided { are_current, are_lifted, changes_only, moves_just, only_lifts }
 import ./history
 import ./history_rules { tells_the_truth }
 import ./rows/check_row { CheckNumber }
-import ./rows/pallet_row { Hold, Label, Pallet, Place }
+import ./rows/pallet_row { Pallet }
 import ./rows/stamp { Note, Reason }
 import ./standing { Standing }
 import ./state { State }
@@ -15,15 +16,17 @@ import ./state { State }
 export mutation ship(edit db: State, edit tx: Tx, seen: Seen<List<Standing>>, note: Note) {
   claim if succeeds and holds_are_complete(old db) { holds_are_complete(db) }
   claim if succeeds { tells_the_truth(old db, db) }
+  claim if succeeds { are_current(old db, seen.value) }
+  claim if succeeds { moves_just(old db, db, seen.value, :in_stock, :shipped) }
 
   access.permit(tx, :ship)
-  for label in standing.unchanged_labels(db, seen) {
-    invariant only_moves(old db, db, :in_stock, :shipped)
+  for done, unchanged in standing.unchanged(db, seen) {
+    invariant moves_just(old db, db, seen.value[..done], :in_stock, :shipped)
     invariant tells_the_truth(old db, db)
 
-    var pallet = access.pallet(db, label)
-    if not pallet.ship() { refuse(label, pallet, "shipped") }
-    history.save(edit db, tx, label, pallet, :shipped(note))
+    var pallet = access.pallet(db, unchanged.label)
+    if not pallet.ship() { refuse(unchanged.label, pallet, "shipped") }
+    history.save_decision(edit db, tx, unchanged, pallet, :shipped(note))
   }
 }
 
@@ -38,6 +41,13 @@ export mutation release(
 ) -> Int {
   claim if succeeds and holds_are_complete(old db) { holds_are_complete(db) }
   claim if succeeds { tells_the_truth(old db, db) }
+  claim if succeeds {
+    are_current(old db, seen.value) and changes_only(old db, db, seen.value)
+  }
+
+  claim if succeeds {
+    only_lifts(old db, db, failures) and are_lifted(db, seen.value, failures)
+  }
 
   access.permit(tx, :release)
   if failures.is_empty() {
@@ -45,21 +55,27 @@ export mutation release(
   }
 
   var still_held = 0
-  for label in standing.unchanged_labels(db, seen) {
-    invariant only_releases(old db, db)
+  for done, unchanged in standing.unchanged(db, seen) {
+    invariant changes_only(old db, db, seen.value[..done])
+    invariant only_lifts(old db, db, failures) and are_lifted(db, seen.value[..done], failures)
     invariant tells_the_truth(old db, db)
 
-    var pallet = access.pallet(db, label)
-    if pallet.place is :scrapped or not pallet.is_held() { refuse(label, pallet, "released") }
-    for failure in failures {
-      invariant only_releases(old db, db)
+    var pallet = access.pallet(db, unchanged.label)
+    if pallet.place is :scrapped or not pallet.is_held() {
+      refuse(unchanged.label, pallet, "released")
+    }
+
+    for lifted, failure in failures {
+      invariant only_lifts(old db, db, failures) and are_lifted(db, seen.value[..done], failures)
+      invariant every it in failures[..lifted] { pallet.holds.get(it) != :open }
+      invariant changes_only(old db, db, seen.value[..done + 1])
       invariant tells_the_truth(old db, db)
-      invariant db.pallets.row(label) is some(saved)
+      invariant db.pallets.row(unchanged.label) is some(saved)
         and identical(saved, Pallet { ..pallet, revision: saved.revision })
 
       if pallet.holds.get(failure) != :open { continue }
       pallet.release(failure, is_outside: standing.is_outside(db, failure, pallet))
-      history.save(edit db, tx, label, pallet, :released(failure, reason))
+      history.save_decision(edit db, tx, unchanged, pallet, :released(failure, reason))
     }
 
     if pallet.is_held() { still_held += 1 }
@@ -71,16 +87,18 @@ export mutation release(
 export mutation scrap(edit db: State, edit tx: Tx, seen: Seen<List<Standing>>, reason: Reason) {
   claim if succeeds and holds_are_complete(old db) { holds_are_complete(db) }
   claim if succeeds { tells_the_truth(old db, db) }
+  claim if succeeds { are_current(old db, seen.value) }
+  claim if succeeds { moves_just(old db, db, seen.value, :in_stock, :scrapped) }
 
   access.permit(tx, :scrap)
-  for label in standing.unchanged_labels(db, seen) {
-    invariant only_moves(old db, db, :in_stock, :scrapped)
+  for done, unchanged in standing.unchanged(db, seen) {
+    invariant moves_just(old db, db, seen.value[..done], :in_stock, :scrapped)
     invariant tells_the_truth(old db, db)
 
-    var pallet = access.pallet(db, label)
-    if pallet.place is not :in_stock { refuse(label, pallet, "scrapped") }
+    var pallet = access.pallet(db, unchanged.label)
+    if pallet.place is not :in_stock { refuse(unchanged.label, pallet, "scrapped") }
     pallet.place = :scrapped
-    history.save(edit db, tx, label, pallet, :scrapped(reason))
+    history.save_decision(edit db, tx, unchanged, pallet, :scrapped(reason))
   }
 }
 
@@ -88,53 +106,18 @@ export mutation scrap(edit db: State, edit tx: Tx, seen: Seen<List<Standing>>, r
 export mutation take_back(edit db: State, edit tx: Tx, seen: Seen<List<Standing>>, reason: Reason) {
   claim if succeeds and holds_are_complete(old db) { holds_are_complete(db) }
   claim if succeeds { tells_the_truth(old db, db) }
+  claim if succeeds { are_current(old db, seen.value) }
+  claim if succeeds { moves_just(old db, db, seen.value, :shipped, :in_stock) }
 
   access.permit(tx, :take_back)
-  for label in standing.unchanged_labels(db, seen) {
-    invariant only_moves(old db, db, :shipped, :in_stock)
+  for done, unchanged in standing.unchanged(db, seen) {
+    invariant moves_just(old db, db, seen.value[..done], :shipped, :in_stock)
     invariant tells_the_truth(old db, db)
 
-    var pallet = access.pallet(db, label)
-    if pallet.place is not :shipped { refuse(label, pallet, "taken back") }
+    var pallet = access.pallet(db, unchanged.label)
+    if pallet.place is not :shipped { refuse(unchanged.label, pallet, "taken back") }
     pallet.place = :in_stock
-    history.save(edit db, tx, label, pallet, :taken_back(reason))
-  }
-}
-
-// ## What the loops above have done so far
-
-// A pallet is moved at most once, even if it's listed twice.
-spec fn only_moves(before: State, after: State, from: Place, to: Place) -> Bool {
-  every label: Label {
-    identical(after.pallets.row(label), before.pallets.row(label))
-      or (before.pallets.row(label) is some(was)
-        and was.place == from
-        and identical(
-          after.pallets.row(label),
-          some(Pallet { ..was, place: to, revision: was.revision + 1 }),
-        ))
-  }
-}
-
-spec fn only_releases(before: State, after: State) -> Bool {
-  every label: Label {
-    match (before.pallets.row(label), after.pallets.row(label)) {
-      (none, none) => true
-      (some(was), some(now)) => now.packing == was.packing
-        and now.place == was.place
-        and every failure: CheckNumber {
-          now.holds.get(failure) == was.holds.get(failure)
-            or (was.holds.get(failure) == :open
-              and now.holds.get(failure) == some(
-                if is_threat(before.checks, failure, was.packing) {
-                  Hold.released
-                } else {
-                  Hold.released_outside
-                }
-              ))
-        }
-      else => false
-    }
+    history.save_decision(edit db, tx, unchanged, pallet, :taken_back(reason))
   }
 }
 

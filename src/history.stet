@@ -3,9 +3,27 @@ import server/backend { Tx }
 import ./rows/event_row { Change, Event }
 import ./rows/pallet_row { Pallet }
 import ./rows/stamp { Stamp }
+import ./standing { Unchanged }
 import ./state { State }
 
 pub fn save(edit db: State, tx: Tx, label: Str, take pallet: Pallet, take change: Change) {
+  proved require change is :logged | :corrected(_) | :held(_)
+
+  write(edit db, tx, label, pallet, change)
+}
+
+// Any other change is a decision, which needs a pallet that's as the person saw it.
+pub fn save_decision(
+  edit db: State,
+  tx: Tx,
+  unchanged: Unchanged,
+  take pallet: Pallet,
+  take change: Change,
+) {
+  write(edit db, tx, unchanged.label, pallet, change)
+}
+
+fn write(edit db: State, tx: Tx, label: Str, take pallet: Pallet, take change: Change) {
   pallet.revision = (db.pallets.get(label)?.revision else 0) + 1
   event = Event { change, stamp: Stamp { by: tx.user_id, at: tx.now } }
   db.history.insert((label, pallet.revision), event)

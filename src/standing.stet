@@ -6,7 +6,7 @@ import /share/status { Status }
 import ./access
 import ./risk
 import ./rows/check_row { CheckNumber }
-import ./rows/pallet_row { Pallet }
+import ./rows/pallet_row { Label, Pallet }
 import ./state { State }
 import ./danger
 
@@ -21,6 +21,8 @@ pub data OpenHold {
 pub data Standing { key label: Text, revision: Int, status: Status, holds: List<OpenHold> }
 
 pub fn of(db: State, label: Str, pallet: Pallet) -> Standing {
+  claim result.label == label and shows(db, result, pallet)
+
   Standing {
     label,
     revision: pallet.revision,
@@ -30,6 +32,8 @@ pub fn of(db: State, label: Str, pallet: Pallet) -> Standing {
 }
 
 fn open_hold(db: State, failure: CheckNumber, pallet: Pallet) -> OpenHold {
+  claim result.is_outside != danger.is_threat(db.checks, result.failure, pallet.packing)
+
   row = db.check_of(failure)
   OpenHold {
     failure,
@@ -45,13 +49,43 @@ pub fn is_outside(db: State, failure: CheckNumber, pallet: Pallet) -> Bool {
   not risk.is_at_risk(db, db.check_of(failure), pallet.packing)
 }
 
-// Returns the pallets' labels, if all of them are still as the person saw them.
-pub fn unchanged_labels(db: State, seen: Seen<List<Standing>>) -> List<Text> {
-  current = seen.value.map(it => of(db, it.label, access.pallet(db, it.label)))
+// A pallet that was as the person saw it when this change began. Only `unchanged` makes one, and
+// a decision can't be saved without it.
+pub check Unchanged { pub label: Label }
+
+// Fails unless all of the pallets are still as the person saw them.
+pub fn unchanged(db: State, seen: Seen<List<Standing>>) -> List<Unchanged> {
+  claim if succeeds {
+    result.size == seen.value.size and every i in 0..result.size {
+      result[i].label == seen.value[i].label and is_current(db, seen.value[i])
+    }
+  }
+
+  var current = List<Standing>()
+  for done, shown in seen.value {
+    invariant current.size == done and every it in current { is_current(db, it) }
+
+    current.push(of(db, shown.label, access.pallet(db, shown.label)))
+  }
+
   why = current.first_where(it => not seen.value.has(it)).map(it => {
     "{it.label} has changed since you saw it. It {it.status.phrase}, and nothing was saved."
   })
 
   seen.check_unchanged(current, message: why)
-  current.map(it => it.label)
+  current.map(it => Unchanged { label: it.label })
+}
+
+pub spec fn is_current(db: State, shown: Standing) -> Bool {
+  db.pallets.row(shown.label) is some(pallet) and shows(db, shown, pallet)
+}
+
+// Every change to a pallet raises its revision. A check can move a period without changing the
+// pallet, so this also says that each hold is still inside or outside, as it was shown.
+spec fn shows(db: State, shown: Standing, pallet: Pallet) -> Bool {
+  shown.revision == pallet.revision
+    and shown.status == pallet.status()
+    and every hold in shown.holds {
+      hold.is_outside != danger.is_threat(db.checks, hold.failure, pallet.packing)
+    }
 }

@@ -8,7 +8,7 @@ import ./decided { are_current, are_lifted, changes_only, moves_just, only_lifts
 import ./history
 import ./history_rules { tells_the_truth }
 import ./rows/check_row { CheckNumber }
-import ./rows/pallet_row { Pallet }
+import ./rows/pallet_row { Label, Pallet }
 import ./rows/stamp { Note, Reason }
 import ./standing { Standing }
 import ./state { State }
@@ -54,7 +54,7 @@ export mutation release(
     fail calls.invalid("Tick a hold to lift.", field: "failures")
   }
 
-  var still_held = 0
+  var still_held = Set<Label>()
   for done, unchanged in standing.unchanged(db, seen) {
     invariant changes_only(old db, db, seen.value[..done])
     invariant only_lifts(old db, db, failures) and are_lifted(db, seen.value[..done], failures)
@@ -78,10 +78,10 @@ export mutation release(
       history.save_decision(edit db, tx, unchanged, pallet, :released(failure, reason))
     }
 
-    if pallet.is_held() { still_held += 1 }
+    if pallet.is_held() { still_held.add(unchanged.label) }
   }
 
-  still_held
+  still_held.size
 }
 
 export mutation scrap(edit db: State, edit tx: Tx, seen: Seen<List<Standing>>, reason: Reason) {

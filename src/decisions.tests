@@ -39,6 +39,14 @@ test "releasing one failure's hold leaves another's, and a new failure holds a p
   })
 }
 
+test "a pallet that's listed twice in a release counts once as still held" {
+  play(() => {
+    plant = factory_with_failure()
+    _ = plant.log_check("03:30", wet)
+    expect plant.quinn.send(Server.decisions.release(plant.seen(["B", "B"]), [2], "Fine")) == 1
+  })
+}
+
 test "a pass that's logged late shrinks the period, but lifts no hold" {
   play(() => {
     plant = factory_with_failure()

@@ -4,17 +4,18 @@
 import calls { Edit, Seen }
 import random
 import server/saved_state
-import /share/moisture { Limits }
+import /share/moisture { Limits, Moisture }
 import /share/pallet_label { TypedLabel }
 import /share/status { Status }
 import ./checks
 import ./corrections
 import ./decisions
-import ./factory { good, wet }
+import ./factory { good }
+import ./lines { Setup }
 import ./pallets
 import ./roles { Role }
-import ./rows/line_row { Line }
-import ./rows/pallet_row { Place }
+import ./rows/event_row { Change }
+import ./rows/pallet_row { Packing, Place }
 import ./standing { Standing }
 
 // Time is in slots of 12 hours, so that ties are common, and so are the longest travel and packing.
@@ -22,6 +23,7 @@ const slots = 26
 
 fn moment(slot: Int) -> Moment { Moment.epoch() + 12h * slot }
 
+data ModelLine { travel: Int = 1, lowest: Moisture = 11.00, highest: Moisture = 12.50 }
 data ModelCheck { line: Int, slot: Int, travel: Int, is_good: Bool, is_voided: Bool = false }
 data Span { line: Int, began: Int, ended: Int }
 
@@ -30,9 +32,23 @@ data ModelPallet {
   place: Place = :in_stock,
   held_by: Set<Int> = Set(),
   cleared_of: Set<Int> = Set(),
+  history: List<Change> = [:logged],
 }
 
-type World { db: State = State {}, checks: List<ModelCheck> = [], pallets: List<ModelPallet> = [] }
+// Some pallets as they were shown. `sights` is what the model knew of each at the time.
+data Screen { pallets: List<Int>, seen: Seen<List<Standing>>, sights: List<Sight> }
+data Sight { entries: Int, holds_inside: List<Int> }
+
+type Decision = ship | scrap | take_back | release(failures: List<Int>)
+
+type World {
+  db: State = State {},
+  lines: List<ModelLine> = [],
+  checks: List<ModelCheck> = [],
+  pallets: List<ModelPallet> = [],
+  screens: List<Screen> = [],
+  reached: Set<Text> = Set(),  // the kinds of decision that have come up
+}
 
 // ## The model
 
@@ -54,7 +70,9 @@ fn World.place_model_holds(edit self) {
   for i in 0..@pallets.size {
     for j in 0..@checks.size {
       if @is_at_risk(@pallets[i].span, @checks[j]) and not @pallets[i].cleared_of.has(j + 1) {
-        if @pallets[i].place is not :scrapped { @pallets[i].held_by.add(j + 1) }
+        if @pallets[i].place is :scrapped or @pallets[i].held_by.has(j + 1) { continue }
+        @pallets[i].held_by.add(j + 1)
+        @pallets[i].history.push(:held(j + 1))
       }
     }
   }
@@ -68,54 +86,115 @@ fn ModelPallet.status(self) -> Status {
   }
 }
 
-// ## Steps, each taken in both
-
-fn tx_of(role: Role) -> Tx { saved_state.fake_tx("ann", moment(slots), role.rank()) }
-
-fn World.seen(self, index: Int) -> Seen<List<Standing>> {
-  Seen.of([standing.of(@db, "P{index}", @db.pallets.get("P{index}") else never)])
+fn World.holds_inside(self, pallet: ModelPallet) -> List<Int> {
+  pallet.held_by.keys().filter(it => @is_at_risk(pallet.span, @checks[it - 1])).sorted()
 }
 
-fn World.log_check(edit self, row: ModelCheck) {
-  limits = Limits { lowest: 11.00, highest: 12.50 }
-  @db.lines.put(row.line, Line { name: "Line", travel_minutes: row.travel * 720, limits })
-  var tx = tx_of(:operator)
-  _ = checks.log(
-    edit @db,
-    edit tx,
-    row.line,
-    if row.is_good { good } else { wet },
-    moment(row.slot),
-    "",
-  )
-  @checks.push(row)
+fn World.sight(self, index: Int) -> Sight {
+  Sight { entries: @pallets[index].history.size, holds_inside: @holds_inside(@pallets[index]) }
+}
+
+fn ModelPallet.allows(self, decision: Decision) -> Bool {
+  match decision {
+    :ship => @status() is :clear
+    :scrap => @place is :in_stock
+    :take_back => @place is :shipped
+    :release(failures) => failures.size > 0 and @status() is :on_hold | :to_recall
+  }
+}
+
+// Returns all the pallets as they'd be afterward, or none if any of these doesn't allow it.
+fn World.decided(self, decision: Decision, indexes: [Int]) -> List<ModelPallet>? {
+  var after = copy @pallets
+  for index in indexes {
+    edit pallet = after[index]
+    if not pallet.allows(decision) { return none }
+    match decision {
+      :ship => pallet.move(:shipped, :shipped("By road"))
+      :scrap => pallet.move(:scrapped, :scrapped("Wet"))
+      :take_back => pallet.move(:in_stock, :taken_back("Recalled"))
+      :release(failures) => for failure in failures {
+        if not pallet.held_by.has(failure) { continue }
+        _ = pallet.held_by.swap_remove(failure)
+        pallet.history.push(:released(failure, "Fine"))
+        if @is_at_risk(pallet.span, @checks[failure - 1]) { pallet.cleared_of.add(failure) }
+      }
+    }
+  }
+
+  after
+}
+
+fn ModelPallet.move(edit self, place: Place, change: Change) {
+  @place = place
+  @history.push(change)
+}
+
+// ## Steps, each taken in both
+
+// Runs a mutation as the server does. One that fails saves nothing, and one that succeeds has to
+// get past `State.rules`. Returns whether it was saved.
+fn mutate<E>(edit db: State, role: Role, mutation: fn(edit State, edit Tx) fails E) -> Bool {
+  var after = copy db, tx = saved_state.fake_tx("ann", moment(slots), role.rank())
+  mutation(edit after, edit tx) catch _ { return false }
+  saved_state.run_rules(db, after, edit tx)
+  expect tx.broken_rule is none
+  db = after
+  true
+}
+
+fn setup(id: Int, line: ModelLine) -> Setup {
+  Setup {
+    name: "Line {id}",
+    travel_minutes: line.travel * 720,
+    limits: Limits { lowest: line.lowest, highest: line.highest },
+  }
+}
+
+fn World.add_line(edit self) {
+  @lines.push(ModelLine {})
+  added = setup(@lines.size, ModelLine {})
+  expect mutate(edit @db, :admin, (db, tx) => { _ = lines.add(edit db, edit tx, added) })
+}
+
+fn World.change_line(edit self, id: Int, line: ModelLine) {
+  change = Edit.of(setup(id, @lines[id - 1]), setup(id, line))
+  expect mutate(edit @db, :quality, (db, tx) => { _ = lines.update(edit db, edit tx, id, change) })
+  @lines[id - 1] = line
+}
+
+fn World.log_check(edit self, line: Int, slot: Int, moisture: Moisture) {
+  ModelLine { travel, lowest, highest } = @lines[line - 1]
+  is_good = lowest <= moisture and moisture <= highest
+  expect mutate(edit @db, :operator, (db, tx) => {
+    expect checks.log(edit db, edit tx, line, moisture, moment(slot), "").passed == is_good
+  })
+
+  @checks.push(ModelCheck { line, slot, travel, is_good })
 }
 
 fn World.void_check(edit self, index: Int) {
-  var tx = tx_of(:quality)
-  expect (corrections.void_check(edit @db, edit tx, index + 1, "Typo") fails _)
-    == @checks[index].is_voided
+  is_saved = mutate(edit @db, :quality, (db, tx) => {
+    _ = corrections.void_check(edit db, edit tx, index + 1, "Typo")
+  })
+
+  expect is_saved != @checks[index].is_voided
   @checks[index].is_voided = true
 }
 
 fn World.log_pallet(edit self, span: Span) {
-  var tx = tx_of(:operator)
   label = TypedLabel.of("P{@pallets.size}") else never
-  _ = pallets.log(
-    edit @db,
-    edit tx,
-    span.line,
-    label,
-    "Penne",
-    moment(span.began),
-    moment(span.ended),
-  )
+  (began, ended) = (moment(span.began), moment(span.ended))
+  expect mutate(edit @db, :operator, (db, tx) => {
+    _ = pallets.log(edit db, edit tx, span.line, label, "Penne", began, ended)
+  })
+
   @pallets.push(ModelPallet { span })
 }
 
-fn details(span: Span) -> corrections.Details {
-  corrections.Details {
-    line_id: span.line,
+fn packing(span: Span) -> Packing {
+  Packing {
+    line: span.line,
     product: "Penne",
     began: moment(span.began),
     ended: moment(span.ended),
@@ -123,77 +202,194 @@ fn details(span: Span) -> corrections.Details {
 }
 
 fn World.correct(edit self, index: Int, span: Span) {
-  var tx = tx_of(:operator)
-  change = Edit.of(details(@pallets[index].span), details(span))
-  _ = corrections.correct_pallet(edit @db, edit tx, "P{index}", change)
+  was = packing(@pallets[index].span)
+  change = Edit.of(corrections.details_of(was), corrections.details_of(packing(span)))
+  expect mutate(edit @db, :operator, (db, tx) => {
+    _ = corrections.correct_pallet(edit db, edit tx, "P{index}", change)
+  })
+
+  if span != @pallets[index].span { @pallets[index].history.push(:corrected(was)) }
   @pallets[index].span = span
 }
 
-fn World.ship(edit self, index: Int) {
-  var tx = tx_of(:operator)
-  (seen, is_clear) = (@seen(index), @pallets[index].status() is :clear)
-  expect (decisions.ship(edit @db, edit tx, seen, "") fails _) != is_clear
-  if is_clear { @pallets[index].place = :shipped }
+fn World.shown(self, index: Int) -> Standing {
+  standing.of(@db, "P{index}", @db.pallet_of("P{index}"))
 }
 
-fn World.scrap(edit self, index: Int) {
-  var tx = tx_of(:quality)
-  (seen, is_here) = (@seen(index), @pallets[index].place is :in_stock)
-  expect (decisions.scrap(edit @db, edit tx, seen, "Wet") fails _) != is_here
-  if is_here { @pallets[index].place = :scrapped }
-}
-
-fn World.release_oldest_hold(edit self, index: Int) {
-  seen = @seen(index)
-  failure = seen.value[0].holds.first()?.failure else return
-  if @pallets[index].place is :scrapped { return }
-  var tx = tx_of(:quality)
-  _ = decisions.release(edit @db, edit tx, seen, [failure], "Fine")
-  _ = @pallets[index].held_by.swap_remove(failure)
-  if @is_at_risk(@pallets[index].span, @checks[failure - 1]) {
-    @pallets[index].cleared_of.add(failure)
+fn World.screen(self, indexes: List<Int>) -> Screen {
+  Screen {
+    pallets: indexes,
+    seen: Seen.of(indexes.map(index => @shown(index))),
+    sights: indexes.map(index => @sight(index)),
   }
+}
+
+fn World.decide(edit self, decision: Decision, screen: Screen) {
+  is_current = screen.pallets.map(index => @sight(index)) == screen.sights
+  expected = @decided(decision, screen.pallets)
+  var still_held = 0
+  is_saved = mutate(edit @db, if decision is :ship { :operator } else { :quality }, (db, tx) => {
+    match decision {
+      :ship => decisions.ship(edit db, edit tx, screen.seen, "By road")
+      :scrap => decisions.scrap(edit db, edit tx, screen.seen, "Wet")
+      :take_back => decisions.take_back(edit db, edit tx, screen.seen, "Recalled")
+      :release(failures) =>
+        still_held = decisions.release(edit db, edit tx, screen.seen, failures, "Fine")
+    }
+  })
+
+  expect is_saved == (is_current and expected is not none)
+  after = expected else return
+  @note_reached(decision, screen, is_current, after)
+  if not is_current { return }
+  @pallets = after
+  if decision is :release(_) {
+    expect still_held
+      == Set.of(screen.pallets).keys().count(index => @pallets[index].held_by.size > 0)
+  }
+}
+
+fn World.note_reached(
+  edit self,
+  decision: Decision,
+  screen: Screen,
+  is_current: Bool,
+  after: [ModelPallet],
+) {
+  name = match decision {
+    :ship => "ship"
+    :scrap => "scrap"
+    :take_back => "take back"
+    :release(_) => "release"
+  }
+
+  amount = if screen.pallets.size > 1 { "several" } else { "one" }
+  @reached.add(if is_current { "{name} {amount}" } else { "{name} from an old screen" })
+  if is_current and screen.pallets.any(i => @pallets[i].held_by.size - after[i].held_by.size > 1) {
+    @reached.add("lift several holds")
+  }
+}
+
+// ## Choosing the steps
+
+const readings: [Moisture] = [10.50, 11.00, 12.00, 12.00, 12.50, 13.10]
+
+fn World.random_decision(self, edit rng: random.Rng) -> Decision {
+  match rng.below(8) {
+    0 | 1 => :ship
+    2 => :scrap
+    3 => :take_back
+    else => {
+      var failures = List<Int>()
+      for number in 1..=@checks.size {
+        if rng.below(2) == 0 { failures.push(number) }
+      }
+
+      :release(failures)
+    }
+  }
+}
+
+// Has up to three pallets, which mostly allow the decision. One may come twice.
+fn World.random_screen(self, decision: Decision, edit rng: random.Rng) -> Screen {
+  var fitting = List<Int>(), chosen = List<Int>()
+  for index, pallet in @pallets {
+    if pallet.allows(decision) { fitting.push(index) }
+  }
+
+  rng.shuffle(edit fitting)
+  for _ in 0..[1, 1, 2, 3][rng.below(4)] {
+    chosen.push(
+      if rng.below(6) > 0 and fitting.pop() is some(index) {
+        index
+      } else {
+        rng.below(@pallets.size)
+      }
+    )
+  }
+
+  @screen(chosen)
+}
+
+// Prefers one whose pallets allow the decision now, so that only its age can refuse it.
+fn World.earlier_screen(self, decision: Decision, edit rng: random.Rng) -> Screen {
+  var screens = @screens
+  rng.shuffle(edit screens)
+  screens.first_where(screen => @decided(decision, screen.pallets) is not none) else screens[0]
 }
 
 fn World.take_random_step(edit self, edit rng: random.Rng) {
   (line, began) = (1 + rng.below(2), rng.below(slots))
   span = Span { line, began, ended: min(slots, began + [1, 1, 2, 14][rng.below(4)]) }
-  pallet = rng.below(@pallets.size)
-  match rng.below(14) {
-    0..=4 => @log_check(ModelCheck {
-      line,
-      slot: began,
-      travel: [0, 1, 3, 8][rng.below(4)],
-      is_good: rng.below(3) > 0,
-    })
+  decision = @random_decision(edit rng)
+  match rng.below(22) {
+    0..=4 => @log_check(line, began, readings[rng.below(readings.size)])
     5 => @void_check(rng.below(@checks.size))
     6..=8 => @log_pallet(span)
-    9 => @correct(pallet, span)
-    10 => @ship(pallet)
-    11 => @scrap(pallet)
-    else => @release_oldest_hold(pallet)
+    9 => @correct(rng.below(@pallets.size), span)
+    10..=12 => @change_line(line, ModelLine {
+      travel: [0, 1, 3, 8][rng.below(4)],
+      lowest: readings[rng.below(3)],
+      highest: readings[3 + rng.below(3)],
+    })
+    13 | 14 => @screens.push(@random_screen(decision, edit rng))
+    15 | 16 if @screens.size > 0 => @decide(decision, @earlier_screen(decision, edit rng))
+    else => {
+      screen = @random_screen(decision, edit rng)
+      @decide(decision, screen)
+      @screens.push(screen)
+    }
   }
 }
 
-test "the holds are just those of a plain model" (seed: u32) {
-  set_time_limit(2m)
+// ## Comparing
+
+fn World.expect_same_pallets(self) {
+  for index, expected in @pallets {
+    actual = @shown(index)
+    expect actual.status == expected.status()
+    expect actual.holds.map(it => it.failure) == expected.held_by.keys().sorted()
+    expect actual.holds.filter(it => not it.is_outside).map(it => it.failure)
+      == @holds_inside(expected)
+
+    // The model doesn't say in which order one step's holds are placed.
+    history = @db.history.all().under("P{index}").values().map(it => it.change)
+    expect history.size == expected.history.size
+    expect history.all(
+      change => history.count(it => it == change) == expected.history.count(it => it == change)
+    )
+  }
+}
+
+fn played(seed: u32) -> World {
   var rng = random.new(seed), world = World {}
   for line in 1..=2 {
-    world.log_check(ModelCheck { line, slot: rng.below(slots), travel: 1, is_good: true })
+    world.add_line()
+    world.log_check(line, rng.below(slots), good)
   }
 
   world.log_pallet(Span { line: 1, began: 12, ended: 13 })
-  for _ in 0..60 {
+  for _ in 0..100 {
     world.take_random_step(edit rng)
     world.place_model_holds()
-    for index, expected in world.pallets {
-      actual = copy world.seen(index).value[0]
-      expect actual.status == expected.status()
-      expect actual.holds.size == expected.held_by.size
-      for hold in actual.holds {
-        expect expected.held_by.has(hold.failure)
-        expect hold.is_outside != world.is_at_risk(expected.span, world.checks[hold.failure - 1])
-      }
-    }
+    world.expect_same_pallets()
+  }
+
+  world
+}
+
+test "the holds, decisions and history are just those of a plain model" (seed: u32) {
+  set_time_limit(2m)
+  _ = played(seed)
+}
+
+// Otherwise the test above could pass with decisions that are nearly all refused.
+test "the random steps reach every kind of decision" {
+  set_time_limit(2m)
+  var reached = Set<Text>()
+  for seed in 0..u32(12) { reached.extend(played(seed).reached.keys()) }
+  expect reached.has("lift several holds")
+  for name in ["ship", "scrap", "take back", "release"] {
+    for how in ["one", "several", "from an old screen"] { expect reached.has("{name} {how}") }
   }
 }

@@ -4,7 +4,7 @@ import server/backend { Tx, User }
 import /share/moisture { Moisture }
 import ./access
 import ./danger { holds_are_complete }
-import ./entered_times
+import ./entered_times { is_minute_of }
 import ./history_rules { tells_the_truth }
 import ./holds
 import ./readings { Reading }
@@ -26,6 +26,15 @@ export mutation log(
 ) -> LoggedCheck {
   claim if succeeds and holds_are_complete(old db) { holds_are_complete(db) }
   claim if succeeds { tells_the_truth(old db, db) }
+
+  // What's saved is what was entered.
+  claim if succeeds {
+    db.checks.row(result.number) is some(saved)
+      and saved.line == line_id
+      and saved.moisture == moisture
+      and saved.voided is none
+      and is_minute_of(saved.sampled_at, sampled_at else (old tx).now)
+  }
 
   access.permit(tx, :log_checks)
   line = access.line(db, line_id)

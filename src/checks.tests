@@ -1,7 +1,7 @@
 import test_tabs { css }
 import server/scenarios
 import ./account { signed_in }
-import ./factory { at, column, factory_with_failure, good, open_factory }
+import ./factory { at, column, factory_with_failure, good, open_factory, wet }
 import ./main { play }
 
 with scenarios
@@ -21,6 +21,15 @@ test "a check needs a real line, and a time that has come" {
     expect olga.send(Server.checks.log(2, good, none, "")) fails e and e.kind is :not_found
     expect olga.send(Server.checks.log(1, good, at("09:30"), "")) fails e
       and e.message == "That time hasn't come yet."
+  })
+}
+
+test "a time is kept to the minute, so a pass later in a failure's minute doesn't end its period" {
+  play(() => {
+    plant = open_factory()
+    _ = plant.olga.send(Server.checks.log(1, wet, at("03:00") + 10s, ""))
+    _ = plant.olga.send(Server.checks.log(1, good, at("03:00") + 50s, ""))
+    expect plant.log_pallet("A", "07:00", "08:00")
   })
 }
 

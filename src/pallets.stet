@@ -5,7 +5,7 @@ import /share/bounds { longest_packing }
 import /share/pallet_label { TypedLabel }
 import ./access
 import ./danger { holds_are_complete }
-import ./entered_times
+import ./entered_times { is_minute_of }
 import ./history
 import ./history_rules { tells_the_truth }
 import ./holds
@@ -27,6 +27,14 @@ export mutation log(
 ) -> LoggedPallet {
   claim if succeeds and holds_are_complete(old db) { holds_are_complete(db) }
   claim if succeeds { tells_the_truth(old db, db) }
+
+  // What's saved is what was entered.
+  claim if succeeds {
+    db.pallets.row(result.label) is some(saved)
+      and saved.packing.line == line_id
+      and is_minute_of(saved.packing.began, began)
+      and is_minute_of(saved.packing.ended, ended else (old tx).now)
+  }
 
   access.permit(tx, :log_pallets)
   _ = access.line(db, line_id)

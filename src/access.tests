@@ -33,15 +33,17 @@ test "each route keeps users apart" with scenarios {
 test "only staff can tell what a member's email address is" with scenarios {
   set_time_limit(5m)
   two_worlds.run(play, worlds => {
-    (admin, (bo, _)) = (signed_in("admin"), invited("bo"))
+    (admin, (bo, _), (cy, _)) = (signed_in("admin"), invited("bo"), invited("cy"))
     _ = worlds.secretly_either(
       owner: admin,
-      outsiders: [bo, anonymous()],
+      outsiders: [bo, cy, anonymous()],
       () => admin.post_call(Server.people.invite("Ann", "ann@example.com", :operator)),
       () => admin.post_call(Server.people.invite("Ann", "amy@example.com", :operator)),
     )
 
+    // This ends the session that Bo's client has, so Cy is the outsider who stays signed in.
     _ = bo.post_call(Server.account.change_password("a-password", "another-password"))
+    expect cy.post_call(Server.account.me()).status() == 200
   })
 }
 

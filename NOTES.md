@@ -15,6 +15,9 @@ The brief leaves these open. Each says what the app does today.
    pallet.
 4. **May a pallet ship before any check has covered it?** Yes, since it has no hold. The operator is
    warned first.
+5. **Does a release still count if more of the pallet turns out to be at risk?** Yes. A pallet that
+   was released while it was inside a failure's period stays released from that failure, even if a
+   voided pass then widens the period, or its packing times are corrected.
 
 ## Rules that must always hold
 
@@ -36,8 +39,8 @@ The brief leaves these open. Each says what the app does today.
 - Nobody decides about a pallet that has changed since they saw it.
 - Nothing is logged for a time that hasn't come yet.
 - No check or pallet is ever deleted, and no check's reading is ever changed.
-- Every change to a pallet is in its history, under the name of whoever made it, and the history is
-  never rewritten.
+- Every change to a pallet is in its history, under the name of whoever made it. The history has
+  nothing that didn't happen, and is never rewritten.
 - Only quality staff and admins can see people's email addresses.
 
 ## Other rules

@@ -16,25 +16,40 @@ The server also starts with no settings, but nobody can sign in until there's an
 
 ## How sure it is
 
-**Proved for every mutation,** and checked again on every change (`State.rules`):
+**Proved for every mutation,** even one that's added later, and checked again on every change (`State.rules`):
+- A failure holds every pallet that overlaps its period, whichever was logged first, unless the pallet is scrapped or quality staff released it from that failure while it was inside. It puts a new hold on no other pallet.
+- So if a clear pallet has any pasta that no passing check separates from a failure, quality staff released it from that failure.
+- A release is saved as made outside the period just if it was, so the pallet is held again if it comes back inside.
 - A pallet never ships while it has a hold.
-- Only quality staff lift a hold, scrap a pallet or take one back. Only operators ship, and a scrapped pallet stays scrapped.
-- No check or pallet is removed, or saved with a future time. A check never changes, except that quality staff may void it.
-- Each change to a pallet adds to its history, in the name of whoever made it, and no entry is changed or removed. That an entry describes its change correctly is only tested.
+- Only quality staff lift a hold, scrap a pallet or take one back, and a scrapped pallet stays scrapped. Only operators log or ship a pallet. An admin changes no check or pallet, and an operator changes no line.
+- A new check has its line's limits and travel time, and says who logged it and when. It never changes, except that quality staff may void it, in their own name.
+- No line, check or pallet is removed, and no check or pallet is saved with a future time.
+- Logging, correcting, holding, releasing or moving a pallet each adds an entry to its history, and each new entry describes something that happened in that change. It has the name of whoever made it and the time, and is never changed or removed. That an entry has the reason that was typed, and that it isn't repeated, are only tested.
 
-**Checked on every change, but not proved of the mutations:** a failure holds every pallet that overlaps its period, and puts a new hold on no other. Part of that check is proved. Whenever a pallet is saved, as when it's logged or shipped, the search finds every failure that has no passing check between it and some of the pallet's pasta, unless the pallet is scrapped or is already held or released for that failure. Finding a new failure's pallets, and that a period is no wider than it should be, are only tested.
+The proofs say "overlaps its period" in terms of the checks alone (src/danger.stet). The searches that the mutations and the run-time checks share are proved to agree with that, including that the nearest passing check is the one found.
 
-**Only tested:** everything else, including that allowed actions go through, and all of the page.
-- The holds are compared with a plain model over random checks, voidings, corrections and decisions.
+**Proved of today's mutations,** since a rule can't see a request:
+- Shipping, releasing, scrapping and taking back go through only if no pallet has changed since it was shown, and each hold that was shown is still inside or outside its period as it was. A new mutation can't save a decision through src/history.stet without making that comparison. That the page sends what it showed is only tested.
+- A decision is made for all of the pallets that were sent, and changes no other. A release lifts just the holds of the failures that were ticked.
+- A new check is saved with the line, moisture and time that were entered, and a new pallet with its line and times, to the minute. Only quality staff can enter a time that's over 14 days old. That a correction saves what was typed, and a voiding voids the check that was named, are only tested.
+
+**Only checked at run time:**
+- An operator can't set someone else's name.
+- The proof that no hold is missing begins from rows in which none is. So a server that finds data from another release checks every pallet first, and doesn't start if one lacks a hold.
+
+**Only tested:** everything else, including all of the page, the figures that queries give, and that allowed actions go through. A server that refused everything would meet the proofs.
+- Holds, decisions and history are compared with a plain model over random steps, each of which also has to get past `State.rules`. The steps log, void and correct, change a line's limits and travel time, and make each kind of decision about one pallet, about several, and from an old screen.
+- Each rule in `State.rules` is broken on purpose, to see that it's the one that refuses the change.
+- No reply to an operator or a visitor depends on another member's email address.
 - Scenes cover old screens, two people at once, lost replies, crashes, and the routes that each role is refused.
 - Page tests read back the figures, the tables and the positions on the timeline.
 - test/real_size.py runs the built server with about 3,500 pallets. Years of data haven't been tried.
 
-The proofs assume that Stet's store works as documented.
+The proofs assume that Stet's store works as documented, which includes saving nothing of a mutation that fails. No change skips them.
 
 ## Where things are
-- src/risk.stet finds the pallets at risk, and src/danger.stet says what its claims mean.
-- src/state.stet has the tables and the rules, src/rows/ has the rows, and src/access.stet says who may do what. No table is private, since everyone who can sign in may see all of them.
+- src/risk.stet finds the pallets at risk, with the index walks in src/searches.stet. src/danger.stet says what their claims mean, and src/decided.stet does the same for decisions.
+- src/state.stet has the tables and the rules, whose conditions are in the three src/*_rules.stet files. src/rows/ has the rows, and src/access.stet says who may do what. No table is private, since everyone who can sign in may see all of them.
 - site/src/ is the page, and share/ has what both sides use.
 
 The page uses Stet's look, data table, dialogs, tabs, toasts, tooltips, relative times, avatars and icons. The timeline is drawn by hand, since there's no part for charts. It leaves out extra/zoomable, which would stretch the labels and couldn't fetch other hours, and the combobox, since a pallet's product is filled in from the one before.

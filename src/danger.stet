@@ -38,6 +38,8 @@ pub spec fn has_pass_between(checks: Checks, line: LineId, from: Moment, until: 
   }
 }
 
+// ## A whole pallet
+
 // No passing check lies between the failure and the whole of the pallet.
 pub spec fn puts_at_risk(checks: Checks, failure: Check, packing: Packing) -> Bool {
   is_failure_on(failure, packing.line) and every number: CheckNumber {
@@ -58,6 +60,7 @@ pub spec fn is_dealt_with(pallet: Pallet, number: CheckNumber) -> Bool {
   pallet.place is :scrapped or pallet.holds.get(number) is some(:open | :released)
 }
 
+// That failure should hold the pallet, and doesn't.
 pub spec fn escapes(checks: Checks, number: CheckNumber, pallet: Pallet) -> Bool {
   is_threat(checks, number, pallet.packing) and not is_dealt_with(pallet, number)
 }
@@ -74,6 +77,8 @@ pub spec fn is_beside(checks: Checks, number: CheckNumber, other: Check) -> Bool
     and not has_pass_between(checks, row.line, row.sampled_at, other.sampled_at)
     and not has_pass_between(checks, row.line, other.sampled_at, row.sampled_at)
 }
+
+// ## The whole factory
 
 // The main rule, of all the rows at once.
 pub spec fn holds_are_complete(db: State) -> Bool {

@@ -9,7 +9,10 @@ const oldest_for_operators = 24h * 14
 
 // Returns the time to the minute. One that's left blank is now, by the server's clock.
 pub fn accept(tx: Tx, entered: Moment?, field: Str) -> Moment {
-  claim if succeeds { result <= tx.now and is_minute_of(result, entered else tx.now) }
+  claim if succeeds {
+    result <= tx.now and is_minute_of(result, entered else tx.now)
+  }
+
   claim if succeeds and roles.with_rank(tx.role) is not :quality { tx.now - result <= 24h * 14 }
 
   at = (entered else tx.now).round_down(1m)
@@ -21,4 +24,6 @@ pub fn accept(tx: Tx, entered: Moment?, field: Str) -> Moment {
   at
 }
 
-pub spec fn is_minute_of(saved: Moment, meant: Moment) -> Bool { saved <= meant and meant - saved < 1m }
+pub spec fn is_minute_of(saved: Moment, meant: Moment) -> Bool {
+  saved <= meant and meant - saved < 1m
+}

@@ -3,11 +3,11 @@ import extra/data_table { Query, ServerPage }
 import server/backend { Tx, User }
 import /share/moisture { Moisture }
 import ./access
-import ./danger { holds_are_complete }
+import ./danger { holds_are_complete, holds_only_threatened }
 import ./entered_times { is_minute_of }
-import ./history_rules { tells_the_truth }
 import ./holds
 import ./readings { Reading }
+import ./record_rules { is_on_record }
 import ./risk
 import ./rows/check_row { Check, CheckNumber }
 import ./rows/line_row { LineId }
@@ -25,7 +25,8 @@ export mutation log(
   note: Note,
 ) -> LoggedCheck {
   claim if succeeds and holds_are_complete(old db) { holds_are_complete(db) }
-  claim if succeeds { tells_the_truth(old db, db) }
+  claim if succeeds { holds_only_threatened(old db, db) }
+  claim if succeeds { is_on_record(old db, db, tx) }
 
   // What's saved is what was entered.
   claim if succeeds {

@@ -2,12 +2,12 @@
 import calls { Edit }
 import server/backend { Tx }
 import ./access
-import ./danger { holds_are_complete }
+import ./danger { holds_are_complete, holds_only_threatened }
 import ./entered_times
 import ./history
-import ./history_rules { tells_the_truth }
 import ./holds
 import ./pallets
+import ./record_rules { is_on_record }
 import ./risk
 import ./rows/check_row { CheckNumber, Voiding }
 import ./rows/line_row { LineId }
@@ -34,7 +34,8 @@ export mutation correct_pallet(
   change: Edit<Details>,
 ) -> Details {
   claim if succeeds and holds_are_complete(old db) { holds_are_complete(db) }
-  claim if succeeds { tells_the_truth(old db, db) }
+  claim if succeeds { holds_only_threatened(old db, db) }
+  claim if succeeds { is_on_record(old db, db, tx) }
 
   access.permit(tx, :correct_pallets)
   var pallet = access.pallet(db, label)
@@ -73,7 +74,8 @@ export mutation void_check(
   reason: Reason,
 ) -> Int {
   claim if succeeds and holds_are_complete(old db) { holds_are_complete(db) }
-  claim if succeeds { tells_the_truth(old db, db) }
+  claim if succeeds { holds_only_threatened(old db, db) }
+  claim if succeeds { is_on_record(old db, db, tx) }
 
   access.permit(tx, :void_checks)
   var row = access.check(db, number)

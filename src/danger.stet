@@ -85,6 +85,16 @@ pub spec fn holds_are_complete(db: State) -> Bool {
   every label: Label, number: CheckNumber { not is_missing(db, label, number) }
 }
 
+// The other half of that rule, which is about a change, since a hold stays if its period shrinks.
+pub spec fn holds_only_threatened(before: State, after: State) -> Bool {
+  every label: Label, number: CheckNumber {
+    if after.pallets.row(label) is some(pallet) and pallet.holds.get(number) == :open {
+      before.pallets.row(label)?.holds.get(number) == :open
+        or is_threat(after.checks, number, pallet.packing)
+    }
+  }
+}
+
 pub proof fn a_new_factory_misses_no_hold() { claim holds_are_complete(State {}) }
 
 // What the customer relies on. If any pasta on a pallet that can ship was in danger, then quality

@@ -3,10 +3,10 @@
 import calls { Seen }
 import server/backend { Tx }
 import ./access
-import ./danger { holds_are_complete }
+import ./danger { holds_are_complete, holds_only_threatened }
 import ./decided { are_current, are_lifted, changes_only, moves_just, only_lifts }
 import ./history
-import ./history_rules { tells_the_truth }
+import ./record_rules { is_on_record }
 import ./rows/check_row { CheckNumber }
 import ./rows/pallet_row { Label, Pallet }
 import ./rows/stamp { Note, Reason }
@@ -15,14 +15,15 @@ import ./state { State }
 
 export mutation ship(edit db: State, edit tx: Tx, seen: Seen<List<Standing>>, note: Note) {
   claim if succeeds and holds_are_complete(old db) { holds_are_complete(db) }
-  claim if succeeds { tells_the_truth(old db, db) }
+  claim if succeeds { holds_only_threatened(old db, db) }
+  claim if succeeds { is_on_record(old db, db, tx) }
   claim if succeeds { are_current(old db, seen.value) }
   claim if succeeds { moves_just(old db, db, seen.value, :in_stock, :shipped) }
 
   access.permit(tx, :ship)
   for done, unchanged in standing.unchanged(db, seen) {
     invariant moves_just(old db, db, seen.value[..done], :in_stock, :shipped)
-    invariant tells_the_truth(old db, db)
+    invariant is_on_record(old db, db, tx)
 
     var pallet = access.pallet(db, unchanged.label)
     if not pallet.ship() { refuse(unchanged.label, pallet, "shipped") }
@@ -40,7 +41,8 @@ export mutation release(
   reason: Reason,
 ) -> Int {
   claim if succeeds and holds_are_complete(old db) { holds_are_complete(db) }
-  claim if succeeds { tells_the_truth(old db, db) }
+  claim if succeeds { holds_only_threatened(old db, db) }
+  claim if succeeds { is_on_record(old db, db, tx) }
   claim if succeeds {
     are_current(old db, seen.value) and changes_only(old db, db, seen.value)
   }
@@ -58,7 +60,7 @@ export mutation release(
   for done, unchanged in standing.unchanged(db, seen) {
     invariant changes_only(old db, db, seen.value[..done])
     invariant only_lifts(old db, db, failures) and are_lifted(db, seen.value[..done], failures)
-    invariant tells_the_truth(old db, db)
+    invariant is_on_record(old db, db, tx)
 
     var pallet = access.pallet(db, unchanged.label)
     if pallet.place is :scrapped or not pallet.is_held() {
@@ -69,7 +71,7 @@ export mutation release(
       invariant only_lifts(old db, db, failures) and are_lifted(db, seen.value[..done], failures)
       invariant every it in failures[..lifted] { pallet.holds.get(it) != :open }
       invariant changes_only(old db, db, seen.value[..done + 1])
-      invariant tells_the_truth(old db, db)
+      invariant is_on_record(old db, db, tx)
       invariant db.pallets.row(unchanged.label) is some(saved)
         and identical(saved, Pallet { ..pallet, revision: saved.revision })
 
@@ -86,14 +88,15 @@ export mutation release(
 
 export mutation scrap(edit db: State, edit tx: Tx, seen: Seen<List<Standing>>, reason: Reason) {
   claim if succeeds and holds_are_complete(old db) { holds_are_complete(db) }
-  claim if succeeds { tells_the_truth(old db, db) }
+  claim if succeeds { holds_only_threatened(old db, db) }
+  claim if succeeds { is_on_record(old db, db, tx) }
   claim if succeeds { are_current(old db, seen.value) }
   claim if succeeds { moves_just(old db, db, seen.value, :in_stock, :scrapped) }
 
   access.permit(tx, :scrap)
   for done, unchanged in standing.unchanged(db, seen) {
     invariant moves_just(old db, db, seen.value[..done], :in_stock, :scrapped)
-    invariant tells_the_truth(old db, db)
+    invariant is_on_record(old db, db, tx)
 
     var pallet = access.pallet(db, unchanged.label)
     if pallet.place is not :in_stock { refuse(unchanged.label, pallet, "scrapped") }
@@ -105,14 +108,15 @@ export mutation scrap(edit db: State, edit tx: Tx, seen: Seen<List<Standing>>, r
 // For a pallet that was recalled, or marked as shipped by mistake. Its holds stay on it.
 export mutation take_back(edit db: State, edit tx: Tx, seen: Seen<List<Standing>>, reason: Reason) {
   claim if succeeds and holds_are_complete(old db) { holds_are_complete(db) }
-  claim if succeeds { tells_the_truth(old db, db) }
+  claim if succeeds { holds_only_threatened(old db, db) }
+  claim if succeeds { is_on_record(old db, db, tx) }
   claim if succeeds { are_current(old db, seen.value) }
   claim if succeeds { moves_just(old db, db, seen.value, :shipped, :in_stock) }
 
   access.permit(tx, :take_back)
   for done, unchanged in standing.unchanged(db, seen) {
     invariant moves_just(old db, db, seen.value[..done], :shipped, :in_stock)
-    invariant tells_the_truth(old db, db)
+    invariant is_on_record(old db, db, tx)
 
     var pallet = access.pallet(db, unchanged.label)
     if pallet.place is not :shipped { refuse(unchanged.label, pallet, "taken back") }

@@ -89,7 +89,7 @@ pub spec fn has_entry(db: State, label: Label, after: Int, through: Int, topic: 
   }
 }
 
-// ## For loops that save pallets
+// ## For the claims of code that saves pallets
 
 // Both rules, of any two States.
 pub spec fn tells_the_truth(before: State, after: State) -> Bool {

@@ -72,6 +72,8 @@ fn is_fully_held(db: State, label: Str) -> Bool {
 }
 
 pub fn no_new_hold_is_needless(before: State, after: State) -> Bool {
+  claim if danger.holds_only_threatened(before, after) { result }
+
   after.pallets.all_changes(before.pallets, (_, was, now) => {
     pallet = now else return true
     pallet.holds.all((failure, hold) => {

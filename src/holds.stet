@@ -1,7 +1,7 @@
 // Placing holds. Nothing here lifts one, even if its period no longer reaches the pallet.
 import server/backend { Tx }
 import ./history
-import ./history_rules { tells_the_truth }
+import ./record_rules { is_on_record }
 import ./risk { MissingHold }
 import ./rows/check_row { CheckNumber }
 import ./rows/pallet_row { Hold, Label }
@@ -14,11 +14,11 @@ pub fn place(edit db: State, tx: Tx, missing: [MissingHold]) {
 
   claim identical(db, State { ..old db, pallets: db.pallets, history: db.history })
   claim opens_just(old db, db, missing)
-  claim tells_the_truth(old db, db)
+  claim is_on_record(old db, db, tx)
 
   for done, hold in missing {
     invariant opens_just(old db, db, missing[..done])
-    invariant tells_the_truth(old db, db)
+    invariant is_on_record(old db, db, tx)
 
     var pallet = db.pallet_of(hold.label)
     pallet.holds[hold.failure] = :open

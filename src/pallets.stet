@@ -4,11 +4,11 @@ import server/backend { Tx }
 import /share/bounds { longest_packing }
 import /share/pallet_label { TypedLabel }
 import ./access
-import ./danger { holds_are_complete }
+import ./danger { holds_are_complete, holds_only_threatened }
 import ./entered_times { is_minute_of }
 import ./history
-import ./history_rules { tells_the_truth }
 import ./holds
+import ./record_rules { is_on_record }
 import ./risk
 import ./rows/line_row { LineId }
 import ./rows/pallet_row { Packing, Pallet, Product }
@@ -26,7 +26,8 @@ export mutation log(
   ended: Moment?,
 ) -> LoggedPallet {
   claim if succeeds and holds_are_complete(old db) { holds_are_complete(db) }
-  claim if succeeds { tells_the_truth(old db, db) }
+  claim if succeeds { holds_only_threatened(old db, db) }
+  claim if succeeds { is_on_record(old db, db, tx) }
 
   // What's saved is what was entered.
   claim if succeeds {

@@ -1,7 +1,10 @@
 // What `State.rules` asks so that the factory's records can be trusted. Each compares the State
 // before and after one change.
+import server/saved_state { Tx }
+import ./history_rules
 import ./roles { Role }
 import ./rows/check_row { Check }
+import ./rows/pallet_row { Label }
 import ./rows/stamp { Stamp }
 import ./state { State }
 
@@ -48,6 +51,8 @@ pub fn none_is_later_than(before: State, after: State, now: Moment) -> Bool {
 }
 
 pub fn history_is_complete(before: State, after: State) -> Bool {
+  claim if raises_revisions(before, after) { result }
+
   after.pallets.all_changes(before.pallets, (label, was, now) => {
     now is some(pallet)
       and pallet.revision > (was?.revision else 0)
@@ -56,10 +61,39 @@ pub fn history_is_complete(before: State, after: State) -> Bool {
 }
 
 pub fn history_only_grows(before: State, after: State, stamp: Stamp) -> Bool {
+  claim if signs_entries(before, after, stamp) { result }
+
   after.history.all_old_rows(before.history, _ => false)
     and after.history.all_new_values(before.history, it => it.stamp, it => it == stamp)
 }
 
 pub fn lines_stay(before: State, after: State, role: Role) -> Bool {
   after.lines.all_changes(before.lines, (_, _, line) => line is not none and role is not :operator)
+}
+
+// ## For the claims of code that saves pallets
+
+// All four rules about the history, of any two States.
+pub spec fn is_on_record(before: State, after: State, tx: Tx) -> Bool {
+  history_rules.tells_the_truth(before, after)
+    and raises_revisions(before, after)
+    and signs_entries(before, after, Stamp { by: tx.user_id, at: tx.now })
+}
+
+spec fn raises_revisions(before: State, after: State) -> Bool {
+  every label: Label {
+    identical(after.pallets.row(label), before.pallets.row(label))
+      or (after.pallets.row(label) is some(pallet)
+        and pallet.revision > (before.pallets.row(label)?.revision else 0)
+        and after.history.row((label, pallet.revision)) is not none)
+  }
+}
+
+spec fn signs_entries(before: State, after: State, stamp: Stamp) -> Bool {
+  every label: Label, revision: Int {
+    identical(after.history.row((label, revision)), before.history.row((label, revision)))
+      or (before.history.row((label, revision)) is none
+        and after.history.row((label, revision)) is some(event)
+        and event.stamp == stamp)
+  }
 }

@@ -1,5 +1,5 @@
 #!/usr/bin/env python3
-"""Runs the built server through twelve busy days, and then through a very bad one.
+"""Runs the built server through twelve busy days, a very bad one, and a long weekend of failures.
 
 It checks the counts at each stage, and prints the slowest call of each kind.
 """
@@ -11,6 +11,7 @@ import subprocess
 import time
 import uuid
 from concurrent.futures import ThreadPoolExecutor
+from contextlib import contextmanager
 from datetime import datetime, timedelta, timezone
 
 PORT = int(os.environ["PORT"])
@@ -44,6 +45,15 @@ def post(cookie, name, arguments):
 
 def call(cookie, name, /, **arguments):
     return json.loads(post(cookie, name, arguments)[1] or "null")
+
+
+@contextmanager
+def promptly(what):
+    """Nobody else can save during a change, and the server gives up on one after ten seconds."""
+    began = time.monotonic()
+    yield
+    seconds = time.monotonic() - began
+    assert seconds < 4, f"{what} took {seconds:.1f} s"
 
 
 def wait_for(find):
@@ -103,6 +113,21 @@ def release_all(quality, number):
     assert call(quality, "decisions/release", seen=seen, failures=failures, reason="Retested") == 0
 
 
+def fail_for_days(operator, quality):
+    """A third line's limits are mistyped before a long weekend, so every check fails."""
+    limits = {"lowest": "1.10", "highest": "1.25"}
+    line = call(quality, "lines/add", setup={"name": "Three", "travel_minutes": 0, "limits": limits})
+    began = DAYS * 24 * 60 - 5000
+    for at in range(began, began + 5000, 5):
+        log_check(operator, line, at, "12.00")
+    for at in range(began, began + 4800, 12):
+        call(operator, "pallets/log", line_id=line, label=f"L3-{at}", product="Penne",
+             began=minute(at), ended=minute(at + 12))
+
+    with promptly("a passing check"):
+        assert log_check(operator, line, began + 5000, "1.20")["passed"]
+
+
 def play():
     admin = sign_in("admin")
     operator, quality = invite(admin, "olga", "operator"), invite(admin, "quinn", "quality")
@@ -125,6 +150,8 @@ def play():
     assert on_hold(quality) == 150
     release_all(quality, last["number"])
     assert on_hold(quality) == 0
+
+    fail_for_days(operator, quality)
 
 
 settings = {"ADMIN_EMAIL": "admin@example.com", "ADMIN_PASSWORD": PASSWORD, "SMTP": "log"}

@@ -124,8 +124,24 @@ def fail_for_days(operator, quality):
         call(operator, "pallets/log", line_id=line, label=f"L3-{at}", product="Penne",
              began=minute(at), ended=minute(at + 12))
 
+    # Each kind of change that looks for missing holds, among 1,000 failures and 400 held pallets.
+    with promptly("a failing check"):
+        failure = log_check(operator, line, began + 4999, "12.00")
+    with promptly("voiding a failure"):
+        assert call(quality, "corrections/void_check", number=failure["number"], reason="Twice") == 0
     with promptly("a passing check"):
+        passed = log_check(operator, line, began + 4998, "1.20")
+    with promptly("voiding a pass"):
+        assert call(quality, "corrections/void_check", number=passed["number"], reason="Early") == 0
+    with promptly("the pass that ends it"):
         assert log_check(operator, line, began + 5000, "1.20")["passed"]
+    details = {"line_id": line, "product": "Penne", "began": minute(began + 5000), "ended": minute(began + 5010)}
+    with promptly("a pallet"):
+        assert not call(operator, "pallets/log", label="L3-LATE", **details)["is_held"]
+    with promptly("a correction"):
+        change = {"was": details, "now": details | {"began": minute(began + 4990)}}
+        call(operator, "corrections/correct_pallet", label="L3-LATE", change=change)
+    assert failure["new_holds"] == 400 and passed["passed"] and on_hold(quality) == 401
 
 
 def play():

@@ -40,11 +40,15 @@ export query unresolved(_user: User, db: State, now: Now) -> List<Incident> {
     }
   }
 
-  firsts = Set.of(numbers.keys().map(number => run_of(db, number)[0])).into_list()
-  firsts
-    .map(first => incident(db, run_of(db, first), now))
-    .sorted_by(it => it.failures[0].sampled_at)
-    .reversed()
+  var found = List<Incident>(), covered = Set<CheckNumber>()
+  for number in numbers {
+    if covered.has(number) { continue }
+    run = run_of(db, number)
+    covered.extend(run)
+    found.push(incident(db, run, now))
+  }
+
+  found.sorted_by(it => it.failures[0].sampled_at).reversed()
 }
 
 pub data Report {

@@ -49,19 +49,22 @@ pub fn is_at_risk(db: State, failure: Check, packing: Packing) -> Bool {
 
 // The line's pallets that overlap a period, in the order that they were finished.
 pub fn pallets_in(db: State, line: LineId, period: Period) -> List<(Label, Pallet)> {
-  claim every (label, pallet) in result {
-    identical(db.pallets.row(label), some(pallet)) and is_packed_in(pallet.packing, line, period)
-  }
-
-  claim every label: Label {
-    if db.pallets.row(label) is some(pallet) and is_packed_in(pallet.packing, line, period) {
-      result.any(row => row.0 == label)
-    }
-  }
+  claim are_pallets_in(db, line, period, result)
 
   latest_end = if period.until is some(until) { until + longest_packing } else { last_moment }
   pallets_ended_between(db, line, period.from else first_moment, latest_end)
     .filter(((_, pallet)) => period.overlaps(pallet.packing.began, pallet.packing.ended))
+}
+
+spec fn are_pallets_in(db: State, line: LineId, period: Period, found: [(Label, Pallet)]) -> Bool {
+  (every (label, pallet) in found {
+    identical(db.pallets.row(label), some(pallet)) and is_packed_in(pallet.packing, line, period)
+  })
+    and every label: Label {
+      if db.pallets.row(label) is some(pallet) and is_packed_in(pallet.packing, line, period) {
+        found.any(row => row.0 == label)
+      }
+    }
 }
 
 spec fn is_packed_in(packing: Packing, line: LineId, period: Period) -> Bool {
@@ -159,8 +162,12 @@ pub fn missing_holds_near(db: State, changed: Check) -> List<MissingHold> {
     }
   }
 
+  // A run of failures shares one period. Its pallets are read just once, since each is as large as
+  // the run is long.
+  var searched: Period? = none, pallets = List<(Label, Pallet)>()
   var missing = List<MissingHold>()
   for done, (failure, row) in failures {
+    invariant if searched is some(period) { are_pallets_in(db, changed.line, period, pallets) }
     invariant every hold in missing { is_missing(db, hold.label, hold.failure) }
     invariant every i in 0..done {
       every label: Label {
@@ -170,23 +177,19 @@ pub fn missing_holds_near(db: State, changed: Check) -> List<MissingHold> {
       }
     }
 
-    missing.append(missing_holds_of(db, failure, row))
+    period = packed_period(db, row)
+    if searched != period {
+      (searched, pallets) = (period, pallets_in(db, changed.line, period))
+    }
+
+    missing.append(lacking_hold(pallets, failure))
   }
 
   missing
 }
 
-fn missing_holds_of(db: State, failure: CheckNumber, row: Check) -> List<MissingHold> {
-  proved require db.checks.row(failure) == row and row.verdict() is :failed
-  claim every hold in result {
-    hold.failure == failure and is_missing(db, hold.label, failure)
-  }
-
-  claim every label: Label {
-    if is_missing(db, label, failure) { result.any(hold => hold.label == label) }
-  }
-
-  pallets_in(db, row.line, packed_period(db, row))
+fn lacking_hold(pallets: [(Label, Pallet)], failure: CheckNumber) -> List<MissingHold> {
+  pallets
     .filter(((_, pallet)) => pallet.lacks_hold(failure))
     .map(((label, _)) => MissingHold { label, failure })
 }

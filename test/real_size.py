@@ -114,7 +114,10 @@ def release_all(quality, number):
 
 
 def fail_for_days(operator, quality):
-    """A third line's limits are mistyped before a long weekend, so every check fails."""
+    """A third line's limits are mistyped before a long weekend, so every check fails.
+
+    Returns the number of one of the failures.
+    """
     limits = {"lowest": "1.10", "highest": "1.25"}
     line = call(quality, "lines/add", setup={"name": "Three", "travel_minutes": 0, "limits": limits})
     began = DAYS * 24 * 60 - 5000
@@ -142,6 +145,17 @@ def fail_for_days(operator, quality):
         change = {"was": details, "now": details | {"began": minute(began + 4990)}}
         call(operator, "corrections/correct_pallet", label="L3-LATE", change=change)
     assert failure["new_holds"] == 400 and passed["passed"] and on_hold(quality) == 401
+    return failure["number"] - 1
+
+
+def decide_after_days(quality, number):
+    """The page sends back what it was shown of each pallet, however many holds that has."""
+    report = call(quality, "incidents/report", number=number)
+    failures = [failure["number"] for failure in report["incident"]["failures"]]
+    seen = [pallet["standing"] for pallet in report["pallets"]]
+    assert (len(failures), len(seen)) == (1000, 401)
+    assert call(quality, "decisions/release", seen=seen[:25], failures=failures, reason="Retested") == 0
+    assert on_hold(quality) == 376
 
 
 def play():
@@ -167,7 +181,7 @@ def play():
     release_all(quality, last["number"])
     assert on_hold(quality) == 0
 
-    fail_for_days(operator, quality)
+    decide_after_days(quality, fail_for_days(operator, quality))
 
 
 settings = {"ADMIN_EMAIL": "admin@example.com", "ADMIN_PASSWORD": PASSWORD, "SMTP": "log"}

@@ -18,6 +18,7 @@ PORT = int(os.environ["PORT"])
 PASSWORD = "a-long-password"
 DAYS = 12
 START = datetime.now(timezone.utc).replace(second=0, microsecond=0) - timedelta(days=DAYS, hours=1)
+LARGEST_REPLY = 4_000_000  # Every open screen fetches its replies again after each change.
 slowest = {}
 
 
@@ -40,6 +41,7 @@ def post(cookie, name, arguments):
     connection.close()
     slowest[name] = max(slowest.get(name, 0), time.monotonic() - began)
     assert reply.status < 300, (name, reply.status, body[:300])
+    assert len(body) < LARGEST_REPLY, f"{name} sent {len(body)} bytes"
     return reply, body
 
 
@@ -155,7 +157,8 @@ def decide_after_days(quality, number):
     seen = [pallet["standing"] for pallet in report["pallets"]]
     assert (len(failures), len(seen)) == (1000, 401)
     assert call(quality, "decisions/release", seen=seen[:25], failures=failures, reason="Retested") == 0
-    assert on_hold(quality) == 376
+    call(quality, "decisions/scrap", seen=seen[25:], reason="Too wet")
+    assert on_hold(quality) == 0
 
 
 def play():

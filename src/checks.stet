@@ -71,6 +71,11 @@ export query list(_user: User, db: State, query: Query) -> ServerPage<Reading> {
   ServerPage { rows, total: page.total, query }
 }
 
+// Gives each of these checks once, in the order of their numbers.
+export query find(_user: User, db: State, numbers: List<CheckNumber>) -> List<Reading> {
+  Set.of(numbers).keys().sorted().map(number => readings.of(db, number, access.check(db, number)))
+}
+
 fn matches(row: Check, line_ids: [Text], verdicts: [Text]) -> Bool {
   (line_ids.is_empty() or line_ids.has("{row.line}"))
     and (verdicts.is_empty() or verdicts.has(row.verdict().name))

@@ -23,7 +23,7 @@ test "correcting a pallet's times can put a hold on it, but can't take one off" 
     retime(plant, "A", "03:00", "04:30")
     retime(plant, "B", "07:00", "08:00")
     expect plant.statuses(["A", "B"]) == [:on_hold, :on_hold]
-    expect plant.seen(["A", "B"]).value.map(it => it.holds[0].is_outside) == [false, true]
+    expect plant.holds_outside(["A", "B"]) == [[], [2]]
     expect retime(plant, "B", "08:00", "10:00") fails e
       and e.message == "That time hasn't come yet."
   })
@@ -48,7 +48,7 @@ test "voiding a pass widens the period, and voiding a failure leaves its holds t
     expect plant.void_check(3) fails e and e.message == "Check 3 has already been voided."
 
     expect plant.void_check(2) == 0
-    expect plant.seen(["B", "C", "D"]).value.all(it => it.holds[0].is_outside)
+    expect plant.holds_outside(["B", "C", "D"]) == [[2], [2], [2]]
     expect not plant.log_pallet("E", "07:00", "08:00")
   })
 }

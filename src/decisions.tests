@@ -35,7 +35,7 @@ test "releasing one failure's hold leaves another's, and a new failure holds a p
     plant.release(["C"], [2, second])
     expect plant.statuses(["B", "C"]) == [:on_hold, :clear]
     _ = plant.log_check("03:45", wet)
-    expect plant.seen(["C"]).value[0].holds.map(hold => hold.failure) == [5]
+    expect plant.holds(["C"]) == [[5]]
   })
 }
 
@@ -55,7 +55,7 @@ test "a pass that's logged late shrinks the period, but lifts no hold" {
     _ = plant.log_pallet("F", "05:30", "05:45")
     _ = plant.log_check("03:30", good)
     expect plant.statuses(["B", "C", "E", "F"]) == [:on_hold, :on_hold, :clear, :on_hold]
-    expect plant.seen(["C", "F"]).value.map(it => it.holds[0].is_outside) == [false, true]
+    expect plant.holds_outside(["C", "F"]) == [[], [2]]
   })
 }
 
@@ -91,7 +91,7 @@ test "an old screen can't ship a pallet that's now held, or release one with a n
 test "saying that a held pallet is clear doesn't ship it" {
   play(() => {
     plant = factory_with_failure()
-    forged = Standing { ..plant.seen(["B"]).value[0], status: :clear, holds: [] }
+    forged = Standing { ..plant.seen(["B"]).value[0], status: :clear }
     expect plant.olga.send(Server.decisions.ship(Seen.of([forged]), "")) fails _
     expect plant.statuses(["B"]) == [:on_hold]
   })
@@ -175,7 +175,7 @@ test "a failure and its holds are saved once, through crashes and a restart" {
     kill()
     start([])
     expect plant.statuses(["A", "B", "C", "D"]) == [:clear, :on_hold, :on_hold, :on_hold]
-    expect plant.seen(["D"]).value[0].holds.size == 1
+    expect plant.holds(["D"]) == [[4]]
   })
 }
 
@@ -223,7 +223,7 @@ test "quality staff choose which holds to lift, and have to say why" with test_t
     expect tab.is_visible("Say why, in up to 500 characters.")
     tab.type("Reason", "Retested")
     tab.click("Release 2 pallets")
-    expect plant.seen(["B", "C"]).value.map(it => it.holds.map(hold => hold.failure)) == [[4], [4]]
+    expect plant.holds(["B", "C"]) == [[4], [4]]
     expect tab.is_visible("2 pallets released, but 2 still have a hold.")
   })
 }

@@ -71,6 +71,16 @@ pub fn Factory.seen(self, labels: [Str]) -> Seen<List<Standing>> {
   Seen.of(labels.map(label => @olga.send(Server.pallet_record.find(label)).pallet.standing))
 }
 
+// The failures that hold each pallet.
+pub fn Factory.holds(self, labels: [Str]) -> List<List<Int>> {
+  labels.map(label => @olga.send(Server.pallet_record.find(label)).pallet.holds)
+}
+
+// Those of them whose periods no longer reach it.
+pub fn Factory.holds_outside(self, labels: [Str]) -> List<List<Int>> {
+  @seen(labels).value.map(it => it.outside)
+}
+
 pub fn Factory.statuses(self, labels: [Str]) -> List<Status> {
   @seen(labels).value.map(it => it.status)
 }

@@ -17,6 +17,7 @@ import ./roles { Role }
 import ./rows/event_row { Change }
 import ./rows/pallet_row { Packing, Place }
 import ./standing { Standing }
+import ./stock
 
 // Time is in slots of 12 hours, so that ties are common, and so are the longest travel and packing.
 const slots = 26
@@ -346,11 +347,12 @@ fn World.take_random_step(edit self, edit rng: random.Rng) {
 
 fn World.expect_same_pallets(self) {
   for index, expected in @pallets {
-    actual = @shown(index)
-    expect actual.status == expected.status()
-    expect actual.holds.map(it => it.failure) == expected.held_by.keys().sorted()
-    expect actual.holds.filter(it => not it.is_outside).map(it => it.failure)
-      == @holds_inside(expected)
+    actual = stock.shown(@db, "P{index}", @db.pallet_of("P{index}"))
+    (held_by, inside) = (expected.held_by.keys().sorted(), @holds_inside(expected))
+    expect actual.standing.status == expected.status() and actual.holds == held_by
+    expect actual.standing.outside == held_by.filter(it => not inside.has(it))
+    expect actual.is_held_outside
+      == (expected.status() is :on_hold | :to_recall and inside.is_empty())
 
     // The model doesn't say in which order one step's holds are placed.
     history = @db.history.all().under("P{index}").values().map(it => it.change)

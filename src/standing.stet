@@ -1,7 +1,6 @@
 // What a decision about a pallet rests on. The page sends it back with the decision, which is
 // refused if any of it has changed.
 import calls { Seen }
-import /share/moisture { Moisture }
 import /share/status { Status }
 import ./access
 import ./risk
@@ -10,15 +9,9 @@ import ./rows/pallet_row { Label, Pallet }
 import ./state { State }
 import ./danger
 
-// `is_outside` says that the failure's period no longer reaches the pallet.
-pub data OpenHold {
-  key failure: CheckNumber,
-  moisture: Moisture,
-  sampled_at: Moment,
-  is_outside: Bool,
-}
-
-pub data Standing { key label: Text, revision: Int, status: Status, holds: List<OpenHold> }
+// The revision stands for the pallet's holds, of which it may have a thousand. `outside` has those
+// whose failure's period no longer reaches it.
+pub data Standing { key label: Text, revision: Int, status: Status, outside: List<CheckNumber> }
 
 pub fn of(db: State, label: Str, pallet: Pallet) -> Standing {
   claim result.label == label and shows(db, result, pallet)
@@ -27,20 +20,14 @@ pub fn of(db: State, label: Str, pallet: Pallet) -> Standing {
     label,
     revision: pallet.revision,
     status: pallet.status(),
-    holds: pallet.open_holds().map(failure => open_hold(db, failure, pallet)),
+    outside: pallet.open_holds().filter(failure => is_outside(db, failure, pallet)),
   }
 }
 
-fn open_hold(db: State, failure: CheckNumber, pallet: Pallet) -> OpenHold {
-  claim result.is_outside != danger.is_threat(db.checks, result.failure, pallet.packing)
-
-  row = db.check_of(failure)
-  OpenHold {
-    failure,
-    moisture: row.moisture,
-    sampled_at: row.sampled_at,
-    is_outside: is_outside(db, failure, pallet),
-  }
+// Whether the pallet is only held by failures whose periods no longer reach it.
+pub fn is_held_outside(db: State, pallet: Pallet) -> Bool {
+  pallet.status() is :on_hold | :to_recall
+    and pallet.open_holds().all(failure => is_outside(db, failure, pallet))
 }
 
 pub fn is_outside(db: State, failure: CheckNumber, pallet: Pallet) -> Bool {
@@ -85,7 +72,9 @@ pub spec fn is_current(db: State, shown: Standing) -> Bool {
 spec fn shows(db: State, shown: Standing, pallet: Pallet) -> Bool {
   shown.revision == pallet.revision
     and shown.status == pallet.status()
-    and every hold in shown.holds {
-      hold.is_outside != danger.is_threat(db.checks, hold.failure, pallet.packing)
+    and every failure: CheckNumber {
+      shown.outside.has(failure)
+        == (pallet.holds.get(failure) == :open
+          and not danger.is_threat(db.checks, failure, pallet.packing))
     }
 }

@@ -4,6 +4,7 @@ import text_search
 import extra/data_table { Query, ServerPage }
 import server/backend { User }
 import /share/status { Status }
+import ./rows/check_row { CheckNumber }
 import ./rows/pallet_row { Pallet }
 import ./standing { Standing }
 import ./state { State }
@@ -16,6 +17,8 @@ pub data ShownPallet {
   began: Moment,
   ended: Moment,
   standing: Standing,
+  holds: List<CheckNumber>,
+  is_held_outside: Bool,
   // It's clear, but no check has passed since its pasta was sampled, so a failure may yet hold it.
   is_unchecked: Bool,
 }
@@ -33,6 +36,8 @@ pub fn shown(db: State, label: Str, pallet: Pallet) -> ShownPallet {
     began: packing.began,
     ended: packing.ended,
     standing: standing.of(db, label, pallet),
+    holds: pallet.open_holds(),
+    is_held_outside: standing.is_held_outside(db, pallet),
     is_unchecked: pallet.status() is :clear
       and searches.first_pass_after(db, packing.line, last_sampled - 1m) is none,
   }

@@ -2,11 +2,12 @@
 import /share/bounds { longest_travel }
 import /share/moisture { Limits }
 import /share/period { Period }
+import /share/status { Status }
 import ./readings { Reading }
 import ./risk
 import ./rows/check_row { CheckNumber }
 import ./rows/line_row { LineId }
-import ./standing { Standing }
+import ./standing
 import ./state { State }
 
 pub data Window { from: Moment, until: Moment }
@@ -14,7 +15,14 @@ pub data Window { from: Moment, until: Moment }
 // A failure's period, both where the pasta is sampled and where it's packed.
 pub data Band { key failure: CheckNumber, sampled: Period, packed: Period }
 
-pub data Block { key label: Text, product: Text, began: Moment, ended: Moment, standing: Standing }
+pub data Block {
+  key label: Text,
+  product: Text,
+  began: Moment,
+  ended: Moment,
+  status: Status,
+  is_held_outside: Bool,
+}
 
 pub data Timeline {
   window: Window,
@@ -39,7 +47,8 @@ pub fn of(db: State, line: LineId, window: Window, now: Moment) -> Timeline {
       product: pallet.packing.product,
       began: pallet.packing.began,
       ended: pallet.packing.ended,
-      standing: standing.of(db, label, pallet),
+      status: pallet.status(),
+      is_held_outside: standing.is_held_outside(db, pallet),
     }),
   }
 }

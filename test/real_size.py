@@ -156,7 +156,9 @@ def decide_after_days(quality, number):
     failures = [failure["number"] for failure in report["incident"]["failures"]]
     seen = [pallet["standing"] for pallet in report["pallets"]]
     assert (len(failures), len(seen)) == (1000, 401)
-    assert call(quality, "decisions/release", seen=seen[:25], failures=failures, reason="Retested") == 0
+    holds = report["pallets"][0]["holds"]  # The voided failure's is still among them.
+    assert len(call(quality, "checks/find", numbers=holds)) == 1001
+    assert call(quality, "decisions/release", seen=seen[:25], failures=holds, reason="Retested") == 0
     call(quality, "decisions/scrap", seen=seen[25:], reason="Too wet")
     assert on_hold(quality) == 0
 

@@ -6,6 +6,7 @@ import widgets/dialog
 import widgets/toasts
 import /share/status { Status }
 import ../../src/access { Action }
+import ../../src/checks
 import ../../src/decisions
 import ../../src/stock { ShownPallet }
 import ./pallet_table { StatusBadge }
@@ -98,7 +99,7 @@ view ChosenPallets(pallets: List<ShownPallet>) {
     for pallet in pallets {
       <li>
         <div><strong>{pallet.label}</strong>" "<span class="muted">{pallet.product}</span></div>
-        if pallet_table.is_held_outside(pallet.standing) {
+        if pallet.is_held_outside {
           <small class="muted">"outside the period"</small>
         }
         <StatusBadge status={pallet.standing.status}/>
@@ -124,21 +125,23 @@ view Cautions(proposal: Proposal) {
 }
 
 view HoldChoices(proposal: Proposal) {
-  live holds = proposal.pallets.flat_map(pallet => pallet.standing.holds)
-  live one_of_each =
-    Map.of(@holds, hold => (hold.failure, hold)).values().sorted_by(hold => hold.failure)
+  live failures = Set.of(proposal.pallets.flat_map(pallet => pallet.holds)).keys().sorted()
+  live readings = Server.checks.find(@failures)
 
   <fieldset name="failures">
     <legend>"Holds to lift"</legend>
-    for hold in @one_of_each {
+    for i, failure in @failures key failure {
       <label>
         <input
           type="checkbox"
           name="failures"
-          value="{hold.failure}"
-          checked={proposal.focus?.has(hold.failure) else true}
+          value="{failure}"
+          checked={proposal.focus?.has(failure) else true}
         />
-        "Check {hold.failure}: {hold.moisture}% at {times.day_and_clock(hold.sampled_at)}"
+        "Check {failure}"
+        if @readings?.get(i) is some(reading) {
+          ": {reading.moisture}% at {times.day_and_clock(reading.sampled_at)}"
+        }
       </label>
     }
   </fieldset>

@@ -88,7 +88,7 @@ view AffectedPallets(report: Report, may: List<Action>) {
     "No pallet from this period has been logged. Any that is will be held at once."
   }
 
-  live outside = report.pallets.filter(pallet => pallet_table.is_held_outside(pallet.standing))
+  live outside = report.pallets.filter(pallet => pallet.is_held_outside)
 
   fn tick_outside() {
     @table.clear_selection()

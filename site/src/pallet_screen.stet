@@ -5,7 +5,7 @@ import ../../src/account
 import ../../src/corrections { Details }
 import ../../src/lines { ListedLine }
 import ../../src/pallet_record { Entry }
-import ../../src/standing { Standing }
+import ../../src/stock { ShownPallet }
 import ./decision_buttons { DecisionButtons }
 import ./layout { Field, Shell }
 import ./pallet_table { StatusBadge }
@@ -34,7 +34,7 @@ view PalletScreen(label: Text) at "/pallets/{label}" in Shell {
       <DecisionButtons chosen={[@pallet]} may={@me.may} on.done={}/>
     </div>
   </header>
-  <Holds standing={@pallet.standing}/>
+  <Holds pallet={@pallet}/>
   if @pallet.is_unchecked {
     <p class="alert warning">"No passing check covers this pallet yet."</p>
   }
@@ -60,14 +60,16 @@ view PalletScreen(label: Text) at "/pallets/{label}" in Shell {
   }
 }
 
-view Holds(standing: Standing) {
+view Holds(pallet: ShownPallet) {
+  standing = pallet.standing
+
   if standing.status is not :on_hold | :to_recall { return }
   <div class="alert danger holds">
     <div>
-      for hold in standing.holds {
+      for failure in pallet.holds {
         <p>
-          "Held by " <a href="/failures/{hold.failure}">"failed check {hold.failure}"</a>
-          if hold.is_outside { ", though it's now outside that period" }
+          "Held by " <a href="/failures/{failure}">"failed check {failure}"</a>
+          if standing.outside.has(failure) { ", though it's now outside that period" }
           "."
         </p>
       }

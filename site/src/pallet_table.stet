@@ -1,7 +1,6 @@
 // How a pallet is shown in a table.
 import extra/data_table { Column, FilterOption }
 import /share/status { Status }
-import ../../src/standing { Standing }
 import ../../src/stock { ShownPallet }
 import ./times
 
@@ -26,25 +25,20 @@ pub view PalletCell(pallet: ShownPallet, field: Text) {
     "product" => "{pallet.product}"
     "line" => "{pallet.line}"
     "ended" => "{times.range(pallet.began, pallet.ended)}"
-    else => <HoldLinks standing={pallet.standing}/>
+    else => <HoldLinks pallet={pallet}/>
   }
 }
 
 const most_links = 2
 
-view HoldLinks(standing: Standing) {
-  if standing.status is :scrapped { return }
-  for i, hold in standing.holds if i < most_links key hold.failure {
+view HoldLinks(pallet: ShownPallet) {
+  if pallet.standing.status is :scrapped { return }
+  for i, failure in pallet.holds if i < most_links key failure {
     if i > 0 { ", " }
-    <a href="/failures/{hold.failure}">"Check {hold.failure}"</a>
+    <a href="/failures/{failure}">"Check {failure}"</a>
   }
-  if standing.holds.size > most_links { " and {standing.holds.size - most_links} more" }
-  if is_held_outside(standing) { <small class="muted">" outside the period"</small> }
-}
-
-// Whether the pallet is only held by failures whose periods no longer reach it.
-pub fn is_held_outside(standing: Standing) -> Bool {
-  standing.status is :on_hold | :to_recall and standing.holds.all(hold => hold.is_outside)
+  if pallet.holds.size > most_links { " and {pallet.holds.size - most_links} more" }
+  if pallet.is_held_outside { <small class="muted">" outside the period"</small> }
 }
 
 pub view StatusBadge(status: Status) {

@@ -6,7 +6,6 @@ import /share/period { Period }
 import /share/status { Status }
 import ../../src/readings { Reading }
 import ../../src/timeline { Band, Block, Timeline, Window }
-import ./pallet_table
 import ./scale { highest_y, lowest_y }
 import ./times
 
@@ -138,17 +137,16 @@ view PackingLane(timeline: Timeline, marked: Str) {
 
 view PalletBlock(window: Window, block: Block, row: Int, is_marked: Bool) {
   live extent = scale.extent(window, Period { from: block.began, until: block.ended }).clipped()
-  live is_outside = pallet_table.is_held_outside(block.standing)
-  live remark = if @is_outside { ", outside the period" } else { "" }
+  live remark = if block.is_held_outside { ", outside the period" } else { "" }
   live digits = pallet_label.trailing_digits(block.label)
-  live words = "{block.label}, {block.standing.status.label}{@remark}. {block.product}, {times.range(block.began, block.ended)}"
+  live words = "{block.label}, {block.status.label}{@remark}. {block.product}, {times.range(block.began, block.ended)}"
 
   <a
     class="block"
     href="/pallets/{block.label}"
-    data-status={block.standing.status.name}
+    data-status={block.status.name}
     aria-current={if is_marked { "page" }}
-    class.outside={@is_outside}
+    class.outside={block.is_held_outside}
     style.left="{@extent.left}%"
     style.width="{@extent.width()}%"
     style.--row={row}

@@ -34,6 +34,8 @@ pub fn Pallet.is_held(self) -> Bool {
 
 // The failures whose holds haven't been lifted.
 pub fn Pallet.open_holds(self) -> List<CheckNumber> {
+  claim every failure: CheckNumber { result.has(failure) == (@holds.get(failure) == :open) }
+
   @holds.keys().filter(failure => @holds.get(failure) == :open).sorted()
 }
 

@@ -245,6 +245,29 @@ test "a pallet that's held while the Ship dialog is open doesn't ship" with test
   })
 }
 
+test "a pallet whose pass is voided while the Ship dialog is open isn't shipped unwarned"
+    with test_tabs {
+  play(() => {
+    plant = factory_with_failure()
+    pass = plant.log_check("06:00", good)
+    tab = plant.olga.open_tab("/pallets/D")
+    tab.click("Ship")
+    _ = plant.void_check(pass)
+    wait(each(0s, 10s))
+    tab.click("Ship D")
+    expect plant.statuses(["D"]) == [:clear]
+    expect tab.has_text(css("dialog"), "D has changed since you saw it. No passing check covers it")
+
+    tab.click("Cancel")
+    wait(5s)
+    tab.click("Ship")
+    expect tab.has_text(css("dialog"), "No passing check covers D yet.")
+    _ = plant.log_check("07:00", good)  // Good news needn't stop anyone.
+    tab.click("Ship D")
+    expect plant.statuses(["D"]) == [:shipped]
+  })
+}
+
 test "a scrapping is saved once, whatever the network does" with test_tabs {
   play(() => {
     plant = factory_with_failure()

@@ -38,7 +38,7 @@ data ModelPallet {
 
 // Some pallets as they were shown. `sights` is what the model knew of each at the time.
 data Screen { pallets: List<Int>, seen: Seen<List<Standing>>, sights: List<Sight> }
-data Sight { entries: Int, holds_inside: List<Int> }
+data Sight { entries: Int, holds_inside: List<Int>, is_unchecked: Bool }
 
 type Decision = ship | scrap | take_back | release(failures: List<Int>)
 
@@ -91,8 +91,30 @@ fn World.holds_inside(self, pallet: ModelPallet) -> List<Int> {
   pallet.held_by.keys().filter(it => @is_at_risk(pallet.span, @checks[it - 1])).sorted()
 }
 
+// A clear pallet is unchecked if a failure that's sampled after every pass could still hold it.
+fn World.is_unchecked(self, pallet: ModelPallet) -> Bool {
+  line = pallet.span.line
+  next = ModelCheck { line, slot: slots + 1, travel: @lines[line - 1].travel, is_good: false }
+  pallet.status() is :clear and @is_at_risk(pallet.span, next)
+}
+
 fn World.sight(self, index: Int) -> Sight {
-  Sight { entries: @pallets[index].history.size, holds_inside: @holds_inside(@pallets[index]) }
+  pallet = @pallets[index]
+  Sight {
+    entries: pallet.history.size,
+    holds_inside: @holds_inside(pallet),
+    is_unchecked: @is_unchecked(pallet),
+  }
+}
+
+// A warning that no longer applies is the only change that needn't stop a decision.
+fn World.is_current(self, screen: Screen) -> Bool {
+  for i, seen in screen.sights {
+    now = @sight(screen.pallets[i])
+    if now != seen and now != Sight { ..seen, is_unchecked: false } { return false }
+  }
+
+  true
 }
 
 fn ModelPallet.allows(self, decision: Decision) -> Bool {
@@ -226,7 +248,7 @@ fn World.screen(self, indexes: List<Int>) -> Screen {
 }
 
 fn World.decide(edit self, decision: Decision, screen: Screen) {
-  is_current = screen.pallets.map(index => @sight(index)) == screen.sights
+  is_current = @is_current(screen)
   expected = @decided(decision, screen.pallets)
   var still_held = 0
   is_saved = mutate(edit @db, if decision is :ship { :operator } else { :quality }, (db, tx) => {
@@ -268,6 +290,12 @@ fn World.note_reached(
   @reached.add(if is_current { "{name} {amount}" } else { "{name} from an old screen" })
   if is_current and screen.pallets.any(i => @pallets[i].held_by.size - after[i].held_by.size > 1) {
     @reached.add("lift several holds")
+  }
+
+  if screen.pallets is [only] and screen.sights is [seen] and decision is :ship {
+    if not seen.is_unchecked and @sight(only) == Sight { ..seen, is_unchecked: true } {
+      @reached.add("ship without the warning")
+    }
   }
 }
 
@@ -319,11 +347,17 @@ fn World.earlier_screen(self, decision: Decision, edit rng: random.Rng) -> Scree
   screens.first_where(screen => @decided(decision, screen.pallets) is not none) else screens[0]
 }
 
+fn World.void_last_pass(edit self, line: Int) {
+  passes = @checks.filter(it => it.line == line and it.is_good and not it.is_voided)
+  last = copy (passes.max_by(it => it.slot) else return)
+  @void_check(@checks.find(last) else never)
+}
+
 fn World.take_random_step(edit self, edit rng: random.Rng) {
   (line, began) = (1 + rng.below(2), rng.below(slots))
   span = Span { line, began, ended: min(slots, began + [1, 1, 2, 14][rng.below(4)]) }
   decision = @random_decision(edit rng)
-  match rng.below(22) {
+  match rng.below(24) {
     0..=4 => @log_check(line, began, readings[rng.below(readings.size)])
     5 => @void_check(rng.below(@checks.size))
     6..=8 => @log_pallet(span)
@@ -335,6 +369,12 @@ fn World.take_random_step(edit self, edit rng: random.Rng) {
     })
     13 | 14 => @screens.push(@random_screen(decision, edit rng))
     15 | 16 if @screens.size > 0 => @decide(decision, @earlier_screen(decision, edit rng))
+    17 | 18 => {  // Something else happens while the person is deciding.
+      screen = @random_screen(decision, edit rng)
+      if rng.below(2) == 0 { @void_last_pass(line) } else { @take_random_step(edit rng) }
+      @place_model_holds()
+      @decide(decision, screen)
+    }
     else => {
       screen = @random_screen(decision, edit rng)
       @decide(decision, screen)
@@ -351,6 +391,7 @@ fn World.expect_same_pallets(self) {
     (held_by, inside) = (expected.held_by.keys().sorted(), @holds_inside(expected))
     expect actual.standing.status == expected.status() and actual.holds == held_by
     expect actual.standing.outside == held_by.filter(it => not inside.has(it))
+    expect actual.is_unchecked == @is_unchecked(expected)
     expect actual.is_held_outside
       == (expected.status() is :on_hold | :to_recall and inside.is_empty())
 
@@ -390,7 +431,7 @@ test "the random steps reach every kind of decision" {
   set_time_limit(2m)
   var reached = Set<Text>()
   for seed in 0..u32(12) { reached.extend(played(seed).reached.keys()) }
-  expect reached.has("lift several holds")
+  expect reached.has("lift several holds") and reached.has("ship without the warning")
   for name in ["ship", "scrap", "take back", "release"] {
     for how in ["one", "several", "from an old screen"] { expect reached.has("{name} {how}") }
   }

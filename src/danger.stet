@@ -55,6 +55,16 @@ pub spec fn is_threat(checks: Checks, number: CheckNumber, packing: Packing) -> 
   checks.row(number) is some(failure) and puts_at_risk(checks, failure, packing)
 }
 
+// A check has passed on the pallet's last pasta, or on some that came after it.
+pub spec fn is_covered(db: State, packing: Packing) -> Bool {
+  opaque
+  db.lines.row(packing.line) is some(line) and any number: CheckNumber {
+    db.checks.row(number) is some(pass)
+      and is_pass_on(pass, packing.line)
+      and packing.ended <= pass.sampled_at + 1m * line.travel_minutes
+  }
+}
+
 // The pallet is held for that failure, or quality staff dealt with it.
 pub spec fn is_dealt_with(pallet: Pallet, number: CheckNumber) -> Bool {
   pallet.place is :scrapped or pallet.holds.get(number) is some(:open | :released)

@@ -391,7 +391,7 @@ fn World.expect_same_pallets(self) {
     (held_by, inside) = (expected.held_by.keys().sorted(), @holds_inside(expected))
     expect actual.standing.status == expected.status() and actual.holds == held_by
     expect actual.standing.outside == held_by.filter(it => not inside.has(it))
-    expect actual.is_unchecked == @is_unchecked(expected)
+    expect actual.standing.is_unchecked == @is_unchecked(expected)
     expect actual.is_held_outside
       == (expected.status() is :on_hold | :to_recall and inside.is_empty())
 

@@ -3,15 +3,21 @@
 import calls { Seen }
 import /share/status { Status }
 import ./access
+import ./danger
 import ./risk
 import ./rows/check_row { CheckNumber }
-import ./rows/pallet_row { Label, Pallet }
+import ./rows/pallet_row { Label, Packing, Pallet }
+import ./searches
 import ./state { State }
-import ./danger
 
-// The revision stands for the pallet's holds, of which it may have a thousand. `outside` has those
-// whose failure's period no longer reaches it.
-pub data Standing { key label: Text, revision: Int, status: Status, outside: List<CheckNumber> }
+pub data Standing {
+  key label: Text,
+  revision: Int,  // This stands for the pallet's holds too, of which it may have a thousand.
+  status: Status,
+  outside: List<CheckNumber>,  // the holds whose failure's period no longer reaches the pallet
+  // It's clear, but no check has passed since its pasta was sampled, so a failure may yet hold it.
+  is_unchecked: Bool,
+}
 
 pub fn of(db: State, label: Str, pallet: Pallet) -> Standing {
   claim result.label == label and shows(db, result, pallet)
@@ -21,7 +27,15 @@ pub fn of(db: State, label: Str, pallet: Pallet) -> Standing {
     revision: pallet.revision,
     status: pallet.status(),
     outside: pallet.open_holds().filter(failure => is_outside(db, failure, pallet)),
+    is_unchecked: pallet.status() is :clear and not is_checked(db, pallet.packing),
   }
+}
+
+fn is_checked(db: State, packing: Packing) -> Bool {
+  claim if result { danger.is_covered(db, packing) }
+
+  last_sampled = packing.ended - 1m * db.line_of(packing.line).travel_minutes
+  searches.first_pass_after(db, packing.line, last_sampled - 1us) is not none
 }
 
 // Whether the pallet is only held by failures whose periods no longer reach it.
@@ -52,11 +66,19 @@ pub fn unchanged(db: State, seen: Seen<List<Standing>>) -> List<Unchanged> {
   for done, shown in seen.value {
     invariant current.size == done and every it in current { is_current(db, it) }
 
-    current.push(of(db, shown.label, access.pallet(db, shown.label)))
+    var now = of(db, shown.label, access.pallet(db, shown.label))
+    if shown.is_unchecked { now.is_unchecked = true }  // A check that has passed since is no harm.
+    current.push(now)
   }
 
   why = current.first_where(it => not seen.value.has(it)).map(it => {
-    "{it.label} has changed since you saw it. It {it.status.phrase}, and nothing was saved."
+    news = if seen.value.has(Standing { ..it, is_unchecked: false }) {
+      "No passing check covers it"
+    } else {
+      "It {it.status.phrase}"
+    }
+
+    "{it.label} has changed since you saw it. {news}, and nothing was saved."
   })
 
   seen.check_unchanged(current, message: why)
@@ -67,11 +89,13 @@ pub spec fn is_current(db: State, shown: Standing) -> Bool {
   db.pallets.row(shown.label) is some(pallet) and shows(db, shown, pallet)
 }
 
-// Every change to a pallet raises its revision. A check can move a period without changing the
-// pallet, so this also says that each hold is still inside or outside, as it was shown.
+// Every change to a pallet raises its revision. Checks and lines can change without that, so this
+// also says that each hold is still inside or outside as it was shown, and that no warning is due
+// that wasn't shown.
 spec fn shows(db: State, shown: Standing, pallet: Pallet) -> Bool {
   shown.revision == pallet.revision
     and shown.status == pallet.status()
+    and (shown.is_unchecked or shown.status is not :clear or danger.is_covered(db, pallet.packing))
     and every failure: CheckNumber {
       shown.outside.has(failure)
         == (pallet.holds.get(failure) == :open

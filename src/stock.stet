@@ -8,7 +8,6 @@ import ./rows/check_row { CheckNumber }
 import ./rows/pallet_row { Pallet }
 import ./standing { Standing }
 import ./state { State }
-import ./searches
 
 pub data ShownPallet {
   key label: Text,
@@ -19,27 +18,21 @@ pub data ShownPallet {
   standing: Standing,
   holds: List<CheckNumber>,
   is_held_outside: Bool,
-  // It's clear, but no check has passed since its pasta was sampled, so a failure may yet hold it.
-  is_unchecked: Bool,
 }
 
 pub ShownPallet is fields.Fields
 
 pub fn shown(db: State, label: Str, pallet: Pallet) -> ShownPallet {
   packing = pallet.packing
-  line = db.line_of(packing.line)
-  last_sampled = packing.ended - 1m * line.travel_minutes
   ShownPallet {
     label,
-    line: line.name,
+    line: db.line_of(packing.line).name,
     product: packing.product,
     began: packing.began,
     ended: packing.ended,
     standing: standing.of(db, label, pallet),
     holds: pallet.open_holds(),
     is_held_outside: standing.is_held_outside(db, pallet),
-    is_unchecked: pallet.status() is :clear
-      and searches.first_pass_after(db, packing.line, last_sampled - 1m) is none,
   }
 }
 

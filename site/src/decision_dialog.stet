@@ -110,7 +110,7 @@ view ChosenPallets(pallets: List<ShownPallet>) {
 
 view Cautions(proposal: Proposal) {
   live reasons = proposal.left_out.map(pallet => "{pallet.label} {pallet.standing.status.phrase}")
-  live unchecked = proposal.pallets.filter(it => it.is_unchecked).map(it => it.label)
+  live unchecked = proposal.pallets.filter(it => it.standing.is_unchecked).map(it => it.label)
   live clear = proposal.pallets.filter(it => it.standing.status is :clear).map(it => it.label)
 
   if not @reasons.is_empty() { <p class="alert">"Left out: {@reasons.join("; ")}."</p> }

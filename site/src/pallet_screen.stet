@@ -35,7 +35,7 @@ view PalletScreen(label: Text) at "/pallets/{label}" in Shell {
     </div>
   </header>
   <Holds pallet={@pallet}/>
-  if @pallet.is_unchecked {
+  if @pallet.standing.is_unchecked {
     <p class="alert warning">"No passing check covers this pallet yet."</p>
   }
   <div class="card stack">

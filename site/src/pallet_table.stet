@@ -20,7 +20,7 @@ pub view PalletCell(pallet: ShownPallet, field: Text) {
     "label" => <a class="pallet-label" href="/pallets/{pallet.label}">{pallet.label}</a>
     "standing.status" => {
       <StatusBadge status={pallet.standing.status}/>
-      if pallet.is_unchecked { <small class="muted">" not checked yet"</small> }
+      if pallet.standing.is_unchecked { <small class="muted">" not checked yet"</small> }
     }
     "product" => "{pallet.product}"
     "line" => "{pallet.line}"

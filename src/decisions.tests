@@ -245,6 +245,27 @@ test "a pallet that's held while the Ship dialog is open doesn't ship" with test
   })
 }
 
+test "the Ship dialog names a ticked pallet that a hold has taken off the list" with test_tabs {
+  play(() => {
+    plant = factory_with_failure()
+    tab = plant.olga.open_tab("/pallets?status=clear")
+    tick(tab, ["A", "D"])
+    _ = plant.log_check("04:30", wet)
+    wait(5s)
+    tab.click("Ship")
+    expect tab.texts(css("dialog .alert"))
+      == ["Left out: D has left this list since it was ticked."]
+
+    // A pallet that leaves by the person's own decision isn't named in their next one.
+    tab.click("Ship A")
+    _ = plant.log_pallet("E", "02:00", "03:00")
+    wait(5s)
+    tick(tab, ["E"])
+    tab.click("Ship")
+    expect tab.texts(css("dialog .alert")) == []
+  })
+}
+
 test "a pallet whose pass is voided while the Ship dialog is open isn't shipped unwarned"
     with test_tabs {
   play(() => {

@@ -4,7 +4,7 @@ import server/scenarios { anonymous, kill, start }
 import /share/status { Status }
 import ./account { signed_in }
 import ./checks
-import ./factory { at, factory_with_failure, good, wet }
+import ./factory { at, factory_with_failure, good, open_factory, wet }
 import ./main { play }
 import ./pallet_record
 
@@ -263,6 +263,36 @@ test "the Ship dialog names a ticked pallet that a hold has taken off the list" 
     tick(tab, ["E"])
     tab.click("Ship")
     expect tab.texts(css("dialog .alert")) == []
+  })
+}
+
+type Departure = pushed_off_the_page | page_turned | shipped | scrapped | held | unticked
+
+test "a dialog accounts for every pallet that was ticked and not unticked" with test_tabs {
+  set_time_limit(2m)
+  play(() => {
+    plant = open_factory()
+    _ = plant.log_check("00:30", good)
+    for minute in 1..=26 {
+      _ = plant.log_pallet("P{minute}", "02:{minute.zero_pad(2)}", "03:{minute.zero_pad(2)}")
+    }
+
+    tab = plant.olga.open_tab("/pallets?status=clear")
+    tick(tab, ["P2"])  // the last on the first page
+    departure = Departure.all[each(0..Departure.all.size)]
+    match departure {
+      :pushed_off_the_page => _ = plant.log_pallet("NEW", "04:00", "05:00")
+      :page_turned => tab.click("Next page")
+      :shipped => plant.ship(["P2"])
+      :scrapped => plant.scrap(["P2"])
+      :held => _ = (plant.log_check("00:03", good), plant.log_check("00:00", wet))
+      :unticked => tick(tab, ["P2"])
+    }
+
+    wait(5s)
+    tick(tab, [if departure is :page_turned { "P1" } else { "P9" }])
+    tab.click("Ship")
+    expect tab.has_text(css("dialog"), "P2") == (departure is not :unticked)
   })
 }
 

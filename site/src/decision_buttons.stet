@@ -9,6 +9,7 @@ pub view DecisionButtons(
   chosen: List<ShownPallet>,
   may: List<Action>,
   focus: List<Int>? = none,
+  dropped: List<Text> = [],
   on.done,
 ) {
   var proposal: Proposal? = none
@@ -19,7 +20,7 @@ pub view DecisionButtons(
     left_out = chosen.filter(pallet => not decision.suits(pallet.standing.status))
     <button
       class.primary={decision is :ship | :release}
-      on.click={@proposal = Proposal { decision, pallets, left_out, focus }}
+      on.click={@proposal = Proposal { decision, pallets, left_out, dropped, focus }}
     >
       {decision.verb}
       if chosen.size > 1 { " {pallets.size}" }
@@ -42,6 +43,7 @@ pub view SelectionBar(
   chosen: List<ShownPallet>,
   may: List<Action>,
   focus: List<Int>? = none,
+  dropped: List<Text> = [],
   on.done,
 ) {
   if not can_decide(may) { return }
@@ -59,6 +61,6 @@ pub view SelectionBar(
         "Tick pallets to release or scrap them."
       }
     </span>
-    <DecisionButtons chosen={chosen} may={may} focus={focus} on.done={on.done()}/>
+    <DecisionButtons chosen={chosen} may={may} focus={focus} dropped={dropped} on.done={on.done()}/>
   </div>
 }

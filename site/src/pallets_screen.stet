@@ -53,6 +53,25 @@ view PalletsScreen(
     on.query: (@search, @filter, @sort, @page, @page_size) = value.parts(),
   )
 
+  // The table forgets a tick when its row leaves the page, as when a hold takes a pallet off the
+  // Clear tab. The next decision names those pallets, unless the person has started afresh.
+  var ticked: List<Text> = []
+  var dropped: List<Text> = []
+
+  task notice_dropped_ticks {
+    restart on @table.selected
+
+    gone = @ticked.filter(label => not @found.rows.any(pallet => pallet.label == label))
+    @ticked = @table.selected.keys()
+    if @ticked.is_empty() and gone.is_empty() { @dropped = [] }
+    @dropped = (@dropped + gone).filter(label => not @ticked.has(label))
+  }
+
+  fn start_afresh() {
+    (@ticked, @dropped) = ([], [])
+    @table.clear_selection()
+  }
+
   <title>"Pallets"</title>
   <h1>"Pallets"</h1>
   <StatusTabs
@@ -61,7 +80,7 @@ view PalletsScreen(
     on.select={
       @status = value
       @page = 1
-      @table.clear_selection()
+      start_afresh()
     }
   />
   <tabs.Panel id="statuses" class="stack">
@@ -71,7 +90,8 @@ view PalletsScreen(
       <SelectionBar
         chosen={@table.selected_rows()}
         may={@me.may}
-        on.done={@table.clear_selection()}
+        dropped={@dropped}
+        on.done={start_afresh()}
       />
     </div>
     <data_table.Table

@@ -2,7 +2,8 @@ import calls { Edit }
 import test_tabs { BrowserTab, css, wait }
 import server/scenarios
 import ./busy_day { busy_day }
-import ./factory { column, factory_with_failure, good, open_factory, short_goods, wet }
+import ./checks
+import ./factory { at, column, factory_with_failure, good, open_factory, short_goods, wet }
 import ./lines { Setup }
 import ./main { play }
 
@@ -137,6 +138,15 @@ test "quality staff release in one go the pallets that a late pass has left outs
     tab.type("Reason", "Packed after the period")
     tab.click("Release 2 pallets")
     expect column(tab, 3) == ["On hold", "Clear not checked yet", "Clear not checked yet"]
+  })
+}
+
+test "a failure that's logged in the wrong year doesn't pass for today's" {
+  play(() => {
+    plant = factory_with_failure()
+    _ = plant.quinn.send(Server.checks.log(1, wet, at("04:30") - 24h * 365, ""))
+    expect working(plant.quinn.open_tab("/failures/4"))[1..3]
+      == ["13.10% at Mar 1, 2026, 4:30 AM", "12.00% at Mar 1, 2:00 AM"]
   })
 }
 

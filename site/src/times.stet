@@ -4,7 +4,22 @@ import /share/period { Period }
 
 pub fn clock(at: Moment) -> Text { locale.moment_time(at) }
 
-pub fn day(at: Moment) -> Text { locale.moment_date(at, :month_and_day) }
+var this_year = year_of(Clock.now())
+
+// A board is often left open, even over New Year.
+task follow_the_year {
+  loop {
+    await sleep(1m)
+    @this_year = year_of(Clock.now())
+  }
+}
+
+fn year_of(at: Moment) -> Int? { locale.local_date(at).map(date => Int(date.year)) }
+
+// Gives the year unless it's this one.
+pub fn day(at: Moment) -> Text {
+  locale.moment_date(at, if year_of(at) == @this_year { :month_and_day } else { :medium })
+}
 
 pub fn day_and_clock(at: Moment) -> Text { "{day(at)}, {clock(at)}" }
 

@@ -141,6 +141,16 @@ test "quality staff release in one go the pallets that a late pass has left outs
   })
 }
 
+test "a pallet that's outside another failure's period isn't said to be outside this one" {
+  play(() => {
+    plant = factory_with_failure()
+    other = plant.log_check("03:30", wet)
+    plant.release(["B"], [2])
+    _ = plant.void_check(other)
+    expect plant.quinn.open_tab("/failures/2").texts(css(".alert")) == []
+  })
+}
+
 test "a failure that's logged in the wrong year doesn't pass for today's" {
   play(() => {
     plant = factory_with_failure()

@@ -151,6 +151,29 @@ test "a pallet that's outside another failure's period isn't said to be outside 
   })
 }
 
+test "whether a pallet is outside this period doesn't depend on its other holds" {
+  play(() => {
+    plant = factory_with_failure()
+    _ = plant.log_pallet("E", "05:30", "06:30")
+    other = plant.log_check("04:10", wet)
+    (here, elsewhere) =
+      (each("inside", "outside", "released"), each("inside", "outside", "released"))
+    if here == "outside" { _ = plant.log_check("03:15", good) }
+    if here == "released" { plant.release(["E"], [2]) }
+    if elsewhere == "outside" { _ = plant.void_check(other) }
+    if elsewhere == "released" { plant.release(["E"], [other]) }
+
+    tab = plant.quinn.open_tab("/failures/2")
+    expect tab.has_text(css("main"), "outside this period") == (here == "outside")
+    if here != "outside" { return }
+    tab.click("Tick them")
+    tab.click("Release")
+    tab.type("Reason", "Packed after the period")
+    tab.click("Release E")
+    expect plant.holds(["E"]) == [if elsewhere == "released" { [] } else { [other] }]
+  })
+}
+
 test "a failure that's logged in the wrong year doesn't pass for today's" {
   play(() => {
     plant = factory_with_failure()

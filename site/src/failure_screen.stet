@@ -88,7 +88,11 @@ view AffectedPallets(report: Report, may: List<Action>) {
     "No pallet from this period has been logged. Any that is will be held at once."
   }
 
-  live outside = report.pallets.filter(pallet => pallet.is_held_outside)
+  // The incident's failures share a period, so a pallet is outside for all of them or for none.
+  live failures = report.incident.failures.map(failure => failure.number)
+  live outside = report.pallets.filter(pallet => {
+    pallet.standing.status is not :scrapped and pallet.standing.outside.any(it => @failures.has(it))
+  })
 
   fn tick_outside() {
     @table.clear_selection()
@@ -109,7 +113,7 @@ view AffectedPallets(report: Report, may: List<Action>) {
       <SelectionBar
         chosen={@table.selected_rows()}
         may={may}
-        focus={report.incident.failures.map(failure => failure.number)}
+        focus={@failures}
         on.done={@table.clear_selection()}
       />
     }

@@ -57,6 +57,24 @@ test "an operator is warned of a failing reading, and told what it holds" {
   })
 }
 
+test "the warning reads a decimal comma as the form does" {
+  play(() => {
+    _ = open_factory()
+    tab = open_blank_tab()
+    tab.set_language("it-IT")
+    tab.visit("/")
+    sign_in_by_form(tab, "olga", "a-password")
+    tab.click("Log check on Short goods")
+    warning = "This reading fails, and will hold the pallets at risk."
+    tab.type("Moisture (%)", "12,5")
+    expect not tab.is_visible(warning)
+    tab.type("Moisture (%)", "1,21")
+    expect tab.is_visible(warning)
+    tab.click("Save check")
+    expect tab.has_text(css(".line > header p"), "Last check 1.21%")
+  })
+}
+
 test "the next pallet follows on from the last, in the device's time zone" {
   play(() => {
     plant = open_factory()

@@ -1,18 +1,16 @@
 // The two forms that an operator fills in all day.
 import widgets/dialog
 import widgets/toasts
-import /share/moisture { Moisture, Percent }
+import /share/moisture { Moisture }
 import ../../src/board { LineState }
 import ../../src/checks { LoggedCheck }
 import ../../src/pallets { LoggedPallet }
 import ./layout { Field }
 
 pub view CheckDialog(line: LineState, on.close) {
-  var typed = ""
+  var reading: Moisture? = none
   live limits = line.setup.limits
-  live reading = Percent.read(@typed.trim())
-  live will_fail =
-    @reading is some(percent) and Moisture.of(percent) is some(it) and not @limits.allow(it)
+  live will_fail = @reading is some(moisture) and not @limits.allow(moisture)
 
   <dialog.Dialog aria-label="Log a check" on.close={on.close()}>
     <form
@@ -32,7 +30,7 @@ pub view CheckDialog(line: LineState, on.close) {
         autocomplete="off"
         required
         autofocus
-        on.input={@typed = value}
+        value={edit @reading}
       />
       if @will_fail {
         <p class="alert danger" role="status">

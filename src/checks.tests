@@ -1,4 +1,4 @@
-import test_tabs { css }
+import test_tabs { css, role, wait }
 import server/scenarios
 import ./account { signed_in }
 import ./factory { at, column, factory_with_failure, good, open_factory, wet }
@@ -57,6 +57,16 @@ test "the log is in the order of sampling, and can be filtered" with test_tabs {
     expect tab.count(css("tbody button")) == 0
     tab.visit("/checks?filter=verdict:failed,line:1")
     expect column(tab, 1) == ["Check 2", "Check 4"]
+  })
+}
+
+test "the limits that a check was judged by can be reached with the keyboard" with test_tabs {
+  play(() => {
+    tab = factory_with_failure().olga.open_tab("/checks")
+    tab.focus("Check 2")
+    tab.press("tab")
+    wait(1s)
+    expect tab.texts(role(:tooltip)) == ["Passes at 11.00–12.50%"]
   })
 }
 

@@ -1,5 +1,5 @@
 // Scenes run the real main on a simulated network, disk and clock.
-import test_tabs
+import test_tabs { css }
 import server/scenarios
 import ./account { signed_in }  // so that stet eval has it
 import ./busy_day { busy_day }
@@ -24,5 +24,16 @@ test "no screen breaks under random clicking and typing" with scenarios, test_ta
     person = if each(true, false) { copy plant.olga } else { copy plant.quinn }
     person.open_tab(each("/", "/pallets", "/failures/4", "/pallets/SG-0418", "/checks"))
       .run_random_steps(25)
+  })
+}
+
+// A passing check's dot is let off, since the Checks screen has all that its tooltip says.
+test "every tooltip is on something that the keyboard can reach" with scenarios, test_tabs {
+  play(() => {
+    tab = busy_day().quinn.open_tab("/")
+    for path in ["/", "/pallets", "/failures/4", "/pallets/SG-0418", "/checks", "/lines"] {
+      tab.visit(path)
+      expect tab.count(css("[data-tip]:not(a, button, [tabindex], .dot)")) == 0
+    }
   })
 }

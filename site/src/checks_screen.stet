@@ -90,7 +90,7 @@ view CheckCell(reading: Reading, field: Text, on.void) {
       :failed => <span class="badge pallet-status" data-status="on_hold">"Failed"</span>
       :voided => <span class="badge">"Voided"</span>
     }
-    "moisture" => <span data-tip="Passes at {reading.limits.describe()}">
+    "moisture" => <span tabindex="0" data-tip="Passes at {reading.limits.describe()}">
       "{reading.moisture}%"
     </span>
     "line" => "{reading.line}"

@@ -72,6 +72,14 @@ test "the timelines go back in time, and move on by themselves" {
   })
 }
 
+test "the timelines stop at the furthest time that they can show" {
+  play(() => {
+    tab = open_factory().olga.open_tab("/?back=999980")
+    tab.click("Earlier")
+    expect tab.address() == "/?back=999992" and tab.is_disabled("Earlier")
+  })
+}
+
 test "a period is drawn at packing even if its checks were made before the timeline starts" {
   play(() => {
     plant = open_factory()

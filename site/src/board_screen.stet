@@ -1,4 +1,6 @@
 // The quality board: what's on hold, and how each line is doing.
+must only panic explicitly
+
 import icons { Icon }
 import widgets/relative_time { RelativeTime }
 import /share/span { Span }

@@ -130,6 +130,8 @@ view LineHeader(line: LineState, may: List<Action>) {
 }
 
 view WindowControls(window: Window, edit span: Span, edit hours_back: HoursBack) {
+  live earlier = HoursBack.of(@hours_back + @span.hours)
+
   <div class="row window-controls">
     <div>
       <h2>"Timelines"</h2>
@@ -141,7 +143,11 @@ view WindowControls(window: Window, edit span: Span, edit hours_back: HoursBack)
       }
     </div>
     <div class="segmented">
-      <button aria-label="Earlier" on.click={@hours_back += @span.hours}>
+      <button
+        aria-label="Earlier"
+        disabled={@earlier is none}
+        on.click={@hours_back = @earlier else return}
+      >
         <Icon name={icons.chevron_left}/>
       </button>
       <button disabled={@hours_back == 0} on.click={@hours_back = 0}>"Now"</button>

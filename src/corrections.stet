@@ -3,7 +3,7 @@ import calls { Edit }
 import server/backend { Tx }
 import ./access
 import ./danger { holds_are_complete, holds_only_threatened }
-import ./entered_times
+import ./entered_times { is_minute_of }
 import ./history
 import ./holds
 import ./pallets
@@ -36,6 +36,17 @@ export mutation correct_pallet(
   claim if succeeds and holds_are_complete(old db) { holds_are_complete(db) }
   claim if succeeds { holds_only_threatened(old db, db) }
   claim if succeeds { is_on_record(old db, db, tx) }
+
+  // What's saved is what was entered.
+  claim every shown: Details, entered: Details {
+    if succeeds and identical(change, Edit.of(shown, entered)) {
+      db.pallets.row(label) is some(saved)
+        and saved.packing.line == entered.line_id
+        and saved.packing.product == entered.product
+        and is_minute_of(saved.packing.began, entered.began)
+        and is_minute_of(saved.packing.ended, entered.ended)
+    }
+  }
 
   access.permit(tx, :correct_pallets)
   var pallet = access.pallet(db, label)
@@ -76,6 +87,12 @@ export mutation void_check(
   claim if succeeds and holds_are_complete(old db) { holds_are_complete(db) }
   claim if succeeds { holds_only_threatened(old db, db) }
   claim if succeeds { is_on_record(old db, db, tx) }
+
+  // It voids the check that was named, and no other.
+  claim if succeeds {
+    db.checks.differs_only_at((old db).checks, number)
+      and db.checks.row(number)?.voided?.reason == reason
+  }
 
   access.permit(tx, :void_checks)
   var row = access.check(db, number)

@@ -74,12 +74,8 @@ pub State is saved_state.Stored {
     )
     proved require moves_rightly
 
-    tx.guard_rule(
-      "a failure holds every pallet that overlaps its period",
-      hold_rules.no_hold_is_missing(before, after),
-    )
-
-    // The guard only looks near what changed. This proves the rule of all the rows, without it.
+    // `invariants` checks that a failure holds every pallet that overlaps its period, but only near
+    // what changed. This proves the rule of all the rows, without that check.
     if not tx.skips_proof {
       proved require if holds_are_complete(before) { holds_are_complete(after) }
     }
@@ -163,11 +159,17 @@ pub State is saved_state.Stored {
     )
   }
 
-  // A start runs this with an empty `before`, if another release saved the rows. So the proof above
-  // never begins from rows in which a hold is missing.
+  // This runs after every change too. A start runs it with an empty `before`, unless the release
+  // that saved the rows had these same invariants. So the proof above never begins from rows in
+  // which a hold is missing.
   fn invariants(before: State, after: State, edit checks: saved_state.Checks) {
-    are_held = before.pallets.size() > 0 or hold_rules.all_pallets_are_held(after)
-    checks.guard_rule("no saved pallet is missing a hold", are_held)
+    are_held = if before.pallets.size() == 0 {
+      hold_rules.all_pallets_are_held(after)
+    } else {
+      hold_rules.no_hold_is_missing(before, after)
+    }
+
+    checks.guard_rule("a failure holds every pallet that overlaps its period", are_held)
     proved require if holds_are_complete(before) and are_held and checks.have_passed() {
       holds_are_complete(after)
     }

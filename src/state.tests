@@ -224,11 +224,10 @@ test "a release is saved as made outside the period just if it was" {
   expect breaks(rule, :quality, db => force(edit db, "HELD", moved_away(:released)))
   changes: List<Change> = [:corrected(held_pallet().packing), :released(1, "Outside")]
   expect is_allowed(:quality, db => force(edit db, "HELD", moved_away(:released_outside), changes))
-  expect breaks(
-    "holds every pallet",
-    :quality,
-    db => force(edit db, "HELD", held_pallet(:released_outside)),
-  )
+  var inside = sample_state()
+  force(edit inside, "HELD", held_pallet(:released_outside))
+  expect breaks(rule, :quality, db => { db = copy inside })
+  expect not hold_rules.no_hold_is_missing(sample_state(), inside)
 
   // The first drops a hold, and the others release one that was never placed.
   expect breaks(rule, :quality, db => force(edit db, "HELD", clear_pallet()))

@@ -17,7 +17,23 @@ The brief leaves these open. Each says what the app does today.
    warned first.
 5. **Does a release still count if more of the pallet turns out to be at risk?** Yes. A pallet that
    was released while it was inside a failure's period stays released from that failure, even if a
-   voided pass then widens the period, or its packing times are corrected.
+   voided pass then widens the period, or its packing times are corrected. So a pallet that was
+   released for one minute's overlap can be corrected by an operator to lie wholly inside, and then
+   shipped. The alternative is to hold it again whenever more of it comes inside.
+6. **Which travel time counts if it changes between a pass and a failure?** The failure's, for both
+   ends of its period. If a check passes at 02:00, the travel time goes from 2 to 4 hours, and one
+   fails at 03:00, the period starts at 06:00. A pallet packed from 04:00 to 05:00 stays clear, and
+   is no longer marked as unchecked. That's right if the old time was a mistake, but not if the line
+   was slowed. The alternative is to use whichever time gives the wider period.
+7. **Should quality staff confirm a time that's over 14 days old?** They aren't asked. A failure
+   that's typed with last year's date is saved, and misses today's pallets. Only the year that's
+   shown beside it gives it away.
+8. **What does a typed time mean in the hour that repeats when the clocks go back?** The first of
+   the two. So a failure from the second is saved an hour early, and may miss pallets. A time that's
+   left blank, or as the form filled it in, is right. The alternative is to ask which is meant.
+9. **May one person both release and ship?** Not from one account. But quality staff can invite an
+   operator at a second address of their own, and under any name, even a colleague's. The history
+   shows only names. The alternative is that only admins invite, and that names are unique.
 
 ## Rules that must always hold
 
@@ -36,7 +52,8 @@ The brief leaves these open. Each says what the app does today.
 - Only quality staff can lift a hold, or scrap a pallet.
 - A pallet never ships while any hold remains, even from an old screen.
 - A scrapped pallet stays scrapped, and never ships.
-- Nobody decides about a pallet that has changed since they saw it.
+- Nobody decides about a pallet that has changed since they saw it. Losing the passing check that
+  covered it counts as a change, but gaining one doesn't.
 - Nothing is logged for a time that hasn't come yet.
 - No check or pallet is ever deleted, and no check's reading is ever changed.
 - Every change to a pallet is in its history, under the name of whoever made it. The history has
@@ -54,12 +71,14 @@ The brief leaves these open. Each says what the app does today.
 - A failure also holds a pallet that has already shipped, which then shows as "To recall". Quality
   staff release it, or take it back into stock, where they can scrap it.
 - A decision about several pallets is made for all of them or for none.
+- On the Pallets screen, a tick goes when its pallet leaves the page, and the next decision's dialog
+  names that pallet as left out.
+- A release of many hundreds of thousands of holds is refused as too large, and has to be made in parts.
 - Releasing, scrapping, taking back and voiding each need a reason.
 - A failure stays on the board while it holds a pallet, or its pasta is still to reach packing.
   Failures that have the same period are shown together.
 - Times are kept to the minute, and are typed and shown in the device's time zone. A time that's left
-  blank is now, by the server's clock. In the hour that repeats when the clocks go back, a typed time
-  can't say which is meant, so log as you go and leave it blank.
+  blank is now, by the server's clock. A date is shown with its year unless that's this year.
 - An operator can't enter a time that's over 14 days old, since that's usually a mistyped date.
   Quality staff can.
 - A pallet's label is unique, is kept in capitals, and can't be changed. Quality staff scrap one that

@@ -16,7 +16,7 @@ The server also starts with no settings, but nobody can sign in until there's an
 
 ## How sure it is
 
-**Proved for every mutation,** even one that's added later, and checked again on every change (`State.rules`):
+**Proved for every mutation,** even one that's added later, and checked again on every change (`State.rules` and `State.invariants`):
 - A failure holds every pallet that overlaps its period, whichever was logged first, unless the pallet is scrapped or quality staff released it from that failure while it was inside. It puts a new hold on no other pallet.
 - So if a clear pallet has any pasta that no passing check separates from a failure, quality staff released it from that failure.
 - A release is saved as made outside the period just if it was, so the pallet is held again if it comes back inside.
@@ -29,21 +29,21 @@ The server also starts with no settings, but nobody can sign in until there's an
 The proofs say "overlaps its period" in terms of the checks alone (src/danger.stet). The searches that the mutations and the run-time checks share are proved to agree with that, including that the nearest passing check is the one found.
 
 **Proved of today's mutations,** since a rule can't see a request:
-- Shipping, releasing, scrapping and taking back go through only if no pallet has changed since it was shown, and each hold that was shown is still inside or outside its period as it was. A new mutation can't save a decision through src/history.stet without making that comparison. That the page sends what it showed is only tested.
+- Shipping, releasing, scrapping and taking back go through only if no pallet has changed since it was shown, each of its holds is still inside or outside its period as it was, and a clear pallet that was shown with no warning has a passing check that covers it. A new mutation can't save a decision through src/history.stet without making that comparison. That the page sends what it showed is only tested.
 - A decision is made for all of the pallets that were sent, and changes no other. A release lifts just the holds of the failures that were ticked.
-- A new check is saved with the line, moisture and time that were entered, and a new pallet with its line and times, to the minute. Only quality staff can enter a time that's over 14 days old. That a correction saves what was typed, and a voiding voids the check that was named, are only tested.
+- A new check is saved with the line, moisture and time that were entered, and a new or corrected pallet with its line and times, to the minute. Only quality staff can enter a time that's over 14 days old. A voiding voids the check that was named, and no other.
 
 **Only checked at run time:**
 - An operator can't set someone else's name.
-- The proof that no hold is missing begins from rows in which none is. So a server that finds data from another release checks every pallet first, and doesn't start if one lacks a hold.
+- The proof that no hold is missing begins from rows in which none is. So a server that finds data from a release that checked its holds differently looks at every pallet first, and doesn't start if one lacks a hold. A refused start has only been tried by hand.
 
 **Only tested:** everything else, including all of the page, the figures that queries give, and that allowed actions go through. A server that refused everything would meet the proofs.
-- Holds, decisions and history are compared with a plain model over random steps, each of which also has to get past `State.rules`. The steps log, void and correct, change a line's limits and travel time, and make each kind of decision about one pallet, about several, and from an old screen.
+- Holds, decisions and history are compared with a plain model over random steps, each of which also has to get past `State.rules`. The steps log, void and correct, change a line's limits and travel time, and make each kind of decision about one pallet, about several, from an old screen, and while something else changes.
 - Each rule in `State.rules` is broken on purpose, to see that it's the one that refuses the change.
 - No reply to an operator or a visitor depends on another member's email address.
 - Scenes cover old screens, two people at once, lost replies, crashes, and the routes that each role is refused.
 - Page tests read back the figures, the tables and the positions on the timeline.
-- test/real_size.py runs the built server with about 3,500 pallets. Years of data haven't been tried.
+- test/real_size.py runs the built server with about 3,900 pallets, 400 of which are each held by a run of 1,000 failures. By hand, 75,000 pallets took 130 MB, and each list came in under 0.1 s.
 
 The proofs assume that Stet's store works as documented, which includes saving nothing of a mutation that fails. No change skips them.
 

@@ -1,39 +1,16 @@
 # Notes
 
 ## Open questions
-The brief leaves these open. Each says what the app does today.
+Each says what the app does today.
 
-1. **What if a period shrinks after its holds were placed?** A passing check that's logged late (as
-   when a shift's checks are typed in afterward), a voided failure or a corrected packing time can
-   leave a held pallet outside the period. The brief asks for exactly the pallets at risk, but also
-   says that only quality staff lift a hold. The hold stays, marked "outside the period", until
-   quality staff release it.
-2. **Does a pallet that only touches a period overlap it?** No. One that ended at the very minute
-   that the period starts isn't held, since that minute's pasta is the sample that passed. There's no
-   safety margin on either side.
-3. **Is an admin quality staff?** No. An admin manages people and lines, and decides nothing about a
-   pallet.
-4. **May a pallet ship before any check has covered it?** Yes, since it has no hold. The operator is
-   warned first.
-5. **Does a release still count if more of the pallet turns out to be at risk?** Yes. A pallet that
-   was released while it was inside a failure's period stays released from that failure, even if a
-   voided pass then widens the period, or its packing times are corrected. So a pallet that was
-   released for one minute's overlap can be corrected by an operator to lie wholly inside, and then
-   shipped. The alternative is to hold it again whenever more of it comes inside.
-6. **Which travel time counts if it changes between a pass and a failure?** The failure's, for both
-   ends of its period. If a check passes at 02:00, the travel time goes from 2 to 4 hours, and one
-   fails at 03:00, the period starts at 06:00. A pallet packed from 04:00 to 05:00 stays clear, and
-   is no longer marked as unchecked. That's right if the old time was a mistake, but not if the line
-   was slowed. The alternative is to use whichever time gives the wider period.
-7. **Should quality staff confirm a time that's over 14 days old?** They aren't asked. A failure
-   that's typed with last year's date is saved, and misses today's pallets. Only the year that's
-   shown beside it gives it away.
-8. **What does a typed time mean in the hour that repeats when the clocks go back?** The first of
-   the two. So a failure from the second is saved an hour early, and may miss pallets. A time that's
-   left blank, or as the form filled it in, is right. The alternative is to ask which is meant.
-9. **May one person both release and ship?** Not from one account. But quality staff can invite an
-   operator at a second address of their own, and under any name, even a colleague's. The history
-   shows only names. The alternative is that only admins invite, and that names are unique.
+1. **Should a release be refused if more of the pallet has come inside the period since the screen
+   was drawn?** It isn't, so long as some of the pallet was inside already. The release covers the
+   minutes that are inside when it's saved, even if a pass was voided while its reason was being
+   typed. The alternative is to refuse it, and have quality staff look again.
+2. **What does a release cover if it was saved before releases were limited to the pasta at risk?**
+   Whatever is inside the period when this version first opens the data, since the data doesn't say
+   which minutes were inside at the time. So look again at any such pallet before it ships. The
+   alternative is to hold them all again.
 
 ## Rules that must always hold
 
@@ -47,8 +24,13 @@ The brief leaves these open. Each says what the app does today.
 
 - A failure's period runs from the last passing check before it to the first one after it, on the
   same line, shifted by the travel time to packing. It stays open until a later check passes.
+- Where travel times differ, the period is the wider one. Its start is shifted by the shorter of that
+  pass's travel time and the failure's, and its end by the longer of that pass's and the failure's.
+  Of passes in the same minute, the one that gives the wider period counts.
 - A failure holds every pallet that overlaps its period, whichever of the two was logged first, and
   puts no hold on any other.
+- A clear pallet has no minute inside a failure's period, unless quality staff released it from that
+  failure while that minute was inside.
 - Only quality staff can lift a hold, or scrap a pallet.
 - A pallet never ships while any hold remains, even from an old screen.
 - A scrapped pallet stays scrapped, and never ships.
@@ -63,11 +45,22 @@ The brief leaves these open. Each says what the app does today.
 ## Other rules
 - A check passes if its moisture is within the line's limits, which count as within.
 - A check keeps the limits and the travel time that its line had when it was logged. To apply a
-  corrected travel time to a failure, log the check again and void the first.
+  corrected travel time to a period, log its failure and the passes on either side again, and void
+  the first ones.
+- A pallet that only touches a period doesn't overlap it. There's no safety margin on either side.
+- If a period shrinks or a pallet is corrected out of it, the hold stays, marked "outside the
+  period", until quality staff release it.
+- A pallet counts as checked only if it ended by its line's latest pass, plus the shorter of that
+  pass's travel time and the line's present one. Of passes in the same minute, the shortest counts.
+- A clear pallet may ship before it counts as checked. The operator is warned first.
+- An admin isn't quality staff, and decides nothing about a pallet.
 - A failure with no passing check before it holds everything that its line packed earlier.
 - A check that passed in the same minute as a failure neither starts nor ends its period.
 - Each failure puts its own hold on a pallet, so a new failure holds a released pallet again.
-- A pallet that was released while it was outside a period is held again if it comes back inside.
+- A failure holds a released pallet again whenever a change brings inside its period a minute of the
+  pallet that wasn't inside just before, unless the pallet is scrapped. Minutes go by the clock, so
+  correcting a pallet to other minutes of the same period holds it again. Any other change leaves
+  the release standing.
 - A failure also holds a pallet that has already shipped, which then shows as "To recall". Quality
   staff release it, or take it back into stock, where they can scrap it.
 - A decision about several pallets is made for all of them or for none.
@@ -77,10 +70,16 @@ The brief leaves these open. Each says what the app does today.
 - Releasing, scrapping, taking back and voiding each need a reason.
 - A failure stays on the board while it holds a pallet, or its pasta is still to reach packing.
   Failures that have the same period are shown together.
+- A failure's screen says which travel time each end of its period used, if they differ.
 - Times are kept to the minute, and are typed and shown in the device's time zone. A time that's left
   blank is now, by the server's clock. A date is shown with its year unless that's this year.
+- A time that's typed in the hour that repeats when the clocks go back is the first of the two.
 - An operator can't enter a time that's over 14 days old, since that's usually a mistyped date.
-  Quality staff can.
+  Quality staff can, for a check or a correction, once they've confirmed it. They're shown its full
+  date, and how many days ago that was by the calendar.
+- An invitation is refused if another account has that name, even a disabled or invited one. Names of
+  people and of lines are compared without regard to case, or to spaces around them. Accounts that
+  already share a name keep it, even if their invitation is sent again.
 - A pallet's label is unique, is kept in capitals, and can't be changed. Quality staff scrap one that
   was logged by mistake.
 - Quality staff can scrap any pallet that's in stock, even a clear one.

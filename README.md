@@ -4,6 +4,8 @@ A pasta factory's quality board, written in Stet. Operators log moisture checks 
 
 NOTES.md has the open questions, who may do what, and the rules.
 
+One limit: a time that's typed in the hour that repeats when the clocks go back is taken as the first of the two. So a failure from the second is saved an hour early, and may miss pallets. A time that's left blank, or as the form filled it in, is right.
+
 ## Starting it
 
     ADMIN_EMAIL=you@example.com ADMIN_PASSWORD=a-long-password stet run --watch

@@ -26,3 +26,9 @@ pub fn Period.overlaps(self, began: Moment, ended: Moment) -> Bool {
 
   (@from is not some(from) or from < ended) and (@until is not some(until) or began < until)
 }
+
+// Whether some of a pallet's packing is inside this period, and isn't inside the other.
+pub fn Period.overlaps_beyond(self, other: Period, began: Moment, ended: Moment) -> Bool {
+  (first, last) = (max(began, @from else began), min(ended, @until else ended))
+  first < last and (first < (other.from else first) or (other.until else last) < last)
+}

@@ -22,3 +22,18 @@ test "a shift moves both ends later, and leaves a missing one missing" {
     == Period { from: hour(4), until: hour(5) }
   expect Period { from: none, until: none }.shifted(3h) == Period { from: none, until: none }
 }
+
+test "a pallet overlaps a period beyond another just if it has an hour in the one alone" {
+  ends: [Int?] = [none, 1, 2, 3]
+  (from, until, other_from, other_until) =
+    (ends[each(0..4)], ends[each(0..4)], ends[each(0..4)], ends[each(0..4)])
+  period = Period { from: from.map(hour), until: until.map(hour) }
+  other = Period { from: other_from.map(hour), until: other_until.map(hour) }
+  for began in 0..4 {
+    for ended in began + 1..=4 {
+      middles = List.filled_by(ended - began, i => hour(began + i) + 30m)
+      expect period.overlaps_beyond(other, hour(began), hour(ended))
+        == middles.any(middle => period.has(middle) and not other.has(middle))
+    }
+  }
+}

@@ -3,7 +3,7 @@ import extra/data_table { Query, ServerPage }
 import server/backend { Tx, User }
 import /share/moisture { Moisture }
 import ./access
-import ./danger { holds_are_complete, holds_only_threatened }
+import ./danger { holds_are_complete, holds_only_threatened, releases_last_rightly }
 import ./entered_times { is_minute_of }
 import ./holds
 import ./readings { Reading }
@@ -26,6 +26,7 @@ export mutation log(
 ) -> LoggedCheck {
   claim if succeeds and holds_are_complete(old db) { holds_are_complete(db) }
   claim if succeeds { holds_only_threatened(old db, db) }
+  claim if succeeds { releases_last_rightly(old db, db) }
   claim if succeeds { is_on_record(old db, db, tx) }
 
   // What's saved is what was entered.
@@ -50,9 +51,10 @@ export mutation log(
   }
 
   number = db.checks.size() + 1  // Checks are never removed, so this is free.
+  before = copy db
   db.checks.insert(number, row)
-  proof danger.only_threatens_beside((old db).checks, db.checks, number, row)
-  missing = risk.missing_holds_near(db, row)
+  proof danger.only_threatens_beside(before.checks, db.checks, number, row)
+  missing = risk.missing_holds_near(before, db, row)
   holds.place(edit db, tx, missing)
   LoggedCheck { number, passed: row.verdict() is :passed, new_holds: missing.size }
 }

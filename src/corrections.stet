@@ -2,7 +2,7 @@
 import calls { Edit }
 import server/backend { Tx }
 import ./access
-import ./danger { holds_are_complete, holds_only_threatened }
+import ./danger { holds_are_complete, holds_only_threatened, releases_last_rightly }
 import ./entered_times { is_minute_of }
 import ./history
 import ./holds
@@ -35,6 +35,7 @@ export mutation correct_pallet(
 ) -> Details {
   claim if succeeds and holds_are_complete(old db) { holds_are_complete(db) }
   claim if succeeds { holds_only_threatened(old db, db) }
+  claim if succeeds { releases_last_rightly(old db, db) }
   claim if succeeds { is_on_record(old db, db, tx) }
 
   // What's saved is what was entered.
@@ -70,7 +71,7 @@ export mutation correct_pallet(
 
   if pallet.packing != was {
     history.save(edit db, tx, label, pallet, :corrected(was))
-    holds.place(edit db, tx, risk.missing_holds_on(db, label, pallet))
+    holds.place(edit db, tx, risk.missing_holds_on(db, label, pallet, was))
   }
 
   details_of(pallet.packing)
@@ -86,6 +87,7 @@ export mutation void_check(
 ) -> Int {
   claim if succeeds and holds_are_complete(old db) { holds_are_complete(db) }
   claim if succeeds { holds_only_threatened(old db, db) }
+  claim if succeeds { releases_last_rightly(old db, db) }
   claim if succeeds { is_on_record(old db, db, tx) }
 
   // It voids the check that was named, and no other.
@@ -101,9 +103,10 @@ export mutation void_check(
   }
 
   row.voided = Voiding { reason, stamp: Stamp { by: tx.user_id, at: tx.now } }
+  before = copy db
   db.checks.put(number, row)
-  proof danger.only_threatens_beside((old db).checks, db.checks, number, row)
-  missing = risk.missing_holds_near(db, row)
+  proof danger.only_threatens_beside(before.checks, db.checks, number, row)
+  missing = risk.missing_holds_near(before, db, row)
   holds.place(edit db, tx, missing)
   missing.size
 }

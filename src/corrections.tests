@@ -1,9 +1,11 @@
 import server/scenarios
 import ./account { signed_in }
-import ./factory { Factory, at, factory_with_failure }
+import ./factory { Factory, at, factory_with_failure, good, open_factory, short_goods, wet }
+import ./lines { Setup }
 import ./main { play }
 import ./pallet_record
 import ./decisions
+import ./rows/event_row { Change }
 
 with scenarios
 
@@ -74,5 +76,72 @@ test "an operator can't void a check, and an admin can't correct anything" {
     change = Edit.of(was, Details { ..was, product: "Fusilli" })
     expect admin.send(Server.corrections.correct_pallet("A", change)) fails e
       and e.kind is :forbidden
+  })
+}
+
+// ## A release covers only the pasta that was at risk
+
+// Check 4 fails, and its period is packed from 04:00 to 06:00. It has held A for its first minute,
+// and A has been released.
+fn factory_with_release() -> Factory {
+  plant = open_factory(travel_minutes: 240)
+  for clock in ["00:00", "02:00", "03:00"] { _ = plant.log_check(clock, good) }
+  _ = plant.log_check("01:00", wet)
+  expect plant.log_pallet("A", "05:59", "06:59")
+  plant.release(["A"], [4])
+  plant
+}
+
+fn newest_entry(plant: Factory, label: Str) -> Change {
+  plant.olga.send(Server.pallet_record.find(label)).history[0].change
+}
+
+test "voiding a pass holds again just the released pallets that it puts more of at risk" {
+  play(() => {
+    plant = factory_with_release()
+    expect plant.log_pallet("B", "04:30", "05:30") and plant.log_pallet("C", "05:30", "06:30")
+    expect plant.log_pallet("D", "05:00", "06:00") and plant.log_pallet("E", "05:30", "06:30")
+    plant.release(["B", "C", "D", "E"], [4])
+    plant.ship(["C"])
+    plant.scrap(["E"])
+    old_screen = plant.seen(["A"])
+
+    expect plant.void_check(2) == 2
+    expect plant.statuses(["A", "B", "C", "D", "E"])
+      == [:on_hold, :clear, :to_recall, :clear, :scrapped]
+    expect newest_entry(plant, "A") == :held(4) and newest_entry(plant, "E") is :scrapped(_)
+    expect plant.olga.send(Server.decisions.ship(old_screen, "")) fails e
+      and e.message == "A has changed since you saw it. It is on hold, and nothing was saved."
+
+    plant.release(["A"], [4])
+    plant.ship(["A"])
+    expect plant.statuses(["A"]) == [:shipped]
+  })
+}
+
+test "a correction holds a released pallet again just if it brings a new minute inside" {
+  play(() => {
+    plant = factory_with_release()
+    was = saved_details(plant, "A")
+    renaming = Edit.of(was, Details { ..was, product: "Fusilli" })
+    _ = plant.olga.send(Server.corrections.correct_pallet("A", renaming))
+    expect plant.statuses(["A"]) == [:clear]
+    retime(plant, "A", "05:59", "06:30")
+    expect plant.statuses(["A"]) == [:clear]
+    retime(plant, "A", "05:58", "06:30")
+    expect plant.statuses(["A"]) == [:on_hold] and newest_entry(plant, "A") == :held(4)
+  })
+}
+
+test "a released minute that leaves the period is held again when it comes back" {
+  play(() => {
+    plant = factory_with_release()
+    _ = plant.quinn.send(Server.lines.add(Setup { ..short_goods(), name: "Long goods" }))
+    here = saved_details(plant, "A")
+    away = each(Details { ..here, line_id: 2 }, Details { ..here, began: at("06:00") })
+    _ = plant.olga.send(Server.corrections.correct_pallet("A", Edit.of(here, away)))
+    expect plant.statuses(["A"]) == [:clear]
+    _ = plant.olga.send(Server.corrections.correct_pallet("A", Edit.of(away, here)))
+    expect plant.statuses(["A"]) == [:on_hold]
   })
 }

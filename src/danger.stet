@@ -3,7 +3,7 @@
 import server/store
 import ./rows/check_row { Check, CheckIndexes, CheckNumber }
 import ./rows/line_row { LineId }
-import ./rows/pallet_row { Label, Packing, Pallet }
+import ./rows/pallet_row { Hold, Label, Packing, Pallet }
 import ./state { State }
 
 // The claims take this table and not the State, so that editing a pallet plainly leaves them true.
@@ -55,6 +55,45 @@ pub spec fn is_threat(checks: Checks, number: CheckNumber, packing: Packing) -> 
   checks.row(number) is some(failure) and puts_at_risk(checks, failure, packing)
 }
 
+// The pallet has the pasta that was packed in the instant that begins at this moment, and the
+// failure puts that at risk.
+pub spec fn is_inside(checks: Checks, failure: Check, packing: Packing, packed: Moment) -> Bool {
+  packing.began <= packed < packing.ended
+    and is_failure_on(failure, packing.line)
+    and every number: CheckNumber {
+      if checks.row(number) is some(pass) and is_pass_on(pass, packing.line) {
+        not (separates(pass, failure, packed) and separates(pass, failure, packed + 1us))
+      }
+    }
+}
+
+// The pallet was released from that failure, and has pasta at risk that it didn't have by the
+// earlier checks, when its packing was `was`.
+pub spec fn outgrows(
+  earlier: Checks,
+  was: Packing,
+  checks: Checks,
+  number: CheckNumber,
+  pallet: Pallet,
+) -> Bool {
+  pallet.place is not :scrapped
+    and pallet.holds.get(number) == :released
+    and has_more_inside(earlier, was, checks, number, pallet.packing)
+}
+
+pub spec fn has_more_inside(
+  earlier: Checks,
+  was: Packing,
+  checks: Checks,
+  number: CheckNumber,
+  packing: Packing,
+) -> Bool {
+  opaque
+  checks.row(number) is some(failure) and any packed: Moment {
+    is_inside(checks, failure, packing, packed) and not is_inside(earlier, failure, was, packed)
+  }
+}
+
 // A check has passed on the pallet's last pasta, or on some that came after it.
 pub spec fn is_covered(db: State, packing: Packing) -> Bool {
   opaque
@@ -80,6 +119,14 @@ pub spec fn is_missing(db: State, label: Str, number: CheckNumber) -> Bool {
   db.pallets.row(label) is some(pallet) and escapes(db.checks, number, pallet)
 }
 
+// The hold is missing, or has to be placed again now that the checks have changed.
+pub spec fn is_due(earlier: Checks, db: State, label: Str, number: CheckNumber) -> Bool {
+  opaque
+  db.pallets.row(label) is some(pallet)
+    and (escapes(db.checks, number, pallet)
+      or outgrows(earlier, pallet.packing, db.checks, number, pallet))
+}
+
 // No pass lies between the check that has this number and another on its line.
 pub spec fn is_beside(checks: Checks, number: CheckNumber, other: Check) -> Bool {
   checks.row(number) is some(row)
@@ -101,6 +148,20 @@ pub spec fn holds_only_threatened(before: State, after: State) -> Bool {
     if after.pallets.row(label) is some(pallet) and pallet.holds.get(number) == :open {
       before.pallets.row(label)?.holds.get(number) == :open
         or is_threat(after.checks, number, pallet.packing)
+    }
+  }
+}
+
+// A change holds a released pallet again if it brings more of it inside, and otherwise leaves the
+// release standing.
+pub spec fn releases_last_rightly(before: State, after: State) -> Bool {
+  every label: Label, number: CheckNumber {
+    if before.pallets.row(label) is some(was)
+        and after.pallets.row(label) is some(now)
+        and was.holds.get(number) == :released {
+      is_held_again = now.place is not :scrapped
+        and has_more_inside(before.checks, was.packing, after.checks, number, now.packing)
+      now.holds.get(number) == if is_held_again { Hold.open } else { Hold.released }
     }
   }
 }

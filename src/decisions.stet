@@ -3,7 +3,7 @@
 import calls { Seen }
 import server/backend { Tx }
 import ./access
-import ./danger { holds_are_complete, holds_only_threatened }
+import ./danger { holds_are_complete, holds_only_threatened, releases_last_rightly }
 import ./decided { are_current, are_lifted, changes_only, moves_just, only_lifts }
 import ./history
 import ./record_rules { is_on_record }
@@ -16,6 +16,7 @@ import ./state { State }
 export mutation ship(edit db: State, edit tx: Tx, seen: Seen<List<Standing>>, note: Note) {
   claim if succeeds and holds_are_complete(old db) { holds_are_complete(db) }
   claim if succeeds { holds_only_threatened(old db, db) }
+  claim if succeeds { releases_last_rightly(old db, db) }
   claim if succeeds { is_on_record(old db, db, tx) }
   claim if succeeds { are_current(old db, seen.value) }
   claim if succeeds { moves_just(old db, db, seen.value, :in_stock, :shipped) }
@@ -42,6 +43,7 @@ export mutation release(
 ) -> Int {
   claim if succeeds and holds_are_complete(old db) { holds_are_complete(db) }
   claim if succeeds { holds_only_threatened(old db, db) }
+  claim if succeeds { releases_last_rightly(old db, db) }
   claim if succeeds { is_on_record(old db, db, tx) }
   claim if succeeds {
     are_current(old db, seen.value) and changes_only(old db, db, seen.value)
@@ -89,6 +91,7 @@ export mutation release(
 export mutation scrap(edit db: State, edit tx: Tx, seen: Seen<List<Standing>>, reason: Reason) {
   claim if succeeds and holds_are_complete(old db) { holds_are_complete(db) }
   claim if succeeds { holds_only_threatened(old db, db) }
+  claim if succeeds { releases_last_rightly(old db, db) }
   claim if succeeds { is_on_record(old db, db, tx) }
   claim if succeeds { are_current(old db, seen.value) }
   claim if succeeds { moves_just(old db, db, seen.value, :in_stock, :scrapped) }
@@ -109,6 +112,7 @@ export mutation scrap(edit db: State, edit tx: Tx, seen: Seen<List<Standing>>, r
 export mutation take_back(edit db: State, edit tx: Tx, seen: Seen<List<Standing>>, reason: Reason) {
   claim if succeeds and holds_are_complete(old db) { holds_are_complete(db) }
   claim if succeeds { holds_only_threatened(old db, db) }
+  claim if succeeds { releases_last_rightly(old db, db) }
   claim if succeeds { is_on_record(old db, db, tx) }
   claim if succeeds { are_current(old db, seen.value) }
   claim if succeeds { moves_just(old db, db, seen.value, :shipped, :in_stock) }

@@ -6,6 +6,7 @@ import server/scenarios { TestClient }
 import /share/moisture { Limits, Moisture }
 import /share/pallet_label { TypedLabel }
 import /share/status { Status }
+import /share/travel { TravelMinutes }
 import ./checks
 import ./corrections
 import ./decisions
@@ -26,10 +27,10 @@ pub fn short_goods() -> Setup {
   }
 }
 
-// Sets up line 1, whose pasta takes two hours to reach packing.
-pub fn open_factory() -> Factory {
+// Sets up line 1, whose pasta takes two hours to reach packing unless you say otherwise.
+pub fn open_factory(travel_minutes: TravelMinutes = 120) -> Factory {
   factory = Factory { olga: invited("olga").0, quinn: invited("quinn", :quality).0 }
-  _ = factory.quinn.send(Server.lines.add(short_goods()))
+  _ = factory.quinn.send(Server.lines.add(Setup { ..short_goods(), travel_minutes }))
   factory
 }
 

@@ -49,12 +49,13 @@ pub fn moves_suit_role(before: State, after: State, role: Role) -> Bool {
 
 // Shipping changes a pallet too, so its holds are worked out afresh from the checks as it leaves.
 pub fn no_hold_is_missing(before: State, after: State) -> Bool {
-  pallets_are_held = after.pallets.all_changes(before.pallets, (label, _, now) => {
-    now is not some(pallet) or risk.missing_holds_on(after, label, pallet).is_empty()
+  pallets_are_held = after.pallets.all_changes(before.pallets, (label, was, now) => {
+    pallet = now else return true
+    risk.missing_holds_on(after, label, pallet, was?.packing else pallet.packing).is_empty()
   })
 
   pallets_are_held and after.checks.all_changes(before.checks, (_, _, now) => {
-    now is not some(row) or risk.missing_holds_near(after, row).is_empty()
+    now is not some(row) or risk.missing_holds_near(before, after, row).is_empty()
   })
 }
 
@@ -68,7 +69,8 @@ pub fn all_pallets_are_held(db: State) -> Bool {
 fn is_fully_held(db: State, label: Str) -> Bool {
   claim every number: CheckNumber { not (result and danger.is_missing(db, label, number)) }
 
-  risk.missing_holds_on(db, label, db.pallet_of(label)).is_empty()
+  pallet = db.pallet_of(label)
+  risk.missing_holds_on(db, label, pallet, pallet.packing).is_empty()
 }
 
 pub fn no_new_hold_is_needless(before: State, after: State) -> Bool {

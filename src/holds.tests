@@ -32,7 +32,7 @@ data ModelPallet {
   span: Span,
   place: Place = :in_stock,
   held_by: Set<Int> = Set(),
-  cleared_of: Set<Int> = Set(),
+  released: Map<Int, List<Int>> = Map(),  // by failure, the slots that a release still covers
   history: List<Change> = [:logged],
 }
 
@@ -53,28 +53,35 @@ type World {
 
 // ## The model
 
-fn World.is_at_risk(self, span: Span, failure: ModelCheck) -> Bool {
-  if failure.is_good or failure.is_voided or failure.line != span.line { return false }
+// The slots of a pallet's packing whose pasta the failure puts at risk.
+fn World.slots_at_risk(self, span: Span, failure: ModelCheck) -> List<Int> {
+  if failure.is_good or failure.is_voided or failure.line != span.line { return [] }
   passes = @checks.filter(it => it.is_good and not it.is_voided and it.line == span.line)
-  for packed in span.began..span.ended {
+  List.filled_by(span.ended - span.began, i => span.began + i).filter(packed => {
     // This pasta was sampled between the slots `made` and `made + 1`.
     made = packed - failure.travel
-    if not passes.any(pass => made < pass.slot < failure.slot or failure.slot < pass.slot <= made) {
-      return true
-    }
-  }
+    not passes.any(pass => made < pass.slot < failure.slot or failure.slot < pass.slot <= made)
+  })
+}
 
-  false
+fn World.is_at_risk(self, span: Span, failure: ModelCheck) -> Bool {
+  not @slots_at_risk(span, failure).is_empty()
 }
 
 fn World.place_model_holds(edit self) {
   for i in 0..@pallets.size {
-    for j in 0..@checks.size {
-      if @is_at_risk(@pallets[i].span, @checks[j]) and not @pallets[i].cleared_of.has(j + 1) {
-        if @pallets[i].place is :scrapped or @pallets[i].held_by.has(j + 1) { continue }
-        @pallets[i].held_by.add(j + 1)
-        @pallets[i].history.push(:held(j + 1))
+    for number in 1..=@checks.size {
+      if @pallets[i].place is :scrapped or @pallets[i].held_by.has(number) { continue }
+      at_risk = @slots_at_risk(@pallets[i].span, @checks[number - 1])
+      covered = @pallets[i].released.swap_remove(number) else []
+      if at_risk.all(slot => covered.has(slot)) {
+        if not at_risk.is_empty() { @pallets[i].released[number] = at_risk }
+        continue
       }
+
+      if not covered.is_empty() { @reached.add("hold again") }
+      @pallets[i].held_by.add(number)
+      @pallets[i].history.push(:held(number))
     }
   }
 }
@@ -140,7 +147,7 @@ fn World.decided(self, decision: Decision, indexes: [Int]) -> List<ModelPallet>?
         if not pallet.held_by.has(failure) { continue }
         _ = pallet.held_by.swap_remove(failure)
         pallet.history.push(:released(failure, "Fine"))
-        if @is_at_risk(pallet.span, @checks[failure - 1]) { pallet.cleared_of.add(failure) }
+        pallet.released[failure] = @slots_at_risk(pallet.span, @checks[failure - 1])
       }
     }
   }
@@ -353,11 +360,19 @@ fn World.void_last_pass(edit self, line: Int) {
   @void_check(@checks.find(last) else never)
 }
 
+// Moves each end of a pallet by a slot at most, so that it mostly stays in the same periods.
+fn World.nudge(edit self, index: Int, edit rng: random.Rng) {
+  var span = copy @pallets[index].span
+  span.began = (span.began + rng.below(3) - 1).clamp(0, slots - 1)
+  span.ended = (span.ended + rng.below(3) - 1).clamp(span.began + 1, min(slots, span.began + 14))
+  @correct(index, span)
+}
+
 fn World.take_random_step(edit self, edit rng: random.Rng) {
   (line, began) = (1 + rng.below(2), rng.below(slots))
   span = Span { line, began, ended: min(slots, began + [1, 1, 2, 14][rng.below(4)]) }
   decision = @random_decision(edit rng)
-  match rng.below(24) {
+  match rng.below(26) {
     0..=4 => @log_check(line, began, readings[rng.below(readings.size)])
     5 => @void_check(rng.below(@checks.size))
     6..=8 => @log_pallet(span)
@@ -374,6 +389,13 @@ fn World.take_random_step(edit self, edit rng: random.Rng) {
       if rng.below(2) == 0 { @void_last_pass(line) } else { @take_random_step(edit rng) }
       @place_model_holds()
       @decide(decision, screen)
+    }
+    19 => @nudge(rng.below(@pallets.size), edit rng)
+    20 => {  // A pallet's line loses its last pass just as the pallet ships.
+      screen = @random_screen(:ship, edit rng)
+      @void_last_pass(@pallets[screen.pallets[0]].span.line)
+      @place_model_holds()
+      @decide(:ship, screen)
     }
     else => {
       screen = @random_screen(decision, edit rng)
@@ -432,6 +454,7 @@ test "the random steps reach every kind of decision" {
   var reached = Set<Text>()
   for seed in 0..u32(12) { reached.extend(played(seed).reached.keys()) }
   expect reached.has("lift several holds") and reached.has("ship without the warning")
+  expect reached.has("hold again")
   for name in ["ship", "scrap", "take back", "release"] {
     for how in ["one", "several", "from an old screen"] { expect reached.has("{name} {how}") }
   }

@@ -4,7 +4,7 @@ import server/backend { Tx }
 import /share/bounds { longest_packing }
 import /share/pallet_label { TypedLabel }
 import ./access
-import ./danger { holds_are_complete, holds_only_threatened }
+import ./danger { holds_are_complete, holds_only_threatened, releases_last_rightly }
 import ./entered_times { is_minute_of }
 import ./history
 import ./holds
@@ -27,6 +27,7 @@ export mutation log(
 ) -> LoggedPallet {
   claim if succeeds and holds_are_complete(old db) { holds_are_complete(db) }
   claim if succeeds { holds_only_threatened(old db, db) }
+  claim if succeeds { releases_last_rightly(old db, db) }
   claim if succeeds { is_on_record(old db, db, tx) }
 
   // What's saved is what was entered.
@@ -54,7 +55,7 @@ export mutation log(
   }
 
   history.save(edit db, tx, saved_label, pallet, :logged)
-  missing = risk.missing_holds_on(db, saved_label, pallet)
+  missing = risk.missing_holds_on(db, saved_label, pallet, pallet.packing)
   holds.place(edit db, tx, missing)
   LoggedPallet { label: saved_label, is_held: not missing.is_empty() }
 }

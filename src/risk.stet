@@ -2,8 +2,7 @@
 import /share/bounds { longest_packing, longest_travel }
 import /share/period { Period }
 import ./danger {
-  endangers, escapes, has_pass_between, is_beside, is_failure_on, is_missing, is_threat,
-  puts_at_risk,
+  endangers, escapes, has_pass_between, is_beside, is_due, is_failure_on, outgrows, puts_at_risk,
 }
 import ./rows/check_row { Check, CheckNumber }
 import ./rows/line_row { LineId }
@@ -118,16 +117,21 @@ pub fn open_failures(db: State, line: LineId) -> List<(CheckNumber, Check)> {
   failures_sampled_near(db, line, last_moment, last_moment)
 }
 
-// A hold that a failure should have put on a pallet, and hasn't yet.
+// A hold that a failure should have put on a pallet, or put back on it, and hasn't yet.
 pub data MissingHold { label: Label, failure: CheckNumber }
 
-pub fn missing_holds_on(db: State, label: Str, pallet: Pallet) -> List<MissingHold> {
+// `was` is the pallet's packing before this change, or its present one if it's new.
+pub fn missing_holds_on(db: State, label: Str, pallet: Pallet, was: Packing) -> List<MissingHold> {
   claim every hold in result {
-    hold.label == label and escapes(db.checks, hold.failure, pallet)
+    hold.label == label
+      and (escapes(db.checks, hold.failure, pallet)
+        or outgrows(db.checks, was, db.checks, hold.failure, pallet))
   }
 
   claim every number: CheckNumber {
-    if escapes(db.checks, number, pallet) { result.any(hold => hold.failure == number) }
+    if escapes(db.checks, number, pallet) or outgrows(db.checks, was, db.checks, number, pallet) {
+      result.any(hold => hold.failure == number)
+    }
   }
 
   // No failure that endangers any of the pallet's pasta is overlooked.
@@ -142,22 +146,34 @@ pub fn missing_holds_on(db: State, label: Str, pallet: Pallet) -> List<MissingHo
 
   packing = pallet.packing
   failures_sampled_near(db, packing.line, packing.began - longest_travel, packing.ended)
-    .filter(((failure, row)) => pallet.lacks_hold(failure) and is_at_risk(db, row, packing))
+    .filter(((failure, row)) => {
+      (pallet.lacks_hold(failure) and is_at_risk(db, row, packing))
+        or (pallet.is_released(failure) and moves_more_inside(db, row, was, packing))
+    })
     .map(((failure, _)) => MissingHold { label, failure })
 }
 
-// A check can have a period of its own, or bound those of the failures beside it.
-pub fn missing_holds_near(db: State, changed: Check) -> List<MissingHold> {
-  claim every hold in result { is_missing(db, hold.label, hold.failure) }
+// Whether a correction brings any minute of a pallet inside a period of the line that it's now on.
+fn moves_more_inside(db: State, failure: Check, was: Packing, now: Packing) -> Bool {
+  if was == now { return false }  // This spares a decision a search for each release.
+  if was.line != now.line { return is_at_risk(db, failure, now) }
+  packed_period(db, failure)
+    .overlaps_beyond(Period { from: was.began, until: was.ended }, now.began, now.ended)
+}
+
+// A check can have a period of its own, or bound those of the failures beside it. `before` has the
+// checks as they were before this one was logged or voided.
+pub fn missing_holds_near(before: State, db: State, changed: Check) -> List<MissingHold> {
+  claim every hold in result { is_due(before.checks, db, hold.label, hold.failure) }
   claim every label: Label, number: CheckNumber {
-    if is_missing(db, label, number) and is_beside(db.checks, number, changed) {
+    if is_due(before.checks, db, label, number) and is_beside(db.checks, number, changed) {
       result.any(hold => hold.label == label and hold.failure == number)
     }
   }
 
   failures = failures_sampled_near(db, changed.line, changed.sampled_at, changed.sampled_at)
   prove every label: Label, number: CheckNumber {
-    if is_missing(db, label, number) and is_beside(db.checks, number, changed) {
+    if is_due(before.checks, db, label, number) and is_beside(db.checks, number, changed) {
       failures.any(it => it.0 == number)
     }
   }
@@ -168,10 +184,10 @@ pub fn missing_holds_near(db: State, changed: Check) -> List<MissingHold> {
   var missing = List<MissingHold>()
   for done, (failure, row) in failures {
     invariant if searched is some(period) { are_pallets_in(db, changed.line, period, pallets) }
-    invariant every hold in missing { is_missing(db, hold.label, hold.failure) }
+    invariant every hold in missing { is_due(before.checks, db, hold.label, hold.failure) }
     invariant every i in 0..done {
       every label: Label {
-        if is_missing(db, label, failures[i].0) {
+        if is_due(before.checks, db, label, failures[i].0) {
           missing.any(hold => hold.label == label and hold.failure == failures[i].0)
         }
       }
@@ -182,14 +198,24 @@ pub fn missing_holds_near(db: State, changed: Check) -> List<MissingHold> {
       (searched, pallets) = (period, pallets_in(db, changed.line, period))
     }
 
-    missing.append(lacking_hold(pallets, failure))
+    missing.append(lacking_hold(pallets, failure, packed_period(before, row), period))
   }
 
   missing
 }
 
-fn lacking_hold(pallets: [(Label, Pallet)], failure: CheckNumber) -> List<MissingHold> {
+// The pallets overlap the failure's period, which has gone from `was` to `now`.
+fn lacking_hold(
+  pallets: [(Label, Pallet)],
+  failure: CheckNumber,
+  was: Period,
+  now: Period,
+) -> List<MissingHold> {
   pallets
-    .filter(((_, pallet)) => pallet.lacks_hold(failure))
+    .filter(((_, pallet)) => {
+      pallet.lacks_hold(failure)
+        or (now.overlaps_beyond(was, pallet.packing.began, pallet.packing.ended)
+          and pallet.is_released(failure))
+    })
     .map(((label, _)) => MissingHold { label, failure })
 }

@@ -3,7 +3,7 @@
 import server/members
 import server/saved_state
 import server/store
-import ./danger { holds_are_complete }
+import ./danger { holds_are_complete, releases_last_rightly }
 import ./hold_rules
 import ./history_rules
 import ./record_rules
@@ -74,10 +74,12 @@ pub State is saved_state.Stored {
     )
     proved require moves_rightly
 
-    // `invariants` checks that a failure holds every pallet that overlaps its period, but only near
-    // what changed. This proves the rule of all the rows, without that check.
+    // `invariants` checks that a failure holds every pallet that overlaps its period, and holds a
+    // released one again if more of it comes inside, but only near what changed. This proves those
+    // rules of all the rows, without that check.
     if not tx.skips_proof {
       proved require if holds_are_complete(before) { holds_are_complete(after) }
+      proved require releases_last_rightly(before, after)
     }
 
     holds_no_other = tx.keeps_rule(

@@ -164,6 +164,26 @@ test "a failure holds every pallet that overlaps its period, whichever is logged
   expect breaks("holds every pallet", :operator, db => db.checks.put(2, failure))
 }
 
+test "a release doesn't last through a change that brings more of its pallet inside" {
+  var before = sample_state()
+  before.pallets.put("HELD", held_pallet(:released))
+  before.checks.put(2, Check { ..new_pass(), sampled_at: noon - 150m })
+
+  var voided = copy before
+  _ = voided.checks.update(2, row => {
+    row.voided = Voiding { reason: "Typo", stamp: Stamp { by: "ann", at: noon } }
+  })
+
+  var corrected = copy before, pallet = held_pallet(:released)
+  pallet.packing.began = noon - 61m
+  force(edit corrected, "HELD", pallet, [:corrected(held_pallet().packing)])
+  for after in [voided, corrected] {
+    var tx = saved_state.fake_tx("ann", noon, Role.quality.rank())
+    saved_state.run_rules(before, after, edit tx)
+    expect tx.broken_rule is some(rule) and rule.text().contains("holds every pallet")
+  }
+}
+
 test "a start refuses rows in which a hold is missing" {
   var rows = sample_state()
   expect hold_rules.all_pallets_are_held(rows)

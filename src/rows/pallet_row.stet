@@ -15,7 +15,8 @@ pub data Packing { line: LineId, product: Product, began: Moment, ended: Moment 
 
 pub type Place = in_stock | shipped | scrapped
 
-// `released_outside` is a release that was made while the pallet was outside the failure's period.
+// `released` covers the pasta that was inside the failure's period, and lasts until any more comes
+// inside. `released_outside` is a release that was made while the pallet was outside that period.
 // It says nothing about the pasta, so it doesn't count if the pallet comes back inside.
 pub type Hold = open | released | released_outside
 
@@ -45,6 +46,11 @@ pub fn Pallet.lacks_hold(self, failure: CheckNumber) -> Bool {
   claim result != (@place is :scrapped or @holds.get(failure) is some(:open | :released))
 
   @place is not :scrapped and @holds.get(failure) is none | some(:released_outside)
+}
+
+// Whether this failure would have to hold the pallet again, if more of it came inside its period.
+pub fn Pallet.is_released(self, failure: CheckNumber) -> Bool {
+  @place is not :scrapped and @holds.get(failure) == :released
 }
 
 // Returns whether it could ship.

@@ -19,17 +19,42 @@ pub spec fn is_failure_on(row: Check, line: LineId) -> Bool {
 
 // The pasta that the line packed at this moment has no passing check between it and the failure.
 pub spec fn endangers(checks: Checks, failure: Check, line: LineId, packed: Moment) -> Bool {
-  is_failure_on(failure, line) and every number: CheckNumber {
-    if checks.row(number) is some(pass) and is_pass_on(pass, line) {
-      not separates(pass, failure, packed)
+  is_failure_on(failure, line) and not is_spared(checks, failure, packed, packed)
+}
+
+// A passing check lies between the failure and all the pasta that was packed between these times.
+pub spec fn is_spared(checks: Checks, failure: Check, began: Moment, ended: Moment) -> Bool {
+  any number: CheckNumber {
+    checks.row(number) is some(pass)
+      and is_pass_on(pass, failure.line)
+      and (spares_earlier(checks, pass, failure, ended)
+        or spares_later(checks, pass, failure, began))
+  }
+}
+
+// The pass was sampled before the failure, and reached packing no earlier than `ended`, whether by
+// its own travel time or the failure's. So did each other pass from its minute up to the failure.
+pub spec fn spares_earlier(checks: Checks, pass: Check, failure: Check, ended: Moment) -> Bool {
+  pass.sampled_at < failure.sampled_at and every number: CheckNumber {
+    if checks.row(number) is some(row)
+        and is_pass_on(row, failure.line)
+        and pass.sampled_at <= row.sampled_at < failure.sampled_at {
+      ended <= row.sampled_at + 1m * row.travel_minutes
+        and ended <= row.sampled_at + 1m * failure.travel_minutes
     }
   }
 }
 
-pub spec fn separates(pass: Check, failure: Check, packed: Moment) -> Bool {
-  arrival = pass.sampled_at + 1m * failure.travel_minutes
-  (pass.sampled_at < failure.sampled_at and packed <= arrival)
-    or (pass.sampled_at > failure.sampled_at and packed >= arrival)
+// The same for a pass that was sampled after the failure, and reached packing by `began`.
+pub spec fn spares_later(checks: Checks, pass: Check, failure: Check, began: Moment) -> Bool {
+  failure.sampled_at < pass.sampled_at and every number: CheckNumber {
+    if checks.row(number) is some(row)
+        and is_pass_on(row, failure.line)
+        and failure.sampled_at < row.sampled_at <= pass.sampled_at {
+      row.sampled_at + 1m * row.travel_minutes <= began
+        and row.sampled_at + 1m * failure.travel_minutes <= began
+    }
+  }
 }
 
 pub spec fn has_pass_between(checks: Checks, line: LineId, from: Moment, until: Moment) -> Bool {
@@ -42,11 +67,8 @@ pub spec fn has_pass_between(checks: Checks, line: LineId, from: Moment, until: 
 
 // No passing check lies between the failure and the whole of the pallet.
 pub spec fn puts_at_risk(checks: Checks, failure: Check, packing: Packing) -> Bool {
-  is_failure_on(failure, packing.line) and every number: CheckNumber {
-    if checks.row(number) is some(pass) and is_pass_on(pass, packing.line) {
-      not (separates(pass, failure, packing.began) and separates(pass, failure, packing.ended))
-    }
-  }
+  is_failure_on(failure, packing.line)
+    and not is_spared(checks, failure, packing.began, packing.ended)
 }
 
 // The check that has this number is a failure, and puts the pallet at risk.
@@ -60,11 +82,7 @@ pub spec fn is_threat(checks: Checks, number: CheckNumber, packing: Packing) -> 
 pub spec fn is_inside(checks: Checks, failure: Check, packing: Packing, packed: Moment) -> Bool {
   packing.began <= packed < packing.ended
     and is_failure_on(failure, packing.line)
-    and every number: CheckNumber {
-      if checks.row(number) is some(pass) and is_pass_on(pass, packing.line) {
-        not (separates(pass, failure, packed) and separates(pass, failure, packed + 1us))
-      }
-    }
+    and not is_spared(checks, failure, packed, packed + 1us)
 }
 
 // The pallet was released from that failure, and has pasta at risk that it didn't have by the
@@ -94,13 +112,21 @@ pub spec fn has_more_inside(
   }
 }
 
-// A check has passed on the pallet's last pasta, or on some that came after it.
+// A check has passed on the pallet's last pasta, or on some that came after it, whether by its own
+// travel time or the line's. So has each other pass from its minute on.
 pub spec fn is_covered(db: State, packing: Packing) -> Bool {
   opaque
   db.lines.row(packing.line) is some(line) and any number: CheckNumber {
     db.checks.row(number) is some(pass)
       and is_pass_on(pass, packing.line)
-      and packing.ended <= pass.sampled_at + 1m * line.travel_minutes
+      and every other: CheckNumber {
+        if db.checks.row(other) is some(row)
+            and is_pass_on(row, packing.line)
+            and pass.sampled_at <= row.sampled_at {
+          packing.ended <= row.sampled_at + 1m * row.travel_minutes
+            and packing.ended <= row.sampled_at + 1m * line.travel_minutes
+        }
+      }
   }
 }
 

@@ -1,5 +1,5 @@
 // The factory that the scenes take place in.
-import calls { Seen }
+import calls { Edit, Seen }
 import test_tabs { BrowserTab, css }
 import time
 import server/scenarios { TestClient }
@@ -41,6 +41,11 @@ pub fn at(clock: Str) -> Moment {
 
 pub const good: Moisture = 12.00
 pub const wet: Moisture = 13.10
+
+pub fn Factory.set_travel(self, travel_minutes: TravelMinutes) {
+  was = copy @quinn.send(Server.lines.list())[0].setup
+  _ = @quinn.send(Server.lines.update(1, Edit.of(was, Setup { ..was, travel_minutes })))
+}
 
 // Returns the check's number.
 pub fn Factory.log_check(self, clock: Str, moisture: Moisture, line: Int = 1) -> Int {

@@ -57,11 +57,21 @@ type World {
 fn World.slots_at_risk(self, span: Span, failure: ModelCheck) -> List<Int> {
   if failure.is_good or failure.is_voided or failure.line != span.line { return [] }
   passes = @checks.filter(it => it.is_good and not it.is_voided and it.line == span.line)
+  last = passes.map(it => it.slot).filter(slot => slot < failure.slot).max()
+  first = passes.map(it => it.slot).filter(slot => slot > failure.slot).min()
   List.filled_by(span.ended - span.began, i => span.began + i).filter(packed => {
-    // This pasta was sampled between the slots `made` and `made + 1`.
-    made = packed - failure.travel
-    not passes.any(pass => made < pass.slot < failure.slot or failure.slot < pass.slot <= made)
+    // By a travel time, this pasta was sampled in the slot `packed - travel`. It's only safe if
+    // every travel time that might apply puts it on the far side of the nearest pass.
+    is_before = last is some(slot)
+      and travel_times(passes, slot, failure).all(travel => packed - travel < slot)
+    is_after = first is some(slot)
+      and travel_times(passes, slot, failure).all(travel => packed - travel >= slot)
+    not is_before and not is_after
   })
+}
+
+fn travel_times(passes: [ModelCheck], slot: Int, failure: ModelCheck) -> List<Int> {
+  passes.filter(it => it.slot == slot).map(it => it.travel) + [failure.travel]
 }
 
 fn World.is_at_risk(self, span: Span, failure: ModelCheck) -> Bool {

@@ -83,11 +83,11 @@ export query report(_user: User, db: State, now: Now, number: CheckNumber) -> Re
 fn run_of(db: State, number: CheckNumber) -> List<CheckNumber> {
   failure = db.check_of(number)
   if failure.verdict() is :voided { return [number] }
-  period = risk.sampled_period(db, failure)
+  (sampled, packed) = (risk.sampled_period(db, failure), risk.packed_period(db, failure))
   risk.failures_sampled_near(db, failure.line, failure.sampled_at, failure.sampled_at)
     .filter(
-      ((_, other)) => other.travel() == failure.travel()
-        and risk.sampled_period(db, other) == period
+      ((_, other)) => risk.sampled_period(db, other) == sampled
+        and risk.packed_period(db, other) == packed
     )
     .map(((other_number, _)) => other_number)
 }
@@ -123,7 +123,7 @@ fn reading(db: State, pass: (CheckNumber, Check)?) -> Reading? {
 fn window_for(db: State, failure: Check, pallets: [ShownPallet], now: Moment) -> Window {
   sampled = risk.sampled_period(db, failure)
   var from = sampled.from else failure.sampled_at
-  var until = (sampled.until else now) + failure.travel()
+  var until = risk.packed_period(db, failure).until else (now + failure.travel())
   for pallet in pallets {
     (from, until) = (min(from, pallet.began), max(until, pallet.ended))
   }

@@ -84,7 +84,7 @@ test "a failure keeps its travel time and limits when its line's are changed" {
     _ = plant.quinn.send(Server.lines.update(1, Edit.of(short_goods(), changed)))
     _ = plant.log_check("03:30", 15.00)
     expect plant.quinn.open_tab("/").texts(css(".incidents small")) == [
-      "At risk if packed Mar 1, 5:00 AM – 7:00 AM",
+      "At risk if packed Mar 1, 4:00 AM – 7:00 AM",
       "At risk if packed Mar 1, 4:00 AM – 6:00 AM",
     ]
   })

@@ -2,7 +2,8 @@
 import /share/bounds { longest_packing, longest_travel }
 import /share/period { Period }
 import ./danger {
-  endangers, escapes, has_pass_between, is_beside, is_due, is_failure_on, outgrows, puts_at_risk,
+  endangers, escapes, has_pass_between, is_beside, is_covered, is_due, is_failure_on, outgrows,
+  puts_at_risk,
 }
 import ./rows/check_row { Check, CheckNumber }
 import ./rows/line_row { LineId }
@@ -23,7 +24,8 @@ pub fn sampled_period(db: State, failure: Check) -> Period {
   }
 }
 
-// The time in which that pasta reaches the packer.
+// The time in which that pasta reaches the packer. Nobody knows when a line's speed changed between
+// two checks, so each end takes the travel time that makes the period wider.
 pub fn packed_period(db: State, failure: Check) -> Period {
   claim every packed: Moment {
     if endangers(db.checks, failure, failure.line, packed) { result.has(packed) }
@@ -35,7 +37,21 @@ pub fn packed_period(db: State, failure: Check) -> Period {
     }
   }
 
-  sampled_period(db, failure).shifted(failure.travel())
+  Period {
+    from: last_pass_before(db, failure.line, failure.sampled_at)
+      .map(((_, pass)) => pass.sampled_at + min(pass.travel(), failure.travel())),
+    until: first_pass_after(db, failure.line, failure.sampled_at)
+      .map(((_, pass)) => pass.sampled_at + max(pass.travel(), failure.travel())),
+  }
+}
+
+// Whether the pallet would be outside the period of a failure that's sampled after every pass.
+pub fn is_checked(db: State, packing: Packing) -> Bool {
+  claim if result { is_covered(db, packing) }
+
+  (_, latest) = last_pass_before(db, packing.line, last_moment) else return false
+  line_travel = 1m * db.line_of(packing.line).travel_minutes
+  packing.ended <= latest.sampled_at + min(latest.travel(), line_travel)
 }
 
 pub fn is_at_risk(db: State, failure: Check, packing: Packing) -> Bool {

@@ -6,8 +6,7 @@ import ./access
 import ./danger
 import ./risk
 import ./rows/check_row { CheckNumber }
-import ./rows/pallet_row { Label, Packing, Pallet }
-import ./searches
+import ./rows/pallet_row { Label, Pallet }
 import ./state { State }
 
 pub data Standing {
@@ -27,15 +26,8 @@ pub fn of(db: State, label: Str, pallet: Pallet) -> Standing {
     revision: pallet.revision,
     status: pallet.status(),
     outside: pallet.open_holds().filter(failure => is_outside(db, failure, pallet)),
-    is_unchecked: pallet.status() is :clear and not is_checked(db, pallet.packing),
+    is_unchecked: pallet.status() is :clear and not risk.is_checked(db, pallet.packing),
   }
-}
-
-fn is_checked(db: State, packing: Packing) -> Bool {
-  claim if result { danger.is_covered(db, packing) }
-
-  last_sampled = packing.ended - 1m * db.line_of(packing.line).travel_minutes
-  searches.first_pass_after(db, packing.line, last_sampled - 1us) is not none
 }
 
 // Whether the pallet is only held by failures whose periods no longer reach it.

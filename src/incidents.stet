@@ -51,11 +51,14 @@ export query unresolved(_user: User, db: State, now: Now) -> List<Incident> {
   found.sorted_by(it => it.failures[0].sampled_at).reversed()
 }
 
+// The travel time that each end of a period used. An end that's missing is given the other's.
+pub data Travel { start_minutes: Int, end_minutes: Int }
+
 pub data Report {
   incident: Incident,
   last_pass: Reading?,
   next_pass: Reading?,
-  travel_minutes: Int,
+  travel: Travel,
   timeline: Timeline,
   pallets: List<ShownPallet>,  // every one that it holds or has held
 }
@@ -73,7 +76,7 @@ export query report(_user: User, db: State, now: Now, number: CheckNumber) -> Re
     incident: incident(db, run, now),
     last_pass: reading(db, searches.last_pass_before(db, failure.line, failure.sampled_at)),
     next_pass: reading(db, searches.first_pass_after(db, failure.line, failure.sampled_at)),
-    travel_minutes: failure.travel_minutes,
+    travel: travel_of(db, failure),
     timeline: timeline.of(db, failure.line, window_for(db, db.check_of(run[0]), pallets, now), now),
     pallets,
   }
@@ -114,6 +117,18 @@ fn incident(db: State, run: [CheckNumber], now: Moment) -> Incident {
     to_recall: still_held.count(pallet => pallet.place is :shipped),
   }
 }
+
+fn travel_of(db: State, failure: Check) -> Travel {
+  (sampled, packed) = (risk.sampled_period(db, failure), risk.packed_period(db, failure))
+  start = minutes_between(sampled.from, packed.from)
+  end = minutes_between(sampled.until, packed.until)
+  Travel {
+    start_minutes: start else end else failure.travel_minutes,
+    end_minutes: end else start else failure.travel_minutes,
+  }
+}
+
+fn minutes_between(from: Moment?, until: Moment?) -> Int? { (try until - try from) / 1m }
 
 fn reading(db: State, pass: (CheckNumber, Check)?) -> Reading? {
   pass.map(((number, row)) => readings.of(db, number, row))

@@ -12,6 +12,10 @@ fn period_of(plant: Factory, failure: Int) -> Period? {
   plant.olga.send(Server.incidents.report(failure)).incident.packed
 }
 
+fn outcome(plant: Factory, failure: Int) -> List<Text> {
+  plant.olga.open_tab("/failures/{failure}").texts(css(".outcome > *"))
+}
+
 fn are_unchecked(plant: Factory, labels: [Str]) -> List<Bool> {
   plant.seen(labels).value.map(it => it.is_unchecked)
 }
@@ -27,9 +31,14 @@ test "slowing a line between a pass and a failure leaves no doubtful pallet clea
     failure = plant.log_check("03:00", wet)
     expect period_of(plant, failure) == Period { from: at("04:00"), until: none }
     expect plant.statuses(["P", "Q"]) == [:on_hold, :clear]
+    expect outcome(plant, failure) == ["Packed 2 h later", "from Mar 1, 4:00 AM on"]
 
     _ = plant.log_check("04:00", good)
-    expect period_of(plant, failure) == Period { from: at("04:00"), until: at("08:00") }
+    expect outcome(plant, failure) == [
+      "Packed 2 h to 4 h later",
+      "Mar 1, 4:00 AM – 8:00 AM",
+      "The start used a travel time of 2 h, and the end 4 h.",
+    ]
   })
 }
 
@@ -55,6 +64,31 @@ test "a pass that widens a period holds pallets, and holds a released one again"
     plant.set_travel(180)
     _ = plant.log_check(each("03:30", "04:00"), good)
     expect plant.statuses(["A", "C", "D", "E"]) == [:clear, :clear, :on_hold, :on_hold]
+  })
+}
+
+test "whoever logs a pass is told of the holds that it places" {
+  play(() => {
+    plant = factory_with_failure()
+    plant.set_travel(180)
+    tab = plant.olga.open_tab("/")
+    tab.click("Log check on Short goods")
+    tab.type("Moisture (%)", "12")
+    tab.type("Sampled at", "2027-03-01T03:30")
+    tab.click("Save check")
+    expect tab.is_visible(
+      "Check 4 passed, but its travel time widened a failure's period. That placed 1 new hold."
+    )
+  })
+}
+
+test "a period with no start gives the travel time that its end used" {
+  play(() => {
+    plant = open_factory()
+    failure = plant.log_check("03:00", wet)
+    plant.set_travel(240)
+    _ = plant.log_check("04:00", good)
+    expect outcome(plant, failure) == ["Packed 4 h later", "up to Mar 1, 8:00 AM"]
   })
 }
 

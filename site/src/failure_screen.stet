@@ -60,8 +60,13 @@ view Working(report: Report, packed: Period) {
       }
     </li>
     <li class="outcome">
-      <h2>"Packed {travel.in_words(report.travel_minutes)} later"</h2>
+      start = travel.in_words(report.travel.start_minutes)
+      end = travel.in_words(report.travel.end_minutes)
+      <h2>"Packed {start}{if start == end { "" } else { " to {end}" }} later"</h2>
       <p><strong>{times.period(packed)}</strong></p>
+      if start != end {
+        <small class="muted">"The start used a travel time of {start}, and the end {end}."</small>
+      }
     </li>
   </ol>
 }

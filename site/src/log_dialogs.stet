@@ -53,6 +53,15 @@ pub view CheckDialog(line: LineState, on.close) {
 }
 
 fn announce_check(logged: LoggedCheck) {
+  if logged.passed and logged.new_holds > 0 {
+    placed = logged.new_holds.with_noun("new hold", "new holds")
+    return toasts.show(
+      "Check {logged.number} passed, but its travel time widened a failure's period. That placed {placed}.",
+      kind: :error,
+      duration: 20s,
+    )
+  }
+
   if logged.passed {
     return toasts.show("Check {logged.number} passed.", kind: :success)
   }

@@ -266,6 +266,26 @@ test "the Ship dialog names a ticked pallet that a hold has taken off the list" 
   })
 }
 
+fn search(tab: BrowserTab, words: Str) {
+  tab.type("Label or product", words)
+  wait(2s)
+}
+
+test "the Ship dialog names a pallet that was ticked before a search" with test_tabs {
+  play(() => {
+    plant = open_factory()
+    _ = (plant.log_pallet("X-1", "03:00", "04:00"), plant.log_pallet("X-2", "04:00", "05:00"))
+    tab = plant.olga.open_tab("/pallets")
+    (first, second) = each(("X-1", "X-2"), ("", "X-"))
+    search(tab, first)
+    tick(tab, ["X-1"])
+    search(tab, second)
+    tick(tab, ["X-2"])
+    tab.click(css(".selection button"))
+    expect tab.has_text(css("dialog"), "X-1")
+  })
+}
+
 type Departure = pushed_off_the_page | page_turned | shipped | scrapped | held | unticked
 
 test "a dialog accounts for every pallet that was ticked and not unticked" with test_tabs {

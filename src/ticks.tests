@@ -1,0 +1,74 @@
+// Whatever becomes of a list, the next decision's dialog accounts for each pallet that was ticked.
+import random
+import test_tabs { BrowserTab, css, wait }
+import server/scenarios
+import ./factory { Factory, column, open_factory, short_goods, wet }
+import ./lines { Setup }
+import ./main { play }
+
+with scenarios, test_tabs
+
+// Check 1 holds the pallets P-10 to P-36. P-37 to P-39 are clear, on another line.
+fn stocked_factory() -> Factory {
+  plant = open_factory()
+  _ = plant.quinn.send(Server.lines.add(Setup { ..short_goods(), name: "Long goods" }))
+  _ = plant.log_check("01:00", wet)
+  for n in 10..40 {
+    _ = plant.log_pallet("P-{n}", "04:{n}", "04:{n + 1}", line: if n < 37 { 1 } else { 2 })
+  }
+
+  plant
+}
+
+// Makes one change to the list, if the screen has a control for it.
+fn change_list(tab: BrowserTab, edit rng: random.Rng) {
+  has_search = tab.count("Label or product") > 0
+  has_pages = tab.count("Rows per page") > 0
+  match rng.below(7) {
+    0 | 1 if has_search => tab.type("Label or product", ["", "P-", "P-1", "P-3"][rng.below(4)])
+    2 if has_search => {
+      tab.click("Filter by Line")
+      tab.click(css("label", text: ["Short goods", "Long goods"][rng.below(2)]))
+      tab.press("escape")
+    }
+    3 if has_search => tab.click(css("[role=tab]:nth-child({[1, 2, 4][rng.below(3)]})"))
+    4 if has_pages => tab.type("Rows per page", ["10", "25"][rng.below(2)])
+    5 if has_pages and not tab.is_disabled("Next page") => tab.click("Next page")
+    else => tab.click(["Pallet", "Packed"][rng.below(2)])
+  }
+
+  wait(2s)
+}
+
+// `meant` has the pallets that the person has ticked, and hasn't unticked.
+fn toggle(tab: BrowserTab, label: Str, edit meant: Set<Text>) {
+  tab.click("Select {label}")
+  if tab.is_checked("Select {label}") { meant.add(label) } else { _ = meant.swap_remove(label) }
+}
+
+fn named_in_dialog(tab: BrowserTab) -> List<Text> {
+  tab.click(css(".selection button:last-of-type"))
+  words = tab.texts(css("dialog")).join(" ")
+  tab.click("Cancel")
+  List.filled_by(30, i => "P-{10 + i}").filter(label => words.contains(label))
+}
+
+test "a dialog names just the pallets that were ticked, however the list was changed" {
+  set_time_limit(3m)
+  play(() => {
+    (path, seed) = each(("/pallets", 1), ("/pallets", 2), ("/pallets", 3), ("/failures/1", 4))
+    tab = stocked_factory().quinn.open_tab(path)
+    var rng = random.new(u32(seed)), meant = Set<Text>()
+    for _ in 0..30 {
+      change_list(tab, edit rng)
+      labels = column(tab, 2).filter(label => label.starts_with("P-"))
+      if labels.is_empty() { continue }
+      for _ in 0..rng.below(4) {
+        toggle(tab, labels[rng.below(min(2, labels.size))], edit meant)
+      }
+
+      if tab.count(css(".selection button")) == 0 { continue }
+      expect named_in_dialog(tab) == meant.keys().sorted()
+    }
+  })
+}

@@ -64,8 +64,9 @@ Each says what the app does today.
 - A failure also holds a pallet that has already shipped, which then shows as "To recall". Quality
   staff release it, or take it back into stock, where they can scrap it.
 - A decision about several pallets is made for all of them or for none.
-- On the Pallets screen, a tick goes when its pallet leaves the page, and the next decision's dialog
-  names that pallet as left out.
+- A tick goes when its pallet leaves the list, or when the search or the filter changes. On the
+  Pallets screen it also goes when its pallet leaves the page. The next decision's dialog names that
+  pallet as left out, unless it has been ticked again.
 - A release of many hundreds of thousands of holds is refused as too large, and has to be made in parts.
 - Releasing, scrapping, taking back and voiding each need a reason.
 - A failure stays on the board while it holds a pallet, or its pasta is still to reach packing.

@@ -276,13 +276,17 @@ test "the Ship dialog names a pallet that was ticked before a search" with test_
     plant = open_factory()
     _ = (plant.log_pallet("X-1", "03:00", "04:00"), plant.log_pallet("X-2", "04:00", "05:00"))
     tab = plant.olga.open_tab("/pallets")
-    (first, second) = each(("X-1", "X-2"), ("", "X-"))
+    (first, second, fate) = each(
+      ("X-1", "X-2", "has left this list since it was ticked"),
+      ("", "X-", "lost its tick when this list changed"),
+    )
+
     search(tab, first)
     tick(tab, ["X-1"])
     search(tab, second)
     tick(tab, ["X-2"])
     tab.click(css(".selection button"))
-    expect tab.has_text(css("dialog"), "X-1")
+    expect tab.texts(css("dialog .alert"))[0] == "Left out: X-1 {fate}."
   })
 }
 

@@ -27,7 +27,7 @@ fn change_list(tab: BrowserTab, edit rng: random.Rng) {
   match rng.below(7) {
     0 | 1 if has_search => tab.type("Label or product", ["", "P-", "P-1", "P-3"][rng.below(4)])
     2 if has_search => {
-      tab.click("Filter by Line")
+      tab.click(css("button[aria-label^='Filter by Line']"))
       tab.click(css("label", text: ["Short goods", "Long goods"][rng.below(2)]))
       tab.press("escape")
     }

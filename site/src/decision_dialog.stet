@@ -27,14 +27,24 @@ pub table Decision.suits(self, status: Status) -> Bool {
   _          | _                      => false
 }
 
-// `left_out` are the chosen pallets that the decision doesn't suit, and `dropped` are the labels of
-// those that left the list after they were ticked. A release starts with the holds of the failures
-// in `focus` ticked, or with all of them if that's none.
+// A pallet that lost its tick, though the person didn't untick it.
+pub data LostTick { label: Text, is_listed: Bool }
+
+fn LostTick.describe(self) -> Text {
+  if @is_listed {
+    "{@label} lost its tick when this list changed"
+  } else {
+    "{@label} has left this list since it was ticked"
+  }
+}
+
+// `left_out` are the chosen pallets that the decision doesn't suit. A release starts with the holds
+// of the failures in `focus` ticked, or with all of them if that's none.
 pub data Proposal {
   decision: Decision,
   pallets: List<ShownPallet>,
   left_out: List<ShownPallet>,
-  dropped: List<Text>,
+  dropped: List<LostTick>,
   focus: List<Int>?,
 }
 
@@ -112,7 +122,7 @@ view ChosenPallets(pallets: List<ShownPallet>) {
 
 view Cautions(proposal: Proposal) {
   live reasons = proposal.left_out.map(pallet => "{pallet.label} {pallet.standing.status.phrase}")
-    + proposal.dropped.map(label => "{label} has left this list since it was ticked")
+    + proposal.dropped.map(it => it.describe())
   live unchecked = proposal.pallets.filter(it => it.standing.is_unchecked).map(it => it.label)
   live clear = proposal.pallets.filter(it => it.standing.status is :clear).map(it => it.label)
 

@@ -115,12 +115,7 @@ view AffectedPallets(report: Report, may: List<Action>) {
   <div class="row table-heading">
     <h2>"Affected pallets"</h2>
     if not report.pallets.is_empty() {
-      <SelectionBar
-        chosen={@table.selected_rows()}
-        may={may}
-        focus={@failures}
-        on.done={@table.clear_selection()}
-      />
+      <SelectionBar table={@table} may={may} focus={@failures}/>
     }
   </div>
   <data_table.Table table={@table} label="Affected pallets" empty={@empty} cell={PalletCell}/>

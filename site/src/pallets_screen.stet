@@ -53,25 +53,6 @@ view PalletsScreen(
     on.query: (@search, @filter, @sort, @page, @page_size) = value.parts(),
   )
 
-  // The table forgets a tick when its row leaves the page, as when a hold takes a pallet off the
-  // Clear tab. The next decision names those pallets, unless the person has started afresh.
-  var ticked: List<Text> = []
-  var dropped: List<Text> = []
-
-  task notice_dropped_ticks {
-    restart on @table.selected
-
-    gone = @ticked.filter(label => not @found.rows.any(pallet => pallet.label == label))
-    @ticked = @table.selected.keys()
-    if @ticked.is_empty() and gone.is_empty() { @dropped = [] }
-    @dropped = (@dropped + gone).filter(label => not @ticked.has(label))
-  }
-
-  fn start_afresh() {
-    (@ticked, @dropped) = ([], [])
-    @table.clear_selection()
-  }
-
   <title>"Pallets"</title>
   <h1>"Pallets"</h1>
   <StatusTabs
@@ -80,19 +61,13 @@ view PalletsScreen(
     on.select={
       @status = value
       @page = 1
-      start_afresh()
     }
   />
   <tabs.Panel id="statuses" class="stack">
     <div class="row">
       <data_table.Search table={@table} label="Label or product"/>
       <data_table.Filter table={@table} field="line"/>
-      <SelectionBar
-        chosen={@table.selected_rows()}
-        may={@me.may}
-        dropped={@dropped}
-        on.done={start_afresh()}
-      />
+      <SelectionBar table={@table} may={@me.may}/>
     </div>
     <data_table.Table
       table={@table}

@@ -4,7 +4,7 @@ import server/backend { Tx, User }
 import /share/moisture { Moisture }
 import ./access
 import ./danger { holds_are_complete, holds_only_threatened, releases_last_rightly }
-import ./entered_times { is_minute_of }
+import ./entered_times { is_minute_of, is_recent_or_confirmed }
 import ./holds
 import ./readings { Reading }
 import ./record_rules { is_on_record }
@@ -23,6 +23,7 @@ export mutation log(
   moisture: Moisture,
   sampled_at: Moment?,
   note: Note,
+  confirmed: List<Moment> = [],
 ) -> LoggedCheck {
   claim if succeeds and holds_are_complete(old db) { holds_are_complete(db) }
   claim if succeeds { holds_only_threatened(old db, db) }
@@ -36,13 +37,14 @@ export mutation log(
       and saved.moisture == moisture
       and saved.voided is none
       and is_minute_of(saved.sampled_at, sampled_at else (old tx).now)
+      and is_recent_or_confirmed(old tx, saved.sampled_at, confirmed)
   }
 
   access.permit(tx, :log_checks)
   line = access.line(db, line_id)
   row = Check {
     line: line_id,
-    sampled_at: entered_times.accept(tx, sampled_at, "sampled_at"),
+    sampled_at: entered_times.accept(tx, sampled_at, "sampled_at", confirmed),
     moisture,
     note,
     limits: line.limits,

@@ -37,7 +37,8 @@ test "only quality staff can log a check that's over 14 days old, and an admin l
   play(() => {
     plant = open_factory()
     _ = plant.olga.send(Server.checks.log(1, good, at("10:00") - 24h * 14, ""))
-    old_check = Server.checks.log(1, good, at("08:00") - 24h * 14, "")
+    long_ago = at("08:00") - 24h * 14
+    old_check = Server.checks.log(1, good, long_ago, "", [long_ago])
     expect plant.olga.send(old_check) fails e and e.message.contains("over 14 days ago")
     _ = plant.quinn.send(old_check)
     expect signed_in("admin").send(Server.checks.log(1, good, none, "")) fails e

@@ -3,7 +3,7 @@ import calls { Edit }
 import server/backend { Tx }
 import ./access
 import ./danger { holds_are_complete, holds_only_threatened, releases_last_rightly }
-import ./entered_times { is_minute_of }
+import ./entered_times { is_minute_of, is_recent_or_confirmed }
 import ./history
 import ./holds
 import ./pallets
@@ -32,6 +32,7 @@ export mutation correct_pallet(
   edit tx: Tx,
   label: Text,
   change: Edit<Details>,
+  confirmed: List<Moment> = [],
 ) -> Details {
   claim if succeeds and holds_are_complete(old db) { holds_are_complete(db) }
   claim if succeeds { holds_only_threatened(old db, db) }
@@ -49,6 +50,14 @@ export mutation correct_pallet(
     }
   }
 
+  // An old time that's left as it was needs no confirming.
+  claim if succeeds {
+    (old db).pallets.row(label)?.packing is some(earlier)
+      and db.pallets.row(label)?.packing is some(saved)
+      and (saved.began == earlier.began or is_recent_or_confirmed(old tx, saved.began, confirmed))
+      and (saved.ended == earlier.ended or is_recent_or_confirmed(old tx, saved.ended, confirmed))
+  }
+
   access.permit(tx, :correct_pallets)
   var pallet = access.pallet(db, label)
   was = copy pallet.packing
@@ -60,12 +69,12 @@ export mutation correct_pallet(
     if typed.began == was.began {
       was.began
     } else {
-      entered_times.accept(tx, typed.began, "began")
+      entered_times.accept(tx, typed.began, "began", confirmed)
     },
     if typed.ended == was.ended {
       was.ended
     } else {
-      entered_times.accept(tx, typed.ended, "ended")
+      entered_times.accept(tx, typed.ended, "ended", confirmed)
     },
   )
 

@@ -2,26 +2,35 @@
 // likely slips are refused.
 import calls
 import server/backend { Tx }
+import /share/old_times { is_old }
 import ./access
 import ./roles
 
-const oldest_for_operators = 24h * 14
-
-// Returns the time to the minute. One that's left blank is now, by the server's clock.
-pub fn accept(tx: Tx, entered: Moment?, field: Str) -> Moment {
+// Returns the time to the minute. One that's left blank is now, by the server's clock. `confirmed`
+// has the old times that the person was shown in full, and said were right.
+pub fn accept(tx: Tx, entered: Moment?, field: Str, confirmed: [Moment] = []) -> Moment {
   claim if succeeds {
     result <= tx.now and is_minute_of(result, entered else tx.now)
   }
 
-  claim if succeeds and roles.with_rank(tx.role) is not :quality { tx.now - result <= 24h * 14 }
+  claim if succeeds { is_recent_or_confirmed(tx, result, confirmed) }
 
   at = (entered else tx.now).round_down(1m)
   if at > tx.now {
     fail calls.invalid("That time hasn't come yet.", field: field)
   }
 
-  if tx.now - at > oldest_for_operators { access.permit(tx, :log_old_times) }
+  if not is_old(at, tx.now) { return at }
+  access.permit(tx, :log_old_times)
+  if not confirmed.has(at) {
+    fail calls.invalid("That's over 14 days ago. Check the date, and save again.", field: field)
+  }
+
   at
+}
+
+pub spec fn is_recent_or_confirmed(tx: Tx, saved: Moment, confirmed: [Moment]) -> Bool {
+  tx.now - saved <= 24h * 14 or (roles.with_rank(tx.role) is :quality and confirmed.has(saved))
 }
 
 pub spec fn is_minute_of(saved: Moment, meant: Moment) -> Bool {

@@ -177,7 +177,8 @@ test "whether a pallet is outside this period doesn't depend on its other holds"
 test "a failure that's logged in the wrong year doesn't pass for today's" {
   play(() => {
     plant = factory_with_failure()
-    _ = plant.quinn.send(Server.checks.log(1, wet, at("04:30") - 24h * 365, ""))
+    last_year = at("04:30") - 24h * 365
+    _ = plant.quinn.send(Server.checks.log(1, wet, last_year, "", [last_year]))
     expect working(plant.quinn.open_tab("/failures/4"))[1..3]
       == ["13.10% at Mar 1, 2026, 4:30 AM", "12.00% at Mar 1, 2:00 AM"]
   })

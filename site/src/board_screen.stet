@@ -123,7 +123,7 @@ view LineHeader(line: LineState, may: List<Action>) {
     </div>
   </header>
   match @logging {
-    some(:check) => <CheckDialog line={line} on.close={@logging = none}/>
+    some(:check) => <CheckDialog line={line} may={may} on.close={@logging = none}/>
     some(:pallet) => <PalletDialog line={line} on.close={@logging = none}/>
     none => {}
   }

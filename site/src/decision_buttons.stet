@@ -83,6 +83,12 @@ pub view SelectionBar(
         "Tick pallets to release or scrap them."
       }
     </span>
-    <DecisionButtons chosen={@chosen} may={may} focus={focus} dropped={@dropped.map(label => LostTick { label, is_listed: @listed.has(label) })} on.done={start_afresh()}/>
+    <DecisionButtons
+      chosen={@chosen}
+      may={may}
+      focus={focus}
+      dropped={@dropped.map(label => LostTick { label, is_listed: @listed.has(label) })}
+      on.done={start_afresh()}
+    />
   </div>
 }

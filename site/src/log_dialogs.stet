@@ -2,24 +2,28 @@
 import widgets/dialog
 import widgets/toasts
 import /share/moisture { Moisture }
+import ../../src/access { Action }
 import ../../src/board { LineState }
 import ../../src/checks { LoggedCheck }
 import ../../src/pallets { LoggedPallet }
+import ../../src/rows/stamp { Note }
 import ./layout { Field }
+import ./old_time_question
 
-pub view CheckDialog(line: LineState, on.close) {
+pub view CheckDialog(line: LineState, may: List<Action>, on.close) {
   var reading: Moisture? = none
   live limits = line.setup.limits
   live will_fail = @reading is some(moisture) and not @limits.allow(moisture)
 
+  fn save(moisture: Moisture, sampled_at: Moment?, note: Note) {
+    typed: List<Moment> = if sampled_at is some(at) { [at] } else { [] }
+    confirmed = await old_time_question.ask(typed, line.timeline.now, may) else return
+    announce_check(await Server.checks.log(line.id, moisture, sampled_at, note, confirmed))
+    await on.close()
+  }
+
   <dialog.Dialog aria-label="Log a check" on.close={on.close()}>
-    <form
-      key={line.id}
-      on.submit={
-        announce_check(await Server.checks.log(line.id, form))
-        on.close()
-      }
-    >
+    <form key={line.id} on.submit={await save(form)}>
       <h2>"Moisture check on {line.setup.name}"</h2>
       <Field
         label="Moisture (%)"

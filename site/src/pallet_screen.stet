@@ -1,6 +1,9 @@
 // One pallet: where it stands, what was checked, and everything that has happened to it.
+import calls { Edit }
 import editing { Draft }
+import form_state
 import widgets/dialog
+import ../../src/access { Action }
 import ../../src/account
 import ../../src/corrections { Details }
 import ../../src/lines { ListedLine }
@@ -8,6 +11,7 @@ import ../../src/pallet_record { Entry }
 import ../../src/stock { ShownPallet }
 import ./decision_buttons { DecisionButtons }
 import ./layout { Field, Shell }
+import ./old_time_question
 import ./pallet_table { StatusBadge }
 import ./timeline_chart { Legend, TimelineChart }
 import ./times
@@ -55,6 +59,8 @@ view PalletScreen(label: Text) at "/pallets/{label}" in Shell {
       label={@pallet.label}
       details={@record.details}
       all_lines={@all_lines}
+      now={@record.timeline.now}
+      may={@me.may}
       on.close={@is_correcting = false}
     />
   }
@@ -102,18 +108,29 @@ view HistoryItem(entry: Entry, all_lines: List<ListedLine>) {
   </li>
 }
 
-view CorrectionDialog(label: Text, details: Details, all_lines: List<ListedLine>, on.close) {
+view CorrectionDialog(
+  label: Text,
+  details: Details,
+  all_lines: List<ListedLine>,
+  now: Moment,
+  may: List<Action>,
+  on.close,
+) {
   var draft = Draft.of(details)
 
+  fn save(change: Edit<Details>) {
+    typed = form_state.typed(change)
+    changed = [(details.began, typed.began), (details.ended, typed.ended)]
+      .filter(((was, at)) => at != was)
+      .map(((_, at)) => at)
+
+    confirmed = await old_time_question.ask(changed, now, may) else return
+    await Server.corrections.correct_pallet(label, change, confirmed)
+    await on.close()
+  }
+
   <dialog.Dialog aria-label="Correct {label}" on.close={on.close()}>
-    <form
-      edits={edit @draft}
-      key={label}
-      on.submit={
-        await Server.corrections.correct_pallet(label, form)
-        on.close()
-      }
-    >
+    <form edits={edit @draft} key={label} on.submit={await save(form)}>
       <hgroup>
         <h2>"Correct {label}"</h2>
         <p>"A correction can put a hold on this pallet, but never lifts one."</p>

@@ -4,6 +4,8 @@
 //
 // Nothing here sets a password or an address, since whoever can do that can sign in as anyone, and
 // read what's private to them. People choose their own passwords, by a link that's mailed to them.
+import calls
+import unicode
 import server/backend { After, Staff, Tx }
 import server/members
 import server/password_reset
@@ -64,8 +66,20 @@ Invitation is backend.Change {
     if @role is not :operator { roles.check_at_least(staff.role, :admin) }
     member = password_reset.invite(edit tx, @email, members.as_staff(staff), database)
     members.set_role(edit tx, member.id, @role.rank(), members.as_staff(staff), database)
+    if is_anothers_name(db, member.id, @name) {
+      fail calls.invalid("Another account has that name.", field: "name")
+    }
+
     db.names.put(member.id, @name)
   }
+}
+
+// The history shows only names, so each has to mean one person. An account may keep the name that
+// it has, even if it has shared that since before this was a rule.
+fn is_anothers_name(db: State, id: Str, name: Str) -> Bool {
+  key = unicode.name_key(name)
+  db.names.get(id).map(own => unicode.name_key(own)) != key
+    and db.names.all().values().any(other => unicode.name_key(other) == key)
 }
 
 // Removes someone who hasn't accepted, which ends their link and frees their address.

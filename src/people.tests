@@ -1,4 +1,5 @@
-import test_tabs { open_tab }
+import tasks
+import test_tabs { open_tab, wait }
 import server/scenarios { TestClient, anonymous, checkpoint }
 import ./account { mailed_code, signed_in }
 import ./main { play }
@@ -9,14 +10,14 @@ import ./roles { Role }
 // Returns someone whom the admin has invited, and their account's id.
 pub fn invited(name: Str, role: Role = :operator) -> (TestClient, Text) {
   (admin, since) = (signed_in("admin"), checkpoint())
-  admin.send(Server.people.invite(name, "{name}@example.com", role))
+  admin.send(Server.people.invite(name, "{name.lower_ascii()}@example.com", role))
   anonymous().send(Server.reset.set_password(mailed_code(name, since), "a-password"))
-  (signed_in(name), id_of(admin, name))
+  (signed_in(name.lower_ascii()), id_of(admin, name))
 }
 
 fn id_of(staff: TestClient, name: Str) -> Text {
   everyone = staff.send(Server.people.list())
-  copy (everyone.first_where(it => it.email == "{name}@example.com") else panic("not listed")).id
+  copy (everyone.first_where(it => it.name == name) else panic("not listed")).id
 }
 
 test "an admin invites someone as staff, demotes them, and disables them"
@@ -53,8 +54,79 @@ test "staff can't give a role, or change their equals or an admin" with scenario
 test "an admin can disable another, even the first, but not themselves" with scenarios {
   play(() => {
     ((ann, ann_id), first) = (invited("ann", :admin), signed_in("admin"))
-    ann.send(Server.people.set_disabled(id_of(ann, "admin"), true))
+    ann.send(Server.people.set_disabled(id_of(ann, "Admin"), true))
     expect first.send(Server.people.list()) fails e and e.kind is :signed_out
     expect ann.send(Server.people.set_disabled(ann_id, true)) fails e and e.kind is :forbidden
+  })
+}
+
+// ## A name means one person
+
+fn names(staff: TestClient) -> List<Text> {
+  staff.send(Server.people.list()).map(it => it.name).sorted()
+}
+
+test "nobody is invited under another account's name, and no mail is sent"
+    with scenarios, test_tabs {
+  play(() => {
+    (admin, (quinn, _)) = (signed_in("admin"), invited("quinn", :quality))
+    match each("active", "disabled", "invited") {
+      "active" => _ = invited("Olga")
+      "disabled" => admin.send(Server.people.set_disabled(invited("Olga").1, true))
+      else => admin.send(Server.people.invite("Olga", "olga@example.com", :operator))
+    }
+
+    wait(1m)
+    since = checkpoint()
+    for (staff, name) in [(copy quinn, "olga"), (copy admin, " OLGA ")] {
+      tab = staff.open_tab("/people")
+      tab.type("Their name", name)
+      tab.type("Their email", "other@example.com")
+      tab.click("Invite")
+      expect tab.is_visible("Another account has that name.")
+    }
+
+    wait(1m)
+    expect names(admin) == ["Admin", "Olga", "quinn"] and since.outgoing_calls("MAIL").is_empty()
+  })
+}
+
+test "an invitation is sent again under its own name or a free one, but not another's"
+    with scenarios {
+  play(() => {
+    (_, (quinn, _)) = (invited("Olga"), invited("quinn", :quality))
+    var code = ""
+    for name in [UserName("Olga B"), UserName("Olga B"), UserName("Olga C")] {
+      since = checkpoint()
+      quinn.send(Server.people.invite(name, "second@example.com", :operator))
+      code = mailed_code("second", since)
+    }
+
+    expect quinn.send(Server.people.invite("olga", "second@example.com", :operator)) fails e
+      and e.message == "Another account has that name."
+    anonymous().send(Server.reset.set_password(code, "a-password"))  // The last link still works.
+    expect names(quinn) == ["Admin", "Olga", "Olga C", "quinn"]
+  })
+}
+
+test "accounts that already share a name may each keep it" {
+  var db = State {}
+  db.names.put("first", "Zoë")
+  db.names.put("second", "zoë")
+  expect not is_anothers_name(db, each("first", "second"), "Zoë")
+  expect is_anothers_name(db, "third", "ZOË") and not is_anothers_name(db, "third", "Zoe")
+}
+
+test "of two invitations under one name at the same time, just one is saved" with scenarios {
+  play(() => {
+    simulate(only: [], () => {
+      admin = signed_in("admin")
+      replies = tasks.map_index(2, i => {
+        admin.post_call(Server.people.invite("Olga", "olga{i}@example.com", :operator))
+      })
+
+      expect replies.count(reply => reply.status() == 200) == 1
+      expect names(admin) == ["Admin", "Olga"]
+    })
   })
 }

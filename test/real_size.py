@@ -3,50 +3,20 @@
 
 It checks the counts at each stage, and prints the slowest call of each kind.
 """
-import http.client
-import json
-import os
 import re
-import subprocess
 import time
-import uuid
 from concurrent.futures import ThreadPoolExecutor
 from contextlib import contextmanager
 from datetime import datetime, timedelta, timezone
 
-PORT = int(os.environ["PORT"])
-PASSWORD = "a-long-password"
+from serving import PASSWORD, call, is_up, running_server, sign_in, slowest, wait_for
+
 DAYS = 12
 START = datetime.now(timezone.utc).replace(second=0, microsecond=0) - timedelta(days=DAYS, hours=1)
-LARGEST_REPLY = 4_000_000  # Every open screen fetches its replies again after each change.
-slowest = {}
 
 
 def minute(number):
     return (START + timedelta(minutes=number)).isoformat()
-
-
-def post(cookie, name, arguments):
-    connection = http.client.HTTPConnection("127.0.0.1", PORT, timeout=60)
-    headers = {
-        "content-type": "application/json",
-        "origin": f"http://127.0.0.1:{PORT}",
-        "idempotency-key": str(uuid.uuid4()),
-        "cookie": cookie,
-    }
-    began = time.monotonic()
-    connection.request("POST", f"/_calls/{name}", json.dumps(arguments), headers)
-    reply = connection.getresponse()
-    body = reply.read()
-    connection.close()
-    slowest[name] = max(slowest.get(name, 0), time.monotonic() - began)
-    assert reply.status < 300, (name, reply.status, body[:300])
-    assert len(body) < LARGEST_REPLY, f"{name} sent {len(body)} bytes"
-    return reply, body
-
-
-def call(cookie, name, /, **arguments):
-    return json.loads(post(cookie, name, arguments)[1] or "null")
 
 
 @contextmanager
@@ -56,27 +26,6 @@ def promptly(what):
     yield
     seconds = time.monotonic() - began
     assert seconds < 4, f"{what} took {seconds:.1f} s"
-
-
-def wait_for(find):
-    for _ in range(300):
-        if found := find():
-            return found
-        time.sleep(0.1)
-    raise TimeoutError(open("server.log").read()[-2000:])
-
-
-def is_up():
-    try:
-        http.client.HTTPConnection("127.0.0.1", PORT).connect()
-        return True
-    except OSError:
-        return False
-
-
-def sign_in(name):
-    reply, _ = post("", "account/sign_in", {"email": f"{name}@example.com", "password": PASSWORD})
-    return "; ".join(cookie.split(";")[0] for cookie in reply.headers.get_all("set-cookie"))
 
 
 def invite(admin, name, role):
@@ -162,6 +111,13 @@ def decide_after_days(quality, number):
     call(quality, "decisions/scrap", seen=seen[25:], reason="Too wet")
     assert on_hold(quality) == 0
 
+    # A mistaken pass takes the released pallets out of the periods of the 900 failures after it.
+    # Voiding it brings them back inside, so each of those holds them again.
+    passed = log_check(quality, 3, DAYS * 24 * 60 - 4502, "1.20")
+    with promptly("voiding a pass that holds released pallets again"):
+        assert call(quality, "corrections/void_check", number=passed["number"], reason="Wrong") == 25 * 900
+    assert on_hold(quality) == 25
+
 
 def play():
     admin = sign_in("admin")
@@ -189,14 +145,10 @@ def play():
     decide_after_days(quality, fail_for_days(operator, quality))
 
 
-settings = {"ADMIN_EMAIL": "admin@example.com", "ADMIN_PASSWORD": PASSWORD, "SMTP": "log"}
-with open("server.log", "w") as log:
-    server = subprocess.Popen([os.environ["PROGRAM"]], env=os.environ | settings, stdout=log, stderr=log)
 try:
-    wait_for(is_up)
-    play()
+    with running_server():
+        wait_for(is_up)
+        play()
 finally:
-    server.terminate()
-    server.wait()
     for name, seconds in sorted(slowest.items()):
         print(f"{name}: {seconds * 1000:.0f} ms")

@@ -25,6 +25,26 @@ pub fn Period.overlaps(self, began: Moment, ended: Moment) -> Bool {
 
 // Whether some of a pallet's packing is inside this period, and isn't inside the other.
 pub fn Period.overlaps_beyond(self, other: Period, began: Moment, ended: Moment) -> Bool {
+  claim result == any moment: Moment {
+    began <= moment < ended and @has_instant(moment) and not other.has_instant(moment)
+  }
+
   (first, last) = (max(began, @from else began), min(ended, @until else ended))
-  first < last and (first < (other.from else first) or (other.until else last) < last)
+  starts_earlier = first < (other.from else first)
+  ends_later = (other.until else last) < last
+
+  // If there's such an instant, it's the first or the last one.
+  prove if first < last {
+    @has_instant(first)
+      and @has_instant(last - 1us)
+      and (not starts_earlier or not other.has_instant(first))
+      and (not ends_later or not other.has_instant(last - 1us))
+  }
+
+  first < last and (starts_earlier or ends_later)
+}
+
+// Whether it has the instant that begins at this moment.
+pub spec fn Period.has_instant(self, moment: Moment) -> Bool {
+  (@from is not some(from) or from <= moment) and (@until is not some(until) or moment < until)
 }

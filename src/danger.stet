@@ -85,8 +85,22 @@ pub spec fn is_inside(checks: Checks, failure: Check, packing: Packing, packed: 
     and not is_spared(checks, failure, packed, packed + 1us)
 }
 
-// The pallet was released from that failure, and has pasta at risk that it didn't have by the
-// earlier checks, when its packing was `was`.
+// The failure puts some of the pallet's pasta at risk that it didn't by the earlier checks, when
+// the pallet's packing was `was`.
+pub spec fn has_more_inside(
+  earlier: Checks,
+  was: Packing,
+  checks: Checks,
+  failure: Check,
+  packing: Packing,
+) -> Bool {
+  opaque
+  any packed: Moment {
+    is_inside(checks, failure, packing, packed) and not is_inside(earlier, failure, was, packed)
+  }
+}
+
+// The pallet was released from the failure that has this number, and now has more inside.
 pub spec fn outgrows(
   earlier: Checks,
   was: Packing,
@@ -96,20 +110,8 @@ pub spec fn outgrows(
 ) -> Bool {
   pallet.place is not :scrapped
     and pallet.holds.get(number) == :released
-    and has_more_inside(earlier, was, checks, number, pallet.packing)
-}
-
-pub spec fn has_more_inside(
-  earlier: Checks,
-  was: Packing,
-  checks: Checks,
-  number: CheckNumber,
-  packing: Packing,
-) -> Bool {
-  opaque
-  checks.row(number) is some(failure) and any packed: Moment {
-    is_inside(checks, failure, packing, packed) and not is_inside(earlier, failure, was, packed)
-  }
+    and checks.row(number) is some(failure)
+    and has_more_inside(earlier, was, checks, failure, pallet.packing)
 }
 
 // A check has passed on the pallet's last pasta, or on some that came after it, whether by its own
@@ -186,7 +188,8 @@ pub spec fn releases_last_rightly(before: State, after: State) -> Bool {
         and after.pallets.row(label) is some(now)
         and was.holds.get(number) == :released {
       is_held_again = now.place is not :scrapped
-        and has_more_inside(before.checks, was.packing, after.checks, number, now.packing)
+        and after.checks.row(number) is some(failure)
+        and has_more_inside(before.checks, was.packing, after.checks, failure, now.packing)
       now.holds.get(number) == if is_held_again { Hold.open } else { Hold.released }
     }
   }

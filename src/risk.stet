@@ -2,13 +2,15 @@
 import /share/bounds { longest_packing, longest_travel }
 import /share/period { Period }
 import ./danger {
-  endangers, escapes, has_pass_between, is_beside, is_covered, is_due, is_failure_on, outgrows,
-  puts_at_risk,
+  endangers, escapes, has_more_inside, has_pass_between, is_beside, is_covered, is_due,
+  is_failure_on, is_inside, outgrows, puts_at_risk,
 }
 import ./rows/check_row { Check, CheckNumber }
 import ./rows/line_row { LineId }
 import ./rows/pallet_row { Label, Packing, Pallet }
-import ./searches { failures_between, first_pass_after, last_pass_before, pallets_ended_between }
+import ./searches {
+  failures_between, first_pass_after, last_pass_before, pallets_ended_between, travel_times_at,
+}
 import ./state { State }
 
 // The two ends of the range of a Moment.
@@ -37,12 +39,28 @@ pub fn packed_period(db: State, failure: Check) -> Period {
     }
   }
 
-  Period {
-    from: last_pass_before(db, failure.line, failure.sampled_at)
-      .map(((_, pass)) => pass.sampled_at + min(pass.travel(), failure.travel())),
-    until: first_pass_after(db, failure.line, failure.sampled_at)
-      .map(((_, pass)) => pass.sampled_at + max(pass.travel(), failure.travel())),
+  claim every packing: Packing, packed: Moment {
+    is_inside(db.checks, failure, packing, packed)
+      == (is_failure_on(failure, packing.line)
+        and packing.began <= packed < packing.ended
+        and result.has_instant(packed))
   }
+
+  sampled = sampled_period(db, failure)
+  Period {
+    from: sampled.from.map(at => earliest_arrival(db, failure.line, at, failure.travel())),
+    until: sampled.until.map(at => latest_arrival(db, failure.line, at, failure.travel())),
+  }
+}
+
+// When the pasta that passed at this minute reaches the packer, by this travel time or by that of
+// any pass in the minute.
+fn earliest_arrival(db: State, line: LineId, at: Moment, travel: Duration) -> Moment {
+  at + min(travel, travel_times_at(db, line, at).min() else travel)
+}
+
+fn latest_arrival(db: State, line: LineId, at: Moment, travel: Duration) -> Moment {
+  at + max(travel, travel_times_at(db, line, at).max() else travel)
 }
 
 // Whether the pallet would be outside the period of a failure that's sampled after every pass.
@@ -51,7 +69,7 @@ pub fn is_checked(db: State, packing: Packing) -> Bool {
 
   (_, latest) = last_pass_before(db, packing.line, last_moment) else return false
   line_travel = 1m * db.line_of(packing.line).travel_minutes
-  packing.ended <= latest.sampled_at + min(latest.travel(), line_travel)
+  packing.ended <= earliest_arrival(db, packing.line, latest.sampled_at, line_travel)
 }
 
 pub fn is_at_risk(db: State, failure: Check, packing: Packing) -> Bool {
@@ -171,10 +189,20 @@ pub fn missing_holds_on(db: State, label: Str, pallet: Pallet, was: Packing) -> 
 
 // Whether a correction brings any minute of a pallet inside a period of the line that it's now on.
 fn moves_more_inside(db: State, failure: Check, was: Packing, now: Packing) -> Bool {
+  claim if is_failure_on(failure, now.line) {
+    result == has_more_inside(db.checks, was, db.checks, failure, now)
+  }
+
   if was == now { return false }  // This spares a decision a search for each release.
-  if was.line != now.line { return is_at_risk(db, failure, now) }
-  packed_period(db, failure)
-    .overlaps_beyond(Period { from: was.began, until: was.ended }, now.began, now.ended)
+
+  // A pallet that was on another line had no time on this one.
+  earlier = if was.line == now.line {
+    Period { from: was.began, until: was.ended }
+  } else {
+    Period { from: now.began, until: now.began }
+  }
+
+  packed_period(db, failure).overlaps_beyond(earlier, now.began, now.ended)
 }
 
 // A check can have a period of its own, or bound those of the failures beside it. `before` has the
@@ -214,7 +242,26 @@ pub fn missing_holds_near(before: State, db: State, changed: Check) -> List<Miss
       (searched, pallets) = (period, pallets_in(db, changed.line, period))
     }
 
-    missing.append(lacking_hold(pallets, failure, packed_period(before, row), period))
+    earlier = packed_period(before, row)
+    prove every packing: Packing {
+      if packing.line == changed.line {
+        period.overlaps_beyond(earlier, packing.began, packing.ended)
+          == has_more_inside(before.checks, packing, db.checks, row, packing)
+      }
+    }
+
+    prove every label: Label {
+      if is_due(before.checks, db, label, failure) { pallets.any(it => it.0 == label) }
+    }
+
+    lacking = lacking_hold(pallets, failure, earlier, period)
+    prove every label: Label {
+      if is_due(before.checks, db, label, failure) {
+        lacking.any(hold => hold.label == label and hold.failure == failure)
+      }
+    }
+
+    missing.append(lacking)
   }
 
   missing

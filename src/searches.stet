@@ -1,13 +1,11 @@
 // Finds rows by their indexes. The claims say what's found in terms of the rows alone, so no other
 // proof has to know about an index.
-import /share/bounds { longest_travel_minutes }
 import ./danger { is_failure_on, is_pass_on }
 import ./rows/check_row { Check, CheckNumber }
 import ./rows/line_row { LineId }
 import ./rows/pallet_row { Label, Pallet }
 import ./state { State }
 
-// Of passes in the same minute, this gives the one with the shortest travel time.
 pub fn last_pass_before(db: State, line: LineId, at: Moment) -> (CheckNumber, Check)? {
   claim if result is some((number, pass)) {
     db.checks.row(number) == pass and is_pass_on(pass, line) and pass.sampled_at < at
@@ -15,9 +13,7 @@ pub fn last_pass_before(db: State, line: LineId, at: Moment) -> (CheckNumber, Ch
 
   claim every number: CheckNumber {
     if db.checks.row(number) is some(pass) and is_pass_on(pass, line) and pass.sampled_at < at {
-      result is some((_, last))
-        and pass.sampled_at <= last.sampled_at
-        and (pass.sampled_at < last.sampled_at or last.travel_minutes <= pass.travel_minutes)
+      result is some((_, last)) and pass.sampled_at <= last.sampled_at
     }
   }
 
@@ -28,7 +24,6 @@ pub fn last_pass_before(db: State, line: LineId, at: Moment) -> (CheckNumber, Ch
   none
 }
 
-// Of passes in the same minute, this gives the one with the longest travel time.
 pub fn first_pass_after(db: State, line: LineId, at: Moment) -> (CheckNumber, Check)? {
   claim if result is some((number, pass)) {
     db.checks.row(number) == pass and is_pass_on(pass, line) and at < pass.sampled_at
@@ -36,14 +31,32 @@ pub fn first_pass_after(db: State, line: LineId, at: Moment) -> (CheckNumber, Ch
 
   claim every number: CheckNumber {
     if db.checks.row(number) is some(pass) and is_pass_on(pass, line) and at < pass.sampled_at {
-      result is some((_, first))
-        and first.sampled_at <= pass.sampled_at
-        and (first.sampled_at < pass.sampled_at or pass.travel_minutes <= first.travel_minutes)
+      result is some((_, first)) and first.sampled_at <= pass.sampled_at
     }
   }
 
   if next_in_index(db, line, at).first() is some(found) and found.1.line == line { return found }
   none
+}
+
+// The travel times of all the line's passes in one minute.
+pub fn travel_times_at(db: State, line: LineId, at: Moment) -> List<Duration> {
+  claim every number: CheckNumber {
+    if db.checks.row(number) is some(pass) and is_pass_on(pass, line) and pass.sampled_at == at {
+      result.has(pass.travel())
+    }
+  }
+
+  claim every travel in result {
+    any number: CheckNumber {
+      db.checks.row(number) is some(pass)
+        and is_pass_on(pass, line)
+        and pass.sampled_at == at
+        and pass.travel() == travel
+    }
+  }
+
+  db.checks.all_with_key(it => it.passes, (line, at)).to_list().map(((_, pass)) => pass.travel())
 }
 
 pub fn failures_between(
@@ -112,15 +125,6 @@ fn previous_in_index(db: State, line: LineId, at: Moment) -> List<(CheckNumber, 
 
   claim every number: CheckNumber {
     if db.checks.row(number) is some(row) and is_pass_on(row, line) and row.sampled_at < at {
-      result.size == 0
-        or result[0].1.line != line
-        or result[0].1.sampled_at != row.sampled_at
-        or result[0].1.travel_minutes <= row.travel_minutes
-    }
-  }
-
-  claim every number: CheckNumber {
-    if db.checks.row(number) is some(row) and is_pass_on(row, line) and row.sampled_at < at {
       result.size > 0
     }
   }
@@ -129,8 +133,7 @@ fn previous_in_index(db: State, line: LineId, at: Moment) -> List<(CheckNumber, 
   claim every (_, row) in result { row.line != line or row.sampled_at < at }
   claim every (number, row) in result { db.checks.row(number) == row and row.verdict() is :passed }
 
-  first_key = (line, at, -longest_travel_minutes)
-  db.checks.all_by(it => it.passes).before(first_key).reversed().limit(1).to_list()
+  db.checks.all_by(it => it.passes).before((line, at)).reversed().limit(1).to_list()
 }
 
 fn next_in_index(db: State, line: LineId, at: Moment) -> List<(CheckNumber, Check)> {
@@ -148,15 +151,6 @@ fn next_in_index(db: State, line: LineId, at: Moment) -> List<(CheckNumber, Chec
 
   claim every number: CheckNumber {
     if db.checks.row(number) is some(row) and is_pass_on(row, line) and at < row.sampled_at {
-      result.size == 0
-        or result[0].1.line != line
-        or result[0].1.sampled_at != row.sampled_at
-        or result[0].1.travel_minutes >= row.travel_minutes
-    }
-  }
-
-  claim every number: CheckNumber {
-    if db.checks.row(number) is some(row) and is_pass_on(row, line) and at < row.sampled_at {
       result.size > 0
     }
   }
@@ -165,5 +159,5 @@ fn next_in_index(db: State, line: LineId, at: Moment) -> List<(CheckNumber, Chec
   claim every (_, row) in result { row.line != line or at < row.sampled_at }
   claim every (number, row) in result { db.checks.row(number) == row and row.verdict() is :passed }
 
-  db.checks.all_by(it => it.passes).after((line, at, 0)).limit(1).to_list()
+  db.checks.all_by(it => it.passes).after((line, at)).limit(1).to_list()
 }

@@ -35,13 +35,11 @@ pub fn Check.verdict(self) -> Verdict {
 
 pub fn Check.travel(self) -> Duration { 1m * @travel_minutes }
 
-// The Moment in each key is when the check was sampled. Passes in the same minute go from the
-// longest travel time to the shortest, so the one that's nearest a failure, on either side of it,
-// gives the widest period.
+// The Moment in each key is when the check was sampled.
 pub data CheckIndexes {
   sampled: store.Index<Moment>,
   line: store.Index<(LineId, Moment)>,
-  passes: store.Index<(LineId, Moment, Int)>,
+  passes: store.Index<(LineId, Moment)>,
   failures: store.Index<(LineId, Moment)>,
 }
 
@@ -50,7 +48,7 @@ pub CheckIndexes is store.Indexes<CheckNumber, Check> {
     @sampled.add(row.sampled_at)
     @line.add((row.line, row.sampled_at))
     match row.verdict() {
-      :passed => @passes.add((row.line, row.sampled_at, -row.travel_minutes))
+      :passed => @passes.add((row.line, row.sampled_at))
       :failed => @failures.add((row.line, row.sampled_at))
       :voided => {}
     }

@@ -212,6 +212,63 @@ pub proof fn a_clear_pallet_is_safe(db: State, label: Label, number: CheckNumber
   prove not is_missing(db, label, number)
 }
 
+// And each instant of that pasta was at risk before the last change too, unless that change was the
+// release. So, change by change, it was at risk when quality staff released it.
+pub proof fn a_release_covers_no_other_pasta(
+  before: State,
+  after: State,
+  label: Label,
+  number: CheckNumber,
+  packed: Moment,
+) {
+  require holds_are_complete(after) and releases_last_rightly(before, after)
+  claim if before.pallets.row(label) is some(was)
+      and after.pallets.row(label) is some(now)
+      and now.status() is :clear
+      and after.checks.row(number) is some(failure)
+      and is_inside(after.checks, failure, now.packing, packed) {
+    now.holds.get(number) == :released
+      and (was.holds.get(number) != :released
+        or is_inside(before.checks, failure, was.packing, packed))
+  }
+
+  prove not is_missing(after, label, number)
+}
+
+// Pasta is in danger if it may have reached packing after that of the last pass and before that of
+// the next, by either one's travel time or by the failure's.
+pub proof fn no_speed_hides_bad_pasta(
+  checks: Checks,
+  failure: Check,
+  last: CheckNumber,
+  next: CheckNumber,
+  packed: Moment,
+) {
+  claim if checks.row(last) is some(earlier)
+      and checks.row(next) is some(later)
+      and is_failure_on(failure, failure.line)
+      and is_pass_on(earlier, failure.line)
+      and is_pass_on(later, failure.line)
+      and earlier.sampled_at < failure.sampled_at < later.sampled_at
+      and not has_pass_between(checks, failure.line, earlier.sampled_at, later.sampled_at)
+      and earlier.sampled_at + min(earlier.travel(), failure.travel()) < packed
+      and packed < later.sampled_at + max(later.travel(), failure.travel()) {
+    endangers(checks, failure, failure.line, packed)
+  }
+}
+
+// A pallet that's shown as checked isn't held by the line's next check, if that fails.
+pub proof fn a_checked_pallet_is_spared(db: State, packing: Packing, next: Check) {
+  require db.lines.row(packing.line)?.travel_minutes == next.travel_minutes
+  require every number: CheckNumber {
+    if db.checks.row(number) is some(row) and is_pass_on(row, packing.line) {
+      row.sampled_at < next.sampled_at
+    }
+  }
+
+  claim not (is_covered(db, packing) and puts_at_risk(db.checks, next, packing))
+}
+
 // Logging or voiding a check can only add to the threats of the failures beside it.
 pub proof fn only_threatens_beside(
   before: Checks,

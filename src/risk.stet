@@ -3,7 +3,7 @@ import /share/bounds { longest_packing, longest_travel }
 import /share/period { Period }
 import ./danger {
   endangers, escapes, has_more_inside, has_pass_between, is_beside, is_covered, is_due,
-  is_failure_on, is_inside, outgrows, puts_at_risk,
+  is_failure_on, is_inside, is_threat, outgrows, puts_at_risk,
 }
 import ./rows/check_row { Check, CheckNumber }
 import ./rows/line_row { LineId }
@@ -46,7 +46,10 @@ pub fn packed_period(db: State, failure: Check) -> Period {
         and result.has_instant(packed))
   }
 
-  sampled = sampled_period(db, failure)
+  when_packed(db, failure, sampled_period(db, failure))
+}
+
+fn when_packed(db: State, failure: Check, sampled: Period) -> Period {
   Period {
     from: sampled.from.map(at => earliest_arrival(db, failure.line, at, failure.travel())),
     until: sampled.until.map(at => latest_arrival(db, failure.line, at, failure.travel())),
@@ -75,9 +78,13 @@ pub fn is_checked(db: State, packing: Packing) -> Bool {
 pub fn is_at_risk(db: State, failure: Check, packing: Packing) -> Bool {
   claim result == puts_at_risk(db.checks, failure, packing)
 
-  failure.verdict() is :failed
-    and failure.line == packing.line
-    and packed_period(db, failure).overlaps(packing.began, packing.ended)
+  if failure.verdict() is not :failed or failure.line != packing.line { return false }
+
+  // This is asked of every hold on a screen. Most are inside by the failure's own travel time,
+  // which saves looking up those of the passes.
+  sampled = sampled_period(db, failure)
+  sampled.shifted(failure.travel()).overlaps(packing.began, packing.ended)
+    or when_packed(db, failure, sampled).overlaps(packing.began, packing.ended)
 }
 
 // The line's pallets that overlap a period, in the order that they were finished.
@@ -179,7 +186,18 @@ pub fn missing_holds_on(db: State, label: Str, pallet: Pallet, was: Packing) -> 
   }
 
   packing = pallet.packing
-  failures_sampled_near(db, packing.line, packing.began - longest_travel, packing.ended)
+  failures = failures_sampled_near(db, packing.line, packing.began - longest_travel, packing.ended)
+
+  // A failure that's further away has a pass between it and the pallet, by any travel time.
+  prove every number: CheckNumber {
+    if is_threat(db.checks, number, packing) { failures.any(it => it.0 == number) }
+  }
+
+  prove every number: CheckNumber {
+    if outgrows(db.checks, was, db.checks, number, pallet) { is_threat(db.checks, number, packing) }
+  }
+
+  failures
     .filter(((failure, row)) => {
       (pallet.lacks_hold(failure) and is_at_risk(db, row, packing))
         or (pallet.is_released(failure) and moves_more_inside(db, row, was, packing))

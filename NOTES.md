@@ -68,6 +68,7 @@ Each says what the app does today.
   Pallets screen it also goes when its pallet leaves the page. The next decision's dialog names that
   pallet as left out, unless it has been ticked again.
 - A release of many hundreds of thousands of holds is refused as too large, and has to be made in parts.
+  A voiding that would place that many is refused too, and saves nothing.
 - Releasing, scrapping, taking back and voiding each need a reason.
 - A failure stays on the board while it holds a pallet, or its pasta is still to reach packing.
   Failures that have the same period are shown together.

@@ -3,23 +3,18 @@
 ## Open questions
 Each says what the app does today.
 
-1. **Should a release be refused if more of the pallet has come inside the period since the screen
-   was drawn?** It isn't, so long as some of the pallet was inside already. The release covers the
-   minutes that are inside when it's saved, even if a pass was voided while its reason was being
-   typed. The alternative is to refuse it, and have quality staff look again.
-2. **What does a release cover if it was saved before releases were limited to the pasta at risk?**
-   Whatever is inside the period when this version first opens the data, since the data doesn't say
-   which minutes were inside at the time. So look again at any such pallet before it ships. The
-   alternative is to hold them all again.
+1. **Is a line failing if its period is only open because it's stopped?** Not if a check has passed
+   since the failure. The line then shows as stopped and passing, and the failure stays on the
+   board as "Open until the line restarts". The alternative is to show the line as failing too.
 
 ## Rules that must always hold
 
 | Who | May |
 |-|-|
 | A visitor | See nothing. People join by invitation only |
-| Everyone who is signed in | See every line, check, pallet and decision |
-| An operator | Log checks and pallets, correct a pallet's details, and ship clear pallets |
-| Quality staff | Log and void checks, correct a pallet's details, release, scrap, take a shipped pallet back into stock, set up lines, and invite or disable operators |
+| Everyone who is signed in | See every line, check, stop, pallet and decision |
+| An operator | Log checks and pallets, log and end stops, correct a pallet's details, and ship clear pallets |
+| Quality staff | Log and void checks, log, end and void stops, correct a pallet's details, release, scrap, take a shipped pallet back into stock, set up lines, and invite or disable operators |
 | An admin | Set up lines, invite or disable anyone, and give roles |
 
 - A failure's period runs from the last passing check before it to the first one after it, on the
@@ -27,15 +22,29 @@ Each says what the app does today.
 - Where travel times differ, the period is the wider one. Its start is shifted by the shorter of that
   pass's travel time and the failure's, and its end by the longer of that pass's and the failure's.
   Of passes in the same minute, the one that gives the wider period counts.
-- A failure holds every pallet that overlaps its period, whichever of the two was logged first, and
-  puts no hold on any other.
+- Travel time counts only the minutes that the line runs. Each end of a period comes once the line
+  has run for that end's travel time since its pass. A stop that begins in that very minute doesn't
+  delay it.
+- A stop with no end yet doesn't delay a period's start. If it delays the end, the period is open
+  until the restart.
+- A pass that's sampled during a stop, including the minutes of its start and end, bounds no period
+  and makes no pallet checked. A failure during a stop counts as usual.
+- A failure holds every pallet that overlaps its period as the stops move it, in whatever order the
+  checks, pallets and stops were entered, and puts no hold on any other.
 - A clear pallet has no minute inside a failure's period, unless quality staff released it from that
   failure while that minute was inside.
 - Only quality staff can lift a hold, or scrap a pallet.
+- Nothing that's done to a stop ever lifts a hold.
+- No two unvoided stops on a line overlap, though they may touch. A stop with no end overlaps
+  everything after its start.
+- A stop is never deleted, and never changes except to be ended once or voided once, in the name of
+  whoever did it.
 - A pallet never ships while any hold remains, even from an old screen.
 - A scrapped pallet stays scrapped, and never ships.
 - Nobody decides about a pallet that has changed since they saw it. Losing the passing check that
   covered it counts as a change, but gaining one doesn't.
+- A release is refused if any failure that holds the pallet now has a minute of it inside that
+  wasn't when the screen was drawn, whatever the cause.
 - Nothing is logged for a time that hasn't come yet.
 - No check or pallet is ever deleted, and no check's reading is ever changed.
 - Every change to a pallet is in its history, under the name of whoever made it. The history has
@@ -52,6 +61,7 @@ Each says what the app does today.
   period", until quality staff release it.
 - A pallet counts as checked only if it ended by its line's latest pass, plus the shorter of that
   pass's travel time and the line's present one. Of passes in the same minute, the shortest counts.
+  Stops delay that time just as they do a period's start.
 - A clear pallet may ship before it counts as checked. The operator is warned first.
 - An admin isn't quality staff, and decides nothing about a pallet.
 - A failure with no passing check before it holds everything that its line packed earlier.
@@ -61,6 +71,8 @@ Each says what the app does today.
   pallet that wasn't inside just before, unless the pallet is scrapped. Minutes go by the clock, so
   correcting a pallet to other minutes of the same period holds it again. Any other change leaves
   the release standing.
+- A release that was saved before releases were limited to the pasta at risk covers whatever was
+  inside the period when a version with that limit first opened the data.
 - A failure also holds a pallet that has already shipped, which then shows as "To recall". Quality
   staff release it, or take it back into stock, where they can scrap it.
 - A decision about several pallets is made for all of them or for none.
@@ -68,17 +80,28 @@ Each says what the app does today.
   Pallets screen it also goes when its pallet leaves the page. The next decision's dialog names that
   pallet as left out, unless it has been ticked again.
 - A release of many hundreds of thousands of holds is refused as too large, and has to be made in parts.
-  A voiding that would place that many is refused too, and saves nothing.
+  A voiding or a stop that would place that many is refused too, and saves nothing.
 - Releasing, scrapping, taking back and voiding each need a reason.
 - A failure stays on the board while it holds a pallet, or its pasta is still to reach packing.
   Failures that have the same period are shown together.
-- A failure's screen says which travel time each end of its period used, if they differ.
+- A failure's screen says which travel time each end of its period used, if they differ. It lists
+  the stops that delayed the period, and gives each end's delay apart from its travel time.
+- A stop lasts at least a minute, with no upper limit. Its times follow the rules for a check's, so a
+  start or a restart that's left blank is now. A new stop whose end is left blank has no end.
+- If a pallet on the line was packed wholly within a stop, even a scrapped one, it's named, and
+  nothing is saved until that's confirmed. That goes for a new stop, a restart and a replacement. A
+  stop with no end takes in every pallet that was begun since its start.
+- Logging, ending or voiding a stop places at once the holds that it calls for, and says how many.
+- A voided stop counts for nothing. A replacement that's entered in the same step is on the same
+  line, and only the final periods place holds. If it's refused, the stop isn't voided.
+- A voiding is refused if the stop has been ended since the screen was drawn.
+- Stops are listed by when they began, newest first.
 - Times are kept to the minute, and are typed and shown in the device's time zone. A time that's left
   blank is now, by the server's clock. A date is shown with its year unless that's this year.
 - A time that's typed in the hour that repeats when the clocks go back is the first of the two.
 - An operator can't enter a time that's over 14 days old, since that's usually a mistyped date.
-  Quality staff can, for a check or a correction, once they've confirmed it. They're shown its full
-  date, and how many days ago that was by the calendar.
+  Quality staff can, for a check, a stop or a correction, once they've confirmed it. They're shown
+  its full date, and how many days ago that was by the calendar.
 - An invitation is refused if another account has that name, even a disabled or invited one. Names of
   people and of lines are compared without regard to case, or to spaces around them. Accounts that
   already share a name keep it, even if their invitation is sent again.

@@ -27,6 +27,11 @@ pub fn Period.overlaps(self, began: Moment, ended: Moment) -> Bool {
   (@from is not some(from) or from < ended) and (@until is not some(until) or began < until)
 }
 
+// Whether all of a pallet's packing is inside.
+pub fn Period.takes_in(self, began: Moment, ended: Moment) -> Bool {
+  (@from is not some(from) or from <= began) and (@until is not some(until) or ended <= until)
+}
+
 // Whether some of a pallet's packing is inside this period, and isn't inside the other.
 pub fn Period.overlaps_beyond(self, other: Period, began: Moment, ended: Moment) -> Bool {
   claim result == any moment: Moment {

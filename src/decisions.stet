@@ -58,8 +58,11 @@ export mutation release(
     fail calls.invalid("Tick a hold to lift.", field: "failures")
   }
 
+  all_unchanged = standing.unchanged(db, seen)
+  standing.check_no_more_inside(db, seen.value)
+
   var still_held = Set<Label>()
-  for done, unchanged in standing.unchanged(db, seen) {
+  for done, unchanged in all_unchanged {
     invariant changes_only(old db, db, seen.value[..done])
     invariant only_lifts(old db, db, failures) and are_lifted(db, seen.value[..done], failures)
     invariant is_on_record(old db, db, tx)

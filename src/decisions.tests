@@ -88,6 +88,36 @@ test "an old screen can't ship a pallet that's now held, or release one with a n
   })
 }
 
+test "an old screen can't release a pallet that has more inside, whichever hold is ticked" {
+  play(() => {
+    plant = factory_with_failure()
+    _ = plant.log_pallet("P", "05:30", "06:30")
+    other = plant.log_check("04:10", wet)
+    (inside, across) = (plant.seen(["B"]), plant.seen(["P"]))
+    plant.set_travel(135)
+    _ = plant.log_check("04:00", good)  // Check 2's period now ends at 06:15.
+    expect plant.quinn.send(Server.decisions.release(across, [each(2, other)], "Fine")) fails e
+      and e.message
+        == "More of P is inside a failure's period than when you saw it. Nothing was saved."
+
+    _ = plant.quinn.send(Server.decisions.release(inside, [2], "Fine"))
+    plant.release(["P"], [2, other])
+    expect plant.statuses(["B", "P"]) == [:clear, :clear]
+  })
+}
+
+test "an old screen can release a pallet that has less inside, and scrap one that has more" {
+  play(() => {
+    plant = factory_with_failure()
+    _ = (plant.log_pallet("E", "03:30", "04:30"), plant.log_pallet("P", "05:30", "06:30"))
+    (earlier, later) = (plant.seen(["B", "E"]), plant.seen(["P"]))
+    _ = (plant.log_check("02:15", good), plant.void_check(3))
+    _ = plant.quinn.send(Server.decisions.release(earlier, [2], "Fine"))
+    plant.quinn.send(Server.decisions.scrap(later, "Wet"))
+    expect plant.statuses(["B", "E", "P"]) == [:clear, :clear, :scrapped]
+  })
+}
+
 test "saying that a held pallet is clear doesn't ship it" {
   play(() => {
     plant = factory_with_failure()

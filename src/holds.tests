@@ -36,8 +36,14 @@ data ModelPallet {
   history: List<Change> = [:logged],
 }
 
-// Some pallets as they were shown. `sights` is what the model knew of each at the time.
-data Screen { pallets: List<Int>, seen: Seen<List<Standing>>, sights: List<Sight> }
+// Some pallets as they were shown, and what the model knew of each at the time.
+data Screen {
+  pallets: List<Int>,
+  seen: Seen<List<Standing>>,
+  sights: List<Sight>,
+  at_risk: List<List<(Int, Int)>>,
+}
+
 data Sight { entries: Int, holds_inside: List<Int>, is_unchecked: Bool }
 
 type Decision = ship | scrap | take_back | release(failures: List<Int>)
@@ -132,6 +138,22 @@ fn World.is_current(self, screen: Screen) -> Bool {
   }
 
   true
+}
+
+// Each failure that holds the pallet, with each slot that it puts at risk.
+fn World.held_slots(self, index: Int) -> List<(Int, Int)> {
+  pallet = @pallets[index]
+  pallet.held_by.keys().flat_map(failure => {
+    @slots_at_risk(pallet.span, @checks[failure - 1]).map(slot => (failure, slot))
+  })
+}
+
+fn World.has_unseen_risk(self, screen: Screen) -> Bool {
+  for i, seen in screen.at_risk {
+    if @held_slots(screen.pallets[i]).any(it => not seen.has(it)) { return true }
+  }
+
+  false
 }
 
 fn ModelPallet.allows(self, decision: Decision) -> Bool {
@@ -261,11 +283,14 @@ fn World.screen(self, indexes: List<Int>) -> Screen {
     pallets: indexes,
     seen: Seen.of(indexes.map(index => @shown(index))),
     sights: indexes.map(index => @sight(index)),
+    at_risk: indexes.map(index => @held_slots(index)),
   }
 }
 
 fn World.decide(edit self, decision: Decision, screen: Screen) {
-  is_current = @is_current(screen)
+  is_outgrown = decision is :release(_) and @has_unseen_risk(screen)
+  if is_outgrown and @is_current(screen) { @reached.add("release with more inside") }
+  is_current = @is_current(screen) and not is_outgrown
   expected = @decided(decision, screen.pallets)
   var still_held = 0
   is_saved = mutate(edit @db, if decision is :ship { :operator } else { :quality }, (db, tx) => {
@@ -382,7 +407,7 @@ fn World.take_random_step(edit self, edit rng: random.Rng) {
   (line, began) = (1 + rng.below(2), rng.below(slots))
   span = Span { line, began, ended: min(slots, began + [1, 1, 2, 14][rng.below(4)]) }
   decision = @random_decision(edit rng)
-  match rng.below(26) {
+  match rng.below(28) {
     0..=4 => @log_check(line, began, readings[rng.below(readings.size)])
     5 => @void_check(rng.below(@checks.size))
     6..=8 => @log_pallet(span)
@@ -406,6 +431,12 @@ fn World.take_random_step(edit self, edit rng: random.Rng) {
       @void_last_pass(@pallets[screen.pallets[0]].span.line)
       @place_model_holds()
       @decide(:ship, screen)
+    }
+    21 | 22 if decision is :release(_) => {  // The same, as the pallet is released.
+      screen = @random_screen(decision, edit rng)
+      @void_last_pass(@pallets[screen.pallets[0]].span.line)
+      @place_model_holds()
+      @decide(decision, screen)
     }
     else => {
       screen = @random_screen(decision, edit rng)
@@ -464,7 +495,7 @@ test "the random steps reach every kind of decision" {
   var reached = Set<Text>()
   for seed in 0..u32(12) { reached.extend(played(seed).reached.keys()) }
   expect reached.has("lift several holds") and reached.has("ship without the warning")
-  expect reached.has("hold again")
+  expect reached.has("hold again") and reached.has("release with more inside")
   for name in ["ship", "scrap", "take back", "release"] {
     for how in ["one", "several", "from an old screen"] { expect reached.has("{name} {how}") }
   }

@@ -1,19 +1,24 @@
 // What a decision about a pallet rests on. The page sends it back with the decision, which is
 // refused if any of it has changed.
 import calls { Seen }
+import /share/period { Period }
 import /share/status { Status }
 import ./access
 import ./danger
 import ./risk
 import ./rows/check_row { CheckNumber }
-import ./rows/pallet_row { Label, Pallet }
+import ./rows/pallet_row { Label, Packing, Pallet }
 import ./state { State }
+
+// A hold whose failure's period takes in only some of the pallet.
+pub data PartlyInside { failure: CheckNumber, period: Period }
 
 pub data Standing {
   key label: Text,
   revision: Int,  // This stands for the pallet's holds too, of which it may have a thousand.
   status: Status,
   outside: List<CheckNumber>,  // the holds whose failure's period no longer reaches the pallet
+  partly_inside: List<PartlyInside>,  // Any other hold has all of the pallet inside.
   // It's clear, but no check has passed since its pasta was sampled, so a failure may yet hold it.
   is_unchecked: Bool,
 }
@@ -21,11 +26,24 @@ pub data Standing {
 pub fn of(db: State, label: Str, pallet: Pallet) -> Standing {
   claim result.label == label and shows(db, result, pallet)
 
+  (began, ended) = (pallet.packing.began, pallet.packing.ended)
+  var outside = List<CheckNumber>(), partly_inside = List<PartlyInside>()
+  for failure in pallet.open_holds() {
+    if is_outside(db, failure, pallet) {
+      outside.push(failure)
+      continue
+    }
+
+    period = risk.packed_period(db, db.check_of(failure))
+    if not period.takes_in(began, ended) { partly_inside.push(PartlyInside { failure, period }) }
+  }
+
   Standing {
     label,
     revision: pallet.revision,
     status: pallet.status(),
-    outside: pallet.open_holds().filter(failure => is_outside(db, failure, pallet)),
+    outside,
+    partly_inside,
     is_unchecked: pallet.status() is :clear and not risk.is_checked(db, pallet.packing),
   }
 }
@@ -60,6 +78,7 @@ pub fn unchanged(db: State, seen: Seen<List<Standing>>) -> List<Unchanged> {
 
     var now = of(db, shown.label, access.pallet(db, shown.label))
     if shown.is_unchecked { now.is_unchecked = true }  // A check that has passed since is no harm.
+    now.partly_inside = shown.partly_inside            // Only a release depends on this.
     current.push(now)
   }
 
@@ -75,6 +94,24 @@ pub fn unchanged(db: State, seen: Seen<List<Standing>>) -> List<Unchanged> {
 
   seen.check_unchanged(current, message: why)
   current.map(it => Unchanged { label: it.label })
+}
+
+// A release covers the pasta that's inside when it's saved, so the person has to have seen all of
+// it.
+pub fn check_no_more_inside(db: State, seen: [Standing]) {
+  for shown in seen {
+    packing = access.pallet(db, shown.label).packing
+    if shown.partly_inside.any(part => has_grown(db, part, packing)) {
+      fail calls.invalid(
+        "More of {shown.label} is inside a failure's period than when you saw it. Nothing was saved."
+      )
+    }
+  }
+}
+
+fn has_grown(db: State, shown: PartlyInside, packing: Packing) -> Bool {
+  risk.packed_period(db, access.check(db, shown.failure))
+    .overlaps_beyond(shown.period, packing.began, packing.ended)
 }
 
 pub spec fn is_current(db: State, shown: Standing) -> Bool {

@@ -6,11 +6,13 @@ import ./roles { Role }
 import ./rows/check_row { Check, CheckNumber }
 import ./rows/line_row { Line, LineId }
 import ./rows/pallet_row { Pallet }
+import ./rows/stop_row { Stop, StopNumber }
 import ./state { State }
 
 pub type Action =
   | log_checks
   | log_pallets
+  | log_stops
   | log_old_times
   | correct_pallets
   | void_checks
@@ -24,7 +26,7 @@ pub type Action =
 // A higher rank doesn't include a lower one, so an admin can't lift a hold.
 table may(role: Role, action: Action) -> Bool {
   :operator             | :log_checks or :log_pallets or :ship => true
-  :operator or :quality | :correct_pallets                     => true
+  :operator or :quality | :correct_pallets or :log_stops       => true
   :quality              | :log_checks or :void_checks or :log_old_times => true
   :quality              | :release or :scrap or :take_back     => true
   :quality or :admin    | :set_up_lines or :manage_people      => true
@@ -34,6 +36,7 @@ table may(role: Role, action: Action) -> Bool {
 table refusal(action: Action) -> Str {
   :log_checks      => "Only operators and quality staff can log a check."
   :log_pallets     => "Only operators can log a pallet."
+  :log_stops       => "Only operators and quality staff can log a stop or a restart."
   :log_old_times   => "That's over 14 days ago. Check the date, or ask quality staff to enter it."
   :correct_pallets => "Only operators and quality staff can correct a pallet."
   :void_checks     => "Only quality staff can void a check."
@@ -58,6 +61,10 @@ pub fn line(db: State, id: LineId) -> Line {
 
 pub fn check(db: State, number: CheckNumber) -> Check {
   db.checks.get(number) else fail calls.not_found("There's no such check.")
+}
+
+pub fn stop(db: State, number: StopNumber) -> Stop {
+  db.stops.get(number) else fail calls.not_found("There's no such stop.")
 }
 
 pub fn pallet(db: State, label: Str) -> Pallet {

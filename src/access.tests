@@ -2,12 +2,13 @@ import server/access_test { Customer }
 import server/scenarios { anonymous }
 import server/two_worlds
 import ./account { joined, signed_in }
-import ./factory { at, short_goods, wet }
+import ./factory { at, short_goods, stop_entry, wet }
 import ./lines { Setup }
 import ./main { play }
 import ./pallets
 import ./people { invited }
 import ./checks
+import ./stops
 
 // This fails if a user can see or change what's another's, or use what's only for staff. It finds
 // each export by itself. The factory's rows are shared by everyone who is signed in.
@@ -25,6 +26,7 @@ test "each route keeps users apart" with scenarios {
     :shared("/_calls/corrections/*"),
     :shared("/_calls/stock/*"),
     :shared("/_calls/decisions/*"),
+    :shared("/_calls/stops/*"),
   ])
 }
 
@@ -40,6 +42,12 @@ test "only staff can tell what a member's email address is" with scenarios {
       () => admin.post_call(Server.people.invite("Ann", "ann@example.com", :operator)),
       () => admin.post_call(Server.people.invite("Ann", "amy@example.com", :operator)),
     )
+
+    _ = admin.post_call(Server.lines.add(short_goods()))
+    _ = bo.post_call(Server.stops.log(1, stop_entry("08:00")))
+    for outsider in [copy bo, copy cy, anonymous()] {
+      _ = outsider.post_call(Server.stops.restart(1, none))
+    }
 
     // This ends the session that Bo's client has, so Cy is the outsider who stays signed in.
     _ = bo.post_call(Server.account.change_password("a-password", "another-password"))
@@ -59,12 +67,12 @@ const open_to_members = """
 
 const refused_to_operators = """
   /_calls/* except {open_to_members} /_calls/checks/log /_calls/pallets/log
-  /_calls/corrections/correct_pallet /_calls/decisions/ship
+  /_calls/corrections/correct_pallet /_calls/decisions/ship /_calls/stops/log /_calls/stops/restart
   """
 
 const refused_to_quality = """
   /_calls/* except {open_to_members} /_calls/checks/log /_calls/corrections/* /_calls/lines/*
-  /_calls/decisions/release /_calls/decisions/scrap /_calls/decisions/take_back
+  /_calls/decisions/release /_calls/decisions/scrap /_calls/decisions/take_back /_calls/stops/*
   /_calls/people/list /_calls/people/invite /_calls/people/withdraw /_calls/people/set_disabled
   """
 
@@ -82,6 +90,10 @@ fn set_up_users(name: Str) -> Customer {
   line = quality.send(Server.lines.add(Setup { ..short_goods(), name }))
   _ = operator.send(Server.checks.log(line, wet, at("04:00"), ""))
   _ = operator.send(Server.pallets.log(line, name, "Penne", at("06:00"), at("07:00")))
+  for entry in [stop_entry("07:00", ended: "07:30"), stop_entry("08:00")] {
+    _ = operator.send(Server.stops.log(line, entry))
+  }
+
   Customer {
     people: [copy operator],
     staff: [copy admin, copy quality],

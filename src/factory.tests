@@ -15,6 +15,7 @@ import ./pallet_record
 import ./pallets
 import ./people { invited }
 import ./standing { Standing }
+import ./stops { StopEntry }
 
 // Olga is an operator, and Quinn is quality staff.
 pub data Factory { olga: TestClient, quinn: TestClient }
@@ -104,6 +105,18 @@ pub fn Factory.scrap(self, labels: [Str]) {
 // Returns how many holds that placed.
 pub fn Factory.void_check(self, number: Int) -> Int {
   @quinn.send(Server.corrections.void_check(number, "Wrong sample"))
+}
+
+pub fn stop_entry(began: Str, ended: Str? = none) -> StopEntry {
+  StopEntry { began: at(began), ended: ended.map(clock => at(clock)), note: "" }
+}
+
+pub fn Factory.log_stop(self, began: Str, ended: Str?, line: Int = 1) {
+  @olga.send(Server.stops.log(line, stop_entry(began, ended)))
+}
+
+pub fn Factory.restart(self, number: Int, clock: Str) {
+  @olga.send(Server.stops.restart(number, at(clock)))
 }
 
 // The texts in a column of the table, counting from 1.

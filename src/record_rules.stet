@@ -48,6 +48,8 @@ pub fn logging_suits_role(before: State, after: State, role: Role) -> Bool {
 pub fn none_is_later_than(before: State, after: State, now: Moment) -> Bool {
   after.checks.all_new_values(before.checks, it => it.sampled_at, at => at <= now)
     and after.pallets.all_new_values(before.pallets, it => it.packing.ended, at => at <= now)
+    and after.stops.all_new_values(before.stops, it => it.began, at => at <= now)
+    and after.stops.all_new_values(before.stops, it => it.restart?.at, at => (at else now) <= now)
 }
 
 pub fn history_is_complete(before: State, after: State) -> Bool {

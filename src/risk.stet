@@ -1,5 +1,5 @@
 // Works out which pallets a failed check puts at risk.
-import /share/bounds { longest_packing, longest_travel }
+import /share/bounds { first_moment, last_moment, longest_packing, longest_travel }
 import /share/period { Period }
 import ./danger {
   endangers, escapes, has_more_inside, has_pass_between, is_beside, is_covered, is_due,
@@ -12,10 +12,6 @@ import ./searches {
   failures_between, first_pass_after, last_pass_before, pallets_ended_between, travel_times_at,
 }
 import ./state { State }
-
-// The two ends of the range of a Moment.
-const first_moment = Moment.checked_from_micros(-(1 << 59)) else never
-const last_moment = Moment.checked_from_micros(1 << 59) else never
 
 // The time between the passing checks around a failure, in which nobody knows that the pasta was
 // good.

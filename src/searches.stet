@@ -1,9 +1,11 @@
 // Finds rows by their indexes. The claims say what's found in terms of the rows alone, so no other
 // proof has to know about an index.
+import /share/bounds { last_moment }
 import ./danger { is_failure_on, is_pass_on }
 import ./rows/check_row { Check, CheckNumber }
 import ./rows/line_row { LineId }
 import ./rows/pallet_row { Label, Pallet }
+import ./rows/stop_row { Stop, StopNumber, Stops }
 import ./state { State }
 
 pub fn last_pass_before(db: State, line: LineId, at: Moment) -> (CheckNumber, Check)? {
@@ -104,6 +106,16 @@ pub fn pallets_ended_between(
   claim every (label, row) in result { identical(db.pallets.row(label), some(row)) }
 
   db.pallets.all_by(it => it.line).from((line, from)).through((line, until)).to_list()
+}
+
+// The first of the line's stops to end after this moment, whether or not it has begun by then.
+pub fn next_stop(stops: Stops, line: LineId, at: Moment) -> (StopNumber, Stop)? {
+  stops_ending_after(stops, line, at).first()
+}
+
+// The first two of them.
+pub fn stops_ending_after(stops: Stops, line: LineId, at: Moment) -> List<(StopNumber, Stop)> {
+  stops.all_by(it => it.until).after((line, at)).through((line, last_moment)).limit(2).to_list()
 }
 
 // ## One step along the index of passes

@@ -13,6 +13,8 @@ import ./rows/event_row { Event, EventIndexes }
 import ./rows/line_row { Line, LineId }
 import ./rows/pallet_row { Label, Pallet, PalletIndexes }
 import ./rows/stamp { Stamp }
+import ./rows/stop_row { Stops }
+import ./stop_rules
 
 // A form shows the message that follows each `where`.
 pub type UserName = Text
@@ -27,6 +29,7 @@ pub type State {
   pub pallets: store.Table<Label, Pallet, store.InMemory, PalletIndexes> = store.Table(),
   // By pallet and revision.
   pub history: store.Table<(Label, Int), Event, store.InMemory, EventIndexes> = store.Table(),
+  pub stops: Stops = store.Table(),
 }
 
 pub State is store.Tables
@@ -52,7 +55,7 @@ pub State is saved_state.Stored {
   // saved. Those with `keeps_rule` are also proved. state.tests breaks each one on purpose.
   fn rules(before: State, after: State, edit tx: saved_state.Tx) {
     // A new table won't compile until it's listed here.
-    State { names: _, lines: _, checks: _, pallets: _, history: _ } = after
+    State { names: _, lines: _, checks: _, pallets: _, history: _, stops: _ } = after
     role = roles.with_rank(tx.role)
     stamp = Stamp { by: tx.user_id, at: tx.now }
 
@@ -118,6 +121,30 @@ pub State is saved_state.Stored {
     )
     proved require checks_stay
 
+    stops_stay = tx.keeps_rule(
+      "a stop is never deleted, and is only ended once or voided once",
+      stop_rules.stops_stay(before, after),
+    )
+    proved require stops_stay
+
+    stops_suit_role = tx.keeps_rule(
+      "only quality staff void a stop, and an admin changes none",
+      stop_rules.stops_suit_role(before, after, role),
+    )
+    proved require stops_suit_role
+
+    stops_are_stamped = tx.keeps_rule(
+      "a stop says who logged, ended or voided it, and when",
+      stop_rules.stops_are_stamped(before, after, stamp),
+    )
+    proved require stops_are_stamped
+
+    stops_lift_nothing = tx.keeps_rule(
+      "nothing that's done to a stop lifts a hold",
+      stop_rules.no_stop_changes(before, after) or hold_rules.lifts_no_hold(before, after),
+    )
+    proved require stops_lift_nothing
+
     none_is_early = tx.keeps_rule(
       "nothing is logged for a time that hasn't come yet",
       record_rules.none_is_later_than(before, after, tx.now),
@@ -165,6 +192,8 @@ pub State is saved_state.Stored {
   // that saved the rows had these same invariants. So the proof above never begins from rows in
   // which a hold is missing.
   fn invariants(before: State, after: State, edit checks: saved_state.Checks) {
+    checks.guard_rule("no two stops on a line overlap", stop_rules.none_overlaps(before, after))
+
     are_held = if before.pallets.size() == 0 {
       hold_rules.all_pallets_are_held(after)
     } else {

@@ -5,11 +5,13 @@ import ./rows/check_row { Voiding }
 import ./rows/event_row { Change }
 import ./rows/pallet_row { Hold, Packing }
 import ./rows/stamp { Stamp }
+import ./rows/stop_row { Restart, Stop }
 
 const noon = Moment.epoch() + 12h
 const limits = Limits { lowest: 11.00, highest: 12.50 }
 
-// Line 1 has one check, which failed and holds the pallet HELD. Line 2 has packed CLEAR and SCRAP.
+// Line 1 has one check, which failed and holds the pallet HELD. Line 2 has packed CLEAR and SCRAP,
+// and has the stops.
 fn sample_state() -> State {
   var sample = State {}
   sample.lines.insert(1, Line { name: "Penne", travel_minutes: 120, limits })
@@ -19,6 +21,7 @@ fn sample_state() -> State {
   sample.pallets.insert("CLEAR", clear_pallet())
   sample.pallets.insert("SCRAP", Pallet { ..clear_pallet(), place: :scrapped })
   sample.history.insert(("HELD", 0), logged_by("olga"))
+  for i, stop in sample_stops() { sample.stops.insert(i + 1, stop) }
   sample
 }
 
@@ -333,4 +336,85 @@ test "each thing that happens to a pallet has an entry of its own" {
   expect is_allowed(:quality, db => force(edit db, "HELD", pallet, changes))
   changes.remove(each(0..3))
   expect breaks(rule, :quality, db => force(edit db, "HELD", pallet, changes))
+}
+
+// ## Stops
+
+fn by_ann() -> Stamp { Stamp { by: "ann", at: noon } }
+
+fn stop_between(began: Moment, ended: Moment?, stamp: Stamp = by_ann()) -> Stop {
+  Stop { line: 2, began, note: "", logged: stamp, restart: ended.map(at => Restart { at, stamp }) }
+}
+
+fn voided_stop(stop: Stop, stamp: Stamp = by_ann()) -> Stop {
+  Stop { ..stop, voided: Voiding { reason: "Typo", stamp } }
+}
+
+// Stop 1 has ended, stop 2 hasn't, and stop 3 was voided.
+fn sample_stops() -> List<Stop> {
+  [
+    stop_between(noon - 6h, noon - 5h),
+    stop_between(noon - 2h, none),
+    voided_stop(stop_between(noon - 8h, none)),
+  ]
+}
+
+test "a stop is never deleted, and is only ended once or voided once" {
+  [ended, open, void] = sample_stops() else never
+  expect is_allowed(:operator, db => db.stops.put(2, stop_between(open.began, noon)))
+  expect is_allowed(:quality, db => db.stops.put(1, voided_stop(ended)))
+  expect breaks("never deleted", :quality, db => db.stops.remove(each(1..=3)))
+
+  (number, changed) = each(
+    (1, stop_between(ended.began, noon - 4h)),
+    (1, Stop { ..ended, restart: none }),
+    (1, Stop { ..ended, note: "Jam" }),
+    (2, stop_between(noon - 1h, noon)),
+    (2, voided_stop(Stop { ..open, line: 1 })),
+    (3, voided_stop(stop_between(void.began, noon))),
+    (3, Stop { ..void, voided: none }),
+    (3, Stop { ..void, voided: Voiding { reason: "Other", stamp: by_ann() } }),
+    (4, void),
+  )
+
+  expect breaks("never deleted", :quality, db => db.stops.put(number, changed))
+}
+
+test "only quality staff void a stop, and an admin changes none" {
+  rule = "only quality staff void a stop"
+  void = voided_stop(sample_stops()[0])
+  expect breaks(rule, each(Role.operator, Role.admin), db => db.stops.put(1, void))
+  expect breaks(rule, :admin, db => db.stops.put(2, stop_between(noon - 2h, noon)))
+  expect breaks(rule, :admin, db => db.stops.put(4, stop_between(noon - 4h, noon - 3h)))
+}
+
+test "a stop says who logged, ended or voided it, and when" {
+  stamp = each(Stamp { by: "olga", at: noon }, Stamp { by: "ann", at: noon - 1m })
+  (number, stop) = each(
+    (4, Stop { ..stop_between(noon - 4h, noon - 3h), logged: stamp }),
+    (2, Stop { ..sample_stops()[1], restart: Restart { at: noon, stamp } }),
+    (1, voided_stop(sample_stops()[0], stamp: stamp)),
+  )
+
+  expect breaks("who logged, ended or voided", :quality, db => db.stops.put(number, stop))
+}
+
+test "a stop doesn't begin or end at a time that hasn't come yet" {
+  (number, stop) = each((4, stop_between(noon + 1m, none)), (2, stop_between(noon - 2h, noon + 1m)))
+  expect breaks("hasn't come yet", :operator, db => db.stops.put(number, stop))
+}
+
+test "nothing that's done to a stop lifts a hold" {
+  expect breaks("done to a stop", :quality, db => {
+    db.stops.put(1, voided_stop(sample_stops()[0]))
+    force(edit db, "HELD", held_pallet(:released), [:released(1, "Fine")])
+  })
+}
+
+test "no two stops on a line overlap" {
+  expect is_allowed(:operator, db => db.stops.put(4, stop_between(noon - 5h, noon - 2h)))
+  (began, ended) =
+    each((7h, 359m), (7h, 5h), (7h, 4h), (350m, 310m), (301m, 4h), (3h, 1h), (1h, 0s))
+  stop = each(stop_between(noon - began, noon - ended), stop_between(noon - began, none))
+  expect breaks("no two stops", :operator, db => db.stops.put(4, stop))
 }

@@ -20,7 +20,7 @@ pub data Check {
   voided: Voiding? = none,
 }
 
-// A check that was entered by mistake stays on record, and neither passes nor fails.
+// A check or a stop that was entered by mistake stays on record, and counts for nothing.
 pub data Voiding { reason: Reason, stamp: Stamp }
 
 pub type Verdict = passed | failed | voided

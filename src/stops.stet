@@ -1,0 +1,76 @@
+// Logging a line's stops, and ending them.
+import calls
+import server/backend { Tx }
+import ./access
+import ./entered_times
+import ./rows/line_row { LineId }
+import ./rows/stamp { Note, Stamp }
+import ./rows/stop_row { Restart, Stop, StopNumber, Stops }
+import ./searches
+import ./state { State }
+
+// A stop as a form has it. With no start it began just now, and with no end the line is still
+// stopped.
+pub data StopEntry { began: Moment?, ended: Moment?, note: Note }
+
+export mutation log(
+  edit db: State,
+  edit tx: Tx,
+  line_id: LineId,
+  entry: StopEntry,
+  confirmed: List<Moment> = [],
+) {
+  access.permit(tx, :log_stops)
+  _ = access.line(db, line_id)
+  stop = new_stop(db.stops, tx, line_id, entry, confirmed)
+  db.stops.insert(db.stops.size() + 1, stop)  // Stops are never removed, so this number is free.
+}
+
+export mutation restart(
+  edit db: State,
+  edit tx: Tx,
+  number: StopNumber,
+  ended: Moment?,
+  confirmed: List<Moment> = [],
+) {
+  access.permit(tx, :log_stops)
+  was = unvoided(db, number)
+  if was.restart is not none {
+    fail calls.invalid("This stop's restart has already been entered. Nothing was saved.")
+  }
+
+  db.stops.put(number, ended_at(was, tx, ended, confirmed))
+}
+
+fn unvoided(db: State, number: StopNumber) -> Stop {
+  stop = access.stop(db, number)
+  if stop.voided is not none { fail calls.invalid("Stop {number} has already been voided.") }
+  stop
+}
+
+fn new_stop(others: Stops, tx: Tx, line: LineId, entry: StopEntry, confirmed: [Moment]) -> Stop {
+  var stop = Stop {
+    line,
+    began: entered_times.accept(tx, entry.began, "began", confirmed),
+    note: entry.note,
+    logged: Stamp { by: tx.user_id, at: tx.now },
+  }
+
+  if entry.ended is not none { stop = ended_at(stop, tx, entry.ended, confirmed) }
+  if searches.next_stop(others, line, stop.began) is some((number, other))
+      and other.began < stop.until() {
+    remark = if other.restart is none { ", which has no end yet" } else { "" }
+    fail calls.invalid("That overlaps stop {number} on this line{remark}.")
+  }
+
+  stop
+}
+
+fn ended_at(stop: Stop, tx: Tx, ended: Moment?, confirmed: [Moment]) -> Stop {
+  at = entered_times.accept(tx, ended, "ended", confirmed)
+  if at - stop.began < 1m {
+    fail calls.invalid("A stop has to end at least a minute after it began.", field: "ended")
+  }
+
+  Stop { ..stop, restart: Restart { at, stamp: Stamp { by: tx.user_id, at: tx.now } } }
+}

@@ -9,10 +9,6 @@ pub fn Period.has(self, moment: Moment) -> Bool {
   (@from is not some(from) or from < moment) and (@until is not some(until) or moment < until)
 }
 
-pub fn Period.shifted(self, travel: Duration) -> Period {
-  Period { from: @from.map(from => from + travel), until: @until.map(until => until + travel) }
-}
-
 // A pallet that only touches the period doesn't overlap it.
 pub fn Period.overlaps(self, began: Moment, ended: Moment) -> Bool {
   // No pallet escapes if it was being packed at any moment of the period.

@@ -17,12 +17,6 @@ test "a missing end goes on for ever" {
   expect Period { from: none, until: hour(10) }.overlaps(hour(-90_001), hour(-90_000))
 }
 
-test "a shift moves both ends later, and leaves a missing one missing" {
-  expect Period { from: hour(1), until: hour(2) }.shifted(3h)
-    == Period { from: hour(4), until: hour(5) }
-  expect Period { from: none, until: none }.shifted(3h) == Period { from: none, until: none }
-}
-
 test "a pallet overlaps a period beyond another just if it has an hour in the one alone" {
   ends: [Int?] = [none, 1, 2, 3]
   (from, until, other_from, other_until) =

@@ -2,14 +2,16 @@
 import calls { Edit, Seen }
 import test_tabs { BrowserTab, css }
 import time
-import server/scenarios { TestClient }
+import server/scenarios { TestClient, move_clock }
 import /share/moisture { Limits, Moisture }
 import /share/pallet_label { TypedLabel }
+import /share/period { Period }
 import /share/status { Status }
 import /share/travel { TravelMinutes }
 import ./checks
 import ./corrections
 import ./decisions
+import ./incidents
 import ./lines { Setup }
 import ./pallet_record
 import ./pallets
@@ -73,6 +75,29 @@ pub fn factory_with_failure() -> Factory {
   plant
 }
 
+// It's 17:00, and the travel time is four hours.
+pub fn afternoon_factory() -> Factory {
+  plant = open_factory(travel_minutes: 240)
+  move_clock(8h)
+  plant
+}
+
+// Adds a failure, check 2, whose period is packed from 12:00 to 14:00 if the line doesn't stop.
+pub fn after_usual_checks() -> Factory {
+  plant = afternoon_factory()
+  _ = (plant.log_check("08:00", good), plant.log_check("09:00", wet))
+  _ = plant.log_check("10:00", good)
+  plant
+}
+
+pub fn Factory.period(self, failure: Int) -> Period? {
+  @olga.send(Server.incidents.report(failure)).incident.packed
+}
+
+pub fn between(from: Str, until: Str?) -> Period {
+  Period { from: at(from), until: until.map(clock => at(clock)) }
+}
+
 // The pallets as a screen would show them now.
 pub fn Factory.seen(self, labels: [Str]) -> Seen<List<Standing>> {
   Seen.of(labels.map(label => @olga.send(Server.pallet_record.find(label)).pallet.standing))
@@ -111,11 +136,12 @@ pub fn stop_entry(began: Str, ended: Str? = none) -> StopEntry {
   StopEntry { began: at(began), ended: ended.map(clock => at(clock)), note: "" }
 }
 
-pub fn Factory.log_stop(self, began: Str, ended: Str?, line: Int = 1) {
+// Returns how many holds that placed, as the next one does.
+pub fn Factory.log_stop(self, began: Str, ended: Str?, line: Int = 1) -> Int {
   @olga.send(Server.stops.log(line, stop_entry(began, ended)))
 }
 
-pub fn Factory.restart(self, number: Int, clock: Str) {
+pub fn Factory.restart(self, number: Int, clock: Str) -> Int {
   @olga.send(Server.stops.restart(number, at(clock)))
 }
 

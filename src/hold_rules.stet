@@ -54,8 +54,14 @@ pub fn no_hold_is_missing(before: State, after: State) -> Bool {
     risk.missing_holds_on(after, label, pallet, was?.packing else pallet.packing).is_empty()
   })
 
-  pallets_are_held and after.checks.all_changes(before.checks, (_, _, now) => {
+  checks_hold = after.checks.all_changes(before.checks, (_, _, now) => {
     now is not some(row) or risk.missing_holds_near(before, after, row).is_empty()
+  })
+
+  // A restart also changes the time after it, in which the line had been stopped.
+  pallets_are_held and checks_hold and after.stops.all_changes(before.stops, (_, was, now) => {
+    stop = was else now else return true
+    risk.missing_holds_across(before, after, stop.line, stop.began, stop.until()).is_empty()
   })
 }
 

@@ -119,16 +119,14 @@ fn incident(db: State, run: [CheckNumber], now: Moment) -> Incident {
 }
 
 fn travel_of(db: State, failure: Check) -> Travel {
-  (sampled, packed) = (risk.sampled_period(db, failure), risk.packed_period(db, failure))
-  start = minutes_between(sampled.from, packed.from)
-  end = minutes_between(sampled.until, packed.until)
+  (sampled, line, own) = (risk.sampled_period(db, failure), failure.line, failure.travel())
+  start = sampled.from.map(at => risk.shortest_travel_at(db, line, at, own))
+  end = sampled.until.map(at => risk.longest_travel_at(db, line, at, own))
   Travel {
-    start_minutes: start else end else failure.travel_minutes,
-    end_minutes: end else start else failure.travel_minutes,
+    start_minutes: (start else end else own) / 1m,
+    end_minutes: (end else start else own) / 1m,
   }
 }
-
-fn minutes_between(from: Moment?, until: Moment?) -> Int? { (try until - try from) / 1m }
 
 fn reading(db: State, pass: (CheckNumber, Check)?) -> Reading? {
   pass.map(((number, row)) => readings.of(db, number, row))

@@ -5,6 +5,7 @@ import ./access
 import ./account
 import ./corrections { Details }
 import ./rows/event_row { Change }
+import ./running
 import ./state { State }
 import ./stock { ShownPallet }
 import ./timeline { Timeline, Window }
@@ -20,7 +21,8 @@ export query find(_user: User, db: State, now: Now, typed_label: Text) -> Record
 
   // This goes back far enough to show the checks that were made on the pallet's pasta.
   travel = 1m * db.line_of(packing.line).travel_minutes
-  window = Window { from: packing.began - travel - 2h, until: packing.ended + 2h }
+  sampled = running.departure(db.stops, packing.line, packing.began, travel)
+  window = Window { from: sampled - 2h, until: packing.ended + 2h }
   Record {
     pallet: stock.shown(db, label, pallet),
     details: corrections.details_of(packing),

@@ -8,6 +8,7 @@ import ./danger {
 import ./rows/check_row { Check, CheckNumber }
 import ./rows/line_row { LineId }
 import ./rows/pallet_row { Label, Packing, Pallet }
+import ./running
 import ./searches {
   failures_between, first_pass_after, last_pass_before, pallets_ended_between, travel_times_at,
 }
@@ -48,18 +49,32 @@ pub fn packed_period(db: State, failure: Check) -> Period {
 fn when_packed(db: State, failure: Check, sampled: Period) -> Period {
   Period {
     from: sampled.from.map(at => earliest_arrival(db, failure.line, at, failure.travel())),
-    until: sampled.until.map(at => latest_arrival(db, failure.line, at, failure.travel())),
+    until: if sampled.until is some(at) {
+      latest_arrival(db, failure.line, at, failure.travel())
+    } else {
+      none
+    },
   }
 }
 
 // When the pasta that passed at this minute reaches the packer, by this travel time or by that of
-// any pass in the minute.
+// any pass in the minute. A stop with no end yet may be over at any moment, so it adds nothing.
 fn earliest_arrival(db: State, line: LineId, at: Moment, travel: Duration) -> Moment {
-  at + min(travel, travel_times_at(db, line, at).min() else travel)
+  running.arrival(db.stops, line, at, shortest_travel_at(db, line, at, travel)).at
 }
 
-fn latest_arrival(db: State, line: LineId, at: Moment, travel: Duration) -> Moment {
-  at + max(travel, travel_times_at(db, line, at).max() else travel)
+// That stop may also go on for ever, so this is none if the pasta is waiting in it.
+fn latest_arrival(db: State, line: LineId, at: Moment, travel: Duration) -> Moment? {
+  arrival = running.arrival(db.stops, line, at, longest_travel_at(db, line, at, travel))
+  if arrival.is_waiting { none } else { arrival.at }
+}
+
+pub fn shortest_travel_at(db: State, line: LineId, at: Moment, travel: Duration) -> Duration {
+  min(travel, travel_times_at(db, line, at).min() else travel)
+}
+
+pub fn longest_travel_at(db: State, line: LineId, at: Moment, travel: Duration) -> Duration {
+  max(travel, travel_times_at(db, line, at).max() else travel)
 }
 
 // Whether the pallet would be outside the period of a failure that's sampled after every pass.
@@ -75,12 +90,7 @@ pub fn is_at_risk(db: State, failure: Check, packing: Packing) -> Bool {
   claim result == puts_at_risk(db.checks, failure, packing)
 
   if failure.verdict() is not :failed or failure.line != packing.line { return false }
-
-  // This is asked of every hold on a screen. Most are inside by the failure's own travel time,
-  // which saves looking up those of the passes.
-  sampled = sampled_period(db, failure)
-  sampled.shifted(failure.travel()).overlaps(packing.began, packing.ended)
-    or when_packed(db, failure, sampled).overlaps(packing.began, packing.ended)
+  packed_period(db, failure).overlaps(packing.began, packing.ended)
 }
 
 // The line's pallets that overlap a period, in the order that they were finished.
@@ -130,6 +140,16 @@ pub fn failures_sampled_near(
   failures_between(db, line, earliest, latest)
 }
 
+// The same for the failures that have any pasta on the line between these times.
+pub fn failures_on_line(
+  db: State,
+  line: LineId,
+  from: Moment,
+  until: Moment,
+) -> List<(CheckNumber, Check)> {
+  failures_sampled_near(db, line, running.departure(db.stops, line, from, longest_travel), until)
+}
+
 // The failures whose periods overlap this stretch of a line's packing.
 pub fn failures_over(
   db: State,
@@ -145,7 +165,7 @@ pub fn failures_over(
     }
   }
 
-  failures_sampled_near(db, line, from - longest_travel, until)
+  failures_on_line(db, line, from, until)
     .filter(((_, failure)) => packed_period(db, failure).overlaps(from, until))
 }
 
@@ -182,7 +202,7 @@ pub fn missing_holds_on(db: State, label: Str, pallet: Pallet, was: Packing) -> 
   }
 
   packing = pallet.packing
-  failures = failures_sampled_near(db, packing.line, packing.began - longest_travel, packing.ended)
+  failures = failures_on_line(db, packing.line, packing.began, packing.ended)
 
   // A failure that's further away has a pass between it and the pallet, by any travel time.
   prove every number: CheckNumber {
@@ -236,12 +256,33 @@ pub fn missing_holds_near(before: State, db: State, changed: Check) -> List<Miss
     }
   }
 
+  missing_holds_of(before, db, changed.line, failures)
+}
+
+// The same after a change to the line's stops between these times. A stop can delay any pasta
+// that's on the line.
+pub fn missing_holds_across(
+  before: State,
+  db: State,
+  line: LineId,
+  from: Moment,
+  until: Moment,
+) -> List<MissingHold> {
+  missing_holds_of(before, db, line, failures_on_line(db, line, from, until))
+}
+
+fn missing_holds_of(
+  before: State,
+  db: State,
+  line: LineId,
+  failures: [(CheckNumber, Check)],
+) -> List<MissingHold> {
   // A run of failures shares one period. Its pallets are read just once, since each is as large as
   // the run is long.
   var searched: Period? = none, pallets = List<(Label, Pallet)>()
   var missing = List<MissingHold>()
   for done, (failure, row) in failures {
-    invariant if searched is some(period) { are_pallets_in(db, changed.line, period, pallets) }
+    invariant if searched is some(period) { are_pallets_in(db, line, period, pallets) }
     invariant every hold in missing { is_due(before.checks, db, hold.label, hold.failure) }
     invariant every i in 0..done {
       every label: Label {
@@ -252,13 +293,11 @@ pub fn missing_holds_near(before: State, db: State, changed: Check) -> List<Miss
     }
 
     period = packed_period(db, row)
-    if searched != period {
-      (searched, pallets) = (period, pallets_in(db, changed.line, period))
-    }
+    if searched != period { (searched, pallets) = (period, pallets_in(db, line, period)) }
 
     earlier = packed_period(before, row)
     prove every packing: Packing {
-      if packing.line == changed.line {
+      if packing.line == line {
         period.overlaps_beyond(earlier, packing.began, packing.ended)
           == has_more_inside(before.checks, packing, db.checks, row, packing)
       }

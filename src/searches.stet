@@ -118,6 +118,11 @@ pub fn stops_ending_after(stops: Stops, line: LineId, at: Moment) -> List<(StopN
   stops.all_by(it => it.until).after((line, at)).through((line, last_moment)).limit(2).to_list()
 }
 
+pub fn last_restart_before(stops: Stops, line: LineId, at: Moment) -> Moment? {
+  found = stops.all_by(it => it.until).before((line, at)).reversed().limit(1).to_list()
+  if found.first() is some((_, stop)) and stop.line == line { stop.until() } else { none }
+}
+
 // ## One step along the index of passes
 // The pass that's found may be another line's. Narrowing the walk with `under` would rule that out,
 // but its order then isn't proved. Each fact is a claim of its own, which proves much faster.

@@ -418,3 +418,18 @@ test "no two stops on a line overlap" {
   stop = each(stop_between(noon - began, noon - ended), stop_between(noon - began, none))
   expect breaks("no two stops", :operator, db => db.stops.put(4, stop))
 }
+
+test "a stop isn't saved without the holds that it calls for" {
+  var before = sample_state()
+
+  // The period ends at 11:10.
+  before.checks.put(2, Check { ..new_pass(), sampled_at: noon - 170m })
+  before.pallets.put("LATE", Pallet {
+    packing: Packing { line: 1, product: "Penne", began: noon - 50m, ended: noon },
+  })
+
+  var after = copy before, tx = saved_state.fake_tx("ann", noon, Role.operator.rank())
+  after.stops.put(4, Stop { ..stop_between(noon - 2h, noon - 119m), line: 1 })
+  saved_state.run_rules(before, after, edit tx)
+  expect tx.broken_rule is some(rule) and rule.text().contains("holds every pallet")
+}

@@ -1,8 +1,10 @@
-// Logging a line's stops, and ending them.
+// Logging a line's stops, and ending them. Each returns how many holds it placed, and lifts none.
 import calls
 import server/backend { Tx }
 import ./access
 import ./entered_times
+import ./holds
+import ./risk
 import ./rows/line_row { LineId }
 import ./rows/stamp { Note, Stamp }
 import ./rows/stop_row { Restart, Stop, StopNumber, Stops }
@@ -19,11 +21,13 @@ export mutation log(
   line_id: LineId,
   entry: StopEntry,
   confirmed: List<Moment> = [],
-) {
+) -> Int {
   access.permit(tx, :log_stops)
   _ = access.line(db, line_id)
   stop = new_stop(db.stops, tx, line_id, entry, confirmed)
+  before = copy db
   db.stops.insert(db.stops.size() + 1, stop)  // Stops are never removed, so this number is free.
+  place_holds(before, edit db, tx, line_id, stop.began, stop.until())
 }
 
 export mutation restart(
@@ -32,14 +36,30 @@ export mutation restart(
   number: StopNumber,
   ended: Moment?,
   confirmed: List<Moment> = [],
-) {
+) -> Int {
   access.permit(tx, :log_stops)
   was = unvoided(db, number)
   if was.restart is not none {
     fail calls.invalid("This stop's restart has already been entered. Nothing was saved.")
   }
 
+  before = copy db
   db.stops.put(number, ended_at(was, tx, ended, confirmed))
+  place_holds(before, edit db, tx, was.line, was.began, was.until())
+}
+
+// The line's stops have changed between these times.
+fn place_holds(
+  before: State,
+  edit db: State,
+  tx: Tx,
+  line: LineId,
+  from: Moment,
+  until: Moment,
+) -> Int {
+  missing = risk.missing_holds_across(before, db, line, from, until)
+  holds.place(edit db, tx, missing)
+  missing.size
 }
 
 fn unvoided(db: State, number: StopNumber) -> Stop {

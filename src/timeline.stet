@@ -1,5 +1,4 @@
 // What's drawn on a line's timeline.
-import /share/bounds { longest_travel }
 import /share/moisture { Limits }
 import /share/period { Period }
 import /share/status { Status }
@@ -56,12 +55,7 @@ pub fn of(db: State, line: LineId, window: Window, now: Moment) -> Timeline {
 // Failures that have the same period get one band between them.
 fn bands(db: State, line: LineId, window: Window) -> List<Band> {
   var found = List<Band>()
-  for (failure, row) in risk.failures_sampled_near(
-    db,
-    line,
-    window.from - longest_travel,
-    window.until,
-  ) {
+  for (failure, row) in risk.failures_on_line(db, line, window.from, window.until) {
     band = Band {
       failure,
       sampled: risk.sampled_period(db, row),

@@ -1,0 +1,138 @@
+// How stops move a failure's period, and the holds that follow.
+import server/scenarios { move_clock }
+import /share/period { Period }
+import ./account { signed_in }
+import ./decisions
+import ./factory {
+  Factory, after_usual_checks, afternoon_factory, at, between, good, open_factory, wet,
+}
+import ./incidents
+import ./main { play }
+import ./pallet_record
+import ./pallets
+import ./stops
+
+with scenarios
+
+test "each end of a period comes once the line has run for the travel time" {
+  play(() => {
+    plant = after_usual_checks()
+    for (began, ended, end) in [
+      ("06:00", "07:00", "14:00"),
+      ("13:00", "13:30", "14:30"),
+      ("14:15", "14:45", "15:00"),
+      ("15:00", "16:00", "15:00"),
+    ] {
+      _ = plant.log_stop(began, ended)
+      expect plant.period(2) == between("12:00", end)
+    }
+
+    expect plant.log_stop("13:15", "14:00") fails e and e.message.starts_with("That overlaps")
+    _ = plant.log_stop("13:30", "13:40")
+    expect plant.period(2) == between("12:00", "16:10")
+  })
+}
+
+test "a stop with no end leaves a period open until the restart, and doesn't delay its start" {
+  play(() => {
+    plant = after_usual_checks()
+    _ = plant.log_stop("10:30", none)
+    expect plant.period(2) == between("12:00", none)
+    expect plant.log_stop("11:00", none) fails e and e.message.starts_with("That overlaps")
+    expect plant.log_pallet("P", "12:00", "12:30")
+    expect plant.restart(1, "11:00") == 0 and plant.period(2) == between("12:30", "14:30")
+    expect plant.statuses(["P"]) == [:on_hold] and plant.holds_outside(["P"]) == [[2]]
+  })
+}
+
+test "a stop with no end that begins as a period ends leaves it closed" {
+  play(() => {
+    plant = after_usual_checks()
+    _ = plant.log_stop("14:00", none)
+    expect plant.period(2) == between("12:00", "14:00")
+  })
+}
+
+test "a failure's pasta is followed through a stop of ten days" {
+  play(() => {
+    first = open_factory()
+    _ = (first.log_check("02:00", good), first.log_check("03:00", wet))
+    first.set_travel(240)
+    _ = (first.log_check("04:00", good), first.log_check("04:30", good))
+    _ = first.log_stop("05:00", none)
+    for _ in 0..10 {
+      move_clock(24h)
+      expect signed_in("olga").send(Server.incidents.unresolved()).map(it => it.number) == [2]
+    }
+
+    (plant, later) = (Factory { olga: signed_in("olga"), quinn: signed_in("quinn") }, 24h * 10)
+    _ = plant.olga.send(Server.stops.restart(1, at("05:00") + later))
+    expect plant.period(2) == Period { from: at("04:00"), until: at("08:00") + later }
+    for (label, began, is_held) in [
+      ("A", at("07:00") + later, true),
+      ("B", at("08:00") + later, false),
+    ] {
+      expect plant.olga.send(Server.pallets.log(1, label, "Penne", began, began + 1h)).is_held
+        == is_held
+    }
+
+    // The pallet's own timeline goes back to the checks on its pasta.
+    timeline = plant.olga.send(Server.pallet_record.find("A")).timeline
+    expect timeline.readings.map(it => it.number) == [1, 2, 3, 4] and timeline.bands.size == 1
+  })
+}
+
+// A and B are held, and B is released. C has shipped, and D is clear.
+fn with_four_pallets() -> Factory {
+  plant = after_usual_checks()
+  _ = (plant.log_pallet("A", "12:00", "13:00"), plant.log_pallet("B", "13:00", "14:00"))
+  _ = (plant.log_pallet("C", "14:00", "15:00"), plant.log_pallet("D", "15:00", "16:00"))
+  expect plant.holds(["A", "B", "C", "D"]) == [[2], [2], [], []]
+  plant.release(["B"], [2])
+  plant.ship(["C"])
+  plant
+}
+
+test "a stop places the holds that it calls for, and lifts none" {
+  play(() => {
+    plant = with_four_pallets()
+    old_screen = plant.seen(["D"])
+    expect plant.log_stop("10:30", "12:00") == 2
+    expect plant.statuses(["A", "B", "C", "D"]) == [:on_hold, :clear, :to_recall, :on_hold]
+    expect plant.holds_outside(["A", "C", "D"]) == [[2], [], []]
+    expect plant.olga.send(Server.decisions.ship(old_screen, "")) fails e
+      and e.message.starts_with("D has changed since you saw it")
+  })
+}
+
+test "a stop delays the time up to which pallets count as checked" {
+  play(() => {
+    plant = afternoon_factory()
+    _ = (plant.log_check("08:00", good), plant.log_pallet("P", "12:30", "13:30"))
+    _ = plant.log_pallet("Q", "12:31", "13:31")
+    _ = plant.log_stop("10:30", none)
+    expect plant.seen(["P", "Q"]).value.map(it => it.is_unchecked) == [true, true]
+    _ = plant.restart(1, "12:00")
+    expect plant.seen(["P", "Q"]).value.map(it => it.is_unchecked) == [false, true]
+  })
+}
+
+test "an old screen can't release a pallet that a stop or a voided pass has brought further inside" {
+  play(() => {
+    plant = after_usual_checks()
+    _ = (plant.log_pallet("Q", "12:00", "13:00"), plant.log_pallet("P", "13:30", "14:30"))
+    (q, p) = (plant.seen(["Q"]), plant.seen(["P"]))
+    if each(true, false) {
+      _ = plant.log_stop("13:00", "13:15")
+      expect plant.period(2) == between("12:00", "14:15")
+    } else {
+      _ = plant.void_check(3)
+    }
+
+    expect plant.quinn.send(Server.decisions.release(p, [2], "Fine")) fails e
+      and e.message.starts_with("More of P is inside")
+    plant.release(["P"], [2])
+    _ = plant.quinn.send(Server.decisions.release(q, [2], "Fine"))
+    expect plant.statuses(["P", "Q"]) == [:clear, :clear]
+  })
+}

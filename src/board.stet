@@ -17,7 +17,7 @@ pub data LineState {
   key id: LineId,
   setup: Setup,
   latest: Reading?,
-  is_failing: Bool,  // A failure's period is still open.
+  is_failing: Bool,  // No pass that counts has followed a failure.
   next_pallet: NextPallet,
   timeline: Timeline,
 }

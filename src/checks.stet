@@ -14,7 +14,7 @@ import ./rows/line_row { LineId }
 import ./rows/stamp { Note, Stamp }
 import ./state { State }
 
-pub data LoggedCheck { number: CheckNumber, passed: Bool, new_holds: Int }
+pub data LoggedCheck { number: CheckNumber, passed: Bool, is_in_stop: Bool = false, new_holds: Int }
 
 export mutation log(
   edit db: State,
@@ -58,7 +58,12 @@ export mutation log(
   proof danger.only_threatens_beside(before.checks, db.checks, number, row)
   missing = risk.missing_holds_near(before, db, row)
   holds.place(edit db, tx, missing)
-  LoggedCheck { number, passed: row.verdict() is :passed, new_holds: missing.size }
+  LoggedCheck {
+    number,
+    passed: row.verdict() is :passed,
+    is_in_stop: readings.is_in_stop(db, row),
+    new_holds: missing.size,
+  }
 }
 
 // Gives the newest samples first, unless the query turns that round.

@@ -3,6 +3,7 @@ import fields
 import /share/moisture { Limits, Moisture }
 import ./account
 import ./rows/check_row { Check, CheckNumber, Verdict }
+import ./searches
 import ./state { State }
 
 pub data Voided { by: Text, at: Moment, reason: Text }
@@ -14,6 +15,7 @@ pub data Reading {
   moisture: Moisture,
   limits: Limits,
   verdict: Verdict,
+  is_in_stop: Bool,
   note: Text,
   logged_by: Text,
   logged_at: Moment,
@@ -30,6 +32,7 @@ pub fn of(db: State, number: CheckNumber, row: Check) -> Reading {
     moisture: row.moisture,
     limits: row.limits,
     verdict: row.verdict(),
+    is_in_stop: is_in_stop(db, row),
     note: row.note,
     logged_by: account.name_of(db, row.logged.by),
     logged_at: row.logged.at,
@@ -39,4 +42,9 @@ pub fn of(db: State, number: CheckNumber, row: Check) -> Reading {
       reason: it.reason,
     }),
   }
+}
+
+// It passed, but counts for nothing. A failure counts whenever it was sampled.
+pub fn is_in_stop(db: State, row: Check) -> Bool {
+  row.verdict() is :passed and searches.stop_around(db.stops, row.line, row.sampled_at) is not none
 }

@@ -1,10 +1,11 @@
 // How stops move a failure's period, and the holds that follow.
+import test_tabs { css, role }
 import server/scenarios { move_clock }
 import /share/period { Period }
 import ./account { signed_in }
 import ./decisions
 import ./factory {
-  Factory, after_usual_checks, afternoon_factory, at, between, good, open_factory, wet,
+  Factory, after_usual_checks, afternoon_factory, at, between, column, good, open_factory, wet,
 }
 import ./incidents
 import ./main { play }
@@ -12,7 +13,7 @@ import ./pallet_record
 import ./pallets
 import ./stops
 
-with scenarios
+with scenarios, test_tabs
 
 test "each end of a period comes once the line has run for the travel time" {
   play(() => {
@@ -134,5 +135,63 @@ test "an old screen can't release a pallet that a stop or a voided pass has brou
     plant.release(["P"], [2])
     _ = plant.quinn.send(Server.decisions.release(q, [2], "Fine"))
     expect plant.statuses(["P", "Q"]) == [:clear, :clear]
+  })
+}
+
+// Check 5 fails at 09:20, and the three passes before it were sampled in the stop.
+fn with_checks_in_a_stop() -> Factory {
+  plant = afternoon_factory()
+  _ = (plant.log_check("08:00", good), plant.log_stop("09:00", "10:00"))
+  for clock in ["09:00", "09:40", "10:00"] { _ = plant.log_check(clock, good) }
+  _ = plant.log_check("09:20", wet)
+  plant
+}
+
+test "a pass that's sampled in a stop is marked, and bounds no period" {
+  play(() => {
+    plant = with_checks_in_a_stop()
+    expect plant.period(5) == between("13:00", none)
+    tab = plant.olga.open_tab("/")
+    expect tab.texts(css(".line .status")) == ["Failing"] and tab.count(css(".dot.in-stop")) == 3
+    expect tab.is_visible(role(:img, "Check 3 passed at 12.00%, Mar 1, 9:40 AM, sampled in a stop"))
+    expect tab.has_text(
+      css(".line > header p"),
+      "Last check 12.00%, 7 hours ago, sampled in a stop",
+    )
+
+    _ = plant.log_check("10:01", good)
+    expect plant.period(5) == between("13:00", "14:01")
+    tab.click("Checks")
+    marked = "Passed sampled in a stop"
+    expect column(tab, 2) == ["Passed", marked, marked, "Failed", marked, "Passed"]
+  })
+}
+
+test "a pass that's sampled in a stop makes no pallet checked, and whoever logs it is told" {
+  play(() => {
+    plant = afternoon_factory()
+    _ = (plant.log_check("08:00", good), plant.log_pallet("P", "11:30", "12:30"))
+    _ = plant.log_stop("13:00", none)
+    tab = plant.olga.open_tab("/")
+    tab.click("Log check on Short goods")
+    tab.type("Moisture (%)", "12")
+    tab.click("Save check")
+    expect tab.is_visible(
+      "Check 2 passed, but was sampled in a stop. It ends no period, and covers no pallet."
+    )
+
+    expect plant.seen(["P"]).value[0].is_unchecked
+    _ = plant.restart(1, "16:59")
+    expect not plant.seen(["P"]).value[0].is_unchecked
+  })
+}
+
+test "a stop that takes in the passes around a failure widens its period both ways" {
+  play(() => {
+    plant = after_usual_checks()
+    _ = (plant.log_check("06:00", good), plant.log_check("10:30", good))
+    _ = (plant.log_pallet("A", "10:30", "11:00"), plant.log_pallet("B", "14:15", "15:00"))
+    expect plant.log_stop("07:59", "08:00") == 1 and plant.log_stop("10:00", "10:01") == 1
+    expect plant.period(2) == between("10:02", "14:30")
   })
 }

@@ -8,7 +8,28 @@ import ./rows/pallet_row { Label, Pallet }
 import ./rows/stop_row { Stop, StopNumber, Stops }
 import ./state { State }
 
+// A pass that was sampled in a stop tested pasta that wasn't moving, so this goes past it.
 pub fn last_pass_before(db: State, line: LineId, at: Moment) -> (CheckNumber, Check)? {
+  var until = at
+  loop {
+    found = try any_pass_before(db, line, until)
+    sampled = found.1.sampled_at
+    stop = stop_around(db.stops, line, sampled) else return found
+    until = stop.began
+  }
+}
+
+// So does this.
+pub fn first_pass_after(db: State, line: LineId, at: Moment) -> (CheckNumber, Check)? {
+  var from = at
+  loop {
+    found = try any_pass_after(db, line, from)
+    stop = stop_around(db.stops, line, found.1.sampled_at) else return found
+    from = stop.until()
+  }
+}
+
+fn any_pass_before(db: State, line: LineId, at: Moment) -> (CheckNumber, Check)? {
   claim if result is some((number, pass)) {
     db.checks.row(number) == pass and is_pass_on(pass, line) and pass.sampled_at < at
   }
@@ -26,7 +47,7 @@ pub fn last_pass_before(db: State, line: LineId, at: Moment) -> (CheckNumber, Ch
   none
 }
 
-pub fn first_pass_after(db: State, line: LineId, at: Moment) -> (CheckNumber, Check)? {
+fn any_pass_after(db: State, line: LineId, at: Moment) -> (CheckNumber, Check)? {
   claim if result is some((number, pass)) {
     db.checks.row(number) == pass and is_pass_on(pass, line) and at < pass.sampled_at
   }
@@ -106,6 +127,12 @@ pub fn pallets_ended_between(
   claim every (label, row) in result { identical(db.pallets.row(label), some(row)) }
 
   db.pallets.all_by(it => it.line).from((line, from)).through((line, until)).to_list()
+}
+
+// The stop that has this minute, which may be that of its start or its end.
+pub fn stop_around(stops: Stops, line: LineId, at: Moment) -> Stop? {
+  (_, stop) = try next_stop(stops, line, at - 1us)
+  if stop.began <= at { stop } else { none }
 }
 
 // The first of the line's stops to end after this moment, whether or not it has begun by then.

@@ -103,6 +103,7 @@ view LineHeader(line: LineState, may: List<Action>) {
       <p class="muted">
         if line.latest is some(latest) {
           "Last check {latest.moisture}%, " <RelativeTime at={latest.sampled_at} is_past={true}/>
+          if latest.is_in_stop { ", sampled in a stop" }
         } else {
           "No checks yet"
         }

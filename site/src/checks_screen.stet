@@ -86,6 +86,9 @@ view CheckCell(reading: Reading, field: Text, on.void) {
       <a href="/failures/{reading.number}">"Check {reading.number}"</a>
     }
     "verdict" => match reading.verdict {
+      :passed if reading.is_in_stop => {
+        <span class="badge">"Passed"</span><small class="muted">" sampled in a stop"</small>
+      }
       :passed => <span class="badge success">"Passed"</span>
       :failed => <span class="badge pallet-status" data-status="on_hold">"Failed"</span>
       :voided => <span class="badge">"Voided"</span>
@@ -133,7 +136,9 @@ view VoidDialog(reading: Reading, on.close) {
         <p>"{reading.moisture}% on {reading.line}, {times.day_and_clock(reading.sampled_at)}"</p>
       </hgroup>
       <p class="alert warning">
-        if reading.verdict is :passed {
+        if reading.is_in_stop {
+          "It was sampled in a stop, so it bounds no period now."
+        } else if reading.verdict is :passed {
           "A period that began or ended at this check will widen, and may hold more pallets."
         } else {
           "It will hold no more pallets. Those that it already holds will still need releasing."

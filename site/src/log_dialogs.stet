@@ -66,6 +66,14 @@ fn announce_check(logged: LoggedCheck) {
     )
   }
 
+  if logged.is_in_stop {
+    return toasts.show(
+      "Check {logged.number} passed, but was sampled in a stop. It ends no period, and covers no pallet.",
+      kind: :warning,
+      duration: 20s,
+    )
+  }
+
   if logged.passed {
     return toasts.show("Check {logged.number} passed.", kind: :success)
   }

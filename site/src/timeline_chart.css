@@ -90,6 +90,8 @@ polyline {
 
 .dot::after { content: ""; position: absolute; inset: -.45rem }
 
+.dot.in-stop { background: var(--card); border: 2px solid var(--muted-foreground) }
+
 .dot.failed {
   width: .8rem;
   height: .8rem;

@@ -73,7 +73,8 @@ view ChecksLane(timeline: Timeline) {
 view Dot(timeline: Timeline, reading: Reading) {
   live x = scale.x(timeline.window, reading.sampled_at)
   live y = scale.y(reading.limits, reading.moisture)
-  live words = "Check {reading.number} {reading.verdict.name} at {reading.moisture}%, {times.day_and_clock(reading.sampled_at)}"
+  live remark = if reading.is_in_stop { ", sampled in a stop" } else { "" }
+  live words = "Check {reading.number} {reading.verdict.name} at {reading.moisture}%, {times.day_and_clock(reading.sampled_at)}{@remark}"
 
   if reading.verdict is :failed {
     <a
@@ -87,6 +88,7 @@ view Dot(timeline: Timeline, reading: Reading) {
   } else {
     <span
       class="dot"
+      class.in-stop={reading.is_in_stop}
       role="img"
       style.left="{@x}%"
       style.top="{@y}%"

@@ -16,6 +16,7 @@ pub type Action =
   | log_old_times
   | correct_pallets
   | void_checks
+  | void_stops
   | ship
   | release
   | scrap
@@ -29,6 +30,7 @@ table may(role: Role, action: Action) -> Bool {
   :operator or :quality | :correct_pallets or :log_stops       => true
   :quality              | :log_checks or :void_checks or :log_old_times => true
   :quality              | :release or :scrap or :take_back     => true
+  :quality              | :void_stops                          => true
   :quality or :admin    | :set_up_lines or :manage_people      => true
   _                     | _                                    => false
 }
@@ -40,6 +42,7 @@ table refusal(action: Action) -> Str {
   :log_old_times   => "That's over 14 days ago. Check the date, or ask quality staff to enter it."
   :correct_pallets => "Only operators and quality staff can correct a pallet."
   :void_checks     => "Only quality staff can void a check."
+  :void_stops      => "Only quality staff can void a stop."
   :ship            => "Only operators can mark a pallet as shipped."
   :release         => "Only quality staff can lift a hold."
   :scrap           => "Only quality staff can scrap a pallet."

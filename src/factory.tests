@@ -17,7 +17,7 @@ import ./pallet_record
 import ./pallets
 import ./people { invited }
 import ./standing { Standing }
-import ./stops { StopEntry }
+import ./stops { StopEntry, StopStanding }
 
 // Olga is an operator, and Quinn is quality staff.
 pub data Factory { olga: TestClient, quinn: TestClient }
@@ -143,6 +143,12 @@ pub fn Factory.log_stop(self, began: Str, ended: Str?, line: Int = 1) -> Int {
 
 pub fn Factory.restart(self, number: Int, clock: Str) -> Int {
   @olga.send(Server.stops.restart(number, at(clock)))
+}
+
+// `ended` is the stop's end, as Quinn saw it.
+pub fn Factory.void_stop(self, number: Int, ended: Str?, replacement: StopEntry? = none) -> Int {
+  shown = StopStanding { number, ended: ended.map(clock => at(clock)) }
+  @quinn.send(Server.stops.void(Seen.of(shown), "Wrong times", replacement))
 }
 
 // The texts in a column of the table, counting from 1.

@@ -5,7 +5,8 @@ import /share/period { Period }
 import ./account { signed_in }
 import ./decisions
 import ./factory {
-  Factory, after_usual_checks, afternoon_factory, at, between, column, good, open_factory, wet,
+  Factory, after_usual_checks, afternoon_factory, at, between, column, good, open_factory,
+  stop_entry, wet,
 }
 import ./incidents
 import ./main { play }
@@ -103,6 +104,41 @@ test "a stop places the holds that it calls for, and lifts none" {
     expect plant.holds_outside(["A", "C", "D"]) == [[2], [], []]
     expect plant.olga.send(Server.decisions.ship(old_screen, "")) fails e
       and e.message.starts_with("D has changed since you saw it")
+
+    expect plant.void_stop(1, "12:00") == 1
+    expect plant.statuses(["A", "B", "C", "D"]) == [:on_hold, :on_hold, :to_recall, :on_hold]
+    expect plant.holds_outside(["A", "B", "C", "D"]) == [[], [], [2], [2]]
+  })
+}
+
+test "if a stop is replaced in the same step, only the final period places holds" {
+  play(() => {
+    plant = after_usual_checks()
+    _ = plant.log_stop("10:30", "12:00")
+    expect plant.period(2) == between("13:30", "15:30")
+    _ = (plant.log_pallet("A", "12:00", "13:00"), plant.log_pallet("B", "13:00", "13:30"))
+    _ = (plant.log_pallet("C", "13:30", "15:30"), plant.log_pallet("D", "15:30", "16:00"))
+    expect plant.holds(["A", "B", "C", "D"]) == [[], [], [2], []]
+
+    expect plant.void_stop(1, "12:00", replacement: stop_entry("10:30", ended: "11:30")) == 1
+    expect plant.period(2) == between("13:00", "15:00")
+    expect plant.holds(["A", "B", "C", "D"]) == [[], [2], [2], []]
+    expect plant.olga.send(Server.pallet_record.find("A")).history.map(it => it.change) == [:logged]
+  })
+}
+
+test "voiding a stop takes back the check that it gave a pallet, even from an old screen" {
+  play(() => {
+    plant = afternoon_factory()
+    _ = (plant.log_check("08:00", good), plant.log_pallet("P", "12:30", "13:30"))
+    expect plant.seen(["P"]).value[0].is_unchecked
+    _ = plant.log_stop("10:30", "12:00")
+    old_screen = plant.seen(["P"])
+    expect not old_screen.value[0].is_unchecked
+    _ = plant.void_stop(1, "12:00")
+    expect plant.seen(["P"]).value[0].is_unchecked
+    expect plant.olga.send(Server.decisions.ship(old_screen, "")) fails e
+      and e.message.contains("No passing check covers it")
   })
 }
 
@@ -164,6 +200,9 @@ test "a pass that's sampled in a stop is marked, and bounds no period" {
     tab.click("Checks")
     marked = "Passed sampled in a stop"
     expect column(tab, 2) == ["Passed", marked, marked, "Failed", marked, "Passed"]
+
+    _ = plant.void_stop(1, "10:00")
+    expect plant.period(5) == between("13:00", "13:40")
   })
 }
 

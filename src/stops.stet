@@ -1,13 +1,15 @@
-// Logging a line's stops, and ending them. Each returns how many holds it placed, and lifts none.
-import calls
+// Logging a line's stops, and ending or voiding them. Each returns how many holds it placed, and
+// lifts none.
+import calls { Seen }
 import server/backend { Tx }
 import ./access
 import ./entered_times
 import ./holds
 import ./risk
+import ./rows/check_row { Voiding }
 import ./rows/line_row { LineId }
-import ./rows/stamp { Note, Stamp }
-import ./rows/stop_row { Restart, Stop, StopNumber, Stops }
+import ./rows/stamp { Note, Reason, Stamp }
+import ./rows/stop_row { Restart, Stop, StopNumber }
 import ./searches
 import ./state { State }
 
@@ -24,9 +26,8 @@ export mutation log(
 ) -> Int {
   access.permit(tx, :log_stops)
   _ = access.line(db, line_id)
-  stop = new_stop(db.stops, tx, line_id, entry, confirmed)
   before = copy db
-  db.stops.insert(db.stops.size() + 1, stop)  // Stops are never removed, so this number is free.
+  stop = add(edit db, tx, line_id, entry, confirmed)
   place_holds(before, edit db, tx, line_id, stop.began, stop.until())
 }
 
@@ -46,6 +47,41 @@ export mutation restart(
   before = copy db
   db.stops.put(number, ended_at(was, tx, ended, confirmed))
   place_holds(before, edit db, tx, was.line, was.began, was.until())
+}
+
+// What a voiding rests on. Otherwise a replacement could undo a restart that its author never saw.
+pub data StopStanding { key number: StopNumber, ended: Moment? }
+
+// Holds are placed once the replacement is in, so that only the final periods place any.
+export mutation void(
+  edit db: State,
+  edit tx: Tx,
+  seen: Seen<StopStanding>,
+  reason: Reason,
+  replacement: StopEntry?,
+  confirmed: List<Moment> = [],
+) -> Int {
+  access.permit(tx, :void_stops)
+  number = seen.value.number
+  was = unvoided(db, number)
+  seen.check_unchanged(
+    StopStanding { number, ended: was.restart?.at },
+    message: "Stop {number} has been ended since you saw it. Nothing was saved.",
+  )
+
+  before = copy db
+  db.stops.put(number, Stop {
+    ..was,
+    voided: Voiding { reason, stamp: Stamp { by: tx.user_id, at: tx.now } },
+  })
+
+  var from = was.began, until = was.until()
+  if replacement is some(entry) {
+    stop = add(edit db, tx, was.line, entry, confirmed)
+    (from, until) = (min(from, stop.began), max(until, stop.until()))
+  }
+
+  place_holds(before, edit db, tx, was.line, from, until)
 }
 
 // The line's stops have changed between these times.
@@ -68,7 +104,7 @@ fn unvoided(db: State, number: StopNumber) -> Stop {
   stop
 }
 
-fn new_stop(others: Stops, tx: Tx, line: LineId, entry: StopEntry, confirmed: [Moment]) -> Stop {
+fn add(edit db: State, tx: Tx, line: LineId, entry: StopEntry, confirmed: [Moment]) -> Stop {
   var stop = Stop {
     line,
     began: entered_times.accept(tx, entry.began, "began", confirmed),
@@ -77,12 +113,13 @@ fn new_stop(others: Stops, tx: Tx, line: LineId, entry: StopEntry, confirmed: [M
   }
 
   if entry.ended is not none { stop = ended_at(stop, tx, entry.ended, confirmed) }
-  if searches.next_stop(others, line, stop.began) is some((number, other))
+  if searches.next_stop(db.stops, line, stop.began) is some((number, other))
       and other.began < stop.until() {
     remark = if other.restart is none { ", which has no end yet" } else { "" }
     fail calls.invalid("That overlaps stop {number} on this line{remark}.")
   }
 
+  db.stops.insert(db.stops.size() + 1, stop)  // Stops are never removed, so this number is free.
   stop
 }
 

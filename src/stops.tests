@@ -1,4 +1,5 @@
 // What may be entered as a stop.
+import tasks
 import server/scenarios
 import ./account { signed_in }
 import ./factory { at, open_factory, short_goods, stop_entry }
@@ -76,5 +77,52 @@ test "a stop needs a real line, and an admin neither logs nor ends one" {
     _ = plant.quinn.send(log)
     expect admin.send(Server.stops.restart(1, none)) fails e and e.kind is :forbidden
     _ = plant.quinn.send(Server.stops.restart(1, none))
+  })
+}
+
+test "only quality staff void a stop, just once, and it then counts for nothing" {
+  play(() => {
+    plant = open_factory()
+    _ = plant.log_stop("03:00", none)
+    voiding = Server.stops.void(Seen.of(StopStanding { number: 1, ended: none }), "Typo", none)
+    for other in [copy plant.olga, signed_in("admin")] {
+      expect other.send(voiding) fails e and e.message == "Only quality staff can void a stop."
+    }
+
+    _ = plant.quinn.send(voiding)
+    expect plant.void_stop(1, none) fails e and e.message == "Stop 1 has already been voided."
+    expect plant.restart(1, "04:00") fails e and e.message == "Stop 1 has already been voided."
+    _ = plant.log_stop("02:00", none)
+  })
+}
+
+test "a stop isn't voided if its replacement is refused, or if it has ended since it was seen" {
+  play(() => {
+    plant = open_factory()
+    _ = (plant.log_stop("01:00", "02:00"), plant.log_stop("03:00", none))
+    expect plant.void_stop(2, none, replacement: stop_entry("01:59")) fails e
+      and e.message == "That overlaps stop 1 on this line."
+    _ = plant.restart(2, "04:00")
+    expect plant.void_stop(2, none, replacement: stop_entry("02:00")) fails e
+      and e.message == "Stop 2 has been ended since you saw it. Nothing was saved."
+    _ = plant.void_stop(2, "04:00", replacement: stop_entry("02:00"))
+  })
+}
+
+test "of two people who log or end a stop at once, just one does" {
+  play(() => {
+    simulate(only: [], () => {
+      plant = open_factory()
+      people = [copy plant.olga, copy plant.quinn]
+      logged = tasks.map_index(2, i => {
+        people[i].post_call(Server.stops.log(1, stop_entry("0{3 + i}:00"))).status()
+      })
+
+      ended = tasks.map_index(2, i => {
+        people[i].post_call(Server.stops.restart(1, at("0{5 + i}:00"))).status()
+      })
+
+      expect logged.sorted() == [200, 400] and ended.sorted() == [200, 400]
+    })
   })
 }

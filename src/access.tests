@@ -63,6 +63,7 @@ const open_to_all =
 const open_to_members = """
   {open_to_all} /_calls/live /_calls/account/* /_calls/board/* /_calls/incidents/* /_calls/stock/*
   /_calls/pallet_record/* /_calls/lines/list /_calls/checks/list /_calls/checks/find
+  /_calls/stops/pallets_within
   """
 
 const refused_to_operators = """

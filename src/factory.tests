@@ -136,9 +136,16 @@ pub fn stop_entry(began: Str, ended: Str? = none) -> StopEntry {
   StopEntry { began: at(began), ended: ended.map(clock => at(clock)), note: "" }
 }
 
-// Returns how many holds that placed, as the next one does.
-pub fn Factory.log_stop(self, began: Str, ended: Str?, line: Int = 1) -> Int {
-  @olga.send(Server.stops.log(line, stop_entry(began, ended)))
+// Returns how many holds that placed, as the next two do. `within` are the pallets that Olga
+// confirms.
+pub fn Factory.log_stop(
+  self,
+  began: Str,
+  ended: Str?,
+  line: Int = 1,
+  within: List<Text> = [],
+) -> Int {
+  @olga.send(Server.stops.log(line, stop_entry(began, ended), [], within))
 }
 
 pub fn Factory.restart(self, number: Int, clock: Str) -> Int {

@@ -147,7 +147,7 @@ test "a stop delays the time up to which pallets count as checked" {
     plant = afternoon_factory()
     _ = (plant.log_check("08:00", good), plant.log_pallet("P", "12:30", "13:30"))
     _ = plant.log_pallet("Q", "12:31", "13:31")
-    _ = plant.log_stop("10:30", none)
+    _ = plant.log_stop("10:30", none, within: ["P", "Q"])
     expect plant.seen(["P", "Q"]).value.map(it => it.is_unchecked) == [true, true]
     _ = plant.restart(1, "12:00")
     expect plant.seen(["P", "Q"]).value.map(it => it.is_unchecked) == [false, true]

@@ -1,13 +1,15 @@
 // Logging a line's stops, and ending or voiding them. Each returns how many holds it placed, and
 // lifts none.
 import calls { Seen }
-import server/backend { Tx }
+import server/backend { Tx, User }
+import /share/bounds { last_moment }
 import ./access
 import ./entered_times
 import ./holds
 import ./risk
 import ./rows/check_row { Voiding }
 import ./rows/line_row { LineId }
+import ./rows/pallet_row { Label }
 import ./rows/stamp { Note, Reason, Stamp }
 import ./rows/stop_row { Restart, Stop, StopNumber }
 import ./searches
@@ -23,11 +25,13 @@ export mutation log(
   line_id: LineId,
   entry: StopEntry,
   confirmed: List<Moment> = [],
+  confirmed_pallets: List<Text> = [],
 ) -> Int {
   access.permit(tx, :log_stops)
   _ = access.line(db, line_id)
   before = copy db
   stop = add(edit db, tx, line_id, entry, confirmed)
+  check_pallets_within(db, stop, confirmed_pallets)
   place_holds(before, edit db, tx, line_id, stop.began, stop.until())
 }
 
@@ -37,6 +41,7 @@ export mutation restart(
   number: StopNumber,
   ended: Moment?,
   confirmed: List<Moment> = [],
+  confirmed_pallets: List<Text> = [],
 ) -> Int {
   access.permit(tx, :log_stops)
   was = unvoided(db, number)
@@ -44,8 +49,10 @@ export mutation restart(
     fail calls.invalid("This stop's restart has already been entered. Nothing was saved.")
   }
 
+  stop = ended_at(was, tx, ended, confirmed)
+  check_pallets_within(db, stop, confirmed_pallets)
   before = copy db
-  db.stops.put(number, ended_at(was, tx, ended, confirmed))
+  db.stops.put(number, stop)
   place_holds(before, edit db, tx, was.line, was.began, was.until())
 }
 
@@ -60,6 +67,7 @@ export mutation void(
   reason: Reason,
   replacement: StopEntry?,
   confirmed: List<Moment> = [],
+  confirmed_pallets: List<Text> = [],
 ) -> Int {
   access.permit(tx, :void_stops)
   number = seen.value.number
@@ -78,6 +86,7 @@ export mutation void(
   var from = was.began, until = was.until()
   if replacement is some(entry) {
     stop = add(edit db, tx, was.line, entry, confirmed)
+    check_pallets_within(db, stop, confirmed_pallets)
     (from, until) = (min(from, stop.began), max(until, stop.until()))
   }
 
@@ -130,4 +139,32 @@ fn ended_at(stop: Stop, tx: Tx, ended: Moment?, confirmed: [Moment]) -> Stop {
   }
 
   Stop { ..stop, restart: Restart { at, stamp: Stamp { by: tx.user_id, at: tx.now } } }
+}
+
+// ## Pallets that were packed while the line stood
+// One usually means a forgotten restart. The page names them, and sends back those that it named.
+
+export query pallets_within(
+  _user: User,
+  db: State,
+  line_id: LineId,
+  began: Moment,
+  ended: Moment?,
+) -> List<Label> {
+  packed_within(db, line_id, began.round_down(1m), ended else last_moment)
+}
+
+fn packed_within(db: State, line: LineId, from: Moment, until: Moment) -> List<Label> {
+  searches.pallets_ended_between(db, line, from, until)
+    .filter(((_, pallet)) => from <= pallet.packing.began)
+    .map(((label, _)) => label)
+}
+
+fn check_pallets_within(db: State, stop: Stop, confirmed: [Text]) {
+  named = Set.of(confirmed)
+  for label in packed_within(db, stop.line, stop.began, stop.until()) {
+    if named.has(label) { continue }
+    why = "{label} was packed wholly within this stop. Check the times, and save again."
+    fail calls.invalid(why).with_code("pallets_within")
+  }
 }

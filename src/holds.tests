@@ -10,7 +10,7 @@ import /share/status { Status }
 import ./checks
 import ./corrections
 import ./decisions
-import ./factory { good }
+import ./factory { good, wet }
 import ./lines { Setup }
 import ./pallets
 import ./roles { Role }
@@ -18,6 +18,7 @@ import ./rows/event_row { Change }
 import ./rows/pallet_row { Packing, Place }
 import ./standing { Standing }
 import ./stock
+import ./stops { StopEntry, StopStanding }
 
 // Time is in slots of 12 hours, so that ties are common, and so are the longest travel and packing.
 const slots = 26
@@ -26,6 +27,7 @@ fn moment(slot: Int) -> Moment { Moment.epoch() + 12h * slot }
 
 data ModelLine { travel: Int = 1, lowest: Moisture = 11.00, highest: Moisture = 12.50 }
 data ModelCheck { line: Int, slot: Int, travel: Int, is_good: Bool, is_voided: Bool = false }
+data ModelStop { line: Int, began: Int, ended: Int?, is_voided: Bool = false }
 data Span { line: Int, began: Int, ended: Int }
 
 data ModelPallet {
@@ -49,9 +51,11 @@ data Sight { entries: Int, holds_inside: List<Int>, is_unchecked: Bool }
 type Decision = ship | scrap | take_back | release(failures: List<Int>)
 
 type World {
+  has_stops: Bool,
   db: State = State {},
   lines: List<ModelLine> = [],
   checks: List<ModelCheck> = [],
+  stops: List<ModelStop> = [],
   pallets: List<ModelPallet> = [],
   screens: List<Screen> = [],
   reached: Set<Text> = Set(),  // the kinds of decision that have come up
@@ -62,18 +66,55 @@ type World {
 // The slots of a pallet's packing whose pasta the failure puts at risk.
 fn World.slots_at_risk(self, span: Span, failure: ModelCheck) -> List<Int> {
   if failure.is_good or failure.is_voided or failure.line != span.line { return [] }
-  passes = @checks.filter(it => it.is_good and not it.is_voided and it.line == span.line)
+  standing = @stops.filter(it => it.line == span.line and not it.is_voided)
+  over = standing.filter(it => it.ended is not none)
+  passes = @checks
+    .filter(it => it.is_good and not it.is_voided and it.line == span.line)
+    .filter(pass => not standing.any(it => it.began <= pass.slot <= (it.ended else slots)))
   last = passes.map(it => it.slot).filter(slot => slot < failure.slot).max()
   first = passes.map(it => it.slot).filter(slot => slot > failure.slot).min()
   List.filled_by(span.ended - span.began, i => span.began + i).filter(packed => {
-    // By a travel time, this pasta was sampled in the slot `packed - travel`. It's only safe if
-    // every travel time that might apply puts it on the far side of the nearest pass.
+    // This pasta is only safe if every travel time that might apply puts it on the far side of the
+    // nearest pass.
     is_before = last is some(slot)
-      and travel_times(passes, slot, failure).all(travel => packed - travel < slot)
+      and travel_times(passes, slot, failure)
+        .all(travel => not has_come(over, slot, travel, packed))
     is_after = first is some(slot)
-      and travel_times(passes, slot, failure).all(travel => packed - travel >= slot)
+      and travel_times(passes, slot, failure)
+        .all(travel => has_come(standing, slot, travel, packed))
     not is_before and not is_after
   })
+}
+
+// Moves the pasta of a pass along the line, by one step in each slot that the line runs.
+fn has_come(standing: [ModelStop], sampled: Int, travel: Int, by: Int) -> Bool {
+  var steps = 0
+  for slot in sampled..by {
+    if not standing.any(it => it.has(slot)) { steps += 1 }
+  }
+
+  sampled <= by and steps >= travel
+}
+
+fn ModelStop.has(self, slot: Int) -> Bool { @began <= slot and slot < (@ended else slots + 1) }
+
+fn World.has_room_for(self, stop: ModelStop) -> Bool {
+  others = @stops.filter(it => it.line == stop.line and not it.is_voided)
+  List
+    .filled_by(slots + 1, i => i)
+    .all(slot => not (stop.has(slot) and others.any(it => it.has(slot))))
+}
+
+fn World.labels_within(self, stop: ModelStop) -> List<Text> {
+  var labels = List<Text>()
+  for index, pallet in @pallets {
+    span = pallet.span
+    if span.line == stop.line and stop.has(span.began) and stop.has(span.ended - 1) {
+      labels.push("P{index}")
+    }
+  }
+
+  labels
 }
 
 fn travel_times(passes: [ModelCheck], slot: Int, failure: ModelCheck) -> List<Int> {
@@ -244,6 +285,60 @@ fn World.void_check(edit self, index: Int) {
   @checks[index].is_voided = true
 }
 
+fn entry_of(stop: ModelStop) -> StopEntry {
+  StopEntry { began: moment(stop.began), ended: stop.ended.map(moment), note: "" }
+}
+
+// Compares how many holds a change to the stops said that it placed.
+fn World.expect_placed(edit self, name: Str, placed: Int) {
+  earlier = @pallets.sum(it => it.held_by.size)
+  @place_model_holds()
+  expect placed == @pallets.sum(it => it.held_by.size) - earlier
+  if placed > 0 { @reached.add("hold by {name}") }
+}
+
+fn World.log_stop(edit self, stop: ModelStop, confirms: Bool) {
+  within = @labels_within(stop)
+  named: List<Text> = if confirms { within } else { [] }
+  var placed = 0
+  is_saved = mutate(edit @db, :operator, (db, tx) => {
+    placed = stops.log(edit db, edit tx, stop.line, entry_of(stop), [], named)
+  })
+
+  expect is_saved == (@has_room_for(stop) and named == within)
+  if is_saved { @stops.push(stop) }
+  @expect_placed("logging", placed)
+}
+
+fn World.restart(edit self, index: Int, ended: Int) {
+  was = copy @stops[index]
+  within = @labels_within(ModelStop { ..was, ended })
+  var placed = 0
+  is_saved = mutate(edit @db, :operator, (db, tx) => {
+    placed = stops.restart(edit db, edit tx, index + 1, moment(ended), [], within)
+  })
+
+  expect is_saved == (not was.is_voided and was.ended is none and was.began < ended)
+  if is_saved { @stops[index].ended = ended }
+  @expect_placed("ending", placed)
+}
+
+fn World.void_stop(edit self, index: Int, replacement: ModelStop?) {
+  was = copy @stops[index]
+  seen = Seen.of(StopStanding { number: index + 1, ended: was.ended.map(moment) })
+  within: List<Text> = if replacement is some(stop) { @labels_within(stop) } else { [] }
+  var placed = 0
+  is_saved = mutate(edit @db, :quality, (db, tx) => {
+    placed = stops.void(edit db, edit tx, seen, "Typo", replacement.map(entry_of), [], within)
+  })
+
+  @stops[index].is_voided = true
+  expect is_saved == (not was.is_voided and (replacement is not some(stop) or @has_room_for(stop)))
+  if not is_saved { @stops[index] = was }
+  if is_saved and replacement is some(stop) { @stops.push(stop) }
+  @expect_placed(if replacement is none { "voiding" } else { "replacing" }, placed)
+}
+
 fn World.log_pallet(edit self, span: Span) {
   label = TypedLabel.of("P{@pallets.size}") else never
   (began, ended) = (moment(span.began), moment(span.ended))
@@ -403,11 +498,37 @@ fn World.nudge(edit self, index: Int, edit rng: random.Rng) {
   @correct(index, span)
 }
 
+// One in four has no end, and some last longer than any travel time.
+fn random_stop(line: Int, edit rng: random.Rng) -> ModelStop {
+  began = rng.below(slots)
+  ended = min(slots, began + [1, 1, 1, 2, 3, 10][rng.below(6)])
+  ModelStop { line, began, ended: if rng.below(4) == 0 { none } else { ended } }
+}
+
+fn World.change_stops(edit self, line: Int, edit rng: random.Rng) {
+  kind = rng.below(7)
+  if @stops.is_empty() or kind < 3 {
+    return @log_stop(random_stop(line, edit rng), rng.below(4) > 0)
+  }
+
+  // This is mostly one that hasn't been voided.
+  first = rng.below(@stops.size)
+  index = first + (@stops[first..].find_where(it => not it.is_voided) else 0)
+  match kind {
+    3 => @void_stop(index, none)
+    4 => @void_stop(index, random_stop(@stops[index].line, edit rng))
+    else => {
+      open = @stops.find_where(it => it.ended is none and not it.is_voided) else index
+      @restart(open, min(slots, @stops[open].began + rng.below(4)))
+    }
+  }
+}
+
 fn World.take_random_step(edit self, edit rng: random.Rng) {
   (line, began) = (1 + rng.below(2), rng.below(slots))
   span = Span { line, began, ended: min(slots, began + [1, 1, 2, 14][rng.below(4)]) }
   decision = @random_decision(edit rng)
-  match rng.below(28) {
+  match rng.below(if @has_stops { 34 } else { 28 }) {
     0..=4 => @log_check(line, began, readings[rng.below(readings.size)])
     5 => @void_check(rng.below(@checks.size))
     6..=8 => @log_pallet(span)
@@ -436,6 +557,12 @@ fn World.take_random_step(edit self, edit rng: random.Rng) {
       screen = @random_screen(decision, edit rng)
       @void_last_pass(@pallets[screen.pallets[0]].span.line)
       @place_model_holds()
+      @decide(decision, screen)
+    }
+    28..=32 => @change_stops(line, edit rng)
+    33 => {  // A pallet's line has its stops changed while the person is deciding.
+      screen = @random_screen(decision, edit rng)
+      @change_stops(@pallets[screen.pallets[0]].span.line, edit rng)
       @decide(decision, screen)
     }
     else => {
@@ -467,14 +594,25 @@ fn World.expect_same_pallets(self) {
   }
 }
 
-fn played(seed: u32) -> World {
-  var rng = random.new(seed), world = World {}
+fn played(seed: u32, has_stops: Bool = false) -> World {
+  var rng = random.new(seed), world = World { has_stops }
   for line in 1..=2 {
     world.add_line()
     world.log_check(line, rng.below(slots), good)
   }
 
+  if has_stops {  // A stop only matters once there's a failure, with pallets around its period.
+    world.change_line(1, ModelLine { travel: 3 })
+    for slot in [4, 5, 6] {
+      world.log_check(1, slot, if slot == 5 { wet } else { good })
+    }
+
+    world.log_stop(random_stop(1, edit rng), true)
+    for began in 7..12 { world.log_pallet(Span { line: 1, began, ended: began + 1 }) }
+  }
+
   world.log_pallet(Span { line: 1, began: 12, ended: 13 })
+  world.place_model_holds()
   for _ in 0..100 {
     world.take_random_step(edit rng)
     world.place_model_holds()
@@ -489,7 +627,20 @@ test "the holds, decisions and history are just those of a plain model" (seed: u
   _ = played(seed)
 }
 
-// Otherwise the test above could pass with decisions that are nearly all refused.
+test "they still are if lines stop" (seed: u32) {
+  set_time_limit(2m)
+  _ = played(seed, has_stops: true)
+}
+
+// A restart seldom can, so running.tests has that.
+test "logging, voiding and replacing a stop each place a hold in some random step" {
+  set_time_limit(2m)
+  var reached = Set<Text>()
+  for seed in 0..u32(20) { reached.extend(played(seed, has_stops: true).reached.keys()) }
+  for name in ["logging", "voiding", "replacing"] { expect reached.has("hold by {name}") }
+}
+
+// Otherwise the first test could pass with decisions that are nearly all refused.
 test "the random steps reach every kind of decision" {
   set_time_limit(2m)
   var reached = Set<Text>()

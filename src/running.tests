@@ -234,3 +234,16 @@ test "a stop that takes in the passes around a failure widens its period both wa
     expect plant.period(2) == between("10:02", "14:30")
   })
 }
+
+test "a restart places holds if it brings back a pass that had a shorter travel time" {
+  play(() => {
+    plant = afternoon_factory()
+    _ = (plant.log_check("08:00", good), plant.log_stop("08:30", none))
+    plant.set_travel(60)
+    _ = plant.log_check("09:00", good)
+    plant.set_travel(240)
+    _ = (plant.log_check("09:30", wet), plant.log_pallet("P", "10:00", "11:00"))
+    expect plant.period(3) == between("12:00", none) and plant.statuses(["P"]) == [:clear]
+    expect plant.restart(1, "08:45") == 1 and plant.period(3) == between("10:00", none)
+  })
+}

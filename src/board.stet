@@ -8,6 +8,7 @@ import ./risk
 import ./rows/line_row { LineId }
 import ./state { State }
 import ./stock
+import ./stop_list { ShownStop }
 import ./timeline { Timeline, Window }
 
 // What the form for a line's next pallet starts with.
@@ -18,6 +19,7 @@ pub data LineState {
   setup: Setup,
   latest: Reading?,
   is_failing: Bool,  // No pass that counts has followed a failure.
+  stop: ShownStop?,  // It has no end yet.
   next_pallet: NextPallet,
   timeline: Timeline,
 }
@@ -45,6 +47,7 @@ export query overview(
       setup: line.setup,
       latest: latest_reading(db, line.id),
       is_failing: not risk.open_failures(db, line.id).is_empty(),
+      stop: stop_list.current(db, line.id),
       next_pallet: next_pallet(db, line.id, now),
       timeline: timeline.of(db, line.id, window, now),
     }),

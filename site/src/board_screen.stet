@@ -10,10 +10,12 @@ import ../../src/access { Action }
 import ../../src/account
 import ../../src/board { Board, HoursBack, LineState }
 import ../../src/incidents
+import ../../src/stop_list { ShownStop }
 import ../../src/timeline { Window }
 import ./incident_parts { IncidentList }
 import ./layout { Shell }
 import ./log_dialogs { CheckDialog, PalletDialog }
+import ./stop_dialogs { RestartDialog, StopDialog }
 import ./timeline_chart { Legend, TimelineChart }
 import ./times
 
@@ -84,7 +86,8 @@ view Total(label: Str, status: Status, pallets: Int) {
   </a>
 }
 
-type Logging = check | pallet
+// A restart keeps the stop that it was opened for, so that it can't end a later one.
+type Logging = check | pallet | stop | restart(ShownStop)
 
 view LineHeader(line: LineState, may: List<Action>) {
   live name = line.setup.name
@@ -99,6 +102,9 @@ view LineHeader(line: LineState, may: List<Action>) {
         } else if line.latest is not none {
           <span class="status success">"Passing"</span>
         }
+        if line.stop is some(stop) {
+          <span class="status warning">"Stopped since {times.day_and_clock(stop.began)}"</span>
+        }
       </div>
       <p class="muted">
         if line.latest is some(latest) {
@@ -111,6 +117,20 @@ view LineHeader(line: LineState, may: List<Action>) {
       </p>
     </div>
     <div class="row end">
+      if may.has(:log_stops) {
+        if line.stop is some(stop) {
+          <button
+            class="primary"
+            aria-label="Log restart on {@name}"
+            on.click={@logging = :restart(stop)}
+          >
+            <Icon name={icons.play}/>"Log restart"
+          </button>
+        }
+        <button aria-label="Log stop on {@name}" on.click={@logging = :stop}>
+          <Icon name={icons.pause}/>"Log stop"
+        </button>
+      }
       if may.has(:log_checks) {
         <button aria-label="Log check on {@name}" on.click={@logging = :check}>
           <Icon name={icons.droplets}/>"Log check"
@@ -126,6 +146,13 @@ view LineHeader(line: LineState, may: List<Action>) {
   match @logging {
     some(:check) => <CheckDialog line={line} may={may} on.close={@logging = none}/>
     some(:pallet) => <PalletDialog line={line} on.close={@logging = none}/>
+    some(:stop) => <StopDialog line={line} may={may} on.close={@logging = none}/>
+    some(:restart(stop)) => <RestartDialog
+      stop={stop}
+      now={line.timeline.now}
+      may={may}
+      on.close={@logging = none}
+    />
     none => {}
   }
 }

@@ -1,0 +1,108 @@
+// The forms that log a stop and end one.
+import calls { CallError }
+import locale
+import widgets/dialog
+import widgets/toasts
+import ../../src/access { Action }
+import ../../src/board { LineState }
+import ../../src/rows/stamp { Note }
+import ../../src/stop_list { ShownStop }
+import ../../src/stops { StopEntry }
+import ./layout { Field }
+import ./old_time_question
+import ./times
+
+pub view StopDialog(line: LineState, may: List<Action>, on.close) {
+  fn save(began: Moment?, ended: Moment?, note: Note) {
+    (entry, now) = (StopEntry { began, ended, note }, line.timeline.now)
+    confirmed =
+      await old_time_question.ask([began, ended].filter_map(at => at), now, may) else return
+    placed = await Server.stops.log(line.id, entry, confirmed, []) catch e {
+      pallets = await ask_about_pallets(e, line.id, began else now, ended) else return
+      await Server.stops.log(line.id, entry, confirmed, pallets)
+    }
+
+    announce("The stop is logged.", placed)
+    await on.close()
+  }
+
+  <dialog.Dialog aria-label="Log a stop" on.close={on.close()}>
+    <form key={line.id} on.submit={await save(form)}>
+      <h2>"Stop on {line.setup.name}"</h2>
+      <Field
+        label="Stopped at"
+        hint="Leave this blank if it was just now."
+        name="began"
+        type="datetime-local"
+        autofocus
+      />
+      <Field
+        label="Restarted at"
+        hint="Leave this blank if the line is still stopped."
+        name="ended"
+        type="datetime-local"
+      />
+      <Field label="Note (optional)" name="note" autocomplete="off"/>
+      <footer>
+        <button type="button" on.click={on.close()}>"Cancel"</button>
+        <button class="primary">"Save stop"</button>
+      </footer>
+    </form>
+  </dialog.Dialog>
+}
+
+pub view RestartDialog(stop: ShownStop, now: Moment, may: List<Action>, on.close) {
+  fn save(ended: Moment?) {
+    confirmed = await old_time_question.ask([ended].filter_map(at => at), now, may) else return
+    placed = await Server.stops.restart(stop.number, ended, confirmed, []) catch e {
+      pallets = await ask_about_pallets(e, stop.line_id, stop.began, ended) else return
+      await Server.stops.restart(stop.number, ended, confirmed, pallets)
+    }
+
+    announce("The restart is logged.", placed)
+    await on.close()
+  }
+
+  <dialog.Dialog aria-label="Log a restart" on.close={on.close()}>
+    <form key={stop.number} on.submit={await save(form)}>
+      <hgroup>
+        <h2>"Restart of {stop.line}"</h2>
+        <p>"It stopped on {times.day_and_clock(stop.began)}."</p>
+      </hgroup>
+      <Field
+        label="Restarted at"
+        hint="Leave this blank if it was just now."
+        name="ended"
+        type="datetime-local"
+        autofocus
+      />
+      <footer>
+        <button type="button" on.click={on.close()}>"Cancel"</button>
+        <button class="primary">"Save restart"</button>
+      </footer>
+    </form>
+  </dialog.Dialog>
+}
+
+// If a stop was refused for the pallets within it, names them, and returns them unless the person
+// cancels. Any other refusal is passed on.
+fn ask_about_pallets(refusal: CallError, line: Int, began: Moment, ended: Moment?) -> List<Text>? {
+  if refusal.code != "pallets_within" { fail refusal }
+  labels = await Server.stops.pallets_within(line, began, ended)
+  if labels.is_empty() { return labels }  // They've been corrected since.
+
+  verb = if labels.size == 1 { "was" } else { "were" }
+  is_confirmed = await dialog.confirm(
+    "Was the line really stopped?",
+    detail: "{locale.list(labels)} {verb} packed wholly within this stop. That usually means a forgotten restart.",
+    accept: "Confirm and save",
+  )
+
+  if is_confirmed { labels } else { none }
+}
+
+fn announce(done: Str, placed: Int) {
+  words = "{done} That placed {placed.with_noun("new hold", "new holds")}."
+  if placed == 0 { return toasts.show(words, kind: :success) }
+  toasts.show(words, kind: :error, duration: 20s)
+}

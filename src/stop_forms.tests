@@ -1,0 +1,100 @@
+// Logging and ending a stop from the board.
+import test_tabs { BrowserTab, becomes_true, css, wait }
+import server/scenarios
+import ./account { signed_in }
+import ./factory { after_usual_checks, between, open_factory }
+import ./main { play }
+
+with scenarios, test_tabs
+
+const question = "[role=alertdialog]"
+
+fn enter_stop(tab: BrowserTab, began: Str, ended: Str) {
+  tab.click("Log stop on Short goods")
+  tab.type("Stopped at", began)
+  tab.type("Restarted at", ended)
+  tab.click("Save stop")
+}
+
+fn line_states(tab: BrowserTab) -> List<Text> { tab.texts(css(".line .status")) }
+
+test "whoever logs a stop is told how many holds it placed, even if the reply is lost" {
+  play(() => {
+    plant = after_usual_checks()
+    _ = (plant.log_pallet("C", "14:00", "15:00"), plant.log_pallet("D", "15:00", "16:00"))
+    tab = plant.olga.open_tab("/")
+    tab.set_network(each(:ok, :lost_reply(1)))
+    enter_stop(tab, "2027-03-01T10:30", "2027-03-01T12:00")
+    expect becomes_true(45s, () => tab.is_visible("The stop is logged. That placed 2 new holds."))
+    expect line_states(tab) == ["Passing"] and plant.period(2) == between("13:30", "15:30")
+  })
+}
+
+test "the board says that a line is stopped, and a restart asks about the pallets within the stop" {
+  play(() => {
+    plant = after_usual_checks()
+    tab = plant.olga.open_tab("/")
+    enter_stop(tab, "2027-03-01T10:30", "")
+    expect line_states(tab) == ["Passing", "Stopped since Mar 1, 10:30 AM"]
+    admin = signed_in("admin").open_tab("/")
+    expect line_states(admin) == line_states(tab) and admin.count(css(".line button")) == 0
+    enter_stop(tab, "2027-03-01T11:00", "")
+    expect tab.is_visible("That overlaps stop 1 on this line, which has no end yet.")
+    tab.click("Cancel")
+
+    _ = plant.log_pallet("P", "12:00", "12:30")
+    old_screen = plant.quinn.open_tab("/")
+    old_screen.click("Log restart on Short goods")
+    tab.click("Log restart on Short goods")
+    tab.type("Restarted at", "2027-03-01T13:00")
+    tab.click("Save restart")
+    expect tab.texts(css("{question} p"))
+      == ["P was packed wholly within this stop. That usually means a forgotten restart."]
+    tab.click(css("{question} button", text: "Cancel"))
+    expect plant.period(2) == between("12:00", none)
+
+    tab.type("Restarted at", "2027-03-01T11:00")
+    tab.click("Save restart")
+    expect tab.is_visible("The restart is logged. That placed 0 new holds.")
+    expect line_states(tab) == ["Passing"] and plant.period(2) == between("12:30", "14:30")
+
+    _ = plant.log_stop("16:00", none)
+    wait(5s)
+    old_screen.click("Save restart")
+    expect old_screen.is_visible("This stop's restart has already been entered. Nothing was saved.")
+  })
+}
+
+test "a stop or a restart is saved once its pallets are confirmed, unless another has come since" {
+  play(() => {
+    plant = after_usual_checks()
+    _ = (plant.log_pallet("A", "12:00", "13:00"), plant.log_pallet("B", "13:00", "14:00"))
+    tab = plant.olga.open_tab("/")
+    enter_stop(tab, "2027-03-01T10:30", "")
+    expect tab.has_text(css(question), "A and B were packed wholly within this stop.")
+    tab.click("Confirm and save")
+
+    tab.click("Log restart on Short goods")
+    tab.click("Save restart")
+    _ = plant.log_pallet("C", "14:00", "15:00")
+    tab.click("Confirm and save")
+    expect tab.is_visible("C was packed wholly within this stop. Check the times, and save again.")
+    tab.click("Save restart")
+    expect tab.has_text(css(question), "A, B, and C were packed")
+    tab.click("Confirm and save")
+    expect plant.period(2) == between("18:30", "20:30") and tab.count(css("dialog")) == 0
+  })
+}
+
+test "a start that's left blank is now, and quality staff confirm a stop's old times" {
+  play(() => {
+    tab = open_factory().quinn.open_tab("/")
+    enter_stop(tab, "", "")
+    expect line_states(tab) == ["Stopped since Mar 1, 9:00 AM"]
+    enter_stop(tab, "2027-01-31T23:30", "2027-02-01T00:30")
+    expect tab.texts(css("{question} p"))
+      == ["Jan 31, 2027, 11:30 PM was 29 days ago. Feb 1, 2027, 12:30 AM was 28 days ago."]
+    tab.click("Confirm and save")
+    expect tab.count(css("dialog")) == 0
+  })
+}

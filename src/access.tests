@@ -27,6 +27,7 @@ test "each route keeps users apart" with scenarios {
     :shared("/_calls/stock/*"),
     :shared("/_calls/decisions/*"),
     :shared("/_calls/stops/*"),
+    :shared("/_calls/stop_list/*"),
   ])
 }
 
@@ -63,7 +64,7 @@ const open_to_all =
 const open_to_members = """
   {open_to_all} /_calls/live /_calls/account/* /_calls/board/* /_calls/incidents/* /_calls/stock/*
   /_calls/pallet_record/* /_calls/lines/list /_calls/checks/list /_calls/checks/find
-  /_calls/stops/pallets_within
+  /_calls/stop_list/* /_calls/stops/pallets_within
   """
 
 const refused_to_operators = """

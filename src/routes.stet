@@ -14,6 +14,7 @@ import ./pallets
 import ./people
 import ./reset
 import ./stock
+import ./stop_list
 import ./stops
 import ./state { database }
 
@@ -37,6 +38,7 @@ pub fn add(edit router: backend.Router) {
   people.add_routes(edit router)
   reset.add_routes(edit router)
   stock.add_routes(edit router)
+  stop_list.add_routes(edit router)
   stops.add_routes(edit router)
   backend.add_sign_out(edit router, database)
   router.background(() => account_mail.send_codes(database))

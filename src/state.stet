@@ -13,7 +13,7 @@ import ./rows/event_row { Event, EventIndexes }
 import ./rows/line_row { Line, LineId }
 import ./rows/pallet_row { Label, Pallet, PalletIndexes }
 import ./rows/stamp { Stamp }
-import ./rows/stop_row { Stops }
+import ./rows/stop_row { Stop, StopNumber, Stops }
 import ./stop_rules
 
 // A form shows the message that follows each `where`.
@@ -208,12 +208,17 @@ pub State is saved_state.Stored {
 }
 
 // ## Following a reference
-// A line, a check or a pallet is never removed, so one that another row names is always there.
+// A line, a check, a stop or a pallet is never removed, so one that another row names is always
+// there.
 
 pub fn State.line_of(self, id: LineId) -> Line { @lines.get(id) else panic("a line is missing") }
 
 pub fn State.check_of(self, number: CheckNumber) -> Check {
   @checks.get(number) else panic("a check is missing")
+}
+
+pub fn State.stop_of(self, number: StopNumber) -> Stop {
+  @stops.get(number) else panic("a stop is missing")
 }
 
 pub fn State.pallet_of(self, label: Str) -> Pallet {

@@ -1,5 +1,7 @@
 // Stops, as the page shows them.
 import fields
+import extra/data_table { Query, ServerPage }
+import server/backend { Now, User }
 import /share/bounds { last_moment }
 import ./account
 import ./rows/line_row { LineId }
@@ -49,4 +51,21 @@ fn signature(db: State, stamp: Stamp) -> Signature {
 pub fn current(db: State, line: LineId) -> ShownStop? {
   searches.next_stop(db.stops, line, last_moment - 1us)
     .map(((number, stop)) => shown(db, number, stop))
+}
+
+// `now` is for the question about a replacement's old times.
+pub data StopList { page: ServerPage<ShownStop>, now: Moment }
+
+// Gives the stops that began last first, unless the query turns that round.
+export query list(_user: User, db: State, now: Now, query: Query) -> StopList {
+  var numbers = db.stops.all_by(it => it.began).keys()
+  line_ids = query.filter_values("line")
+  if not line_ids.is_empty() {
+    numbers.retain(number => line_ids.has("{db.stop_of(number).line}"))
+  }
+
+  if query.order("-began").is_descending { numbers.reverse() }
+  page = query.page_of(numbers)
+  rows = page.rows.map(number => shown(db, number, db.stop_of(number)))
+  StopList { page: ServerPage { rows, total: page.total, query }, now }
 }

@@ -12,6 +12,7 @@ import ./pallet_screen
 import ./pallets_screen
 import ./people_screen
 import ./reset_screens
+import ./stops_screen
 import ./sign_in { SignInForm }
 
 const config = site.Config {}

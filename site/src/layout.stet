@@ -48,6 +48,7 @@ pub view Shell(children: view()) in Layout {
         <a href="/checks" aria-current={current_at("checks")}>
           <Icon name={icons.droplets}/>"Checks"
         </a>
+        <a href="/stops" aria-current={current_at("stops")}><Icon name={icons.pause}/>"Stops"</a>
         <a href="/lines" aria-current={current_at("lines")}><Icon name={icons.factory}/>"Lines"</a>
         if @me.may.has(:manage_people) {
           <a href="/people" aria-current={current_at("people")}>

@@ -1,13 +1,14 @@
-// The forms that log a stop and end one.
-import calls { CallError }
+// The forms that log a stop, end one and void one.
+import calls { CallError, Seen }
 import locale
 import widgets/dialog
 import widgets/toasts
+import /share/period { Period }
 import ../../src/access { Action }
 import ../../src/board { LineState }
-import ../../src/rows/stamp { Note }
+import ../../src/rows/stamp { Note, Reason }
 import ../../src/stop_list { ShownStop }
-import ../../src/stops { StopEntry }
+import ../../src/stops { StopEntry, StopStanding }
 import ./layout { Field }
 import ./old_time_question
 import ./times
@@ -79,6 +80,68 @@ pub view RestartDialog(stop: ShownStop, now: Moment, may: List<Action>, on.close
       <footer>
         <button type="button" on.click={on.close()}>"Cancel"</button>
         <button class="primary">"Save restart"</button>
+      </footer>
+    </form>
+  </dialog.Dialog>
+}
+
+// `stop` is as it was when the dialog opened, so the server refuses if it has been ended since.
+pub view VoidStopDialog(stop: ShownStop, now: Moment, may: List<Action>, on.close) {
+  var is_replaced = false
+
+  // allow(unchecked-edit): The stop is a copy of what the dialog shows, and no refresh changes it.
+  live seen = Seen.of(StopStanding { number: stop.number, ended: stop.ended })
+
+  fn void(reason: Reason) {
+    announce("Stop {stop.number} is void.", await Server.stops.void(@seen, reason, none, [], []))
+    await on.close()
+  }
+
+  fn replace(reason: Reason, began: Moment, ended: Moment?, note: Note) {
+    entry = StopEntry { began, ended, note }
+    confirmed =
+      await old_time_question.ask([some(began), ended].filter_map(at => at), now, may) else return
+    placed = await Server.stops.void(@seen, reason, entry, confirmed, []) catch e {
+      pallets = await ask_about_pallets(e, stop.line_id, began, ended) else return
+      await Server.stops.void(@seen, reason, entry, confirmed, pallets)
+    }
+
+    announce("Stop {stop.number} is replaced.", placed)
+    await on.close()
+  }
+
+  <dialog.Dialog aria-label="Void a stop" on.close={on.close()}>
+    <form
+      key={stop.number}
+      on.submit={if @is_replaced { await replace(form) } else { await void(form) }}
+    >
+      <hgroup>
+        <h2>"Void stop {stop.number}?"</h2>
+        <p>"{stop.line}, {times.period(Period { from: stop.began, until: stop.ended })}"</p>
+      </hgroup>
+      <p class="alert warning">
+        "The periods that it moved will move back, and may hold more pallets. No hold will be lifted. This can't be undone."
+      </p>
+      <label>"Reason" <textarea name="reason" rows="2" required autofocus></textarea></label>
+      <label>
+        <input type="checkbox" checked={edit @is_replaced}/>"Replace it with another stop"
+      </label>
+      if @is_replaced {
+        <Field label="Stopped at" name="began" type="datetime-local" value={stop.began} required/>
+        <Field
+          label="Restarted at"
+          hint="Leave this blank if the line is still stopped."
+          name="ended"
+          type="datetime-local"
+          value={stop.ended}
+        />
+        <Field label="Note (optional)" name="note" value={stop.note} autocomplete="off"/>
+      }
+      <footer>
+        <button type="button" on.click={on.close()}>"Cancel"</button>
+        <button class="danger">
+          {if @is_replaced { "Void and replace" } else { "Void stop" }}
+        </button>
       </footer>
     </form>
   </dialog.Dialog>

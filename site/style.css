@@ -164,9 +164,11 @@ a.total:hover { background: color-mix(in srgb, var(--tone) 17%, var(--background
 }
 
 .working li, .holds > div { max-height: 11rem; overflow-y: auto }
-.working .missing { --tone: var(--muted-foreground) }
+.working :is(.missing, .stops) { --tone: var(--muted-foreground) }
 .working .failed { --tone: var(--hold) }
 .working .outcome { --tone: var(--primary-text) }
+
+.working .outcome small { display: block }
 
 .working h2 {
   margin: 0 0 .2rem;

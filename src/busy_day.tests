@@ -24,6 +24,7 @@ pub fn busy_day() -> Factory {
   log_pallets(plant, 1, "SG", "Penne rigate 500 g", 45m, 7, 15)
   plant.scrap(["SG-0417"])
   plant.release(["SG-0419"], [4, 5])
+  _ = plant.log_stop("06:00", "06:30")
   plant
 }
 

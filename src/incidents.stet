@@ -2,7 +2,7 @@
 // but people deal with them together. Incidents aren't saved, since a late check can split one.
 import calls
 import server/backend { Now, User }
-import /share/bounds { longest_travel }
+import /share/bounds { last_moment, longest_travel }
 import /share/period { Period }
 import /share/status { Status }
 import ./access
@@ -12,6 +12,7 @@ import ./rows/check_row { Check, CheckNumber }
 import ./rows/pallet_row { Label }
 import ./state { State }
 import ./stock { ShownPallet }
+import ./stop_list { ShownStop }
 import ./timeline { Timeline, Window }
 import ./searches
 
@@ -19,8 +20,9 @@ pub data Incident {
   key number: CheckNumber,  // that of its first failure
   line: Text,
   failures: List<Reading>,
-  packed: Period?,        // A voided failure has no period, and is an incident by itself.
+  packed: Period?,  // A voided failure has no period, and is an incident by itself.
   is_still_coming: Bool,  // Some of the pasta at risk hasn't reached the packer yet.
+  is_waiting: Bool,  // A check has passed since, but its pasta is in a stop that has no end yet.
   on_hold: Int,
   to_recall: Int,
 }
@@ -54,11 +56,15 @@ export query unresolved(_user: User, db: State, now: Now) -> List<Incident> {
 // The travel time that each end of a period used. An end that's missing is given the other's.
 pub data Travel { start_minutes: Int, end_minutes: Int }
 
+// How long the stops delayed each end of a period, which is none for an end that's missing.
+pub data Delays { stops: List<ShownStop>, start_minutes: Int?, end_minutes: Int? }
+
 pub data Report {
   incident: Incident,
   last_pass: Reading?,
   next_pass: Reading?,
   travel: Travel,
+  delays: Delays,
   timeline: Timeline,
   pallets: List<ShownPallet>,  // every one that it holds or has held
 }
@@ -72,11 +78,13 @@ export query report(_user: User, db: State, now: Now, number: CheckNumber) -> Re
 
   run = run_of(db, number)
   pallets = affected(db, run).map(label => stock.shown(db, label, db.pallet_of(label)))
+  travel = travel_of(db, failure)
   Report {
     incident: incident(db, run, now),
     last_pass: reading(db, searches.last_pass_before(db, failure.line, failure.sampled_at)),
     next_pass: reading(db, searches.first_pass_after(db, failure.line, failure.sampled_at)),
-    travel: travel_of(db, failure),
+    travel,
+    delays: delays_of(db, failure, travel),
     timeline: timeline.of(db, failure.line, window_for(db, db.check_of(run[0]), pallets, now), now),
     pallets,
   }
@@ -113,6 +121,7 @@ fn incident(db: State, run: [CheckNumber], now: Moment) -> Incident {
     failures: run.map(number => readings.of(db, number, db.check_of(number))),
     packed,
     is_still_coming: packed is some(period) and (period.until is not some(until) or now < until),
+    is_waiting: packed?.is_open() == true and not risk.sampled_period(db, first).is_open(),
     on_hold: still_held.count(pallet => pallet.place is :in_stock),
     to_recall: still_held.count(pallet => pallet.place is :shipped),
   }
@@ -126,6 +135,30 @@ fn travel_of(db: State, failure: Check) -> Travel {
     start_minutes: (start else end else own) / 1m,
     end_minutes: (end else start else own) / 1m,
   }
+}
+
+fn delays_of(db: State, failure: Check, travel: Travel) -> Delays {
+  (sampled, packed) = (risk.sampled_period(db, failure), risk.packed_period(db, failure))
+  var stops = List<ShownStop>()
+  if sampled.from is some(pass) and packed.from is some(start) {
+    stops = stop_list.during(db, failure.line, pass, start).filter(stop => stop.ended is not none)
+  }
+
+  if sampled.until is some(pass) {
+    // A stop that delayed both ends is listed once.
+    from = max(pass, stops.last()?.ended else pass)
+    stops.append(stop_list.during(db, failure.line, from, packed.until else last_moment))
+  }
+
+  Delays {
+    stops,
+    start_minutes: delay(sampled.from, packed.from, travel.start_minutes),
+    end_minutes: delay(sampled.until, packed.until, travel.end_minutes),
+  }
+}
+
+fn delay(sampled: Moment?, packed: Moment?, travel_minutes: Int) -> Int? {
+  (try packed - try sampled) / 1m - travel_minutes
 }
 
 fn reading(db: State, pass: (CheckNumber, Check)?) -> Reading? {

@@ -3,7 +3,9 @@ import test_tabs { BrowserTab, css, wait }
 import server/scenarios
 import ./busy_day { busy_day }
 import ./checks
-import ./factory { at, column, factory_with_failure, good, open_factory, short_goods, wet }
+import ./factory {
+  after_usual_checks, at, column, factory_with_failure, good, open_factory, short_goods, wet,
+}
 import ./lines { Setup }
 import ./main { play }
 
@@ -191,5 +193,59 @@ test "a long run of failures is summed up" {
     tab = plant.quinn.open_tab("/failures/5")
     expect tab.texts(css("h1")) == ["Short goods: 5 failed checks, from check 2"]
     expect column(tab, 6)[0] == "Check 2, Check 4 and 3 more"
+  })
+}
+
+fn stops_and_outcome(tab: BrowserTab) -> List<Text> { tab.texts(css(".stops p, .outcome > *")) }
+
+test "a failure's screen lists a stop that delayed both ends once, with each end's delay" {
+  play(() => {
+    plant = after_usual_checks()
+    _ = plant.log_stop("10:30", "12:00")
+    expect stops_and_outcome(plant.olga.open_tab("/failures/2")) == [
+      "Mar 1, 10:30 AM – 12:00 PM",
+      "Packed 4 h later, plus stops",
+      "Mar 1, 1:30 PM – 3:30 PM",
+      "Start: 4 h of travel, delayed by 1 h 30 min.",
+      "End: 4 h of travel, delayed by 1 h 30 min.",
+    ]
+  })
+}
+
+test "a failure's screen leaves out the stops that delayed neither end" {
+  play(() => {
+    plant = open_factory(travel_minutes: 30)
+    _ = (plant.log_check("02:00", good), plant.log_check("03:00", wet))
+    plant.set_travel(60)
+    _ = plant.log_check("05:00", good)
+    _ = (plant.log_stop("01:00", "01:30"), plant.log_stop("02:10", "02:20"))
+    _ = (plant.log_stop("02:40", "04:00"), plant.log_stop("05:05", "05:25"))
+    _ = (plant.log_stop("05:30", "05:40"), plant.void_stop(5, "05:40"))
+    _ = plant.log_stop("06:20", none)
+    expect stops_and_outcome(plant.olga.open_tab("/failures/2")) == [
+      "Mar 1, 2:10 AM – 2:20 AM",
+      "Mar 1, 5:05 AM – 5:25 AM",
+      "Packed 30 min to 1 h later, plus stops",
+      "Mar 1, 2:40 AM – 6:20 AM",
+      "Start: 30 min of travel, delayed by 10 min.",
+      "End: 1 h of travel, delayed by 20 min.",
+    ]
+  })
+}
+
+test "a period that's waiting for a restart says so" {
+  play(() => {
+    plant = after_usual_checks()
+    _ = plant.log_stop("10:30", none)
+    tab = plant.olga.open_tab("/")
+    expect tab.texts(css(".incidents .badge")) == ["Open until the line restarts"]
+    tab.click("Short goods: failed check 2")
+    expect stops_and_outcome(tab) == [
+      "from Mar 1, 10:30 AM on",
+      "Packed 4 h later, plus stops",
+      "from Mar 1, 12:00 PM on",
+      "Start: 4 h of travel, not delayed.",
+      "End: 4 h of travel, delayed until the restart.",
+    ]
   })
 }

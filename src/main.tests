@@ -22,7 +22,7 @@ test "no screen breaks under random clicking and typing" with scenarios, test_ta
   play(() => {
     plant = busy_day()
     person = if each(true, false) { copy plant.olga } else { copy plant.quinn }
-    person.open_tab(each("/", "/pallets", "/failures/4", "/pallets/SG-0418", "/checks"))
+    person.open_tab(each("/", "/pallets", "/failures/4", "/pallets/SG-0418", "/checks", "/stops"))
       .run_random_steps(25)
   })
 }
@@ -31,7 +31,9 @@ test "no screen breaks under random clicking and typing" with scenarios, test_ta
 test "every tooltip is on something that the keyboard can reach" with scenarios, test_tabs {
   play(() => {
     tab = busy_day().quinn.open_tab("/")
-    for path in ["/", "/pallets", "/failures/4", "/pallets/SG-0418", "/checks", "/lines"] {
+    for path in [
+      "/", "/pallets", "/failures/4", "/pallets/SG-0418", "/checks", "/stops", "/lines",
+    ] {
       tab.visit(path)
       expect tab.count(css("[data-tip]:not(a, button, [tabindex], .dot)")) == 0
     }

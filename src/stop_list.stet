@@ -47,6 +47,18 @@ fn signature(db: State, stamp: Stamp) -> Signature {
   Signature { by: account.name_of(db, stamp.by), at: stamp.at }
 }
 
+// The line's unvoided stops that take up any of the time between these moments, in order.
+pub fn during(db: State, line: LineId, from: Moment, until: Moment) -> List<ShownStop> {
+  var found = List<ShownStop>()
+  for row in db.stops.all_by(it => it.until).after((line, from)).through((line, last_moment)) {
+    stop = row.value()
+    if stop.began >= until { break }
+    found.push(shown(db, row.key(), stop))
+  }
+
+  found
+}
+
 // The line's stop that has no end yet.
 pub fn current(db: State, line: LineId) -> ShownStop? {
   searches.next_stop(db.stops, line, last_moment - 1us)

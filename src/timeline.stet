@@ -8,6 +8,7 @@ import ./rows/check_row { CheckNumber }
 import ./rows/line_row { LineId }
 import ./standing
 import ./state { State }
+import ./stop_list { ShownStop }
 
 pub data Window { from: Moment, until: Moment }
 
@@ -29,6 +30,7 @@ pub data Timeline {
   limits: Limits,
   readings: List<Reading>,
   bands: List<Band>,
+  stops: List<ShownStop>,
   blocks: List<Block>,
 }
 
@@ -41,6 +43,7 @@ pub fn of(db: State, line: LineId, window: Window, now: Moment) -> Timeline {
     limits: db.line_of(line).limits,
     readings: checks.to_list().map(((number, row)) => readings.of(db, number, row)),
     bands: bands(db, line, window),
+    stops: stop_list.during(db, line, window.from, window.until),
     blocks: pallets.map(((label, pallet)) => Block {
       label,
       product: pallet.packing.product,

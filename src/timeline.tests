@@ -39,6 +39,22 @@ test "the period and the pallets are drawn at their times" {
   })
 }
 
+test "the stops are drawn at their times, and so is the period that they move" {
+  play(() => {
+    plant = factory_with_failure()
+    _ = (plant.log_stop("01:00", "01:30"), plant.void_stop(1, "01:30"))
+    _ = (plant.log_stop("02:30", "03:30"), plant.log_stop("08:00", none))
+    tab = plant.quinn.open_tab("/")
+    expect drawn_minutes(tab, ".plot .stop") == [(150, 210), (480, 540)]
+    expect drawn_minutes(tab, ".packing-lane .shade") == [(300, 360)]
+    expect tab.is_visible("Stopped from Mar 1, 8:00 AM on")
+
+    tab.visit("/{each("failures/2", "pallets/B")}")
+    expect tab.count(css("a.stop")) == 1 and tab.is_visible("Stopped Mar 1, 2:30 AM – 3:30 AM")
+    expect tab.is_visible("At risk from check 2. Packed Mar 1, 5:00 AM – 6:00 AM")
+  })
+}
+
 test "each pallet on the timeline shows its status, and a voided check isn't drawn" {
   play(() => {
     plant = factory_with_failure()

@@ -6,6 +6,7 @@ import ../../src/access { Action }
 import ../../src/account
 import ../../src/incidents { Report }
 import ../../src/readings { Reading }
+import ../../src/stop_list { ShownStop }
 import ./decision_buttons { SelectionBar }
 import ./incident_parts { IncidentBadges }
 import ./layout { Shell }
@@ -59,16 +60,48 @@ view Working(report: Report, packed: Period) {
         <p>"None yet, so the period is open"</p>
       }
     </li>
+    if not report.delays.stops.is_empty() {
+      <li class="stops">
+        <h2>"Stops that delayed it"</h2>
+        for stop in report.delays.stops { <StopLine stop={stop}/> }
+      </li>
+    }
     <li class="outcome">
       start = travel.in_words(report.travel.start_minutes)
       end = travel.in_words(report.travel.end_minutes)
-      <h2>"Packed {start}{if start == end { "" } else { " to {end}" }} later"</h2>
+      is_delayed = not report.delays.stops.is_empty()
+      remark = if is_delayed { ", plus stops" } else { "" }
+      <h2>"Packed {start}{if start == end { "" } else { " to {end}" }} later{remark}"</h2>
       <p><strong>{times.period(packed)}</strong></p>
-      if start != end {
+      if is_delayed {
+        if report.last_pass is not none {
+          <small class="muted">
+            "Start: {start} of travel, {delay_in_words(report.delays.start_minutes)}."
+          </small>
+        }
+        if report.next_pass is not none {
+          <small class="muted">
+            "End: {end} of travel, {delay_in_words(report.delays.end_minutes)}."
+          </small>
+        }
+      } else if start != end {
         <small class="muted">"The start used a travel time of {start}, and the end {end}."</small>
       }
     </li>
   </ol>
+}
+
+fn delay_in_words(minutes: Int?) -> Text {
+  match minutes {
+    none => "delayed until the restart"
+    some(0) => "not delayed"
+    some(delay) => "delayed by {travel.in_words(delay)}"
+  }
+}
+
+view StopLine(stop: ShownStop) {
+  <p>{times.period(Period { from: stop.began, until: stop.ended })}</p>
+  if not stop.note.is_blank() { <small class="muted">"{stop.logged.by}: {stop.note}"</small> }
 }
 
 view ReadingLine(reading: Reading) {
@@ -106,7 +139,7 @@ view AffectedPallets(report: Report, may: List<Action>) {
 
   if not @outside.is_empty() and report.incident.packed is not none {
     <div class="alert row">
-      "A late check or a correction has left {@outside.size.with_noun("held pallet", "held pallets")} outside this period. Only quality staff can lift a hold."
+      "A late check, a stop or a correction has left {@outside.size.with_noun("held pallet", "held pallets")} outside this period. Only quality staff can lift a hold."
       if may.has(:release) {
         <button class="small end" on.click={tick_outside()}>"Tick them"</button>
       }

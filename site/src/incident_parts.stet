@@ -23,7 +23,9 @@ pub view IncidentBadges(incident: Incident) {
       "{incident.to_recall} to recall"
     </span>
   }
-  if incident.packed is some(period) and period.is_open() {
+  if incident.is_waiting {
+    <span class="badge warning">"Open until the line restarts"</span>
+  } else if incident.packed is some(period) and period.is_open() {
     <span class="badge warning">"Open until a check passes"</span>
   } else if incident.is_still_coming {
     <span class="badge warning">"More still to be packed"</span>

@@ -53,6 +53,18 @@
 
 .future span { padding: 0 .35rem; font-weight: 600; color: var(--primary-text) }
 
+.stop {
+  position: absolute;
+  inset-block: 0 1.5rem;
+  min-width: 2px;
+  border-inline: 1px dashed var(--muted-foreground);
+  background: color-mix(in srgb, var(--muted-foreground) 20%, transparent);
+}
+
+/* The stops are behind the lanes, and can still be pointed at. */
+.checks-lane, .ribbons, .packing-lane { pointer-events: none }
+.dot, .shade, .block { pointer-events: auto }
+
 .checks-lane { position: relative; height: var(--checks-height) }
 
 .checks-lane svg {

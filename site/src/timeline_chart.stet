@@ -1,10 +1,12 @@
 // A line's timeline. Checks are in the upper lane and pallets in the lower, on one clock. Each
-// failure's period is a band that slants from one to the other by the travel time.
+// failure's period is a band that slants from one to the other by the travel time. A stop goes
+// through both lanes.
 import locale
 import /share/pallet_label
 import /share/period { Period }
 import /share/status { Status }
 import ../../src/readings { Reading }
+import ../../src/stop_list { ShownStop }
 import ../../src/timeline { Band, Block, Timeline, Window }
 import ./scale { highest_y, lowest_y }
 import ./times
@@ -23,6 +25,9 @@ pub view TimelineChart(timeline: Timeline, label: Str, marked: Str = "") {
       <Axis window={@window}/>
       if @now_x < 100.0 {
         <div class="future" style.left="{max(0.0, @now_x)}%"><span>"Now"</span></div>
+      }
+      for stop in timeline.stops {
+        <StopBar window={@window} stop={stop} now={timeline.now}/>
       }
       <ChecksLane timeline={timeline}/>
       <svg class="ribbons" viewBox="0 0 100 10" preserveAspectRatio="none" aria-hidden="true">
@@ -46,6 +51,22 @@ view Axis(window: Window) {
       }
     </div>
   }
+}
+
+view StopBar(window: Window, stop: ShownStop, now: Moment) {
+  live extent =
+    scale.extent(window, Period { from: stop.began, until: stop.ended else now }).clipped()
+  live remark = if stop.note.is_blank() { "" } else { ". {stop.note}" }
+  live words = "Stopped {times.period(Period { from: stop.began, until: stop.ended })}{@remark}"
+
+  <a
+    class="stop"
+    href="/stops?filter=line:{stop.line_id}"
+    style.left="{@extent.left}%"
+    style.width="{@extent.width()}%"
+    aria-label={@words}
+    data-tip={@words}
+  ></a>
 }
 
 view ChecksLane(timeline: Timeline) {
@@ -164,6 +185,7 @@ view PalletBlock(window: Window, block: Block, row: Int, is_marked: Bool) {
 pub view Legend() {
   <ul class="legend">
     <li><i class="shade"></i>"Period at risk"</li>
+    <li><i class="stop"></i>"Line stopped"</li>
     for status in Status.all {
       <li><i class="block" data-status={status.name}></i>{status.label}</li>
     }

@@ -148,7 +148,7 @@ a.total:hover { background: color-mix(in srgb, var(--tone) 17%, var(--background
 /* An incident, and a pallet */
 .working {
   display: grid;
-  grid-template-columns: repeat(auto-fit, minmax(14rem, 1fr));
+  grid-template-columns: repeat(auto-fit, minmax(13rem, 1fr));
   gap: .75rem;
   padding: 0;
   list-style: none;

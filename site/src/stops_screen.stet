@@ -74,7 +74,7 @@ view StopsScreen(
 view StopCell(stop: ShownStop, field: Text, on.void) {
   match field {
     "number" => {
-      "Stop {stop.number} "
+      <span>"Stop {stop.number} "</span>
       if stop.voided is not none {
         <span class="badge">"Voided"</span>
       } else if stop.ended is none {

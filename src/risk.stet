@@ -46,6 +46,35 @@ pub fn packed_period(db: State, failure: Check) -> Period {
   when_packed(db, failure, sampled_period(db, failure))
 }
 
+// The same for each of these. A run of failures shares one period, which is worked out just once.
+pub fn packed_periods(db: State, failures: [Check]) -> List<Period> {
+  var periods = List<Period>(), run: Run? = none
+  for failure in failures {
+    if run is some(known) and known.has(failure) {
+      periods.push(known.packed)
+      continue
+    }
+
+    sampled = sampled_period(db, failure)
+    packed = when_packed(db, failure, sampled)
+    periods.push(packed)
+
+    // A pass in this failure's minute doesn't bound its period, but would bound another's.
+    if travel_times_at(db, failure.line, failure.sampled_at).is_empty() {
+      run = Run { line: failure.line, travel: failure.travel(), sampled, packed }
+    }
+  }
+
+  periods
+}
+
+// The failures that have the same travel time, and lie between the same two passes.
+data Run { line: LineId, travel: Duration, sampled: Period, packed: Period }
+
+fn Run.has(self, failure: Check) -> Bool {
+  failure.line == @line and failure.travel() == @travel and @sampled.has(failure.sampled_at)
+}
+
 fn when_packed(db: State, failure: Check, sampled: Period) -> Period {
   Period {
     from: sampled.from.map(at => earliest_arrival(db, failure.line, at, failure.travel())),

@@ -1,3 +1,4 @@
+import random
 import /share/moisture { Limits }
 import /share/travel { TravelMinutes }
 import ./factory { at, good, wet }
@@ -57,4 +58,16 @@ test "of passes in the same minute the widest counts, and a pass that's further 
   }
 
   expect period_among(passes) == Period { from: at("03:00"), until: at("05:00") + 96h }
+}
+
+test "failures that are worked out together each get their own period" (seed: u32) {
+  var rng = random.new(seed), db = State {}
+  for number in 1..=12 {
+    travel: TravelMinutes = if rng.below(4) == 0 { 60 } else { 120 }
+    row = check_at("0{rng.below(8)}:00", rng.below(3) == 0, line: 1 + rng.below(2), travel: travel)
+    db.checks.insert(number, row)
+  }
+
+  failures = db.checks.all().values().filter(row => row.verdict() is :failed)
+  expect packed_periods(db, failures) == failures.map(failure => packed_period(db, failure))
 }

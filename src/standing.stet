@@ -26,16 +26,16 @@ pub data Standing {
 pub fn of(db: State, label: Str, pallet: Pallet) -> Standing {
   claim result.label == label and shows(db, result, pallet)
 
-  (began, ended) = (pallet.packing.began, pallet.packing.ended)
+  Packing { line, began, ended, product: _ } = pallet.packing
+  failures = pallet.open_holds()
+  rows = failures.map(failure => db.check_of(failure))
   var outside = List<CheckNumber>(), partly_inside = List<PartlyInside>()
-  for failure in pallet.open_holds() {
-    if is_outside(db, failure, pallet) {
-      outside.push(failure)
-      continue
+  for i, period in risk.packed_periods(db, rows) {
+    if rows[i].verdict() is not :failed or rows[i].line != line or not period.overlaps(began, ended) {
+      outside.push(failures[i])
+    } else if not period.takes_in(began, ended) {
+      partly_inside.push(PartlyInside { failure: failures[i], period })
     }
-
-    period = risk.packed_period(db, db.check_of(failure))
-    if not period.takes_in(began, ended) { partly_inside.push(PartlyInside { failure, period }) }
   }
 
   Standing {

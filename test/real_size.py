@@ -1,7 +1,7 @@
 #!/usr/bin/env python3
 """Runs the built server through twelve busy days, a very bad one, and a long weekend of failures.
 
-It checks the counts at each stage, and prints the slowest call of each kind.
+Then it gives a line five years of daily stops. It checks the counts at each stage, and prints the slowest call of each kind.
 """
 import re
 import time
@@ -119,6 +119,46 @@ def decide_after_days(quality, number):
     assert on_hold(quality) == 25
 
 
+def stop_for_years(operator, quality):
+    """A fourth line has stood for eight hours of every day, and failed a check every fifth day."""
+    limits = {"lowest": "11.00", "highest": "12.50"}
+    line = call(quality, "lines/add", setup={"name": "Four", "travel_minutes": 1200, "limits": limits})
+    first, last = -1825 * 1440, DAYS * 1440
+
+    def stop(began, ended):
+        return {"began": minute(began), "ended": ended and minute(ended), "note": ""}
+
+    for day in range(first, last, 1440):
+        for at, moisture in [(day, "12.00"), (day + 60, "13.00"), (day + 120, "12.00")]:
+            if at == day or day % 7200 == 0:
+                call(quality, "checks/log", line_id=line, moisture=moisture, sampled_at=minute(at), note="",
+                     confirmed=[minute(at)])
+        entry = stop(day + 600, day + 1080)
+        number = 1 + (day - first) // 1440
+        call(quality, "stops/log", line_id=line, entry=entry, confirmed=[entry["began"], entry["ended"]])
+
+    # The failure on day 10 is packed a day and 4 hours later, for 2 hours.
+    for at in range(11 * 1440, 11 * 1440 + 600, 60):
+        call(operator, "pallets/log", line_id=line, label=f"L4-{at}", product="Penne",
+             began=minute(at), ended=minute(at + 60))
+    assert on_hold(quality) == 25 + 2
+    assert call(operator, "stop_list/list", query={"filter": f"line:{line}"})["page"]["total"] == number
+
+    # Its stop that day is moved to before the first, so every failure has to be looked at again.
+    seen = {"number": number - 1, "ended": minute(10 * 1440 + 1080)}
+    entry = stop(first - 1440, first - 60)
+    with promptly("a replacement that's five years earlier"):
+        assert call(quality, "stops/void", seen=seen, reason="Wrong year", replacement=entry,
+                    confirmed=[entry["began"], entry["ended"]]) == 0
+
+    # Line 3 stops in the middle of its 1,000 failures.
+    with promptly("a stop among 1,000 failures"):
+        within = call(operator, "stops/pallets_within", line_id=3, began=minute(last - 1000), ended=None)
+        call(operator, "stops/log", line_id=3, entry=stop(last - 1000, None), confirmed_pallets=within)
+    with promptly("its restart"):
+        assert call(operator, "stops/restart", number=number + 2, ended=minute(last - 995)) == 0
+
+
 def play():
     admin = sign_in("admin")
     operator, quality = invite(admin, "olga", "operator"), invite(admin, "quinn", "quality")
@@ -143,6 +183,7 @@ def play():
     assert on_hold(quality) == 0
 
     decide_after_days(quality, fail_for_days(operator, quality))
+    stop_for_years(operator, quality)
 
 
 try:

@@ -3,7 +3,7 @@ import extra/data_table { Query, ServerPage }
 import server/backend { Tx, User }
 import /share/moisture { Moisture }
 import ./access
-import ./danger { holds_are_complete, holds_only_threatened, releases_last_rightly }
+import ./danger { logs_of, holds_are_complete, holds_only_threatened, releases_last_rightly }
 import ./entered_times { is_minute_of, is_recent_or_confirmed }
 import ./holds
 import ./readings { Reading }
@@ -55,7 +55,7 @@ export mutation log(
   number = db.checks.size() + 1  // Checks are never removed, so this is free.
   before = copy db
   db.checks.insert(number, row)
-  proof danger.only_threatens_beside(before.checks, db.checks, number, row)
+  proof danger.only_threatens_beside(logs_of(before), logs_of(db), number, row)
   missing = risk.missing_holds_near(before, db, row)
   holds.place(edit db, tx, missing)
   LoggedCheck {

@@ -2,7 +2,7 @@
 import calls { Edit }
 import server/backend { Tx }
 import ./access
-import ./danger { holds_are_complete, holds_only_threatened, releases_last_rightly }
+import ./danger { logs_of, holds_are_complete, holds_only_threatened, releases_last_rightly }
 import ./entered_times { is_minute_of, is_recent_or_confirmed }
 import ./history
 import ./holds
@@ -114,7 +114,7 @@ export mutation void_check(
   row.voided = Voiding { reason, stamp: Stamp { by: tx.user_id, at: tx.now } }
   before = copy db
   db.checks.put(number, row)
-  proof danger.only_threatens_beside(before.checks, db.checks, number, row)
+  proof danger.only_threatens_beside(logs_of(before), logs_of(db), number, row)
   missing = risk.missing_holds_near(before, db, row)
   holds.place(edit db, tx, missing)
   missing.size

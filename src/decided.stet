@@ -1,6 +1,6 @@
 // What a decision does, for the claims in decisions.stet. Each compares the State before the
 // decision with a later one.
-import ./danger { is_threat }
+import ./danger { logs_of, is_threat }
 import ./rows/check_row { CheckNumber }
 import ./rows/pallet_row { Hold, Label, Pallet, Place }
 import ./standing { Standing }
@@ -67,5 +67,5 @@ spec fn is_released_from(db: State, was: Pallet, now: Pallet, failures: [CheckNu
 }
 
 spec fn release_of(db: State, failure: CheckNumber, pallet: Pallet) -> Hold {
-  if is_threat(db.checks, failure, pallet.packing) { :released } else { :released_outside }
+  if is_threat(logs_of(db), failure, pallet.packing) { :released } else { :released_outside }
 }

@@ -50,6 +50,10 @@ export mutation release(
   }
 
   claim if succeeds {
+    every shown in seen.value { standing.shows_all_inside(old db, shown) }
+  }
+
+  claim if succeeds {
     only_lifts(old db, db, failures) and are_lifted(db, seen.value, failures)
   }
 

@@ -5,7 +5,7 @@ import ./roles { Role }
 import ./rows/check_row { CheckNumber }
 import ./rows/pallet_row { Pallet }
 import ./state { State }
-import ./danger
+import ./danger { logs_of }
 
 // ## Deciding
 // These share no code with the mutations, so that one slip can't change both.
@@ -106,7 +106,7 @@ pub fn releases_say_if_outside(before: State, after: State) -> Bool {
 }
 
 fn is_threat(db: State, failure: CheckNumber, pallet: Pallet) -> Bool {
-  claim result == danger.is_threat(db.checks, failure, pallet.packing)
+  claim result == danger.is_threat(logs_of(db), failure, pallet.packing)
 
   db.checks.get(failure) is some(row) and risk.is_at_risk(db, row, pallet.packing)
 }

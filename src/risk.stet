@@ -2,8 +2,9 @@
 import /share/bounds { first_moment, last_moment, longest_packing, longest_travel }
 import /share/period { Period }
 import ./danger {
-  endangers, escapes, has_more_inside, has_pass_between, is_beside, is_covered, is_due,
-  is_failure_on, is_inside, is_threat, outgrows, puts_at_risk,
+  is_pass_on, counts_on, is_across, is_on_line, is_spared, logs_of, endangers, escapes,
+  has_more_inside, has_pass_between, is_beside, is_covered, is_due, is_failure_on, is_inside,
+  is_threat, outgrows, puts_at_risk,
 }
 import ./rows/check_row { Check, CheckNumber }
 import ./rows/line_row { LineId }
@@ -13,54 +14,101 @@ import ./searches {
   failures_between, first_pass_after, last_pass_before, pallets_ended_between, travel_times_at,
 }
 import ./state { State }
+import ./stopped { comes_no_earlier, has_come }
 
 // The time between the passing checks around a failure, in which nobody knows that the pasta was
 // good.
 pub fn sampled_period(db: State, failure: Check) -> Period {
+  claim lies_in(db, failure.line, failure.sampled_at, result)
+
   Period {
     from: last_pass_before(db, failure.line, failure.sampled_at)?.1.sampled_at,
     until: first_pass_after(db, failure.line, failure.sampled_at)?.1.sampled_at,
   }
 }
 
+// Its ends are the nearest passes on either side of this moment.
+spec fn lies_in(db: State, line: LineId, at: Moment, sampled: Period) -> Bool {
+  opaque
+  sampled.has(at)
+    and (sampled.from is not some(from) or has_pass_at(db, line, from))
+    and (sampled.until is not some(until) or has_pass_at(db, line, until))
+    and every number: CheckNumber {
+      if db.checks.row(number) is some(pass) and counts_on(logs_of(db), pass, line) {
+        pass.sampled_at == at or not sampled.has(pass.sampled_at)
+      }
+    }
+}
+
+spec fn has_pass_at(db: State, line: LineId, at: Moment) -> Bool {
+  any number: CheckNumber {
+    db.checks.row(number) is some(pass)
+      and counts_on(logs_of(db), pass, line)
+      and pass.sampled_at == at
+  }
+}
+
+// The period has just the pasta that no pass spares.
+pub spec fn is_period_of(db: State, failure: Check, period: Period) -> Bool {
+  opaque
+  (every began: Moment, ended: Moment {
+    if began < last_moment {
+      period.overlaps(began, ended) != is_spared(logs_of(db), failure, began, ended)
+    }
+  }) and (period.has(last_moment) or is_spared(logs_of(db), failure, last_moment, last_moment))
+}
+
 // The time in which that pasta reaches the packer. Nobody knows when a line's speed changed between
 // two checks, so each end takes the travel time that makes the period wider.
 pub fn packed_period(db: State, failure: Check) -> Period {
   claim every packed: Moment {
-    if endangers(db.checks, failure, failure.line, packed) { result.has(packed) }
+    if endangers(logs_of(db), failure, failure.line, packed) { result.has(packed) }
   }
 
   claim every packing: Packing {
     if is_failure_on(failure, packing.line) {
-      result.overlaps(packing.began, packing.ended) == puts_at_risk(db.checks, failure, packing)
+      result.overlaps(packing.began, packing.ended) == puts_at_risk(logs_of(db), failure, packing)
     }
   }
 
   claim every packing: Packing, packed: Moment {
-    is_inside(db.checks, failure, packing, packed)
+    is_inside(logs_of(db), failure, packing, packed)
       == (is_failure_on(failure, packing.line)
         and packing.began <= packed < packing.ended
         and result.has_instant(packed))
   }
 
-  when_packed(db, failure, sampled_period(db, failure))
+  when_packed(db, failure.line, failure.travel(), sampled_period(db, failure))
 }
 
 // The same for each of these. A run of failures shares one period, which is worked out just once.
 pub fn packed_periods(db: State, failures: [Check]) -> List<Period> {
+  claim result.size == failures.size
+  claim every i in 0..failures.size { is_period_of(db, failures[i], result[i]) }
+
   var periods = List<Period>(), run: Run? = none
-  for failure in failures {
+  for done, failure in failures {
+    invariant periods.size == done
+      and every i in 0..done { is_period_of(db, failures[i], periods[i]) }
+    invariant every other: Check {
+      if run is some(known) and known.has(other) { is_period_of(db, other, known.packed) }
+    }
+
     if run is some(known) and known.has(failure) {
       periods.push(known.packed)
       continue
     }
 
     sampled = sampled_period(db, failure)
-    packed = when_packed(db, failure, sampled)
+    packed = when_packed(db, failure.line, failure.travel(), sampled)
     periods.push(packed)
 
     // A pass in this failure's minute doesn't bound its period, but would bound another's.
     if travel_times_at(db, failure.line, failure.sampled_at).is_empty() {
+      prove every at: Moment {
+        if sampled.has(at) { lies_in(db, failure.line, at, sampled) }
+      }
+
       run = Run { line: failure.line, travel: failure.travel(), sampled, packed }
     }
   }
@@ -75,25 +123,63 @@ fn Run.has(self, failure: Check) -> Bool {
   failure.line == @line and failure.travel() == @travel and @sampled.has(failure.sampled_at)
 }
 
-fn when_packed(db: State, failure: Check, sampled: Period) -> Period {
-  Period {
-    from: sampled.from.map(at => earliest_arrival(db, failure.line, at, failure.travel())),
-    until: if sampled.until is some(at) {
-      latest_arrival(db, failure.line, at, failure.travel())
-    } else {
-      none
-    },
+fn when_packed(db: State, line: LineId, travel: Duration, sampled: Period) -> Period {
+  require travel >= 0s
+  claim every failure: Check {
+    if failure.line == line
+        and failure.travel() == travel
+        and lies_in(db, line, failure.sampled_at, sampled) {
+      is_period_of(db, failure, result)
+    }
   }
+
+  from: Moment? = if sampled.from is some(at) {
+    earliest_arrival(db, line, at, travel)
+  } else {
+    none
+  }
+
+  until: Moment? = if sampled.until is some(at) {
+    latest_arrival(db, line, at, travel)
+  } else {
+    none
+  }
+
+  Period { from, until }
 }
 
 // When the pasta that passed at this minute reaches the packer, by this travel time or by that of
 // any pass in the minute. A stop with no end yet may be over at any moment, so it adds nothing.
 fn earliest_arrival(db: State, line: LineId, at: Moment, travel: Duration) -> Moment {
+  require travel >= 0s
+  claim every packed: Moment {
+    (packed <= result)
+      == (comes_no_earlier(db.stops, line, at, travel, packed) and every number: CheckNumber {
+        if db.checks.row(number) is some(pass)
+            and is_pass_on(pass, line)
+            and pass.sampled_at == at {
+          comes_no_earlier(db.stops, line, at, pass.travel(), packed)
+        }
+      })
+  }
+
   running.arrival(db.stops, line, at, shortest_travel_at(db, line, at, travel)).at
 }
 
 // That stop may also go on for ever, so this is none if the pasta is waiting in it.
 fn latest_arrival(db: State, line: LineId, at: Moment, travel: Duration) -> Moment? {
+  require travel >= 0s
+  claim every packed: Moment {
+    ((result else last_moment) <= packed)
+      == (has_come(db.stops, line, at, travel, packed) and every number: CheckNumber {
+        if db.checks.row(number) is some(pass)
+            and is_pass_on(pass, line)
+            and pass.sampled_at == at {
+          has_come(db.stops, line, at, pass.travel(), packed)
+        }
+      })
+  }
+
   arrival = running.arrival(db.stops, line, at, longest_travel_at(db, line, at, travel))
   if arrival.is_waiting { none } else { arrival.at }
 }
@@ -116,7 +202,7 @@ pub fn is_checked(db: State, packing: Packing) -> Bool {
 }
 
 pub fn is_at_risk(db: State, failure: Check, packing: Packing) -> Bool {
-  claim result == puts_at_risk(db.checks, failure, packing)
+  claim result == puts_at_risk(logs_of(db), failure, packing)
 
   if failure.verdict() is not :failed or failure.line != packing.line { return false }
   packed_period(db, failure).overlaps(packing.began, packing.ended)
@@ -158,8 +244,8 @@ pub fn failures_sampled_near(
   claim every number: CheckNumber {
     if db.checks.row(number) is some(failure)
         and is_failure_on(failure, line)
-        and not has_pass_between(db.checks, line, failure.sampled_at, from)
-        and not has_pass_between(db.checks, line, until, failure.sampled_at) {
+        and not has_pass_between(logs_of(db), line, failure.sampled_at, from)
+        and not has_pass_between(logs_of(db), line, until, failure.sampled_at) {
       result.map(row => row.0).has(number)
     }
   }
@@ -176,6 +262,16 @@ pub fn failures_on_line(
   from: Moment,
   until: Moment,
 ) -> List<(CheckNumber, Check)> {
+  claim every (number, row) in result { db.checks.row(number) == row and is_failure_on(row, line) }
+  claim every number: CheckNumber {
+    if db.checks.row(number) is some(failure)
+        and is_failure_on(failure, line)
+        and is_on_line(logs_of(db), failure, from, until) {
+      result.map(row => row.0).has(number)
+    }
+  }
+
+  proof stopped.never_runs_backward(db.stops, line)
   failures_sampled_near(db, line, running.departure(db.stops, line, from, longest_travel), until)
 }
 
@@ -189,11 +285,12 @@ pub fn failures_over(
   claim every number: CheckNumber, packed: Moment {
     if db.checks.row(number) is some(failure)
         and from <= packed <= until
-        and endangers(db.checks, failure, line, packed) {
+        and endangers(logs_of(db), failure, line, packed) {
       result.any(row => row.0 == number)
     }
   }
 
+  proof danger.only_threatens_on_line(logs_of(db), from, until)
   failures_on_line(db, line, from, until)
     .filter(((_, failure)) => packed_period(db, failure).overlaps(from, until))
 }
@@ -210,12 +307,13 @@ pub data MissingHold { label: Label, failure: CheckNumber }
 pub fn missing_holds_on(db: State, label: Str, pallet: Pallet, was: Packing) -> List<MissingHold> {
   claim every hold in result {
     hold.label == label
-      and (escapes(db.checks, hold.failure, pallet)
-        or outgrows(db.checks, was, db.checks, hold.failure, pallet))
+      and (escapes(logs_of(db), hold.failure, pallet)
+        or outgrows(logs_of(db), was, logs_of(db), hold.failure, pallet))
   }
 
   claim every number: CheckNumber {
-    if escapes(db.checks, number, pallet) or outgrows(db.checks, was, db.checks, number, pallet) {
+    if escapes(logs_of(db), number, pallet)
+        or outgrows(logs_of(db), was, logs_of(db), number, pallet) {
       result.any(hold => hold.failure == number)
     }
   }
@@ -225,7 +323,7 @@ pub fn missing_holds_on(db: State, label: Str, pallet: Pallet, was: Packing) -> 
     if db.checks.row(number) is some(failure)
         and pallet.lacks_hold(number)
         and pallet.packing.began <= packed <= pallet.packing.ended
-        and endangers(db.checks, failure, pallet.packing.line, packed) {
+        and endangers(logs_of(db), failure, pallet.packing.line, packed) {
       result.any(hold => hold.failure == number)
     }
   }
@@ -234,12 +332,16 @@ pub fn missing_holds_on(db: State, label: Str, pallet: Pallet, was: Packing) -> 
   failures = failures_on_line(db, packing.line, packing.began, packing.ended)
 
   // A failure that's further away has a pass between it and the pallet, by any travel time.
+  proof danger.only_threatens_on_line(logs_of(db), packing.began, packing.ended)
+  proof danger.each_part_is_spared(logs_of(db))
   prove every number: CheckNumber {
-    if is_threat(db.checks, number, packing) { failures.any(it => it.0 == number) }
+    if is_threat(logs_of(db), number, packing) { failures.any(it => it.0 == number) }
   }
 
   prove every number: CheckNumber {
-    if outgrows(db.checks, was, db.checks, number, pallet) { is_threat(db.checks, number, packing) }
+    if outgrows(logs_of(db), was, logs_of(db), number, pallet) {
+      is_threat(logs_of(db), number, packing)
+    }
   }
 
   failures
@@ -253,7 +355,7 @@ pub fn missing_holds_on(db: State, label: Str, pallet: Pallet, was: Packing) -> 
 // Whether a correction brings any minute of a pallet inside a period of the line that it's now on.
 fn moves_more_inside(db: State, failure: Check, was: Packing, now: Packing) -> Bool {
   claim if is_failure_on(failure, now.line) {
-    result == has_more_inside(db.checks, was, db.checks, failure, now)
+    result == has_more_inside(logs_of(db), was, logs_of(db), failure, now)
   }
 
   if was == now { return false }  // This spares a decision a search for each release.
@@ -271,16 +373,16 @@ fn moves_more_inside(db: State, failure: Check, was: Packing, now: Packing) -> B
 // A check can have a period of its own, or bound those of the failures beside it. `before` has the
 // checks as they were before this one was logged or voided.
 pub fn missing_holds_near(before: State, db: State, changed: Check) -> List<MissingHold> {
-  claim every hold in result { is_due(before.checks, db, hold.label, hold.failure) }
+  claim every hold in result { is_due(logs_of(before), db, hold.label, hold.failure) }
   claim every label: Label, number: CheckNumber {
-    if is_due(before.checks, db, label, number) and is_beside(db.checks, number, changed) {
+    if is_due(logs_of(before), db, label, number) and is_beside(logs_of(db), number, changed) {
       result.any(hold => hold.label == label and hold.failure == number)
     }
   }
 
   failures = failures_sampled_near(db, changed.line, changed.sampled_at, changed.sampled_at)
   prove every label: Label, number: CheckNumber {
-    if is_due(before.checks, db, label, number) and is_beside(db.checks, number, changed) {
+    if is_due(logs_of(before), db, label, number) and is_beside(logs_of(db), number, changed) {
       failures.any(it => it.0 == number)
     }
   }
@@ -297,7 +399,23 @@ pub fn missing_holds_across(
   from: Moment,
   until: Moment,
 ) -> List<MissingHold> {
-  missing_holds_of(before, db, line, failures_on_line(db, line, from, until))
+  claim every hold in result { is_due(logs_of(before), db, hold.label, hold.failure) }
+  claim every label: Label, number: CheckNumber {
+    if is_due(logs_of(before), db, label, number)
+        and is_across(logs_of(db), number, line, from, until) {
+      result.any(hold => hold.label == label and hold.failure == number)
+    }
+  }
+
+  failures = failures_on_line(db, line, from, until)
+  prove every label: Label, number: CheckNumber {
+    if is_due(logs_of(before), db, label, number)
+        and is_across(logs_of(db), number, line, from, until) {
+      failures.any(it => it.0 == number)
+    }
+  }
+
+  missing_holds_of(before, db, line, failures)
 }
 
 fn missing_holds_of(
@@ -306,16 +424,27 @@ fn missing_holds_of(
   line: LineId,
   failures: [(CheckNumber, Check)],
 ) -> List<MissingHold> {
+  proved require every (number, row) in failures {
+    db.checks.row(number) == row and is_failure_on(row, line)
+  }
+
+  claim every hold in result { is_due(logs_of(before), db, hold.label, hold.failure) }
+  claim every label: Label, number: CheckNumber {
+    if is_due(logs_of(before), db, label, number) and failures.any(it => it.0 == number) {
+      result.any(hold => hold.label == label and hold.failure == number)
+    }
+  }
+
   // A run of failures shares one period. Its pallets are read just once, since each is as large as
   // the run is long.
   var searched: Period? = none, pallets = List<(Label, Pallet)>()
   var missing = List<MissingHold>()
   for done, (failure, row) in failures {
     invariant if searched is some(period) { are_pallets_in(db, line, period, pallets) }
-    invariant every hold in missing { is_due(before.checks, db, hold.label, hold.failure) }
+    invariant every hold in missing { is_due(logs_of(before), db, hold.label, hold.failure) }
     invariant every i in 0..done {
       every label: Label {
-        if is_due(before.checks, db, label, failures[i].0) {
+        if is_due(logs_of(before), db, label, failures[i].0) {
           missing.any(hold => hold.label == label and hold.failure == failures[i].0)
         }
       }
@@ -328,17 +457,17 @@ fn missing_holds_of(
     prove every packing: Packing {
       if packing.line == line {
         period.overlaps_beyond(earlier, packing.began, packing.ended)
-          == has_more_inside(before.checks, packing, db.checks, row, packing)
+          == has_more_inside(logs_of(before), packing, logs_of(db), row, packing)
       }
     }
 
     prove every label: Label {
-      if is_due(before.checks, db, label, failure) { pallets.any(it => it.0 == label) }
+      if is_due(logs_of(before), db, label, failure) { pallets.any(it => it.0 == label) }
     }
 
     lacking = lacking_hold(pallets, failure, earlier, period)
     prove every label: Label {
-      if is_due(before.checks, db, label, failure) {
+      if is_due(logs_of(before), db, label, failure) {
         lacking.any(hold => hold.label == label and hold.failure == failure)
       }
     }

@@ -4,7 +4,7 @@ import calls { Seen }
 import /share/period { Period }
 import /share/status { Status }
 import ./access
-import ./danger
+import ./danger { logs_of }
 import ./risk
 import ./rows/check_row { CheckNumber }
 import ./rows/pallet_row { Label, Packing, Pallet }
@@ -25,13 +25,26 @@ pub data Standing {
 
 pub fn of(db: State, label: Str, pallet: Pallet) -> Standing {
   claim result.label == label and shows(db, result, pallet)
+  claim shows_only_inside(db, result, pallet)
 
   Packing { line, began, ended, product: _ } = pallet.packing
   failures = pallet.open_holds()
   rows = failures.map(failure => db.check_of(failure))
   var outside = List<CheckNumber>(), partly_inside = List<PartlyInside>()
   for i, period in risk.packed_periods(db, rows) {
-    if rows[i].verdict() is not :failed or rows[i].line != line or not period.overlaps(began, ended) {
+    invariant every failure: CheckNumber {
+      outside.has(failure)
+        == (failures[..i].has(failure)
+          and not danger.is_threat(logs_of(db), failure, pallet.packing))
+    }
+
+    invariant every failure in failures[..i] {
+      outside.has(failure) or is_inside_as_shown(db, partly_inside, failure, pallet.packing)
+    }
+
+    if rows[i].verdict() is not :failed
+        or rows[i].line != line
+        or not period.overlaps(began, ended) {
       outside.push(failures[i])
     } else if not period.takes_in(began, ended) {
       partly_inside.push(PartlyInside { failure: failures[i], period })
@@ -55,7 +68,7 @@ pub fn is_held_outside(db: State, pallet: Pallet) -> Bool {
 }
 
 pub fn is_outside(db: State, failure: CheckNumber, pallet: Pallet) -> Bool {
-  claim result != danger.is_threat(db.checks, failure, pallet.packing)
+  claim result != danger.is_threat(logs_of(db), failure, pallet.packing)
 
   not risk.is_at_risk(db, db.check_of(failure), pallet.packing)
 }
@@ -99,6 +112,10 @@ pub fn unchanged(db: State, seen: Seen<List<Standing>>) -> List<Unchanged> {
 // A release covers the pasta that's inside when it's saved, so the person has to have seen all of
 // it.
 pub fn check_no_more_inside(db: State, seen: [Standing]) {
+  claim if succeeds {
+    every shown in seen { shows_all_inside(db, shown) }
+  }
+
   for shown in seen {
     packing = access.pallet(db, shown.label).packing
     if shown.partly_inside.any(part => has_grown(db, part, packing)) {
@@ -110,6 +127,8 @@ pub fn check_no_more_inside(db: State, seen: [Standing]) {
 }
 
 fn has_grown(db: State, shown: PartlyInside, packing: Packing) -> Bool {
+  claim if succeeds and not result { has_all_inside(db, shown, packing) }
+
   risk.packed_period(db, access.check(db, shown.failure))
     .overlaps_beyond(shown.period, packing.began, packing.ended)
 }
@@ -128,6 +147,66 @@ spec fn shows(db: State, shown: Standing, pallet: Pallet) -> Bool {
     and every failure: CheckNumber {
       shown.outside.has(failure)
         == (pallet.holds.get(failure) == :open
-          and not danger.is_threat(db.checks, failure, pallet.packing))
+          and not danger.is_threat(logs_of(db), failure, pallet.packing))
     }
+}
+
+// ## Which of a pallet's pasta is inside
+
+// For each hold, all the pasta that's shown as inside is inside.
+spec fn shows_only_inside(db: State, shown: Standing, pallet: Pallet) -> Bool {
+  every failure: CheckNumber {
+    if pallet.holds.get(failure) == :open and not shown.outside.has(failure) {
+      is_inside_as_shown(db, shown.partly_inside, failure, pallet.packing)
+    }
+  }
+}
+
+spec fn is_inside_as_shown(
+  db: State,
+  parts: [PartlyInside],
+  failure: CheckNumber,
+  packing: Packing,
+) -> Bool {
+  db.checks.row(failure) is some(row) and every packed: Moment {
+    if packing.began <= packed < packing.ended
+        and (every part in parts { part.failure != failure or part.period.has_instant(packed) }) {
+      danger.is_inside(logs_of(db), row, packing, packed)
+    }
+  }
+}
+
+// And the other way round, for the holds that were shown as partly inside.
+pub spec fn shows_all_inside(db: State, shown: Standing) -> Bool {
+  opaque
+  db.pallets.row(shown.label) is some(pallet)
+    and every part in shown.partly_inside { has_all_inside(db, part, pallet.packing) }
+}
+
+spec fn has_all_inside(db: State, part: PartlyInside, packing: Packing) -> Bool {
+  db.checks.row(part.failure) is some(row) and every packed: Moment {
+    if danger.is_inside(logs_of(db), row, packing, packed) { part.period.has_instant(packed) }
+  }
+}
+
+// If a release goes through, then whatever is inside now was inside when the screen was drawn.
+pub proof fn a_release_covers_only_what_was_shown(
+  drawn: State,
+  db: State,
+  shown: Standing,
+  pallet: Pallet,
+  number: CheckNumber,
+  packed: Moment,
+) {
+  require shows_only_inside(drawn, shown, pallet)
+  require identical(db.pallets.row(shown.label), some(pallet))
+  require is_current(db, shown) and shows_all_inside(db, shown)
+  claim if pallet.holds.get(number) == :open
+      and db.checks.row(number) is some(failure)
+      and danger.is_inside(logs_of(db), failure, pallet.packing, packed) {
+    drawn.checks.row(number) is some(earlier)
+      and danger.is_inside(logs_of(drawn), earlier, pallet.packing, packed)
+  }
+
+  danger.each_part_is_spared(logs_of(db))
 }

@@ -15,6 +15,7 @@ import ./rows/pallet_row { Label, Pallet, PalletIndexes }
 import ./rows/stamp { Stamp }
 import ./rows/stop_row { Stop, StopNumber, Stops }
 import ./stop_rules
+import ./stopped { are_apart }
 
 // A form shows the message that follows each `where`.
 pub type UserName = Text
@@ -77,12 +78,16 @@ pub State is saved_state.Stored {
     )
     proved require moves_rightly
 
-    // `invariants` checks that a failure holds every pallet that overlaps its period, and holds a
-    // released one again if more of it comes inside, but only near what changed. This proves those
-    // rules of all the rows, without that check.
+    // `invariants` checks that no two stops overlap, and that a failure holds every pallet that
+    // overlaps its period, and holds a released one again if more of it comes inside, but only near
+    // what changed. This proves those rules of all the rows, without that check.
     if not tx.skips_proof {
-      proved require if holds_are_complete(before) { holds_are_complete(after) }
-      proved require releases_last_rightly(before, after)
+      proved require if are_apart(before.stops) { are_apart(after.stops) }
+      proved require if are_apart(before.stops) and holds_are_complete(before) {
+        holds_are_complete(after)
+      }
+
+      proved require if are_apart(before.stops) { releases_last_rightly(before, after) }
     }
 
     holds_no_other = tx.keeps_rule(
@@ -190,9 +195,20 @@ pub State is saved_state.Stored {
 
   // This runs after every change too. A start runs it with an empty `before`, unless the release
   // that saved the rows had these same invariants. So the proof above never begins from rows in
-  // which a hold is missing.
+  // which a hold is missing, or two stops overlap.
   fn invariants(before: State, after: State, edit checks: saved_state.Checks) {
-    checks.guard_rule("no two stops on a line overlap", stop_rules.none_overlaps(before, after))
+    none_overlaps = if before.stops.size() == 0 {
+      stop_rules.all_are_apart(after)
+    } else {
+      stop_rules.none_overlaps(before, after)
+    }
+
+    checks.guard_rule("no two stops on a line overlap", none_overlaps)
+    proved require if are_apart(before.stops) and none_overlaps and checks.have_passed() {
+      are_apart(after.stops)
+    }
+
+    if not none_overlaps { return }  // The periods would mean nothing.
 
     are_held = if before.pallets.size() == 0 {
       hold_rules.all_pallets_are_held(after)
@@ -201,7 +217,10 @@ pub State is saved_state.Stored {
     }
 
     checks.guard_rule("a failure holds every pallet that overlaps its period", are_held)
-    proved require if holds_are_complete(before) and are_held and checks.have_passed() {
+    proved require if are_apart(before.stops)
+        and holds_are_complete(before)
+        and are_held
+        and checks.have_passed() {
       holds_are_complete(after)
     }
   }

@@ -419,6 +419,13 @@ test "no two stops on a line overlap" {
   expect breaks("no two stops", :operator, db => db.stops.put(4, stop))
 }
 
+test "a start refuses rows in which two stops overlap" {
+  var rows = sample_state()
+  expect stop_rules.all_are_apart(rows)
+  rows.stops.put(4, stop_between(noon - 7h, noon - each(330m, 5h, 4h)))
+  expect not stop_rules.all_are_apart(rows)
+}
+
 test "a stop isn't saved without the holds that it calls for" {
   var before = sample_state()
 

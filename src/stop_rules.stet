@@ -2,9 +2,10 @@
 // after one change.
 import ./roles { Role }
 import ./rows/stamp { Stamp }
-import ./rows/stop_row { Stop }
+import ./rows/stop_row { Stop, StopNumber, Stops }
 import ./searches
 import ./state { State }
+import ./stopped { are_apart, is_stop_on }
 
 pub fn stops_stay(before: State, after: State) -> Bool {
   after.stops.all_changes(before.stops, (_, was, now) => {
@@ -34,15 +35,37 @@ pub fn no_stop_changes(before: State, after: State) -> Bool {
   after.stops.all_changes(before.stops, (_, _, _) => false)
 }
 
-// A stop that changed is the first on its line to end after it began, and the next begins after it.
 pub fn none_overlaps(before: State, after: State) -> Bool {
   after.stops.all_changes(before.stops, (number, _, now) => {
-    stop = now else return true
-    if stop.voided is not none { return true }
-    match searches.stops_ending_after(after.stops, stop.line, stop.began) {
-      [(first, _)] => first == number
-      [(first, _), (_, next), ..] => first == number and stop.until() <= next.began
-      else => false
-    }
+    now is not some(stop) or stop.voided is not none or has_room(after.stops, number, stop)
   })
+}
+
+// This reads every stop, so it's only for a start.
+pub fn all_are_apart(db: State) -> Bool {
+  claim if result { are_apart(db.stops) }
+
+  db.stops.all()
+    .keys()
+    .all(
+      number => db.stop_of(number).voided is not none
+        or has_room(db.stops, number, db.stop_of(number))
+    )
+}
+
+// It's the first on its line to end after it began, and the next one begins after it.
+fn has_room(stops: Stops, number: StopNumber, stop: Stop) -> Bool {
+  claim every other: StopNumber {
+    if result
+        and stops.row(number) == stop
+        and stops.row(other) is some(row)
+        and is_stop_on(row, stop.line) {
+      other == number or row.until() <= stop.began or stop.until() < row.until()
+    }
+  }
+
+  searches.first_to_end(stops, stop.line, stop.began)?.0 == number
+    and searches.ends_alone(stops, number, stop)
+    and (searches.first_to_end(stops, stop.line, stop.until()) is not some((_, next))
+      or stop.until() <= next.began)
 }

@@ -4,8 +4,10 @@ import calls { Seen }
 import server/backend { Tx, User }
 import /share/bounds { last_moment }
 import ./access
-import ./entered_times
+import ./danger { holds_are_complete, holds_only_threatened, logs_of, releases_last_rightly }
+import ./entered_times { is_minute_of, is_recent_or_confirmed }
 import ./holds
+import ./record_rules { is_on_record }
 import ./risk
 import ./rows/check_row { Voiding }
 import ./rows/line_row { LineId }
@@ -14,6 +16,8 @@ import ./rows/stamp { Note, Reason, Stamp }
 import ./rows/stop_row { Restart, Stop, StopNumber }
 import ./searches
 import ./state { State }
+import ./stop_changes { differ_only_within }
+import ./stopped { are_apart }
 
 // A stop as a form has it. With no start it began just now, and with no end the line is still
 // stopped.
@@ -27,6 +31,14 @@ export mutation log(
   confirmed: List<Moment> = [],
   confirmed_pallets: List<Text> = [],
 ) -> Int {
+  claim if succeeds and are_apart((old db).stops) { are_apart(db.stops) }
+  claim if succeeds and are_apart((old db).stops) { follows_the_stops(old db, db) }
+  claim if succeeds { holds_only_threatened(old db, db) }
+  claim if succeeds { is_on_record(old db, db, tx) }
+  claim if succeeds {
+    is_entered(old db, db, old tx, line_id, entry, confirmed, confirmed_pallets)
+  }
+
   access.permit(tx, :log_stops)
   _ = access.line(db, line_id)
   before = copy db
@@ -43,6 +55,20 @@ export mutation restart(
   confirmed: List<Moment> = [],
   confirmed_pallets: List<Text> = [],
 ) -> Int {
+  claim if succeeds and are_apart((old db).stops) { are_apart(db.stops) }
+  claim if succeeds and are_apart((old db).stops) { follows_the_stops(old db, db) }
+  claim if succeeds { holds_only_threatened(old db, db) }
+  claim if succeeds { is_on_record(old db, db, tx) }
+
+  // It ends the stop that was named, when it was told to.
+  claim if succeeds {
+    db.stops.differs_only_at((old db).stops, number)
+      and db.stops.row(number) is some(saved)
+      and saved.restart is some(end)
+      and is_accepted(old tx, end.at, ended, confirmed)
+      and are_confirmed(old db, saved, confirmed_pallets)
+  }
+
   access.permit(tx, :log_stops)
   was = unvoided(db, number)
   if was.restart is not none {
@@ -69,6 +95,26 @@ export mutation void(
   confirmed: List<Moment> = [],
   confirmed_pallets: List<Text> = [],
 ) -> Int {
+  claim if succeeds and are_apart((old db).stops) { are_apart(db.stops) }
+  claim if succeeds and are_apart((old db).stops) { follows_the_stops(old db, db) }
+  claim if succeeds { holds_only_threatened(old db, db) }
+  claim if succeeds { is_on_record(old db, db, tx) }
+
+  // It voids the stop that was seen, and saves any replacement as it was entered.
+  claim if succeeds {
+    db.stops.row(seen.value.number) is some(voided)
+      and voided.voided?.reason == reason
+      and voided.restart?.at == seen.value.ended
+      and (replacement is not some(entry)
+        or is_entered(old db, db, old tx, voided.line, entry, confirmed, confirmed_pallets))
+  }
+
+  claim every other: StopNumber {
+    if (old db).stops.row(other) is some(stop) and other != seen.value.number {
+      db.stops.row(other) == stop
+    }
+  }
+
   access.permit(tx, :void_stops)
   number = seen.value.number
   was = unvoided(db, number)
@@ -102,6 +148,13 @@ fn place_holds(
   from: Moment,
   until: Moment,
 ) -> Int {
+  proved require identical(db, State { ..before, stops: db.stops })
+  proved require differ_only_within(before.stops, db.stops, line, from, until)
+  claim identical(db, State { ..old db, pallets: db.pallets, history: db.history })
+  claim if are_apart(before.stops) and are_apart(db.stops) { follows_the_stops(before, db) }
+  claim holds_only_threatened(before, db) and is_on_record(before, db, tx)
+
+  proof stop_changes.only_threaten_on_line(logs_of(before), logs_of(db), line, from, until)
   missing = risk.missing_holds_across(before, db, line, from, until)
   holds.place(edit db, tx, missing)
   missing.size
@@ -155,16 +208,71 @@ export query pallets_within(
 }
 
 fn packed_within(db: State, line: LineId, from: Moment, until: Moment) -> List<Label> {
+  claim every label: Label {
+    if db.pallets.row(label)?.packing is some(it)
+        and it.line == line
+        and from <= it.began
+        and it.ended <= until {
+      result.has(label)
+    }
+  }
+
   searches.pallets_ended_between(db, line, from, until)
     .filter(((_, pallet)) => from <= pallet.packing.began)
     .map(((label, _)) => label)
 }
 
 fn check_pallets_within(db: State, stop: Stop, confirmed: [Text]) {
+  claim if succeeds { are_confirmed(db, stop, confirmed) }
+
   named = Set.of(confirmed)
   for label in packed_within(db, stop.line, stop.began, stop.until()) {
     if named.has(label) { continue }
     why = "{label} was packed wholly within this stop. Check the times, and save again."
     fail calls.invalid(why).with_code("pallets_within")
+  }
+}
+
+// ## For the claims
+
+spec fn follows_the_stops(before: State, after: State) -> Bool {
+  (holds_are_complete(after) or not holds_are_complete(before))
+    and releases_last_rightly(before, after)
+}
+
+// There's a new stop on this line, with the times that were entered.
+spec fn is_entered(
+  before: State,
+  after: State,
+  tx: Tx,
+  line: LineId,
+  entry: StopEntry,
+  confirmed: [Moment],
+  confirmed_pallets: [Text],
+) -> Bool {
+  any number: StopNumber {
+    before.stops.row(number) is none
+      and after.stops.row(number) is some(saved)
+      and saved.line == line
+      and saved.voided is none
+      and is_accepted(tx, saved.began, entry.began, confirmed)
+      and (saved.restart is none) == (entry.ended is none)
+      and (saved.restart is not some(end) or is_accepted(tx, end.at, entry.ended, confirmed))
+      and are_confirmed(before, saved, confirmed_pallets)
+  }
+}
+
+spec fn is_accepted(tx: Tx, saved: Moment, entered: Moment?, confirmed: [Moment]) -> Bool {
+  is_minute_of(saved, entered else tx.now) and is_recent_or_confirmed(tx, saved, confirmed)
+}
+
+spec fn are_confirmed(db: State, stop: Stop, confirmed: [Text]) -> Bool {
+  every label: Label {
+    if db.pallets.row(label)?.packing is some(it)
+        and it.line == stop.line
+        and stop.began <= it.began
+        and it.ended <= stop.until() {
+      confirmed.has(label)
+    }
   }
 }

@@ -111,6 +111,7 @@ pub view VoidStopDialog(stop: ShownStop, now: Moment, may: List<Action>, on.clos
   }
 
   <dialog.Dialog aria-label="Void a stop" on.close={on.close()}>
+    // allow(unchecked-edit): This adds another stop, and the server checks the one that it replaces.
     <form
       key={stop.number}
       on.submit={if @is_replaced { await replace(form) } else { await void(form) }}

@@ -17,7 +17,7 @@ pub data Stop {
   logged: Stamp,
   restart: Restart? = none,
   voided: Voiding? = none,
-} where restart is not some(end) or end.at - began >= 1m
+} where (restart?.at else last_moment) - began >= 1m
 
 // A stop with no end goes on for ever.
 pub fn Stop.until(self) -> Moment { @restart?.at else last_moment }

@@ -363,12 +363,5 @@ fn next_stop_in_index(stops: Stops, line: LineId, at: Moment) -> List<(StopNumbe
   claim every (_, row) in result { row.line != line or at < row.until() }
   claim every (number, row) in result { stops.row(number) == row and row.voided is none }
 
-  // This makes the search quicker.
-  prove every number: StopNumber {
-    if stops.row(number) is some(row) and is_stop_on(row, line) {
-      stops.rows_with(it => it.until, (line, row.until())).has(number)
-    }
-  }
-
   stops.all_by(it => it.until).after((line, at)).limit(1).to_list()
 }

@@ -7,6 +7,7 @@ import ./danger { holds_are_complete, holds_only_threatened, releases_last_right
 import ./decided { are_current, are_lifted, changes_only, moves_just, only_lifts }
 import ./history
 import ./record_rules { is_on_record }
+import ./risk
 import ./rows/check_row { CheckNumber }
 import ./rows/pallet_row { Label, Pallet }
 import ./rows/stamp { Note, Reason }
@@ -76,6 +77,7 @@ export mutation release(
       refuse(unchanged.label, pallet, "released")
     }
 
+    outside = risk.harmless_among(db, pallet.open_holds(), pallet.packing)
     for lifted, failure in failures {
       invariant only_lifts(old db, db, failures) and are_lifted(db, seen.value[..done], failures)
       invariant every it in failures[..lifted] { pallet.holds.get(it) != :open }
@@ -85,7 +87,7 @@ export mutation release(
         and identical(saved, Pallet { ..pallet, revision: saved.revision })
 
       if pallet.holds.get(failure) != :open { continue }
-      pallet.release(failure, is_outside: standing.is_outside(db, failure, pallet))
+      pallet.release(failure, is_outside: outside.has(failure))
       history.save_decision(edit db, tx, unchanged, pallet, :released(failure, reason))
     }
 

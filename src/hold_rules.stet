@@ -84,9 +84,9 @@ pub fn no_new_hold_is_needless(before: State, after: State) -> Bool {
 
   after.pallets.all_changes(before.pallets, (_, was, now) => {
     pallet = now else return true
-    pallet.holds.all((failure, hold) => {
-      hold is not :open or was?.holds.get(failure) == :open or is_threat(after, failure, pallet)
-    })
+    placed = pallet.open_holds().filter(failure => was?.holds.get(failure) != :open)
+    harmless = risk.harmless_among(after, placed, pallet.packing)
+    placed.all(failure => not harmless.has(failure))
   })
 }
 
@@ -96,17 +96,12 @@ pub fn releases_say_if_outside(before: State, after: State) -> Bool {
   after.pallets.all_changes(before.pallets, (_, was, now) => {
     pallet = now else return true
     earlier = was else return pallet.holds.all((_, hold) => hold is :open)
+    lifted = earlier.open_holds().filter(failure => pallet.holds.get(failure) != :open)
+    harmless = risk.harmless_among(after, lifted, pallet.packing)
     earlier.holds.all((failure, _) => pallet.holds.has(failure))
       and pallet.holds.all((failure, hold) => {
         if hold is :open or earlier.holds.get(failure) == hold { return true }
-        earlier.holds.get(failure) == :open
-          and (hold is :released) == is_threat(after, failure, pallet)
+        earlier.holds.get(failure) == :open and (hold is :released) != harmless.has(failure)
       })
   })
-}
-
-fn is_threat(db: State, failure: CheckNumber, pallet: Pallet) -> Bool {
-  claim result == danger.is_threat(logs_of(db), failure, pallet.packing)
-
-  db.checks.get(failure) is some(row) and risk.is_at_risk(db, row, pallet.packing)
 }

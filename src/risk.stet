@@ -208,6 +208,33 @@ pub fn is_at_risk(db: State, failure: Check, packing: Packing) -> Bool {
   packed_period(db, failure).overlaps(packing.began, packing.ended)
 }
 
+// Those of these checks that don't put the pallet at risk. It's quick for a run of failures.
+pub fn harmless_among(db: State, numbers: [CheckNumber], packing: Packing) -> Set<CheckNumber> {
+  claim every number: CheckNumber {
+    result.has(number) == (numbers.has(number) and not is_threat(logs_of(db), number, packing))
+  }
+
+  rows = numbers.map(number => db.check_of(number))
+  var harmless = Set<CheckNumber>()
+  for i, period in packed_periods(db, rows) {
+    invariant every number: CheckNumber {
+      harmless.has(number)
+        == (numbers[..i].has(number) and not is_threat(logs_of(db), number, packing))
+    }
+
+    if not reaches(rows[i], period, packing) { harmless.add(numbers[i]) }
+  }
+
+  harmless
+}
+
+// Whether a check puts the pallet at risk, given the period that it would have as a failure.
+pub fn reaches(row: Check, period: Period, packing: Packing) -> Bool {
+  row.verdict() is :failed
+    and row.line == packing.line
+    and period.overlaps(packing.began, packing.ended)
+}
+
 // The line's pallets that overlap a period, in the order that they were finished.
 pub fn pallets_in(db: State, line: LineId, period: Period) -> List<(Label, Pallet)> {
   claim are_pallets_in(db, line, period, result)

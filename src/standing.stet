@@ -27,7 +27,6 @@ pub fn of(db: State, label: Str, pallet: Pallet) -> Standing {
   claim result.label == label and shows(db, result, pallet)
   claim shows_only_inside(db, result, pallet)
 
-  Packing { line, began, ended, product: _ } = pallet.packing
   failures = pallet.open_holds()
   rows = failures.map(failure => db.check_of(failure))
   var outside = List<CheckNumber>(), partly_inside = List<PartlyInside>()
@@ -42,11 +41,9 @@ pub fn of(db: State, label: Str, pallet: Pallet) -> Standing {
       outside.has(failure) or is_inside_as_shown(db, partly_inside, failure, pallet.packing)
     }
 
-    if rows[i].verdict() is not :failed
-        or rows[i].line != line
-        or not period.overlaps(began, ended) {
+    if not risk.reaches(rows[i], period, pallet.packing) {
       outside.push(failures[i])
-    } else if not period.takes_in(began, ended) {
+    } else if not period.takes_in(pallet.packing.began, pallet.packing.ended) {
       partly_inside.push(PartlyInside { failure: failures[i], period })
     }
   }
@@ -63,14 +60,12 @@ pub fn of(db: State, label: Str, pallet: Pallet) -> Standing {
 
 // Whether the pallet is only held by failures whose periods no longer reach it.
 pub fn is_held_outside(db: State, pallet: Pallet) -> Bool {
-  pallet.status() is :on_hold | :to_recall
-    and pallet.open_holds().all(failure => is_outside(db, failure, pallet))
-}
+  if pallet.status() is not :on_hold | :to_recall { return false }
 
-pub fn is_outside(db: State, failure: CheckNumber, pallet: Pallet) -> Bool {
-  claim result != danger.is_threat(logs_of(db), failure, pallet.packing)
-
-  not risk.is_at_risk(db, db.check_of(failure), pallet.packing)
+  // The first hold nearly always settles it.
+  failures = pallet.open_holds()
+  not risk.is_at_risk(db, db.check_of(failures[0]), pallet.packing)
+    and risk.harmless_among(db, failures, pallet.packing).size == failures.size
 }
 
 // A pallet that was as the person saw it when this change began. Only `unchanged` makes one, and

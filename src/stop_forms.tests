@@ -98,3 +98,27 @@ test "a start that's left blank is now, and quality staff confirm a stop's old t
     expect tab.count(css("dialog")) == 0
   })
 }
+
+test "a release is refused if a stop brings more of the pallet inside while its reason is typed" {
+  play(() => {
+    plant = after_usual_checks()
+    _ = plant.log_pallet("P", "13:30", "14:30")
+    tab = plant.quinn.open_tab("/{each("pallets/P", "failures/2")}")
+    if tab.address() == "/failures/2" { tab.click("Select P") }
+    tab.click("Release")
+    _ = plant.log_stop("13:00", "13:15")
+    wait(5s)
+    tab.type("Reason", "Retested")
+    tab.click("Release P")
+    expect tab.has_text(
+      css("dialog"),
+      "More of P is inside a failure's period than when you saw it.",
+    )
+
+    tab.click("Cancel")
+    tab.click("Release")
+    tab.type("Reason", "Retested")
+    tab.click("Release P")
+    expect plant.statuses(["P"]) == [:clear]
+  })
+}

@@ -1,6 +1,6 @@
 # Pasta Hold and Release
 
-A pasta factory's quality board, written in Stet. Operators log moisture checks and pallets. When a check fails, the app takes the period between the passing checks around it, shifts that by the line's travel time, or by whichever gives the wider period if that has changed, and holds each pallet that overlaps it. A timeline shows why. Quality staff release or scrap the held pallets, and operators ship the clear ones.
+A pasta factory's quality board, written in Stet. Operators log moisture checks and pallets. When a check fails, the app takes the period between the passing checks around it, shifts that by the line's travel time, or by whichever gives the wider period if that has changed, and holds each pallet that overlaps it. People also log when a line stops, since travel time counts only the minutes that it runs. A timeline shows why. Quality staff release or scrap the held pallets, and operators ship the clear ones.
 
 NOTES.md has the open questions, who may do what, and the rules.
 
@@ -19,48 +19,52 @@ The server also starts with no settings, but nobody can sign in until there's an
 ## How sure it is
 
 **Proved for every mutation,** even one that's added later, and checked again on every change (`State.rules` and `State.invariants`):
-- A failure holds every pallet that overlaps its period, whichever was logged first, unless the pallet is scrapped or quality staff released it from that failure while it was inside. It puts a new hold on no other pallet.
+- A failure holds every pallet that overlaps its period as the stops move it, in whatever order the checks, pallets and stops were entered, unless the pallet is scrapped or quality staff released it from that failure while it was inside. It puts a new hold on no other pallet.
 - A failure holds a released pallet again whenever a change brings more of it inside the period, unless it's scrapped. Any other change leaves the release standing, which is proved but not checked again.
-- So if a clear pallet has any pasta that no passing check separates from a failure, by the travel times of both, quality staff released it from that failure while that pasta was inside. For a release that an earlier version saved, see question 2 in NOTES.md.
+- So if a clear pallet has any pasta that no passing check separates from a failure, by the travel times of both, quality staff released it from that failure while that pasta was inside. For a release that an earlier version saved, see NOTES.md.
 - A release is saved as made outside the period just if it was, so the pallet is held again if it comes back inside.
 - A pallet never ships while it has a hold.
 - Only quality staff lift a hold, scrap a pallet or take one back, and a scrapped pallet stays scrapped. Only operators log or ship a pallet. An admin changes no check or pallet, and an operator changes no line.
 - A new check has its line's limits and travel time, and says who logged it and when. It never changes, except that quality staff may void it, in their own name.
-- No line, check or pallet is removed, and no check or pallet is saved with a future time.
+- No two unvoided stops on a line overlap. A stop is never deleted, and never changes except to be ended once or voided once, in the name of whoever did it. Only quality staff void one, and an admin changes none.
+- A change that touches a stop lifts no hold.
+- No line, check or pallet is removed, and no check, stop or pallet is saved with a future time.
 - Logging, correcting, holding, releasing or moving a pallet each adds an entry to its history, and each new entry describes something that happened in that change. It has the name of whoever made it and the time, and is never changed or removed. That an entry has the reason that was typed, and that it isn't repeated, are only tested.
 
-The proofs say "overlaps its period" in terms of the checks alone (src/danger.stet). The searches that the mutations and the run-time checks share are proved to agree with that, including that the nearest passing check is the one found, and that each end takes the travel time that widens the period.
+The proofs say "overlaps its period" in terms of the checks, and of the instants in which the line ran (src/danger.stet and src/stopped.stet). The searches that the mutations and the run-time checks share are proved to agree with that, including that the nearest pass outside a stop is the one found, that each end takes the travel time that widens the period, and that the stops delay each end just as NOTES.md says. By those definitions, the very pasta that failed is inside its period when it reaches packing, however many stops it stood in, and a line with no stops goes by the clock, as it did before.
 
 **Proved of today's mutations,** since a rule can't see a request:
-- Shipping, releasing, scrapping and taking back go through only if no pallet has changed since it was shown, each of its holds is still inside or outside its period as it was, and a clear pallet that was shown with no warning is covered by its line's latest pass, by the shorter travel time. A new mutation can't save a decision through src/history.stet without making that comparison. That the page sends what it showed is only tested.
+- Shipping, releasing, scrapping and taking back go through only if no pallet has changed since it was shown, each of its holds is still inside or outside its period as it was, and a clear pallet that was shown with no warning is covered by its line's latest pass, by the shorter travel time, as the stops delay it. A new mutation can't save a decision through src/history.stet without making that comparison. That the page sends what it showed is only tested.
+- A release goes through only if each hold on the pallet has no pasta inside that wasn't when the pallet was shown.
 - A decision is made for all of the pallets that were sent, and changes no other. A release lifts just the holds of the failures that were ticked.
 - A new check is saved with the line, moisture and time that were entered, and a new or corrected pallet with its line and times, to the minute. Only quality staff can enter a time that's over 14 days old, and only if the request confirms that very time. That the page asks them first is only tested. A voiding voids the check that was named, and no other.
+- A new stop, a restart or a replacement is saved with the times that were entered, under those same rules for old times, and only if the request confirms each pallet that was packed wholly within it. That the page names those pallets first is only tested. A restart or a voiding changes no earlier stop but the one that was named, and a voiding goes through only if that stop's end is as it was shown.
 
 **Only checked at run time:**
 - An operator can't set someone else's name.
-- The proof that no hold is missing begins from rows in which none is. So a server that finds data from a release that checked its holds differently looks at every pallet first, and doesn't start if one lacks a hold. That includes data from before periods were widened, if a wider one finds such a pallet. The log names the rule, and no row is changed.
+- The proof that no hold is missing begins from rows in which none is. So a server that finds data from a release that checked its holds differently looks at every pallet first, and doesn't start if one lacks a hold. That includes data from before periods were widened, if a wider one finds such a pallet. Nor does it start if two stops overlap. The log names the rule, and no row is changed.
 
-**Only tested:** everything else, including all of the page, the figures that queries give, that an invitation's name is free, and that allowed actions go through. A server that refused everything would meet the proofs.
-- Holds, decisions and history are compared with a plain model over random steps, each of which also has to get past `State.rules`. The steps log, void and correct, change a line's limits and travel time, and make each kind of decision about one pallet, about several, from an old screen, and while something else changes.
+**Only tested:** everything else, including all of the page, the figures that queries give (such as a period's delays, and the mark on a pass in a stop), the number of holds that someone is told of, that an invitation's name is free, and that allowed actions go through. A server that refused everything would meet the proofs.
+- Holds, decisions and history are compared with a plain model over random steps, each of which also has to get past `State.rules`. The steps log, void and correct, log, end, void and replace stops, change a line's limits and travel time, and make each kind of decision about one pallet, about several, from an old screen, and while something else changes.
 - Each rule in `State.rules` is broken on purpose, to see that it's the one that refuses the change.
 - No reply to an operator or a visitor depends on another member's email address.
 - Scenes cover old screens, two people at once, lost replies, crashes, and the routes that each role is refused.
 - Page tests read back the figures, the tables and the positions on the timeline.
 - Ticks are mixed with searches, filters, sorts and page turns, to see that a decision's dialog names every pallet that was ticked.
 - test/old_data.py starts the built server on two folders of data that an earlier build saved. One is refused for a missing hold, and the other opens.
-- test/real_size.py runs the built server with about 3,900 pallets, 400 of which are each held by a run of 1,000 failures. By hand, 75,000 pallets took 130 MB, and each list came in under 0.1 s.
+- test/real_size.py runs the built server with about 3,900 pallets, 400 of which are each held by a run of 1,000 failures, and with five years of daily stops. By hand, 75,000 pallets took 130 MB, and each list came in under 0.1 s. A stop that placed 200,000 holds took 1 s, or 2 s with 200 other stops within one travel time.
 
 The proofs assume that Stet's store works as documented, which includes saving nothing of a mutation that fails. No change skips them.
 
 ## Where things are
-- src/risk.stet finds the pallets at risk, with the index walks in src/searches.stet. src/danger.stet says what their claims mean, and src/decided.stet does the same for decisions.
-- src/state.stet has the tables and the rules, whose conditions are in the three src/*_rules.stet files. src/rows/ has the rows, and src/access.stet says who may do what. No table is private, since everyone who can sign in may see all of them.
+- src/risk.stet finds the pallets at risk, with the index walks in src/searches.stet, and src/running.stet follows pasta through the stops. src/danger.stet and src/stopped.stet say what their claims mean, and src/decided.stet does the same for decisions.
+- src/state.stet has the tables and the rules, whose conditions are in the four src/*_rules.stet files. src/rows/ has the rows, and src/access.stet says who may do what. No table is private, since everyone who can sign in may see all of them.
 - site/src/ is the page, and share/ has what both sides use.
 
 The page uses Stet's look, data table, dialogs, tabs, toasts, tooltips, relative times, avatars and icons. The timeline is drawn by hand, since there's no part for charts. It leaves out extra/zoomable, which would stretch the labels and couldn't fetch other hours, and the combobox, since a pallet's product is filled in from the one before.
 
 ## Putting it online
-Stet's pages are experimental. The server keeps every row in memory, and never deletes one.
+Stet's pages are experimental. The server keeps every row in memory, and never deletes one. A build from before stops can't open data that this one has saved.
 
 For a hosting service, run `stet release --verify --target x86_64-linux-gnu` and then `stet deploy docker`, which adds a Dockerfile and out/backup. Ship everything in out/, and give it these settings. `stet doc DEPLOY BACKUPS` has the rest.
 - HOST=0.0.0.0 serves other machines, and PORT is 8080 by default. HOSTS lists the names that people call it by, separated by commas, such as quality.example.com or a router's nas.lan or nas.fritz.box. The server refuses any other, apart from an address or a local name such as localhost.

@@ -25,6 +25,9 @@ fieldset[name=code] { display: contents }
   line-height: 1.15;
 }
 
+/* On a tablet, the bar has no room for the links' icons. */
+@media (48rem <= width < 60rem) { .shell > header nav svg { display: none } }
+
 .me small { display: block; color: var(--muted-foreground) }
 .short-form { max-width: 30rem }
 .hint { display: block; margin-top: .25rem }

@@ -3,16 +3,17 @@
 ## Open questions
 Each says what the app does today.
 
-1. **Is a line failing if its period is only open because it's stopped?** Not if a check has passed
-   since the failure. The line then shows as stopped and passing, and the failure stays on the
-   board as "Open until the line restarts". The alternative is to show the line as failing too.
+1. **May an operator see the email addresses in a recall list?** No. Anyone may download the list,
+   but only quality staff and admins can see people's addresses. So an operator's file has every row
+   and name, its Email cells are empty, and the page says why. The alternative is to make the list
+   an exception to that rule.
 
 ## Rules that must always hold
 
 | Who | May |
 |-|-|
 | A visitor | See nothing. People join by invitation only |
-| Everyone who is signed in | See every line, check, stop, pallet and decision |
+| Everyone who is signed in | See every line, check, stop, pallet and decision, and download a recall list |
 | An operator | Log checks and pallets, log and end stops, correct a pallet's details, and ship clear pallets |
 | Quality staff | Log and void checks, log, end and void stops, correct a pallet's details, release, scrap, take a shipped pallet back into stock, set up lines, and invite or disable operators |
 | An admin | Set up lines, invite or disable anyone, and give roles |
@@ -50,6 +51,8 @@ Each says what the app does today.
 - Every change to a pallet is in its history, under the name of whoever made it. The history has
   nothing that didn't happen, and is never rewritten.
 - Only quality staff and admins can see people's email addresses.
+- A recall list has every pallet that its failures have to recall, once each, and no other.
+- Downloading a recall list changes nothing.
 
 ## Other rules
 - A check passes if its moisture is within the line's limits, which count as within.
@@ -84,6 +87,21 @@ Each says what the app does today.
 - Releasing, scrapping, taking back and voiding each need a reason.
 - A failure stays on the board while it holds a pallet, or its pasta is still to reach packing.
   Failures that have the same period are shown together.
+- A line isn't failing if a check has passed since its failure, even while a stop keeps the period
+  open. It shows as stopped and passing, and the failure as "Open until the line restarts".
+- A failure's screen offers a recall list whenever it has a pallet to recall. The file is
+  recall-check-N.csv, where N is the first failure on that screen. It has each shipped pallet that
+  any failure on that screen holds at the moment of the download, even outside the period.
+- The list's columns are Pallet, Product, Line, Packing began, Packing ended, Shipped, Delivery,
+  Shipped by and Email. The last four are the time and the note of the pallet's latest shipping, and
+  the name and address of whoever shipped it, even if they've been disabled.
+- Its times look like 2027-03-01 15:00, in the device's time zone. Its rows go by the minute of
+  shipping, earliest first, and then by label, a character at a time.
+- It opens in a spreadsheet with commas, quotes and accents intact. A cell that begins with =, +, -
+  or @ gets an apostrophe in front, even if it's a number.
+- In the table on a failure's screen, a pallet that those failures no longer hold says "Released by
+  NAME", for its latest release from them, unless it's scrapped. It says so even if another failure
+  holds it.
 - A failure's screen says which travel time each end of its period used, if they differ. It lists
   the stops that delayed the period, and gives each end's delay apart from its travel time.
 - A stop lasts at least a minute, with no upper limit. Its times follow the rules for a check's, so a

@@ -1,13 +1,13 @@
 // Who may do what. Everyone who is signed in may read all of the factory's rows, and each mutation
 // begins by asking `permit`.
 import calls
-import server/backend { Tx }
+import server/backend { Tx, User }
 import ./roles { Role }
 import ./rows/check_row { Check, CheckNumber }
 import ./rows/line_row { Line, LineId }
 import ./rows/pallet_row { Pallet }
 import ./rows/stop_row { Stop, StopNumber }
-import ./state { State }
+import ./state { database, State }
 
 pub type Action =
   | log_checks
@@ -56,6 +56,12 @@ pub fn allowed(role: Role) -> List<Action> { Action.all.filter(action => may(rol
 
 pub fn permit(tx: Tx, action: Action) {
   if not may(roles.with_rank(tx.role), action) { fail calls.forbidden(refusal(action)) }
+}
+
+// A member's address, even if they've been disabled. It's none unless the user may see addresses.
+pub fn email(user: User, member_id: Str) -> Text? {
+  if roles.with_rank(user.role) is not :quality | :admin { return none }
+  database.members().get(member_id)?.name else panic("a member is missing")
 }
 
 pub fn line(db: State, id: LineId) -> Line {

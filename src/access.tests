@@ -1,14 +1,19 @@
+import calls { Seen }
 import server/access_test { Customer }
-import server/scenarios { anonymous }
+import server/scenarios { Reply, TestClient, anonymous, checkpoint }
 import server/two_worlds
-import ./account { joined, signed_in }
-import ./factory { at, short_goods, stop_entry, wet }
+import ./account { joined, mailed_code, signed_in }
+import ./factory { at, open_factory, short_goods, stop_entry, wet }
 import ./lines { Setup }
 import ./main { play }
 import ./pallets
 import ./people { invited }
 import ./checks
 import ./stops
+import ./recall
+import ./reset
+import ./pallet_record
+import ./decisions
 
 // This fails if a user can see or change what's another's, or use what's only for staff. It finds
 // each export by itself. The factory's rows are shared by everyone who is signed in.
@@ -22,6 +27,7 @@ test "each route keeps users apart" with scenarios {
     :shared("/_calls/pallets/*"),
     :shared("/_calls/pallet_record/*"),
     :shared("/_calls/incidents/*"),
+    :shared("/_calls/recall/*"),
     :shared("/_calls/board/*"),
     :shared("/_calls/corrections/*"),
     :shared("/_calls/stock/*"),
@@ -56,6 +62,34 @@ test "only staff can tell what a member's email address is" with scenarios {
   })
 }
 
+test "a recall list doesn't tell an operator the address of whoever shipped a pallet"
+    with scenarios {
+  set_time_limit(5m)
+
+  // An outsider would repeat Ann's sign-in, with her password. The test above tries that route.
+  two_worlds.run(play, except: ["POST /_calls/account/sign_in"], worlds => {
+    (admin, plant) = (signed_in("admin"), open_factory())
+    _ = plant.log_pallet("A", "06:00", "07:00")
+    _ = worlds.secretly_either(
+      owner: admin,
+      outsiders: [copy plant.olga, anonymous()],
+      () => ship_as_ann(admin, "ann"),
+      () => ship_as_ann(admin, "amy"),
+    )
+
+    failure = plant.log_check("04:00", wet)
+    expect plant.olga.send(Server.recall.list([failure])).map(it => it.shipped_by) == ["Ann"]
+  })
+}
+
+fn ship_as_ann(admin: TestClient, mailbox: Str) -> Reply {
+  since = checkpoint()
+  admin.send(Server.people.invite("Ann", "{mailbox}@example.com", :operator))
+  anonymous().send(Server.reset.set_password(mailed_code(mailbox, since), "a-password"))
+  shown = admin.send(Server.pallet_record.find("A")).pallet.standing
+  signed_in(mailbox).post_call(Server.decisions.ship(Seen.of([shown]), ""))
+}
+
 // Each of these lists what someone may use, so a route that's added later is refused until it's
 // listed.
 const open_to_all =
@@ -64,7 +98,7 @@ const open_to_all =
 const open_to_members = """
   {open_to_all} /_calls/live /_calls/account/* /_calls/board/* /_calls/incidents/* /_calls/stock/*
   /_calls/pallet_record/* /_calls/lines/list /_calls/checks/list /_calls/checks/find
-  /_calls/stop_list/* /_calls/stops/pallets_within
+  /_calls/stop_list/* /_calls/stops/pallets_within /_calls/recall/*
   """
 
 const refused_to_operators = """

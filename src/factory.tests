@@ -119,6 +119,10 @@ pub fn Factory.statuses(self, labels: [Str]) -> List<Status> {
 
 pub fn Factory.ship(self, labels: [Str]) { @olga.send(Server.decisions.ship(@seen(labels), "")) }
 
+pub fn Factory.take_back(self, labels: [Str]) {
+  @quinn.send(Server.decisions.take_back(@seen(labels), "Recalled"))
+}
+
 pub fn Factory.release(self, labels: [Str], failures: List<Int>) {
   _ = @quinn.send(Server.decisions.release(@seen(labels), failures, "Retested at 12.1%"))
 }

@@ -13,6 +13,7 @@ import ./decisions
 import ./factory { good, wet }
 import ./lines { Setup }
 import ./pallets
+import ./recall
 import ./roles { Role }
 import ./rows/event_row { Change }
 import ./rows/pallet_row { Packing, Place }
@@ -594,6 +595,19 @@ fn World.expect_same_pallets(self) {
   }
 }
 
+fn World.expect_same_recall_list(edit self, failures: [Int]) {
+  var expected = List<Text>()
+  for index, pallet in @pallets {
+    if pallet.place is :shipped and failures.any(it => pallet.held_by.has(it)) {
+      expected.push("P{index}")
+    }
+  }
+
+  // Everything here ships in the same minute.
+  expect recall.to_recall(@db, failures).map(it => it.0.label) == expected.sorted()
+  if expected.size > 1 { @reached.add("recall several") }
+}
+
 fn played(seed: u32, has_stops: Bool = false) -> World {
   var rng = random.new(seed), world = World { has_stops }
   for line in 1..=2 {
@@ -613,10 +627,11 @@ fn played(seed: u32, has_stops: Bool = false) -> World {
 
   world.log_pallet(Span { line: 1, began: 12, ended: 13 })
   world.place_model_holds()
-  for _ in 0..100 {
+  for step in 0..100 {
     world.take_random_step(edit rng)
     world.place_model_holds()
     world.expect_same_pallets()
+    world.expect_same_recall_list(List.filled_by(world.checks.size / 2, i => 1 + step % 2 + 2 * i))
   }
 
   world
@@ -647,6 +662,7 @@ test "the random steps reach every kind of decision" {
   for seed in 0..u32(12) { reached.extend(played(seed).reached.keys()) }
   expect reached.has("lift several holds") and reached.has("ship without the warning")
   expect reached.has("hold again") and reached.has("release with more inside")
+  expect reached.has("recall several")
   for name in ["ship", "scrap", "take back", "release"] {
     for how in ["one", "several", "from an old screen"] { expect reached.has("{name} {how}") }
   }

@@ -12,6 +12,7 @@ import ./lines
 import ./pallet_record
 import ./pallets
 import ./people
+import ./recall
 import ./reset
 import ./stock
 import ./stop_list
@@ -36,6 +37,7 @@ pub fn add(edit router: backend.Router) {
   pallet_record.add_routes(edit router)
   pallets.add_routes(edit router)
   people.add_routes(edit router)
+  recall.add_routes(edit router)
   reset.add_routes(edit router)
   stock.add_routes(edit router)
   stop_list.add_routes(edit router)

@@ -11,6 +11,7 @@ import ./decision_buttons { SelectionBar }
 import ./incident_parts { IncidentBadges }
 import ./layout { Shell }
 import ./pallet_table { PalletCell }
+import ./recall_list { RecallListButton }
 import ./timeline_chart { Legend, TimelineChart }
 import ./times
 
@@ -22,7 +23,10 @@ view FailureScreen(number: Int) at "/failures/{number}" in Shell {
   <title>{incident_parts.title(@incident)}</title>
   <header>
     <h1>{incident_parts.title(@incident)}</h1>
-    <div class="row"><IncidentBadges incident={@incident}/></div>
+    <div class="row">
+      <IncidentBadges incident={@incident}/>
+      if @incident.to_recall > 0 { <RecallListButton incident={@incident}/> }
+    </div>
   </header>
   if @incident.packed is some(period) { <Working report={@report} packed={period}/> }
   if @incident.failures[0].voided is some(voided) {

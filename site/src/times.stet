@@ -1,5 +1,6 @@
 // Times, as the reader's device writes them.
 import locale
+import time
 import /share/period { Period }
 
 pub fn clock(at: Moment) -> Text { locale.moment_time(at) }
@@ -22,6 +23,13 @@ pub fn day(at: Moment) -> Text {
 }
 
 pub fn day_and_clock(at: Moment) -> Text { "{day(at)}, {clock(at)}" }
+
+// As in 2027-03-01 15:00, whatever the device's language.
+pub fn for_spreadsheet(at: Moment) -> Text {
+  local = at + (locale.utc_offset(at) else panic("the device has no time zone"))
+  of_day = time.time_of_day(local)
+  "{time.date(local)} {of_day.hour.zero_pad(2)}:{of_day.minute.zero_pad(2)}"
+}
 
 // Names the day just once if both times are on it.
 pub fn range(from: Moment, until: Moment) -> Text {

@@ -6,6 +6,7 @@ import /share/bounds { last_moment, longest_travel }
 import /share/period { Period }
 import /share/status { Status }
 import ./access
+import ./account
 import ./readings { Reading }
 import ./risk
 import ./rows/check_row { Check, CheckNumber }
@@ -66,7 +67,8 @@ pub data Report {
   travel: Travel,
   delays: Delays,
   timeline: Timeline,
-  pallets: List<ShownPallet>,  // every one that it holds or has held
+  pallets: List<ShownPallet>,    // every one that it holds or has held
+  released_by: Map<Text, Text>,  // a name, by label
 }
 
 // Takes the number of any of the incident's failures.
@@ -86,6 +88,7 @@ export query report(_user: User, db: State, now: Now, number: CheckNumber) -> Re
     travel,
     delays: delays_of(db, failure, travel),
     timeline: timeline.of(db, failure.line, window_for(db, db.check_of(run[0]), pallets, now), now),
+    released_by: releasers(db, run, pallets),
     pallets,
   }
 }
@@ -106,6 +109,26 @@ fn run_of(db: State, number: CheckNumber) -> List<CheckNumber> {
 fn affected(db: State, run: [CheckNumber]) -> List<Label> {
   entries = run.flat_map(number => db.history.all_with_key(it => it.held, number).keys())
   Set.of(entries.map(((label, _)) => label)).into_list()
+}
+
+// Names someone for each pallet that these failures no longer hold, unless it's scrapped.
+fn releasers(db: State, run: [CheckNumber], pallets: [ShownPallet]) -> Map<Text, Text> {
+  failures = Set.of(run)
+  released = pallets.filter(pallet => {
+    pallet.standing.status is not :scrapped and not pallet.holds.any(it => failures.has(it))
+  })
+
+  Map.of(released, pallet => (pallet.label, latest_releaser(db, pallet.label, failures)))
+}
+
+fn latest_releaser(db: State, label: Label, failures: Set<CheckNumber>) -> Text {
+  for entry in db.history.all().under(label).reversed() {
+    if entry.value().change is :released(failure, _) and failures.has(failure) {
+      return account.name_of(db, entry.value().stamp.by)
+    }
+  }
+
+  panic("a hold was lifted with no release in the history")
 }
 
 fn incident(db: State, run: [CheckNumber], now: Moment) -> Incident {

@@ -1,4 +1,4 @@
-import test_tabs { BrowserTab, becomes_true, css, open_blank_tab }
+import test_tabs { BrowserTab, becomes_true, css, open_blank_tab, wait }
 import server/scenarios { TestClient, move_clock }
 import /share/pallet_label { TypedLabel }
 import ./account { sign_in_by_form, signed_in }
@@ -162,7 +162,8 @@ test "failures that share a screen share a file, which has a pallet while any of
     tab = plant.quinn.open_tab("/failures/{each(3, 4)}")
     expect download(tab) == usual_rows
     plant.release(["B"], [3])
-    expect download(tab) == usual_rows
+    wait(5s)
+    expect download(tab) == usual_rows and column(tab, 6)[1] == "Check 4"
   })
 }
 
@@ -226,5 +227,51 @@ test "the file has all of 1,000 pallets, whatever page and order the table shows
     expect labels(download(tab, "recall-check-1.csv")) == all
     tab.click("Pallet")
     expect labels(download(tab, "recall-check-1.csv")) == all
+  })
+}
+
+// ## Who released a pallet
+
+fn held_by(plant: Factory, failure: Int) -> List<Text> {
+  column(plant.quinn.open_tab("/failures/{failure}"), 6)
+}
+
+test "a released pallet says who released it, until it's scrapped" {
+  play(() => {
+    (plant, released) = (after_late_failure(), "Released by Quinn")
+    plant.release(["B"], [3])
+    plant.take_back(["A"])
+    expect held_by(plant, 3) == ["Check 3", released, "Check 3", "Check 3"]
+    plant.release(["C", "D"], [3])
+    expect held_by(plant, 3) == ["Check 3", released, released, released]
+    plant.scrap(["D"])
+    expect held_by(plant, 3) == ["Check 3", released, released, ""]
+  })
+}
+
+test "it names whoever last released it from this screen's failures, and not from another" {
+  play(() => {
+    plant = after_late_failure()
+    (rita, _) = invited("Rita", :quality)
+    _ = plant.log_check("09:30", wet)
+    plant.release(["B"], [3])
+    _ = rita.send(Server.decisions.release(plant.seen(["B"]), [4], "Fine"))
+    expect held_by(plant, 3)[1] == "Released by Rita"
+
+    // A pass between the two gives each its own screen.
+    _ = plant.log_check("09:15", good)
+    expect held_by(plant, 3)[1] == "Released by Quinn"
+      and held_by(plant, 4)[1] == "Released by Rita"
+  })
+}
+
+test "a pallet that's held again no longer says that it was released" {
+  play(() => {
+    plant = after_late_failure()
+    pass = plant.log_check("08:45", good)
+    plant.release(["A"], [3])
+    expect held_by(plant, 3)[0] == "Released by Quinn"
+    _ = plant.void_check(pass)
+    expect held_by(plant, 3)[0] == "Check 3" and listed(plant, [3]) == ["B", "A", "C"]
   })
 }

@@ -155,6 +155,13 @@ view AffectedPallets(report: Report, may: List<Action>) {
       <SelectionBar table={@table} may={may} focus={@failures}/>
     }
   </div>
-  <data_table.Table table={@table} label="Affected pallets" empty={@empty} cell={PalletCell}/>
+  <data_table.Table table={@table} label="Affected pallets" empty={@empty}>
+    view cell(pallet, field) {
+      <PalletCell pallet={pallet} field={field}/>
+      if field == "holds" and report.released_by.get(pallet.label) is some(name) {
+        <div class="muted">"Released by {name}"</div>
+      }
+    }
+  </data_table.Table>
   if @table.page_count > 1 { <data_table.Footer table={@table}/> }
 }

@@ -275,3 +275,16 @@ test "a pallet that's held again no longer says that it was released" {
     expect held_by(plant, 3)[0] == "Check 3" and listed(plant, [3]) == ["B", "A", "C"]
   })
 }
+
+// ## The board
+
+test "a line that has passed since a failure isn't failing, though a stop keeps the period open" {
+  play(() => {
+    plant = after_late_failure()
+    _ = plant.log_stop("10:30", none, within: ["A", "B", "C", "D", "E"])
+    tab = plant.quinn.open_tab("/")
+    expect tab.texts(css(".line .status")) == ["Passing", "Stopped since Mar 1, 10:30 AM"]
+    expect tab.texts(css(".incidents .badge"))
+      == ["1 on hold", "4 to recall", "Open until the line restarts"]
+  })
+}

@@ -60,6 +60,8 @@ pub fn permit(tx: Tx, action: Action) {
 
 // A member's address, even if they've been disabled. It's none unless the user may see addresses.
 pub fn email(user: User, member_id: Str) -> Text? {
+  claim if succeeds { (result is none) == (user.role < Role.quality.rank()) }
+
   if roles.with_rank(user.role) is not :quality | :admin { return none }
   database.members().get(member_id)?.name else panic("a member is missing")
 }

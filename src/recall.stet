@@ -4,7 +4,7 @@ import /share/status { Status }
 import ./access
 import ./account
 import ./rows/check_row { CheckNumber }
-import ./rows/pallet_row { Label, Pallet }
+import ./rows/pallet_row { Label }
 import ./rows/stamp { Note, Stamp }
 import ./state { database, State }
 
@@ -29,19 +29,55 @@ export query list(user: User, request: Request, failures: List<CheckNumber>) -> 
 
 // Addresses aren't in the State, so each row comes with the id of whoever shipped its pallet.
 pub fn to_recall(db: State, failures: [CheckNumber]) -> List<(Recalled, Text)> {
-  wanted = Set.of(failures)
-  db.pallets
-    .all_by(it => it.status)
-    .under(Int(Status.to_recall))
-    .to_list()
-    .filter(
-      ((_, pallet)) => pallet.holds.any((failure, hold) => hold is :open and wanted.has(failure))
-    )
-    .map(((label, pallet)) => row_for(db, label, pallet))
+  claim every label: Label {
+    result.any(it => it.0.label == label) == is_due(db, label, failures)
+  }
+
+  claim result.all_distinct(it => it.0.label)
+
+  due_labels(db, failures)
+    .keys()
+    .map(label => row_for(db, label))
     .sorted_by(((row, _)) => (row.shipped_at, row.label[..]))
 }
 
-fn row_for(db: State, label: Label, pallet: Pallet) -> (Recalled, Text) {
+fn due_labels(db: State, failures: [CheckNumber]) -> Set<Label> {
+  claim every label: Label { result.has(label) == is_due(db, label, failures) }
+
+  wanted = Set.of(failures)
+  candidates = held_and_shipped(db)
+  var due = Set<Label>()
+  for done, label in candidates {
+    invariant every it: Label {
+      due.has(it) == (candidates[..done].has(it) and is_due(db, it, failures))
+    }
+
+    if db.pallet_of(label).holds.any((failure, hold) => hold is :open and wanted.has(failure)) {
+      due.add(label)
+    }
+  }
+
+  due
+}
+
+fn held_and_shipped(db: State) -> List<Label> {
+  claim every label: Label {
+    result.has(label) == (db.pallets.row(label)?.status() == :to_recall)
+  }
+
+  db.pallets.all_by(it => it.status).under(Int(Status.to_recall)).keys()
+}
+
+spec fn is_due(db: State, label: Label, failures: [CheckNumber]) -> Bool {
+  db.pallets.row(label) is some(pallet)
+    and pallet.place is :shipped
+    and any failure in failures { pallet.holds.get(failure) == :open }
+}
+
+fn row_for(db: State, label: Label) -> (Recalled, Text) {
+  claim result.0.label == label
+
+  pallet = db.pallet_of(label)
   (stamp, note) = latest_shipping(db, label)
   row = Recalled {
     label,

@@ -1,7 +1,8 @@
 #!/usr/bin/env python3
 """Runs the built server through twelve busy days, a very bad one, and a long weekend of failures.
 
-Then it gives a line five years of daily stops. It checks the counts at each stage, and prints the slowest call of each kind.
+Then it gives a line five years of daily stops, and recalls a week of another's pallets. It checks the counts at
+each stage, and prints the slowest call of each kind.
 """
 import re
 import time
@@ -159,6 +160,26 @@ def stop_for_years(operator, quality):
         assert call(operator, "stops/restart", number=number + 2, ended=minute(last - 995)) == 0
 
 
+def recall_a_week(operator, quality):
+    """A fifth line ships 1,000 pallets, and then a run of 100 failures is logged late."""
+    limits = {"lowest": "11.00", "highest": "12.50"}
+    line = call(quality, "lines/add", setup={"name": "Five", "travel_minutes": 0, "limits": limits})
+    labels = [f"L5-{number:03}" for number in range(1000)]
+    for number, label in enumerate(labels):
+        call(operator, "pallets/log", line_id=line, label=label, product="Penne",
+             began=minute(number * 10), ended=minute(number * 10 + 10))
+    seen = [call(operator, "pallet_record/find", typed_label=label)["pallet"]["standing"] for label in labels]
+    call(operator, "decisions/ship", seen=seen, note="è" * 500)
+    failures = [log_check(operator, line, at, "13.00")["number"] for at in range(100)]
+
+    for cookie, email in [(quality, "olga@example.com"), (operator, None)]:
+        rows = call(cookie, "recall/list", failures=failures)
+        assert [(row["label"], row.get("email")) for row in rows] == [(label, email) for label in labels]
+    release_all(quality, failures[0])
+    assert call(quality, "recall/list", failures=failures) == []
+    assert call(operator, "incidents/report", number=failures[0])["released_by"] == dict.fromkeys(labels, "quinn")
+
+
 def play():
     admin = sign_in("admin")
     operator, quality = invite(admin, "olga", "operator"), invite(admin, "quinn", "quality")
@@ -184,6 +205,7 @@ def play():
 
     decide_after_days(quality, fail_for_days(operator, quality))
     stop_for_years(operator, quality)
+    recall_a_week(operator, quality)
 
 
 try:

@@ -1,6 +1,6 @@
 # Pasta Hold and Release
 
-A pasta factory's quality board, written in Stet. Operators log moisture checks and pallets. When a check fails, the app takes the period between the passing checks around it, shifts that by the line's travel time, or by whichever gives the wider period if that has changed, and holds each pallet that overlaps it. People also log when a line stops, since travel time counts only the minutes that it runs. A timeline shows why. Quality staff release or scrap the held pallets, and operators ship the clear ones.
+A pasta factory's quality board, written in Stet. Operators log moisture checks and pallets. When a check fails, the app takes the period between the passing checks around it, shifts that by the line's travel time, or by whichever gives the wider period if that has changed, and holds each pallet that overlaps it. People also log when a line stops, since travel time counts only the minutes that it runs. A timeline shows why. Quality staff release or scrap the held pallets, and operators ship the clear ones. If pallets had already shipped, the failure's screen has a recall list to download.
 
 NOTES.md has the open questions, who may do what, and the rules.
 
@@ -40,19 +40,23 @@ The proofs say "overlaps its period" in terms of the checks, and of the instants
 - A new check is saved with the line, moisture and time that were entered, and a new or corrected pallet with its line and times, to the minute. Only quality staff can enter a time that's over 14 days old, and only if the request confirms that very time. That the page asks them first is only tested. A voiding voids the check that was named, and no other.
 - A new stop, a restart or a replacement is saved with the times that were entered, under those same rules for old times, and only if the request confirms each pallet that was packed wholly within it. That the page names those pallets first is only tested. A restart or a voiding changes no earlier stop but the one that was named, and a voiding goes through only if that stop's end is as it was shown.
 
+**Proved of a recall list:**
+- The server finds each shipped pallet that any of the failures holds, once, and no other. That the page asks about the failures on its screen and writes each row to the file, and the rows' cells and order, are only tested.
+- The function that looks up an email address for it gives none to an operator. That no address reaches them another way is only tested.
+
 **Only checked at run time:**
 - An operator can't set someone else's name.
 - The proof that no hold is missing begins from rows in which none is. So a server that finds data from a release that checked its holds differently looks at every pallet first, and doesn't start if one lacks a hold. That includes data from before periods were widened, if a wider one finds such a pallet. Nor does it start if two stops overlap. The log names the rule, and no row is changed.
 
 **Only tested:** everything else, including all of the page, the figures that queries give (such as a period's delays, and the mark on a pass in a stop), the number of holds that someone is told of, that an invitation's name is free, and that allowed actions go through. A server that refused everything would meet the proofs.
-- Holds, decisions and history are compared with a plain model over random steps, each of which also has to get past `State.rules`. The steps log, void and correct, log, end, void and replace stops, change a line's limits and travel time, and make each kind of decision about one pallet, about several, from an old screen, and while something else changes.
+- Holds, decisions, history and the pallets to recall are compared with a plain model over random steps, each of which also has to get past `State.rules`. The steps log, void and correct, log, end, void and replace stops, change a line's limits and travel time, and make each kind of decision about one pallet, about several, from an old screen, and while something else changes.
 - Each rule in `State.rules` is broken on purpose, to see that it's the one that refuses the change.
-- No reply to an operator or a visitor depends on another member's email address.
+- No reply to an operator or a visitor depends on another member's email address, even if that member shipped a pallet that's being recalled.
 - Scenes cover old screens, two people at once, lost replies, crashes, and the routes that each role is refused.
-- Page tests read back the figures, the tables and the positions on the timeline.
+- Page tests read back the figures, the tables, the positions on the timeline and the recall list's file. Downloading that changes no pallet or history.
 - Ticks are mixed with searches, filters, sorts and page turns, to see that a decision's dialog names every pallet that was ticked.
 - test/old_data.py starts the built server on two folders of data that an earlier build saved. One is refused for a missing hold, and the other opens.
-- test/real_size.py runs the built server with about 3,900 pallets, 400 of which are each held by a run of 1,000 failures, and with five years of daily stops. By hand, 75,000 pallets took 130 MB, and each list came in under 0.1 s. A stop that placed 200,000 holds took 1 s, or 2 s with 200 other stops within one travel time.
+- test/real_size.py runs the built server with about 4,900 pallets, 400 of which are each held by a run of 1,000 failures, with five years of daily stops, and with 1,000 pallets to recall. By hand, 75,000 pallets took 130 MB, and each list came in under 0.1 s. A stop that placed 200,000 holds took 1 s, or 2 s with 200 other stops within one travel time. The server sent a recall list of 50,000 pallets in 0.25 s.
 
 The proofs assume that Stet's store works as documented, which includes saving nothing of a mutation that fails. No change skips them.
 
@@ -61,7 +65,7 @@ The proofs assume that Stet's store works as documented, which includes saving n
 - src/state.stet has the tables and the rules, whose conditions are in the four src/*_rules.stet files. src/rows/ has the rows, and src/access.stet says who may do what. No table is private, since everyone who can sign in may see all of them.
 - site/src/ is the page, and share/ has what both sides use.
 
-The page uses Stet's look, data table, dialogs, tabs, toasts, tooltips, relative times, avatars and icons. The timeline is drawn by hand, since there's no part for charts. It leaves out extra/zoomable, which would stretch the labels and couldn't fetch other hours, and the combobox, since a pallet's product is filled in from the one before.
+The page uses Stet's look, data table, dialogs, tabs, toasts, tooltips, relative times, avatars and icons. The timeline is drawn by hand, since there's no part for charts. It leaves out extra/zoomable, which would stretch the labels and couldn't fetch other hours, and the combobox, since a pallet's product is filled in from the one before. The page writes the recall list with `csv`, and not server/sheets, since its times are in the device's zone.
 
 ## Putting it online
 Stet's pages are experimental. The server keeps every row in memory, and never deletes one. A build from before stops can't open data that this one has saved.

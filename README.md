@@ -18,37 +18,43 @@ The server also starts with no settings, but nobody can sign in until there's an
 
 ## How sure it is
 
-**Proved for every mutation,** even one that's added later, and checked again on every change (`State.rules` and `State.invariants`):
-- A failure holds every pallet that overlaps its period as the stops move it, in whatever order the checks, pallets and stops were entered, unless the pallet is scrapped or quality staff released it from that failure while it was inside. It puts a new hold on no other pallet.
-- A failure holds a released pallet again whenever a change brings more of it inside the period, unless it's scrapped. Any other change leaves the release standing, which is proved but not checked again.
-- So if a clear pallet has any pasta that no passing check separates from a failure, by the travel times of both, quality staff released it from that failure while that pasta was inside. For a release that an earlier version saved, see NOTES.md.
-- A release is saved as made outside the period just if it was, so the pallet is held again if it comes back inside.
+The proofs are about what the server saves, given what it's sent and the sender's role. These are only tested, for every rule below:
+- That the page shows what the server knows, asks its questions, and sends what was typed, ticked and shown. That includes reading a time in the device's zone.
+- That only an admin can give a role.
+- That allowed actions go through. A server that refused everything would meet the proofs.
+
+**Proved of every change,** even a kind that's added later, and checked again each time (`State.rules` and `State.invariants`):
+- A failure holds every pallet that overlaps its period, in whatever order the checks, pallets and stops were entered. The exceptions are a scrapped pallet, and one that quality staff released from that failure while it was inside the period. It puts a new hold on no other pallet.
+- A released pallet is held again whenever a change brings more of it inside the period, unless it's scrapped. That goes too for one that was released while wholly outside. Any other change leaves the release standing, which is proved but not checked again.
+- So if a clear pallet has any pasta inside a failure's period, quality staff released it from that failure while that pasta was inside. For a release that an earlier version saved, see NOTES.md.
 - A pallet never ships while it has a hold.
 - Only quality staff lift a hold, scrap a pallet or take one back, and a scrapped pallet stays scrapped. Only operators log or ship a pallet. An admin changes no check or pallet, and an operator changes no line.
 - A new check has its line's limits and travel time, and says who logged it and when. It never changes, except that quality staff may void it, in their own name.
 - No two unvoided stops on a line overlap. A stop is never deleted, and never changes except to be ended once or voided once, in the name of whoever did it. Only quality staff void one, and an admin changes none.
-- A change that touches a stop lifts no hold.
+- Nothing that's done to a stop lifts a hold.
 - No line, check or pallet is removed, and no check, stop or pallet is saved with a future time.
-- Logging, correcting, holding, releasing or moving a pallet each adds an entry to its history, and each new entry describes something that happened in that change. It has the name of whoever made it and the time, and is never changed or removed. That an entry has the reason that was typed, and that it isn't repeated, are only tested.
+- Every change to a pallet adds an entry to its history, with the time and the account that made it. No entry is made up, changed or removed. That an entry has the reason or note that was typed, and that it isn't repeated, are only tested.
 
-The proofs say "overlaps its period" in terms of the checks, and of the instants in which the line ran (src/danger.stet and src/stopped.stet). The searches that the mutations and the run-time checks share are proved to agree with that, including that the nearest pass outside a stop is the one found, that each end takes the travel time that widens the period, and that the stops delay each end just as NOTES.md says. By those definitions, the very pasta that failed is inside its period when it reaches packing, however many stops it stood in, and a line with no stops goes by the clock, as it did before.
+A period here is just as NOTES.md describes it. It runs between the nearest passes that weren't sampled in a stop, each end takes the travel time that widens it, and stops delay each end. It's also proved that the very pasta that failed is inside its period when it reaches packing, however many logged stops it stood in. On a line with no stops, a period goes by the clock. The proofs' own definitions are in src/danger.stet and src/stopped.stet.
 
-**Proved of today's mutations,** since a rule can't see a request:
-- Shipping, releasing, scrapping and taking back go through only if no pallet has changed since it was shown, each of its holds is still inside or outside its period as it was, and a clear pallet that was shown with no warning is covered by its line's latest pass, by the shorter travel time, as the stops delay it. A new mutation can't save a decision through src/history.stet without making that comparison. That the page sends what it showed is only tested.
-- A release goes through only if each hold on the pallet has no pasta inside that wasn't when the pallet was shown.
-- A decision is made for all of the pallets that were sent, and changes no other. A release lifts just the holds of the failures that were ticked.
-- A new check is saved with the line, moisture and time that were entered, and a new or corrected pallet with its line and times, to the minute. Only quality staff can enter a time that's over 14 days old, and only if the request confirms that very time. That the page asks them first is only tested. A voiding voids the check that was named, and no other.
-- A new stop, a restart or a replacement is saved with the times that were entered, under those same rules for old times, and only if the request confirms each pallet that was packed wholly within it. That the page names those pallets first is only tested. A restart or a voiding changes no earlier stop but the one that was named, and a voiding goes through only if that stop's end is as it was shown.
+**Proved of today's actions,** but not of one that's added later:
+- Shipping, releasing, scrapping and taking back are refused if a pallet has changed since it was shown. They're also refused if it has moved into or out of the period of one of its holds, or if it was shown as clear and checked, and no longer counts as checked.
+- A release is also refused if a failure that holds the pallet has pasta inside its period that wasn't when the pallet was shown.
+- A decision is made for all of the chosen pallets, and changes no other. A release lifts just the holds of the chosen failures.
+- A check is saved with the line, moisture and time that were sent, and a new or corrected pallet with its line and times. A stop, a restart or a replacement is saved with the times that were sent. Times are kept to the minute.
+- Only quality staff can enter a time that's over 14 days old, and they have to confirm that very time. That's proved for checks, stops and corrections, but not for a new pallet.
+- A stop, a restart or a replacement is saved only if each pallet that was packed wholly within it is confirmed. A pallet that's logged afterwards needs no confirming.
+- Voiding a check changes no other check, and ending or voiding a stop changes no other stop that was already logged. A stop isn't voided if it has been ended since it was shown.
 
 **Proved of a recall list:**
-- The server finds each shipped pallet that any of the failures holds, once, and no other. That the page asks about the failures on its screen and writes each row to the file, and the rows' cells and order, are only tested.
-- The function that looks up an email address for it gives none to an operator. That no address reaches them another way is only tested.
+- The search for it finds each shipped pallet that any of the failures holds, once, and no other. That all of those reach the file, and the rows' cells and order, are only tested.
+- Looking up a shipper's email address gives an operator none. That no address reaches them another way is only tested.
 
 **Only checked at run time:**
 - An operator can't set someone else's name.
-- The proof that no hold is missing begins from rows in which none is. So a server that finds data from a release that checked its holds differently looks at every pallet first, and doesn't start if one lacks a hold. That includes data from before periods were widened, if a wider one finds such a pallet. Nor does it start if two stops overlap. The log names the rule, and no row is changed.
+- The proof that no hold is missing begins from rows in which none is. So a server that finds data from a release that checked its holds differently looks at every pallet first, and doesn't start if one lacks a hold. That includes data from before periods were widened, if a wider one finds such a pallet. Nor does it start if two stops overlap. The log names the rule, and no row is changed. If you start it anyway, as the log offers, a pallet at risk may be clear.
 
-**Only tested:** everything else, including all of the page, the figures that queries give (such as a period's delays, and the mark on a pass in a stop), the number of holds that someone is told of, that an invitation's name is free, and that allowed actions go through. A server that refused everything would meet the proofs.
+**Only tested:** everything else, including all of the page, the figures that queries give (such as a period's delays, and the mark on a pass in a stop), the number of holds that someone is told of, and that an invitation's name is free.
 - Holds, decisions, history and the pallets to recall are compared with a plain model over random steps, each of which also has to get past `State.rules`. The steps log, void and correct, log, end, void and replace stops, change a line's limits and travel time, and make each kind of decision about one pallet, about several, from an old screen, and while something else changes.
 - Each rule in `State.rules` is broken on purpose, to see that it's the one that refuses the change.
 - No reply to an operator or a visitor depends on another member's email address, even if that member shipped a pallet that's being recalled.

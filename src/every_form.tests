@@ -1,0 +1,193 @@
+// Takes each form that changes the factory's records through each way that a try can be left in
+// doubt. A form that closes as saved has saved what was entered in it, exactly once.
+import calls { Edit }
+import test_tabs { BrowserTab, css, wait }
+import extra/data_table { Query }
+import server/scenarios
+import ./account { signed_in }
+import ./checks
+import ./corrections { Details }
+import ./factory { Factory, factory_with_failure }
+import ./lines { ListedLine, Setup }
+import ./main { play }
+import ./new_forms { press_unanswered }
+import ./pallet_record
+import ./people
+import ./stop_list
+import ./stops
+import ./readings
+import ./stock
+
+with scenarios, test_tabs
+
+table Form     | by: Str | path: Str    | opener: Str                  | button: Str {
+  check        | "olga"  | "/"          | "Log check on Short goods"   | "Save check"
+  pallet       | "olga"  | "/"          | "Log pallet on Short goods"  | "Save pallet"
+  stop         | "olga"  | "/"          | "Log stop on Short goods"    | "Save stop"
+  restart      | "olga"  | "/"          | "Log restart on Short goods" | "Save restart"
+  correction   | "olga"  | "/pallets/A" | "Correct details"            | "Save"
+  ship         | "olga"  | "/pallets/A" | "Ship"                       | "Ship A"
+  release      | "quinn" | "/pallets/B" | "Release"                    | "Release B"
+  scrap        | "quinn" | "/pallets/B" | "Scrap"                      | "Scrap B"
+  take_back    | "quinn" | "/pallets/D" | "Take back"                  | "Take back D"
+  void_check   | "quinn" | "/checks"    | "Void check 1"               | "Void check"
+  void_stop    | "quinn" | "/stops"     | "Void stop 1"                | "Void stop"
+  replace_stop | "quinn" | "/stops"     | "Void stop 1"                | "Void and replace"
+  add_line     | "quinn" | "/lines"     | "Add a line"                 | "Save"
+  edit_line    | "quinn" | "/lines"     | "Edit Short goods"           | "Save"
+}
+
+// Opens the form and fills it in, the same way each time.
+fn enter(tab: BrowserTab, form: Form) {
+  tab.click(form.opener)
+  match form {
+    :check => tab.type("Moisture (%)", "13.1")
+    :pallet => {
+      tab.type("Label", "P")
+      tab.type("Packing began", "2027-03-01T07:00")
+    }
+    :correction => tab.type("Product", "Fusilli")
+    :release | :scrap | :take_back | :void_check | :void_stop => tab.type("Reason", "A slip")
+    :replace_stop => {
+      tab.type("Reason", "A slip")
+      tab.click("Replace it with another stop")
+    }
+    :add_line => {
+      tab.type("Name", "Long goods")
+      tab.type("Travel time (minutes)", "270")
+      tab.type("Lowest moisture (%)", "11")
+      tab.type("Highest moisture (%)", "12.5")
+    }
+    :edit_line => tab.type("Travel time (minutes)", "300")
+    :stop | :restart | :ship => {}
+  }
+}
+
+fn save(tab: BrowserTab, form: Form) { tab.click(css("dialog button", text: form.button)) }
+
+fn ready_for(form: Form) -> (Factory, BrowserTab) {
+  plant = factory_with_failure()
+  plant.ship(["D"])
+  if form is :restart | :void_stop | :replace_stop { _ = plant.log_stop("08:00", none) }
+  (plant, signed_in(form.by).open_tab(form.path))
+}
+
+// Everything that these forms can change.
+data Records {
+  lines: List<ListedLine>,
+  checks: List<readings.Reading>,
+  stops: List<stop_list.ShownStop>,
+  pallets: List<stock.ShownPallet>,
+}
+
+fn records(plant: Factory) -> Records {
+  Records {
+    lines: plant.quinn.send(Server.lines.list()),
+    checks: plant.quinn.send(Server.checks.list(Query {})).rows,
+    stops: plant.quinn.send(Server.stop_list.list(Query {})).page.rows,
+    pallets: plant.quinn.send(Server.stock.list(none, Query {})).rows,
+  }
+}
+
+// Someone else makes room for the same entry again.
+fn undo(plant: Factory, form: Form) {
+  match form {
+    :stop => _ = plant.quinn.send(Server.stops.restart(1, none))
+    :correction => {
+      was = plant.quinn.send(Server.pallet_record.find("A")).details
+      change = Edit.of(was, Details { ..was, product: "Penne" })
+      _ = plant.quinn.send(Server.corrections.correct_pallet("A", change))
+    }
+    :ship => plant.take_back(["A"])
+    :take_back => plant.ship(["D"])
+    :add_line => {
+      was = copy plant.quinn.send(Server.lines.list())[1].setup
+      _ = plant.quinn.send(Server.lines.update(2, Edit.of(was, Setup { ..was, name: "Old" })))
+    }
+    :edit_line => plant.set_travel(120)
+    else => {}
+  }
+
+  wait(5s)
+}
+
+test "trying again in a form that was never closed saves nothing more" {
+  set_time_limit(3m)
+  play(() => {
+    form = each(Form.all)
+    (plant, tab) = ready_for(form)
+    before = records(plant)
+    enter(tab, form)
+    press_unanswered(tab, form.button)
+    saved = records(plant)
+    expect saved != before
+
+    // A form that edits first says that the value has changed, and then that its try was saved.
+    for _ in 0..(if form is :correction | :edit_line { 3 } else { 1 }) { save(tab, form) }
+    expect tab.count(css("dialog")) == 0 and records(plant) == saved
+  })
+}
+
+// The other forms aren't offered again once they've been saved.
+test "what's entered in a new form is saved, or else refused, even if it matches a try in doubt" {
+  set_time_limit(3m)
+  play(() => {
+    form = each(Form.check, :pallet, :stop, :correction, :ship, :take_back, :add_line, :edit_line)
+    (plant, tab) = ready_for(form)
+    enter(tab, form)
+    press_unanswered(tab, form.button)
+    tab.click("Cancel")
+    undo(plant, form)
+
+    before = records(plant)
+    enter(tab, form)
+    save(tab, form)
+    if form is :pallet {
+      expect tab.has_text(css("dialog"), "P has already been logged.") and records(plant) == before
+    } else {
+      expect tab.count(css("dialog")) == 0 and records(plant) != before
+    }
+  })
+}
+
+test "the late answer to a canceled form leaves the next one open" {
+  set_time_limit(3m)
+  play(() => {
+    form = each(Form.all)
+    (plant, tab) = ready_for(form)
+    before = records(plant)
+    enter(tab, form)
+    tab.set_network(:lost_reply(1000), only: "/_calls/")
+    save(tab, form)
+    wait(1m)
+    tab.click("Cancel")
+
+    enter(tab, form)
+    tab.set_network(:ok)
+    wait(1m)
+    expect tab.count(css("dialog")) == 1 and records(plant) != before
+  })
+}
+
+test "an invitation that matches one in doubt is sent once its screen has been opened again" {
+  play(() => {
+    admin = signed_in("admin")
+    tab = admin.open_tab("/people")
+    enter_invitation(tab)
+    press_unanswered(tab, "Invite")
+    for person in admin.send(Server.people.list()) {
+      if person.is_invited { admin.send(Server.people.withdraw(person.id)) }
+    }
+
+    tab.click("Board")
+    tab.click("People")
+    enter_invitation(tab)
+    tab.click("Invite")
+    expect admin.send(Server.people.list()).map(it => it.name) == ["Admin", "Ann"]
+  })
+}
+
+fn enter_invitation(tab: BrowserTab) {
+  tab.type("Their name", "Ann")
+  tab.type("Their email", "ann@example.com")
+}

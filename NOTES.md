@@ -46,6 +46,7 @@ Each says what the app does today.
   covered it counts as a change, but gaining one doesn't.
 - A release is refused if any failure that holds the pallet now has a minute of it inside that
   wasn't when the screen was drawn, whatever the cause.
+- A form that closes as saved has saved what was entered in it, exactly once.
 - Nothing is logged for a time that hasn't come yet.
 - No check or pallet is ever deleted, and no check's reading is ever changed.
 - Every change to a pallet is in its history, under the name of whoever made it. The history has
@@ -78,6 +79,8 @@ Each says what the app does today.
   inside the period when a version with that limit first opened the data.
 - A failure also holds a pallet that has already shipped, which then shows as "To recall". Quality
   staff release it, or take it back into stock, where they can scrap it.
+- Whatever is entered in a newly opened form is a new entry, even if it matches one that may or may
+  not have been saved. Trying again in a form that was never closed saves only once.
 - A decision about several pallets is made for all of them or for none.
 - A tick goes when its pallet leaves the list, or when the search or the filter changes. On the
   Pallets screen it also goes when its pallet leaves the page. The next decision's dialog names that

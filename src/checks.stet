@@ -1,6 +1,7 @@
 // Logging moisture checks, and reading the log.
 import extra/data_table { Query, ServerPage }
 import server/backend { Tx, User }
+import /share/form_id { FormId }
 import /share/moisture { Moisture }
 import ./access
 import ./danger { logs_of, holds_are_complete, holds_only_threatened, releases_last_rightly }
@@ -24,6 +25,7 @@ export mutation log(
   sampled_at: Moment?,
   note: Note,
   confirmed: List<Moment> = [],
+  _form_id: FormId = "",
 ) -> LoggedCheck {
   claim if succeeds and holds_are_complete(old db) { holds_are_complete(db) }
   claim if succeeds { holds_only_threatened(old db, db) }

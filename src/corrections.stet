@@ -1,6 +1,7 @@
 // Putting mistakes right. A correction places any holds that it calls for, and lifts none.
 import calls { Edit }
 import server/backend { Tx }
+import /share/form_id { FormId }
 import ./access
 import ./danger { logs_of, holds_are_complete, holds_only_threatened, releases_last_rightly }
 import ./entered_times { is_minute_of, is_recent_or_confirmed }
@@ -33,6 +34,7 @@ export mutation correct_pallet(
   label: Text,
   change: Edit<Details>,
   confirmed: List<Moment> = [],
+  _form_id: FormId = "",
 ) -> Details {
   claim if succeeds and holds_are_complete(old db) { holds_are_complete(db) }
   claim if succeeds { holds_only_threatened(old db, db) }
@@ -93,6 +95,7 @@ export mutation void_check(
   edit tx: Tx,
   number: CheckNumber,
   reason: Reason,
+  _form_id: FormId = "",
 ) -> Int {
   claim if succeeds and holds_are_complete(old db) { holds_are_complete(db) }
   claim if succeeds { holds_only_threatened(old db, db) }

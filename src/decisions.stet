@@ -2,6 +2,7 @@
 // since a mutation that fails saves nothing.
 import calls { Seen }
 import server/backend { Tx }
+import /share/form_id { FormId }
 import ./access
 import ./danger { holds_are_complete, holds_only_threatened, releases_last_rightly }
 import ./decided { are_current, are_lifted, changes_only, moves_just, only_lifts }
@@ -14,7 +15,13 @@ import ./rows/stamp { Note, Reason }
 import ./standing { Standing }
 import ./state { State }
 
-export mutation ship(edit db: State, edit tx: Tx, seen: Seen<List<Standing>>, note: Note) {
+export mutation ship(
+  edit db: State,
+  edit tx: Tx,
+  seen: Seen<List<Standing>>,
+  note: Note,
+  _form_id: FormId = "",
+) {
   claim if succeeds and holds_are_complete(old db) { holds_are_complete(db) }
   claim if succeeds { holds_only_threatened(old db, db) }
   claim if succeeds { releases_last_rightly(old db, db) }
@@ -41,6 +48,7 @@ export mutation release(
   seen: Seen<List<Standing>>,
   failures: List<CheckNumber>,
   reason: Reason,
+  _form_id: FormId = "",
 ) -> Int {
   claim if succeeds and holds_are_complete(old db) { holds_are_complete(db) }
   claim if succeeds { holds_only_threatened(old db, db) }
@@ -97,7 +105,13 @@ export mutation release(
   still_held.size
 }
 
-export mutation scrap(edit db: State, edit tx: Tx, seen: Seen<List<Standing>>, reason: Reason) {
+export mutation scrap(
+  edit db: State,
+  edit tx: Tx,
+  seen: Seen<List<Standing>>,
+  reason: Reason,
+  _form_id: FormId = "",
+) {
   claim if succeeds and holds_are_complete(old db) { holds_are_complete(db) }
   claim if succeeds { holds_only_threatened(old db, db) }
   claim if succeeds { releases_last_rightly(old db, db) }
@@ -118,7 +132,13 @@ export mutation scrap(edit db: State, edit tx: Tx, seen: Seen<List<Standing>>, r
 }
 
 // For a pallet that was recalled, or marked as shipped by mistake. Its holds stay on it.
-export mutation take_back(edit db: State, edit tx: Tx, seen: Seen<List<Standing>>, reason: Reason) {
+export mutation take_back(
+  edit db: State,
+  edit tx: Tx,
+  seen: Seen<List<Standing>>,
+  reason: Reason,
+  _form_id: FormId = "",
+) {
   claim if succeeds and holds_are_complete(old db) { holds_are_complete(db) }
   claim if succeeds { holds_only_threatened(old db, db) }
   claim if succeeds { releases_last_rightly(old db, db) }

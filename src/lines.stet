@@ -2,6 +2,7 @@
 import calls { Edit }
 import unicode
 import server/backend { Tx, User }
+import /share/form_id { FormId }
 import /share/moisture { Limits }
 import /share/travel { TravelMinutes }
 import ./access
@@ -23,14 +24,20 @@ pub fn listed(db: State) -> List<ListedLine> {
 
 export query list(_user: User, db: State) -> List<ListedLine> { listed(db) }
 
-export mutation add(edit db: State, edit tx: Tx, setup: Setup) -> LineId {
+export mutation add(edit db: State, edit tx: Tx, setup: Setup, _form_id: FormId = "") -> LineId {
   access.permit(tx, :set_up_lines)
   id = db.lines.size() + 1  // Lines are never removed, so this is free.
   save(edit db, id, setup)
   id
 }
 
-export mutation update(edit db: State, edit tx: Tx, id: LineId, change: Edit<Setup>) -> Setup {
+export mutation update(
+  edit db: State,
+  edit tx: Tx,
+  id: LineId,
+  change: Edit<Setup>,
+  _form_id: FormId = "",
+) -> Setup {
   access.permit(tx, :set_up_lines)
   setup = change.over(setup_of(access.line(db, id)))
   save(edit db, id, setup)

@@ -83,7 +83,7 @@ test "the late answer to a canceled check doesn't close the next one as saved" {
     enter_wet_check(tab)
     tab.set_network(:ok)
     wait(1m)
-    expect tab.is_visible("Log a check") and tab.value("Moisture (%)") == "13.1"
+    expect tab.count(css("dialog")) == 1 and tab.value("Moisture (%)") == "13.1"
 
     tab.click("Save check")
     expect sample_times(plant) == ["09:00", "09:02"].map(at)

@@ -2,6 +2,7 @@
 import calls
 import server/backend { Tx }
 import /share/bounds { longest_packing }
+import /share/form_id { FormId }
 import /share/pallet_label { TypedLabel }
 import ./access
 import ./danger { holds_are_complete, holds_only_threatened, releases_last_rightly }
@@ -24,6 +25,7 @@ export mutation log(
   product: Product,
   began: Moment,
   ended: Moment?,
+  _form_id: FormId = "",
 ) -> LoggedPallet {
   claim if succeeds and holds_are_complete(old db) { holds_are_complete(db) }
   claim if succeeds { holds_only_threatened(old db, db) }

@@ -3,6 +3,7 @@
 import calls { Seen }
 import server/backend { Tx, User }
 import /share/bounds { last_moment }
+import /share/form_id { FormId }
 import ./access
 import ./danger { holds_are_complete, holds_only_threatened, logs_of, releases_last_rightly }
 import ./entered_times { is_minute_of, is_recent_or_confirmed }
@@ -30,6 +31,7 @@ export mutation log(
   entry: StopEntry,
   confirmed: List<Moment> = [],
   confirmed_pallets: List<Text> = [],
+  _form_id: FormId = "",
 ) -> Int {
   claim if succeeds and are_apart((old db).stops) { are_apart(db.stops) }
   claim if succeeds and are_apart((old db).stops) { follows_the_stops(old db, db) }
@@ -54,6 +56,7 @@ export mutation restart(
   ended: Moment?,
   confirmed: List<Moment> = [],
   confirmed_pallets: List<Text> = [],
+  _form_id: FormId = "",
 ) -> Int {
   claim if succeeds and are_apart((old db).stops) { are_apart(db.stops) }
   claim if succeeds and are_apart((old db).stops) { follows_the_stops(old db, db) }
@@ -94,6 +97,7 @@ export mutation void(
   replacement: StopEntry?,
   confirmed: List<Moment> = [],
   confirmed_pallets: List<Text> = [],
+  _form_id: FormId = "",
 ) -> Int {
   claim if succeeds and are_apart((old db).stops) { are_apart(db.stops) }
   claim if succeeds and are_apart((old db).stops) { follows_the_stops(old db, db) }

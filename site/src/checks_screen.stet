@@ -1,5 +1,6 @@
 // The log of moisture checks, where quality staff can void one that was entered by mistake.
 import locale
+import page
 import extra/data_table { Column, FilterOption, Query }
 import widgets/dialog
 import widgets/toasts
@@ -120,11 +121,13 @@ view CheckCell(reading: Reading, field: Text, on.void) {
 }
 
 view VoidDialog(reading: Reading, on.close) {
+  var form_id = page.uuid()
+
   <dialog.Dialog aria-label="Void a check" on.close={on.close()}>
     <form
       key={reading.number}
       on.submit={
-        placed = await Server.corrections.void_check(reading.number, form)
+        placed = await Server.corrections.void_check(reading.number, form, _form_id: @form_id)
         toasts.show(
           "Check {reading.number} is void. That placed {placed.with_noun("new hold", "new holds")}."
         )

@@ -2,6 +2,7 @@
 // opened, so the server refuses if one changes while the person is typing.
 import calls { Seen }
 import locale
+import page
 import widgets/dialog
 import widgets/toasts
 import /share/status { Status }
@@ -49,6 +50,7 @@ pub data Proposal {
 }
 
 pub view DecisionDialog(proposal: Proposal, on.done, on.close) {
+  var form_id = page.uuid()
   live decision = proposal.decision
   live subject = match proposal.pallets {
     [only] => only.label
@@ -64,10 +66,10 @@ pub view DecisionDialog(proposal: Proposal, on.done, on.close) {
       on.submit={
         var still_held = 0
         match @decision {
-          :ship => await Server.decisions.ship(@seen, form)
-          :release => still_held = await Server.decisions.release(@seen, form)
-          :scrap => await Server.decisions.scrap(@seen, form)
-          :take_back => await Server.decisions.take_back(@seen, form)
+          :ship => await Server.decisions.ship(@seen, form, _form_id: @form_id)
+          :release => still_held = await Server.decisions.release(@seen, form, _form_id: @form_id)
+          :scrap => await Server.decisions.scrap(@seen, form, _form_id: @form_id)
+          :take_back => await Server.decisions.take_back(@seen, form, _form_id: @form_id)
         }
 
         announce("{@subject} {@decision.done}", still_held)

@@ -1,6 +1,7 @@
 // The production lines, with each one's travel time and moisture limits.
 import editing { Draft }
 import icons { Icon }
+import page
 import widgets/dialog
 import /share/travel
 import ../../src/account
@@ -55,6 +56,7 @@ view LineItem(listed: ListedLine, may_edit: Bool) {
 }
 
 view NewLineDialog(on.close) {
+  var form_id = page.uuid()
   var draft = Draft<Setup>.blank()
 
   <dialog.Dialog aria-label="Add a line" on.close={on.close()}>
@@ -62,7 +64,7 @@ view NewLineDialog(on.close) {
       edits={edit @draft}
       key={0}
       on.submit={
-        _ = await Server.lines.add(form)
+        _ = await Server.lines.add(form, _form_id: @form_id)
         on.close()
       }
     >
@@ -77,6 +79,7 @@ view NewLineDialog(on.close) {
 }
 
 view EditLineDialog(listed: ListedLine, on.close) {
+  var form_id = page.uuid()
   var draft = Draft.of(listed.setup)
 
   <dialog.Dialog aria-label="Edit a line" on.close={on.close()}>
@@ -84,7 +87,7 @@ view EditLineDialog(listed: ListedLine, on.close) {
       edits={edit @draft}
       key={listed.id}
       on.submit={
-        await Server.lines.update(listed.id, form)
+        await Server.lines.update(listed.id, form, _form_id: @form_id)
         on.close()
       }
     >

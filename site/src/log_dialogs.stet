@@ -1,4 +1,5 @@
 // The two forms that an operator fills in all day.
+import page
 import widgets/dialog
 import widgets/toasts
 import /share/moisture { Moisture }
@@ -11,6 +12,7 @@ import ./layout { Field }
 import ./old_time_question
 
 pub view CheckDialog(line: LineState, may: List<Action>, on.close) {
+  var form_id = page.uuid()
   var reading: Moisture? = none
   live limits = line.setup.limits
   live will_fail = @reading is some(moisture) and not @limits.allow(moisture)
@@ -18,8 +20,10 @@ pub view CheckDialog(line: LineState, may: List<Action>, on.close) {
   fn save(moisture: Moisture, sampled_at: Moment?, note: Note) {
     typed: List<Moment> = if sampled_at is some(at) { [at] } else { [] }
     confirmed = await old_time_question.ask(typed, line.timeline.now, may) else return
-    announce_check(await Server.checks.log(line.id, moisture, sampled_at, note, confirmed))
-    await on.close()
+    announce_check(
+      await Server.checks.log(line.id, moisture, sampled_at, note, confirmed, @form_id)
+    )
+    on.close()
   }
 
   <dialog.Dialog aria-label="Log a check" on.close={on.close()}>
@@ -87,6 +91,8 @@ fn announce_check(logged: LoggedCheck) {
 }
 
 pub view PalletDialog(line: LineState, on.close) {
+  var form_id = page.uuid()
+
   // This is kept as it was. If someone else logs the same pallet meanwhile, the label is then
   // refused, and doesn't move on to the next one unnoticed.
   var next = line.next_pallet
@@ -96,7 +102,7 @@ pub view PalletDialog(line: LineState, on.close) {
     <form
       key={line.id}
       on.submit={
-        announce_pallet(await Server.pallets.log(line.id, form))
+        announce_pallet(await Server.pallets.log(line.id, form, _form_id: @form_id))
         on.close()
       }
     >

@@ -2,6 +2,7 @@
 import calls { Edit }
 import editing { Draft }
 import form_state
+import page
 import widgets/dialog
 import ../../src/access { Action }
 import ../../src/account
@@ -116,6 +117,7 @@ view CorrectionDialog(
   may: List<Action>,
   on.close,
 ) {
+  var form_id = page.uuid()
   var draft = Draft.of(details)
 
   fn save(change: Edit<Details>) {
@@ -125,8 +127,8 @@ view CorrectionDialog(
       .map(((_, at)) => at)
 
     confirmed = await old_time_question.ask(changed, now, may) else return
-    await Server.corrections.correct_pallet(label, change, confirmed)
-    await on.close()
+    await Server.corrections.correct_pallet(label, change, confirmed, @form_id)
+    on.close()
   }
 
   <dialog.Dialog aria-label="Correct {label}" on.close={on.close()}>

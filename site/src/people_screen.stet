@@ -1,4 +1,5 @@
 // The staff's list of accounts. For anyone else the query is refused, and they get the error page.
+import page
 import ../../src/account
 import ../../src/people { Person }
 import ../../src/roles { Role }
@@ -8,6 +9,7 @@ view PeopleScreen() at "/people" in Shell {
   live everyone = await Server.people.list()
   live me = await Server.account.me()
   live is_admin = @me.role is :admin
+  var form_id = page.uuid()
 
   <title>"People"</title>
   <hgroup>
@@ -21,7 +23,7 @@ view PeopleScreen() at "/people" in Shell {
   <form
     class="card short-form"
     on.submit={
-      await Server.people.invite(form)
+      await Server.people.invite(form, _form_id: @form_id)
       form.reset()
     }
   >

@@ -1,6 +1,7 @@
 // The forms that log a stop, end one and void one.
 import calls { CallError, Seen }
 import locale
+import page
 import widgets/dialog
 import widgets/toasts
 import /share/period { Period }
@@ -14,17 +15,19 @@ import ./old_time_question
 import ./times
 
 pub view StopDialog(line: LineState, may: List<Action>, on.close) {
+  var form_id = page.uuid()
+
   fn save(began: Moment?, ended: Moment?, note: Note) {
     (entry, now) = (StopEntry { began, ended, note }, line.timeline.now)
     confirmed =
       await old_time_question.ask([began, ended].filter_map(at => at), now, may) else return
-    placed = await Server.stops.log(line.id, entry, confirmed, []) catch e {
+    placed = await Server.stops.log(line.id, entry, confirmed, [], @form_id) catch e {
       pallets = await ask_about_pallets(e, line.id, began else now, ended) else return
-      await Server.stops.log(line.id, entry, confirmed, pallets)
+      await Server.stops.log(line.id, entry, confirmed, pallets, @form_id)
     }
 
     announce("The stop is logged.", placed)
-    await on.close()
+    on.close()
   }
 
   <dialog.Dialog aria-label="Log a stop" on.close={on.close()}>
@@ -53,15 +56,17 @@ pub view StopDialog(line: LineState, may: List<Action>, on.close) {
 }
 
 pub view RestartDialog(stop: ShownStop, now: Moment, may: List<Action>, on.close) {
+  var form_id = page.uuid()
+
   fn save(ended: Moment?) {
     confirmed = await old_time_question.ask([ended].filter_map(at => at), now, may) else return
-    placed = await Server.stops.restart(stop.number, ended, confirmed, []) catch e {
+    placed = await Server.stops.restart(stop.number, ended, confirmed, [], @form_id) catch e {
       pallets = await ask_about_pallets(e, stop.line_id, stop.began, ended) else return
-      await Server.stops.restart(stop.number, ended, confirmed, pallets)
+      await Server.stops.restart(stop.number, ended, confirmed, pallets, @form_id)
     }
 
     announce("The restart is logged.", placed)
-    await on.close()
+    on.close()
   }
 
   <dialog.Dialog aria-label="Log a restart" on.close={on.close()}>
@@ -87,27 +92,29 @@ pub view RestartDialog(stop: ShownStop, now: Moment, may: List<Action>, on.close
 
 // `stop` is as it was when the dialog opened, so the server refuses if it has been ended since.
 pub view VoidStopDialog(stop: ShownStop, now: Moment, may: List<Action>, on.close) {
+  var form_id = page.uuid()
   var is_replaced = false
 
   // allow(unchecked-edit): The stop is a copy of what the dialog shows, and no refresh changes it.
   live seen = Seen.of(StopStanding { number: stop.number, ended: stop.ended })
 
   fn void(reason: Reason) {
-    announce("Stop {stop.number} is void.", await Server.stops.void(@seen, reason, none, [], []))
-    await on.close()
+    placed = await Server.stops.void(@seen, reason, none, [], [], @form_id)
+    announce("Stop {stop.number} is void.", placed)
+    on.close()
   }
 
   fn replace(reason: Reason, began: Moment, ended: Moment?, note: Note) {
     entry = StopEntry { began, ended, note }
     confirmed =
       await old_time_question.ask([some(began), ended].filter_map(at => at), now, may) else return
-    placed = await Server.stops.void(@seen, reason, entry, confirmed, []) catch e {
+    placed = await Server.stops.void(@seen, reason, entry, confirmed, [], @form_id) catch e {
       pallets = await ask_about_pallets(e, stop.line_id, began, ended) else return
-      await Server.stops.void(@seen, reason, entry, confirmed, pallets)
+      await Server.stops.void(@seen, reason, entry, confirmed, pallets, @form_id)
     }
 
     announce("Stop {stop.number} is replaced.", placed)
-    await on.close()
+    on.close()
   }
 
   <dialog.Dialog aria-label="Void a stop" on.close={on.close()}>

@@ -14,7 +14,9 @@ import ./rows/check_row { CheckNumber, Voiding }
 import ./rows/line_row { LineId }
 import ./rows/pallet_row { Packing, Product }
 import ./rows/stamp { Reason, Stamp }
+import ./rows/stop_row { StopNumber }
 import ./state { State }
+import ./stopped { are_apart, is_placed_knowingly }
 
 // What can be corrected about a pallet, as a form has it.
 pub data Details { line_id: LineId, product: Product, began: Moment, ended: Moment }
@@ -34,6 +36,7 @@ export mutation correct_pallet(
   label: Text,
   change: Edit<Details>,
   confirmed: List<Moment> = [],
+  confirmed_stop: StopNumber? = none,
   _form_id: FormId = "",
 ) -> Details {
   claim if succeeds and holds_are_complete(old db) { holds_are_complete(db) }
@@ -60,6 +63,11 @@ export mutation correct_pallet(
       and (saved.ended == earlier.ended or is_recent_or_confirmed(old tx, saved.ended, confirmed))
   }
 
+  claim if succeeds and are_apart(db.stops) {
+    db.pallets.row(label)?.packing is some(saved)
+      and is_placed_knowingly(db.stops, (old db).pallets.row(label)?.packing, saved, confirmed_stop)
+  }
+
   access.permit(tx, :correct_pallets)
   var pallet = access.pallet(db, label)
   was = copy pallet.packing
@@ -81,7 +89,7 @@ export mutation correct_pallet(
   )
 
   if pallet.packing != was {
-    history.save(edit db, tx, label, pallet, :corrected(was))
+    history.save(edit db, tx, label, pallet, :corrected(was), confirmed_stop)
     holds.place(edit db, tx, risk.missing_holds_on(db, label, pallet, was))
   }
 

@@ -3,11 +3,24 @@ import server/backend { Tx }
 import ./rows/event_row { Change, Event }
 import ./rows/pallet_row { Pallet }
 import ./rows/stamp { Stamp }
+import ./rows/stop_row { StopNumber }
 import ./standing { Unchanged }
 import ./state { State }
+import ./stopped { are_apart, is_placed_knowingly }
 
-pub fn save(edit db: State, tx: Tx, label: Str, take pallet: Pallet, take change: Change) {
+// A confirmation isn't saved, so `State.rules` can't ask for one. This does in its place.
+pub fn save(
+  edit db: State,
+  tx: Tx,
+  label: Str,
+  take pallet: Pallet,
+  take change: Change,
+  confirmed_stop: StopNumber? = none,
+) {
   proved require change is :logged | :corrected(_) | :held(_)
+  proved require if are_apart(db.stops) {
+    is_placed_knowingly(db.stops, db.pallets.row(label)?.packing, pallet.packing, confirmed_stop)
+  }
 
   write(edit db, tx, label, pallet, change)
 }

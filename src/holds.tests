@@ -106,16 +106,22 @@ fn World.has_room_for(self, stop: ModelStop) -> Bool {
     .all(slot => not (stop.has(slot) and others.any(it => it.has(slot))))
 }
 
+fn ModelStop.has_all(self, span: Span) -> Bool {
+  span.line == @line and @has(span.began) and @has(span.ended - 1)
+}
+
 fn World.labels_within(self, stop: ModelStop) -> List<Text> {
   var labels = List<Text>()
   for index, pallet in @pallets {
-    span = pallet.span
-    if span.line == stop.line and stop.has(span.began) and stop.has(span.ended - 1) {
-      labels.push("P{index}")
-    }
+    if stop.has_all(pallet.span) { labels.push("P{index}") }
   }
 
   labels
+}
+
+// The number of the stop that has to be confirmed, if any.
+fn World.stop_around(self, span: Span) -> Int? {
+  @stops.find_where(it => not it.is_voided and it.has_all(span)).map(index => index + 1)
 }
 
 fn travel_times(passes: [ModelCheck], slot: Int, failure: ModelCheck) -> List<Int> {
@@ -340,11 +346,23 @@ fn World.void_stop(edit self, index: Int, replacement: ModelStop?) {
   @expect_placed(if replacement is none { "voiding" } else { "replacing" }, placed)
 }
 
+// A pallet that's within a stop is refused with no confirmation, and with one of another stop.
+fn World.save_pallet<E>(edit self, stop: Int?, mutation: fn(edit State, edit Tx, Int?) fails E) {
+  if stop is some(number) {
+    @reached.add("confirm a stop")
+    for other in [none, some(number - 1), some(number + 1)] {
+      expect not mutate(edit @db, :operator, (db, tx) => mutation(edit db, edit tx, other))
+    }
+  }
+
+  expect mutate(edit @db, :operator, (db, tx) => mutation(edit db, edit tx, stop))
+}
+
 fn World.log_pallet(edit self, span: Span) {
   label = TypedLabel.of("P{@pallets.size}") else never
   (began, ended) = (moment(span.began), moment(span.ended))
-  expect mutate(edit @db, :operator, (db, tx) => {
-    _ = pallets.log(edit db, edit tx, span.line, label, "Penne", began, ended)
+  @save_pallet(@stop_around(span), (db, tx, stop) => {
+    _ = pallets.log(edit db, edit tx, span.line, label, "Penne", began, ended, stop)
   })
 
   @pallets.push(ModelPallet { span })
@@ -362,11 +380,12 @@ fn packing(span: Span) -> Packing {
 fn World.correct(edit self, index: Int, span: Span) {
   was = packing(@pallets[index].span)
   change = Edit.of(corrections.details_of(was), corrections.details_of(packing(span)))
-  expect mutate(edit @db, :operator, (db, tx) => {
-    _ = corrections.correct_pallet(edit db, edit tx, "P{index}", change)
+  is_moved = span != @pallets[index].span
+  @save_pallet(if is_moved { @stop_around(span) } else { none }, (db, tx, stop) => {
+    _ = corrections.correct_pallet(edit db, edit tx, "P{index}", change, [], stop)
   })
 
-  if span != @pallets[index].span { @pallets[index].history.push(:corrected(was)) }
+  if is_moved { @pallets[index].history.push(:corrected(was)) }
   @pallets[index].span = span
 }
 
@@ -653,6 +672,7 @@ test "logging, voiding and replacing a stop each place a hold in some random ste
   var reached = Set<Text>()
   for seed in 0..u32(20) { reached.extend(played(seed, has_stops: true).reached.keys()) }
   for name in ["logging", "voiding", "replacing"] { expect reached.has("hold by {name}") }
+  expect reached.has("confirm a stop")
 }
 
 // Otherwise the first test could pass with decisions that are nearly all refused.

@@ -13,7 +13,9 @@ import ./record_rules { is_on_record }
 import ./risk
 import ./rows/line_row { LineId }
 import ./rows/pallet_row { Packing, Pallet, Product }
+import ./rows/stop_row { StopNumber }
 import ./state { State }
+import ./stopped { are_apart, is_placed_knowingly }
 
 pub data LoggedPallet { label: Text, is_held: Bool }
 
@@ -25,6 +27,7 @@ export mutation log(
   product: Product,
   began: Moment,
   ended: Moment?,
+  confirmed_stop: StopNumber? = none,
   _form_id: FormId = "",
 ) -> LoggedPallet {
   claim if succeeds and holds_are_complete(old db) { holds_are_complete(db) }
@@ -38,6 +41,11 @@ export mutation log(
       and saved.packing.line == line_id
       and is_minute_of(saved.packing.began, began)
       and is_minute_of(saved.packing.ended, ended else (old tx).now)
+  }
+
+  claim if succeeds and are_apart(db.stops) {
+    db.pallets.row(result.label)?.packing is some(saved)
+      and is_placed_knowingly(db.stops, none, saved, confirmed_stop)
   }
 
   access.permit(tx, :log_pallets)
@@ -56,7 +64,7 @@ export mutation log(
     ),
   }
 
-  history.save(edit db, tx, saved_label, pallet, :logged)
+  history.save(edit db, tx, saved_label, pallet, :logged, confirmed_stop)
   missing = risk.missing_holds_on(db, saved_label, pallet, pallet.packing)
   holds.place(edit db, tx, missing)
   LoggedPallet { label: saved_label, is_held: not missing.is_empty() }

@@ -3,6 +3,7 @@
 import server/store
 import /share/bounds { first_moment, last_moment, longest_travel }
 import ./rows/line_row { LineId }
+import ./rows/pallet_row { Packing }
 import ./rows/stop_row { Stop, StopNumber, Stops }
 
 pub spec fn is_stop_on(stop: Stop, line: LineId) -> Bool {
@@ -267,4 +268,24 @@ pub proof fn goes_by_the_clock_with_no_stops(
 
   if sampled <= packed { runs_throughout(stops, line, :all, sampled, packed) }
   if sampled < packed { runs_throughout(stops, line, :ended, sampled, packed - 1us) }
+}
+
+// ## Pallets that were packed while the line stood
+
+pub spec fn lies_within(packing: Packing, stop: Stop) -> Bool {
+  is_stop_on(stop, packing.line) and stop.began <= packing.began and packing.ended <= stop.until()
+}
+
+// Either the pallet keeps its line and times, or no stop has all of it but the one that was
+// confirmed. `was` is none if the pallet is new.
+pub spec fn is_placed_knowingly(
+  stops: Stops,
+  was: Packing?,
+  now: Packing,
+  confirmed: StopNumber?,
+) -> Bool {
+  (was?.line == now.line and was?.began == now.began and was?.ended == now.ended)
+    or every number: StopNumber {
+      if stops.row(number) is some(stop) and lies_within(now, stop) { confirmed == number }
+    }
 }

@@ -102,7 +102,9 @@ pub view PalletDialog(line: LineState, on.close) {
     <form
       key={line.id}
       on.submit={
-        announce_pallet(await Server.pallets.log(line.id, form, _form_id: @form_id))
+        announce_pallet(
+          await Server.pallets.log(line.id, form, confirmed_stop: none, _form_id: @form_id)
+        )
         on.close()
       }
     >

@@ -127,7 +127,7 @@ view CorrectionDialog(
       .map(((_, at)) => at)
 
     confirmed = await old_time_question.ask(changed, now, may) else return
-    await Server.corrections.correct_pallet(label, change, confirmed, @form_id)
+    await Server.corrections.correct_pallet(label, change, confirmed, none, @form_id)
     on.close()
   }
 

@@ -38,6 +38,8 @@ Each says what the app does today.
 - Nothing that's done to a stop ever lifts a hold.
 - No two unvoided stops on a line overlap, though they may touch. A stop with no end overlaps
   everything after its start.
+- No pallet comes to lie wholly within a stop unless someone confirms it, whichever was entered
+  first.
 - A stop is never deleted, and never changes except to be ended once or voided once, in the name of
   whoever did it.
 - A pallet never ships while any hold remains, even from an old screen.
@@ -112,6 +114,11 @@ Each says what the app does today.
 - If a pallet on the line was packed wholly within a stop, even a scrapped one, it's named, and
   nothing is saved until that's confirmed. That goes for a new stop, a restart and a replacement. A
   stop with no end takes in every pallet that was begun since its start.
+- Likewise, if a pallet was packed wholly within one unvoided stop on its line, that stop is named
+  with its times, and nothing is saved until that's confirmed. That goes for a new pallet, and for a
+  correction that changes its line or times. It goes by the stops at the moment of saving, and a
+  confirmation covers only the stop that was named, even if that has been ended since. It has no
+  effect on the pallet's holds.
 - Logging, ending or voiding a stop places at once the holds that it calls for, and says how many.
 - A voided stop counts for nothing. A replacement that's entered in the same step is on the same
   line, and only the final periods place holds. If it's refused, the stop isn't voided.

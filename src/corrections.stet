@@ -88,6 +88,10 @@ export mutation correct_pallet(
     },
   )
 
+  if pallet.packing != Packing { ..was, product: typed.product } {
+    pallets.check_stop(db, label, pallet.packing, confirmed_stop)
+  }
+
   if pallet.packing != was {
     history.save(edit db, tx, label, pallet, :corrected(was), confirmed_stop)
     holds.place(edit db, tx, risk.missing_holds_on(db, label, pallet, was))

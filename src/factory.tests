@@ -55,10 +55,17 @@ pub fn Factory.log_check(self, clock: Str, moisture: Moisture, line: Int = 1) ->
   @olga.send(Server.checks.log(line, moisture, at(clock), "")).number
 }
 
-// Returns whether it was held at once.
-pub fn Factory.log_pallet(self, label: Str, began: Str, ended: Str, line: Int = 1) -> Bool {
+// Returns whether it was held at once. `within` is the stop that Olga confirms.
+pub fn Factory.log_pallet(
+  self,
+  label: Str,
+  began: Str,
+  ended: Str,
+  line: Int = 1,
+  within: Int? = none,
+) -> Bool {
   typed = TypedLabel.of(label) else panic("not a label")
-  @olga.send(Server.pallets.log(line, typed, "Penne", at(began), at(ended))).is_held
+  @olga.send(Server.pallets.log(line, typed, "Penne", at(began), at(ended), within)).is_held
 }
 
 // Sets up a failure, check 2, whose period is packed from 04:00 to 06:00. It holds B and C, and

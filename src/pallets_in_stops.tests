@@ -1,10 +1,19 @@
 // A pallet that was packed wholly within a stop is asked about, even if the stop was logged first.
-import test_tabs { BrowserTab, css }
+import calls { CallError, Edit }
+import tasks
+import test_tabs { BrowserTab, css, wait }
 import extra/data_table { Query }
 import server/scenarios
-import ./factory { Factory, after_usual_checks }
+import ./corrections { Details }
+import ./factory { Factory, after_usual_checks, at, short_goods, stop_entry }
+import ./lines { Setup }
 import ./main { play }
+import ./new_forms { press_unanswered }
+import ./pallet_record
+import ./pallets
+import ./rows/pallet_row { Product }
 import ./stock
+import ./stops
 
 with scenarios, test_tabs
 
@@ -43,5 +52,122 @@ test "a pallet that's logged within a stop isn't saved until that's confirmed" {
     tab.click("Confirm and save")
     expect tab.is_visible("P is logged, and is clear.") and tab.count(css("dialog")) == 0
     expect plant.void_stop(1, "16:00") == 1 and plant.holds(["P"]) == [[2]]
+  })
+}
+
+fn Factory.correct(
+  self,
+  label: Str,
+  began: Str,
+  product: Product = "Penne",
+  line_id: Int = 1,
+  within: Int? = none,
+) {
+  was = @olga.send(Server.pallet_record.find(label)).details
+  change = Edit.of(was, Details { ..was, line_id, product, began: at(began) })
+  _ = @olga.send(Server.corrections.correct_pallet(label, change, [], within))
+}
+
+fn needs_confirming(save: fn() fails CallError) -> Bool {
+  save() catch e {
+    expect e.code == "within_stop"
+    return true
+  }
+
+  false
+}
+
+test "a pallet needs confirming just if it comes to lie wholly within one unvoided stop on its line" {
+  play(() => {
+    plant = after_usual_checks()
+    _ = plant.quinn.send(Server.lines.add(Setup { ..short_goods(), name: "Long goods" }))
+    _ = plant.log_stop("10:30", "16:00")
+    expect needs_confirming(() => { _ = plant.log_pallet("Q", "10:30", "16:00") })
+    _ = (
+      plant.log_pallet("Q", "10:30", "16:00", within: 1),
+      plant.log_pallet("R", "10:29", "11:00"),
+    )
+    expect needs_confirming(() => plant.correct("R", "10:30"))
+    plant.correct("Q", "10:30", product: "Fusilli")
+    expect needs_confirming(() => plant.correct("Q", "10:31"))
+
+    _ = plant.log_stop("16:30", none)
+    expect needs_confirming(() => { _ = plant.log_pallet("S", "16:30", "16:50") })
+    _ = plant.log_pallet("T", "16:30", "16:50", line: 2)
+    expect needs_confirming(() => plant.correct("T", "16:30", line_id: 1))
+    _ = (plant.void_stop(2, none), plant.log_pallet("S", "16:30", "16:50"))
+
+    // Neither of two stops that touch has all of this one.
+    _ = (plant.log_stop("16:00", "16:20"), plant.log_pallet("U", "15:50", "16:10"))
+    expect labels(plant) == ["Q", "R", "S", "T", "U"]
+  })
+}
+
+test "a confirmation covers only the stop that was named" {
+  play(() => {
+    plant = after_usual_checks()
+    _ = (plant.log_pallet("P1", "09:00", "13:30"), plant.log_stop("10:30", none))
+    is_new = each(true, false)
+    tab = plant.olga.open_tab(if is_new { "/" } else { "/pallets/P1" })
+    tab.click(if is_new { "Log pallet on Short goods" } else { "Correct details" })
+    tab.type("Packing began", "2027-03-01T12:30")
+    tab.press("enter")
+    expect tab.has_text(css(question), "stop 1 on Short goods, from Mar 1, 10:30 AM on.")
+
+    _ = plant.void_stop(1, none, stop_entry("11:00"))
+    wait(5s)
+    tab.click("Confirm and save")
+    expect tab.has_text(css(question), "stop 2 on Short goods, from Mar 1, 11:00 AM on.")
+    tab.click(css("{question} button", text: "Cancel"))
+    expect starts(plant) == [at("09:00")] and tab.value("Packing began") == "2027-03-01T12:30"
+
+    tab.click(css("dialog button.primary"))
+    tab.click("Confirm and save")
+    expect starts(plant).has(at("12:30")) and tab.count(css("dialog")) == 0
+  })
+}
+
+fn starts(plant: Factory) -> List<Moment> {
+  plant.olga.send(Server.stock.list(none, Query {})).rows.map(it => it.began)
+}
+
+test "a confirmed pallet is saved once if it's tried again, and another in its place is asked about" {
+  play(() => {
+    plant = after_usual_checks()
+    _ = plant.log_stop("10:30", "16:00")
+    tab = plant.olga.open_tab("/")
+    tab.click("Log pallet on Short goods")
+    fill_in_pallet(tab, "P", "12:30", "13:30")
+    tab.click("Save pallet")
+    press_unanswered(tab, "Confirm and save")
+    if each(true, false) {
+      tab.click("Save pallet")
+      expect tab.is_visible("P is logged, and is clear.") and tab.count(css("dialog")) == 0
+    } else {
+      fill_in_pallet(tab, "Q", "13:30", "14:30")
+      tab.click("Save pallet")
+      expect tab.has_text(css("dialog"), "Your earlier try was saved")
+      wait(1s)
+      tab.click("Save pallet")
+      expect tab.has_text(css(question), "Q was packed wholly within stop 1")
+    }
+
+    expect labels(plant) == ["P"]
+  })
+}
+
+test "of a stop and a pallet within it that are entered at once, only one is saved unasked" {
+  play(() => {
+    simulate(only: [], () => {
+      plant = after_usual_checks()
+      stop = Server.stops.log(1, stop_entry("10:30", "16:00"))
+      pallet = Server.pallets.log(1, "P", "Penne", at("12:30"), at("13:30"))
+      replies = tasks.map_index(2, i => match i {
+        0 => plant.quinn.post_call(stop)
+        else => plant.olga.post_call(pallet)
+      })
+
+      expect replies.map(it => it.status()).sorted() == [200, 400]
+    })
   })
 }

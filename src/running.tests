@@ -41,7 +41,7 @@ test "a stop with no end leaves a period open until the restart, and doesn't del
     _ = plant.log_stop("10:30", none)
     expect plant.period(2) == between("12:00", none)
     expect plant.log_stop("11:00", none) fails e and e.message.starts_with("That overlaps")
-    expect plant.log_pallet("P", "12:00", "12:30")
+    expect plant.log_pallet("P", "12:00", "12:30", within: 1)
     expect plant.restart(1, "11:00") == 0 and plant.period(2) == between("12:30", "14:30")
     expect plant.statuses(["P"]) == [:on_hold] and plant.holds_outside(["P"]) == [[2]]
   })
@@ -242,7 +242,7 @@ test "a restart places holds if it brings back a pass that had a shorter travel 
     plant.set_travel(60)
     _ = plant.log_check("09:00", good)
     plant.set_travel(240)
-    _ = (plant.log_check("09:30", wet), plant.log_pallet("P", "10:00", "11:00"))
+    _ = (plant.log_check("09:30", wet), plant.log_pallet("P", "10:00", "11:00", within: 1))
     expect plant.period(3) == between("12:00", none) and plant.statuses(["P"]) == [:clear]
     expect plant.restart(1, "08:45") == 1 and plant.period(3) == between("10:00", none)
   })

@@ -7,7 +7,9 @@ import ./rows/line_row { LineId }
 import ./rows/pallet_row { Label, Pallet }
 import ./rows/stop_row { Stop, StopNumber, Stops }
 import ./state { State }
-import ./stopped { Counting, covers, is_in_stop, is_stop_on, is_stopped, none_ends_between }
+import ./stopped {
+  Counting, are_apart, covers, is_in_stop, is_stop_on, is_stopped, none_ends_between,
+}
 
 // A pass that was sampled in a stop tested pasta that wasn't moving, so this goes past it.
 pub fn last_pass_before(db: State, line: LineId, at: Moment) -> (CheckNumber, Check)? {
@@ -181,6 +183,22 @@ pub fn stop_around(stops: Stops, line: LineId, at: Moment) -> Stop? {
 
   (_, stop) = try next_stop(stops, line, at - 1us)
   if stop.began <= at { stop } else { none }
+}
+
+// The stop that has all of the time between these moments.
+pub fn stop_throughout(stops: Stops, line: LineId, from: Moment, until: Moment) -> StopNumber? {
+  claim every number: StopNumber {
+    if are_apart(stops) and from < until {
+      (result == number)
+        == (stops.row(number) is some(stop)
+          and is_stop_on(stop, line)
+          and stop.began <= from
+          and until <= stop.until())
+    }
+  }
+
+  (number, stop) = try next_stop(stops, line, from)
+  if stop.began <= from and until <= stop.until() { number } else { none }
 }
 
 // The first of the line's stops to end after this moment, whether or not it has begun by then.

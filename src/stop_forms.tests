@@ -42,7 +42,7 @@ test "the board says that a line is stopped, and a restart asks about the pallet
     expect tab.is_visible("That overlaps stop 1 on this line, which has no end yet.")
     tab.click("Cancel")
 
-    _ = plant.log_pallet("P", "12:00", "12:30")
+    _ = plant.log_pallet("P", "12:00", "12:30", within: 1)
     old_screen = plant.quinn.open_tab("/")
     old_screen.click("Log restart on Short goods")
     tab.click("Log restart on Short goods")
@@ -76,7 +76,7 @@ test "a stop or a restart is saved once its pallets are confirmed, unless anothe
 
     tab.click("Log restart on Short goods")
     tab.click("Save restart")
-    _ = plant.log_pallet("C", "14:00", "15:00")
+    _ = plant.log_pallet("C", "14:00", "15:00", within: 1)
     tab.click("Confirm and save")
     expect tab.is_visible("C was packed wholly within this stop. Check the times, and save again.")
     tab.click("Save restart")

@@ -65,6 +65,20 @@ pub fn current(db: State, line: LineId) -> ShownStop? {
     .map(((number, stop)) => shown(db, number, stop))
 }
 
+// The stop that a pallet with these times was packed wholly within. With no end, it ended just now.
+export query around(
+  _user: User,
+  db: State,
+  now: Now,
+  line_id: LineId,
+  began: Moment,
+  ended: Moment?,
+) -> ShownStop? {
+  (from, until) = (began.round_down(1m), (ended else now).round_down(1m))
+  searches.stop_throughout(db.stops, line_id, from, until)
+    .map(number => shown(db, number, db.stop_of(number)))
+}
+
 // `now` is for the question about a replacement's old times.
 pub data StopList { page: ServerPage<ShownStop>, now: Moment }
 

@@ -3,13 +3,16 @@ import page
 import widgets/dialog
 import widgets/toasts
 import /share/moisture { Moisture }
+import /share/pallet_label { TypedLabel }
 import ../../src/access { Action }
 import ../../src/board { LineState }
 import ../../src/checks { LoggedCheck }
 import ../../src/pallets { LoggedPallet }
+import ../../src/rows/pallet_row { Product }
 import ../../src/rows/stamp { Note }
 import ./layout { Field }
 import ./old_time_question
+import ./stop_question
 
 pub view CheckDialog(line: LineState, may: List<Action>, on.close) {
   var form_id = page.uuid()
@@ -97,17 +100,32 @@ pub view PalletDialog(line: LineState, on.close) {
   // refused, and doesn't move on to the next one unnoticed.
   var next = line.next_pallet
 
+  // This lasts until the entry is changed, so that trying again is the same call.
+  var confirmed_stop: Int? = none
+
+  fn save(label: TypedLabel, product: Product, began: Moment, ended: Moment?) {
+    loop {
+      logged = await Server.pallets.log(
+        line.id, label, product, began, ended, @confirmed_stop, @form_id,
+      ) catch e {
+        @confirmed_stop = await stop_question.ask(
+          e,
+          pallet_label.normalized(label),
+          line.id,
+          began,
+          ended,
+        ) else return
+        continue
+      }
+
+      announce_pallet(logged)
+      return on.close()
+    }
+  }
+
   <dialog.Dialog aria-label="Log a pallet" on.close={on.close()}>
     // allow(unchecked-edit): This only adds a pallet, and its defaults are suggestions.
-    <form
-      key={line.id}
-      on.submit={
-        announce_pallet(
-          await Server.pallets.log(line.id, form, confirmed_stop: none, _form_id: @form_id)
-        )
-        on.close()
-      }
-    >
+    <form key={line.id} on.input={@confirmed_stop = none} on.submit={await save(form)}>
       <h2>"Pallet from {line.setup.name}"</h2>
       <div class="pair">
         <Field

@@ -14,6 +14,7 @@ import ./decision_buttons { DecisionButtons }
 import ./layout { Field, Shell }
 import ./old_time_question
 import ./pallet_table { StatusBadge }
+import ./stop_question
 import ./timeline_chart { Legend, TimelineChart }
 import ./times
 
@@ -127,8 +128,16 @@ view CorrectionDialog(
       .map(((_, at)) => at)
 
     confirmed = await old_time_question.ask(changed, now, may) else return
-    await Server.corrections.correct_pallet(label, change, confirmed, none, @form_id)
-    on.close()
+    var stop: Int? = none
+    loop {
+      await Server.corrections.correct_pallet(label, change, confirmed, stop, @form_id) catch e {
+        stop =
+          await stop_question.ask(e, label, typed.line_id, typed.began, typed.ended) else return
+        continue
+      }
+
+      return on.close()
+    }
   }
 
   <dialog.Dialog aria-label="Correct {label}" on.close={on.close()}>

@@ -134,3 +134,15 @@ test "a check is logged once if its reply is lost, and isn't left in the next fo
     expect tab.value("Moisture (%)") == "" and tab.count(css(".dot")) == 1
   })
 }
+
+test "typing as the pallet form opens replaces the suggested label, which can also be kept or edited" {
+  play(() => {
+    plant = open_factory()
+    _ = plant.log_pallet("P7", "07:00", "08:00")
+    tab = plant.olga.open_tab("/")
+    tab.click("Log pallet on Short goods")
+    (keys, saved) = each(("S G - 9 enter", "SG-9"), ("enter", "P8"), ("end A enter", "P8A"))
+    for key in keys.split(' ') { tab.press(key) }
+    expect tab.is_visible("{saved} is logged, and is clear.")
+  })
+}

@@ -135,5 +135,7 @@ Each says what the app does today.
   already share a name keep it, even if their invitation is sent again.
 - A pallet's label is unique, is kept in capitals, and can't be changed. Quality staff scrap one that
   was logged by mistake.
+- Typing as soon as the pallet form opens replaces the suggested label, which can also be kept or
+  edited.
 - Quality staff can scrap any pallet that's in stock, even a clear one.
 - Packing a pallet takes from a minute to 7 days, and a travel time is at most 4 days.

@@ -142,7 +142,12 @@ test "typing as the pallet form opens replaces the suggested label, which can al
     tab = plant.olga.open_tab("/")
     tab.click("Log pallet on Short goods")
     (keys, saved) = each(("S G - 9 enter", "SG-9"), ("enter", "P8"), ("end A enter", "P8A"))
-    for key in keys.split(' ') { tab.press(key) }
+    for key in keys.split(' ') {
+      _ = plant.log_check("08:00", good)  // The board is drawn again, which mustn't affect typing.
+      wait(2s)
+      tab.press(key)
+    }
+
     expect tab.is_visible("{saved} is logged, and is clear.")
   })
 }

@@ -1,4 +1,5 @@
 // The two forms that an operator fills in all day.
+import browser
 import page
 import widgets/dialog
 import widgets/toasts
@@ -128,6 +129,7 @@ pub view PalletDialog(line: LineState, on.close) {
     <form key={line.id} on.input={@confirmed_stop = none} on.submit={await save(form)}>
       <h2>"Pallet from {line.setup.name}"</h2>
       <div class="pair">
+        // The suggestion starts out selected, so that a scanned label replaces it.
         <Field
           label="Label"
           name="label"
@@ -135,6 +137,10 @@ pub view PalletDialog(line: LineState, on.close) {
           autocomplete="off"
           required
           autofocus
+          on.mount={
+            await next_draw()  // The field is empty until then.
+            element.select()
+          }
         />
         <Field label="Product" name="product" value={@next.product} required/>
       </div>

@@ -1,10 +1,12 @@
 // Whatever becomes of a list, the next decision's dialog accounts for each pallet that was ticked.
 import random
 import test_tabs { BrowserTab, css, wait }
-import server/scenarios
-import ./factory { Factory, column, open_factory, short_goods, wet }
+import server/scenarios { move_clock }
+import /share/pallet_label { TypedLabel }
+import ./factory { Factory, at, column, good, open_factory, short_goods, wet }
 import ./lines { Setup }
 import ./main { play }
+import ./pallets
 
 with scenarios, test_tabs
 
@@ -70,5 +72,63 @@ test "a dialog names just the pallets that were ticked, however the list was cha
       if tab.count(css(".selection button")) == 0 { continue }
       expect named_in_dialog(tab) == meant.keys().sorted()
     }
+  })
+}
+
+// ## "Tick them"
+
+// Check 2 holds P1 to P32, which were packed for 15 minutes each from 12:00. It's 21:00.
+fn evening_factory() -> Factory {
+  plant = open_factory(travel_minutes: 240)
+  move_clock(12h)
+  _ = (plant.log_check("08:00", good), plant.log_check("09:00", wet))
+  for i, label in numbered(1, 32) {
+    began = at("12:00") + 15m * i
+    typed = TypedLabel.of(label) else never
+    _ = plant.olga.send(Server.pallets.log(1, typed, "Penne", began, began + 15m))
+  }
+
+  plant
+}
+
+fn numbered(first: Int, last: Int) -> List<Text> {
+  List.filled_by(last + 1 - first, i => "P{first + i}")
+}
+
+// The ticked pallets on every page, as a decision's dialog lists them.
+fn ticked(tab: BrowserTab) -> List<Text> {
+  if tab.count(css(".selection button")) == 0 { return [] }
+  tab.click(css(".selection button.primary"))
+  labels = tab.texts(css(".chosen strong"))
+  tab.click("Cancel")
+  labels
+}
+
+test "Tick them ticks pallets that are on another page, and only those are released" {
+  play(() => {
+    plant = evening_factory()
+    _ = plant.log_check("15:00", good)
+    tab = plant.quinn.open_tab("/failures/2")
+    tab.click("Tick them")
+    expect ticked(tab) == numbered(29, 32)
+    tab.click("Release 4")
+    tab.type("Reason", "Packed after the period")
+    tab.click("Release 4 pallets")
+    expect plant.holds(numbered(1, 28)).all(it => it == [2])
+    expect plant.holds(numbered(29, 32)).all(it => it.is_empty())
+  })
+}
+
+test "pressing Tick them again on another page gives the same ticks" {
+  play(() => {
+    plant = evening_factory()
+    _ = plant.log_check("13:00", good)
+    tab = plant.quinn.open_tab("/failures/2")
+    tab.click("Tick them")
+    expect ticked(tab) == numbered(21, 32)
+    tab.click("Next page")
+    tab.click("Tick them")
+    expect ticked(tab) == numbered(21, 32)
+    expect column(tab, 2) == numbered(26, 32) and tab.count(css("tbody input:checked")) == 7
   })
 }

@@ -7,6 +7,7 @@ import ./factory { Factory, at, column, good, open_factory, short_goods, wet }
 import ./lines { Setup }
 import ./main { play }
 import ./pallets
+import ./checks
 
 with scenarios, test_tabs
 
@@ -130,5 +131,36 @@ test "pressing Tick them again on another page gives the same ticks" {
     tab.click("Tick them")
     expect ticked(tab) == numbered(21, 32)
     expect column(tab, 2) == numbered(26, 32) and tab.count(css("tbody input:checked")) == 7
+  })
+}
+
+test "Tick them ticks just the pallets that it counts, whatever was done to the table" {
+  set_time_limit(3m)
+  play(() => {
+    var rng = random.new(u32(each(1..=4)))
+    plant = evening_factory()
+
+    // Late passes leave the first and the last pallets outside, and one of those is scrapped.
+    (first_inside, last_inside) = (2 + rng.below(3), 5 + rng.below(27))
+    for pass in [at("08:00") + 15m * (first_inside - 1), at("08:00") + 15m * last_inside] {
+      _ = plant.olga.send(Server.checks.log(1, good, pass, ""))
+    }
+
+    var outside = numbered(1, first_inside - 1) + numbered(last_inside + 1, 32)
+    plant.scrap([outside.remove(rng.below(outside.size))])
+
+    tab = plant.quinn.open_tab("/failures/2")
+    for _ in 0..8 {
+      change_list(tab, edit rng)
+      shown = column(tab, 2)
+      tab.click("Select {shown[rng.below(shown.size)]}")
+      tab.click("Tick them")
+      expect tab.has_text(css(".alert"), "has left {outside.size} held pallet")
+      expect tab.is_visible("{outside.size} ticked") and ticked(tab).sorted() == outside.sorted()
+
+      // The table stays as it was, and shows its share of the ticks.
+      expect column(tab, 2) == shown
+      expect shown.all(label => tab.is_checked("Select {label}") == outside.has(label))
+    }
   })
 }

@@ -49,6 +49,7 @@ Each says what the app does today.
 - A release is refused if any failure that holds the pallet now has a minute of it inside that
   wasn't when the screen was drawn, whatever the cause.
 - A form that closes as saved has saved what was entered in it, exactly once.
+- "Tick them" ticks every pallet that its message counts, and no other, whatever the table shows.
 - Nothing is logged for a time that hasn't come yet.
 - No check or pallet is ever deleted, and no check's reading is ever changed.
 - Every change to a pallet is in its history, under the name of whoever made it. The history has

@@ -132,13 +132,21 @@ view AffectedPallets(report: Report, may: List<Action>) {
 
   // The incident's failures share a period, so a pallet is outside for all of them or for none.
   live failures = report.incident.failures.map(failure => failure.number)
-  live outside = report.pallets.filter(pallet => {
-    pallet.standing.status is not :scrapped and pallet.standing.outside.any(it => @failures.has(it))
-  })
 
+  // These are positions in the table's rows.
+  live outside = List
+    .filled_by(report.pallets.size, position => Size(position))
+    .filter(position => {
+      standing = report.pallets[position].standing
+      standing.status is not :scrapped and standing.outside.any(it => @failures.has(it))
+    })
+
+  // The table ticks only rows that it takes to be shown, so for a moment those are these.
   fn tick_outside() {
     @table.clear_selection()
-    for pallet in @outside { @table.toggle_row(pallet.label, false) }
+    @table.set_shown(@outside)
+    @table.select_page(true)
+    @table.set_shown(none)
   }
 
   if not @outside.is_empty() and report.incident.packed is not none {

@@ -1,7 +1,9 @@
-import test_tabs { BrowserTab, css, wait }
+import test_tabs { BrowserTab, css, open_blank_tab, wait }
+import time
 import server/scenarios
+import ./account { sign_in_by_form }
 import ./busy_day { busy_day }
-import ./factory { factory_with_failure, good, open_factory, wet }
+import ./factory { at, factory_with_failure, good, open_factory, wet }
 import ./main { play }
 
 with scenarios, test_tabs
@@ -112,5 +114,23 @@ test "a busy board fits a phone" {
     tab = busy_day().olga.open_tab("/")
     tab.resize(390, 800)
     expect not tab.overflows_horizontally(css("html"))
+  })
+}
+
+test "the axis keeps its dates and round times after the clocks change" {
+  play(() => {
+    _ = open_factory()
+    (now, marks) = each(
+      ("2027-11-02T02:50:00+01:00", "12:00 PM, Oct 31, 12:00 PM, Nov 1, 12:00 PM, Nov 2"),
+      ("2027-03-30T02:50:00+02:00", "12:00 PM, Mar 28, 12:00 PM, Mar 29, 12:00 PM, Mar 30"),
+    )
+
+    wait((time.parse(now) else never) - at("09:00"))
+    tab = open_blank_tab()
+    tab.set_time_zone("Europe/Rome")
+    tab.visit("/")
+    sign_in_by_form(tab, "olga", "a-password")
+    tab.click("3 days")
+    expect tab.texts(css(".tick span")).join(", ") == marks
   })
 }

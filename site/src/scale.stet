@@ -51,8 +51,9 @@ pub fn rows(packing_times: [(Moment, Moment)]) -> List<Int> {
 
 const most_ticks = 10
 
-// Returns round times on a clock that's `offset` ahead of UTC.
-pub fn ticks(window: Window, offset: Duration) -> List<Moment> {
+// Returns round times on a clock that's `offset_at` ahead of UTC.
+pub fn ticks(window: Window, offset_at: fn(Moment) -> Duration) -> List<Moment> {
+  offset = offset_at(window.from)
   least_step = (window.until - window.from) / most_ticks
   step = [1h, 2h, 3h, 6h, 12h].first_where(it => it >= least_step) else least_step.round_up(24h)
   var found = List<Moment>(), tick = (window.from + offset).round_up(step) - offset

@@ -39,7 +39,7 @@ pub view TimelineChart(timeline: Timeline, label: Str, marked: Str = "") {
 }
 
 view Axis(window: Window) {
-  for tick in scale.ticks(window, locale.utc_offset(window.from) else 0s) key tick.ms() {
+  for tick in scale.ticks(window, at => locale.utc_offset(at) else 0s) key tick.ms() {
     is_new_day = locale.local_date(tick) != locale.local_date(tick - 1m)
     x = scale.x(window, tick)
     <div class="tick" class.new-day={is_new_day} style.left="{x}%" aria-hidden="true">

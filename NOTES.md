@@ -127,6 +127,9 @@ Each says what the app does today.
 - Stops are listed by when they began, newest first.
 - Times are kept to the minute, and are typed and shown in the device's time zone. A time that's left
   blank is now, by the server's clock. A date is shown with its year unless that's this year.
+- A timeline's marks are at round times on the device's clock, with dates at its midnights, on both
+  sides of a clock change. A time that repeats is marked again only if every hour is. One that's
+  skipped has no mark, except that a day with no midnight has its date as it begins.
 - A time that's typed in the hour that repeats when the clocks go back is the first of the two.
 - An operator can't enter a time that's over 14 days old, since that's usually a mistyped date.
   Quality staff can, for a check, a stop or a correction, once they've confirmed it. They're shown

@@ -51,16 +51,29 @@ pub fn rows(packing_times: [(Moment, Moment)]) -> List<Int> {
 
 const most_ticks = 10
 
-// Returns round times on a clock that's `offset_at` ahead of UTC.
+// Returns round times on a clock that's `offset_at` ahead of UTC. A time that the clock repeats is
+// marked again only if every hour is.
 pub fn ticks(window: Window, offset_at: fn(Moment) -> Duration) -> List<Moment> {
-  offset = offset_at(window.from)
   least_step = (window.until - window.from) / most_ticks
   step = [1h, 2h, 3h, 6h, 12h].first_where(it => it >= least_step) else least_step.round_up(24h)
-  var found = List<Moment>(), tick = (window.from + offset).round_up(step) - offset
-  while tick < window.until {
-    found.push(tick)
-    tick = tick + step
+  (first, last) = (offset_at(window.from), offset_at(window.until))
+  var found = Set<Moment>(), shown = (window.from + min(first, last)).round_down(step)
+  while shown < window.until + max(first, last) {
+    for i, at in moments_showing(shown, offset_at) {
+      if (i == 0 or step == 1h) and window.from <= at < window.until { found.add(at) }
+    }
+
+    shown = shown + step
   }
 
-  found
+  found.keys().sorted()
+}
+
+// When the clock shows what one in UTC does at `shown`. That's twice if it goes back, and never if
+// it skips that time, except that a skipped midnight still begins a day.
+fn moments_showing(shown: Moment, offset_at: fn(Moment) -> Duration) -> List<Moment> {
+  (before, after) = (offset_at(shown - 24h), offset_at(shown + 24h))
+  if before == after { return [shown - before] }
+  found = [shown - before, shown - after].filter(at => at + offset_at(at) == shown)
+  if found.is_empty() and shown == shown.round_down(24h) { [shown - before] } else { found }
 }

@@ -134,3 +134,12 @@ test "the axis keeps its dates and round times after the clocks change" {
     expect tab.texts(css(".tick span")).join(", ") == marks
   })
 }
+
+test "a phone shows every other mark's label, and the dates are among them" {
+  play(() => {
+    (back, dates) = each((3, "Feb 27, Feb 28, Mar 1"), (15, "Feb 26, Feb 27, Feb 28"))
+    tab = open_factory().olga.open_tab("/?span=three_days&back={back}")
+    tab.resize(390, 800)
+    expect tab.texts(css(".tick span")).join(", ") == dates
+  })
+}

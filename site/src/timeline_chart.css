@@ -166,7 +166,7 @@ a.block:hover { filter: brightness(.94) }
 
 @media (width < 48rem) {
   .timeline { grid-template-columns: minmax(0, 1fr) }
-  .lane-names, .tick:nth-child(odd) span { display: none }
+  .lane-names, .tick.minor span { display: none }
 }
 
 .legend {

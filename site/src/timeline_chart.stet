@@ -39,10 +39,15 @@ pub view TimelineChart(timeline: Timeline, label: Str, marked: Str = "") {
 }
 
 view Axis(window: Window) {
-  for tick in scale.ticks(window, at => locale.utc_offset(at) else 0s) key tick.ms() {
-    is_new_day = locale.local_date(tick) != locale.local_date(tick - 1m)
+  live ticks = scale.ticks(window, at => locale.utc_offset(at) else 0s)
+
+  // A narrow screen has room for every other label, counting from the first date.
+  live first_date = @ticks.find_where(begins_a_day) else 1
+
+  for i, tick in @ticks key tick.ms() {
+    is_new_day = begins_a_day(tick)
     x = scale.x(window, tick)
-    <div class="tick" class.new-day={is_new_day} style.left="{x}%" aria-hidden="true">
+    <div class="tick" class.new-day={is_new_day} class.minor={i % 2 != @first_date % 2} style.left="{x}%" aria-hidden="true">
       // A label at the very edge would be cut off.
       if 3.0 < x < 97.0 {
         <span>
@@ -52,6 +57,8 @@ view Axis(window: Window) {
     </div>
   }
 }
+
+fn begins_a_day(at: Moment) -> Bool { locale.local_date(at) != locale.local_date(at - 1m) }
 
 view StopBar(window: Window, stop: ShownStop, now: Moment) {
   live extent =

@@ -89,3 +89,17 @@ test "the late answer to a canceled check doesn't close the next one as saved" {
     expect sample_times(plant) == ["09:00", "09:02"].map(at)
   })
 }
+
+test "a second form whose try is in doubt too saves its own check, once" {
+  play(() => {
+    plant = open_factory()
+    tab = plant.olga.open_tab("/")
+    enter_wet_check(tab)
+    press_unanswered(tab, "Save check")
+    tab.click("Cancel")
+    enter_wet_check(tab)
+    press_unanswered(tab, "Save check")
+    tab.click("Save check")
+    expect tab.count(css("dialog")) == 0 and sample_times(plant) == ["09:00", "09:01"].map(at)
+  })
+}

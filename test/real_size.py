@@ -145,7 +145,17 @@ def stop_for_years(operator, quality):
     assert on_hold(quality) == 25 + 2
     assert call(operator, "stop_list/list", query={"filter": f"line:{line}"})["page"]["total"] == number
 
-    # Its stop that day is moved to before the first, so every failure has to be looked at again.
+    # One more is packed while the line stands, and is then corrected to its stop of five years ago.
+    details = {"line_id": line, "product": "Penne", "began": minute(last - 840), "ended": minute(last - 360)}
+    moved = details | {"began": minute(first + 600), "ended": minute(first + 1080)}
+    with promptly("a pallet within a stop"):
+        around = call(operator, "stop_list/around", line_id=line, began=details["began"], ended=details["ended"])
+        assert around["number"] == number
+        assert not call(operator, "pallets/log", label="L4-STOOD", confirmed_stop=number, **details)["is_held"]
+        call(quality, "corrections/correct_pallet", label="L4-STOOD", change={"was": details, "now": moved},
+             confirmed=[moved["began"], moved["ended"]], confirmed_stop=1)
+
+    # Its stop on day 10 is moved to before the first, so every failure has to be looked at again.
     seen = {"number": number - 1, "ended": minute(10 * 1440 + 1080)}
     entry = stop(first - 1440, first - 60)
     with promptly("a replacement that's five years earlier"):

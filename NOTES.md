@@ -1,12 +1,7 @@
 # Notes
 
 ## Open questions
-Each says what the app does today.
-
-1. **May an operator see the email addresses in a recall list?** No. Anyone may download the list,
-   but only quality staff and admins can see people's addresses. So an operator's file has every row
-   and name, its Email cells are empty, and the page says why. The alternative is to make the list
-   an exception to that rule.
+None.
 
 ## Rules that must always hold
 
@@ -54,7 +49,8 @@ Each says what the app does today.
 - No check or pallet is ever deleted, and no check's reading is ever changed.
 - Every change to a pallet is in its history, under the name of whoever made it. The history has
   nothing that didn't happen, and is never rewritten.
-- Only quality staff and admins can see people's email addresses.
+- Only quality staff and admins can see people's email addresses, so an operator's recall list has
+  none.
 - A recall list has every pallet that its failures have to recall, once each, and no other.
 - Downloading a recall list changes nothing.
 
@@ -101,6 +97,7 @@ Each says what the app does today.
 - The list's columns are Pallet, Product, Line, Packing began, Packing ended, Shipped, Delivery,
   Shipped by and Email. The last four are the time and the note of the pallet's latest shipping, and
   the name and address of whoever shipped it, even if they've been disabled.
+- An operator's file has every row and name. Its Email cells are empty, and the page says why.
 - Its times look like 2027-03-01 15:00, in the device's time zone. Its rows go by the minute of
   shipping, earliest first, and then by label, a character at a time.
 - It opens in a spreadsheet with commas, quotes and accents intact. A cell that begins with =, +, -

@@ -4,7 +4,13 @@ A pasta factory's quality board, written in Stet. Operators log moisture checks 
 
 NOTES.md has the open questions, who may do what, and the rules.
 
-One limit: a time that's typed in the hour that repeats when the clocks go back is taken as the first of the two. So a failure from the second is saved an hour early, and may miss pallets. A time that's left blank, or as the form filled it in, is right.
+## Limits
+- A time that's typed in the hour that repeats when the clocks go back is taken as the first of the two. So a failure from the second is saved an hour early, and may miss pallets. A time that's left blank, or as the form filled it in, is right.
+- A disabled person's invitations still work until they're withdrawn.
+- Data that's cut short after a crash can open without its last changes.
+- A spreadsheet may change a recall list's cells unless they're imported as text.
+- Names that differ only by inner spaces or invisible characters count as different.
+- Voiding hundreds of failures that still hold pallets slows the board.
 
 ## Starting it
 
@@ -43,7 +49,8 @@ A period here is just as NOTES.md describes it. It runs between the nearest pass
 - A decision is made for all of the chosen pallets, and changes no other. A release lifts just the holds of the chosen failures.
 - A check is saved with the line, moisture and time that were sent, and a new or corrected pallet with its line and times. A stop, a restart or a replacement is saved with the times that were sent. Times are kept to the minute.
 - Only quality staff can enter a time that's over 14 days old, and they have to confirm that very time. That's proved for checks, stops and corrections, but not for a new pallet.
-- A stop, a restart or a replacement is saved only if each pallet that was packed wholly within it is confirmed. A pallet that's logged afterwards needs no confirming.
+- A stop, a restart or a replacement is saved only if each pallet that was packed wholly within it is confirmed.
+- A new pallet, or a correction to a pallet's line or times, is saved wholly within an unvoided stop only if that very stop is confirmed. That no other pallet is asked about is only tested.
 - Voiding a check changes no other check, and ending or voiding a stop changes no other stop that was already logged. A stop isn't voided if it has been ended since it was shown.
 
 **Proved of a recall list:**
@@ -55,12 +62,14 @@ A period here is just as NOTES.md describes it. It runs between the nearest pass
 - The proof that no hold is missing begins from rows in which none is. So a server that finds data from a release that checked its holds differently looks at every pallet first, and doesn't start if one lacks a hold. That includes data from before periods were widened, if a wider one finds such a pallet. Nor does it start if two stops overlap. The log names the rule, and no row is changed. If you start it anyway, as the log offers, a pallet at risk may be clear.
 
 **Only tested:** everything else, including all of the page, the figures that queries give (such as a period's delays, and the mark on a pass in a stop), the number of holds that someone is told of, and that an invitation's name is free.
-- Holds, decisions, history and the pallets to recall are compared with a plain model over random steps, each of which also has to get past `State.rules`. The steps log, void and correct, log, end, void and replace stops, change a line's limits and travel time, and make each kind of decision about one pallet, about several, from an old screen, and while something else changes.
+- Holds, decisions, history and the pallets to recall are compared with a plain model over random steps, each of which also has to get past `State.rules`. The steps log, void and correct, log, end, void and replace stops, change a line's limits and travel time, and make each kind of decision about one pallet, about several, from an old screen, and while something else changes. A pallet that comes inside a stop is tried with no confirmation, a wrong one and the right one.
 - Each rule in `State.rules` is broken on purpose, to see that it's the one that refuses the change.
 - No reply to an operator or a visitor depends on another member's email address, even if that member shipped a pallet that's being recalled.
 - Scenes cover old screens, two people at once, lost replies, crashes, and the routes that each role is refused.
+- Each form for a check, a pallet, a stop, a decision or a line is tried again after its replies were lost, and opened again while its answer is on its way. Those that can take the same entry twice, and invitations, are also given it in a new form. That's to see that a form which closes as saved has saved its entry exactly once.
 - Page tests read back the figures, the tables, the positions on the timeline and the recall list's file. Downloading that changes no pallet or history.
-- Ticks are mixed with searches, filters, sorts and page turns, to see that a decision's dialog names every pallet that was ticked.
+- Ticks are mixed with searches, filters, sorts and page turns, to see that a decision's dialog names every pallet that was ticked, and that "Tick them" ticks just those that it counts.
+- A timeline's marks are compared with the clocks of eleven time zones, around each of a year's changes.
 - test/old_data.py starts the built server on two folders of data that an earlier build saved. One is refused for a missing hold, and the other opens.
 - test/real_size.py runs the built server with about 4,900 pallets, 400 of which are each held by a run of 1,000 failures, with five years of daily stops, and with 1,000 pallets to recall. By hand, 75,000 pallets took 130 MB, and each list came in under 0.1 s. A stop that placed 200,000 holds took 1 s, or 2 s with 200 other stops within one travel time. The server sent a recall list of 50,000 pallets in 0.25 s.
 

@@ -47,7 +47,13 @@ view Axis(window: Window) {
   for i, tick in @ticks key tick.ms() {
     is_new_day = begins_a_day(tick)
     x = scale.x(window, tick)
-    <div class="tick" class.new-day={is_new_day} class.minor={i % 2 != @first_date % 2} style.left="{x}%" aria-hidden="true">
+    <div
+      class="tick"
+      class.new-day={is_new_day}
+      class.minor={i % 2 != @first_date % 2}
+      style.left="{x}%"
+      aria-hidden="true"
+    >
       // A label at the very edge would be cut off.
       if 3.0 < x < 97.0 {
         <span>

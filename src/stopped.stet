@@ -272,7 +272,7 @@ pub proof fn goes_by_the_clock_with_no_stops(
 
 // ## Pallets that were packed while the line stood
 
-pub spec fn lies_within(packing: Packing, stop: Stop) -> Bool {
+spec fn lies_within(packing: Packing, stop: Stop) -> Bool {
   is_stop_on(stop, packing.line) and stop.began <= packing.began and packing.ended <= stop.until()
 }
 

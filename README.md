@@ -11,6 +11,8 @@ NOTES.md has the open questions, who may do what, and the rules.
 - A spreadsheet may change a recall list's cells unless they're imported as text.
 - Names that differ only by inner spaces or invisible characters count as different.
 - Voiding hundreds of failures that still hold pallets slows the board.
+- A voiding or a stop that would place many hundreds of thousands of holds is refused as too large, and saves nothing. So is a release of that many, which has to be made in parts.
+- A second scan adds to the label that's already in the field, since the label is only selected as the pallet form opens.
 
 ## Starting it
 

@@ -1,7 +1,7 @@
 import test_tabs { BrowserTab, css, open_blank_tab, wait }
 import server/scenarios
 import ./account { sign_in_by_form, signed_in }
-import ./factory { at, factory_with_failure, good, open_factory, short_goods, wet }
+import ./factory { at, factory_with_failure, good, open_factory, wet }
 import ./main { play }
 import ./pallet_record
 
@@ -20,7 +20,7 @@ test "a new factory's board says what to do first" {
 test "the totals and each line's state follow what other people do" {
   play(() => {
     plant = factory_with_failure()
-    _ = plant.quinn.send(Server.lines.add(Setup { ..short_goods(), name: "Long goods" }))
+    plant.add_long_goods()
     _ = plant.log_pallet("E", "02:00", "03:00")
     tab = signed_in("admin").open_tab("/")
     expect totals(tab) == ["2", "0", "3", "0 of 2"] and tab.count(css(".line button")) == 0

@@ -3,15 +3,13 @@ import /share/moisture { Limits, Moisture, Percent }
 import /share/pallet_label { TypedLabel }
 import ./checks
 import ./factory { Factory, at, open_factory }
-import ./lines { Setup }
 import ./pallets
 import ./rows/pallet_row { Product }
 
 // Short goods had two wet checks in the small hours, and Long goods is failing now.
 pub fn busy_day() -> Factory {
   plant = open_factory()
-  limits = Limits { lowest: 11.50, highest: 12.50 }
-  _ = plant.quinn.send(Server.lines.add(Setup { name: "Long goods", travel_minutes: 270, limits }))
+  plant.add_long_goods(travel_minutes: 270, limits: Limits { lowest: 11.50, highest: 12.50 })
   log_pallets(plant, 1, "SG", "Penne rigate 500 g", 45m, 0, 7)
   log_pallets(plant, 2, "LG", "Spaghetti no. 5, 1 kg", 70m, 0, 10)
   plant.ship(["SG-0410", "SG-0411", "SG-0412", "SG-0413", "SG-0416", "LG-0410", "LG-0411"])

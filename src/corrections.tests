@@ -1,7 +1,6 @@
 import server/scenarios
 import ./account { signed_in }
-import ./factory { Factory, at, factory_with_failure, good, open_factory, short_goods, wet }
-import ./lines { Setup }
+import ./factory { Factory, at, factory_with_failure, good, open_factory, wet }
 import ./main { play }
 import ./pallet_record
 import ./decisions
@@ -9,24 +8,14 @@ import ./rows/event_row { Change }
 
 with scenarios
 
-fn saved_details(plant: Factory, label: Str) -> Details {
-  plant.olga.send(Server.pallet_record.find(label)).details
-}
-
-fn retime(plant: Factory, label: Str, began: Str, ended: Str) {
-  was = saved_details(plant, label)
-  change = Edit.of(was, Details { ..was, began: at(began), ended: at(ended) })
-  _ = plant.olga.send(Server.corrections.correct_pallet(label, change))
-}
-
 test "correcting a pallet's times can put a hold on it, but can't take one off" {
   play(() => {
     plant = factory_with_failure()
-    retime(plant, "A", "03:00", "04:30")
-    retime(plant, "B", "07:00", "08:00")
+    plant.correct("A", "03:00", "04:30")
+    plant.correct("B", "07:00", "08:00")
     expect plant.statuses(["A", "B"]) == [:on_hold, :on_hold]
     expect plant.holds_outside(["A", "B"]) == [[], [2]]
-    expect retime(plant, "B", "08:00", "10:00") fails e
+    expect plant.correct("B", "08:00", "10:00") fails e
       and e.message == "That time hasn't come yet."
   })
 }
@@ -34,10 +23,10 @@ test "correcting a pallet's times can put a hold on it, but can't take one off" 
 test "a pallet that was released outside a period is held again when it comes back inside" {
   play(() => {
     plant = factory_with_failure()
-    retime(plant, "B", "07:00", "08:00")
+    plant.correct("B", "07:00", "08:00")
     plant.release(["B", "C"], [2])
-    retime(plant, "B", "04:00", "05:00")
-    retime(plant, "C", "05:00", "05:55")
+    plant.correct("B", "04:00", "05:00")
+    plant.correct("C", "05:00", "05:55")
     expect plant.statuses(["B", "C"]) == [:on_hold, :clear]
   })
 }
@@ -58,7 +47,7 @@ test "voiding a pass widens the period, and voiding a failure leaves its holds t
 test "a release is refused if the pallet has come inside the period since it was shown" {
   play(() => {
     plant = factory_with_failure()
-    retime(plant, "B", "07:00", "08:00")
+    plant.correct("B", "07:00", "08:00")
     outside = plant.seen(["B"])
     _ = plant.void_check(3)
     expect plant.quinn.send(Server.decisions.release(outside, [2], "Outside")) fails e
@@ -72,7 +61,7 @@ test "an operator can't void a check, and an admin can't correct anything" {
     voiding = Server.corrections.void_check(2, "Inconvenient")
     expect plant.olga.send(voiding) fails e and e.message == "Only quality staff can void a check."
     expect admin.send(voiding) fails e and e.kind is :forbidden
-    was = saved_details(plant, "A")
+    was = plant.details("A")
     change = Edit.of(was, Details { ..was, product: "Fusilli" })
     expect admin.send(Server.corrections.correct_pallet("A", change)) fails e
       and e.kind is :forbidden
@@ -122,13 +111,11 @@ test "voiding a pass holds again just the released pallets that it puts more of 
 test "a correction holds a released pallet again just if it brings a new minute inside" {
   play(() => {
     plant = factory_with_release()
-    was = saved_details(plant, "A")
-    renaming = Edit.of(was, Details { ..was, product: "Fusilli" })
-    _ = plant.olga.send(Server.corrections.correct_pallet("A", renaming))
+    plant.correct("A", product: "Fusilli")
     expect plant.statuses(["A"]) == [:clear]
-    retime(plant, "A", "05:59", "06:30")
+    plant.correct("A", "05:59", "06:30")
     expect plant.statuses(["A"]) == [:clear]
-    retime(plant, "A", "05:58", "06:30")
+    plant.correct("A", "05:58", "06:30")
     expect plant.statuses(["A"]) == [:on_hold] and newest_entry(plant, "A") == :held(4)
   })
 }
@@ -136,8 +123,8 @@ test "a correction holds a released pallet again just if it brings a new minute 
 test "a released minute that leaves the period is held again when it comes back" {
   play(() => {
     plant = factory_with_release()
-    _ = plant.quinn.send(Server.lines.add(Setup { ..short_goods(), name: "Long goods" }))
-    here = saved_details(plant, "A")
+    plant.add_long_goods()
+    here = plant.details("A")
     away = each(Details { ..here, line_id: 2 }, Details { ..here, began: at("06:00") })
     _ = plant.olga.send(Server.corrections.correct_pallet("A", Edit.of(here, away)))
     expect plant.statuses(["A"]) == [:clear]

@@ -1,13 +1,11 @@
 import calls { Edit }
 import test_tabs { BrowserTab, css, wait }
-import extra/data_table
 import server/scenarios
 import ./account { signed_in }
 import ./checks
 import ./corrections { Details }
-import ./factory { Factory, at, factory_with_failure, open_factory, wet }
+import ./factory { at, factory_with_failure, open_factory, wet }
 import ./main { play }
-import ./pallet_record
 
 with scenarios, test_tabs
 
@@ -18,14 +16,6 @@ fn enter_failure(tab: BrowserTab, sampled_at: Str) {
   tab.click("Save check")
 }
 
-fn saved_times(plant: Factory) -> List<Moment> {
-  plant.quinn.send(Server.checks.list(data_table.Query {})).rows.map(it => it.sampled_at)
-}
-
-fn details_of_a(plant: Factory) -> Details {
-  plant.quinn.send(Server.pallet_record.find("A")).details
-}
-
 const question = "[role=alertdialog]"
 
 test "quality staff are shown an old check's date, and it's saved only if they confirm" {
@@ -34,13 +24,13 @@ test "quality staff are shown an old check's date, and it's saved only if they c
     tab = plant.quinn.open_tab("/")
     enter_failure(tab, "2026-03-01T10:30")  // later in the day than it is now
     expect tab.texts(css("{question} p")) == ["Mar 1, 2026, 10:30 AM was 365 days ago."]
-    expect saved_times(plant) == []
+    expect plant.sample_times() == []
     tab.click(css("{question} button", text: "Cancel"))
-    expect saved_times(plant) == [] and tab.value("Sampled at") == "2026-03-01T10:30"
+    expect plant.sample_times() == [] and tab.value("Sampled at") == "2026-03-01T10:30"
 
     tab.click("Save check")
     tab.click("Confirm and save")
-    expect saved_times(plant) == [at("10:30") - 24h * 365] and tab.count(css("dialog")) == 0
+    expect plant.sample_times() == [at("10:30") - 24h * 365] and tab.count(css("dialog")) == 0
   })
 }
 
@@ -49,7 +39,7 @@ test "a check from the last 14 days is saved with no question" {
     plant = open_factory()
     tab = plant.quinn.open_tab("/")
     enter_failure(tab, each("2027-02-16T09:00", "2027-02-15T09:01"))
-    expect saved_times(plant).size == 1 and tab.count(css("dialog")) == 0
+    expect plant.sample_times().size == 1 and tab.count(css("dialog")) == 0
   })
 }
 
@@ -63,7 +53,7 @@ test "a time that has only just turned 14 days old can still be confirmed" {
     tab.click("Save check")
     expect tab.texts(css("{question} p")) == ["Feb 15, 2027, 9:01 AM was 14 days ago."]
     tab.click("Confirm and save")
-    expect saved_times(plant).size == 1
+    expect plant.sample_times().size == 1
   })
 }
 
@@ -73,14 +63,14 @@ test "an operator is refused an old time, and isn't asked" {
     tab = plant.olga.open_tab("/")
     enter_failure(tab, "2026-03-01T04:30")
     expect tab.has_text(css("dialog"), "ask quality staff to enter it")
-    expect tab.count(css(question)) == 0 and saved_times(plant) == []
+    expect tab.count(css(question)) == 0 and plant.sample_times() == []
   })
 }
 
 test "quality staff confirm the old times of a correction together" {
   play(() => {
     plant = factory_with_failure()
-    (was, tab) = (details_of_a(plant), plant.quinn.open_tab("/pallets/A"))
+    (was, tab) = (plant.details("A"), plant.quinn.open_tab("/pallets/A"))
     tab.click("Correct details")
     tab.type("Packing began", "2027-01-31T23:30")
     tab.type("Packing ended", "2027-02-01T00:30")
@@ -88,11 +78,11 @@ test "quality staff confirm the old times of a correction together" {
     expect tab.texts(css("{question} p"))
       == ["Jan 31, 2027, 11:30 PM was 29 days ago. Feb 1, 2027, 12:30 AM was 28 days ago."]
     tab.click(css("{question} button", text: "Cancel"))
-    expect details_of_a(plant) == was
+    expect plant.details("A") == was
 
     tab.click("Save")
     tab.click("Confirm and save")
-    expect details_of_a(plant).ended == at("00:30") - 24h * 28 and tab.count(css("dialog")) == 0
+    expect plant.details("A").ended == at("00:30") - 24h * 28 and tab.count(css("dialog")) == 0
   })
 }
 
@@ -113,12 +103,12 @@ test "the server saves no old time but the very one that was confirmed" {
     plant = factory_with_failure()
     (began, ended) = (at("03:00") - 24h * 365, at("04:00") - 24h * 365)
     confirmed: List<Moment> = each([], [began], [ended])
-    was = details_of_a(plant)
+    was = plant.details("A")
     change = Edit.of(was, Details { ..was, began, ended })
     expect plant.quinn.send(Server.corrections.correct_pallet("A", change, confirmed)) fails e
       and e.message.starts_with("That's over 14 days ago")
     expect plant.quinn.send(Server.checks.log(1, wet, began + 1m, "", confirmed)) fails e
       and e.message.starts_with("That's over 14 days ago")
-    expect details_of_a(plant) == was and saved_times(plant).size == 3
+    expect plant.details("A") == was and plant.sample_times().size == 3
   })
 }

@@ -11,7 +11,6 @@ import ./factory { Factory, factory_with_failure }
 import ./lines { ListedLine, Setup }
 import ./main { play }
 import ./new_forms { press_unanswered }
-import ./pallet_record
 import ./people
 import ./stop_list
 import ./stops
@@ -94,7 +93,7 @@ fn undo(plant: Factory, form: Form) {
   match form {
     :stop => _ = plant.quinn.send(Server.stops.restart(1, none))
     :correction => {
-      was = plant.quinn.send(Server.pallet_record.find("A")).details
+      was = plant.details("A")
       change = Edit.of(was, Details { ..was, product: "Penne" })
       _ = plant.quinn.send(Server.corrections.correct_pallet("A", change))
     }

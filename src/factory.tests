@@ -2,6 +2,7 @@
 import calls { Edit, Seen }
 import test_tabs { BrowserTab, css }
 import time
+import extra/data_table { Query }
 import server/scenarios { TestClient, move_clock }
 import /share/moisture { Limits, Moisture }
 import /share/pallet_label { TypedLabel }
@@ -9,25 +10,24 @@ import /share/period { Period }
 import /share/status { Status }
 import /share/travel { TravelMinutes }
 import ./checks
-import ./corrections
+import ./corrections { Details }
 import ./decisions
 import ./incidents
 import ./lines { Setup }
 import ./pallet_record
 import ./pallets
 import ./people { invited }
+import ./rows/pallet_row { Product }
 import ./standing { Standing }
 import ./stops { StopEntry, StopStanding }
 
 // Olga is an operator, and Quinn is quality staff.
 pub data Factory { olga: TestClient, quinn: TestClient }
 
+const usual_limits = Limits { lowest: 11.00, highest: 12.50 }
+
 pub fn short_goods() -> Setup {
-  Setup {
-    name: "Short goods",
-    travel_minutes: 120,
-    limits: Limits { lowest: 11.00, highest: 12.50 },
-  }
+  Setup { name: "Short goods", travel_minutes: 120, limits: usual_limits }
 }
 
 // Sets up line 1, whose pasta takes two hours to reach packing unless you say otherwise.
@@ -35,6 +35,15 @@ pub fn open_factory(travel_minutes: TravelMinutes = 120) -> Factory {
   factory = Factory { olga: invited("olga").0, quinn: invited("quinn", :quality).0 }
   _ = factory.quinn.send(Server.lines.add(Setup { ..short_goods(), travel_minutes }))
   factory
+}
+
+// Sets up line 2.
+pub fn Factory.add_long_goods(
+  self,
+  travel_minutes: TravelMinutes = 120,
+  limits: Limits = usual_limits,
+) {
+  _ = @quinn.send(Server.lines.add(Setup { name: "Long goods", travel_minutes, limits }))
 }
 
 // Scenes start just after 09:00 on this day, so any earlier time can be logged at once.
@@ -55,6 +64,11 @@ pub fn Factory.log_check(self, clock: Str, moisture: Moisture, line: Int = 1) ->
   @olga.send(Server.checks.log(line, moisture, at(clock), "")).number
 }
 
+// When each check was sampled, earliest first.
+pub fn Factory.sample_times(self) -> List<Moment> {
+  @olga.send(Server.checks.list(Query { sort: "sampled_at" })).rows.map(it => it.sampled_at)
+}
+
 // Returns whether it was held at once. `within` is the stop that Olga confirms.
 pub fn Factory.log_pallet(
   self,
@@ -66,6 +80,30 @@ pub fn Factory.log_pallet(
 ) -> Bool {
   typed = TypedLabel.of(label) else panic("not a label")
   @olga.send(Server.pallets.log(line, typed, "Penne", at(began), at(ended), within)).is_held
+}
+
+pub fn Factory.details(self, label: Str) -> Details {
+  @olga.send(Server.pallet_record.find(label)).details
+}
+
+// Leaves alone whatever isn't given.
+pub fn Factory.correct(
+  self,
+  label: Str,
+  began: Str? = none,
+  ended: Str? = none,
+  product: Product? = none,
+  line: Int? = none,
+) {
+  was = @details(label)
+  corrected = Details {
+    line_id: line else was.line_id,
+    product: product else was.product,
+    began: began.map(clock => at(clock)) else was.began,
+    ended: ended.map(clock => at(clock)) else was.ended,
+  }
+
+  _ = @olga.send(Server.corrections.correct_pallet(label, Edit.of(was, corrected)))
 }
 
 // Sets up a failure, check 2, whose period is packed from 04:00 to 06:00. It holds B and C, and

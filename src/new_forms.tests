@@ -3,7 +3,7 @@
 import test_tabs { BrowserTab, css, wait }
 import extra/data_table { Query }
 import server/scenarios
-import ./factory { Factory, at, good, open_factory }
+import ./factory { at, good, open_factory }
 import ./main { play }
 import ./checks
 import ./stops
@@ -25,10 +25,6 @@ fn enter_wet_check(tab: BrowserTab) {
   tab.type("Moisture (%)", "13.1")
 }
 
-fn sample_times(plant: Factory) -> List<Moment> {
-  plant.olga.send(Server.checks.list(Query { sort: "sampled_at" })).rows.map(it => it.sampled_at)
-}
-
 test "a new sample is saved though it reads the same as one whose replies were lost" {
   play(() => {
     plant = open_factory(travel_minutes: 0)
@@ -37,14 +33,14 @@ test "a new sample is saved though it reads the same as one whose replies were l
     enter_wet_check(tab)
     press_unanswered(tab, "Save check")
     tab.click(each("Cancel", "Save check"))
-    expect tab.count(css("dialog")) == 0 and sample_times(plant) == ["08:00", "09:00"].map(at)
+    expect tab.count(css("dialog")) == 0 and plant.sample_times() == ["08:00", "09:00"].map(at)
 
     wait(29m)
     _ = plant.quinn.send(Server.checks.log(1, good, none, ""))
     wait(32m)
     enter_wet_check(tab)
     tab.click("Save check")
-    expect sample_times(plant) == ["08:00", "09:00", "09:30", "10:02"].map(at)
+    expect plant.sample_times() == ["08:00", "09:00", "09:30", "10:02"].map(at)
     expect tab.texts(css(".line .status")) == ["Failing"]
     expect plant.log_pallet("P", "09:40", "10:00") and plant.holds(["P"]) == [[4]]
   })
@@ -86,7 +82,7 @@ test "the late answer to a canceled check doesn't close the next one as saved" {
     expect tab.count(css("dialog")) == 1 and tab.value("Moisture (%)") == "13.1"
 
     tab.click("Save check")
-    expect sample_times(plant) == ["09:00", "09:02"].map(at)
+    expect plant.sample_times() == ["09:00", "09:02"].map(at)
   })
 }
 
@@ -100,6 +96,6 @@ test "a second form whose try is in doubt too saves its own check, once" {
     enter_wet_check(tab)
     press_unanswered(tab, "Save check")
     tab.click("Save check")
-    expect tab.count(css("dialog")) == 0 and sample_times(plant) == ["09:00", "09:01"].map(at)
+    expect tab.count(css("dialog")) == 0 and plant.sample_times() == ["09:00", "09:01"].map(at)
   })
 }

@@ -1,17 +1,13 @@
 // A pallet that was packed wholly within a stop is asked about, even if the stop was logged first.
-import calls { CallError, Edit }
+import calls { CallError }
 import tasks
 import test_tabs { BrowserTab, css, wait }
 import extra/data_table { Query }
 import server/scenarios
-import ./corrections { Details }
-import ./factory { Factory, after_usual_checks, at, short_goods, stop_entry }
-import ./lines { Setup }
+import ./factory { Factory, after_usual_checks, at, stop_entry }
 import ./main { play }
 import ./new_forms { press_unanswered }
-import ./pallet_record
 import ./pallets
-import ./rows/pallet_row { Product }
 import ./stock
 import ./stops
 
@@ -55,19 +51,6 @@ test "a pallet that's logged within a stop isn't saved until that's confirmed" {
   })
 }
 
-fn Factory.correct(
-  self,
-  label: Str,
-  began: Str,
-  product: Product = "Penne",
-  line_id: Int = 1,
-  within: Int? = none,
-) {
-  was = @olga.send(Server.pallet_record.find(label)).details
-  change = Edit.of(was, Details { ..was, line_id, product, began: at(began) })
-  _ = @olga.send(Server.corrections.correct_pallet(label, change, [], within))
-}
-
 fn needs_confirming(save: fn() fails CallError) -> Bool {
   save() catch e {
     expect e.code == "within_stop"
@@ -80,7 +63,7 @@ fn needs_confirming(save: fn() fails CallError) -> Bool {
 test "a pallet needs confirming just if it comes to lie wholly within one unvoided stop on its line" {
   play(() => {
     plant = after_usual_checks()
-    _ = plant.quinn.send(Server.lines.add(Setup { ..short_goods(), name: "Long goods" }))
+    plant.add_long_goods()
     _ = plant.log_stop("10:30", "16:00")
     expect needs_confirming(() => { _ = plant.log_pallet("Q", "10:30", "16:00") })
     _ = (
@@ -89,12 +72,12 @@ test "a pallet needs confirming just if it comes to lie wholly within one unvoid
     )
     expect needs_confirming(() => plant.correct("R", "10:30"))
     plant.correct("Q", "10:30", product: "Fusilli")
-    expect needs_confirming(() => plant.correct("Q", "10:31"))
+    expect needs_confirming(() => plant.correct("Q", "10:31", product: "Penne"))
 
     _ = plant.log_stop("16:30", none)
     expect needs_confirming(() => { _ = plant.log_pallet("S", "16:30", "16:50") })
     _ = plant.log_pallet("T", "16:30", "16:50", line: 2)
-    expect needs_confirming(() => plant.correct("T", "16:30", line_id: 1))
+    expect needs_confirming(() => plant.correct("T", "16:30", line: 1))
     _ = (plant.void_stop(2, none), plant.log_pallet("S", "16:30", "16:50"))
 
     // Neither of two stops that touch has all of this one.

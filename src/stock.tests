@@ -1,8 +1,7 @@
 import test_tabs { css, role, wait }
 import server/scenarios
 import ./account { signed_in }
-import ./factory { at, column, factory_with_failure, open_factory, short_goods }
-import ./lines { Setup }
+import ./factory { at, column, factory_with_failure, open_factory }
 import ./main { play }
 import ./pallets
 
@@ -32,7 +31,7 @@ test "the list has each pallet's status, times and holds, newest first" {
 test "the list is searched by label or product, and filtered by line" {
   play(() => {
     plant = factory_with_failure()
-    _ = plant.quinn.send(Server.lines.add(Setup { ..short_goods(), name: "Long goods" }))
+    plant.add_long_goods()
     _ = plant.olga.send(Server.pallets.log(2, "LG-7", "Spaghetti", at("04:00"), at("05:00")))
     tab = signed_in("admin").open_tab("/pallets")
     tab.type("Label or product", each("lg-7", "spag"))

@@ -1,8 +1,7 @@
 import test_tabs { BrowserTab, css, wait }
 import server/scenarios
 import ./account { signed_in }
-import ./factory { after_usual_checks, at, between, column, open_factory, short_goods, stop_entry }
-import ./lines { Setup }
+import ./factory { after_usual_checks, at, between, column, open_factory, stop_entry }
 import ./main { play }
 import ./stops { StopEntry }
 
@@ -15,7 +14,7 @@ fn row(tab: BrowserTab, number: Int) -> List<Text> {
 test "everyone can list the stops, newest first and by line, with who logged and ended each" {
   play(() => {
     plant = open_factory()
-    _ = plant.quinn.send(Server.lines.add(Setup { ..short_goods(), name: "Long goods" }))
+    plant.add_long_goods()
     tab = signed_in(each("olga", "admin")).open_tab("/stops")
     expect tab.is_visible("No stop has been logged yet. Log one from the board.")
 

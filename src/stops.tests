@@ -2,8 +2,7 @@
 import tasks
 import server/scenarios
 import ./account { signed_in }
-import ./factory { at, factory_with_failure, open_factory, short_goods, stop_entry }
-import ./lines { Setup }
+import ./factory { at, factory_with_failure, open_factory, stop_entry }
 import ./main { play }
 
 with scenarios
@@ -11,7 +10,7 @@ with scenarios
 test "a line's stops may touch, but not overlap" {
   play(() => {
     plant = open_factory()
-    _ = plant.quinn.send(Server.lines.add(Setup { ..short_goods(), name: "Long goods" }))
+    plant.add_long_goods()
     _ = plant.log_stop("03:00", "04:00")
     for began in ["02:00", "03:00", "03:58"] {
       ends: [Str?] = ["03:59", "04:00", "05:00", none]
@@ -112,7 +111,7 @@ test "a stop isn't voided if its replacement is refused, or if it has ended sinc
 test "nothing is saved until each pallet that was packed wholly within the stop is confirmed" {
   play(() => {
     plant = factory_with_failure()  // A to D took an hour each, from 03:00.
-    _ = plant.quinn.send(Server.lines.add(Setup { ..short_goods(), name: "Long goods" }))
+    plant.add_long_goods()
     _ = plant.log_pallet("E", "04:00", "05:00", line: 2)
     expect plant.olga.send(Server.stops.pallets_within(1, at("04:00"), at("06:00"))) == ["B", "C"]
     expect plant.olga.send(Server.stops.pallets_within(1, at("04:01"), at("05:59"))) == []

@@ -3,8 +3,7 @@ import random
 import test_tabs { BrowserTab, css, wait }
 import server/scenarios { move_clock }
 import /share/pallet_label { TypedLabel }
-import ./factory { Factory, at, column, good, open_factory, short_goods, wet }
-import ./lines { Setup }
+import ./factory { Factory, at, column, good, open_factory, wet }
 import ./main { play }
 import ./pallets
 import ./checks
@@ -14,7 +13,7 @@ with scenarios, test_tabs
 // Check 1 holds the pallets P-10 to P-36. P-37 to P-39 are clear, on another line.
 fn stocked_factory() -> Factory {
   plant = open_factory()
-  _ = plant.quinn.send(Server.lines.add(Setup { ..short_goods(), name: "Long goods" }))
+  plant.add_long_goods()
   _ = plant.log_check("01:00", wet)
   for n in 10..40 {
     _ = plant.log_pallet("P-{n}", "04:{n}", "04:{n + 1}", line: if n < 37 { 1 } else { 2 })

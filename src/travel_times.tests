@@ -3,14 +3,9 @@ import test_tabs { css }
 import server/scenarios
 import /share/period { Period }
 import ./factory { Factory, at, factory_with_failure, good, open_factory, wet }
-import ./incidents
 import ./main { play }
 
 with scenarios, test_tabs
-
-fn period_of(plant: Factory, failure: Int) -> Period? {
-  plant.olga.send(Server.incidents.report(failure)).incident.packed
-}
 
 fn outcome(plant: Factory, failure: Int) -> List<Text> {
   plant.olga.open_tab("/failures/{failure}").texts(css(".outcome > *"))
@@ -29,7 +24,7 @@ test "slowing a line between a pass and a failure leaves no doubtful pallet clea
     expect are_unchecked(plant, ["P", "Q"]) == [true, false]
 
     failure = plant.log_check("03:00", wet)
-    expect period_of(plant, failure) == Period { from: at("04:00"), until: none }
+    expect plant.period(failure) == Period { from: at("04:00"), until: none }
     expect plant.statuses(["P", "Q"]) == [:on_hold, :clear]
     expect outcome(plant, failure) == ["Packed 2 h later", "from Mar 1, 4:00 AM on"]
 
@@ -48,7 +43,7 @@ test "slowing a line between a failure and a pass ends the period later" {
     _ = (plant.log_check("02:00", good), plant.log_check("03:00", wet))
     plant.set_travel(240)
     _ = plant.log_check("04:00", good)
-    expect period_of(plant, 2) == Period { from: at("04:00"), until: at("08:00") }
+    expect plant.period(2) == Period { from: at("04:00"), until: at("08:00") }
     expect plant.log_pallet("A", "07:00", "08:00") and not plant.log_pallet("B", "08:00", "09:00")
 
     tab = plant.olga.open_tab("/{each("", "failures/2", "pallets/A")}")

@@ -3,6 +3,7 @@ import server/scenarios
 import ./account { sign_in_by_form, signed_in }
 import ./factory { at, factory_with_failure, good, open_factory, wet }
 import ./main { play }
+import ./page_steps { enter_check, line_states, open_in_rome }
 import ./pallet_record
 
 with scenarios, test_tabs
@@ -30,7 +31,7 @@ test "the totals and each line's state follow what other people do" {
     _ = plant.void_check(plant.log_check("08:00", 11.50))
     wait(5s)
     expect totals(tab) == ["2", "1", "2", "1 of 2"]
-    expect tab.texts(css(".line .status")) == ["Failing"]
+    expect line_states(tab) == ["Failing"]
     expect tab.texts(css(".line > header p"))
       == ["Last check 12.00%, 4 hours ago · 2 h to packing", "No checks yet · 2 h to packing"]
   })
@@ -80,10 +81,7 @@ test "the next pallet follows on from the last, in the device's time zone" {
     plant = open_factory()
     _ = (plant.log_check("05:30", good), plant.log_check("06:00", wet))
     _ = plant.log_pallet("SG-099", "06:00", "07:00")
-    tab = open_blank_tab()
-    tab.set_time_zone("Europe/Rome")
-    tab.visit("/")
-    sign_in_by_form(tab, "olga", "a-password")
+    tab = open_in_rome("olga", "/")
     tab.click("Log pallet on Short goods")
     expect ["Label", "Product", "Packing began"].map(field => tab.value(field))
       == ["SG-100", "Penne", "2027-03-01T08:00"]
@@ -125,8 +123,7 @@ test "after a line has been idle, the next pallet's start isn't guessed" {
 test "a check is logged once if its reply is lost, and isn't left in the next form" {
   play(() => {
     tab = open_factory().olga.open_tab("/")
-    tab.click("Log check on Short goods")
-    tab.type("Moisture (%)", "12.1")
+    enter_check(tab, "12.1")
     tab.set_network(:lost_reply(1))
     tab.click("Save check")
     wait(45s)

@@ -1,8 +1,9 @@
 import test_tabs { css, role, wait }
 import server/scenarios
 import ./account { signed_in }
-import ./factory { at, column, factory_with_failure, good, open_factory, wet }
+import ./factory { at, factory_with_failure, good, open_factory, wet }
 import ./main { play }
+import ./page_steps { column }
 
 with scenarios
 

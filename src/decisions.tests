@@ -6,6 +6,7 @@ import ./account { signed_in }
 import ./checks
 import ./factory { at, factory_with_failure, good, open_factory, wet }
 import ./main { play }
+import ./page_steps { tick }
 import ./pallet_record
 
 with scenarios
@@ -210,10 +211,6 @@ test "a failure and its holds are saved once, through crashes and a restart" {
 }
 
 // ## Through the page
-
-fn tick(tab: BrowserTab, labels: [Str]) {
-  for label in labels { tab.click("Select {label}") }
-}
 
 test "an operator ships the clear pallets among those ticked, and is warned of one" with test_tabs {
   play(() => {

@@ -1,31 +1,24 @@
 import calls { Edit }
-import test_tabs { BrowserTab, css, wait }
+import test_tabs { css, wait }
 import server/scenarios
 import ./account { signed_in }
 import ./checks
 import ./corrections { Details }
 import ./factory { at, factory_with_failure, open_factory, wet }
 import ./main { play }
+import ./page_steps { asked, cancel_question, enter_check, question }
 
 with scenarios, test_tabs
-
-fn enter_failure(tab: BrowserTab, sampled_at: Str) {
-  tab.click("Log check on Short goods")
-  tab.type("Moisture (%)", "13.1")
-  tab.type("Sampled at", sampled_at)
-  tab.click("Save check")
-}
-
-const question = "[role=alertdialog]"
 
 test "quality staff are shown an old check's date, and it's saved only if they confirm" {
   play(() => {
     plant = open_factory()
     tab = plant.quinn.open_tab("/")
-    enter_failure(tab, "2026-03-01T10:30")  // later in the day than it is now
-    expect tab.texts(css("{question} p")) == ["Mar 1, 2026, 10:30 AM was 365 days ago."]
+    enter_check(tab, "13.1", "2026-03-01T10:30")  // later in the day than it is now
+    tab.click("Save check")
+    expect asked(tab) == ["Mar 1, 2026, 10:30 AM was 365 days ago."]
     expect plant.sample_times() == []
-    tab.click(css("{question} button", text: "Cancel"))
+    cancel_question(tab)
     expect plant.sample_times() == [] and tab.value("Sampled at") == "2026-03-01T10:30"
 
     tab.click("Save check")
@@ -38,7 +31,8 @@ test "a check from the last 14 days is saved with no question" {
   play(() => {
     plant = open_factory()
     tab = plant.quinn.open_tab("/")
-    enter_failure(tab, each("2027-02-16T09:00", "2027-02-15T09:01"))
+    enter_check(tab, "13.1", each("2027-02-16T09:00", "2027-02-15T09:01"))
+    tab.click("Save check")
     expect plant.sample_times().size == 1 and tab.count(css("dialog")) == 0
   })
 }
@@ -48,10 +42,11 @@ test "a time that has only just turned 14 days old can still be confirmed" {
     plant = open_factory()
     tab = plant.quinn.open_tab("/")
     scenarios.move_clock(75s)  // The screen still has the server's time from before 09:01.
-    enter_failure(tab, "2027-02-15T09:01")
+    enter_check(tab, "13.1", "2027-02-15T09:01")
+    tab.click("Save check")
     expect tab.is_visible("That's over 14 days ago. Check the date, and save again.")
     tab.click("Save check")
-    expect tab.texts(css("{question} p")) == ["Feb 15, 2027, 9:01 AM was 14 days ago."]
+    expect asked(tab) == ["Feb 15, 2027, 9:01 AM was 14 days ago."]
     tab.click("Confirm and save")
     expect plant.sample_times().size == 1
   })
@@ -61,7 +56,8 @@ test "an operator is refused an old time, and isn't asked" {
   play(() => {
     plant = open_factory()
     tab = plant.olga.open_tab("/")
-    enter_failure(tab, "2026-03-01T04:30")
+    enter_check(tab, "13.1", "2026-03-01T04:30")
+    tab.click("Save check")
     expect tab.has_text(css("dialog"), "ask quality staff to enter it")
     expect tab.count(css(question)) == 0 and plant.sample_times() == []
   })
@@ -75,9 +71,9 @@ test "quality staff confirm the old times of a correction together" {
     tab.type("Packing began", "2027-01-31T23:30")
     tab.type("Packing ended", "2027-02-01T00:30")
     tab.click("Save")
-    expect tab.texts(css("{question} p"))
+    expect asked(tab)
       == ["Jan 31, 2027, 11:30 PM was 29 days ago. Feb 1, 2027, 12:30 AM was 28 days ago."]
-    tab.click(css("{question} button", text: "Cancel"))
+    cancel_question(tab)
     expect plant.details("A") == was
 
     tab.click("Save")

@@ -10,7 +10,7 @@ import ./corrections { Details }
 import ./factory { Factory, factory_with_failure }
 import ./lines { ListedLine, Setup }
 import ./main { play }
-import ./new_forms { press_unanswered }
+import ./page_steps { enter_invitation, press_unanswered }
 import ./people
 import ./stop_list
 import ./stops
@@ -172,7 +172,7 @@ test "an invitation that matches one in doubt is sent once its screen has been o
   play(() => {
     admin = signed_in("admin")
     tab = admin.open_tab("/people")
-    enter_invitation(tab)
+    enter_invitation(tab, "Ann", "ann@example.com")
     press_unanswered(tab, "Invite")
     for person in admin.send(Server.people.list()) {
       if person.is_invited { admin.send(Server.people.withdraw(person.id)) }
@@ -180,13 +180,8 @@ test "an invitation that matches one in doubt is sent once its screen has been o
 
     tab.click("Board")
     tab.click("People")
-    enter_invitation(tab)
+    enter_invitation(tab, "Ann", "ann@example.com")
     tab.click("Invite")
     expect admin.send(Server.people.list()).map(it => it.name) == ["Admin", "Ann"]
   })
-}
-
-fn enter_invitation(tab: BrowserTab) {
-  tab.type("Their name", "Ann")
-  tab.type("Their email", "ann@example.com")
 }

@@ -1,6 +1,5 @@
-// The factory that the scenes take place in.
+// The factory that the scenes take place in, and the calls that they make to its server.
 import calls { Edit, Seen }
-import test_tabs { BrowserTab, css }
 import time
 import extra/data_table { Query }
 import server/scenarios { TestClient, move_clock }
@@ -205,9 +204,4 @@ pub fn Factory.restart(self, number: Int, clock: Str) -> Int {
 pub fn Factory.void_stop(self, number: Int, ended: Str?, replacement: StopEntry? = none) -> Int {
   shown = StopStanding { number, ended: ended.map(clock => at(clock)) }
   @quinn.send(Server.stops.void(Seen.of(shown), "Wrong times", replacement))
-}
-
-// The texts in a column of the table, counting from 1.
-pub fn column(tab: BrowserTab, number: Int) -> List<Text> {
-  tab.texts(css("tbody tr > :nth-child({number})"))
 }

@@ -4,10 +4,11 @@ import server/scenarios
 import ./busy_day { busy_day }
 import ./checks
 import ./factory {
-  after_usual_checks, at, column, factory_with_failure, good, open_factory, short_goods, wet,
+  after_usual_checks, at, factory_with_failure, good, open_factory, short_goods, wet,
 }
 import ./lines { Setup }
 import ./main { play }
+import ./page_steps { column, tick }
 
 with scenarios, test_tabs
 
@@ -66,7 +67,7 @@ test "releasing from an incident's screen leaves another incident's hold" {
     _ = plant.log_pallet("E", "05:30", "06:30")
     _ = (plant.log_check("04:10", wet), plant.log_check("04:20", good))
     tab = plant.quinn.open_tab("/failures/2")
-    for label in ["B", "C", "E"] { tab.click("Select {label}") }
+    tick(tab, ["B", "C", "E"])
     tab.click("Release 3")
     tab.type("Reason", "Retested")
     tab.click("Release 3 pallets")

@@ -6,14 +6,12 @@ import extra/data_table { Query }
 import server/scenarios
 import ./factory { Factory, after_usual_checks, at, stop_entry }
 import ./main { play }
-import ./new_forms { press_unanswered }
+import ./page_steps { asked, cancel_question, press_unanswered, question }
 import ./pallets
 import ./stock
 import ./stops
 
 with scenarios, test_tabs
-
-const question = "[role=alertdialog]"
 
 fn fill_in_pallet(tab: BrowserTab, label: Str, began: Str, ended: Str) {
   tab.type("Label", label)
@@ -35,11 +33,11 @@ test "a pallet that's logged within a stop isn't saved until that's confirmed" {
     fill_in_pallet(tab, "P", "12:30", "13:30")
     tab.click("Save pallet")
     expect labels(plant) == []
-    expect tab.texts(css("{question} p")) == [
+    expect asked(tab) == [
       "P was packed wholly within stop 1 on Short goods, Mar 1, 10:30 AM – 4:00 PM. That stop may be wrong, or its restart may have been forgotten.",
     ]
 
-    tab.click(css("{question} button", text: "Cancel"))
+    cancel_question(tab)
     expect labels(plant) == []
     expect ["Label", "Product", "Packing began", "Packing ended"].map(field => tab.value(field))
       == ["P", "Penne", "2027-03-01T12:30", "2027-03-01T13:30"]
@@ -101,7 +99,7 @@ test "a confirmation covers only the stop that was named" {
     wait(5s)
     tab.click("Confirm and save")
     expect tab.has_text(css(question), "stop 2 on Short goods, from Mar 1, 11:00 AM on.")
-    tab.click(css("{question} button", text: "Cancel"))
+    cancel_question(tab)
     expect starts(plant) == [at("09:00")] and tab.value("Packing began") == "2027-03-01T12:30"
 
     tab.click(css("dialog button.primary"))

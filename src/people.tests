@@ -1,8 +1,9 @@
 import tasks
-import test_tabs { open_tab, wait }
+import test_tabs { wait }
 import server/scenarios { TestClient, anonymous, checkpoint }
 import ./account { mailed_code, signed_in }
 import ./main { play }
+import ./page_steps { enter_invitation }
 import ./people
 import ./reset
 import ./roles { Role }
@@ -25,8 +26,7 @@ test "an admin invites someone as staff, demotes them, and disables them"
   play(() => {
     (office, since) = (signed_in("admin").open_tab("/account"), checkpoint())
     office.click("People")
-    office.type("Their name", "ann")
-    office.type("Their email", "ann@example.com")
+    enter_invitation(office, "ann", "ann@example.com")
     office.type("Their role", "quality")
     office.click("Invite")
     anonymous().send(Server.reset.set_password(mailed_code("ann", since), "a-password"))
@@ -80,8 +80,7 @@ test "nobody is invited under another account's name, and no mail is sent"
     since = checkpoint()
     for (staff, name) in [(copy quinn, "olga"), (copy admin, " OLGA ")] {
       tab = staff.open_tab("/people")
-      tab.type("Their name", name)
-      tab.type("Their email", "other@example.com")
+      enter_invitation(tab, name, "other@example.com")
       tab.click("Invite")
       expect tab.is_visible("Another account has that name.")
     }

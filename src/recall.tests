@@ -1,10 +1,11 @@
-import test_tabs { BrowserTab, becomes_true, css, open_blank_tab, wait }
+import test_tabs { BrowserTab, becomes_true, css, wait }
 import server/scenarios { TestClient, move_clock }
 import /share/pallet_label { TypedLabel }
-import ./account { sign_in_by_form, signed_in }
-import ./factory { Factory, at, column, good, open_factory, short_goods, wet }
+import ./account { signed_in }
+import ./factory { Factory, at, good, open_factory, short_goods, wet }
 import ./lines { Setup }
 import ./main { play }
+import ./page_steps { column, line_states, open_in_rome }
 import ./people { invited }
 import ./decisions
 import ./pallet_record
@@ -177,19 +178,11 @@ test "the file has a pallet that's held outside the period, and someone who has 
   })
 }
 
-fn quinn_in_rome(path: Str) -> BrowserTab {
-  tab = open_blank_tab()
-  tab.set_time_zone("Europe/Rome")
-  tab.visit(path)
-  sign_in_by_form(tab, "quinn", "a-password")
-  tab
-}
-
 test "times are in the device's zone, and a note isn't taken for a formula" {
   play(() => {
     plant = copy ship_two_loads(olgas_note: "=2+2 Caffè").plant
     _ = plant.log_check("09:00", wet)
-    expect download(quinn_in_rome("/failures/3"))[0]
+    expect download(open_in_rome("quinn", "/failures/3"))[0]
       == "B,Penne,Short goods,2027-03-01 13:30,2027-03-01 14:00,2027-03-01 16:00,'=2+2 Caffè,Olga,olga@example.com"
   })
 }
@@ -203,7 +196,7 @@ test "each time has the date and the offset that it had then, and any cell can g
     _ = plant.olga.send(Server.pallets.log(1, "-7", "@home", began, ended))
     plant.olga.send(Server.decisions.ship(plant.seen(["-7"]), "+1,\nby \"sea\""))
     _ = plant.olga.send(Server.checks.log(1, wet, began, ""))
-    expect download(quinn_in_rome("/failures/1"), "recall-check-1.csv") == [
+    expect download(open_in_rome("quinn", "/failures/1"), "recall-check-1.csv") == [
       `'-7,'@home,Short goods,2027-03-28 00:05,2027-03-28 03:05,2027-03-28 11:00,"'+1,`,
       `by ""sea""",olga,olga@example.com`,
     ]
@@ -283,7 +276,7 @@ test "a line that has passed since a failure isn't failing, though a stop keeps 
     plant = after_late_failure()
     _ = plant.log_stop("10:30", none, within: ["A", "B", "C", "D", "E"])
     tab = plant.quinn.open_tab("/")
-    expect tab.texts(css(".line .status")) == ["Passing", "Stopped since Mar 1, 10:30 AM"]
+    expect line_states(tab) == ["Passing", "Stopped since Mar 1, 10:30 AM"]
     expect tab.texts(css(".incidents .badge"))
       == ["1 on hold", "4 to recall", "Open until the line restarts"]
   })

@@ -5,11 +5,11 @@ import /share/period { Period }
 import ./account { signed_in }
 import ./decisions
 import ./factory {
-  Factory, after_usual_checks, afternoon_factory, at, between, column, good, open_factory,
-  stop_entry, wet,
+  Factory, after_usual_checks, afternoon_factory, at, between, good, open_factory, stop_entry, wet,
 }
 import ./incidents
 import ./main { play }
+import ./page_steps { column, enter_check, line_states }
 import ./pallet_record
 import ./pallets
 import ./stops
@@ -188,7 +188,7 @@ test "a pass that's sampled in a stop is marked, and bounds no period" {
     plant = with_checks_in_a_stop()
     expect plant.period(5) == between("13:00", none)
     tab = plant.olga.open_tab("/")
-    expect tab.texts(css(".line .status")) == ["Failing"] and tab.count(css(".dot.in-stop")) == 3
+    expect line_states(tab) == ["Failing"] and tab.count(css(".dot.in-stop")) == 3
     expect tab.is_visible(role(:img, "Check 3 passed at 12.00%, Mar 1, 9:40 AM, sampled in a stop"))
     expect tab.has_text(
       css(".line > header p"),
@@ -212,8 +212,7 @@ test "a pass that's sampled in a stop makes no pallet checked, and whoever logs 
     _ = (plant.log_check("08:00", good), plant.log_pallet("P", "11:30", "12:30"))
     _ = plant.log_stop("13:00", none)
     tab = plant.olga.open_tab("/")
-    tab.click("Log check on Short goods")
-    tab.type("Moisture (%)", "12")
+    enter_check(tab, "12")
     tab.click("Save check")
     expect tab.is_visible(
       "Check 2 passed, but was sampled in a stop. It ends no period, and covers no pallet."

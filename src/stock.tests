@@ -1,8 +1,9 @@
 import test_tabs { css, role, wait }
 import server/scenarios
 import ./account { signed_in }
-import ./factory { at, column, factory_with_failure, open_factory }
+import ./factory { at, factory_with_failure, open_factory }
 import ./main { play }
+import ./page_steps { column }
 import ./pallets
 
 with scenarios, test_tabs

@@ -1,22 +1,12 @@
 // Logging and ending a stop from the board.
-import test_tabs { BrowserTab, becomes_true, css, wait }
+import test_tabs { becomes_true, css, wait }
 import server/scenarios
 import ./account { signed_in }
 import ./factory { after_usual_checks, between, open_factory }
 import ./main { play }
+import ./page_steps { asked, cancel_question, enter_stop, line_states, question }
 
 with scenarios, test_tabs
-
-const question = "[role=alertdialog]"
-
-fn enter_stop(tab: BrowserTab, began: Str, ended: Str) {
-  tab.click("Log stop on Short goods")
-  tab.type("Stopped at", began)
-  tab.type("Restarted at", ended)
-  tab.click("Save stop")
-}
-
-fn line_states(tab: BrowserTab) -> List<Text> { tab.texts(css(".line .status")) }
 
 test "whoever logs a stop is told how many holds it placed, even if the reply is lost" {
   play(() => {
@@ -25,6 +15,7 @@ test "whoever logs a stop is told how many holds it placed, even if the reply is
     tab = plant.olga.open_tab("/")
     tab.set_network(each(:ok, :lost_reply(1)))
     enter_stop(tab, "2027-03-01T10:30", "2027-03-01T12:00")
+    tab.click("Save stop")
     expect becomes_true(45s, () => tab.is_visible("The stop is logged. That placed 2 new holds."))
     expect line_states(tab) == ["Passing"] and plant.period(2) == between("13:30", "15:30")
   })
@@ -35,10 +26,12 @@ test "the board says that a line is stopped, and a restart asks about the pallet
     plant = after_usual_checks()
     tab = plant.olga.open_tab("/")
     enter_stop(tab, "2027-03-01T10:30", "")
+    tab.click("Save stop")
     expect line_states(tab) == ["Passing", "Stopped since Mar 1, 10:30 AM"]
     admin = signed_in("admin").open_tab("/")
     expect line_states(admin) == line_states(tab) and admin.count(css(".line button")) == 0
     enter_stop(tab, "2027-03-01T11:00", "")
+    tab.click("Save stop")
     expect tab.is_visible("That overlaps stop 1 on this line, which has no end yet.")
     tab.click("Cancel")
 
@@ -48,9 +41,9 @@ test "the board says that a line is stopped, and a restart asks about the pallet
     tab.click("Log restart on Short goods")
     tab.type("Restarted at", "2027-03-01T13:00")
     tab.click("Save restart")
-    expect tab.texts(css("{question} p"))
+    expect asked(tab)
       == ["P was packed wholly within this stop. That usually means a forgotten restart."]
-    tab.click(css("{question} button", text: "Cancel"))
+    cancel_question(tab)
     expect plant.period(2) == between("12:00", none)
 
     tab.type("Restarted at", "2027-03-01T11:00")
@@ -71,6 +64,7 @@ test "a stop or a restart is saved once its pallets are confirmed, unless anothe
     _ = (plant.log_pallet("A", "12:00", "13:00"), plant.log_pallet("B", "13:00", "14:00"))
     tab = plant.olga.open_tab("/")
     enter_stop(tab, "2027-03-01T10:30", "")
+    tab.click("Save stop")
     expect tab.has_text(css(question), "A and B were packed wholly within this stop.")
     tab.click("Confirm and save")
 
@@ -90,9 +84,11 @@ test "a start that's left blank is now, and quality staff confirm a stop's old t
   play(() => {
     tab = open_factory().quinn.open_tab("/")
     enter_stop(tab, "", "")
+    tab.click("Save stop")
     expect line_states(tab) == ["Stopped since Mar 1, 9:00 AM"]
     enter_stop(tab, "2027-01-31T23:30", "2027-02-01T00:30")
-    expect tab.texts(css("{question} p"))
+    tab.click("Save stop")
+    expect asked(tab)
       == ["Jan 31, 2027, 11:30 PM was 29 days ago. Feb 1, 2027, 12:30 AM was 28 days ago."]
     tab.click("Confirm and save")
     expect tab.count(css("dialog")) == 0

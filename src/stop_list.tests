@@ -1,8 +1,9 @@
 import test_tabs { BrowserTab, css, wait }
 import server/scenarios
 import ./account { signed_in }
-import ./factory { after_usual_checks, at, between, column, open_factory, stop_entry }
+import ./factory { after_usual_checks, at, between, open_factory, stop_entry }
 import ./main { play }
+import ./page_steps { cancel_question, column, question }
 import ./stops { StopEntry }
 
 with scenarios, test_tabs
@@ -70,8 +71,8 @@ test "a replacement asks about the pallets within it, and canceling voids nothin
     tab.click("Replace it with another stop")
     tab.type("Restarted at", "2027-03-01T13:00")
     tab.click("Void and replace")
-    expect tab.has_text(css("[role=alertdialog]"), "A was packed wholly within this stop.")
-    tab.click(css("[role=alertdialog] button", text: "Cancel"))
+    expect tab.has_text(css(question), "A was packed wholly within this stop.")
+    cancel_question(tab)
     expect plant.period(2) == between("13:30", "15:30")
 
     tab.click("Void and replace")

@@ -3,8 +3,9 @@ import random
 import test_tabs { BrowserTab, css, wait }
 import server/scenarios { move_clock }
 import /share/pallet_label { TypedLabel }
-import ./factory { Factory, at, column, good, open_factory, wet }
+import ./factory { Factory, at, good, open_factory, wet }
 import ./main { play }
+import ./page_steps { column }
 import ./pallets
 import ./checks
 

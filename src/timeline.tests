@@ -1,10 +1,10 @@
-import test_tabs { BrowserTab, css, open_blank_tab, wait }
+import test_tabs { BrowserTab, css, wait }
 import time
 import server/scenarios
-import ./account { sign_in_by_form }
 import ./busy_day { busy_day }
 import ./factory { at, factory_with_failure, good, open_factory, wet }
 import ./main { play }
+import ./page_steps { open_in_rome }
 
 with scenarios, test_tabs
 
@@ -126,10 +126,7 @@ test "the axis keeps its dates and round times after the clocks change" {
     )
 
     wait((time.parse(now) else never) - at("09:00"))
-    tab = open_blank_tab()
-    tab.set_time_zone("Europe/Rome")
-    tab.visit("/")
-    sign_in_by_form(tab, "olga", "a-password")
+    tab = open_in_rome("olga", "/")
     tab.click("3 days")
     expect tab.texts(css(".tick span")).join(", ") == marks
   })

@@ -4,6 +4,7 @@ import server/scenarios
 import /share/period { Period }
 import ./factory { Factory, at, factory_with_failure, good, open_factory, wet }
 import ./main { play }
+import ./page_steps { enter_check }
 
 with scenarios, test_tabs
 
@@ -67,9 +68,7 @@ test "whoever logs a pass is told of the holds that it places" {
     plant = factory_with_failure()
     plant.set_travel(180)
     tab = plant.olga.open_tab("/")
-    tab.click("Log check on Short goods")
-    tab.type("Moisture (%)", "12")
-    tab.type("Sampled at", "2027-03-01T03:30")
+    enter_check(tab, "12", "2027-03-01T03:30")
     tab.click("Save check")
     expect tab.is_visible(
       "Check 4 passed, but its travel time widened a failure's period. That placed 1 new hold."

@@ -3,7 +3,7 @@ import server/scenarios
 import ./account { sign_in_by_form, signed_in }
 import ./factory { at, factory_with_failure, good, open_factory, wet }
 import ./main { play }
-import ./page_steps { enter_check, line_states, open_in_rome }
+import ./page_steps { line_states, open_in_rome }
 import ./pallet_record
 
 with scenarios, test_tabs
@@ -117,18 +117,6 @@ test "after a line has been idle, the next pallet's start isn't guessed" {
     tab = plant.olga.open_tab("/")
     tab.click("Log pallet on Short goods")
     expect tab.value("Label") == "SG-2" and tab.value("Packing began") == ""
-  })
-}
-
-test "a check is logged once if its reply is lost, and isn't left in the next form" {
-  play(() => {
-    tab = open_factory().olga.open_tab("/")
-    enter_check(tab, "12.1")
-    tab.set_network(:lost_reply(1))
-    tab.click("Save check")
-    wait(45s)
-    tab.click("Log check on Short goods")
-    expect tab.value("Moisture (%)") == "" and tab.count(css(".dot")) == 1
   })
 }
 

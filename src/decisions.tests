@@ -369,18 +369,3 @@ test "a pallet whose pass is voided while the Ship dialog is open isn't shipped 
     expect plant.statuses(["D"]) == [:shipped]
   })
 }
-
-test "a scrapping is saved once, whatever the network does" with test_tabs {
-  play(() => {
-    plant = factory_with_failure()
-    tab = plant.quinn.open_tab("/pallets")
-    tick(tab, ["B"])
-    tab.click("Scrap")
-    tab.type("Reason", "Mould")
-    tab.set_network(each(:lost_request(1), :lost_reply(1), :repeat(5s)))
-    tab.click("Scrap B")
-    wait(45s)
-    expect tab.count(css("dialog")) == 0
-    expect plant.seen(["B"]).value.map(it => (it.status, it.revision)) == [(:scrapped, 3)]
-  })
-}

@@ -1,5 +1,5 @@
-// Takes each form that changes the factory's records through each way that a try can be left in
-// doubt. A form that closes as saved has saved what was entered in it, exactly once.
+// A form that closes as saved has saved what was entered in it, exactly once, whatever became of
+// an earlier try.
 import calls { Edit }
 import test_tabs { BrowserTab, css, wait }
 import extra/data_table { Query }
@@ -7,10 +7,10 @@ import server/scenarios
 import ./account { signed_in }
 import ./checks
 import ./corrections { Details }
-import ./factory { Factory, factory_with_failure }
+import ./factory { Factory, at, factory_with_failure, good, open_factory }
 import ./lines { ListedLine, Setup }
 import ./main { play }
-import ./page_steps { enter_invitation, press_unanswered }
+import ./page_steps { enter_check, enter_invitation, line_states, press_unanswered, tick }
 import ./people
 import ./stop_list
 import ./stops
@@ -18,6 +18,8 @@ import ./readings
 import ./stock
 
 with scenarios, test_tabs
+
+// ## Each form that changes the records, through each way that a try can be left in doubt
 
 table Form     | by: Str | path: Str    | opener: Str                  | button: Str {
   check        | "olga"  | "/"          | "Log check on Short goods"   | "Save check"
@@ -183,5 +185,108 @@ test "an invitation that matches one in doubt is sent once its screen has been o
     enter_invitation(tab, "Ann", "ann@example.com")
     tab.click("Invite")
     expect admin.send(Server.people.list()).map(it => it.name) == ["Admin", "Ann"]
+  })
+}
+
+// ## Just what is saved, for some of them
+
+test "a check is logged once if its reply is lost, and isn't left in the next form" {
+  play(() => {
+    tab = open_factory().olga.open_tab("/")
+    enter_check(tab, "12.1")
+    tab.set_network(:lost_reply(1))
+    tab.click("Save check")
+    wait(45s)
+    tab.click("Log check on Short goods")
+    expect tab.value("Moisture (%)") == "" and tab.count(css(".dot")) == 1
+  })
+}
+
+test "a scrapping is saved once, whatever the network does" {
+  play(() => {
+    plant = factory_with_failure()
+    tab = plant.quinn.open_tab("/pallets")
+    tick(tab, ["B"])
+    tab.click("Scrap")
+    tab.type("Reason", "Mould")
+    tab.set_network(each(:lost_request(1), :lost_reply(1), :repeat(5s)))
+    tab.click("Scrap B")
+    wait(45s)
+    expect tab.count(css("dialog")) == 0
+    expect plant.seen(["B"]).value.map(it => (it.status, it.revision)) == [(:scrapped, 3)]
+  })
+}
+
+test "a new sample is saved though it reads the same as one whose replies were lost" {
+  play(() => {
+    plant = open_factory(travel_minutes: 0)
+    _ = plant.log_check("08:00", good)
+    tab = plant.olga.open_tab("/")
+    enter_check(tab, "13.1")
+    press_unanswered(tab, "Save check")
+    tab.click(each("Cancel", "Save check"))
+    expect tab.count(css("dialog")) == 0 and plant.sample_times() == ["08:00", "09:00"].map(at)
+
+    wait(29m)
+    _ = plant.quinn.send(Server.checks.log(1, good, none, ""))
+    wait(32m)
+    enter_check(tab, "13.1")
+    tab.click("Save check")
+    expect plant.sample_times() == ["08:00", "09:00", "09:30", "10:02"].map(at)
+    expect line_states(tab) == ["Failing"]
+    expect plant.log_pallet("P", "09:40", "10:00") and plant.holds(["P"]) == [[4]]
+  })
+}
+
+test "a new stop with blank times is saved after one whose replies were lost" {
+  play(() => {
+    plant = open_factory()
+    tab = plant.olga.open_tab("/")
+    tab.click("Log stop on Short goods")
+    press_unanswered(tab, "Save stop")
+    tab.click("Cancel")
+
+    wait(29m)
+    _ = plant.quinn.send(Server.stops.restart(1, none))
+    wait(32m)
+    tab.click("Log stop on Short goods")
+    tab.click("Save stop")
+    expect plant.olga.send(Server.stop_list.list(Query {})).page.rows
+        .map(it => (it.began, it.ended))
+      == [(at("10:02"), none), (at("09:00"), at("09:30"))]
+    expect line_states(tab) == ["Stopped since Mar 1, 10:02 AM"]
+  })
+}
+
+test "the late answer to a canceled check doesn't close the next one as saved" {
+  play(() => {
+    plant = open_factory()
+    tab = plant.olga.open_tab("/")
+    enter_check(tab, "12")
+    tab.set_network(:lost_reply(1000), only: "/_calls/")
+    tab.click("Save check")
+    wait(1m)
+    tab.click("Cancel")
+    enter_check(tab, "13.1")
+    tab.set_network(:ok)
+    wait(1m)
+    expect tab.count(css("dialog")) == 1 and tab.value("Moisture (%)") == "13.1"
+
+    tab.click("Save check")
+    expect plant.sample_times() == ["09:00", "09:02"].map(at)
+  })
+}
+
+test "a second form whose try is in doubt too saves its own check, once" {
+  play(() => {
+    plant = open_factory()
+    tab = plant.olga.open_tab("/")
+    enter_check(tab, "13.1")
+    press_unanswered(tab, "Save check")
+    tab.click("Cancel")
+    enter_check(tab, "13.1")
+    press_unanswered(tab, "Save check")
+    tab.click("Save check")
+    expect tab.count(css("dialog")) == 0 and plant.sample_times() == ["09:00", "09:01"].map(at)
   })
 }

@@ -5,6 +5,7 @@ import ./factory { at, factory_with_failure, good, open_factory, wet }
 import ./main { play }
 import ./page_steps { line_states, open_in_rome }
 import ./pallet_record
+import ./two_loads { after_late_failure }
 
 with scenarios, test_tabs
 
@@ -34,6 +35,17 @@ test "the totals and each line's state follow what other people do" {
     expect line_states(tab) == ["Failing"]
     expect tab.texts(css(".line > header p"))
       == ["Last check 12.00%, 4 hours ago · 2 h to packing", "No checks yet · 2 h to packing"]
+  })
+}
+
+test "a line that has passed since a failure isn't failing, though a stop keeps the period open" {
+  play(() => {
+    plant = after_late_failure()
+    _ = plant.log_stop("10:30", none, within: ["A", "B", "C", "D", "E"])
+    tab = plant.quinn.open_tab("/")
+    expect line_states(tab) == ["Passing", "Stopped since Mar 1, 10:30 AM"]
+    expect tab.texts(css(".incidents .badge"))
+      == ["1 on hold", "4 to recall", "Open until the line restarts"]
   })
 }
 

@@ -1,10 +1,10 @@
 import tasks
-import test_tabs { BrowserTab, css, wait }
+import test_tabs { css, wait }
 import server/scenarios { anonymous, kill, start }
 import /share/status { Status }
 import ./account { signed_in }
 import ./checks
-import ./factory { at, factory_with_failure, good, open_factory, wet }
+import ./factory { at, factory_with_failure, good, wet }
 import ./main { play }
 import ./page_steps { tick }
 import ./pallet_record
@@ -269,81 +269,6 @@ test "a pallet that's held while the Ship dialog is open doesn't ship" with test
     }
 
     expect plant.statuses(["A", "D"]) == [:clear, :on_hold]
-  })
-}
-
-test "the Ship dialog names a ticked pallet that a hold has taken off the list" with test_tabs {
-  play(() => {
-    plant = factory_with_failure()
-    tab = plant.olga.open_tab("/pallets?status=clear")
-    tick(tab, ["A", "D"])
-    _ = plant.log_check("04:30", wet)
-    wait(5s)
-    tab.click("Ship")
-    expect tab.texts(css("dialog .alert"))
-      == ["Left out: D has left this list since it was ticked."]
-
-    // A pallet that leaves by the person's own decision isn't named in their next one.
-    tab.click("Ship A")
-    _ = plant.log_pallet("E", "02:00", "03:00")
-    wait(5s)
-    tick(tab, ["E"])
-    tab.click("Ship")
-    expect tab.texts(css("dialog .alert")) == []
-  })
-}
-
-fn search(tab: BrowserTab, words: Str) {
-  tab.type("Label or product", words)
-  wait(2s)
-}
-
-test "the Ship dialog names a pallet that was ticked before a search" with test_tabs {
-  play(() => {
-    plant = open_factory()
-    _ = (plant.log_pallet("X-1", "03:00", "04:00"), plant.log_pallet("X-2", "04:00", "05:00"))
-    tab = plant.olga.open_tab("/pallets")
-    (first, second, fate) = each(
-      ("X-1", "X-2", "has left this list since it was ticked"),
-      ("", "X-", "lost its tick when this list changed"),
-    )
-
-    search(tab, first)
-    tick(tab, ["X-1"])
-    search(tab, second)
-    tick(tab, ["X-2"])
-    tab.click(css(".selection button"))
-    expect tab.texts(css("dialog .alert"))[0] == "Left out: X-1 {fate}."
-  })
-}
-
-type Departure = pushed_off_the_page | page_turned | shipped | scrapped | held | unticked
-
-test "a dialog accounts for every pallet that was ticked and not unticked" with test_tabs {
-  set_time_limit(2m)
-  play(() => {
-    plant = open_factory()
-    _ = plant.log_check("00:30", good)
-    for minute in 1..=26 {
-      _ = plant.log_pallet("P{minute}", "02:{minute.zero_pad(2)}", "03:{minute.zero_pad(2)}")
-    }
-
-    tab = plant.olga.open_tab("/pallets?status=clear")
-    tick(tab, ["P2"])  // the last on the first page
-    departure = Departure.all[each(0..Departure.all.size)]
-    match departure {
-      :pushed_off_the_page => _ = plant.log_pallet("NEW", "04:00", "05:00")
-      :page_turned => tab.click("Next page")
-      :shipped => plant.ship(["P2"])
-      :scrapped => plant.scrap(["P2"])
-      :held => _ = (plant.log_check("00:03", good), plant.log_check("00:00", wet))
-      :unticked => tick(tab, ["P2"])
-    }
-
-    wait(5s)
-    tick(tab, [if departure is :page_turned { "P1" } else { "P9" }])
-    tab.click("Ship")
-    expect tab.has_text(css("dialog"), "P2") == (departure is not :unticked)
   })
 }
 

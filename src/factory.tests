@@ -16,6 +16,7 @@ import ./lines { Setup }
 import ./pallet_record
 import ./pallets
 import ./people { invited }
+import ./recall
 import ./rows/pallet_row { Product }
 import ./standing { Standing }
 import ./stops { StopEntry, StopStanding }
@@ -159,6 +160,11 @@ pub fn Factory.holds_outside(self, labels: [Str]) -> List<List<Int>> {
 
 pub fn Factory.statuses(self, labels: [Str]) -> List<Status> {
   @seen(labels).value.map(it => it.status)
+}
+
+// The labels on these failures' recall list.
+pub fn Factory.to_recall(self, failures: List<Int>) -> List<Text> {
+  @quinn.send(Server.recall.list(failures)).map(it => it.label)
 }
 
 pub fn Factory.ship(self, labels: [Str]) { @olga.send(Server.decisions.ship(@seen(labels), "")) }

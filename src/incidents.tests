@@ -3,12 +3,15 @@ import test_tabs { BrowserTab, css, wait }
 import server/scenarios
 import ./busy_day { busy_day }
 import ./checks
+import ./decisions
 import ./factory {
-  after_usual_checks, at, factory_with_failure, good, open_factory, short_goods, wet,
+  Factory, after_usual_checks, at, factory_with_failure, good, open_factory, short_goods, wet,
 }
 import ./lines { Setup }
 import ./main { play }
 import ./page_steps { column, tick }
+import ./people { invited }
+import ./two_loads { after_late_failure }
 
 with scenarios, test_tabs
 
@@ -249,5 +252,51 @@ test "a period that's waiting for a restart says so" {
       "Start: 4 h of travel, not delayed.",
       "End: 4 h of travel, delayed until the restart.",
     ]
+  })
+}
+
+// ## Who released a pallet
+
+fn held_by(plant: Factory, failure: Int) -> List<Text> {
+  column(plant.quinn.open_tab("/failures/{failure}"), 6)
+}
+
+test "a released pallet says who released it, until it's scrapped" {
+  play(() => {
+    (plant, released) = (after_late_failure(), "Released by Quinn")
+    plant.release(["B"], [3])
+    plant.take_back(["A"])
+    expect held_by(plant, 3) == ["Check 3", released, "Check 3", "Check 3"]
+    plant.release(["C", "D"], [3])
+    expect held_by(plant, 3) == ["Check 3", released, released, released]
+    plant.scrap(["D"])
+    expect held_by(plant, 3) == ["Check 3", released, released, ""]
+  })
+}
+
+test "it names whoever last released it from this screen's failures, and not from another" {
+  play(() => {
+    plant = after_late_failure()
+    (rita, _) = invited("Rita", :quality)
+    _ = plant.log_check("09:30", wet)
+    plant.release(["B"], [3])
+    _ = rita.send(Server.decisions.release(plant.seen(["B"]), [4], "Fine"))
+    expect held_by(plant, 3)[1] == "Released by Rita"
+
+    // A pass between the two gives each its own screen.
+    _ = plant.log_check("09:15", good)
+    expect held_by(plant, 3)[1] == "Released by Quinn"
+      and held_by(plant, 4)[1] == "Released by Rita"
+  })
+}
+
+test "a pallet that's held again no longer says that it was released" {
+  play(() => {
+    plant = after_late_failure()
+    pass = plant.log_check("08:45", good)
+    plant.release(["A"], [3])
+    expect held_by(plant, 3)[0] == "Released by Quinn"
+    _ = plant.void_check(pass)
+    expect held_by(plant, 3)[0] == "Check 3" and plant.to_recall([3]) == ["B", "A", "C"]
   })
 }

@@ -1,49 +1,18 @@
-import test_tabs { BrowserTab, becomes_true, css, wait }
-import server/scenarios { TestClient, move_clock }
+import test_tabs { BrowserTab, becomes_true, wait }
+import server/scenarios { move_clock }
 import /share/pallet_label { TypedLabel }
 import ./account { signed_in }
-import ./factory { Factory, at, good, open_factory, short_goods, wet }
-import ./lines { Setup }
+import ./factory { Factory, at, good, open_factory, wet }
 import ./main { play }
-import ./page_steps { column, line_states, open_in_rome }
-import ./people { invited }
+import ./page_steps { column, open_in_rome }
+import ./people
 import ./decisions
 import ./pallet_record
 import ./pallets
 import ./checks
+import ./two_loads { Loads, after_late_failure, ship_two_loads }
 
 with scenarios, test_tabs
-
-data Loads { plant: Factory, omar: TestClient, omar_id: Text }
-
-const rossi = `Rossi, "north" dock`
-
-// Olga ships B and E at 15:00, and Omar ships C and A at 15:20. D stays in stock. A failure at
-// 09:00 would be check 3, and would hold all but E.
-fn ship_two_loads(olgas_note: Note = "Truck 7") -> Loads {
-  plant = Factory { olga: invited("Olga").0, quinn: invited("Quinn", :quality).0 }
-  (omar, omar_id) = invited("Omar")
-  _ = plant.quinn.send(Server.lines.add(Setup { ..short_goods(), travel_minutes: 240 }))
-  move_clock(6h)
-  _ = (plant.log_check("08:00", good), plant.log_check("10:00", good))
-  _ = (plant.log_pallet("A", "12:00", "12:30"), plant.log_pallet("B", "12:30", "13:00"))
-  _ = (plant.log_pallet("C", "13:00", "13:30"), plant.log_pallet("D", "13:30", "14:00"))
-  _ = plant.log_pallet("E", "14:00", "14:30")
-  plant.olga.send(Server.decisions.ship(plant.seen(["B", "E"]), olgas_note))
-  move_clock(20m)
-  omar.send(Server.decisions.ship(plant.seen(["C", "A"]), rossi))
-  Loads { plant, omar, omar_id }
-}
-
-fn after_late_failure() -> Factory {
-  plant = copy ship_two_loads().plant
-  _ = plant.log_check("09:00", wet)
-  plant
-}
-
-fn listed(plant: Factory, failures: List<Int>) -> List<Text> {
-  plant.quinn.send(Server.recall.list(failures)).map(it => it.label)
-}
 
 test "only quality staff and admins are sent the addresses" {
   play(() => {
@@ -65,7 +34,7 @@ test "pallets that shipped within one minute go by label" {
       plant.ship([label])
     }
 
-    expect listed(plant, [plant.log_check("09:00", wet)]) == ["B", "A", "C", "D"]
+    expect plant.to_recall([plant.log_check("09:00", wet)]) == ["B", "A", "C", "D"]
   })
 }
 
@@ -73,10 +42,10 @@ test "a list leaves out what only another failure holds, and keeps what a voided
   play(() => {
     plant = after_late_failure()
     later = plant.log_check("10:15", wet)
-    expect listed(plant, [3]) == ["B", "A", "C"] and listed(plant, [later]) == ["E"]
+    expect plant.to_recall([3]) == ["B", "A", "C"] and plant.to_recall([later]) == ["E"]
     _ = plant.void_check(3)
-    expect listed(plant, [3, 3]) == ["B", "A", "C"]
-    expect listed(plant, []) == [] and listed(plant, [1, 99]) == []
+    expect plant.to_recall([3, 3]) == ["B", "A", "C"]
+    expect plant.to_recall([]) == [] and plant.to_recall([1, 99]) == []
   })
 }
 
@@ -220,64 +189,5 @@ test "the file has all of 1,000 pallets, whatever page and order the table shows
     expect labels(download(tab, "recall-check-1.csv")) == all
     tab.click("Pallet")
     expect labels(download(tab, "recall-check-1.csv")) == all
-  })
-}
-
-// ## Who released a pallet
-
-fn held_by(plant: Factory, failure: Int) -> List<Text> {
-  column(plant.quinn.open_tab("/failures/{failure}"), 6)
-}
-
-test "a released pallet says who released it, until it's scrapped" {
-  play(() => {
-    (plant, released) = (after_late_failure(), "Released by Quinn")
-    plant.release(["B"], [3])
-    plant.take_back(["A"])
-    expect held_by(plant, 3) == ["Check 3", released, "Check 3", "Check 3"]
-    plant.release(["C", "D"], [3])
-    expect held_by(plant, 3) == ["Check 3", released, released, released]
-    plant.scrap(["D"])
-    expect held_by(plant, 3) == ["Check 3", released, released, ""]
-  })
-}
-
-test "it names whoever last released it from this screen's failures, and not from another" {
-  play(() => {
-    plant = after_late_failure()
-    (rita, _) = invited("Rita", :quality)
-    _ = plant.log_check("09:30", wet)
-    plant.release(["B"], [3])
-    _ = rita.send(Server.decisions.release(plant.seen(["B"]), [4], "Fine"))
-    expect held_by(plant, 3)[1] == "Released by Rita"
-
-    // A pass between the two gives each its own screen.
-    _ = plant.log_check("09:15", good)
-    expect held_by(plant, 3)[1] == "Released by Quinn"
-      and held_by(plant, 4)[1] == "Released by Rita"
-  })
-}
-
-test "a pallet that's held again no longer says that it was released" {
-  play(() => {
-    plant = after_late_failure()
-    pass = plant.log_check("08:45", good)
-    plant.release(["A"], [3])
-    expect held_by(plant, 3)[0] == "Released by Quinn"
-    _ = plant.void_check(pass)
-    expect held_by(plant, 3)[0] == "Check 3" and listed(plant, [3]) == ["B", "A", "C"]
-  })
-}
-
-// ## The board
-
-test "a line that has passed since a failure isn't failing, though a stop keeps the period open" {
-  play(() => {
-    plant = after_late_failure()
-    _ = plant.log_stop("10:30", none, within: ["A", "B", "C", "D", "E"])
-    tab = plant.quinn.open_tab("/")
-    expect line_states(tab) == ["Passing", "Stopped since Mar 1, 10:30 AM"]
-    expect tab.texts(css(".incidents .badge"))
-      == ["1 on hold", "4 to recall", "Open until the line restarts"]
   })
 }

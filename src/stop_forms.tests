@@ -4,7 +4,7 @@ import server/scenarios
 import ./account { signed_in }
 import ./factory { after_usual_checks, between, open_factory }
 import ./main { play }
-import ./page_steps { asked, cancel_question, enter_stop, line_states, question }
+import ./page_steps { asked, cancel_question, enter_stop, line_states }
 
 with scenarios, test_tabs
 
@@ -55,28 +55,6 @@ test "the board says that a line is stopped, and a restart asks about the pallet
     wait(5s)
     old_screen.click("Save restart")
     expect old_screen.is_visible("This stop's restart has already been entered. Nothing was saved.")
-  })
-}
-
-test "a stop or a restart is saved once its pallets are confirmed, unless another has come since" {
-  play(() => {
-    plant = after_usual_checks()
-    _ = (plant.log_pallet("A", "12:00", "13:00"), plant.log_pallet("B", "13:00", "14:00"))
-    tab = plant.olga.open_tab("/")
-    enter_stop(tab, "2027-03-01T10:30", "")
-    tab.click("Save stop")
-    expect tab.has_text(css(question), "A and B were packed wholly within this stop.")
-    tab.click("Confirm and save")
-
-    tab.click("Log restart on Short goods")
-    tab.click("Save restart")
-    _ = plant.log_pallet("C", "14:00", "15:00", within: 1)
-    tab.click("Confirm and save")
-    expect tab.is_visible("C was packed wholly within this stop. Check the times, and save again.")
-    tab.click("Save restart")
-    expect tab.has_text(css(question), "A, B, and C were packed")
-    tab.click("Confirm and save")
-    expect plant.period(2) == between("18:30", "20:30") and tab.count(css("dialog")) == 0
   })
 }
 

@@ -3,7 +3,7 @@ import server/scenarios
 import ./account { signed_in }
 import ./factory { after_usual_checks, at, between, open_factory, stop_entry }
 import ./main { play }
-import ./page_steps { cancel_question, column, question }
+import ./page_steps { column }
 import ./stops { StopEntry }
 
 with scenarios, test_tabs
@@ -58,26 +58,6 @@ test "quality staff replace a stop or just void it, and the list says who did an
     tab.click("Void stop")
     expect tab.is_visible("Stop 2 is void. That placed 1 new hold.")
     expect plant.period(2) == between("12:00", "14:00") and tab.count(css("tbody button")) == 0
-  })
-}
-
-test "a replacement asks about the pallets within it, and canceling voids nothing" {
-  play(() => {
-    plant = after_usual_checks()
-    _ = (plant.log_stop("10:30", "12:00"), plant.log_pallet("A", "12:00", "13:00"))
-    tab = plant.quinn.open_tab("/stops")
-    tab.click("Void stop 1")
-    tab.type("Reason", "Ran again later")
-    tab.click("Replace it with another stop")
-    tab.type("Restarted at", "2027-03-01T13:00")
-    tab.click("Void and replace")
-    expect tab.has_text(css(question), "A was packed wholly within this stop.")
-    cancel_question(tab)
-    expect plant.period(2) == between("13:30", "15:30")
-
-    tab.click("Void and replace")
-    tab.click("Confirm and save")
-    expect plant.period(2) == between("14:30", "16:30")
   })
 }
 

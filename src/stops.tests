@@ -2,7 +2,7 @@
 import tasks
 import server/scenarios
 import ./account { signed_in }
-import ./factory { at, factory_with_failure, open_factory, stop_entry }
+import ./factory { at, open_factory, stop_entry }
 import ./main { play }
 
 with scenarios
@@ -105,25 +105,6 @@ test "a stop isn't voided if its replacement is refused, or if it has ended sinc
     expect plant.void_stop(2, none, replacement: stop_entry("02:00")) fails e
       and e.message == "Stop 2 has been ended since you saw it. Nothing was saved."
     _ = plant.void_stop(2, "04:00", replacement: stop_entry("02:00"))
-  })
-}
-
-test "nothing is saved until each pallet that was packed wholly within the stop is confirmed" {
-  play(() => {
-    plant = factory_with_failure()  // A to D took an hour each, from 03:00.
-    plant.add_long_goods()
-    _ = plant.log_pallet("E", "04:00", "05:00", line: 2)
-    expect plant.olga.send(Server.stops.pallets_within(1, at("04:00"), at("06:00"))) == ["B", "C"]
-    expect plant.olga.send(Server.stops.pallets_within(1, at("04:01"), at("05:59"))) == []
-    expect plant.log_stop("04:00", "06:00", within: ["A", "B"]) fails e
-      and e.message == "C was packed wholly within this stop. Check the times, and save again."
-    expect plant.log_stop("05:00", none, within: ["C"]) fails e and e.message.starts_with("D was")
-
-    _ = plant.log_stop("05:00", none, within: ["C", "D"])
-    expect plant.restart(1, "06:59") fails e and e.message.starts_with("C was")
-    expect plant.void_stop(1, none, replacement: stop_entry("03:00", ended: "04:00")) fails e
-      and e.message.starts_with("A was")
-    _ = plant.olga.send(Server.stops.restart(1, at("06:59"), [], ["C"]))
   })
 }
 

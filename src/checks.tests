@@ -62,6 +62,18 @@ test "the log is in the order of sampling, and can be filtered" with test_tabs {
   })
 }
 
+test "the log says who logged a check, and how late from half an hour, and can be turned round"
+    with test_tabs {
+  play(() => {
+    plant = open_factory()
+    _ = (plant.log_check("08:31", good), plant.log_check("08:30", good))
+    tab = plant.olga.open_tab("/checks")
+    expect column(tab, 1) == ["Check 1", "Check 2"] and column(tab, 6) == ["olga", "olga 30m later"]
+    tab.click("Sampled")
+    expect column(tab, 1) == ["Check 2", "Check 1"]
+  })
+}
+
 test "the limits that a check was judged by can be reached with the keyboard" with test_tabs {
   play(() => {
     tab = factory_with_failure().olga.open_tab("/checks")
@@ -69,6 +81,24 @@ test "the limits that a check was judged by can be reached with the keyboard" wi
     tab.press("tab")
     wait(1s)
     expect tab.texts(role(:tooltip)) == ["Passes at 11.00–12.50%"]
+  })
+}
+
+test "the Void dialog says what voiding that check would do" with test_tabs {
+  play(() => {
+    plant = open_factory()
+    _ = (plant.log_check("02:00", good), plant.log_check("03:00", wet))
+    _ = (plant.log_check("05:30", good), plant.log_stop("05:00", "06:00"))
+    tab = plant.quinn.open_tab("/checks")
+    for (number, effect) in [
+      (1, "A period that began or ended at this check will widen, and may hold more pallets."),
+      (2, "It will hold no more pallets. Those that it already holds will still need releasing."),
+      (3, "It was sampled in a stop, so it bounds no period now."),
+    ] {
+      tab.click("Void check {number}")
+      expect tab.texts(css("dialog .alert")) == ["{effect} This can't be undone."]
+      tab.click("Cancel")
+    }
   })
 }
 

@@ -1,9 +1,10 @@
 import tasks
-import test_tabs { wait }
+import test_tabs { open_tab, wait }
 import server/scenarios { TestClient, anonymous, checkpoint }
-import ./account { mailed_code, signed_in }
+import ./account { mailed_code, sign_in_by_form, signed_in }
+import ./factory { open_factory }
 import ./main { play }
-import ./page_steps { enter_invitation }
+import ./page_steps { enter_check, enter_invitation }
 import ./people
 import ./reset
 import ./roles { Role }
@@ -57,6 +58,41 @@ test "an admin can disable another, even the first, but not themselves" with sce
     ann.send(Server.people.set_disabled(id_of(ann, "Admin"), true))
     expect first.send(Server.people.list()) fails e and e.kind is :signed_out
     expect ann.send(Server.people.set_disabled(ann_id, true)) fails e and e.kind is :forbidden
+  })
+}
+
+test "deleting an invitation ends its link, and frees its name" with scenarios, test_tabs {
+  play(() => {
+    (admin, since) = (signed_in("admin"), checkpoint())
+    office = admin.open_tab("/people")
+    enter_invitation(office, "Ann", "ann@example.com")
+    office.click("Invite")
+    code = mailed_code("ann", since)
+    office.click("Delete ann@example.com")
+    expect anonymous().send(Server.reset.set_password(code, "a-password")) fails e
+      and e.message == "This link has been used or has expired."
+
+    enter_invitation(office, "Ann", "other@example.com")
+    office.click("Invite")
+    expect admin.send(Server.people.list()).map(it => (it.name, it.email))
+      == [("Admin", "admin@example.com"), ("Ann", "other@example.com")]
+  })
+}
+
+test "someone who is disabled can't sign in, and keeps their password for when they're enabled"
+    with scenarios, test_tabs {
+  play(() => {
+    _ = open_factory()
+    (office, tab) = (signed_in("admin").open_tab("/people"), open_tab("/"))
+    office.click("Disable olga@example.com")
+    sign_in_by_form(tab, "olga", "a-password")
+    expect tab.is_visible("That account has been disabled.")
+
+    office.click("Enable olga@example.com")
+    sign_in_by_form(tab, "olga", "a-password")
+    enter_check(tab, "12")
+    tab.click("Save check")
+    expect tab.is_visible("Check 1 passed.")
   })
 }
 

@@ -35,6 +35,17 @@ test "everyone can list the stops, newest first and by line, with who logged and
   })
 }
 
+test "the list can be turned round" {
+  play(() => {
+    plant = open_factory()
+    _ = (plant.log_stop("05:00", "06:00"), plant.log_stop("02:00", "03:00"))
+    tab = plant.olga.open_tab("/stops")
+    expect column(tab, 1) == ["Stop 1", "Stop 2"]
+    tab.click("Stopped")
+    expect column(tab, 1) == ["Stop 2", "Stop 1"]
+  })
+}
+
 test "quality staff replace a stop or just void it, and the list says who did and why" {
   play(() => {
     plant = after_usual_checks()

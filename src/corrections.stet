@@ -8,6 +8,7 @@ import ./entered_times { is_minute_of, is_recent_or_confirmed }
 import ./history
 import ./holds
 import ./pallets
+import ./pallets_in_stops
 import ./record_rules { is_on_record }
 import ./risk
 import ./rows/check_row { CheckNumber, Voiding }
@@ -89,7 +90,7 @@ export mutation correct_pallet(
   )
 
   if pallet.packing != Packing { ..was, product: typed.product } {
-    pallets.check_stop(db, label, pallet.packing, confirmed_stop)
+    pallets_in_stops.check_pallet(db, label, pallet.packing, confirmed_stop)
   }
 
   if pallet.packing != was {

@@ -9,12 +9,12 @@ import ./danger { holds_are_complete, holds_only_threatened, releases_last_right
 import ./entered_times { is_minute_of }
 import ./history
 import ./holds
+import ./pallets_in_stops
 import ./record_rules { is_on_record }
 import ./risk
 import ./rows/line_row { LineId }
 import ./rows/pallet_row { Packing, Pallet, Product }
 import ./rows/stop_row { StopNumber }
-import ./searches
 import ./state { State }
 import ./stopped { are_apart, is_placed_knowingly }
 
@@ -65,7 +65,7 @@ export mutation log(
     ),
   }
 
-  check_stop(db, saved_label, pallet.packing, confirmed_stop)
+  pallets_in_stops.check_pallet(db, saved_label, pallet.packing, confirmed_stop)
   history.save(edit db, tx, saved_label, pallet, :logged, confirmed_stop)
   missing = risk.missing_holds_on(db, saved_label, pallet, pallet.packing)
   holds.place(edit db, tx, missing)
@@ -82,14 +82,4 @@ pub fn packing_of(line: LineId, product: Product, began: Moment, ended: Moment) 
   }
 
   Packing { line, product, began, ended }
-}
-
-// A line packs nothing while it stands, so the stop may be wrong, and would hide the pallet from a
-// failure's period. The page names the stop, and sends back the one that it named.
-pub fn check_stop(db: State, label: Str, packing: Packing, confirmed: StopNumber?) {
-  if searches.stop_throughout(db.stops, packing.line, packing.began, packing.ended) is some(number)
-      and confirmed != number {
-    why = "{label} was packed wholly within stop {number}. Check the times, and save again."
-    fail calls.invalid(why).with_code("within_stop")
-  }
 }

@@ -46,5 +46,5 @@ pub fn of(db: State, number: CheckNumber, row: Check) -> Reading {
 
 // It passed, but counts for nothing. A failure counts whenever it was sampled.
 pub fn is_in_stop(db: State, row: Check) -> Bool {
-  row.verdict() is :passed and searches.stop_around(db.stops, row.line, row.sampled_at) is not none
+  row.verdict() is :passed and searches.stop_at(db.stops, row.line, row.sampled_at) is not none
 }

@@ -7,9 +7,7 @@ import ./rows/line_row { LineId }
 import ./rows/pallet_row { Label, Pallet }
 import ./rows/stop_row { Stop, StopNumber, Stops }
 import ./state { State }
-import ./stopped {
-  Counting, are_apart, covers, is_in_stop, is_stop_on, is_stopped, none_ends_between,
-}
+import ./stopped { Counting, covers, is_in_stop, is_stop_on, is_stopped, none_ends_between }
 
 // A pass that was sampled in a stop tested pasta that wasn't moving, so this goes past it.
 pub fn last_pass_before(db: State, line: LineId, at: Moment) -> (CheckNumber, Check)? {
@@ -35,7 +33,7 @@ pub fn last_pass_before(db: State, line: LineId, at: Moment) -> (CheckNumber, Ch
 
     found = try any_pass_before(db, line, until)
     sampled = found.1.sampled_at
-    stop = stop_around(db.stops, line, sampled) else return found
+    stop = stop_at(db.stops, line, sampled) else return found
 
     // The earlier restart only matters to the proof, which doesn't know that stops never overlap.
     until = max(stop.began, last_restart_before(db.stops, line, sampled) else first_moment)
@@ -65,7 +63,7 @@ pub fn first_pass_after(db: State, line: LineId, at: Moment) -> (CheckNumber, Ch
     }
 
     found = try any_pass_after(db, line, from)
-    stop = stop_around(db.stops, line, found.1.sampled_at) else return found
+    stop = stop_at(db.stops, line, found.1.sampled_at) else return found
     from = stop.until()
   }
 }
@@ -171,7 +169,7 @@ pub fn pallets_ended_between(
 }
 
 // The stop that has this minute, which may be that of its start or its end.
-pub fn stop_around(stops: Stops, line: LineId, at: Moment) -> Stop? {
+pub fn stop_at(stops: Stops, line: LineId, at: Moment) -> Stop? {
   claim (result is not none) == is_in_stop(stops, line, at)
   claim if result is some(stop) {
     stop.began <= at <= stop.until() and every other: Moment {
@@ -183,22 +181,6 @@ pub fn stop_around(stops: Stops, line: LineId, at: Moment) -> Stop? {
 
   (_, stop) = try next_stop(stops, line, at - 1us)
   if stop.began <= at { stop } else { none }
-}
-
-// The stop that has all of the time between these moments.
-pub fn stop_throughout(stops: Stops, line: LineId, from: Moment, until: Moment) -> StopNumber? {
-  claim every number: StopNumber {
-    if are_apart(stops) and from < until {
-      (result == number)
-        == (stops.row(number) is some(stop)
-          and is_stop_on(stop, line)
-          and stop.began <= from
-          and until <= stop.until())
-    }
-  }
-
-  (number, stop) = try next_stop(stops, line, from)
-  if stop.began <= from and until <= stop.until() { number } else { none }
 }
 
 // The first of the line's stops to end after this moment, whether or not it has begun by then.

@@ -4,6 +4,7 @@ import extra/data_table { Query, ServerPage }
 import server/backend { Now, User }
 import /share/bounds { last_moment }
 import ./account
+import ./pallets_in_stops
 import ./rows/line_row { LineId }
 import ./rows/stamp { Stamp }
 import ./rows/stop_row { Stop, StopNumber }
@@ -75,7 +76,7 @@ export query around(
   ended: Moment?,
 ) -> ShownStop? {
   (from, until) = (began.round_down(1m), (ended else now).round_down(1m))
-  searches.stop_throughout(db.stops, line_id, from, until)
+  pallets_in_stops.stop_around(db.stops, line_id, from, until)
     .map(number => shown(db, number, db.stop_of(number)))
 }
 

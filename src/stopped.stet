@@ -1,10 +1,11 @@
 // What it means for a line to be stopped, for claims. It goes instant by instant, so that it shares
-// nothing with the code in running.stet that it checks.
+// nothing with the code in running.stet and pallets_in_stops.stet that it checks.
 import server/store
 import /share/bounds { first_moment, last_moment, longest_travel }
 import ./rows/line_row { LineId }
-import ./rows/pallet_row { Packing }
+import ./rows/pallet_row { Label, Packing }
 import ./rows/stop_row { Stop, StopNumber, Stops }
+import ./state { State }
 
 pub spec fn is_stop_on(stop: Stop, line: LineId) -> Bool {
   stop.line == line and stop.voided is none
@@ -272,8 +273,29 @@ pub proof fn goes_by_the_clock_with_no_stops(
 
 // ## Pallets that were packed while the line stood
 
-spec fn lies_within(packing: Packing, stop: Stop) -> Bool {
-  is_stop_on(stop, packing.line) and stop.began <= packing.began and packing.ended <= stop.until()
+// Some of one line's time.
+pub spec data Stretch { line: LineId, from: Moment, until: Moment }
+
+pub spec fn time_packing(packing: Packing) -> Stretch {
+  Stretch { line: packing.line, from: packing.began, until: packing.ended }
+}
+
+pub spec fn time_stopped(stop: Stop) -> Stretch {
+  Stretch { line: stop.line, from: stop.began, until: stop.until() }
+}
+
+pub spec fn lies_within(inner: Stretch, outer: Stretch) -> Bool {
+  inner.line == outer.line and outer.from <= inner.from and inner.until <= outer.until
+}
+
+// Each pallet that lies within the stop was confirmed.
+pub spec fn are_confirmed(db: State, stop: Stop, confirmed: [Text]) -> Bool {
+  every label: Label {
+    if db.pallets.row(label) is some(pallet)
+        and lies_within(time_packing(pallet.packing), time_stopped(stop)) {
+      confirmed.has(label)
+    }
+  }
 }
 
 // Either the pallet keeps its line and times, or no stop has all of it but the one that was
@@ -286,6 +308,10 @@ pub spec fn is_placed_knowingly(
 ) -> Bool {
   (was?.line == now.line and was?.began == now.began and was?.ended == now.ended)
     or every number: StopNumber {
-      if stops.row(number) is some(stop) and lies_within(now, stop) { confirmed == number }
+      if stops.row(number) is some(stop)
+          and stop.voided is none
+          and lies_within(time_packing(now), time_stopped(stop)) {
+        confirmed == number
+      }
     }
 }

@@ -8,6 +8,7 @@ import ./access
 import ./danger { holds_are_complete, holds_only_threatened, logs_of, releases_last_rightly }
 import ./entered_times { is_minute_of, is_recent_or_confirmed }
 import ./holds
+import ./pallets_in_stops
 import ./record_rules { is_on_record }
 import ./risk
 import ./rows/check_row { Voiding }
@@ -18,7 +19,7 @@ import ./rows/stop_row { Restart, Stop, StopNumber }
 import ./searches
 import ./state { State }
 import ./stop_changes { differ_only_within }
-import ./stopped { are_apart }
+import ./stopped { are_apart, are_confirmed }
 
 // A stop as a form has it. With no start it began just now, and with no end the line is still
 // stopped.
@@ -45,7 +46,7 @@ export mutation log(
   _ = access.line(db, line_id)
   before = copy db
   stop = add(edit db, tx, line_id, entry, confirmed)
-  check_pallets_within(db, stop, confirmed_pallets)
+  pallets_in_stops.check_stop(db, stop, confirmed_pallets)
   place_holds(before, edit db, tx, line_id, stop.began, stop.until())
 }
 
@@ -79,7 +80,7 @@ export mutation restart(
   }
 
   stop = ended_at(was, tx, ended, confirmed)
-  check_pallets_within(db, stop, confirmed_pallets)
+  pallets_in_stops.check_stop(db, stop, confirmed_pallets)
   before = copy db
   db.stops.put(number, stop)
   place_holds(before, edit db, tx, was.line, was.began, was.until())
@@ -136,11 +137,22 @@ export mutation void(
   var from = was.began, until = was.until()
   if replacement is some(entry) {
     stop = add(edit db, tx, was.line, entry, confirmed)
-    check_pallets_within(db, stop, confirmed_pallets)
+    pallets_in_stops.check_stop(db, stop, confirmed_pallets)
     (from, until) = (min(from, stop.began), max(until, stop.until()))
   }
 
   place_holds(before, edit db, tx, was.line, from, until)
+}
+
+// The pallets that have to be confirmed before a stop with these times is saved.
+export query pallets_within(
+  _user: User,
+  db: State,
+  line_id: LineId,
+  began: Moment,
+  ended: Moment?,
+) -> List<Label> {
+  pallets_in_stops.pallets_within(db, line_id, began.round_down(1m), ended else last_moment)
 }
 
 // The line's stops have changed between these times.
@@ -198,45 +210,6 @@ fn ended_at(stop: Stop, tx: Tx, ended: Moment?, confirmed: [Moment]) -> Stop {
   Stop { ..stop, restart: Restart { at, stamp: Stamp { by: tx.user_id, at: tx.now } } }
 }
 
-// ## Pallets that were packed while the line stood
-// One usually means a forgotten restart. The page names them, and sends back those that it named.
-
-export query pallets_within(
-  _user: User,
-  db: State,
-  line_id: LineId,
-  began: Moment,
-  ended: Moment?,
-) -> List<Label> {
-  packed_within(db, line_id, began.round_down(1m), ended else last_moment)
-}
-
-fn packed_within(db: State, line: LineId, from: Moment, until: Moment) -> List<Label> {
-  claim every label: Label {
-    if db.pallets.row(label)?.packing is some(it)
-        and it.line == line
-        and from <= it.began
-        and it.ended <= until {
-      result.has(label)
-    }
-  }
-
-  searches.pallets_ended_between(db, line, from, until)
-    .filter(((_, pallet)) => from <= pallet.packing.began)
-    .map(((label, _)) => label)
-}
-
-fn check_pallets_within(db: State, stop: Stop, confirmed: [Text]) {
-  claim if succeeds { are_confirmed(db, stop, confirmed) }
-
-  named = Set.of(confirmed)
-  for label in packed_within(db, stop.line, stop.began, stop.until()) {
-    if named.has(label) { continue }
-    why = "{label} was packed wholly within this stop. Check the times, and save again."
-    fail calls.invalid(why).with_code("pallets_within")
-  }
-}
-
 // ## For the claims
 
 spec fn follows_the_stops(before: State, after: State) -> Bool {
@@ -268,15 +241,4 @@ spec fn is_entered(
 
 spec fn is_accepted(tx: Tx, saved: Moment, entered: Moment?, confirmed: [Moment]) -> Bool {
   is_minute_of(saved, entered else tx.now) and is_recent_or_confirmed(tx, saved, confirmed)
-}
-
-spec fn are_confirmed(db: State, stop: Stop, confirmed: [Text]) -> Bool {
-  every label: Label {
-    if db.pallets.row(label)?.packing is some(it)
-        and it.line == stop.line
-        and stop.began <= it.began
-        and it.ended <= stop.until() {
-      confirmed.has(label)
-    }
-  }
 }

@@ -22,8 +22,7 @@ pub view CheckDialog(line: LineState, may: List<Action>, on.close) {
   live will_fail = @reading is some(moisture) and not @limits.allow(moisture)
 
   fn save(moisture: Moisture, sampled_at: Moment?, note: Note) {
-    typed: List<Moment> = if sampled_at is some(at) { [at] } else { [] }
-    confirmed = await old_time_question.ask(typed, line.timeline.now, may) else return
+    confirmed = await old_time_question.ask([sampled_at], line.timeline.now, may) else return
     announce_check(
       await Server.checks.log(line.id, moisture, sampled_at, note, confirmed, @form_id)
     )
@@ -101,27 +100,27 @@ pub view PalletDialog(line: LineState, on.close) {
   // refused, and doesn't move on to the next one unnoticed.
   var next = line.next_pallet
 
-  // This lasts until the entry is changed, so that trying again is the same call.
+  // This lasts until the entry is changed, so that trying again after a lost reply is the same
+  // call, and says whether the pallet is held. The other forms ask afresh each time that they're
+  // saved.
   var confirmed_stop: Int? = none
 
   fn save(label: TypedLabel, product: Product, began: Moment, ended: Moment?) {
-    loop {
-      logged = await Server.pallets.log(
-        line.id, label, product, began, ended, @confirmed_stop, @form_id,
-      ) catch e {
-        @confirmed_stop = await stop_question.ask(
-          e,
-          pallet_label.normalized(label),
-          line.id,
-          began,
-          ended,
-        ) else return
-        continue
-      }
+    named = pallet_label.normalized(label)
+    logged = await stop_question.save_pallet(
+      named,
+      line.id,
+      began,
+      ended,
+      @confirmed_stop,
+      stop => {
+        @confirmed_stop = stop
+        await Server.pallets.log(line.id, label, product, began, ended, stop, @form_id)
+      },
+    ) else return
 
-      announce_pallet(logged)
-      return on.close()
-    }
+    announce_pallet(logged)
+    on.close()
   }
 
   <dialog.Dialog aria-label="Log a pallet" on.close={on.close()}>

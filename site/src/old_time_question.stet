@@ -7,8 +7,8 @@ import ./times
 
 // Returns the old times that they confirmed, or none if they canceled. `now` is the server's, since
 // a device with the wrong date would hide the slip. An operator isn't asked, and is then refused.
-pub fn ask(typed: [Moment], now: Moment, may: [Action]) -> List<Moment>? {
-  old_ones = typed.map(at => at.round_down(1m)).filter(at => is_old(at, now))
+pub fn ask(typed: [Moment?], now: Moment, may: [Action]) -> List<Moment>? {
+  old_ones = typed.filter_map(at => at?.round_down(1m)).filter(at => is_old(at, now))
   if old_ones.is_empty() or not may.has(:log_old_times) { return some([]) }
 
   is_confirmed = await dialog.confirm(

@@ -125,19 +125,14 @@ view CorrectionDialog(
     typed = form_state.typed(change)
     changed = [(details.began, typed.began), (details.ended, typed.ended)]
       .filter(((was, at)) => at != was)
-      .map(((_, at)) => at)
+      .map(((_, at)) => some(at))
 
     confirmed = await old_time_question.ask(changed, now, may) else return
-    var stop: Int? = none
-    loop {
-      await Server.corrections.correct_pallet(label, change, confirmed, stop, @form_id) catch e {
-        stop =
-          await stop_question.ask(e, label, typed.line_id, typed.began, typed.ended) else return
-        continue
-      }
+    await stop_question.save_pallet(label, typed.line_id, typed.began, typed.ended, none, stop => {
+      await Server.corrections.correct_pallet(label, change, confirmed, stop, @form_id)
+    }) else return
 
-      return on.close()
-    }
+    on.close()
   }
 
   <dialog.Dialog aria-label="Correct {label}" on.close={on.close()}>

@@ -1,6 +1,5 @@
 // The forms that log a stop, end one and void one.
-import calls { CallError, Seen }
-import locale
+import calls { Seen }
 import page
 import widgets/dialog
 import widgets/toasts
@@ -12,6 +11,7 @@ import ../../src/stop_list { ShownStop }
 import ../../src/stops { StopEntry, StopStanding }
 import ./layout { Field }
 import ./old_time_question
+import ./stop_question
 import ./times
 
 pub view StopDialog(line: LineState, may: List<Action>, on.close) {
@@ -19,12 +19,10 @@ pub view StopDialog(line: LineState, may: List<Action>, on.close) {
 
   fn save(began: Moment?, ended: Moment?, note: Note) {
     (entry, now) = (StopEntry { began, ended, note }, line.timeline.now)
-    confirmed =
-      await old_time_question.ask([began, ended].filter_map(at => at), now, may) else return
-    placed = await Server.stops.log(line.id, entry, confirmed, [], @form_id) catch e {
-      pallets = await ask_about_pallets(e, line.id, began else now, ended) else return
+    confirmed = await old_time_question.ask([began, ended], now, may) else return
+    placed = await stop_question.save_stop(line.id, began else now, ended, pallets => {
       await Server.stops.log(line.id, entry, confirmed, pallets, @form_id)
-    }
+    }) else return
 
     announce("The stop is logged.", placed)
     on.close()
@@ -59,11 +57,10 @@ pub view RestartDialog(stop: ShownStop, now: Moment, may: List<Action>, on.close
   var form_id = page.uuid()
 
   fn save(ended: Moment?) {
-    confirmed = await old_time_question.ask([ended].filter_map(at => at), now, may) else return
-    placed = await Server.stops.restart(stop.number, ended, confirmed, [], @form_id) catch e {
-      pallets = await ask_about_pallets(e, stop.line_id, stop.began, ended) else return
+    confirmed = await old_time_question.ask([ended], now, may) else return
+    placed = await stop_question.save_stop(stop.line_id, stop.began, ended, pallets => {
       await Server.stops.restart(stop.number, ended, confirmed, pallets, @form_id)
-    }
+    }) else return
 
     announce("The restart is logged.", placed)
     on.close()
@@ -106,12 +103,10 @@ pub view VoidStopDialog(stop: ShownStop, now: Moment, may: List<Action>, on.clos
 
   fn replace(reason: Reason, began: Moment, ended: Moment?, note: Note) {
     entry = StopEntry { began, ended, note }
-    confirmed =
-      await old_time_question.ask([some(began), ended].filter_map(at => at), now, may) else return
-    placed = await Server.stops.void(@seen, reason, entry, confirmed, [], @form_id) catch e {
-      pallets = await ask_about_pallets(e, stop.line_id, began, ended) else return
+    confirmed = await old_time_question.ask([some(began), ended], now, may) else return
+    placed = await stop_question.save_stop(stop.line_id, began, ended, pallets => {
       await Server.stops.void(@seen, reason, entry, confirmed, pallets, @form_id)
-    }
+    }) else return
 
     announce("Stop {stop.number} is replaced.", placed)
     on.close()
@@ -153,23 +148,6 @@ pub view VoidStopDialog(stop: ShownStop, now: Moment, may: List<Action>, on.clos
       </footer>
     </form>
   </dialog.Dialog>
-}
-
-// If a stop was refused for the pallets within it, names them, and returns them unless the person
-// cancels. Any other refusal is passed on.
-fn ask_about_pallets(refusal: CallError, line: Int, began: Moment, ended: Moment?) -> List<Text>? {
-  if refusal.code != "pallets_within" { fail refusal }
-  labels = await Server.stops.pallets_within(line, began, ended)
-  if labels.is_empty() { return labels }  // They've been corrected since.
-
-  verb = if labels.size == 1 { "was" } else { "were" }
-  is_confirmed = await dialog.confirm(
-    "Was the line really stopped?",
-    detail: "{locale.list(labels)} {verb} packed wholly within this stop. That usually means a forgotten restart.",
-    accept: "Confirm and save",
-  )
-
-  if is_confirmed { labels } else { none }
 }
 
 fn announce(done: Str, placed: Int) {

@@ -7,9 +7,9 @@ import ./access
 import ./danger { logs_of, holds_are_complete, holds_only_threatened, releases_last_rightly }
 import ./entered_times { is_minute_of, is_recent_or_confirmed }
 import ./holds
+import ./missing_holds
 import ./readings { Reading }
 import ./record_rules { is_on_record }
-import ./risk
 import ./rows/check_row { Check, CheckNumber }
 import ./rows/line_row { LineId }
 import ./rows/stamp { Note, Stamp }
@@ -58,7 +58,7 @@ export mutation log(
   before = copy db
   db.checks.insert(number, row)
   proof danger.only_threatens_beside(logs_of(before), logs_of(db), number, row)
-  missing = risk.missing_holds_near(before, db, row)
+  missing = missing_holds.after_check_change(before, db, row)
   holds.place(edit db, tx, missing)
   LoggedCheck {
     number,

@@ -7,10 +7,10 @@ import ./danger { logs_of, holds_are_complete, holds_only_threatened, releases_l
 import ./entered_times { is_minute_of, is_recent_or_confirmed }
 import ./history
 import ./holds
+import ./missing_holds
 import ./pallets
 import ./pallets_in_stops
 import ./record_rules { is_on_record }
-import ./risk
 import ./rows/check_row { CheckNumber, Voiding }
 import ./rows/line_row { LineId }
 import ./rows/pallet_row { Packing, Product }
@@ -95,7 +95,7 @@ export mutation correct_pallet(
 
   if pallet.packing != was {
     history.save(edit db, tx, label, pallet, :corrected(was), confirmed_stop)
-    holds.place(edit db, tx, risk.missing_holds_on(db, label, pallet, was))
+    holds.place(edit db, tx, missing_holds.on_pallet(db, label, pallet, was))
   }
 
   details_of(pallet.packing)
@@ -131,7 +131,7 @@ export mutation void_check(
   before = copy db
   db.checks.put(number, row)
   proof danger.only_threatens_beside(logs_of(before), logs_of(db), number, row)
-  missing = risk.missing_holds_near(before, db, row)
+  missing = missing_holds.after_check_change(before, db, row)
   holds.place(edit db, tx, missing)
   missing.size
 }

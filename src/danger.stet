@@ -1,5 +1,6 @@
 // What it means for pasta to be in danger, for claims. It's written from the customer's side, with
-// no periods and no indexes, so that it shares nothing with the code in risk.stet that it checks.
+// no periods and no indexes, so that it shares nothing with the code that it checks, in
+// periods.stet, risk.stet and missing_holds.stet.
 import server/store
 import ./rows/check_row { Check, CheckIndexes, CheckNumber }
 import ./rows/line_row { LineId }

@@ -1,11 +1,12 @@
 // What `State.rules` asks about holds and shipping. Each compares the State before and after one
 // change. A pallet's row is none before it's logged.
+import ./missing_holds
 import ./risk
 import ./roles { Role }
 import ./rows/check_row { CheckNumber }
 import ./rows/pallet_row { Pallet }
 import ./state { State }
-import ./danger { logs_of }
+import ./danger
 
 // ## Deciding
 // These share no code with the mutations, so that one slip can't change both.
@@ -45,23 +46,24 @@ pub fn moves_suit_role(before: State, after: State, role: Role) -> Bool {
 }
 
 // ## Placing holds
-// These ask risk.stet, as the mutations do. Its answers are proved to be those of danger.stet.
+// These use the same searches as the mutations, whose answers are proved to be those of
+// danger.stet.
 
 // Shipping changes a pallet too, so its holds are worked out afresh from the checks as it leaves.
 pub fn no_hold_is_missing(before: State, after: State) -> Bool {
   pallets_are_held = after.pallets.all_changes(before.pallets, (label, was, now) => {
     pallet = now else return true
-    risk.missing_holds_on(after, label, pallet, was?.packing else pallet.packing).is_empty()
+    missing_holds.on_pallet(after, label, pallet, was?.packing else pallet.packing).is_empty()
   })
 
   checks_hold = after.checks.all_changes(before.checks, (_, _, now) => {
-    now is not some(row) or risk.missing_holds_near(before, after, row).is_empty()
+    now is not some(row) or missing_holds.after_check_change(before, after, row).is_empty()
   })
 
   // A restart also changes the time after it, in which the line had been stopped.
   pallets_are_held and checks_hold and after.stops.all_changes(before.stops, (_, was, now) => {
     stop = was else now else return true
-    risk.missing_holds_across(before, after, stop.line, stop.began, stop.until()).is_empty()
+    missing_holds.after_stop_change(before, after, stop.line, stop.began, stop.until()).is_empty()
   })
 }
 
@@ -76,7 +78,7 @@ fn is_fully_held(db: State, label: Str) -> Bool {
   claim every number: CheckNumber { not (result and danger.is_missing(db, label, number)) }
 
   pallet = db.pallet_of(label)
-  risk.missing_holds_on(db, label, pallet, pallet.packing).is_empty()
+  missing_holds.on_pallet(db, label, pallet, pallet.packing).is_empty()
 }
 
 pub fn no_new_hold_is_needless(before: State, after: State) -> Bool {

@@ -1,8 +1,8 @@
 // Placing holds. Nothing here lifts one, even if its period no longer reaches the pallet.
 import server/backend { Tx }
 import ./history
+import ./missing_holds { MissingHold }
 import ./record_rules { is_on_record }
-import ./risk { MissingHold }
 import ./rows/check_row { CheckNumber }
 import ./rows/pallet_row { Hold, Label }
 import ./state { State }

@@ -7,6 +7,7 @@ import /share/period { Period }
 import /share/status { Status }
 import ./access
 import ./account
+import ./periods
 import ./readings { Reading }
 import ./risk
 import ./rows/check_row { Check, CheckNumber }
@@ -97,11 +98,11 @@ export query report(_user: User, db: State, now: Now, number: CheckNumber) -> Re
 fn run_of(db: State, number: CheckNumber) -> List<CheckNumber> {
   failure = db.check_of(number)
   if failure.verdict() is :voided { return [number] }
-  (sampled, packed) = (risk.sampled_period(db, failure), risk.packed_period(db, failure))
+  (sampled, packed) = (periods.sampled_period(db, failure), periods.packed_period(db, failure))
   risk.failures_sampled_near(db, failure.line, failure.sampled_at, failure.sampled_at)
     .filter(
-      ((_, other)) => risk.sampled_period(db, other) == sampled
-        and risk.packed_period(db, other) == packed
+      ((_, other)) => periods.sampled_period(db, other) == sampled
+        and periods.packed_period(db, other) == packed
     )
     .map(((other_number, _)) => other_number)
 }
@@ -133,7 +134,7 @@ fn latest_releaser(db: State, label: Label, failures: Set<CheckNumber>) -> Text 
 
 fn incident(db: State, run: [CheckNumber], now: Moment) -> Incident {
   first = db.check_of(run[0])
-  packed: Period? = if first.verdict() is :failed { risk.packed_period(db, first) } else { none }
+  packed: Period? = if first.verdict() is :failed { periods.packed_period(db, first) } else { none }
   still_held = affected(db, run)
     .map(label => db.pallet_of(label))
     .filter(pallet => pallet.open_holds().any(failure => run.has(failure)))
@@ -144,16 +145,16 @@ fn incident(db: State, run: [CheckNumber], now: Moment) -> Incident {
     failures: run.map(number => readings.of(db, number, db.check_of(number))),
     packed,
     is_still_coming: packed is some(period) and (period.until is not some(until) or now < until),
-    is_waiting: packed?.is_open() == true and not risk.sampled_period(db, first).is_open(),
+    is_waiting: packed?.is_open() == true and not periods.sampled_period(db, first).is_open(),
     on_hold: still_held.count(pallet => pallet.place is :in_stock),
     to_recall: still_held.count(pallet => pallet.place is :shipped),
   }
 }
 
 fn travel_of(db: State, failure: Check) -> Travel {
-  (sampled, line, own) = (risk.sampled_period(db, failure), failure.line, failure.travel())
-  start = sampled.from.map(at => risk.shortest_travel_at(db, line, at, own))
-  end = sampled.until.map(at => risk.longest_travel_at(db, line, at, own))
+  (sampled, line, own) = (periods.sampled_period(db, failure), failure.line, failure.travel())
+  start = sampled.from.map(at => periods.shortest_travel_at(db, line, at, own))
+  end = sampled.until.map(at => periods.longest_travel_at(db, line, at, own))
   Travel {
     start_minutes: (start else end else own) / 1m,
     end_minutes: (end else start else own) / 1m,
@@ -161,7 +162,7 @@ fn travel_of(db: State, failure: Check) -> Travel {
 }
 
 fn delays_of(db: State, failure: Check, travel: Travel) -> Delays {
-  (sampled, packed) = (risk.sampled_period(db, failure), risk.packed_period(db, failure))
+  (sampled, packed) = (periods.sampled_period(db, failure), periods.packed_period(db, failure))
   var stops = List<ShownStop>()
   if sampled.from is some(pass) and packed.from is some(start) {
     stops = stop_list.during(db, failure.line, pass, start).filter(stop => stop.ended is not none)
@@ -190,9 +191,9 @@ fn reading(db: State, pass: (CheckNumber, Check)?) -> Reading? {
 
 // Takes in the failure, its period in both lanes, and its pallets, with a margin.
 fn window_for(db: State, failure: Check, pallets: [ShownPallet], now: Moment) -> Window {
-  sampled = risk.sampled_period(db, failure)
+  sampled = periods.sampled_period(db, failure)
   var from = sampled.from else failure.sampled_at
-  var until = risk.packed_period(db, failure).until else (now + failure.travel())
+  var until = periods.packed_period(db, failure).until else (now + failure.travel())
   for pallet in pallets {
     (from, until) = (min(from, pallet.began), max(until, pallet.ended))
   }

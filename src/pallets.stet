@@ -9,9 +9,9 @@ import ./danger { holds_are_complete, holds_only_threatened, releases_last_right
 import ./entered_times { is_minute_of }
 import ./history
 import ./holds
+import ./missing_holds
 import ./pallets_in_stops
 import ./record_rules { is_on_record }
-import ./risk
 import ./rows/line_row { LineId }
 import ./rows/pallet_row { Packing, Pallet, Product }
 import ./rows/stop_row { StopNumber }
@@ -67,7 +67,7 @@ export mutation log(
 
   pallets_in_stops.check_pallet(db, saved_label, pallet.packing, confirmed_stop)
   history.save(edit db, tx, saved_label, pallet, :logged, confirmed_stop)
-  missing = risk.missing_holds_on(db, saved_label, pallet, pallet.packing)
+  missing = missing_holds.on_pallet(db, saved_label, pallet, pallet.packing)
   holds.place(edit db, tx, missing)
   LoggedPallet { label: saved_label, is_held: not missing.is_empty() }
 }

@@ -5,6 +5,7 @@ import /share/period { Period }
 import /share/status { Status }
 import ./access
 import ./danger { logs_of }
+import ./periods
 import ./risk
 import ./rows/check_row { CheckNumber }
 import ./rows/pallet_row { Label, Packing, Pallet }
@@ -30,7 +31,7 @@ pub fn of(db: State, label: Str, pallet: Pallet) -> Standing {
   failures = pallet.open_holds()
   rows = failures.map(failure => db.check_of(failure))
   var outside = List<CheckNumber>(), partly_inside = List<PartlyInside>()
-  for i, period in risk.packed_periods(db, rows) {
+  for i, period in periods.packed_periods(db, rows) {
     invariant every failure: CheckNumber {
       outside.has(failure)
         == (failures[..i].has(failure)
@@ -54,7 +55,7 @@ pub fn of(db: State, label: Str, pallet: Pallet) -> Standing {
     status: pallet.status(),
     outside,
     partly_inside,
-    is_unchecked: pallet.status() is :clear and not risk.is_checked(db, pallet.packing),
+    is_unchecked: pallet.status() is :clear and not periods.is_checked(db, pallet.packing),
   }
 }
 
@@ -124,7 +125,7 @@ pub fn check_no_more_inside(db: State, seen: [Standing]) {
 fn has_grown(db: State, shown: PartlyInside, packing: Packing) -> Bool {
   claim if succeeds and not result { has_all_inside(db, shown, packing) }
 
-  risk.packed_period(db, access.check(db, shown.failure))
+  periods.packed_period(db, access.check(db, shown.failure))
     .overlaps_beyond(shown.period, packing.began, packing.ended)
 }
 

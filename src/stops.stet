@@ -8,9 +8,9 @@ import ./access
 import ./danger { holds_are_complete, holds_only_threatened, logs_of, releases_last_rightly }
 import ./entered_times { is_minute_of, is_recent_or_confirmed }
 import ./holds
+import ./missing_holds
 import ./pallets_in_stops
 import ./record_rules { is_on_record }
-import ./risk
 import ./rows/check_row { Voiding }
 import ./rows/line_row { LineId }
 import ./rows/pallet_row { Label }
@@ -171,7 +171,7 @@ fn place_holds(
   claim holds_only_threatened(before, db) and is_on_record(before, db, tx)
 
   proof stop_changes.only_threaten_on_line(logs_of(before), logs_of(db), line, from, until)
-  missing = risk.missing_holds_across(before, db, line, from, until)
+  missing = missing_holds.after_stop_change(before, db, line, from, until)
   holds.place(edit db, tx, missing)
   missing.size
 }

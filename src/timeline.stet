@@ -2,6 +2,7 @@
 import /share/moisture { Limits }
 import /share/period { Period }
 import /share/status { Status }
+import ./periods
 import ./readings { Reading }
 import ./risk
 import ./rows/check_row { CheckNumber }
@@ -61,8 +62,8 @@ fn bands(db: State, line: LineId, window: Window) -> List<Band> {
   for (failure, row) in risk.failures_on_line(db, line, window.from, window.until) {
     band = Band {
       failure,
-      sampled: risk.sampled_period(db, row),
-      packed: risk.packed_period(db, row),
+      sampled: periods.sampled_period(db, row),
+      packed: periods.packed_period(db, row),
     }
 
     is_in_view = Period { from: band.sampled.from, until: band.packed.until }.overlaps(

@@ -4,15 +4,16 @@ import server/backend { Tx, User }
 import /share/form_id { FormId }
 import /share/moisture { Moisture }
 import ./access
-import ./danger { logs_of, holds_are_complete, holds_only_threatened, releases_last_rightly }
+import ./danger { logs_of }
 import ./entered_times { is_minute_of, is_recent_or_confirmed }
 import ./holds
 import ./missing_holds
 import ./readings { Reading }
-import ./record_rules { is_on_record }
+import ./record_rules
 import ./rows/check_row { Check, CheckNumber }
 import ./rows/line_row { LineId }
 import ./rows/stamp { Note, Stamp }
+import ./sound { is_sound_change }
 import ./state { State }
 
 pub data LoggedCheck { number: CheckNumber, passed: Bool, is_in_stop: Bool = false, new_holds: Int }
@@ -27,10 +28,7 @@ export mutation log(
   confirmed: List<Moment> = [],
   _form_id: FormId = "",
 ) -> LoggedCheck {
-  claim if succeeds and holds_are_complete(old db) { holds_are_complete(db) }
-  claim if succeeds { holds_only_threatened(old db, db) }
-  claim if succeeds { releases_last_rightly(old db, db) }
-  claim if succeeds { is_on_record(old db, db, tx) }
+  claim if succeeds { is_sound_change(old db, db, tx) }
 
   // What's saved is what was entered.
   claim if succeeds {

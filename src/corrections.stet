@@ -3,19 +3,20 @@ import calls { Edit }
 import server/backend { Tx }
 import /share/form_id { FormId }
 import ./access
-import ./danger { logs_of, holds_are_complete, holds_only_threatened, releases_last_rightly }
+import ./danger { logs_of }
 import ./entered_times { is_minute_of, is_recent_or_confirmed }
 import ./history
 import ./holds
 import ./missing_holds
 import ./pallets
 import ./pallets_in_stops
-import ./record_rules { is_on_record }
+import ./record_rules
 import ./rows/check_row { CheckNumber, Voiding }
 import ./rows/line_row { LineId }
 import ./rows/pallet_row { Packing, Product }
 import ./rows/stamp { Reason, Stamp }
 import ./rows/stop_row { StopNumber }
+import ./sound { is_sound_change }
 import ./state { State }
 import ./stopped { are_apart, is_placed_knowingly }
 
@@ -40,10 +41,7 @@ export mutation correct_pallet(
   confirmed_stop: StopNumber? = none,
   _form_id: FormId = "",
 ) -> Details {
-  claim if succeeds and holds_are_complete(old db) { holds_are_complete(db) }
-  claim if succeeds { holds_only_threatened(old db, db) }
-  claim if succeeds { releases_last_rightly(old db, db) }
-  claim if succeeds { is_on_record(old db, db, tx) }
+  claim if succeeds { is_sound_change(old db, db, tx) }
 
   // What's saved is what was entered.
   claim every shown: Details, entered: Details {
@@ -96,6 +94,8 @@ export mutation correct_pallet(
   if pallet.packing != was {
     history.save(edit db, tx, label, pallet, :corrected(was), confirmed_stop)
     holds.place(edit db, tx, missing_holds.on_pallet(db, label, pallet, was))
+    prove sound.misses_no_hold(old db, db)
+    prove sound.is_warranted(old db, db, tx)
   }
 
   details_of(pallet.packing)
@@ -110,10 +110,7 @@ export mutation void_check(
   reason: Reason,
   _form_id: FormId = "",
 ) -> Int {
-  claim if succeeds and holds_are_complete(old db) { holds_are_complete(db) }
-  claim if succeeds { holds_only_threatened(old db, db) }
-  claim if succeeds { releases_last_rightly(old db, db) }
-  claim if succeeds { is_on_record(old db, db, tx) }
+  claim if succeeds { is_sound_change(old db, db, tx) }
 
   // It voids the check that was named, and no other.
   claim if succeeds {
@@ -133,5 +130,6 @@ export mutation void_check(
   proof danger.only_threatens_beside(logs_of(before), logs_of(db), number, row)
   missing = missing_holds.after_check_change(before, db, row)
   holds.place(edit db, tx, missing)
+  prove sound.misses_no_hold(old db, db)
   missing.size
 }

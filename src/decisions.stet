@@ -4,7 +4,7 @@ import calls { Seen }
 import server/backend { Tx }
 import /share/form_id { FormId }
 import ./access
-import ./danger { holds_are_complete, holds_only_threatened, releases_last_rightly }
+import ./danger
 import ./decided { are_current, are_lifted, changes_only, moves_just, only_lifts }
 import ./history
 import ./record_rules { is_on_record }
@@ -12,6 +12,7 @@ import ./risk
 import ./rows/check_row { CheckNumber }
 import ./rows/pallet_row { Label, Pallet }
 import ./rows/stamp { Note, Reason }
+import ./sound { is_sound_change }
 import ./standing { Standing }
 import ./state { State }
 
@@ -22,10 +23,7 @@ export mutation ship(
   note: Note,
   _form_id: FormId = "",
 ) {
-  claim if succeeds and holds_are_complete(old db) { holds_are_complete(db) }
-  claim if succeeds { holds_only_threatened(old db, db) }
-  claim if succeeds { releases_last_rightly(old db, db) }
-  claim if succeeds { is_on_record(old db, db, tx) }
+  claim if succeeds { is_sound_change(old db, db, tx) }
   claim if succeeds { are_current(old db, seen.value) }
   claim if succeeds { moves_just(old db, db, seen.value, :in_stock, :shipped) }
 
@@ -50,10 +48,7 @@ export mutation release(
   reason: Reason,
   _form_id: FormId = "",
 ) -> Int {
-  claim if succeeds and holds_are_complete(old db) { holds_are_complete(db) }
-  claim if succeeds { holds_only_threatened(old db, db) }
-  claim if succeeds { releases_last_rightly(old db, db) }
-  claim if succeeds { is_on_record(old db, db, tx) }
+  claim if succeeds { is_sound_change(old db, db, tx) }
   claim if succeeds {
     are_current(old db, seen.value) and changes_only(old db, db, seen.value)
   }
@@ -112,10 +107,7 @@ export mutation scrap(
   reason: Reason,
   _form_id: FormId = "",
 ) {
-  claim if succeeds and holds_are_complete(old db) { holds_are_complete(db) }
-  claim if succeeds { holds_only_threatened(old db, db) }
-  claim if succeeds { releases_last_rightly(old db, db) }
-  claim if succeeds { is_on_record(old db, db, tx) }
+  claim if succeeds { is_sound_change(old db, db, tx) }
   claim if succeeds { are_current(old db, seen.value) }
   claim if succeeds { moves_just(old db, db, seen.value, :in_stock, :scrapped) }
 
@@ -139,10 +131,7 @@ export mutation take_back(
   reason: Reason,
   _form_id: FormId = "",
 ) {
-  claim if succeeds and holds_are_complete(old db) { holds_are_complete(db) }
-  claim if succeeds { holds_only_threatened(old db, db) }
-  claim if succeeds { releases_last_rightly(old db, db) }
-  claim if succeeds { is_on_record(old db, db, tx) }
+  claim if succeeds { is_sound_change(old db, db, tx) }
   claim if succeeds { are_current(old db, seen.value) }
   claim if succeeds { moves_just(old db, db, seen.value, :shipped, :in_stock) }
 

@@ -5,16 +5,17 @@ import /share/bounds { longest_packing }
 import /share/form_id { FormId }
 import /share/pallet_label { TypedLabel }
 import ./access
-import ./danger { holds_are_complete, holds_only_threatened, releases_last_rightly }
+import ./danger
 import ./entered_times { is_minute_of }
 import ./history
 import ./holds
 import ./missing_holds
 import ./pallets_in_stops
-import ./record_rules { is_on_record }
+import ./record_rules
 import ./rows/line_row { LineId }
 import ./rows/pallet_row { Packing, Pallet, Product }
 import ./rows/stop_row { StopNumber }
+import ./sound { is_sound_change }
 import ./state { State }
 import ./stopped { are_apart, is_placed_knowingly }
 
@@ -31,10 +32,7 @@ export mutation log(
   confirmed_stop: StopNumber? = none,
   _form_id: FormId = "",
 ) -> LoggedPallet {
-  claim if succeeds and holds_are_complete(old db) { holds_are_complete(db) }
-  claim if succeeds { holds_only_threatened(old db, db) }
-  claim if succeeds { releases_last_rightly(old db, db) }
-  claim if succeeds { is_on_record(old db, db, tx) }
+  claim if succeeds { is_sound_change(old db, db, tx) }
 
   // What's saved is what was entered.
   claim if succeeds {

@@ -5,18 +5,19 @@ import server/backend { Tx, User }
 import /share/bounds { last_moment }
 import /share/form_id { FormId }
 import ./access
-import ./danger { holds_are_complete, holds_only_threatened, logs_of, releases_last_rightly }
+import ./danger { logs_of }
 import ./entered_times { is_minute_of, is_recent_or_confirmed }
 import ./holds
 import ./missing_holds
 import ./pallets_in_stops
-import ./record_rules { is_on_record }
+import ./record_rules
 import ./rows/check_row { Voiding }
 import ./rows/line_row { LineId }
 import ./rows/pallet_row { Label }
 import ./rows/stamp { Note, Reason, Stamp }
 import ./rows/stop_row { Restart, Stop, StopNumber }
 import ./searches
+import ./sound { is_sound_stop_change, is_warranted, misses_no_hold }
 import ./state { State }
 import ./stop_changes { differ_only_within }
 import ./stopped { are_apart, are_confirmed }
@@ -34,10 +35,7 @@ export mutation log(
   confirmed_pallets: List<Text> = [],
   _form_id: FormId = "",
 ) -> Int {
-  claim if succeeds and are_apart((old db).stops) { are_apart(db.stops) }
-  claim if succeeds and are_apart((old db).stops) { follows_the_stops(old db, db) }
-  claim if succeeds { holds_only_threatened(old db, db) }
-  claim if succeeds { is_on_record(old db, db, tx) }
+  claim if succeeds { is_sound_stop_change(old db, db, tx) }
   claim if succeeds {
     is_entered(old db, db, old tx, line_id, entry, confirmed, confirmed_pallets)
   }
@@ -59,10 +57,7 @@ export mutation restart(
   confirmed_pallets: List<Text> = [],
   _form_id: FormId = "",
 ) -> Int {
-  claim if succeeds and are_apart((old db).stops) { are_apart(db.stops) }
-  claim if succeeds and are_apart((old db).stops) { follows_the_stops(old db, db) }
-  claim if succeeds { holds_only_threatened(old db, db) }
-  claim if succeeds { is_on_record(old db, db, tx) }
+  claim if succeeds { is_sound_stop_change(old db, db, tx) }
 
   // It ends the stop that was named, when it was told to.
   claim if succeeds {
@@ -100,10 +95,7 @@ export mutation void(
   confirmed_pallets: List<Text> = [],
   _form_id: FormId = "",
 ) -> Int {
-  claim if succeeds and are_apart((old db).stops) { are_apart(db.stops) }
-  claim if succeeds and are_apart((old db).stops) { follows_the_stops(old db, db) }
-  claim if succeeds { holds_only_threatened(old db, db) }
-  claim if succeeds { is_on_record(old db, db, tx) }
+  claim if succeeds { is_sound_stop_change(old db, db, tx) }
 
   // It voids the stop that was seen, and saves any replacement as it was entered.
   claim if succeeds {
@@ -167,8 +159,8 @@ fn place_holds(
   proved require identical(db, State { ..before, stops: db.stops })
   proved require differ_only_within(before.stops, db.stops, line, from, until)
   claim identical(db, State { ..old db, pallets: db.pallets, history: db.history })
-  claim if are_apart(before.stops) and are_apart(db.stops) { follows_the_stops(before, db) }
-  claim holds_only_threatened(before, db) and is_on_record(before, db, tx)
+  claim if are_apart(before.stops) and are_apart(db.stops) { misses_no_hold(before, db) }
+  claim is_warranted(before, db, tx)
 
   proof stop_changes.only_threaten_on_line(logs_of(before), logs_of(db), line, from, until)
   missing = missing_holds.after_stop_change(before, db, line, from, until)
@@ -211,11 +203,6 @@ fn ended_at(stop: Stop, tx: Tx, ended: Moment?, confirmed: [Moment]) -> Stop {
 }
 
 // ## For the claims
-
-spec fn follows_the_stops(before: State, after: State) -> Bool {
-  (holds_are_complete(after) or not holds_are_complete(before))
-    and releases_last_rightly(before, after)
-}
 
 // There's a new stop on this line, with the times that were entered.
 spec fn is_entered(

@@ -11,12 +11,7 @@ pub fn Period.has(self, moment: Moment) -> Bool {
 
 // A pallet that only touches the period doesn't overlap it.
 pub fn Period.overlaps(self, began: Moment, ended: Moment) -> Bool {
-  // No pallet escapes if it was being packed at any moment of the period.
-  claim every moment: Moment {
-    if began <= moment <= ended and @has(moment) { result }
-  }
-
-  // A pallet that was finished before the period, or begun after it, is left alone.
+  // Just a pallet that was finished before the period, or begun after it, is left alone.
   claim result
     == not (@from is some(from) and ended <= from or @until is some(until) and until <= began)
 

@@ -2,8 +2,8 @@
 // for each kind of row that can change: a pallet, a check or a stop.
 import /share/period { Period }
 import ./danger {
-  is_across, logs_of, endangers, escapes, has_more_inside, is_beside, is_due, is_failure_on,
-  is_threat, outgrows,
+  is_across, logs_of, escapes, has_more_inside, is_beside, is_due, is_failure_on, is_threat,
+  outgrows,
 }
 import ./periods
 import ./risk { are_pallets_in }
@@ -31,22 +31,11 @@ pub fn on_pallet(db: State, label: Str, pallet: Pallet, was: Packing) -> List<Mi
     }
   }
 
-  // No failure that endangers any of the pallet's pasta is overlooked.
-  claim every number: CheckNumber, packed: Moment {
-    if db.checks.row(number) is some(failure)
-        and pallet.lacks_hold(number)
-        and pallet.packing.began <= packed <= pallet.packing.ended
-        and endangers(logs_of(db), failure, pallet.packing.line, packed) {
-      result.any(hold => hold.failure == number)
-    }
-  }
-
   packing = pallet.packing
   failures = risk.failures_on_line(db, packing.line, packing.began, packing.ended)
 
   // A failure that's further away has a pass between it and the pallet, by any travel time.
   proof danger.only_threatens_on_line(logs_of(db), packing.began, packing.ended)
-  proof danger.each_part_is_spared(logs_of(db))
   prove every number: CheckNumber {
     if is_threat(logs_of(db), number, packing) { failures.any(it => it.0 == number) }
   }

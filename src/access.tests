@@ -2,7 +2,7 @@ import calls { Seen }
 import server/access_test { Customer }
 import server/scenarios { Reply, TestClient, anonymous, checkpoint }
 import server/two_worlds
-import ./account { joined, mailed_code, signed_in }
+import ./account { mailed_code, signed_in }
 import ./factory { at, open_factory, short_goods, stop_entry, wet }
 import ./lines { Setup }
 import ./main { play }
@@ -117,7 +117,7 @@ const refused_to_admins = "/_calls/* except {open_to_members} /_calls/lines/* /_
 // This is called for each of two users, on one server. If the test can't make an export work, it
 // prints a line to add here, and a release waits for that.
 fn set_up_users(name: Str) -> Customer {
-  (operator, signed_out, admin) = (joined(name), joined("old-{name}"), signed_in("admin"))
+  (operator, signed_out, admin) = (invited(name).0, invited("old-{name}").0, signed_in("admin"))
   expect signed_out.post("/_calls/sign_out", "").status() == 204
   ((quality, _), (leaver, leaver_id)) =
     (invited("quality-{name}", :quality), invited("left-{name}", :quality))

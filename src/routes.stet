@@ -43,7 +43,6 @@ pub fn add(edit router: backend.Router) {
   stop_list.add_routes(edit router)
   stops.add_routes(edit router)
   backend.add_sign_out(edit router, database)
-  router.background(() => account_mail.send_codes(database))
   router.background(() => account_mail.send_links(database))
 }
 

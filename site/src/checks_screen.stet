@@ -1,7 +1,7 @@
 // The log of moisture checks, where quality staff can void one that was entered by mistake.
 import locale
 import page
-import extra/data_table { Column, FilterOption, Query }
+import extra/data_table { Column }
 import widgets/dialog
 import widgets/toasts
 import ../../src/account
@@ -10,10 +10,12 @@ import ../../src/corrections
 import ../../src/lines { ListedLine }
 import ../../src/readings { Reading }
 import ./layout { Shell }
+import ./new_holds
+import ./paged_table
 import ./times
 
 fn columns_for(all_lines: [ListedLine], may_void: Bool) -> List<Column> {
-  line_options = all_lines.map(it => FilterOption { value: "{it.id}", label: it.setup.name })
+  line_options = paged_table.line_options(all_lines)
   var columns: List<Column> = [
     data_table.column("number", "Check", sortable: false, has_data: false),
     data_table.column("verdict", "Result", sortable: false, filter: true, cell_class: "card-top"),
@@ -36,14 +38,8 @@ view ChecksScreen(
 ) at "/checks" in Shell {
   live me = await Server.account.me()
   live all_lines = await Server.lines.list()
-  live found = await Server.checks.list(Query {
-    filter: @filter,
-    sort: @sort,
-    page: @page,
-    page_size: @page_size,
-  })
-
-  live query = Query { filter: @filter, sort: @sort, page: @page, page_size: @page_size }
+  live found = await Server.checks.list(paged_table.query(@filter, @sort, @page, @page_size))
+  live query = paged_table.query(@filter, @sort, @page, @page_size)
   live table = data_table.table(
     @found.rows,
     reading => "{reading.number}",
@@ -128,9 +124,7 @@ view VoidDialog(reading: Reading, on.close) {
       key={reading.number}
       on.submit={
         placed = await Server.corrections.void_check(reading.number, form, _form_id: @form_id)
-        toasts.show(
-          "Check {reading.number} is void. That placed {placed.with_noun("new hold", "new holds")}."
-        )
+        toasts.show("Check {reading.number} is void. {new_holds.in_words(placed)}")
         on.close()
       }
     >

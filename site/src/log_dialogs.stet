@@ -12,6 +12,7 @@ import ../../src/pallets { LoggedPallet }
 import ../../src/rows/pallet_row { Product }
 import ../../src/rows/stamp { Note }
 import ./layout { Field }
+import ./new_holds
 import ./old_time_question
 import ./stop_question
 
@@ -65,9 +66,9 @@ pub view CheckDialog(line: LineState, may: List<Action>, on.close) {
 
 fn announce_check(logged: LoggedCheck) {
   if logged.passed and logged.new_holds > 0 {
-    placed = logged.new_holds.with_noun("new hold", "new holds")
+    placed = new_holds.in_words(logged.new_holds)
     return toasts.show(
-      "Check {logged.number} passed, but its travel time widened a failure's period. That placed {placed}.",
+      "Check {logged.number} passed, but its travel time widened a failure's period. {placed}",
       kind: :error,
       duration: 20s,
     )

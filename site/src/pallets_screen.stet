@@ -1,5 +1,5 @@
 // Every pallet, by its status.
-import extra/data_table { FilterOption, Query }
+import extra/data_table
 import widgets/tabs
 import /share/status { Status }
 import ../../src/account
@@ -7,6 +7,7 @@ import ../../src/lines
 import ../../src/stock { Count }
 import ./decision_buttons { SelectionBar }
 import ./layout { Shell }
+import ./paged_table
 import ./pallet_table { PalletCell }
 
 view PalletsScreen(
@@ -20,27 +21,11 @@ view PalletsScreen(
   live me = await Server.account.me()
   live all_lines = await Server.lines.list()
   live counts = await Server.stock.counts()
-  live found = await Server.stock.list(@status, Query {
-    search: @search,
-    filter: @filter,
-    sort: @sort,
-    page: @page,
-    page_size: @page_size,
-  })
+  live found =
+    await Server.stock.list(@status, paged_table.query(@filter, @sort, @page, @page_size, @search))
 
-  live query = Query {
-    search: @search,
-    filter: @filter,
-    sort: @sort,
-    page: @page,
-    page_size: @page_size,
-  }
-
-  live columns = pallet_table.columns(@all_lines.map(it => FilterOption {
-    value: "{it.id}",
-    label: it.setup.name,
-  }))
-
+  live query = paged_table.query(@filter, @sort, @page, @page_size, @search)
+  live columns = pallet_table.columns(paged_table.line_options(@all_lines))
   live table = data_table.table(
     @found.rows,
     pallet => pallet.label,

@@ -10,6 +10,7 @@ import ../../src/rows/stamp { Note, Reason }
 import ../../src/stop_list { ShownStop }
 import ../../src/stops { StopEntry, StopStanding }
 import ./layout { Field }
+import ./new_holds
 import ./old_time_question
 import ./stop_question
 import ./times
@@ -151,7 +152,7 @@ pub view VoidStopDialog(stop: ShownStop, now: Moment, may: List<Action>, on.clos
 }
 
 fn announce(done: Str, placed: Int) {
-  words = "{done} That placed {placed.with_noun("new hold", "new holds")}."
+  words = "{done} {new_holds.in_words(placed)}"
   if placed == 0 { return toasts.show(words, kind: :success) }
   toasts.show(words, kind: :error, duration: 20s)
 }

@@ -1,15 +1,16 @@
 // The log of line stops, where quality staff can void one that was entered by mistake.
-import extra/data_table { Column, FilterOption, Query }
+import extra/data_table { Column }
 import /share/period { Period }
 import ../../src/account
 import ../../src/lines { ListedLine }
 import ../../src/stop_list { ShownStop, Signature }
 import ./layout { Shell }
+import ./paged_table
 import ./stop_dialogs { VoidStopDialog }
 import ./times
 
 fn columns_for(all_lines: [ListedLine], may_void: Bool) -> List<Column> {
-  line_options = all_lines.map(it => FilterOption { value: "{it.id}", label: it.setup.name })
+  line_options = paged_table.line_options(all_lines)
   var columns: List<Column> = [
     data_table.column("number", "Stop", sortable: false, has_data: false),
     data_table.column("line", "Line", sortable: false, options: line_options),
@@ -31,14 +32,8 @@ view StopsScreen(
 ) at "/stops" in Shell {
   live me = await Server.account.me()
   live all_lines = await Server.lines.list()
-  live found = await Server.stop_list.list(Query {
-    filter: @filter,
-    sort: @sort,
-    page: @page,
-    page_size: @page_size,
-  })
-
-  live query = Query { filter: @filter, sort: @sort, page: @page, page_size: @page_size }
+  live found = await Server.stop_list.list(paged_table.query(@filter, @sort, @page, @page_size))
+  live query = paged_table.query(@filter, @sort, @page, @page_size)
   live table = data_table.table(
     @found.page.rows,
     stop => "{stop.number}",

@@ -11,6 +11,7 @@ import ./periods
 import ./readings { Reading }
 import ./risk
 import ./rows/check_row { Check, CheckNumber }
+import ./rows/line_row { LineId }
 import ./rows/pallet_row { Label }
 import ./state { State }
 import ./stock { ShownPallet }
@@ -48,7 +49,7 @@ export query unresolved(_user: User, db: State, now: Now) -> List<Incident> {
   for number in numbers {
     if covered.has(number) { continue }
     run = run_of(db, number)
-    covered.extend(run)
+    covered.extend(run.failures)
     found.push(incident(db, run, now))
   }
 
@@ -80,31 +81,49 @@ export query report(_user: User, db: State, now: Now, number: CheckNumber) -> Re
   }
 
   run = run_of(db, number)
-  pallets = affected(db, run).map(label => stock.shown(db, label, db.pallet_of(label)))
-  travel = travel_of(db, failure)
+  pallets = affected(db, run.failures).map(label => stock.shown(db, label, db.pallet_of(label)))
+
+  // A voided failure's timeline still goes by the periods that it would have.
+  own = run.shared else periods_of(db, failure)
+  travel = travel_of(db, failure, own.sampled)
+  window = window_for(db.check_of(run.failures[0]), own, pallets, now)
   Report {
     incident: incident(db, run, now),
     last_pass: reading(db, searches.last_pass_before(db, failure.line, failure.sampled_at)),
     next_pass: reading(db, searches.first_pass_after(db, failure.line, failure.sampled_at)),
     travel,
-    delays: delays_of(db, failure, travel),
-    timeline: timeline.of(db, failure.line, window_for(db, db.check_of(run[0]), pallets, now), now),
-    released_by: releasers(db, run, pallets),
+    delays: delays_of(db, failure.line, own, travel),
+    timeline: timeline.of(db, failure.line, window, now),
+    released_by: releasers(db, run.failures, pallets),
     pallets,
   }
 }
 
-// This failure and those that share its period, in the order that they were sampled.
-fn run_of(db: State, number: CheckNumber) -> List<CheckNumber> {
+// A failure's period, both where the pasta is sampled and where it's packed.
+data Periods { sampled: Period, packed: Period }
+
+fn periods_of(db: State, failure: Check) -> Periods {
+  Periods {
+    sampled: periods.sampled_period(db, failure),
+    packed: periods.packed_period(db, failure),
+  }
+}
+
+// An incident's failures, in the order that they were sampled. A voided one shares no periods.
+data Run { failures: List<CheckNumber>, shared: Periods? }
+
+fn run_of(db: State, number: CheckNumber) -> Run {
   failure = db.check_of(number)
-  if failure.verdict() is :voided { return [number] }
-  (sampled, packed) = (periods.sampled_period(db, failure), periods.packed_period(db, failure))
-  risk.failures_sampled_near(db, failure.line, failure.sampled_at, failure.sampled_at)
+  if failure.verdict() is :voided { return Run { failures: [number], shared: none } }
+  shared = periods_of(db, failure)
+  failures = risk.failures_sampled_near(db, failure.line, failure.sampled_at, failure.sampled_at)
     .filter(
-      ((_, other)) => periods.sampled_period(db, other) == sampled
-        and periods.packed_period(db, other) == packed
+      ((_, other)) => periods.sampled_period(db, other) == shared.sampled
+        and periods.packed_period(db, other) == shared.packed
     )
     .map(((other_number, _)) => other_number)
+
+  Run { failures, shared }
 }
 
 fn affected(db: State, run: [CheckNumber]) -> List<Label> {
@@ -132,27 +151,28 @@ fn latest_releaser(db: State, label: Label, failures: Set<CheckNumber>) -> Text 
   panic("a hold was lifted with no release in the history")
 }
 
-fn incident(db: State, run: [CheckNumber], now: Moment) -> Incident {
-  first = db.check_of(run[0])
-  packed: Period? = if first.verdict() is :failed { periods.packed_period(db, first) } else { none }
-  still_held = affected(db, run)
+fn incident(db: State, run: Run, now: Moment) -> Incident {
+  (number, packed) = (run.failures[0], run.shared?.packed)
+  still_held = affected(db, run.failures)
     .map(label => db.pallet_of(label))
-    .filter(pallet => pallet.open_holds().any(failure => run.has(failure)))
+    .filter(pallet => pallet.open_holds().any(failure => run.failures.has(failure)))
 
   Incident {
-    number: run[0],
-    line: db.line_of(first.line).name,
-    failures: run.map(number => readings.of(db, number, db.check_of(number))),
+    number,
+    line: db.line_of(db.check_of(number).line).name,
+    failures: run.failures.map(failure => readings.of(db, failure, db.check_of(failure))),
     packed,
     is_still_coming: packed is some(period) and (period.until is not some(until) or now < until),
-    is_waiting: packed?.is_open() == true and not periods.sampled_period(db, first).is_open(),
+    is_waiting: run.shared is some(shared)
+      and shared.packed.is_open()
+      and not shared.sampled.is_open(),
     on_hold: still_held.count(pallet => pallet.place is :in_stock),
     to_recall: still_held.count(pallet => pallet.place is :shipped),
   }
 }
 
-fn travel_of(db: State, failure: Check) -> Travel {
-  (sampled, line, own) = (periods.sampled_period(db, failure), failure.line, failure.travel())
+fn travel_of(db: State, failure: Check, sampled: Period) -> Travel {
+  (line, own) = (failure.line, failure.travel())
   start = sampled.from.map(at => periods.shortest_travel_at(db, line, at, own))
   end = sampled.until.map(at => periods.longest_travel_at(db, line, at, own))
   Travel {
@@ -161,17 +181,17 @@ fn travel_of(db: State, failure: Check) -> Travel {
   }
 }
 
-fn delays_of(db: State, failure: Check, travel: Travel) -> Delays {
-  (sampled, packed) = (periods.sampled_period(db, failure), periods.packed_period(db, failure))
+fn delays_of(db: State, line: LineId, own: Periods, travel: Travel) -> Delays {
+  Periods { sampled, packed } = own
   var stops = List<ShownStop>()
   if sampled.from is some(pass) and packed.from is some(start) {
-    stops = stop_list.during(db, failure.line, pass, start).filter(stop => stop.ended is not none)
+    stops = stop_list.during(db, line, pass, start).filter(stop => stop.ended is not none)
   }
 
   if sampled.until is some(pass) {
     // A stop that delayed both ends is listed once.
     from = max(pass, stops.last()?.ended else pass)
-    stops.append(stop_list.during(db, failure.line, from, packed.until else last_moment))
+    stops.append(stop_list.during(db, line, from, packed.until else last_moment))
   }
 
   Delays {
@@ -190,10 +210,9 @@ fn reading(db: State, pass: (CheckNumber, Check)?) -> Reading? {
 }
 
 // Takes in the failure, its period in both lanes, and its pallets, with a margin.
-fn window_for(db: State, failure: Check, pallets: [ShownPallet], now: Moment) -> Window {
-  sampled = periods.sampled_period(db, failure)
-  var from = sampled.from else failure.sampled_at
-  var until = periods.packed_period(db, failure).until else (now + failure.travel())
+fn window_for(failure: Check, own: Periods, pallets: [ShownPallet], now: Moment) -> Window {
+  var from = own.sampled.from else failure.sampled_at
+  var until = own.packed.until else (now + failure.travel())
   for pallet in pallets {
     (from, until) = (min(from, pallet.began), max(until, pallet.ended))
   }
